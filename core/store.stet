@@ -1,0 +1,78 @@
+// The simulated fragile memory. Its bytes are private to this module, and only `write` changes
+// them, so nothing can reach them without being counted.
+
+// The store wears in lines. A write wears each line that it touches once, however little of the
+// line it covers.
+pub const line_size = 64
+
+pub type Cause = program | allocation | copying | link_repair
+
+pub data Tally { writes: Int = 0, bytes: Int = 0, line_writes: Int = 0 }
+
+pub data Wear {
+  program: Tally = Tally {},      // The caller's own writes
+  allocation: Tally = Tally {},   // Setting up objects that are too large for ordinary memory
+  copying: Tally = Tally {},      // The collector's moving objects into the store, or within it
+  link_repair: Tally = Tally {},  // The collector's pointing the way to objects that have moved
+}
+
+pub fn Wear.by(self, cause: Cause) -> edit Tally {
+  match cause {
+    :program => @program
+    :allocation => @allocation
+    :copying => @copying
+    :link_repair => @link_repair
+  }
+}
+
+pub fn Wear.total(self) -> Tally {
+  tallies = [@program, @allocation, @copying, @link_repair]
+  Tally {
+    writes: tallies.sum(tally => tally.writes),
+    bytes: tallies.sum(tally => tally.bytes),
+    line_writes: tallies.sum(tally => tally.line_writes),
+  }
+}
+
+pub type Store {
+  pub readonly bytes: List<u8>,
+  pub readonly line_wear: List<Int>,
+  pub readonly wear: Wear,
+}
+
+pub fn Store.new(size: Size) -> Store {
+  Store {
+    bytes: List.filled(size, u8(0)),
+    line_wear: List.filled(size.ceil_div(line_size), 0),
+    wear: Wear {},
+  }
+}
+
+pub fn Store.write(edit self, at: Size, bytes: [u8], cause: Cause) {
+  require not bytes.is_empty(), at + bytes.size <= @bytes.size
+
+  @bytes[at..at + bytes.size].copy_from(bytes)
+  first = at / line_size
+  end = (at + bytes.size - 1) / line_size + 1
+  for line in first..end { @line_wear[line] += 1 }
+
+  edit tally = @wear.by(cause)
+  tally.writes += 1
+  tally.bytes += bytes.size
+  tally.line_writes += end - first
+}
+
+// Has the same effect on the bytes as `write`, but skips the lines that already hold the right
+// ones, since reading costs no wear.
+pub fn Store.write_changes(edit self, at: Size, bytes: [u8], cause: Cause) {
+  require at + bytes.size <= @bytes.size
+
+  var done = 0
+  while done < bytes.size {
+    start = at + done
+    size = min(line_size - start % line_size, bytes.size - done)
+    piece = bytes[done..done + size]
+    if @bytes[start..start + size] != piece { @write(start, piece, cause) }
+    done += size
+  }
+}
