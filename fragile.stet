@@ -3,7 +3,12 @@
 
 pub module
 
-import ./core/layout { Link, Shape, cell_size, link_slot, load_link, max_cells, ordinary_body }
+part core/marking, core/moving
+
+import ./core/bitmap { Bitmap, Ranks }
+import ./core/layout {
+  Address, Link, Shape, cell_size, link_slot, load_link, max_cells, ordinary_body,
+}
 import ./core/pool { Pool }
 
 // The size of a memory in bytes, up to the 16 GiB that a link can address.
@@ -62,12 +67,19 @@ pub fn Heap.allocate(edit self, links: Size = 0, bytes: Size = 0) -> Ref fails R
 
   cells = shape.ordinary_cells()
   if cells > @ordinary_cells() { fail :too_large }
+  if cells > @ordinary_cells() - @top { @collect() }
   if cells > @ordinary_cells() - @top { fail :full }
 
   at = @top
   @top += cells
   @ordinary.store_le64(ordinary_body(at), shape.header())
   @ref_to(:ordinary(at))
+}
+
+// Frees what can't be reached from a root. Every Ref goes out of date.
+pub fn Heap.collect(edit self) {
+  @era += 1
+  @move_objects(@mark())
 }
 
 pub fn Heap.hold(edit self, object: Ref) -> Root {

@@ -23,3 +23,15 @@ pub fn Pool.remove(edit self, index: Size) -> ignorable T {
   @vacant.push(u32(index))
   entry
 }
+
+pub fn Pool.each(self, visit: fn(T)) {
+  for slot in @slots {
+    if slot is some(entry) { visit(entry) }
+  }
+}
+
+pub fn Pool.edit_each(edit self, visit: fn(edit T)) {
+  for edit slot in @slots {
+    if edit slot is some(entry) { visit(edit entry) }
+  }
+}

@@ -59,3 +59,13 @@ fn commit(misuse: Misuse?) {
     :past_links => heap.set_link(current, 1, none)
   }
 }
+
+test "garbage makes way for new objects, which start blank" {
+  var heap = small_heap()
+  for _ in 0..100 {
+    scrap = heap.allocate(links: 1, bytes: 4)
+    expect heap.bytes(scrap) == [0, 0, 0, 0] and heap.link(scrap, 0) is none
+    heap.write(scrap, 0, "junk")
+    heap.set_link(scrap, 0, scrap)
+  }
+}

@@ -1,0 +1,10 @@
+import fragile { Settings }
+import random
+import ./twin { Twin }
+
+test "a heap agrees with the model through random work" (seed: u32) {
+  var rng = random.new(seed)
+  var twin = Twin.new(Settings { ordinary_bytes: 200 + rng.below(2000) })
+  for _ in 0..400 { twin.step(edit rng) }
+  _ = twin.reachable()
+}

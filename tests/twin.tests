@@ -1,0 +1,80 @@
+// Runs a heap beside a plain model, which is a list of objects that never move and are never freed.
+// The model is written from SPEC.md and README.md, and uses nothing of the collector's.
+import fragile { Heap, Ref, Root, Settings }
+import random
+
+pub data Object { bytes: List<u8>, links: List<Int?> }
+
+pub data Twin { heap: Heap, objects: List<Object> = [], roots: List<(Int, Root)> = [] }
+
+pub fn Twin.new(settings: Settings) -> Twin { Twin { heap: Heap.new(settings) } }
+
+// Walks the heap and the model together, and expects the same objects with the same links. Returns
+// each reachable object's Ref, by its place in the model.
+pub fn Twin.reachable(self) -> Map<Int, Ref> {
+  var found = Map<Int, Ref>(), pending = @roots.map(((id, root)) => (id, @heap.get(root)))
+  while pending.pop() is some((id, ref)) {
+    if found.get(id) is some(known) {
+      expect known == ref
+      continue
+    }
+
+    found[id] = ref
+    object = @objects[id]
+    expect @heap.bytes(ref) == object.bytes
+    expect @heap.link_count(ref) == object.links.size
+    for index, link in object.links {
+      actual = @heap.link(ref, index)
+      expect (actual is none) == (link is none)
+      if link is some(target) and actual is some(target_ref) { pending.push((target, target_ref)) }
+    }
+  }
+
+  expect Set.of(found.values()).size == found.size
+  found
+}
+
+// Does one random thing to both the heap and the model.
+pub fn Twin.step(edit self, edit rng: random.Rng) {
+  live = @reachable()
+  roll = rng.below(100)
+  if live.is_empty() or roll < 25 { return @allocate(edit rng) }
+
+  // The first objects are picked most often, so that some are busy and some are quiet.
+  pick = rng.below(rng.below(live.size) + 1)
+  (id, ref) = (live.key_at(pick), live.value_at(pick))
+  other = rng.below(live.size)
+  match roll {
+    25..=49 => @write(id, ref, edit rng)
+    50..=74 => @set_link(id, ref, (live.key_at(other), live.value_at(other)), edit rng)
+    75..=78 => @set_link(id, ref, none, edit rng)
+    79..=81 => @roots.push((live.key_at(other), @heap.hold(live.value_at(other))))
+    82..=96 => @heap.release(@roots.swap_remove(rng.below(@roots.size)).1)
+    else => @heap.collect()
+  }
+}
+
+fn Twin.allocate(edit self, edit rng: random.Rng) {
+  links = rng.below(5)
+  bytes = rng.below(if rng.below(12) == 0 { 700 } else { 40 })
+  ref = @heap.allocate(links, bytes) catch _ { return }
+  @roots.push((@objects.size, @heap.hold(ref)))
+  @objects.push(Object { bytes: List.filled(bytes, u8(0)), links: List.filled(links, none) })
+  @write(@objects.size - 1, ref, edit rng)
+}
+
+fn Twin.write(edit self, id: Int, ref: Ref, edit rng: random.Rng) {
+  edit object = @objects[id]
+  offset = rng.below(object.bytes.size + 1)
+  bytes = List.filled_by(rng.below(object.bytes.size - offset + 1), _ => u8(rng.below(256)))
+  object.bytes[offset..offset + bytes.size].copy_from(bytes)
+  @heap.write(ref, offset, bytes)
+}
+
+fn Twin.set_link(edit self, id: Int, ref: Ref, target: (Int, Ref)?, edit rng: random.Rng) {
+  edit object = @objects[id]
+  if object.links.is_empty() { return }
+  index = rng.below(object.links.size)
+  object.links[index] = target.map(pair => pair.0)
+  @heap.set_link(ref, index, target.map(pair => pair.1))
+}
