@@ -3,18 +3,35 @@
 
 pub module
 
-part core/marking, core/moving
+part core/marking, core/planning, core/moving
 
 import ./core/bitmap { Bitmap, Ranks }
 import ./core/layout {
-  Address, Link, Shape, cell_size, link_slot, load_link, max_cells, ordinary_body,
+  Address, Link, Shape, cell_size, fragile_body, link_slot, load_link, max_cells, ordinary_body,
 }
+import ./core/placement { Candidate }
 import ./core/pool { Pool }
+import ./core/space { Space }
+import ./core/store { Store }
 
 // The size of a memory in bytes, up to the 16 GiB that a link can address.
 pub type MemorySize = Int where 0 <= it <= max_cells * cell_size
 
-pub data Settings { ordinary_bytes: MemorySize }
+pub type Percent = Int where 1 <= it <= 100
+pub type Positive = Int where it >= 1
+
+pub data Settings {
+  ordinary_bytes: MemorySize,
+  fragile_bytes: MemorySize,
+
+  // How much of ordinary memory a collection leaves free for new objects. Survivors have the rest.
+  nursery_percent: Percent = 50,
+
+  // For how many more collections a survivor stays in ordinary memory.
+  probation: Positive = 4,
+}
+
+pub type Place = ordinary | fragile
 
 pub type Refusal = full | too_large
 
@@ -40,6 +57,10 @@ pub type Root { index: Size, serial: Int }
 // No two roots get the same serial, so one that's been released can't be taken for its successor.
 type Held { link: u32, serial: Int }
 
+// Carries a link of the fragile object `owner` to an object in ordinary memory. A collection
+// updates the bridge as the target slides, and only repairs the link once the target has moved out.
+type Bridge { owner: u32, index: u32, target: u32 }
+
 // Use a Ref or a Root only with the heap that it came from.
 pub type Heap {
   pub readonly settings: Settings,
@@ -47,13 +68,26 @@ pub type Heap {
   ordinary: List<u8>,
   top: Size = 0,  // Ordinary memory is free, and zero, from this cell up.
 
+  // Where the survivors of each of the last `probation` collections end, earliest first. Sliding
+  // keeps objects in order of age, so they needn't store one.
+  generation_ends: Deque<Size> = Deque(),
+
+  store: Store,
+  space: Space,
+  bridges: Pool<Bridge> = Pool.new(),
+
   roots: Pool<Held> = Pool.new(),
   roots_made: Int = 0,
   era: Int = 0,  // A Ref is current if it has this number.
 }
 
 pub fn Heap.new(settings: Settings) -> Heap {
-  Heap { settings, ordinary: List.filled(settings.ordinary_bytes.round_down(cell_size), u8(0)) }
+  Heap {
+    settings,
+    ordinary: List.filled(settings.ordinary_bytes.round_down(cell_size), u8(0)),
+    store: Store.new(settings.fragile_bytes.round_down(cell_size)),
+    space: Space.new(settings.fragile_bytes / cell_size),
+  }
 }
 
 // Makes an object whose links are none and whose bytes are zero. Every earlier Ref goes out of
@@ -66,9 +100,11 @@ pub fn Heap.allocate(edit self, links: Size = 0, bytes: Size = 0) -> Ref fails R
   }
 
   cells = shape.ordinary_cells()
-  if cells > @ordinary_cells() { fail :too_large }
-  if cells > @ordinary_cells() - @top { @collect() }
-  if cells > @ordinary_cells() - @top { fail :full }
+  if cells > @ordinary_cells() - @top {
+    if cells > @ordinary_cells() { fail :too_large }
+    @collect_for(cells)
+    if cells > @ordinary_cells() - @top { fail :full }
+  }
 
   at = @top
   @top += cells
@@ -76,10 +112,16 @@ pub fn Heap.allocate(edit self, links: Size = 0, bytes: Size = 0) -> Ref fails R
   @ref_to(:ordinary(at))
 }
 
-// Frees what can't be reached from a root. Every Ref goes out of date.
-pub fn Heap.collect(edit self) {
+// Frees what can't be reached from a root, and moves the rest to where it belongs. Every Ref goes
+// out of date.
+pub fn Heap.collect(edit self) { @collect_for(0) }
+
+// Collects, and tries to leave at least this many ordinary cells free.
+fn Heap.collect_for(edit self, wanted: Size) {
   @era += 1
-  @move_objects(@mark())
+  marks = @mark()
+  @sweep(marks.fragile)
+  @carry_out(@plan(marks.ordinary, wanted))
 }
 
 pub fn Heap.hold(edit self, object: Ref) -> Root {
@@ -107,27 +149,34 @@ pub fn Heap.is_held(self, root: Root) -> Bool {
 
 pub fn Heap.is_current(self, object: Ref) -> Bool { object.era == @era }
 
+pub fn Heap.place(self, object: Ref) -> Place { @locate(object).place }
+
 pub fn Heap.bytes(self, object: Ref) -> [u8] {
-  body = @locate(object)
-  shape = Shape.load(@ordinary, body)
-  @ordinary[body + shape.data_offset()..body + shape.body_size()]
+  spot = @locate(object)
+  shape = @shape(spot)
+  @memory(spot)[spot.body + shape.data_offset()..spot.body + shape.body_size()]
 }
 
 // Replaces the object's bytes from `offset` on. It panics if they'd run past the object's end.
 pub fn Heap.write(edit self, object: Ref, offset: Size, bytes: [u8]) {
-  body = @locate(object)
-  shape = Shape.load(@ordinary, body)
+  spot = @locate(object)
+  shape = @shape(spot)
   if offset + bytes.size > shape.bytes { panic("the write runs past the end of the object") }
+  if bytes.is_empty() { return }
 
-  start = body + shape.data_offset() + offset
-  @ordinary[start..start + bytes.size].copy_from(bytes)
+  start = spot.body + shape.data_offset() + offset
+  match spot.place {
+    :ordinary => @ordinary[start..start + bytes.size].copy_from(bytes)
+    :fragile => @store.write(start, bytes, :program)
+  }
 }
 
-pub fn Heap.link_count(self, object: Ref) -> Size { Shape.load(@ordinary, @locate(object)).links }
+pub fn Heap.link_count(self, object: Ref) -> Size { @shape(@locate(object)).links }
 
 // Returns the object that a link leads to. It panics if there's no link with that index.
 pub fn Heap.link(self, object: Ref, index: Size) -> Ref? {
-  match load_link(@ordinary, @slot(@locate(object), index)) {
+  spot = @locate(object)
+  match @across_bridge(load_link(@memory(spot), @slot(spot, index))) {
     :null => none
     link => @ref_to(link)
   }
@@ -136,26 +185,69 @@ pub fn Heap.link(self, object: Ref, index: Size) -> Ref? {
 pub fn Heap.set_link(edit self, object: Ref, index: Size, target: Ref?) {
   require target is not some(ref) or @is_current(ref)
 
-  slot = @slot(@locate(object), index)
-  @ordinary.store_le32(slot, target?.link else Link.null.pack())
+  spot = @locate(object)
+  slot = @slot(spot, index)
+  link = target?.link else Link.null.pack()
+  match spot.place {
+    :ordinary => @ordinary.store_le32(slot, link)
+    :fragile => @set_fragile_link(spot.body / cell_size, index, Link.unpack(link))
+  }
+}
+
+fn Heap.set_fragile_link(edit self, owner: Address, index: Size, target: Link) {
+  slot = link_slot(fragile_body(owner), index)
+  if load_link(@store.bytes, slot) is :bridge(number) {
+    if target is :ordinary(_) {
+      @bridges.at(number).target = target.pack()
+      return
+    }
+
+    @bridges.remove(number)
+  }
+
+  link = @bridge_if_needed(owner, index, target)
+  @store.write(slot, link.pack().le_bytes(), :program)
+}
+
+// Returns what a fragile object has to store in order to link to the target.
+inline fn Heap.bridge_if_needed(edit self, owner: Address, index: Size, target: Link) -> Link {
+  if target is not :ordinary(_) { return target }
+  :bridge(@bridges.add(Bridge { owner: u32(owner), index: u32(index), target: target.pack() }))
+}
+
+inline fn Heap.across_bridge(self, link: Link) -> Link {
+  if link is :bridge(number) { Link.unpack(@bridges.at(number).target) } else { link }
 }
 
 fn Heap.ordinary_cells(self) -> Size { @ordinary.size / cell_size }
 
 inline fn Heap.ref_to(self, link: Link) -> Ref { Ref { link: link.pack(), era: @era } }
 
-inline fn Heap.locate(self, object: Ref) -> Size {
+// Where an object's body is now.
+type Spot { place: Place, body: Size }
+
+inline fn Heap.locate(self, object: Ref) -> Spot {
   if not @is_current(object) {
     panic("the Ref is from before an allocation or a collection")
   }
 
   match Link.unpack(object.link) {
-    :ordinary(at) => ordinary_body(at)
-    :null => panic("a Ref is always to an object")
+    :ordinary(at) => Spot { place: :ordinary, body: ordinary_body(at) }
+    :fragile(at) => Spot { place: :fragile, body: fragile_body(at) }
+    :null | :bridge(_) => panic("a Ref leads straight to an object")
   }
 }
 
-inline fn Heap.slot(self, body: Size, index: Size) -> Size {
-  if index >= Shape.load(@ordinary, body).links { panic("the object has no link with that index") }
-  link_slot(body, index)
+inline fn Heap.memory(self, spot: Spot) -> [u8] {
+  match spot.place {
+    :ordinary => @ordinary
+    :fragile => @store.bytes
+  }
+}
+
+inline fn Heap.shape(self, spot: Spot) -> Shape { Shape.load(@memory(spot), spot.body) }
+
+inline fn Heap.slot(self, spot: Spot, index: Size) -> Size {
+  if index >= @shape(spot).links { panic("the object has no link with that index") }
+  link_slot(spot.body, index)
 }

@@ -78,7 +78,7 @@ pub fn Bitmap.find_gap(self, start: Size, size: Size) -> Size? {
 
 // Says in constant time how many of a bitmap's set bits are below a place. That's where the cell at
 // that place goes when the marked cells slide together.
-pub type Ranks { bitmap: read Bitmap, before_word: List<u32> }
+pub type Ranks { pub readonly bitmap: read Bitmap, before_word: List<u32> }
 
 pub fn Ranks.new(bitmap: Bitmap) -> Ranks {
   var before_word = List.filled(bitmap.words.size + 1, u32(0))

@@ -17,12 +17,16 @@ pub const max_cells = 1 << 30
 
 pub type Address = Int where 0 <= it < max_cells
 
-pub type Link = null | ordinary(Address)
+// A link in the fragile store never holds an ordinary address, since it would have to be repaired
+// each time that its target slid. It holds the number of a bridge, which the heap keeps elsewhere.
+pub type Link = null | ordinary(Address) | fragile(Address) | bridge(Address)
 
 pub inline fn Link.pack(self) -> u32 {
   match self {
     :null => 0
     :ordinary(at) => u32(at * 4 + 1)
+    :fragile(at) => u32(at * 4 + 2)
+    :bridge(number) => u32(number * 4 + 3)
   }
 }
 
@@ -30,7 +34,9 @@ pub inline fn Link.unpack(bits: u32) -> Link {
   at = Int(bits >> 2)
   match bits & 3 {
     0 => :null
-    else => :ordinary(at)
+    1 => :ordinary(at)
+    2 => :fragile(at)
+    else => :bridge(at)
   }
 }
 
@@ -40,6 +46,7 @@ pub inline fn load_link(memory: [u8], slot: Size) -> Link { Link.unpack(memory.l
 
 // These return the byte at which an object's body starts.
 pub fn ordinary_body(at: Address) -> Size { at * cell_size + prefix_size }
+pub fn fragile_body(at: Address) -> Size { at * cell_size }
 
 // Returns the byte at which one of a body's links starts.
 pub fn link_slot(body: Size, index: Size) -> Size { body + header_size + index * link_size }
@@ -56,3 +63,4 @@ pub fn Shape.header(self) -> u64 { u64(@links) | (u64(@bytes) << 32) }
 pub fn Shape.data_offset(self) -> Size { header_size + Int(@links) * link_size }
 pub fn Shape.body_size(self) -> Size { @data_offset() + @bytes }
 pub fn Shape.ordinary_cells(self) -> Size { (prefix_size + @body_size()).ceil_div(cell_size) }
+pub fn Shape.fragile_cells(self) -> Size { @body_size().ceil_div(cell_size) }

@@ -2,30 +2,69 @@
 
 part of fragile
 
-// Slides the marked objects down to the start of ordinary memory, keeping their order.
-fn Heap.move_objects(edit self, staying: Bitmap) {
-  ranks = Ranks.new(staying)
-  @roots.edit_each((edit held) => { held.link = moved(Link.unpack(held.link), ranks).pack() })
+// Every link is brought up to date before anything slides, since sliding overwrites the prefixes
+// that say where the departing objects go.
+fn Heap.carry_out(edit self, plan: Plan) {
+  ranks = Ranks.new(plan.staying)
+  for departure in plan.departures {
+    @ordinary.store_le32(Int(departure.from) * cell_size, departure.to)
+  }
 
+  @roots.edit_each((edit held) => { held.link = moved(held.link, @ordinary, ranks) })
+  @bridges.edit_each((edit bridge) => { bridge.target = moved(bridge.target, @ordinary, ranks) })
+  @repair_bridged_links()
+  for departure in plan.departures { @move_out(departure, ranks) }
+  @update_staying_links(plan.staying, ranks)
+  @slide(plan.staying)
+  @end_generation(ranks)
+}
+
+// Returns what a link has to become once the objects have moved.
+inline fn moved(link: u32, ordinary: [u8], staying: Ranks) -> u32 {
+  :ordinary(at) = Link.unpack(link) else return link
+  if staying.bitmap.has(at) {
+    Link.ordinary(staying.below(at)).pack()
+  } else {
+    Link.fragile(ordinary.load_le32(at * cell_size)).pack()
+  }
+}
+
+// Replaces each bridge whose target has moved out with a direct link.
+fn Heap.repair_bridged_links(edit self) {
+  @bridges.retain((edit bridge) => {
+    if Link.unpack(bridge.target) is :ordinary(_) { return true }
+    slot = link_slot(fragile_body(bridge.owner), bridge.index)
+    @store.write(slot, bridge.target.le_bytes(), :link_repair)
+    false
+  })
+}
+
+// The links are put right in ordinary memory first, so that the copy is the only fragile write.
+fn Heap.move_out(edit self, departure: Departure, staying: Ranks) {
+  body = ordinary_body(departure.from)
+  shape = Shape.load(@ordinary, body)
+  for index in 0..shape.links {
+    slot = link_slot(body, index)
+    target = Link.unpack(moved(@ordinary.load_le32(slot), @ordinary, staying))
+    link = @bridge_if_needed(departure.to, index, target)
+    @ordinary.store_le32(slot, link.pack())
+  }
+
+  @store.write(fragile_body(departure.to), @ordinary[body..body + shape.body_size()], :copying)
+}
+
+fn Heap.update_staying_links(edit self, staying: Bitmap, ranks: Ranks) {
   var at = staying.next_set(0, staying.size)
   while at < staying.size {
     body = ordinary_body(at)
     shape = Shape.load(@ordinary, body)
     for index in 0..shape.links {
       slot = link_slot(body, index)
-      @ordinary.store_le32(slot, moved(load_link(@ordinary, slot), ranks).pack())
+      @ordinary.store_le32(slot, moved(@ordinary.load_le32(slot), @ordinary, ranks))
     }
 
     at = staying.next_set(at + shape.ordinary_cells(), staying.size)
   }
-
-  @slide(staying)
-}
-
-// Returns what a link has to become once the objects have moved.
-inline fn moved(link: Link, ranks: Ranks) -> Link {
-  :ordinary(at) = link else return link
-  :ordinary(ranks.below(at))
 }
 
 // Moves each run of neighbors in one piece, and zeroes what's left over for new objects.
@@ -43,4 +82,13 @@ fn Heap.slide(edit self, staying: Bitmap) {
 
   @ordinary[to * cell_size..@top * cell_size].fill(0)
   @top = to
+}
+
+fn Heap.end_generation(edit self, staying: Ranks) {
+  if @generation_ends.size == @settings.probation { @generation_ends.pop_front() }
+  for index in 0..@generation_ends.size {
+    @generation_ends[index] = staying.below(@generation_ends[index])
+  }
+
+  @generation_ends.push_back(@top)
 }

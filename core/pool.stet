@@ -35,3 +35,10 @@ pub fn Pool.edit_each(edit self, visit: fn(edit T)) {
     if edit slot is some(entry) { visit(edit entry) }
   }
 }
+
+// Lets keep change each entry, and removes those for which it returns false.
+pub fn Pool.retain(edit self, keep: fn(edit T) -> Bool) {
+  for index in 0..@slots.size {
+    if edit @slots[index] is some(entry) and not keep(edit entry) { @remove(index) }
+  }
+}

@@ -4,7 +4,13 @@ import ./twin { Twin }
 
 test "a heap agrees with the model through random work" (seed: u32) {
   var rng = random.new(seed)
-  var twin = Twin.new(Settings { ordinary_bytes: 200 + rng.below(2000) })
+  var twin = Twin.new(Settings {
+    ordinary_bytes: 200 + rng.below(2000),
+    fragile_bytes: rng.below(if rng.below(2) == 0 { 3000 } else { 50_000 }),
+    nursery_percent: 1 + rng.below(100),
+    probation: 1 + rng.below(3),
+  })
+
   for _ in 0..400 { twin.step(edit rng) }
   _ = twin.reachable()
 }

@@ -3,7 +3,9 @@ import fragile { Heap, Settings }
 import sim
 import tasks
 
-fn small_heap() -> Heap { Heap.new(Settings { ordinary_bytes: 256 }) }
+fn small_heap() -> Heap {
+  Heap.new(Settings { ordinary_bytes: 256, fragile_bytes: 1024 })
+}
 
 test "a new object is blank, and keeps what's written to it" {
   var heap = small_heap()
