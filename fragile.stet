@@ -11,8 +11,15 @@ import ./core/layout {
 }
 import ./core/placement { Candidate }
 import ./core/pool { Pool }
+import ./core/report
 import ./core/space { Space }
 import ./core/store { Store }
+
+pub type Report = report.Report
+pub type Activity = report.Activity
+pub type Movement = report.Movement
+pub type Wear = store.Wear
+pub type Tally = store.Tally
 
 // The size of a memory in bytes, up to the 16 GiB that a link can address.
 pub type MemorySize = Int where 0 <= it <= max_cells * cell_size
@@ -79,6 +86,8 @@ pub type Heap {
   roots: Pool<Held> = Pool.new(),
   roots_made: Int = 0,
   era: Int = 0,  // A Ref is current if it has this number.
+
+  activity: Activity = Activity {},
 }
 
 pub fn Heap.new(settings: Settings) -> Heap {
@@ -119,10 +128,24 @@ pub fn Heap.collect(edit self) { @collect_for(0) }
 // Collects, and tries to leave at least this many ordinary cells free.
 fn Heap.collect_for(edit self, wanted: Size) {
   @era += 1
+  @activity.collections += 1
   marks = @mark()
   @sweep(marks.fragile)
   @carry_out(@plan(marks.ordinary, wanted))
 }
+
+pub fn Heap.report(self) -> Report {
+  Report {
+    wear: @store.wear,
+    worst_line: @store.worst_line,
+    activity: @activity,
+    ordinary_bytes_used: @top * cell_size,
+    fragile_bytes_used: @space.used_cells * cell_size,
+  }
+}
+
+// Returns how many writes each 64-byte line of the fragile store has taken.
+pub fn Heap.line_wear(self) -> [Int] { @store.line_wear }
 
 pub fn Heap.hold(edit self, object: Ref) -> Root {
   require @is_current(object)

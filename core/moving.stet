@@ -51,6 +51,7 @@ fn Heap.move_out(edit self, departure: Departure, staying: Ranks) {
   }
 
   @store.write(fragile_body(departure.to), @ordinary[body..body + shape.body_size()], :copying)
+  @activity.moved_out.add(shape.body_size())
 }
 
 fn Heap.update_staying_links(edit self, staying: Bitmap, ranks: Ranks) {

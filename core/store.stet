@@ -16,7 +16,7 @@ pub data Wear {
   link_repair: Tally = Tally {},  // The collector's pointing the way to objects that have moved
 }
 
-pub fn Wear.by(self, cause: Cause) -> edit Tally {
+fn Wear.by(self, cause: Cause) -> edit Tally {
   match cause {
     :program => @program
     :allocation => @allocation
@@ -37,6 +37,7 @@ pub fn Wear.total(self) -> Tally {
 pub type Store {
   pub readonly bytes: List<u8>,
   pub readonly line_wear: List<Int>,
+  pub readonly worst_line: Int,
   pub readonly wear: Wear,
 }
 
@@ -44,6 +45,7 @@ pub fn Store.new(size: Size) -> Store {
   Store {
     bytes: List.filled(size, u8(0)),
     line_wear: List.filled(size.ceil_div(line_size), 0),
+    worst_line: 0,
     wear: Wear {},
   }
 }
@@ -54,7 +56,10 @@ pub fn Store.write(edit self, at: Size, bytes: [u8], cause: Cause) {
   @bytes[at..at + bytes.size].copy_from(bytes)
   first = at / line_size
   end = (at + bytes.size - 1) / line_size + 1
-  for line in first..end { @line_wear[line] += 1 }
+  for line in first..end {
+    @line_wear[line] += 1
+    @worst_line = max(@worst_line, @line_wear[line])
+  }
 
   edit tally = @wear.by(cause)
   tally.writes += 1

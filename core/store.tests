@@ -3,7 +3,7 @@ test "a write wears each line that it touches once" {
   store.write(63, [1, 2], :program)
   store.write(64, [7; 64], :copying)
   store.write(199, [9], :link_repair)
-  expect store.line_wear == [1, 2, 0, 1]
+  expect store.line_wear == [1, 2, 0, 1] and store.worst_line == 2
   expect store.wear.program == Tally { writes: 1, bytes: 2, line_writes: 2 }
   expect store.wear.copying == Tally { writes: 1, bytes: 64, line_writes: 1 }
   expect store.wear.link_repair == Tally { writes: 1, bytes: 1, line_writes: 1 }

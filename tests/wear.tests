@@ -1,0 +1,79 @@
+// The wear report, against counts that were worked out by hand. A body is 8 bytes of header, 4 for
+// each link, and then the data.
+import fragile { Heap, Movement, Root, Settings, Tally, Wear }
+
+fn new_heap() -> Heap {
+  Heap.new(Settings { ordinary_bytes: 1024, fragile_bytes: 512, probation: 1 })
+}
+
+fn Heap.collect_times(edit self, times: Size) {
+  for _ in 0..times { @collect() }
+}
+
+// Moves a body of 8 + 8 + 100 bytes to the start of the store, where it covers two lines.
+fn Heap.archive_page(edit self) -> Root {
+  page = @hold(@allocate(links: 2, bytes: 100))
+  @collect_times(2)
+  page
+}
+
+const page_copy = Tally { writes: 1, bytes: 116, line_writes: 2 }
+
+test "an object that dies young costs no wear" {
+  var heap = new_heap()
+  for _ in 0..1000 { heap.write(heap.allocate(bytes: 4), 0, "junk") }
+  expect heap.report().activity.collections > 10 and heap.report().wear == Wear {}
+}
+
+test "copying and the program's writes are counted apart" {
+  var heap = new_heap()
+  page = heap.get(heap.archive_page())
+  heap.write(page, 46, "news")  // This is bytes 62 to 65 of the store.
+  heap.write(page, 0, "")
+  heap.set_link(page, 0, page)
+
+  report = heap.report()
+  expect report.wear
+    == Wear { copying: page_copy, program: Tally { writes: 2, bytes: 8, line_writes: 3 } }
+  expect heap.line_wear() == [3, 2, 0, 0, 0, 0, 0, 0] and report.worst_line == 3
+  expect report.activity.moved_out == Movement { objects: 1, bytes: 116 }
+  expect report.fragile_bytes_used == 128 and report.ordinary_bytes_used == 0
+}
+
+test "a link is repaired once, when its target moves out, and not when it slides" {
+  var heap = new_heap()
+  page = heap.archive_page()
+  _ = heap.allocate(bytes: 200)  // The caption slides over this.
+  caption = heap.allocate(bytes: 4)
+  heap.set_link(heap.get(page), 1, caption)
+  heap.collect()
+  expect heap.report().wear.link_repair == Tally {}
+
+  heap.collect_times(5)
+  one_link = Tally { writes: 1, bytes: 4, line_writes: 1 }
+  expect heap.report().wear == Wear {
+    program: one_link,
+    copying: Tally { writes: 2, bytes: 128, line_writes: 3 },
+    link_repair: one_link,
+  }
+}
+
+test "objects that move out together need no repairs" {
+  var heap = new_heap()
+  first = heap.hold(heap.allocate(links: 1))
+  second = heap.allocate(links: 1)
+  heap.set_link(second, 0, heap.get(first))
+  heap.set_link(heap.get(first), 0, second)
+  heap.collect_times(2)
+  expect heap.report().wear == Wear { copying: Tally { writes: 2, bytes: 24, line_writes: 2 } }
+}
+
+test "marking and freeing write nothing" {
+  var heap = new_heap()
+  page = heap.archive_page()
+  heap.collect_times(10)
+  heap.release(page)
+  heap.collect()
+  expect heap.report().wear == Wear { copying: page_copy }
+  expect heap.report().fragile_bytes_used == 0
+}
