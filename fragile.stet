@@ -8,12 +8,14 @@ part core/marking, core/planning, core/moving
 import ./core/bitmap { Bitmap, Ranks }
 import ./core/layout {
   Address, Link, Shape, cell_size, fragile_body, link_slot, load_link, max_cells, ordinary_body,
+  prefix_size,
 }
 import ./core/placement { Candidate }
 import ./core/pool { Pool }
 import ./core/report
 import ./core/space { Space }
 import ./core/store { Store }
+import ./core/writes { Writes }
 
 pub type Report = report.Report
 pub type Activity = report.Activity
@@ -27,6 +29,9 @@ pub type MemorySize = Int where 0 <= it <= max_cells * cell_size
 pub type Percent = Int where 1 <= it <= 100
 pub type Positive = Int where it >= 1
 
+// Placement by age is the yardstick. It counts no writes, so every survivor looks quiet.
+pub type Policy = by_writes | by_age
+
 pub data Settings {
   ordinary_bytes: MemorySize,
   fragile_bytes: MemorySize,
@@ -34,8 +39,13 @@ pub data Settings {
   // How much of ordinary memory a collection leaves free for new objects. Survivors have the rest.
   nursery_percent: Percent = 50,
 
-  // For how many more collections a survivor stays in ordinary memory.
+  // For how many more collections a survivor is watched before it can be called quiet.
   probation: Positive = 4,
+
+  // How many recent writes make an object busy. A write stays recent for one to two probations.
+  busy_writes: Positive = 4,
+
+  policy: Policy = :by_writes,
 }
 
 pub type Place = ordinary | fragile
@@ -78,6 +88,10 @@ pub type Heap {
   // Where the survivors of each of the last `probation` collections end, earliest first. Sliding
   // keeps objects in order of age, so they needn't store one.
   generation_ends: Deque<Size> = Deque(),
+
+  // Writes are counted below this cell. That leaves out new objects, since filling one in says
+  // nothing about how it'll be used.
+  watched_end: Size = 0,
 
   store: Store,
   space: Space,
@@ -187,6 +201,7 @@ pub fn Heap.write(edit self, object: Ref, offset: Size, bytes: [u8]) {
   if offset + bytes.size > shape.bytes { panic("the write runs past the end of the object") }
   if bytes.is_empty() { return }
 
+  @count_write(spot)
   start = spot.body + shape.data_offset() + offset
   match spot.place {
     :ordinary => @ordinary[start..start + bytes.size].copy_from(bytes)
@@ -210,10 +225,18 @@ pub fn Heap.set_link(edit self, object: Ref, index: Size, target: Ref?) {
 
   spot = @locate(object)
   slot = @slot(spot, index)
+  @count_write(spot)
   link = target?.link else Link.null.pack()
   match spot.place {
     :ordinary => @ordinary.store_le32(slot, link)
     :fragile => @set_fragile_link(spot.body / cell_size, index, Link.unpack(link))
+  }
+}
+
+inline fn Heap.count_write(edit self, spot: Spot) {
+  if spot.place is :ordinary and spot.body < @watched_end * cell_size {
+    prefix = spot.body - prefix_size
+    Writes.load(@ordinary, prefix).plus_one().store(edit @ordinary, prefix)
   }
 }
 

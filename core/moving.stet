@@ -17,6 +17,7 @@ fn Heap.carry_out(edit self, plan: Plan) {
   @update_staying_links(plan.staying, ranks)
   @slide(plan.staying)
   @end_generation(ranks)
+  if @activity.collections % @settings.probation == 0 { @start_period() }
 }
 
 // Returns what a link has to become once the objects have moved.
@@ -92,4 +93,14 @@ fn Heap.end_generation(edit self, staying: Ranks) {
   }
 
   @generation_ends.push_back(@top)
+  if @settings.policy is :by_writes { @watched_end = @top }
+}
+
+fn Heap.start_period(edit self) {
+  var at = 0
+  while at < @top {
+    prefix = at * cell_size
+    Writes.load(@ordinary, prefix).in_next_period().store(edit @ordinary, prefix)
+    at += Shape.load(@ordinary, ordinary_body(at)).ordinary_cells()
+  }
 }

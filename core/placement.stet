@@ -1,27 +1,34 @@
 // Decides which objects belong in ordinary memory. It only sees their numbers, and moves nothing.
 import ./layout { Address }
+import ./writes { Writes }
 
 pub data Candidate {
   at: Address,
   cells: u32,  // What it takes up in ordinary memory
+  writes: Writes,
   is_on_probation: Bool,
 }
 
 // The leaving are in the order that they should go.
 pub data Choice { keeping: List<Candidate> = [], leaving: List<Candidate> = [] }
 
-// Keeps what's on probation, as far as it fits in `room` cells. The candidates come oldest first,
-// and the oldest leave first.
-pub fn choose(candidates: [Candidate], room: Size) -> Choice {
-  var choice = Choice {}, contenders = List<Candidate>()
+// Keeps what's busy or on probation, as far as it fits in `room` cells. Those with the fewest
+// writes per byte leave first, and of those that tie, the earliest in the list.
+pub fn choose(candidates: [Candidate], room: Size, busy_writes: Int) -> Choice {
+  var choice = Choice {}, contenders = List<Candidate>(), needed = 0
   for candidate in candidates {
+    is_quiet = not candidate.is_on_probation and candidate.writes.recent() < busy_writes
+
     // One that's larger than all the room has to go anyway, so it mustn't push the others out.
-    if candidate.is_on_probation and candidate.cells <= room {
-      contenders.push(candidate)
-    } else {
+    if is_quiet or candidate.cells > room {
       choice.leaving.push(candidate)
+    } else {
+      contenders.push(candidate)
+      needed += candidate.cells
     }
   }
+
+  if needed > room { contenders.sort_with(has_fewer_writes_per_byte) }
 
   var free = room
   while contenders.last() is some(best) and best.cells <= free {
@@ -32,4 +39,9 @@ pub fn choose(candidates: [Candidate], room: Size) -> Choice {
 
   choice.leaving.append(contenders)
   choice
+}
+
+// Multiplying across keeps the comparison exact.
+fn has_fewer_writes_per_byte(a: Candidate, b: Candidate) -> Bool {
+  a.writes.recent() * b.cells < b.writes.recent() * a.cells
 }

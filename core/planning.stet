@@ -12,7 +12,8 @@ type Departure { from: u32, to: u32 }
 // Reserves the departures' places in the fragile store. An object that finds none stays.
 fn Heap.plan(edit self, take live: Bitmap, wanted: Size) -> Plan {
   nursery = (@ordinary_cells() * @settings.nursery_percent).ceil_div(100)
-  choice = placement.choose(@candidates(live), @ordinary_cells() - max(nursery, wanted))
+  room = @ordinary_cells() - max(nursery, wanted)
+  choice = placement.choose(@candidates(live), room, @settings.busy_writes)
 
   var plan = Plan { staying: live }
   for leaver in choice.leaving {
@@ -36,7 +37,14 @@ fn Heap.candidates(self, live: Bitmap) -> List<Candidate> {
   var candidates = List<Candidate>(), at = live.next_set(0, live.size)
   while at < live.size {
     cells = Shape.load(@ordinary, ordinary_body(at)).ordinary_cells()
-    candidates.push(Candidate { at, cells: u32(cells), is_on_probation: at >= probation_start })
+    writes = Writes.load(@ordinary, at * cell_size)
+    candidates.push(Candidate {
+      at,
+      cells: u32(cells),
+      writes,
+      is_on_probation: at >= probation_start,
+    })
+
     at = live.next_set(at + cells, live.size)
   }
 

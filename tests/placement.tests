@@ -1,13 +1,23 @@
 // Which memory an object is in, and when it moves.
-import fragile { Heap, Place, Root, Settings }
+import fragile { Heap, Place, Policy, Root, Settings }
 
 // Survivors have room for 512 bytes.
-fn new_heap() -> Heap {
-  Heap.new(Settings { ordinary_bytes: 1024, fragile_bytes: 8192, probation: 2 })
+fn new_heap(policy: Policy = :by_writes) -> Heap {
+  Heap.new(Settings {
+    ordinary_bytes: 1024,
+    fragile_bytes: 8192,
+    probation: 2,
+    busy_writes: 3,
+    policy,
+  })
 }
 
 // Makes an object that takes up this many bytes of ordinary memory.
 fn Heap.keep(edit self, size: Size) -> Root { @hold(@allocate(bytes: size - 16)) }
+
+fn Heap.scribble(edit self, root: Root, times: Size) {
+  for _ in 0..times { @write(@get(root), 0, "x") }
+}
 
 fn Heap.places(self, roots: [Root]) -> List<Place> { roots.map(root => @place(@get(root))) }
 
@@ -37,4 +47,44 @@ test "a full heap refuses an object, and takes it once a root is released" {
   heap.release(roots[0])
   expect heap.allocate() succeeds
   expect heap.places(roots[1..]) == [:fragile]
+}
+
+test "a busy survivor stays for as long as it's busy, unless placement is by age" {
+  policy = each(Policy.all)
+  var heap = new_heap(policy)
+  counter = heap.keep(32)
+  for _ in 0..10 {
+    heap.scribble(counter, 2)
+    heap.collect()
+  }
+
+  expect heap.places([counter]) == [if policy is :by_age { :fragile } else { :ordinary }]
+  for _ in 0..4 { heap.collect() }
+  expect heap.places([counter]) == [:fragile]
+}
+
+test "every write of a probation counts, whenever it starts, and none from before it" {
+  var heap = new_heap()
+  for _ in 0..each(0..4) { heap.collect() }
+  roots = [heap.keep(32), heap.keep(32)]
+  heap.scribble(roots[0], 100)
+  heap.collect()
+  heap.scribble(roots[0], 2)
+  heap.scribble(roots[1], 3)
+  heap.collect()
+  heap.collect()
+  expect heap.places(roots) == [:fragile, :ordinary]
+}
+
+test "when memory is short, the fewest writes per byte leave first, or by age the oldest" {
+  policy = each(Policy.all)
+  var heap = new_heap(policy)
+  roots = [heap.keep(128), heap.keep(256), heap.keep(128)]
+  heap.collect()
+  for index, times in [6, 10, 7] { heap.scribble(roots[index], times) }
+  _ = heap.keep(640)
+  expect heap.places(roots) == match policy {
+    :by_writes => [:ordinary, :fragile, :ordinary]
+    :by_age => [:fragile, :ordinary, :ordinary]
+  }
 }
