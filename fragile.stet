@@ -7,8 +7,8 @@ part core/marking, core/planning, core/moving
 
 import ./core/bitmap { Bitmap, Ranks }
 import ./core/layout {
-  Address, Link, Shape, cell_size, fragile_body, link_slot, load_link, max_cells, ordinary_body,
-  prefix_size,
+  Address, Link, Shape, cell_size, fragile_body, guest_header, guest_number, link_slot, load_link,
+  max_cells, ordinary_body, prefix_size,
 }
 import ./core/placement { Candidate }
 import ./core/pool { Pool }
@@ -78,6 +78,11 @@ type Held { link: u32, serial: Int }
 // updates the bridge as the target slides, and only repairs the link once the target has moved out.
 type Bridge { owner: u32, index: u32, target: u32 }
 
+// An object that has been brought back. It keeps its home in the fragile store, and all links to it
+// still lead there, where its header names this entry. So bringing it back takes one small write
+// however many links it has, and going home again rewrites only the lines that have changed.
+type Guest { home: u32, at: u32 }
+
 // Use a Ref or a Root only with the heap that it came from.
 pub type Heap {
   pub readonly settings: Settings,
@@ -91,11 +96,15 @@ pub type Heap {
 
   // Writes are counted below this cell. That leaves out new objects, since filling one in says
   // nothing about how it'll be used.
-  watched_end: Size = 0,
+  survivors_end: Size = 0,
 
   store: Store,
   space: Space,
   bridges: Pool<Bridge> = Pool.new(),
+  guests: Pool<Guest> = Pool.new(),
+
+  // The objects in the store that have recent writes. Counting in their headers would wear it.
+  fragile_writes: Map<u32, Writes> = Map(),
 
   roots: Pool<Held> = Pool.new(),
   roots_made: Int = 0,
@@ -234,9 +243,17 @@ pub fn Heap.set_link(edit self, object: Ref, index: Size, target: Ref?) {
 }
 
 inline fn Heap.count_write(edit self, spot: Spot) {
-  if spot.place is :ordinary and spot.body < @watched_end * cell_size {
-    prefix = spot.body - prefix_size
-    Writes.load(@ordinary, prefix).plus_one().store(edit @ordinary, prefix)
+  if @settings.policy is :by_age { return }
+
+  match spot.place {
+    :ordinary => if spot.body < @survivors_end * cell_size {
+      prefix = spot.body - prefix_size
+      Writes.load(@ordinary, prefix).plus_one().store(edit @ordinary, prefix)
+    }
+    :fragile => {
+      edit writes = @fragile_writes.get_or_insert(u32(spot.body / cell_size), Writes {})
+      writes = writes.plus_one()
+    }
   }
 }
 
@@ -279,9 +296,15 @@ inline fn Heap.locate(self, object: Ref) -> Spot {
 
   match Link.unpack(object.link) {
     :ordinary(at) => Spot { place: :ordinary, body: ordinary_body(at) }
-    :fragile(at) => Spot { place: :fragile, body: fragile_body(at) }
+    :fragile(at) => @locate_from_home(at)
     :null | :bridge(_) => panic("a Ref leads straight to an object")
   }
+}
+
+inline fn Heap.locate_from_home(self, home: Address) -> Spot {
+  body = fragile_body(home)
+  number = guest_number(@store.bytes, body) else return Spot { place: :fragile, body }
+  Spot { place: :ordinary, body: ordinary_body(@guests.at(number).at) }
 }
 
 inline fn Heap.memory(self, spot: Spot) -> [u8] {

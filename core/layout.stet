@@ -64,3 +64,16 @@ pub fn Shape.data_offset(self) -> Size { header_size + Int(@links) * link_size }
 pub fn Shape.body_size(self) -> Size { @data_offset() + @bytes }
 pub fn Shape.ordinary_cells(self) -> Size { (prefix_size + @body_size()).ceil_div(cell_size) }
 pub fn Shape.fragile_cells(self) -> Size { @body_size().ceil_div(cell_size) }
+
+// No object has this many links, since they wouldn't fit in a memory. In a fragile header it means
+// that the object is a guest in ordinary memory, and the other half says which guest.
+const guest_sign = u32.max_value()
+
+pub fn guest_header(number: Size) -> u64 {
+  Shape { links: guest_sign, bytes: u32(number) }.header()
+}
+
+pub inline fn guest_number(memory: [u8], body: Size) -> Size? {
+  header = Shape.load(memory, body)
+  if header.links == guest_sign { header.bytes } else { none }
+}

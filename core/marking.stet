@@ -2,13 +2,13 @@
 
 part of fragile
 
-// The cells of each memory that hold live objects.
+// The cells of each memory that hold live objects. A guest is marked at its home alone.
 type Marks { ordinary: Bitmap, fragile: Bitmap }
 
 // This can only read the heap, so it can't write to the fragile store.
 fn Heap.mark(self) -> Marks {
   var marker = Marker { ordinary: Bitmap.new(@top), fragile: Bitmap.new(@space.used.size) }
-  @roots.each(held => marker.reach(Link.unpack(held.link)))
+  @roots.each((_, held) => marker.reach(Link.unpack(held.link)))
 
   while marker.pending.pop() is some(next) {
     match Link.unpack(next) {
@@ -17,7 +17,7 @@ fn Heap.mark(self) -> Marks {
         marker.ordinary.add_range(at, at + shape.ordinary_cells())
       }
       :fragile(at) => {
-        shape = @scan(edit marker, Spot { place: :fragile, body: fragile_body(at) })
+        shape = @scan(edit marker, @locate_from_home(at))
         marker.fragile.add_range(at, at + shape.fragile_cells())
       }
       :null | :bridge(_) => panic("only objects are queued")
@@ -55,5 +55,7 @@ inline fn Marker.reach(edit self, link: Link) {
 // Frees the fragile objects that weren't marked, along with what's kept on their behalf.
 fn Heap.sweep(edit self, take live: Bitmap) {
   @bridges.retain((edit bridge) => live.has(bridge.owner))
+  @guests.retain((edit guest) => live.has(guest.home))
+  @fragile_writes.retain((at, _) => live.has(at))
   @space.keep_only(live)
 }

@@ -7,15 +7,20 @@ part of fragile
 fn Heap.carry_out(edit self, plan: Plan) {
   ranks = Ranks.new(plan.staying)
   for departure in plan.departures {
-    @ordinary.store_le32(Int(departure.from) * cell_size, departure.to)
+    @ordinary.store_le32(departure.object.at * cell_size, departure.to)
   }
 
   @roots.edit_each((edit held) => { held.link = moved(held.link, @ordinary, ranks) })
   @bridges.edit_each((edit bridge) => { bridge.target = moved(bridge.target, @ordinary, ranks) })
-  @repair_bridged_links()
   for departure in plan.departures { @move_out(departure, ranks) }
+  @guests.edit_each((edit guest) => { guest.at = u32(ranks.below(guest.at)) })
   @update_staying_links(plan.staying, ranks)
   @slide(plan.staying)
+
+  // Those that come back go on top, so they start a new probation. They go before the repairs,
+  // since their own links then need none.
+  for object in plan.returning { @bring_back(object) }
+  @repair_bridged_links()
   @end_generation(ranks)
   if @activity.collections % @settings.probation == 0 { @start_period() }
 }
@@ -42,7 +47,7 @@ fn Heap.repair_bridged_links(edit self) {
 
 // The links are put right in ordinary memory first, so that the copy is the only fragile write.
 fn Heap.move_out(edit self, departure: Departure, staying: Ranks) {
-  body = ordinary_body(departure.from)
+  body = ordinary_body(departure.object.at)
   shape = Shape.load(@ordinary, body)
   for index in 0..shape.links {
     slot = link_slot(body, index)
@@ -51,8 +56,36 @@ fn Heap.move_out(edit self, departure: Departure, staying: Ranks) {
     @ordinary.store_le32(slot, link.pack())
   }
 
-  @store.write(fragile_body(departure.to), @ordinary[body..body + shape.body_size()], :copying)
+  contents = @ordinary[body..body + shape.body_size()]
+  if departure.object.standing is :guest(number) {
+    @store.write_changes(fragile_body(departure.to), contents, :copying)
+    @guests.remove(number)
+  } else {
+    @store.write(fragile_body(departure.to), contents, :copying)
+  }
+
+  writes = departure.object.writes
+  if writes.recent() > 0 { @fragile_writes[departure.to] = writes }
   @activity.moved_out.add(shape.body_size())
+}
+
+fn Heap.bring_back(edit self, object: Candidate) {
+  home = fragile_body(object.at)
+  shape = Shape.load(@store.bytes, home)
+  body = ordinary_body(@top)
+  @ordinary[body..body + shape.body_size()].copy_from(@store.bytes[home..home + shape.body_size()])
+  for index in 0..shape.links {
+    slot = link_slot(body, index)
+    :bridge(number) = load_link(@ordinary, slot) else continue
+    @ordinary.store_le32(slot, @bridges.remove(number).target)
+  }
+
+  object.writes.store(edit @ordinary, body - prefix_size)
+  @fragile_writes.swap_remove(u32(object.at))
+  number = @guests.add(Guest { home: u32(object.at), at: u32(@top) })
+  @store.write(home, guest_header(number).le_bytes(), :link_repair)
+  @top += object.cells
+  @activity.brought_back.add(shape.body_size())
 }
 
 fn Heap.update_staying_links(edit self, staying: Bitmap, ranks: Ranks) {
@@ -93,7 +126,7 @@ fn Heap.end_generation(edit self, staying: Ranks) {
   }
 
   @generation_ends.push_back(@top)
-  if @settings.policy is :by_writes { @watched_end = @top }
+  @survivors_end = @top
 }
 
 fn Heap.start_period(edit self) {
@@ -101,6 +134,9 @@ fn Heap.start_period(edit self) {
   while at < @top {
     prefix = at * cell_size
     Writes.load(@ordinary, prefix).in_next_period().store(edit @ordinary, prefix)
-    at += Shape.load(@ordinary, ordinary_body(at)).ordinary_cells()
+    at += @ordinary_shape(at).ordinary_cells()
   }
+
+  for _, edit writes in @fragile_writes { writes = writes.in_next_period() }
+  @fragile_writes.retain((_, writes) => writes.recent() > 0)
 }

@@ -2,14 +2,20 @@
 import ./layout { Address }
 import ./writes { Writes }
 
+pub type Standing =
+  | resident    // In ordinary memory, which it has never left
+  | guest(u32)  // Back in ordinary memory, under this number
+  | away        // In the fragile store
+
 pub data Candidate {
-  at: Address,
+  at: Address,  // In the memory that it's in
+  standing: Standing = :resident,
   cells: u32,  // What it takes up in ordinary memory
   writes: Writes,
   is_on_probation: Bool,
 }
 
-// The leaving are in the order that they should go.
+// What's kept includes those that come back. The leaving are in the order that they should go.
 pub data Choice { keeping: List<Candidate> = [], leaving: List<Candidate> = [] }
 
 // Keeps what's busy or on probation, as far as it fits in `room` cells. Those with the fewest
@@ -21,7 +27,7 @@ pub fn choose(candidates: [Candidate], room: Size, busy_writes: Int) -> Choice {
 
     // One that's larger than all the room has to go anyway, so it mustn't push the others out.
     if is_quiet or candidate.cells > room {
-      choice.leaving.push(candidate)
+      if candidate.standing is not :away { choice.leaving.push(candidate) }
     } else {
       contenders.push(candidate)
       needed += candidate.cells
@@ -31,12 +37,18 @@ pub fn choose(candidates: [Candidate], room: Size, busy_writes: Int) -> Choice {
   if needed > room { contenders.sort_with(has_fewer_writes_per_byte) }
 
   var free = room
-  while contenders.last() is some(best) and best.cells <= free {
-    free -= best.cells
-    choice.keeping.push(best)
+  while contenders.last() is some(best) {
+    if best.cells <= free {
+      free -= best.cells
+      choice.keeping.push(best)
+    } else if best.standing is not :away {
+      break  // This one has to leave, and so do all that have fewer writes per byte.
+    }
+
     contenders.pop()
   }
 
+  contenders.retain(candidate => candidate.standing is not :away)
   choice.leaving.append(contenders)
   choice
 }

@@ -39,3 +39,10 @@ test "the largest counts and sizes are compared exactly" {
   larger = Candidate { ..young(2, 1 << 30), writes: most }
   expect leaving([smaller, larger], 1 << 30) == [2]
 }
+
+test "a busy object comes back in place of quieter ones, but not if that wouldn't be enough" {
+  away = Candidate { ..settled(1, 4, 40), standing: :away }
+  candidates = [away, young(2, 2), settled(3, 2, 90)]
+  expect choose(candidates, 6, 3).keeping.has(away) and leaving(candidates, 6) == [2]
+  expect not choose(candidates, 5, 3).keeping.has(away) and leaving(candidates, 5) == []
+}

@@ -5,9 +5,10 @@ part of fragile
 type Plan {
   staying: Bitmap,  // The ordinary cells of the objects that stay
   departures: List<Departure> = [],
+  returning: List<Candidate> = [],
 }
 
-type Departure { from: u32, to: u32 }
+type Departure { object: Candidate, to: u32 }
 
 // Reserves the departures' places in the fragile store. An object that finds none stays.
 fn Heap.plan(edit self, take live: Bitmap, wanted: Size) -> Plan {
@@ -16,37 +17,65 @@ fn Heap.plan(edit self, take live: Bitmap, wanted: Size) -> Plan {
   choice = placement.choose(@candidates(live), room, @settings.busy_writes)
 
   var plan = Plan { staying: live }
-  for leaver in choice.leaving {
-    shape = Shape.load(@ordinary, ordinary_body(leaver.at))
-    to = @space.reserve(shape.fragile_cells()) else continue
-    plan.departures.push(Departure { from: u32(leaver.at), to: u32(to) })
-    plan.staying.remove_range(leaver.at, leaver.at + leaver.cells)
+  @guests.each((_, guest) => {
+    plan.staying.add_range(guest.at, guest.at + @ordinary_shape(guest.at).ordinary_cells())
+  })
+
+  for object in choice.leaving {
+    to = @find_home(object) else continue
+    plan.departures.push(Departure { object, to: u32(to) })
+    plan.staying.remove_range(object.at, object.at + object.cells)
+  }
+
+  // If some couldn't leave, there may not be room for all that were to come back.
+  var free = room - plan.staying.count()
+  for object in choice.keeping {
+    if object.standing is :away and object.cells <= free {
+      plan.returning.push(object)
+      free -= object.cells
+    }
   }
 
   plan
 }
 
-// Lists the live objects in ordinary memory, oldest first.
+fn Heap.find_home(edit self, object: Candidate) -> Address? {
+  if object.standing is :guest(number) { return @guests.at(number).home }
+  @space.reserve(@ordinary_shape(object.at).fragile_cells())
+}
+
+// The order settles ties, by what's cheapest to be without: first those that are out already, then
+// the guests, which have little to write, and then the residents from oldest to youngest.
 fn Heap.candidates(self, live: Bitmap) -> List<Candidate> {
-  probation_start = if @generation_ends.size < @settings.probation {
-    0
-  } else {
-    @generation_ends[0]
+  var candidates = List<Candidate>()
+  for at, writes in @fragile_writes {
+    if writes.recent() < @settings.busy_writes { continue }
+    cells = u32(Shape.load(@store.bytes, fragile_body(at)).ordinary_cells())
+    candidates.push(Candidate { at, standing: :away, cells, writes, is_on_probation: false })
   }
 
-  var candidates = List<Candidate>(), at = live.next_set(0, live.size)
-  while at < live.size {
-    cells = Shape.load(@ordinary, ordinary_body(at)).ordinary_cells()
-    writes = Writes.load(@ordinary, at * cell_size)
-    candidates.push(Candidate {
-      at,
-      cells: u32(cells),
-      writes,
-      is_on_probation: at >= probation_start,
-    })
+  @guests.each((number, guest) => candidates.push(@candidate(guest.at, :guest(u32(number)))))
 
-    at = live.next_set(at + cells, live.size)
+  var at = live.next_set(0, live.size)
+  while at < live.size {
+    resident = @candidate(at, :resident)
+    candidates.push(resident)
+    at = live.next_set(at + resident.cells, live.size)
   }
 
   candidates
+}
+
+inline fn Heap.candidate(self, at: Address, standing: placement.Standing) -> Candidate {
+  Candidate {
+    at,
+    standing,
+    cells: u32(@ordinary_shape(at).ordinary_cells()),
+    writes: Writes.load(@ordinary, at * cell_size),
+    is_on_probation: @generation_ends.size < @settings.probation or at >= @generation_ends[0],
+  }
+}
+
+inline fn Heap.ordinary_shape(self, at: Address) -> Shape {
+  Shape.load(@ordinary, ordinary_body(at))
 }

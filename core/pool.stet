@@ -24,9 +24,9 @@ pub fn Pool.remove(edit self, index: Size) -> ignorable T {
   entry
 }
 
-pub fn Pool.each(self, visit: fn(T)) {
-  for slot in @slots {
-    if slot is some(entry) { visit(entry) }
+pub fn Pool.each(self, visit: fn(Size, T)) {
+  for index, slot in @slots {
+    if slot is some(entry) { visit(index, entry) }
   }
 }
 

@@ -9,7 +9,11 @@ pub fn Movement.add(edit self, bytes: Size) {
   @bytes += bytes
 }
 
-pub data Activity { collections: Int = 0, moved_out: Movement = Movement {} }
+pub data Activity {
+  collections: Int = 0,
+  moved_out: Movement = Movement {},
+  brought_back: Movement = Movement {},
+}
 
 pub data Report {
   wear: Wear,

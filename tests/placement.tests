@@ -88,3 +88,20 @@ test "when memory is short, the fewest writes per byte leave first, or by age th
     :by_age => [:fragile, :ordinary, :ordinary]
   }
 }
+
+test "an object that turns busy comes back at the next collection, and leaves when it's quiet" {
+  var heap = new_heap()
+  score = heap.keep(32)
+  for _ in 0..3 { heap.collect() }
+  heap.scribble(score, 2)
+  heap.collect()
+  expect heap.places([score]) == [:fragile]
+
+  heap.scribble(score, 1)
+  heap.collect()
+  expect heap.places([score]) == [:ordinary]
+  heap.collect()
+  expect heap.places([score]) == [:ordinary]
+  heap.collect()
+  expect heap.places([score]) == [:fragile]
+}

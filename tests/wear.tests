@@ -77,3 +77,24 @@ test "marking and freeing write nothing" {
   expect heap.report().wear == Wear { copying: page_copy }
   expect heap.report().fragile_bytes_used == 0
 }
+
+test "a visit to ordinary memory writes a header, and then only the lines that changed" {
+  var heap = new_heap()
+  page = heap.hold(heap.allocate(bytes: 248))  // The body covers four lines.
+  heap.collect_times(2)
+  for _ in 0..4 { heap.write(heap.get(page), 0, "a") }
+  heap.collect()
+  for _ in 0..1000 { heap.write(heap.get(page), 130, "b") }
+  heap.collect_times(3)
+
+  report = heap.report()
+  expect report.activity.brought_back == Movement { objects: 1, bytes: 256 }
+  expect report.activity.moved_out == Movement { objects: 2, bytes: 512 }
+  expect report.wear == Wear {
+    program: Tally { writes: 4, bytes: 4, line_writes: 4 },
+    copying: Tally { writes: 3, bytes: 256 + 64 + 64, line_writes: 6 },
+    link_repair: Tally { writes: 1, bytes: 8, line_writes: 1 },
+  }
+
+  expect heap.line_wear() == [7, 1, 2, 1, 0, 0, 0, 0]
+}
