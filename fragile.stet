@@ -100,6 +100,7 @@ pub type Heap {
 
   store: Store,
   space: Space,
+  cells_after_sweep: Size = 0,
   bridges: Pool<Bridge> = Pool.new(),
   guests: Pool<Guest> = Pool.new(),
 
@@ -134,7 +135,7 @@ pub fn Heap.allocate(edit self, links: Size = 0, bytes: Size = 0) -> Ref fails R
   cells = shape.ordinary_cells()
   if cells > @ordinary_cells() - @top {
     if cells > @ordinary_cells() { fail :too_large }
-    @collect_for(cells)
+    @collect_for(cells, @scope_due())
     if cells > @ordinary_cells() - @top { fail :full }
   }
 
@@ -144,17 +145,31 @@ pub fn Heap.allocate(edit self, links: Size = 0, bytes: Size = 0) -> Ref fails R
   @ref_to(:ordinary(at))
 }
 
-// Frees what can't be reached from a root, and moves the rest to where it belongs. Every Ref goes
-// out of date.
-pub fn Heap.collect(edit self) { @collect_for(0) }
+// Runs a collection, as `allocate` does when ordinary memory is full. It frees ordinary garbage and
+// moves objects to where they belong, but seldom looks for garbage in the fragile store. Every Ref
+// goes out of date.
+pub fn Heap.collect(edit self) { @collect_for(0, @scope_due()) }
+
+// Like `collect`, but frees everything that can't be reached from a root, in both memories.
+pub fn Heap.collect_all(edit self) { @collect_for(0, :full) }
+
+// A partial collection takes every fragile object to be alive, and so needn't look at any.
+type Scope = partial | full
+
+// Waiting for the store's contents to double keeps the cost of marking in proportion to its growth.
+fn Heap.scope_due(self) -> Scope {
+  if @space.used_cells > 2 * @cells_after_sweep + @ordinary_cells() { :full } else { :partial }
+}
 
 // Collects, and tries to leave at least this many ordinary cells free.
-fn Heap.collect_for(edit self, wanted: Size) {
+fn Heap.collect_for(edit self, wanted: Size, scope: Scope) {
   @era += 1
   @activity.collections += 1
-  marks = @mark()
-  @sweep(marks.fragile)
-  @carry_out(@plan(marks.ordinary, wanted))
+  var plan = @plan(@find_live(scope), wanted)
+
+  // Sweeping also drops the places that the first plan reserved.
+  if plan.lacks_room and scope is :partial { plan = @plan(@find_live(:full), wanted) }
+  @carry_out(plan)
 }
 
 pub fn Heap.report(self) -> Report {

@@ -6,6 +6,7 @@ type Plan {
   staying: Bitmap,  // The ordinary cells of the objects that stay
   departures: List<Departure> = [],
   returning: List<Candidate> = [],
+  lacks_room: Bool = false,  // Whether the fragile store turned any away
 }
 
 type Departure { object: Candidate, to: u32 }
@@ -22,7 +23,11 @@ fn Heap.plan(edit self, take live: Bitmap, wanted: Size) -> Plan {
   })
 
   for object in choice.leaving {
-    to = @find_home(object) else continue
+    to = @find_home(object) else {
+      plan.lacks_room = true
+      continue
+    }
+
     plan.departures.push(Departure { object, to: u32(to) })
     plan.staying.remove_range(object.at, object.at + object.cells)
   }

@@ -105,3 +105,16 @@ test "an object that turns busy comes back at the next collection, and leaves wh
   heap.collect()
   expect heap.places([score]) == [:fragile]
 }
+
+test "the store is swept as garbage builds up, and not at every collection" {
+  var heap = Heap.new(Settings { ordinary_bytes: 1024, fragile_bytes: 1 << 20, probation: 1 })
+  for _ in 0..200 {
+    page = heap.keep(128)
+    heap.collect()
+    heap.collect()
+    heap.release(page)
+    expect heap.report().fragile_bytes_used <= 1024 + 3 * 128
+  }
+
+  expect heap.report().activity.full_collections <= 200 / 8
+}

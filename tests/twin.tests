@@ -49,7 +49,8 @@ pub fn Twin.step(edit self, edit rng: random.Rng) {
     50..=74 => @set_link(id, ref, (live.key_at(other), live.value_at(other)), edit rng)
     75..=78 => @set_link(id, ref, none, edit rng)
     79..=81 => @roots.push((live.key_at(other), @heap.hold(live.value_at(other))))
-    82..=96 => @heap.release(@roots.swap_remove(rng.below(@roots.size)).1)
+    82..=95 => @heap.release(@roots.swap_remove(rng.below(@roots.size)).1)
+    96 => @heap.collect_all()
     else => @heap.collect()
   }
 }

@@ -72,8 +72,9 @@ test "marking and freeing write nothing" {
   var heap = new_heap()
   page = heap.archive_page()
   heap.collect_times(10)
+  heap.collect_all()
   heap.release(page)
-  heap.collect()
+  heap.collect_all()
   expect heap.report().wear == Wear { copying: page_copy }
   expect heap.report().fragile_bytes_used == 0
 }
