@@ -7,8 +7,8 @@ part core/marking, core/planning, core/moving
 
 import ./core/bitmap { Bitmap, Ranks }
 import ./core/layout {
-  Address, Link, Shape, cell_size, fragile_body, guest_header, guest_number, link_slot, load_link,
-  max_cells, ordinary_body, prefix_size,
+  Address, Link, Shape, cell_size, fragile_body, guest_header, guest_number, header_size, link_slot,
+  load_link, max_cells, ordinary_body, prefix_size,
 }
 import ./core/placement { Candidate }
 import ./core/pool { Pool }
@@ -134,7 +134,7 @@ pub fn Heap.allocate(edit self, links: Size = 0, bytes: Size = 0) -> Ref fails R
 
   cells = shape.ordinary_cells()
   if cells > @ordinary_cells() - @top {
-    if cells > @ordinary_cells() { fail :too_large }
+    if cells > @ordinary_cells() { return @allocate_in_store(shape) }
     @collect_for(cells, @scope_due())
     if cells > @ordinary_cells() - @top { fail :full }
   }
@@ -143,6 +143,21 @@ pub fn Heap.allocate(edit self, links: Size = 0, bytes: Size = 0) -> Ref fails R
   @top += cells
   @ordinary.store_le64(ordinary_body(at), shape.header())
   @ref_to(:ordinary(at))
+}
+
+// An object that's larger than all of ordinary memory has to start in the fragile store.
+fn Heap.allocate_in_store(edit self, shape: Shape) -> Ref fails Refusal {
+  cells = shape.fragile_cells()
+  if cells > @space.used.size { fail :too_large }
+  at = @space.reserve(cells) else {
+    @collect_all()
+    @space.reserve(cells) else fail :full
+  }
+
+  body = fragile_body(at)
+  @store.write(body, shape.header().le_bytes(), :allocation)
+  @store.clear(body + header_size, shape.body_size() - header_size, :allocation)
+  @ref_to(:fragile(at))
 }
 
 // Runs a collection, as `allocate` does when ordinary memory is full. It frees ordinary garbage and

@@ -72,12 +72,24 @@ pub fn Store.write(edit self, at: Size, bytes: [u8], cause: Cause) {
 pub fn Store.write_changes(edit self, at: Size, bytes: [u8], cause: Cause) {
   require at + bytes.size <= @bytes.size
 
-  var done = 0
-  while done < bytes.size {
-    start = at + done
-    size = min(line_size - start % line_size, bytes.size - done)
-    piece = bytes[done..done + size]
-    if @bytes[start..start + size] != piece { @write(start, piece, cause) }
-    done += size
+  each_piece(at, bytes.size, (start, end) => {
+    piece = bytes[start..end]
+    if @bytes[at + start..at + end] != piece { @write(at + start, piece, cause) }
+  })
+}
+
+// Sets bytes to zero, and skips the lines where they're zero already.
+pub fn Store.clear(edit self, at: Size, size: Size, cause: Cause) {
+  zeros = [u8(0); line_size]
+  each_piece(at, size, (start, end) => @write_changes(at + start, zeros[..end - start], cause))
+}
+
+// Cuts the `size` bytes from `at` where the lines end. The pieces' offsets count from `at`.
+pub inline fn each_piece(at: Size, size: Size, visit: fn(Size, Size)) {
+  var start = 0
+  while start < size {
+    end = min(start + line_size - (at + start) % line_size, size)
+    visit(start, end)
+    start = end
   }
 }

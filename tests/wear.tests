@@ -99,3 +99,20 @@ test "a visit to ordinary memory writes a header, and then only the lines that c
 
   expect heap.line_wear() == [7, 1, 2, 1, 0, 0, 0, 0]
 }
+
+test "an object that's too large for ordinary memory starts in the store, and blank" {
+  var heap = Heap.new(Settings { ordinary_bytes: 64, fragile_bytes: 256 })
+  film = heap.allocate(bytes: 248)
+  expect heap.place(film) == :fragile
+  expect heap.report().wear == Wear { allocation: Tally { writes: 1, bytes: 8, line_writes: 1 } }
+  heap.write(film, 130, "reel")
+
+  // This takes the first one's place, and has one line to clear.
+  remake = heap.allocate(bytes: 248)
+  expect heap.bytes(remake) == List.filled(248, u8(0))
+  expect heap.report().wear.allocation == Tally { writes: 3, bytes: 8 + 8 + 64, line_writes: 3 }
+
+  _ = heap.hold(remake)
+  expect heap.allocate(bytes: 100) fails :full
+  expect heap.allocate(bytes: 249) fails :too_large
+}
