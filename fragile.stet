@@ -3,12 +3,12 @@
 
 pub module
 
-part core/marking, core/planning, core/moving
+part core/marking, core/planning, core/moving, core/compacting
 
 import ./core/bitmap { Bitmap, Ranks }
 import ./core/layout {
-  Address, Link, Shape, cell_size, fragile_body, guest_header, guest_number, header_size, link_slot,
-  load_link, max_cells, ordinary_body, prefix_size,
+  Address, Link, Shape, cell_size, fragile_body, guest_header, guest_number, header_size, link_size,
+  link_slot, load_link, max_cells, ordinary_body, prefix_size,
 }
 import ./core/placement { Candidate }
 import ./core/pool { Pool }
@@ -133,10 +133,9 @@ pub fn Heap.allocate(edit self, links: Size = 0, bytes: Size = 0) -> Ref fails R
   }
 
   cells = shape.ordinary_cells()
-  if cells > @ordinary_cells() - @top {
+  if cells > @free_cells() {
     if cells > @ordinary_cells() { return @allocate_in_store(shape) }
-    @collect_for(cells, @scope_due())
-    if cells > @ordinary_cells() - @top { fail :full }
+    @make_room(cells)
   }
 
   at = @top
@@ -145,19 +144,34 @@ pub fn Heap.allocate(edit self, links: Size = 0, bytes: Size = 0) -> Ref fails R
   @ref_to(:ordinary(at))
 }
 
+fn Heap.make_room(edit self, cells: Size) fails Refusal {
+  turned_away = @collect_for(cells, @scope_due())
+  if cells <= @free_cells() { return }
+  if cells > @free_cells() + @gain_from_compacting(turned_away) { fail :full }
+
+  @compact_store()
+  @collect_for(cells, :partial)
+  if cells > @free_cells() { fail :full }
+}
+
 // An object that's larger than all of ordinary memory has to start in the fragile store.
 fn Heap.allocate_in_store(edit self, shape: Shape) -> Ref fails Refusal {
   cells = shape.fragile_cells()
   if cells > @space.used.size { fail :too_large }
-  at = @space.reserve(cells) else {
-    @collect_all()
-    @space.reserve(cells) else fail :full
-  }
-
+  at = @reserve_in_store(cells) else fail :full
   body = fragile_body(at)
   @store.write(body, shape.header().le_bytes(), :allocation)
   @store.clear(body + header_size, shape.body_size() - header_size, :allocation)
   @ref_to(:fragile(at))
+}
+
+fn Heap.reserve_in_store(edit self, cells: Size) -> Address? {
+  if @space.reserve(cells) is some(at) { return at }
+  @collect_all()
+  if @space.reserve(cells) is some(at) { return at }
+  if cells > @space.free_cells() { return none }
+  @compact_store()
+  @space.reserve(cells)
 }
 
 // Runs a collection, as `allocate` does when ordinary memory is full. It frees ordinary garbage and
@@ -176,15 +190,20 @@ fn Heap.scope_due(self) -> Scope {
   if @space.used_cells > 2 * @cells_after_sweep + @ordinary_cells() { :full } else { :partial }
 }
 
-// Collects, and tries to leave at least this many ordinary cells free.
-fn Heap.collect_for(edit self, wanted: Size, scope: Scope) {
+// Collects, and tries to leave at least this many ordinary cells free. Returns the objects that the
+// fragile store had no gap for, even after a sweep.
+fn Heap.collect_for(edit self, wanted: Size, scope: Scope) -> ignorable List<Shape> {
   @era += 1
   @activity.collections += 1
   var plan = @plan(@find_live(scope), wanted)
 
   // Sweeping also drops the places that the first plan reserved.
-  if plan.lacks_room and scope is :partial { plan = @plan(@find_live(:full), wanted) }
+  if not plan.turned_away.is_empty() and scope is :partial {
+    plan = @plan(@find_live(:full), wanted)
+  }
+
   @carry_out(plan)
+  plan.turned_away
 }
 
 pub fn Heap.report(self) -> Report {
@@ -313,6 +332,8 @@ inline fn Heap.across_bridge(self, link: Link) -> Link {
 }
 
 fn Heap.ordinary_cells(self) -> Size { @ordinary.size / cell_size }
+
+fn Heap.free_cells(self) -> Size { @ordinary_cells() - @top }
 
 inline fn Heap.ref_to(self, link: Link) -> Ref { Ref { link: link.pack(), era: @era } }
 

@@ -130,13 +130,20 @@ fn Heap.end_generation(edit self, staying: Ranks) {
 }
 
 fn Heap.start_period(edit self) {
-  var at = 0
-  while at < @top {
-    prefix = at * cell_size
-    Writes.load(@ordinary, prefix).in_next_period().store(edit @ordinary, prefix)
-    at += @ordinary_shape(at).ordinary_cells()
-  }
+  @each_ordinary_object((edit memory, body, _) => {
+    prefix = body - prefix_size
+    Writes.load(memory, prefix).in_next_period().store(edit memory, prefix)
+  })
 
   for _, edit writes in @fragile_writes { writes = writes.in_next_period() }
   @fragile_writes.retain((_, writes) => writes.recent() > 0)
+}
+
+inline fn Heap.each_ordinary_object(edit self, visit: fn(edit [u8], Size, Shape)) {
+  var at = 0
+  while at < @top {
+    shape = @ordinary_shape(at)
+    visit(edit @ordinary, ordinary_body(at), shape)
+    at += shape.ordinary_cells()
+  }
 }

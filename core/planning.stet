@@ -6,7 +6,7 @@ type Plan {
   staying: Bitmap,  // The ordinary cells of the objects that stay
   departures: List<Departure> = [],
   returning: List<Candidate> = [],
-  lacks_room: Bool = false,  // Whether the fragile store turned any away
+  turned_away: List<Shape> = [],  // Those that were to leave, but found no gap in the store
 }
 
 type Departure { object: Candidate, to: u32 }
@@ -24,7 +24,7 @@ fn Heap.plan(edit self, take live: Bitmap, wanted: Size) -> Plan {
 
   for object in choice.leaving {
     to = @find_home(object) else {
-      plan.lacks_room = true
+      plan.turned_away.push(@ordinary_shape(object.at))
       continue
     }
 

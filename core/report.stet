@@ -12,6 +12,7 @@ pub fn Movement.add(edit self, bytes: Size) {
 pub data Activity {
   collections: Int = 0,
   full_collections: Int = 0,  // Those that also marked the fragile store
+  compactions: Int = 0,       // Of the fragile store
   moved_out: Movement = Movement {},
   brought_back: Movement = Movement {},
 }

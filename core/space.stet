@@ -41,3 +41,14 @@ pub fn Space.keep_only(edit self, take live: Bitmap) {
   @gap_limit = live.size - @used_cells
   @used = live
 }
+
+pub fn Space.free_cells(self) -> Size { @used.size - @used_cells }
+
+// Gathers the used cells at the start of the store, and returns where they were.
+pub fn Space.pack(edit self) -> Bitmap {
+  scattered = replace(edit @used, Bitmap.new(@used.size))
+  if @used_cells > 0 { @used.add_range(0, @used_cells) }
+  @cursor = @used_cells
+  @gap_limit = @free_cells()
+  scattered
+}

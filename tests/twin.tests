@@ -5,6 +5,9 @@ import random
 
 pub data Object { bytes: List<u8>, links: List<Int?> }
 
+fn Object.body_size(self) -> Int { 8 + 4 * @links.size + @bytes.size }
+fn Object.fragile_size(self) -> Int { @body_size().round_up(16) }
+
 pub data Twin { heap: Heap, objects: List<Object> = [], roots: List<(Int, Root)> = [] }
 
 pub fn Twin.new(settings: Settings) -> Twin { Twin { heap: Heap.new(settings) } }
@@ -58,7 +61,13 @@ pub fn Twin.step(edit self, edit rng: random.Rng) {
 fn Twin.allocate(edit self, edit rng: random.Rng) {
   links = rng.below(5)
   bytes = rng.below(if rng.below(12) == 0 { 700 } else { 40 })
-  ref = @heap.allocate(links, bytes) catch _ { return }
+  ref = @heap.allocate(links, bytes) catch _ {
+    // A refusal is only fair if the fragile store couldn't hold everything.
+    needed = @reachable().keys().sum(id => @objects[id].fragile_size())
+    expect needed + (8 + 4 * links + bytes).round_up(16) > @heap.settings.fragile_bytes
+    return
+  }
+
   @roots.push((@objects.size, @heap.hold(ref)))
   @objects.push(Object { bytes: List.filled(bytes, u8(0)), links: List.filled(links, none) })
   @write(@objects.size - 1, ref, edit rng)

@@ -116,3 +116,27 @@ test "an object that's too large for ordinary memory starts in the store, and bl
   expect heap.allocate(bytes: 100) fails :full
   expect heap.allocate(bytes: 249) fails :too_large
 }
+
+test "the store is compacted as a last resort, and those writes are counted too" {
+  var heap = Heap.new(Settings { ordinary_bytes: 128, fragile_bytes: 320, probation: 1 })
+  var roots = List<Root>()
+  for _ in 0..4 {
+    roots.push(heap.hold(heap.allocate(links: 1, bytes: 52)))  // The body is one line.
+    heap.collect_times(2)
+  }
+
+  heap.set_link(heap.get(roots[0]), 0, heap.get(roots[3]))
+  heap.set_link(heap.get(roots[3]), 0, heap.get(roots[3]))
+  heap.release(roots[1])
+  heap.release(roots[2])
+  expect heap.allocate(bytes: 185) fails :full
+  expect heap.report().activity.compactions == 0
+
+  _ = heap.allocate(bytes: 184)
+  report = heap.report()
+  expect report.activity.compactions == 1
+  expect report.wear.copying == Tally { writes: 5, bytes: 5 * 64, line_writes: 5 }
+  expect report.wear.link_repair == Tally { writes: 1, bytes: 4, line_writes: 1 }
+  last = heap.get(roots[3])
+  expect heap.link(heap.get(roots[0]), 0) == last and heap.link(last, 0) == last
+}
