@@ -13,6 +13,6 @@ test "a heap agrees with the model through random work" (seed: u32) {
     policy: if rng.below(5) == 0 { :by_age } else { :by_writes },
   })
 
-  for _ in 0..400 { twin.step(edit rng) }
+  for _ in 0..400 { _ = twin.step(edit rng) }
   _ = twin.reachable()
 }

@@ -5,17 +5,26 @@ import random
 
 pub data Object { bytes: List<u8>, links: List<Int?> }
 
-fn Object.body_size(self) -> Int { 8 + 4 * @links.size + @bytes.size }
+pub fn Object.body_size(self) -> Int { 8 + 4 * @links.size + @bytes.size }
 fn Object.fragile_size(self) -> Int { @body_size().round_up(16) }
 
-pub data Twin { heap: Heap, objects: List<Object> = [], roots: List<(Int, Root)> = [] }
+pub data Twin {
+  heap: Heap,
+  objects: List<Object> = [],
+  roots: List<(Int, Root)> = [],
+  pinned: List<(Int, Root)> = [],  // Roots that no step releases
+}
+
+// What a step did. A new object's first contents count as part of making it.
+pub type Event = made(Int) | wrote(Int, Size) | relinked(Int, Int?, Int?) | nothing_written
 
 pub fn Twin.new(settings: Settings) -> Twin { Twin { heap: Heap.new(settings) } }
 
 // Walks the heap and the model together, and expects the same objects with the same links. Returns
 // each reachable object's Ref, by its place in the model.
 pub fn Twin.reachable(self) -> Map<Int, Ref> {
-  var found = Map<Int, Ref>(), pending = @roots.map(((id, root)) => (id, @heap.get(root)))
+  var found = Map<Int, Ref>()
+  var pending = (@roots + @pinned).map(((id, root)) => (id, @heap.get(root)))
   while pending.pop() is some((id, ref)) {
     if found.get(id) is some(known) {
       expect known == ref
@@ -38,53 +47,58 @@ pub fn Twin.reachable(self) -> Map<Int, Ref> {
 }
 
 // Does one random thing to both the heap and the model.
-pub fn Twin.step(edit self, edit rng: random.Rng) {
+pub fn Twin.step(edit self, edit rng: random.Rng) -> Event {
   live = @reachable()
   roll = rng.below(100)
-  if live.is_empty() or roll < 25 { return @allocate(edit rng) }
+  if @roots.is_empty() or roll < 25 { return @allocate(edit rng) }
 
   // The first objects are picked most often, so that some are busy and some are quiet.
   pick = rng.below(rng.below(live.size) + 1)
   (id, ref) = (live.key_at(pick), live.value_at(pick))
   other = rng.below(live.size)
   match roll {
-    25..=49 => @write(id, ref, edit rng)
-    50..=74 => @set_link(id, ref, (live.key_at(other), live.value_at(other)), edit rng)
-    75..=78 => @set_link(id, ref, none, edit rng)
+    25..=49 => return @write(id, ref, edit rng)
+    50..=74 => return @set_link(id, ref, (live.key_at(other), live.value_at(other)), edit rng)
+    75..=78 => return @set_link(id, ref, none, edit rng)
     79..=81 => @roots.push((live.key_at(other), @heap.hold(live.value_at(other))))
     82..=95 => @heap.release(@roots.swap_remove(rng.below(@roots.size)).1)
     96 => @heap.collect_all()
     else => @heap.collect()
   }
+
+  :nothing_written
 }
 
-fn Twin.allocate(edit self, edit rng: random.Rng) {
+fn Twin.allocate(edit self, edit rng: random.Rng) -> Event {
   links = rng.below(5)
   bytes = rng.below(if rng.below(12) == 0 { 700 } else { 40 })
   ref = @heap.allocate(links, bytes) catch _ {
     // A refusal is only fair if the fragile store couldn't hold everything.
     needed = @reachable().keys().sum(id => @objects[id].fragile_size())
     expect needed + (8 + 4 * links + bytes).round_up(16) > @heap.settings.fragile_bytes
-    return
+    return :nothing_written
   }
 
   @roots.push((@objects.size, @heap.hold(ref)))
   @objects.push(Object { bytes: List.filled(bytes, u8(0)), links: List.filled(links, none) })
-  @write(@objects.size - 1, ref, edit rng)
+  _ = @write(@objects.size - 1, ref, edit rng)
+  :made(@objects.size - 1)
 }
 
-fn Twin.write(edit self, id: Int, ref: Ref, edit rng: random.Rng) {
+fn Twin.write(edit self, id: Int, ref: Ref, edit rng: random.Rng) -> Event {
   edit object = @objects[id]
   offset = rng.below(object.bytes.size + 1)
   bytes = List.filled_by(rng.below(object.bytes.size - offset + 1), _ => u8(rng.below(256)))
   object.bytes[offset..offset + bytes.size].copy_from(bytes)
   @heap.write(ref, offset, bytes)
+  if bytes.is_empty() { :nothing_written } else { :wrote(id, bytes.size) }
 }
 
-fn Twin.set_link(edit self, id: Int, ref: Ref, target: (Int, Ref)?, edit rng: random.Rng) {
+fn Twin.set_link(edit self, id: Int, ref: Ref, target: (Int, Ref)?, edit rng: random.Rng) -> Event {
   edit object = @objects[id]
-  if object.links.is_empty() { return }
+  if object.links.is_empty() { return :nothing_written }
   index = rng.below(object.links.size)
-  object.links[index] = target.map(pair => pair.0)
+  before = replace(edit object.links[index], target.map(pair => pair.0))
   @heap.set_link(ref, index, target.map(pair => pair.1))
+  :relinked(id, before, object.links[index])
 }
