@@ -18,6 +18,7 @@ import ./core/store { Store }
 import ./core/writes { Writes }
 
 pub type Report = report.Report
+pub type Comparison = report.Comparison
 pub type Activity = report.Activity
 pub type Movement = report.Movement
 pub type Wear = store.Wear
@@ -46,6 +47,21 @@ pub data Settings {
   busy_writes: Positive = 4,
 
   policy: Policy = :by_writes,
+}
+
+// Runs the work twice, each time on a new heap: first placing by writes, and then by age alone. The
+// work has to do the same both times, so it should seed its own random numbers.
+pub fn compare<E>(settings: Settings, work: fn(edit Heap) fails E) -> Comparison fails E {
+  Comparison {
+    by_writes: measure(Settings { ..settings, policy: :by_writes }, work),
+    by_age: measure(Settings { ..settings, policy: :by_age }, work),
+  }
+}
+
+fn measure<E>(settings: Settings, work: fn(edit Heap) fails E) -> Report fails E {
+  var heap = Heap.new(settings)
+  work(edit heap)
+  heap.report()
 }
 
 pub type Place = ordinary | fragile

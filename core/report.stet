@@ -26,3 +26,42 @@ pub data Report {
   ordinary_bytes_used: Int,
   fragile_bytes_used: Int,
 }
+
+// Two reports of the same work, on the same memory.
+pub data Comparison { by_writes: Report, by_age: Report }
+
+pub Comparison is Shown {
+  fn text(self) -> Text {
+    var lines = [table_line("", "by writes", "by age")].list()
+    baseline = figures(@by_age)
+    for index, (label, count) in figures(@by_writes) {
+      lines.push(table_line(label, count.with_commas(), baseline[index].1.with_commas()))
+    }
+
+    lines.join("\n")
+  }
+}
+
+fn table_line(label: Str, left: Str, right: Str) -> Text {
+  "{label.pad_end(28)} {left.pad_start(14)} {right.pad_start(14)}"
+}
+
+fn figures(report: Report) -> List<(Text, Int)> {
+  Report { wear, activity, .. } = report
+  [
+    ("Fragile line writes", wear.total().line_writes),
+    ("  by the program", wear.program.line_writes),
+    ("  allocating large objects", wear.allocation.line_writes),
+    ("  copying", wear.copying.line_writes),
+    ("  repairing links", wear.link_repair.line_writes),
+    ("Writes to the most worn line", report.worst_line),
+    ("Fragile bytes written", wear.total().bytes),
+    ("Objects moved out", activity.moved_out.objects),
+    ("  their bytes", activity.moved_out.bytes),
+    ("Objects brought back", activity.brought_back.objects),
+    ("  their bytes", activity.brought_back.bytes),
+    ("Collections", activity.collections),
+    ("  full ones", activity.full_collections),
+    ("Compactions of the store", activity.compactions),
+  ]
+}

@@ -140,3 +140,38 @@ test "the store is compacted as a last resort, and those writes are counted too"
   last = heap.get(roots[3])
   expect heap.link(heap.get(roots[0]), 0) == last and heap.link(last, 0) == last
 }
+
+test "a busy counter wears the store only when placement is by age" {
+  settings = Settings { ordinary_bytes: 1024, fragile_bytes: 512, probation: 1 }
+  comparison = fragile.compare(settings, (edit heap) => {
+    counter = heap.hold(heap.allocate(bytes: 8))
+    for _ in 0..12 {
+      for _ in 0..100 { heap.write(heap.get(counter), 0, "x") }
+      heap.collect()
+    }
+  })
+
+  expect comparison.by_writes.wear == Wear {}
+  expect comparison.by_age.wear == Wear {
+    program: Tally { writes: 1000, bytes: 1000, line_writes: 1000 },
+    copying: Tally { writes: 1, bytes: 16, line_writes: 1 },
+  }
+
+  expect "{comparison}".lines().map(line => line.words().list().join(" ")) == [
+    "by writes by age",
+    "Fragile line writes 0 1,001",
+    "by the program 0 1,000",
+    "allocating large objects 0 0",
+    "copying 0 1",
+    "repairing links 0 0",
+    "Writes to the most worn line 0 1,001",
+    "Fragile bytes written 0 1,016",
+    "Objects moved out 0 1",
+    "their bytes 0 16",
+    "Objects brought back 0 0",
+    "their bytes 0 0",
+    "Collections 12 12",
+    "full ones 0 0",
+    "Compactions of the store 0 0",
+  ]
+}
