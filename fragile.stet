@@ -268,15 +268,14 @@ pub fn Heap.bytes(self, object: Ref) -> [u8] {
   @memory(spot)[spot.body + shape.data_offset()..spot.body + shape.body_size()]
 }
 
-// Replaces the object's bytes from `offset` on. It panics if they'd run past the object's end.
+// Replaces the object's bytes from `offset` on.
 pub fn Heap.write(edit self, object: Ref, offset: Size, bytes: [u8]) {
-  spot = @locate(object)
-  shape = @shape(spot)
-  if offset + bytes.size > shape.bytes { panic("the write runs past the end of the object") }
-  if bytes.is_empty() { return }
+  require @is_current(object), offset + bytes.size <= @shape(@locate(object)).bytes
 
+  if bytes.is_empty() { return }
+  spot = @locate(object)
   @count_write(spot)
-  start = spot.body + shape.data_offset() + offset
+  start = spot.body + @shape(spot).data_offset() + offset
   match spot.place {
     :ordinary => @ordinary[start..start + bytes.size].copy_from(bytes)
     :fragile => @store.write(start, bytes, :program)
@@ -285,24 +284,26 @@ pub fn Heap.write(edit self, object: Ref, offset: Size, bytes: [u8]) {
 
 pub fn Heap.link_count(self, object: Ref) -> Size { @shape(@locate(object)).links }
 
-// Returns the object that a link leads to. It panics if there's no link with that index.
+// Returns the object that a link leads to.
 pub fn Heap.link(self, object: Ref, index: Size) -> Ref? {
+  require @is_current(object), index < @link_count(object)
+
   spot = @locate(object)
-  match @across_bridge(load_link(@memory(spot), @slot(spot, index))) {
+  match @across_bridge(load_link(@memory(spot), link_slot(spot.body, index))) {
     :null => none
     link => @ref_to(link)
   }
 }
 
 pub fn Heap.set_link(edit self, object: Ref, index: Size, target: Ref?) {
+  require @is_current(object), index < @link_count(object)
   require target is not some(ref) or @is_current(ref)
 
   spot = @locate(object)
-  slot = @slot(spot, index)
   @count_write(spot)
   link = target?.link else Link.null.pack()
   match spot.place {
-    :ordinary => @ordinary.store_le32(slot, link)
+    :ordinary => @ordinary.store_le32(link_slot(spot.body, index), link)
     :fragile => @set_fragile_link(spot.body / cell_size, index, Link.unpack(link))
   }
 }
@@ -382,8 +383,3 @@ inline fn Heap.memory(self, spot: Spot) -> [u8] {
 }
 
 inline fn Heap.shape(self, spot: Spot) -> Shape { Shape.load(@memory(spot), spot.body) }
-
-inline fn Heap.slot(self, spot: Spot, index: Size) -> Size {
-  if index >= @shape(spot).links { panic("the object has no link with that index") }
-  link_slot(spot.body, index)
-}
