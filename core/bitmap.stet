@@ -62,20 +62,6 @@ inline fn Bitmap.next(self, start: Size, end: Size, flip: u64) -> Size {
   end
 }
 
-// Returns the first place at or after start where `size` bits in a row are clear.
-pub fn Bitmap.find_gap(self, start: Size, size: Size) -> Size? {
-  require size > 0
-
-  var at = start
-  loop {
-    at = @next_clear(at, @size)
-    if size > @size - at { return none }
-    blocked = @next_set(at, at + size)
-    if blocked == at + size { return at }
-    at = blocked
-  }
-}
-
 // Says in constant time how many of a bitmap's set bits are below a place. That's where the cell at
 // that place goes when the marked cells slide together.
 pub type Ranks { pub readonly bitmap: read Bitmap, before_word: List<u32> }

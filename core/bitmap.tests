@@ -1,6 +1,6 @@
 data Change { start: u8, size: u8, is_set: Bool }
 
-test "a Bitmap agrees with a list of Bools" (changes: List<Change>, start: u8, gap: u8) {
+test "a Bitmap agrees with a list of Bools" (changes: List<Change>, start: u8) {
   size = each(256, 300)
   var bitmap = Bitmap.new(size), plain = List.filled(size, false)
   for change in changes {
@@ -23,16 +23,4 @@ test "a Bitmap agrees with a list of Bools" (changes: List<Change>, start: u8, g
   places = List.filled_by(size - start, offset => start + offset)
   expect bitmap.next_set(start, size) == (places.first_where(at => plain[at]) else size)
   expect bitmap.next_clear(start, size) == (places.first_where(at => not plain[at]) else size)
-
-  wanted = Int(gap) + 1
-  fits = places.filter(at => at + wanted <= size and not plain[at..at + wanted].has(true))
-  expect bitmap.find_gap(start, wanted) == fits.min()
-}
-
-test "a gap may end at the last bit, but not past it" {
-  var bitmap = Bitmap.new(70)
-  bitmap.add_range(0, 65)
-  expect bitmap.find_gap(0, 5) == 65
-  expect bitmap.find_gap(0, 6) is none
-  expect Bitmap.new(0).find_gap(0, 1) is none
 }
