@@ -4,6 +4,9 @@ part of fragile
 
 // Returns the cells of ordinary memory that hold live residents.
 fn Heap.find_live(edit self, scope: Scope) -> Bitmap {
+  // Neither marking nor sweeping writes to the fragile store.
+  claim identical(@store, old @store)
+
   Marks { ordinary, fragile } = @mark(scope)
   if scope is :full { @sweep(fragile) }
   ordinary

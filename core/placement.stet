@@ -7,10 +7,12 @@ pub type Standing =
   | guest(u32)  // Back in ordinary memory, under this number
   | away        // In the fragile store
 
+pub type Cells = u32 where it > 0
+
 pub data Candidate {
   at: Address,  // In the memory that it's in
   standing: Standing = :resident,
-  cells: u32,  // What it takes up in ordinary memory
+  cells: Cells,  // What it takes up in ordinary memory
   writes: Writes,
   is_on_probation: Bool,
 }
@@ -21,39 +23,141 @@ pub data Choice { keeping: List<Candidate> = [], leaving: List<Candidate> = [] }
 // Keeps what's busy or on probation, as far as it fits in `room` cells. Those with the fewest
 // writes per byte leave first, and of those that tie, the earliest in the list.
 pub fn choose(candidates: [Candidate], room: Size, busy_writes: Int) -> Choice {
-  var choice = Choice {}, contenders = List<Candidate>(), needed = 0
-  for candidate in candidates {
+  claim result.keeping.sum(kept => kept.cells) <= room
+  claim every kept in result.keeping { deserves_room(kept, room, busy_writes) }
+
+  // Nothing is pushed out while something with fewer writes per byte is kept.
+  claim every gone in result.leaving {
+    every kept in result.keeping {
+      if deserves_room(gone, room, busy_writes) {
+        gone.writes.recent() * kept.cells <= kept.writes.recent() * gone.cells
+      }
+    }
+  }
+
+  // Whatever is in ordinary memory and isn't kept is told to leave.
+  claim every each in candidates {
+    each.standing is :away or result.keeping.has(each) or result.leaving.has(each)
+  }
+
+  // Unless memory is short, all that's busy or on probation is kept or brought back.
+  claim if wanted_cells(candidates, room, busy_writes) <= room {
+    (every each in candidates {
+      if deserves_room(each, room, busy_writes) { result.keeping.has(each) }
+    }) and every gone in result.leaving { not deserves_room(gone, room, busy_writes) }
+  }
+
+  var leaving = List<Candidate>(), contenders = List<Candidate>(), needed = 0
+  for index, candidate in candidates {
+    invariant needed == wanted_cells(candidates[..index], room, busy_writes)
+    invariant needed == contenders.sum(each => each.cells)
+    invariant every each in leaving { not deserves_room(each, room, busy_writes) }
+    invariant every each in contenders { deserves_room(each, room, busy_writes) }
+    invariant every each in candidates[..index] {
+      if deserves_room(each, room, busy_writes) {
+        contenders.has(each)
+      } else {
+        each.standing is :away or leaving.has(each)
+      }
+    }
+
     is_quiet = not candidate.is_on_probation and candidate.writes.recent() < busy_writes
 
     // One that's larger than all the room has to go anyway, so it mustn't push the others out.
     if is_quiet or candidate.cells > room {
-      if candidate.standing is not :away { choice.leaving.push(candidate) }
+      if candidate.standing is not :away { leaving.push(candidate) }
     } else {
       contenders.push(candidate)
       needed += candidate.cells
     }
   }
 
-  if needed > room { contenders.sort_with(has_fewer_writes_per_byte) }
+  if needed <= room { return Choice { keeping: contenders, leaving } }
 
-  var free = room
-  while contenders.last() is some(best) {
+  proof ranking_is_an_order(contenders)
+  contenders.sort_with(has_fewer_writes_per_byte)
+  Choice { keeping, leaving: pushed_out } = keep_the_last(contenders, room)
+  leaving.append(pushed_out)
+  Choice { keeping, leaving }
+}
+
+// Fills the room from the end of the ranking.
+fn keep_the_last(ranking: [Candidate], room: Size) -> Choice {
+  proved require every later in 0..ranking.size {
+    every earlier in 0..later {
+      not has_fewer_writes_per_byte(ranking[later], ranking[earlier])
+    }
+  }
+
+  claim result.keeping.sum(kept => kept.cells) <= room
+  claim every kept in result.keeping { ranking.has(kept) }
+  claim every each in ranking {
+    each.standing is :away or result.keeping.has(each) or result.leaving.has(each)
+  }
+
+  claim every gone in result.leaving {
+    every kept in result.keeping { not has_fewer_writes_per_byte(kept, gone) }
+  }
+
+  var keeping = List<Candidate>(), free = room, undecided = ranking.size
+  while undecided > 0 {
+    invariant 0 <= undecided <= ranking.size
+    invariant keeping.sum(kept => kept.cells) + free == room
+    invariant every kept in keeping { ranking[undecided..].has(kept) }
+    invariant every each in ranking[undecided..] { each.standing is :away or keeping.has(each) }
+
+    best = ranking[undecided - 1]
     if best.cells <= free {
       free -= best.cells
-      choice.keeping.push(best)
+      keeping.push(best)
     } else if best.standing is not :away {
       break  // This one has to leave, and so do all that have fewer writes per byte.
     }
 
-    contenders.pop()
+    undecided -= 1
   }
 
-  contenders.retain(candidate => candidate.standing is not :away)
-  choice.leaving.append(contenders)
-  choice
+  Choice { keeping, leaving: ranking[..undecided].filter(each => each.standing is not :away) }
 }
 
 // Multiplying across keeps the comparison exact.
 fn has_fewer_writes_per_byte(a: Candidate, b: Candidate) -> Bool {
-  a.writes.recent() * b.cells < b.writes.recent() * a.cells
+  i128(a.writes.recent()) * b.cells < i128(b.writes.recent()) * a.cells
+}
+
+spec fn deserves_room(candidate: Candidate, room: Int, busy_writes: Int) -> Bool {
+  (candidate.is_on_probation or candidate.writes.recent() >= busy_writes)
+    and candidate.cells <= room
+}
+
+spec fn wanted_cells(candidates: [Candidate], room: Int, busy_writes: Int) -> Int {
+  candidates.sum(each => if deserves_room(each, room, busy_writes) { Int(each.cells) } else { 0 })
+}
+
+proof fn ranking_is_an_order(candidates: [Candidate]) {
+  claim is_strict_weak_order(candidates, has_fewer_writes_per_byte)
+
+  prove every a in candidates {
+    every b in candidates {
+      every c in candidates {
+        not has_fewer_writes_per_byte(a, c)
+          or has_fewer_writes_per_byte(a, b)
+          or has_fewer_writes_per_byte(b, c)
+      }
+    }
+  } by {
+    ratios_chain(a.writes.recent(), a.cells, b.writes.recent(), b.cells, c.writes.recent(), c.cells)
+  }
+}
+
+// If a / x >= b / y and b / y >= c / z, then a / x >= c / z.
+proof fn ratios_chain(a: Int, x: Int, b: Int, y: Int, c: Int, z: Int) {
+  require x > 0, y > 0, z > 0
+  claim if a * y >= b * x and b * z >= c * y { a * z >= c * x }
+
+  if a * y >= b * x and b * z >= c * y {
+    mul_monotonic(b * x, a * y, z)
+    mul_monotonic(c * y, b * z, x)
+    if a * z < c * x { mul_monotonic(a * z + 1, c * x, y) }
+  }
 }

@@ -40,6 +40,19 @@ pub type Store {
   pub readonly worst_line: Int,
   pub readonly wear: Wear,
 }
+  // The report's figures agree with the lines' own counts.
+  claim @line_wear.sum()
+    == @wear.program.line_writes
+      + @wear.allocation.line_writes
+      + @wear.copying.line_writes
+      + @wear.link_repair.line_writes
+  claim every count in @line_wear { count <= @worst_line }
+  claim @worst_line == 0 or any count in @line_wear { count == @worst_line }
+
+// Whether any of the `size` bytes from `at` is in the line.
+spec fn touches(at: Int, size: Int, line: Int) -> Bool {
+  at < (line + 1) * line_size and line * line_size < at + size
+}
 
 pub fn Store.new(size: Size) -> Store {
   Store {
@@ -52,6 +65,20 @@ pub fn Store.new(size: Size) -> Store {
 
 pub fn Store.write(edit self, at: Size, bytes: [u8], cause: Cause) {
   require not bytes.is_empty(), at + bytes.size <= @bytes.size
+  spec before = old @wear.by(cause)
+
+  claim @bytes.size == old @bytes.size and @bytes[at..at + bytes.size] == bytes
+  claim @line_wear.size == old @line_wear.size
+  claim every line, count in @line_wear {
+    count == (old @line_wear)[line] + Int(touches(at, bytes.size, line))
+  }
+
+  claim @wear.by(cause).writes == before.writes + 1
+    and @wear.by(cause).bytes == before.bytes + bytes.size
+  claim every other: Cause { other == cause or @wear.by(other) == old @wear.by(other) }
+
+  // No byte changes without being counted.
+  claim every index, byte in @bytes { at <= index < at + bytes.size or byte == (old @bytes)[index] }
 
   @bytes[at..at + bytes.size].copy_from(bytes)
   first = at / line_size
