@@ -129,6 +129,8 @@ pub type Heap {
 
   activity: Activity = Activity {},
 }
+  // A Ref that has gone out of date never becomes current again.
+  claim every pub method { @era >= old @era }
 
 pub fn Heap.new(settings: Settings) -> Heap {
   Heap {
@@ -142,6 +144,9 @@ pub fn Heap.new(settings: Settings) -> Heap {
 // Makes an object whose links are none and whose bytes are zero. Every earlier Ref goes out of
 // date, even if this fails, so `hold` what you still need.
 pub fn Heap.allocate(edit self, links: Size = 0, bytes: Size = 0) -> Ref fails Refusal {
+  claim @era > old @era
+  claim if succeeds { @is_current(result) }
+
   @era += 1
   shape = Shape {
     links: u32.of(links) else fail :too_large,
@@ -193,10 +198,18 @@ fn Heap.reserve_in_store(edit self, cells: Size) -> Address? {
 // Runs a collection, as `allocate` does when ordinary memory is full. It frees ordinary garbage and
 // moves objects to where they belong, but seldom looks for garbage in the fragile store. Every Ref
 // goes out of date.
-pub fn Heap.collect(edit self) { @collect_for(0, @scope_due()) }
+pub fn Heap.collect(edit self) {
+  claim @era > old @era
+
+  @collect_for(0, @scope_due())
+}
 
 // Like `collect`, but frees everything that can't be reached from a root, in both memories.
-pub fn Heap.collect_all(edit self) { @collect_for(0, :full) }
+pub fn Heap.collect_all(edit self) {
+  claim @era > old @era
+
+  @collect_for(0, :full)
+}
 
 // A partial collection takes every fragile object to be alive, and so needn't look at any.
 type Scope = partial | full
