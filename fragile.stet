@@ -214,9 +214,11 @@ pub fn Heap.collect_all(edit self) {
 // A partial collection takes every fragile object to be alive, and so needn't look at any.
 type Scope = partial | full
 
-// Waiting for the store's contents to double keeps the cost of marking in proportion to its growth.
+// A full collection goes through the live objects, ordinary memory, and marks that are 1/128 the
+// size of the store. Waiting for that much growth keeps its cost in proportion to the work done.
 fn Heap.scope_due(self) -> Scope {
-  if @space.used_cells > 2 * @cells_after_sweep + @ordinary_cells() { :full } else { :partial }
+  cost = @cells_after_sweep + max(@ordinary_cells(), @space.used.size / 128)
+  if @space.used_cells - @cells_after_sweep > cost { :full } else { :partial }
 }
 
 // Collects, and tries to leave at least this many ordinary cells free. Returns the objects that the

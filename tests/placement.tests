@@ -107,14 +107,15 @@ test "an object that turns busy comes back at the next collection, and leaves wh
 }
 
 test "the store is swept as garbage builds up, and not at every collection" {
-  var heap = Heap.new(Settings { ordinary_bytes: 1024, fragile_bytes: 1 << 20, probation: 1 })
+  (fragile_bytes, slack) = each((1 << 16, 1024), (1 << 20, 8192))
+  var heap = Heap.new(Settings { ordinary_bytes: 1024, fragile_bytes, probation: 1 })
   for _ in 0..200 {
     page = heap.keep(128)
     heap.collect()
     heap.collect()
     heap.release(page)
-    expect heap.report().fragile_bytes_used <= 1024 + 3 * 128
+    expect heap.report().fragile_bytes_used <= slack + 3 * 128
   }
 
-  expect heap.report().activity.full_collections <= 200 / 8
+  expect heap.report().activity.full_collections <= 200 * 128 / slack
 }
