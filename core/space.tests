@@ -51,3 +51,12 @@ test "a reservation gets free cells, and is refused only if no gap is large enou
     }
   }
 }
+
+test "after packing, the free cells can all be used" {
+  var space = Space.new(10), live = Bitmap.new(10)
+  expect space.reserve(5) == 0
+  live.add(3)
+  space.keep_only(live)
+  expect space.pack().has(3)
+  expect space.reserve(5) == 1 and space.reserve(4) == 6
+}

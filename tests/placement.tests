@@ -119,3 +119,15 @@ test "the store is swept as garbage builds up, and not at every collection" {
 
   expect heap.report().activity.full_collections <= 200 * 128 / slack
 }
+
+test "a survivor that fits no gap in the store still makes way for a new object" {
+  var heap = Heap.new(Settings { ordinary_bytes: 48, fragile_bytes: 96, nursery_percent: 100 })
+  small = List.filled_by(6, _ => heap.keep(16))
+  heap.collect()
+  for index in [0, 2, 4, 5] { heap.release(small[index]) }
+  roots = [heap.hold(heap.allocate(bytes: 24)), heap.hold(heap.allocate(bytes: 24))]
+  expect heap.report().activity.compactions == 0
+
+  expect heap.allocate(bytes: 24) succeeds
+  expect heap.report().activity.compactions == 1 and heap.places(roots) == [:fragile, :fragile]
+}

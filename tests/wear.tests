@@ -175,3 +175,16 @@ test "a busy counter wears the store only when placement is by age" {
     "Compactions of the store 0 0",
   ]
 }
+
+test "compacting moves only the header of an object that has come back" {
+  var heap = Heap.new(Settings { ordinary_bytes: 256, fragile_bytes: 512, probation: 1 })
+  film = heap.hold(heap.allocate(bytes: 248))
+  page = heap.archive_page()
+  for _ in 0..4 { heap.write(heap.get(page), 0, "live") }
+  heap.release(film)
+
+  _ = heap.allocate(bytes: 300)
+  expect heap.report().activity.compactions == 1 and heap.place(heap.get(page)) == :ordinary
+  expect heap.report().wear.copying == Tally { writes: 2, bytes: 116 + 8, line_writes: 3 }
+  expect heap.bytes(heap.get(page)).starts_with("live")
+}
