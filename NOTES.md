@@ -20,3 +20,28 @@
 6. I'm never refused an object that the fragile store could hold along with all that I can reach,
    and a refusal loses nothing.
 7. A reference that's out of date is refused, and never leads to some other object.
+
+Rule 4 has two exceptions. An object that's larger than the survivors' whole share leaves however busy
+it is, and one that the fragile store has no gap for stays however quiet it is.
+
+## Other rules
+- Writes to a new object don't count toward placement until it has survived a collection.
+- Time is cut into periods of `probation` collections. A write is recent during its own period and
+  the next, in either memory. An object's count stops at 2^32 - 1 for each period.
+- Setting a link counts as a write. Writing no bytes doesn't.
+- Changing a fragile link from one object that has never left ordinary memory to another wears nothing.
+- For writes per byte, an object's size is what it takes in ordinary memory: 16 bytes, 4 for each link,
+  and its data, rounded up to 16. In the store it takes 8 bytes less before rounding.
+- Of objects that tie on writes per byte, one in the store stays there, and then those that were
+  brought back leave, and then the oldest.
+- A busy object comes back only if it fits, once those with fewer writes per byte have made way. It
+  then starts a new probation.
+- Survivors leave early to make room for a new object that's larger than the nursery.
+- An object that's larger than all of ordinary memory starts in the fragile store, and stays there.
+- An object has at most 2^32 - 1 bytes of data. A memory's size is rounded down to 16 bytes.
+- The header that's written when an object comes back is reported as a link repair, and compaction as
+  copying and link repair.
+- The bytes that are reported as moved are whole objects. The wear has the bytes really written.
+- The store is swept when what's been added since the last sweep exceeds what was alive then, plus the
+  larger of ordinary memory and 1/128 of the store, or when it has no gap for an object. Until then
+  its garbage keeps alive whatever it links to.

@@ -1,2 +1,120 @@
 # fragile
-A garbage-collected heap that keeps writes off memory that wears out. SPEC.md describes it.
+A garbage-collected heap for a machine with a little ordinary memory and a great deal of memory that
+wears out with writing. The fragile memory is simulated, and counts every write.
+
+Objects start in ordinary memory. One that survives a collection is watched for a few more. If it's
+quiet it then moves to the fragile store, and if it's busy it stays. One that turns busy later is
+brought back by the next collection. When ordinary memory is short, the objects with the fewest
+writes per byte leave first.
+
+## Using it
+Add this folder to your program with `stet add DIR local/fragile`.
+
+```stet
+import local/fragile { Heap, Settings }
+
+fn serve(edit heap: Heap) {
+  story = heap.hold(heap.allocate(links: 1, bytes: 5))
+  heap.write(heap.get(story), 0, "Storm")
+  views = heap.allocate(bytes: 8)
+  heap.set_link(heap.get(story), 0, views)
+
+  for _ in 0..100_000 {
+    _ = heap.allocate(bytes: 200)  // A reply, which is soon garbage
+
+    // Allocating may have moved things, so start again from the root.
+    counter = heap.link(heap.get(story), 0) else panic("the story has a counter")
+    count = heap.bytes(counter).load_le64(0)
+    heap.write(counter, 0, (count + 1).le_bytes())
+  }
+}
+
+fn main() {
+  settings = Settings { ordinary_bytes: 64 << 10, fragile_bytes: 16 << 20 }
+  var heap = Heap.new(settings)
+  serve(edit heap)
+  Console.print("{heap.report().wear.total().writes} fragile writes")  // 1: the story moved out.
+
+  // This runs the work again on two new heaps, and one of them places by age alone.
+  Console.print("{fragile.compare(settings, serve)}")
+}
+```
+
+An object has a fixed number of links and of bytes. **A `Ref` to one lasts only until the next
+allocation or collection.** To keep an object, `hold` it and keep the `Root`, or link to it from
+something that's held. Using an old Ref or a released Root panics, as does going past an object's end.
+Use Refs and Roots only with the heap that made them, which isn't checked.
+
+| Call | What it does |
+|-|-|
+| `allocate(links:, bytes:)` | Makes a blank object, and collects if it has to. It fails with `:full` or `:too_large`. |
+| `hold(ref)`, `get(root)`, `release(root)` | Keep an object alive, find it again, and let it go |
+| `bytes(ref)`, `write(ref, offset, bytes)` | Read and change its bytes |
+| `link(ref, index)`, `set_link(ref, index, target)`, `link_count(ref)` | Read and change its links |
+| `place(ref)` | Says which memory it's in |
+| `collect()` | Collects now. Writing never does, so call this if you write for long without allocating. |
+| `collect_all()` | The same, but always frees the fragile store's garbage too |
+| `report()`, `line_wear()` | Give the wear by cause, the movement, and each 64-byte line's writes |
+| `fragile.compare(settings, work)` | Reports on the same work placed by writes and by age alone |
+
+| Setting | Default | Meaning |
+|-|-|-|
+| `ordinary_bytes`, `fragile_bytes` | | The memories' sizes, up to 16 GiB each |
+| `nursery_percent` | 50 | How much ordinary memory a collection leaves free. Survivors have the rest. |
+| `probation` | 4 | For how many more collections a survivor is watched |
+| `busy_writes` | 4 | How many recent writes make an object busy |
+| `policy` | `:by_writes` | `:by_age` ignores writes |
+
+## The demo
+demo/main.stet is a news site that publishes 20,000 stories and updates a few at a time. Build and
+run it with `stet build demo/main.stet -o tmp/demo && tmp/demo`. Its report begins:
+
+```text
+                                  by writes         by age
+Fragile line writes                 646,654      1,539,383
+  by the program                      4,146        875,664
+  allocating large objects                0              0
+  copying                           642,399        643,911
+  repairing links                       109         19,808
+Writes to the most worn line             95         26,957
+```
+
+## How it spares the store
+- Marks, write counts and the record of free space are kept outside it.
+- New arrivals go round the whole store, so the wear is spread. They only move again if an allocation
+  would otherwise be refused, and then the store is compacted.
+- A link from the store into ordinary memory goes through a table, so it's repaired once, when its
+  target moves out, and not each time that the target moves.
+- An object that's brought back keeps its place in the store. That takes one 8-byte write, however
+  many links lead to it, and when it leaves again only the lines that changed are written.
+
+## What it costs
+On one core, with 4 MiB of ordinary memory, test/large.stet makes and writes a short-lived object in
+about 7 ns. Filling 1 GiB with a chain of 16 million objects and reading it back takes under 3 s. Most
+collections don't mark the store, and take time in proportion to the survivors, the roots, the links
+from the store into ordinary memory, and the store's recently written objects. Once the store is so
+full that it turns objects away, most collections mark all of it.
+
+The collector's tables are outside `ordinary_bytes`. They take 1/128 of the store's size (twice that
+while it's being marked), and a few dozen bytes for each of the things in that list. The simulation's
+wear counters take 1/8 of the store's size.
+
+## What's proved
+- A write to the store changes only the bytes that it's given. It adds one to the wear of each line
+  that it touches and no other, and adds itself and its bytes to its own cause's count. The report's
+  total of line writes and its most worn line agree with the lines' own counts. Nothing outside the
+  store's module can change its bytes.
+- Marking and sweeping leave the store and its wear exactly as they were.
+- Given the objects' sizes and write counts, the choice of what to keep in ordinary memory fits its
+  room, and keeps only objects that are busy or on probation. It keeps all of those if they fit.
+  Otherwise, none of those is pushed out while one with fewer writes per byte is kept, unless it's
+  larger than all the room. Counting the writes, and carrying out the choice, are only tested.
+- Each allocation or collection puts every earlier Ref out of date for good. That a Ref is current,
+  that a Root is held and that an access is in bounds are checked on every call.
+
+## What's only tested
+- Reachable objects keep their bytes and links through every kind of move, and an allocation is only
+  refused if the store couldn't hold it along with everything reachable. Random work is compared with
+  a plain model, and test/large.stet reads back what it wrote at full size.
+- Each collection puts each object where the rules say, and each write is put down to the right
+  cause. tests/audit.tests follows random work, and tests/wear.tests has counts worked out by hand.
