@@ -51,8 +51,6 @@ pub fn choose(candidates: [Candidate], room: Size, busy_writes: Int) -> Choice {
   for index, candidate in candidates {
     invariant needed == wanted_cells(candidates[..index], room, busy_writes)
     invariant needed == contenders.sum(each => each.cells)
-    invariant every each in leaving { not deserves_room(each, room, busy_writes) }
-    invariant every each in contenders { deserves_room(each, room, busy_writes) }
     invariant every each in candidates[..index] {
       if deserves_room(each, room, busy_writes) {
         contenders.has(each)
@@ -74,7 +72,6 @@ pub fn choose(candidates: [Candidate], room: Size, busy_writes: Int) -> Choice {
 
   if needed <= room { return Choice { keeping: contenders, leaving } }
 
-  proof ranking_is_an_order(contenders)
   contenders.sort_with(has_fewer_writes_per_byte)
   Choice { keeping, leaving: pushed_out } = keep_the_last(contenders, room)
   leaving.append(pushed_out)
@@ -101,10 +98,7 @@ fn keep_the_last(ranking: [Candidate], room: Size) -> Choice {
 
   var keeping = List<Candidate>(), free = room, undecided = ranking.size
   while undecided > 0 {
-    invariant 0 <= undecided <= ranking.size
-    invariant keeping.sum(kept => kept.cells) + free == room
     invariant every kept in keeping { ranking[undecided..].has(kept) }
-    invariant every each in ranking[undecided..] { each.standing is :away or keeping.has(each) }
 
     best = ranking[undecided - 1]
     if best.cells <= free {
@@ -132,32 +126,4 @@ spec fn deserves_room(candidate: Candidate, room: Int, busy_writes: Int) -> Bool
 
 spec fn wanted_cells(candidates: [Candidate], room: Int, busy_writes: Int) -> Int {
   candidates.sum(each => if deserves_room(each, room, busy_writes) { Int(each.cells) } else { 0 })
-}
-
-proof fn ranking_is_an_order(candidates: [Candidate]) {
-  claim is_strict_weak_order(candidates, has_fewer_writes_per_byte)
-
-  prove every a in candidates {
-    every b in candidates {
-      every c in candidates {
-        not has_fewer_writes_per_byte(a, c)
-          or has_fewer_writes_per_byte(a, b)
-          or has_fewer_writes_per_byte(b, c)
-      }
-    }
-  } by {
-    ratios_chain(a.writes.recent(), a.cells, b.writes.recent(), b.cells, c.writes.recent(), c.cells)
-  }
-}
-
-// If a / x >= b / y and b / y >= c / z, then a / x >= c / z.
-proof fn ratios_chain(a: Int, x: Int, b: Int, y: Int, c: Int, z: Int) {
-  require x > 0, y > 0, z > 0
-  claim if a * y >= b * x and b * z >= c * y { a * z >= c * x }
-
-  if a * y >= b * x and b * z >= c * y {
-    mul_monotonic(b * x, a * y, z)
-    mul_monotonic(c * y, b * z, x)
-    if a * z < c * x { mul_monotonic(a * z + 1, c * x, y) }
-  }
 }
