@@ -101,14 +101,15 @@ wear counters take 1/8 of the store's size.
 
 ## What's proved
 - A write to the store changes only the bytes that it's given. It adds one to the wear of each line
-  that it touches and no other, and adds itself and its bytes to its own cause's count. The report's
-  total of line writes and its most worn line agree with the lines' own counts. Nothing outside the
-  store's module can change its bytes.
+  that it touches and no other, and adds itself and its bytes to exactly one cause's count. The causes'
+  line writes add up to the lines' own counts, and the most worn line's figure is right. Nothing
+  outside the store's module can change its bytes. Putting these figures in the report is only tested.
 - Marking and sweeping leave the store and its wear exactly as they were.
 - Given the objects' sizes and write counts, the choice of what to keep in ordinary memory fits its
   room, and keeps only objects that are busy or on probation. It keeps all of those if they fit.
   Otherwise, none of those is pushed out while one with fewer writes per byte is kept, unless it's
-  larger than all the room. Counting the writes, and carrying out the choice, are only tested.
+  larger than all the room. Counting the writes, pushing out no more than have to go, and carrying
+  out the choice are only tested.
 - Each allocation or collection puts every earlier Ref out of date for good. That a Ref is current,
   that a Root is held and that an access is in bounds are checked on every call.
 
