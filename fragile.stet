@@ -238,6 +238,13 @@ fn Heap.collect_for(edit self, wanted: Size, scope: Scope) -> ignorable List<Sha
 }
 
 pub fn Heap.report(self) -> Report {
+  claim result.wear == @store.wear
+
+  // The report agrees with what each line has really taken.
+  claim result.wear.total().line_writes == @line_wear().sum()
+  claim every count in @line_wear() { count <= result.worst_line }
+  claim result.worst_line == 0 or @line_wear().has(result.worst_line)
+
   Report {
     wear: @store.wear,
     worst_line: @store.worst_line,

@@ -26,6 +26,10 @@ fn Wear.by(self, cause: Cause) -> edit Tally {
 }
 
 pub fn Wear.total(self) -> Tally {
+  claim result.writes == Cause.all.sum(cause => @by(cause).writes)
+  claim result.bytes == Cause.all.sum(cause => @by(cause).bytes)
+  claim result.line_writes == Cause.all.sum(cause => @by(cause).line_writes)
+
   tallies = [@program, @allocation, @copying, @link_repair]
   Tally {
     writes: tallies.sum(tally => tally.writes),

@@ -30,3 +30,19 @@ test "write_changes wears just the lines that differ" (at: u8, size: u8, changed
   expect store.line_wear == expected
   expect store.wear.copying.line_writes == expected.sum()
 }
+
+test "each cause has its own tally, and the total has them all" {
+  var store = Store.new(256)
+  for (cause, times) in [(Cause.program, 1), (:allocation, 2), (:copying, 4), (:link_repair, 8)] {
+    for _ in 0..times { store.write(63, [7; 66], cause) }
+  }
+
+  expect store.wear == Wear {
+    program: Tally { writes: 1, bytes: 66, line_writes: 3 },
+    allocation: Tally { writes: 2, bytes: 132, line_writes: 6 },
+    copying: Tally { writes: 4, bytes: 264, line_writes: 12 },
+    link_repair: Tally { writes: 8, bytes: 528, line_writes: 24 },
+  }
+
+  expect store.wear.total() == Tally { writes: 15, bytes: 990, line_writes: 45 }
+}
