@@ -98,6 +98,14 @@ fn Audit.recent(self, id: Int) -> Int {
 
 fn Audit.density(self, id: Int) -> F64 { F64(@recent(id)) / F64(@histories[id].size) }
 
+// The lower an object ranks, the sooner it gives way. Ties go against one that's in the store, then
+// against one that was brought back, and then against the older.
+fn Audit.rank(self, id: Int) -> (F64, Int) {
+  history = @histories[id]
+  seniority = if history.place is :fragile { -2 } else if history.has_been_out { -1 } else { id }
+  (@density(id), seniority)
+}
+
 fn Audit.size_of(self, ids: [Int]) -> Int { ids.sum(id => @histories[id].size) }
 
 fn Audit.check_placement(self, places: Map<Int, Place>, wanted: Int) {
@@ -122,7 +130,7 @@ fn Audit.check_placement(self, places: Map<Int, Place>, wanted: Int) {
   }
 
   expect @size_of(kept) <= room
-  for id in evicted { expect kept.all(other => @density(other) >= @density(id)) }
+  for id in evicted { expect kept.all(other => @rank(other) >= @rank(id)) }
 
   // Nothing is left out unless it, or something at least as deserving, really didn't fit.
   for id in evicted + kept_out {

@@ -89,6 +89,27 @@ test "when memory is short, the fewest writes per byte leave first, or by age th
   }
 }
 
+test "of objects that tie, one in the store stays there, then guests leave, then the oldest" {
+  var heap = new_heap()
+  (guest, away) = (heap.keep(128), heap.keep(128))
+  for _ in 0..3 { heap.collect() }
+  (older, younger) = (heap.keep(128), heap.keep(128))
+  heap.collect()
+
+  // The guest comes back on top of the other two, so its address isn't what sends it out first.
+  heap.scribble(guest, 3)
+  heap.collect()
+  for root in [away, older, younger] { heap.scribble(root, 3) }
+  roots = [away, guest, older, younger]
+  expect heap.places(roots) == [:fragile, :ordinary, :ordinary, :ordinary]
+
+  // The garbage forces a collection, and the new object leaves room for just this many of the four.
+  kept = each(0..4)
+  _ = heap.allocate()
+  _ = heap.keep(1024 - kept * 128)
+  expect heap.places(roots) == List.filled(4 - kept, Place.fragile) + List.filled(kept, :ordinary)
+}
+
 test "an object that turns busy comes back at the next collection, and leaves when it's quiet" {
   var heap = new_heap()
   score = heap.keep(32)
