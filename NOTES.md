@@ -34,6 +34,8 @@ it is, and one that the fragile store has no gap for stays however quiet it is.
   and its data, rounded up to 16. In the store it takes 8 bytes less before rounding.
 - Of objects that tie on writes per byte, one in the store stays there, and then those that were
   brought back leave, and then the oldest.
+- Those that leave ordinary memory take the store's gaps in that same order, whether they're quiet,
+  too large or pushed out.
 - A busy object comes back only if it fits, once those with fewer writes per byte have made way. It
   then starts a new probation.
 - Survivors leave early to make room for a new object that's larger than the nursery.

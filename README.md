@@ -71,10 +71,10 @@ run it with `stet build demo/main.stet -o tmp/demo && tmp/demo`. Its report begi
 
 ```text
                                   by writes         by age
-Fragile line writes                 646,654      1,539,383
+Fragile line writes                 646,656      1,539,383
   by the program                      4,146        875,664
   allocating large objects                0              0
-  copying                           642,399        643,911
+  copying                           642,401        643,911
   repairing links                       109         19,808
 Writes to the most worn line             95         26,957
 ```

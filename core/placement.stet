@@ -17,7 +17,8 @@ pub data Candidate {
   is_on_probation: Bool,
 }
 
-// What's kept includes those that come back. The leaving are in the order that they should go.
+// What's kept includes those that come back. The leaving are in the order that they should go,
+// which decides who gets the store's last gaps.
 pub data Choice { keeping: List<Candidate> = [], leaving: List<Candidate> = [] }
 
 // Keeps what's busy or on probation, as far as it fits in `room` cells. Those with the fewest
@@ -29,11 +30,11 @@ pub fn choose(candidates: [Candidate], room: Size, busy_writes: Int) -> Choice {
   // Nothing is pushed out while something with fewer writes per byte is kept.
   claim every gone in result.leaving {
     every kept in result.keeping {
-      if deserves_room(gone, room, busy_writes) {
-        gone.writes.recent() * kept.cells <= kept.writes.recent() * gone.cells
-      }
+      if deserves_room(gone, room, busy_writes) { not is_busier(gone, kept) }
     }
   }
+
+  claim is_in_leaving_order(result.leaving)
 
   // Whatever is in ordinary memory and isn't kept is told to leave.
   claim every each in candidates {
@@ -70,12 +71,14 @@ pub fn choose(candidates: [Candidate], room: Size, busy_writes: Int) -> Choice {
     }
   }
 
-  if needed <= room { return Choice { keeping: contenders, leaving } }
+  if needed <= room {
+    return Choice { keeping: contenders, leaving: in_leaving_order(leaving) }
+  }
 
   contenders.sort_with(has_fewer_writes_per_byte)
   Choice { keeping, leaving: pushed_out } = keep_the_last(contenders, room)
   leaving.append(pushed_out)
-  Choice { keeping, leaving }
+  Choice { keeping, leaving: in_leaving_order(leaving) }
 }
 
 // Fills the room from the end of the ranking.
@@ -114,14 +117,47 @@ fn keep_the_last(ranking: [Candidate], room: Size) -> Choice {
   Choice { keeping, leaving: ranking[..undecided].filter(each => each.standing is not :away) }
 }
 
+// Guests have homes to go to, so only the residents need sorting. The oldest are the lowest.
+fn in_leaving_order(leaving: [Candidate]) -> List<Candidate> {
+  claim is_permutation(result, leaving)
+  claim is_in_leaving_order(result)
+
+  var residents = leaving.filter(each => each.standing is :resident)
+  residents.sort_with((a, b) => {
+    has_fewer_writes_per_byte(a, b) or (a.at < b.at and not has_fewer_writes_per_byte(b, a))
+  })
+
+  residents.extend(leaving.filter(each => each.standing is not :resident))
+  residents
+}
+
 // Multiplying across keeps the comparison exact.
 fn has_fewer_writes_per_byte(a: Candidate, b: Candidate) -> Bool {
   i128(a.writes.recent()) * b.cells < i128(b.writes.recent()) * a.cells
 }
 
+// Whether `a` has more recent writes per byte than `b`.
+pub spec fn is_busier(a: Candidate, b: Candidate) -> Bool {
+  recent_writes(a) * b.cells > recent_writes(b) * a.cells
+}
+
+// Of those that need a gap, the fewest writes per byte go first, and then the oldest.
+pub spec fn is_in_leaving_order(leaving: [Candidate]) -> Bool {
+  every later, second in leaving {
+    every first in leaving[..later] {
+      if first.standing is :resident and second.standing is :resident {
+        is_busier(second, first) or (not is_busier(first, second) and first.at <= second.at)
+      }
+    }
+  }
+}
+
+spec fn recent_writes(candidate: Candidate) -> Int {
+  candidate.writes.this_period + candidate.writes.last_period
+}
+
 spec fn deserves_room(candidate: Candidate, room: Int, busy_writes: Int) -> Bool {
-  (candidate.is_on_probation or candidate.writes.recent() >= busy_writes)
-    and candidate.cells <= room
+  (candidate.is_on_probation or recent_writes(candidate) >= busy_writes) and candidate.cells <= room
 }
 
 spec fn wanted_cells(candidates: [Candidate], room: Int, busy_writes: Int) -> Int {

@@ -30,7 +30,7 @@ test "it's writes per byte that count, and not writes or size alone" {
   expect leaving(candidates, 15) == [4]
   expect leaving(candidates, 14) == [4, 2]
   expect leaving(candidates, 10) == [4, 2]
-  expect leaving(candidates, 4) == [2, 4, 1]
+  expect leaving(candidates, 4) == [4, 2, 1]
 }
 
 test "the largest counts and sizes are compared exactly" {

@@ -75,3 +75,23 @@ test "an object that was turned away leaves as soon as garbage makes a gap" {
   heap.collect()
   expect heap.places([stuck]) == [:fragile]
 }
+
+test "a quiet object doesn't take the last gap from a quieter one" {
+  var heap = new_heap(128)
+  roots = [heap.keep(128), heap.keep(128)]
+  heap.collect()
+  heap.scribble(roots[0], 2)
+  _ = heap.keep(896)
+  expect heap.places(roots) == [:ordinary, :fragile]
+}
+
+test "an object that outgrows the survivors' room takes its turn for the last gap" {
+  var heap = new_heap(256)
+  roots = [heap.keep(128), heap.keep(128), heap.keep(256)]
+  heap.collect()
+  for index, times in [4, 5, each(8, 100)] { heap.scribble(roots[index], times) }
+
+  // This leaves room for 128 bytes. The oldest has no more writes per byte than the largest.
+  expect heap.allocate(bytes: 880) fails :full
+  expect heap.places(roots) == [:fragile, :ordinary, :ordinary]
+}
