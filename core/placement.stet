@@ -34,6 +34,19 @@ pub fn choose(candidates: [Candidate], room: Size, busy_writes: Int) -> Choice {
     }
   }
 
+  // No more are pushed out, or kept out, than have to be.
+  claim every each in candidates {
+    if deserves_room(each, room, busy_writes) {
+      result.keeping.has(each) or has_to_make_way(each, result, room, busy_writes)
+    }
+  }
+
+  // Nothing is made up, listed twice, or both kept and told to leave.
+  claim every each: Candidate {
+    result.keeping.count_of(each) + result.leaving.count_of(each) <= candidates.count_of(each)
+  }
+
+  claim every gone in result.leaving { gone.standing is not :away }
   claim is_in_leaving_order(result.leaving)
 
   // Whatever is in ordinary memory and isn't kept is told to leave.
@@ -52,6 +65,10 @@ pub fn choose(candidates: [Candidate], room: Size, busy_writes: Int) -> Choice {
   for index, candidate in candidates {
     invariant needed == wanted_cells(candidates[..index], room, busy_writes)
     invariant needed == contenders.sum(each => each.cells)
+    invariant every each: Candidate {
+      contenders.count_of(each) + leaving.count_of(each) <= candidates[..index].count_of(each)
+    }
+
     invariant every each in candidates[..index] {
       if deserves_room(each, room, busy_writes) {
         contenders.has(each)
@@ -77,8 +94,17 @@ pub fn choose(candidates: [Candidate], room: Size, busy_writes: Int) -> Choice {
 
   contenders.sort_with(has_fewer_writes_per_byte)
   Choice { keeping, leaving: pushed_out } = keep_the_last(contenders, room)
-  leaving.append(pushed_out)
-  Choice { keeping, leaving: in_leaving_order(leaving) }
+  leaving.extend(pushed_out)
+  choice = Choice { keeping, leaving: in_leaving_order(leaving) }
+  prove every gone in pushed_out {
+    choice.leaving.has(gone) and deserves_room(gone, room, busy_writes)
+  }
+
+  prove every each in contenders {
+    choice.keeping.has(each) or has_to_make_way(each, choice, room, busy_writes)
+  }
+
+  choice
 }
 
 // Fills the room from the end of the ranking.
@@ -99,11 +125,35 @@ fn keep_the_last(ranking: [Candidate], room: Size) -> Choice {
     every kept in result.keeping { not has_fewer_writes_per_byte(kept, gone) }
   }
 
+  claim every each: Candidate {
+    result.keeping.count_of(each) + result.leaving.count_of(each) <= ranking.count_of(each)
+  }
+
+  claim every gone in result.leaving { gone.standing is not :away and ranking.has(gone) }
+  claim every each in ranking {
+    result.keeping.has(each)
+      or is_crowded_out(each, result.keeping, room)
+      or any gone in result.leaving {
+        not is_busier(each, gone) and is_crowded_out(gone, result.keeping, room)
+      }
+  }
+
   var keeping = List<Candidate>(), free = room, undecided = ranking.size
   while undecided > 0 {
+    invariant free == room - keeping.sum(kept => kept.cells)
+    invariant every each: Candidate {
+      keeping.count_of(each) <= ranking[undecided..].count_of(each)
+    }
+
+    invariant every each in ranking[undecided..] {
+      keeping.has(each) or (each.standing is :away and is_crowded_out(each, keeping, room))
+    }
+
     invariant every kept in keeping { ranking[undecided..].has(kept) }
 
     best = ranking[undecided - 1]
+    prove every kept in keeping { not is_busier(best, kept) }
+    prove is_crowded_out(best, keeping, room) == (best.cells > free)
     if best.cells <= free {
       free -= best.cells
       keeping.push(best)
@@ -149,6 +199,22 @@ pub spec fn is_in_leaving_order(leaving: [Candidate]) -> Bool {
         is_busier(second, first) or (not is_busier(first, second) and first.at <= second.at)
       }
     }
+  }
+}
+
+// Whether it wouldn't fit beside those of the kept that have at least as many writes per byte.
+pub spec fn is_crowded_out(candidate: Candidate, keeping: [Candidate], room: Int) -> Bool {
+  candidate.cells
+      + keeping.sum(kept => if is_busier(candidate, kept) { 0 } else { Int(kept.cells) })
+    > room
+}
+
+// Either it doesn't fit, or one that it may not outlast doesn't.
+spec fn has_to_make_way(candidate: Candidate, choice: Choice, room: Int, busy_writes: Int) -> Bool {
+  is_crowded_out(candidate, choice.keeping, room) or any gone in choice.leaving {
+    deserves_room(gone, room, busy_writes)
+      and not is_busier(candidate, gone)
+      and is_crowded_out(gone, choice.keeping, room)
   }
 }
 
