@@ -37,7 +37,8 @@ it is, and one that the fragile store has no gap for stays however quiet it is.
 - Those that leave ordinary memory take the store's gaps in that same order, whether they're quiet,
   too large or pushed out.
 - A busy object comes back only if it fits, once those with fewer writes per byte have made way. It
-  then starts a new probation.
+  then starts a new probation. If objects that were turned away leave too little room for all that
+  would come back, those with the most writes per byte come first.
 - Survivors leave early to make room for a new object that's larger than the nursery.
 - An object that's larger than all of ordinary memory starts in the fragile store, and stays there.
 - An object has at most 2^32 - 1 bytes of data. A memory's size is rounded down to 16 bytes.

@@ -107,6 +107,23 @@ pub fn choose(candidates: [Candidate], room: Size, busy_writes: Int) -> Choice {
   choice
 }
 
+// Picks those of the kept that come back from the store. If it turned others away, they may not all
+// fit in the cells that are free, and then the most writes per byte come first.
+pub fn choose_returning(keeping: [Candidate], free: Size) -> List<Candidate> {
+  claim result.sum(back => back.cells) <= free
+  claim every back in result { back.standing is :away }
+  claim every each: Candidate { result.count_of(each) <= keeping.count_of(each) }
+  claim every each in keeping {
+    each.standing is not :away or result.has(each) or is_crowded_out(each, result, free)
+  }
+
+  var waiting = keeping.filter(each => each.standing is :away)
+  if waiting.sum(each => Int(each.cells)) <= free { return waiting }
+
+  waiting.sort_with(has_fewer_writes_per_byte)
+  keep_the_last(waiting, free).keeping
+}
+
 // Fills the room from the end of the ranking.
 fn keep_the_last(ranking: [Candidate], room: Size) -> Choice {
   proved require every later in 0..ranking.size {

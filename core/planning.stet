@@ -33,14 +33,7 @@ fn Heap.plan(edit self, take live: Bitmap, wanted: Size) -> Plan {
   }
 
   // If some couldn't leave, there may not be room for all that were to come back.
-  var free = room - plan.staying.count()
-  for object in choice.keeping {
-    if object.standing is :away and object.cells <= free {
-      plan.returning.push(object)
-      free -= object.cells
-    }
-  }
-
+  plan.returning = placement.choose_returning(choice.keeping, max(room - plan.staying.count(), 0))
   plan
 }
 

@@ -95,3 +95,17 @@ test "an object that outgrows the survivors' room takes its turn for the last ga
   expect heap.allocate(bytes: 880) fails :full
   expect heap.places(roots) == [:fragile, :ordinary, :ordinary]
 }
+
+test "if there isn't room for all that turned busy, the most writes per byte come back" {
+  var heap = new_heap(256)
+  roots = heap.archive([128, 128])
+  _ = heap.keep(384)
+  heap.collect()
+  busier = each(0, 1)
+  for index, root in roots {
+    heap.scribble(root, if index == busier { 300 } else { 3 })
+  }
+
+  heap.collect()
+  expect heap.places([roots[busier], roots[1 - busier]]) == [:ordinary, :fragile]
+}
