@@ -196,8 +196,19 @@ pub proof fn clear_run_adds_nothing(bitmap: Bitmap, start: Int, end: Int) {
 
 // No two set bits slide to the same place, or past each other.
 pub proof fn ranks_keep_order(bitmap: Bitmap, low: Int, high: Int) {
-  require 0 <= low < high
-  claim bitmap.rank(low) + Int(bitmap.is_set(low)) <= bitmap.rank(high)
+  require 0 <= low <= high
+  claim bitmap.rank(low) + Int(low < high and bitmap.is_set(low)) <= bitmap.rank(high)
+  claim bitmap.rank(high) - bitmap.rank(low) <= high - low
+}
+
+pub proof fn filling_a_run(before: Bitmap, after: Bitmap, start: Int, end: Int, at: Int) {
+  require 0 <= start <= end, 0 <= at <= after.size
+  require every bit in start..end { not before.is_set(bit) }
+  require every bit in 0..after.size {
+    after.is_set(bit) == (start <= bit < end or before.is_set(bit))
+  }
+
+  claim after.rank(at) == before.rank(at) + min(at, end) - min(at, start)
 }
 
 proof fn finds_the_lowest_bit(word: u64, from: Int) {

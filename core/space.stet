@@ -19,23 +19,63 @@ pub type Space {
   // The same for the gaps that begin in each region, so that a search can pass over crowded ones.
   region_limits: List<u32>,
 }
+  claim @used_cells == @used.rank(@used.size)
+  claim @region_limits.size == (@used.size + region_cells - 1) / region_cells
+  claim every at in 0..@used.size { not is_gap(@used, at, @gap_limit + 1) }
+  claim every at in 0..@used.size {
+    not begins_gap(@used, at, @region_limits[at / region_cells] + 1)
+  }
+
+// Whether this many cells from `at` are all in the store, and free.
+pub spec fn is_gap(used: Bitmap, at: Int, cells: Int) -> Bool {
+  0 <= at and at + cells <= used.size and every cell in at..at + cells { not used.is_set(cell) }
+}
+
+// The same, where `at` is the first cell of its gap.
+spec fn begins_gap(used: Bitmap, at: Int, cells: Int) -> Bool {
+  is_gap(used, at, cells) and (at == 0 or used.is_set(at - 1))
+}
+
+pub spec fn has_gap(used: Bitmap, cells: Int) -> Bool {
+  any at in 0..used.size { is_gap(used, at, cells) }
+}
 
 pub fn Space.new(cells: Size) -> Space {
+  claim result.used.size == cells and result.used_cells == 0
+
   region_limits = List.filled(cells.ceil_div(region_cells), u32(cells))
   Space { used: Bitmap.new(cells), gap_limit: cells, region_limits }
 }
 
-// Returns none only if there's no gap that large.
 pub fn Space.reserve(edit self, cells: Size) -> Address? {
   require cells > 0
 
+  // No cell is handed out twice, and none is withheld.
+  claim if result is some(at) {
+    is_gap(old @used, at, cells)
+  } else {
+    not has_gap(old @used, cells)
+  }
+
+  claim @used.size == old @used.size
+  claim every cell in 0..@used.size {
+    @used.is_set(cell)
+      == ((old @used).is_set(cell) or (result is some(at) and at <= cell < at + cells))
+  }
+
   if cells > @gap_limit { return none }
   at = @find_gap(@cursor, cells) else @find_gap(0, cells) else {
+    prove every gap in 0..@used.size { not is_gap(@used, gap, cells) } by {
+      each_gap_begins(@used, gap, cells)
+    }
+
     @gap_limit = cells - 1
     return none
   }
 
+  spec before = @used
   @used.add_range(at, at + cells)
+  proof bitmap.filling_a_run(before, @used, at, at + cells, @used.size)
   @used_cells += cells
   @cursor = at + cells
 
@@ -45,8 +85,27 @@ pub fn Space.reserve(edit self, cells: Size) -> Address? {
 }
 
 fn Space.find_gap(edit self, start: Size, cells: Size) -> Size? {
+  require cells > 0
+  claim identical(@used, old @used) and @gap_limit == old @gap_limit
+  claim if result is some(gap) {
+    is_gap(@used, gap, cells)
+  } else {
+    every gap in start..@used.size { not begins_gap(@used, gap, cells) }
+  }
+
   var at = start
   while at < @used.size {
+    invariant at >= start
+    invariant every passed in start..at { not begins_gap(@used, passed, cells) }
+    invariant at >= @used.size or every passed in max(start, at - at % region_cells)..at {
+      at - at % region_cells < start or not begins_gap(@used, passed, 1)
+    }
+
+    invariant @region_limits.size == old @region_limits.size
+    invariant every cell in 0..@used.size {
+      not begins_gap(@used, cell, @region_limits[cell / region_cells] + 1)
+    }
+
     region = at / region_cells
     end = min((region + 1) * region_cells, @used.size)
     if cells > @region_limits[region] {
@@ -56,6 +115,12 @@ fn Space.find_gap(edit self, start: Size, cells: Size) -> Size? {
 
     var largest = 0
     while at < end {
+      invariant at >= start and largest < cells
+      invariant every passed in start..at { not begins_gap(@used, passed, cells) }
+      invariant every passed in end..at { not begins_gap(@used, passed, 1) }
+      invariant region * region_cells < start
+        or every passed in region * region_cells..at { not begins_gap(@used, passed, largest + 1) }
+
       gap = @used.next_clear(at, end)
       at = if gap == end { end } else { @used.next_set(gap, min(gap + cells, @used.size)) }
       if at - gap == cells { return gap }
@@ -69,27 +134,48 @@ fn Space.find_gap(edit self, start: Size, cells: Size) -> Size? {
   none
 }
 
-fn Space.forget_limits(edit self) {
-  @gap_limit = @free_cells()
-  @region_limits.fill(u32(@gap_limit))
-}
-
-// Frees every cell but these.
-pub fn Space.keep_only(edit self, take live: Bitmap) {
+// Frees every cell but these, and returns those that were in use.
+pub fn Space.keep_only(edit self, take live: Bitmap) -> ignorable Bitmap {
   require live.size == @used.size
+  claim identical(@used, old live) and identical(result, old @used)
 
   @used_cells = live.count()
-  @used = live
-  @forget_limits()
+  @gap_limit = live.size - @used_cells
+  @region_limits.fill(u32(@gap_limit))
+  prove every at in 0..live.size { not is_gap(live, at, @gap_limit + 1) } by {
+    a_gap_is_free(live, at, @gap_limit + 1)
+  }
+
+  replace(edit @used, live)
 }
 
 pub fn Space.free_cells(self) -> Size { @used.size - @used_cells }
 
 // Gathers the used cells at the start of the store, and returns where they were.
 pub fn Space.pack(edit self) -> Bitmap {
-  scattered = replace(edit @used, Bitmap.new(@used.size))
-  if @used_cells > 0 { @used.add_range(0, @used_cells) }
+  claim identical(result, old @used) and @used.size == old @used.size
+  claim every cell in 0..@used.size { @used.is_set(cell) == (cell < old @used_cells) }
+
+  var packed = Bitmap.new(@used.size)
+  if @used_cells > 0 { packed.add_range(0, @used_cells) }
   @cursor = @used_cells
-  @forget_limits()
-  scattered
+  @keep_only(packed)
+}
+
+proof fn each_gap_begins(used: Bitmap, at: Int, cells: Int) {
+  require cells > 0, every first in 0..used.size { not begins_gap(used, first, cells) }
+  decreases at
+  claim not is_gap(used, at, cells)
+
+  if at > 0 { each_gap_begins(used, at - 1, cells) }
+}
+
+proof fn a_gap_is_free(used: Bitmap, at: Int, cells: Int) {
+  require cells > 0
+  claim if is_gap(used, at, cells) { cells <= used.size - used.rank(used.size) }
+
+  if is_gap(used, at, cells) {
+    bitmap.clear_run_adds_nothing(used, at, at + cells)
+    bitmap.ranks_keep_order(used, at + cells, used.size)
+  }
 }
