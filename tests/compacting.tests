@@ -54,3 +54,83 @@ test "compacting rewrites only the links whose targets moved" {
   expect heap.report().wear.link_repair == Tally { writes: 1, bytes: 4, line_writes: 1 }
   for index, target in targets { expect heap.link(heap.get(page), index) == heap.get(target) }
 }
+
+test "compacting makes no write older or younger" {
+  var heap = new_heap(busy_writes: 3)
+  (scrap, page) = (heap.archive(), heap.archive())
+  _ = heap.archive()
+  heap.release(scrap)
+
+  // Nine collections have run, and a period is two. These writes are recent until the twelfth ends.
+  for _ in 0..2 { heap.write(heap.get(page), 0, "x") }
+  earlier = each(0, 1)
+  for _ in 0..earlier { heap.collect() }
+  heap.force_compaction(free_lines: 6)
+
+  last = each(12, 13)
+  while heap.report().activity.collections < last - 1 { heap.collect() }
+  heap.write(heap.get(page), 0, "x")
+  heap.collect()
+  expect heap.place(heap.get(page)) == if last == 12 { Place.ordinary } else { :fragile }
+}
+
+test "a large object takes a gap if there is one, and then what a sweep frees, before compacting" {
+  var heap = new_heap(busy_writes: 3)
+  _ = heap.allocate(bytes: 248)
+  _ = heap.hold(heap.allocate(bytes: 248))
+  expect heap.report().activity.collections == 0
+
+  _ = heap.allocate(bytes: 248)
+  activity = heap.report().activity
+  expect activity.full_collections == 1 and activity.compactions == 0
+}
+
+// Ordinary memory is empty and has ten cells. The store has two gaps, of two cells each.
+fn heap_with_small_gaps() -> Heap {
+  var heap = Heap.new(Settings {
+    ordinary_bytes: 160,
+    fragile_bytes: 128,
+    nursery_percent: 10,
+    probation: 1,
+  })
+
+  roots = List.filled_by(4, _ => heap.keep(2))
+  for _ in 0..2 { heap.collect() }
+  for index in [0, 2] { heap.release(roots[index]) }
+  heap.collect_all()
+  heap
+}
+
+// Makes an object that takes up this many cells in either memory.
+fn Heap.keep(edit self, cells: Size) -> Root { @hold(@allocate(bytes: cells * 16 - 16)) }
+
+test "the store is compacted for a small object only if that would make room" {
+  // The objects in ordinary memory, and the most cells that closing the gaps could leave free.
+  (sizes, most) = each(([5, 4], 5), ([3, 3], 7), ([5, 5], 0))
+  var heap = heap_with_small_gaps()
+  for cells in sizes { _ = heap.keep(cells) }
+  heap.collect()
+
+  wear = heap.report().wear
+  expect heap.keep(most + 1) fails :full
+  expect heap.report().activity.compactions == 0 and heap.report().wear == wear
+  if most == 0 { return }
+
+  sweeps = heap.report().activity.full_collections
+  expect heap.keep(most) succeeds
+  expect heap.report().activity.compactions == 1
+
+  // One of the two is still turned away, so both collections sweep.
+  expect heap.report().activity.full_collections == sweeps + 2
+}
+
+test "an object is refused, and nothing lost, if a quieter one takes the gap that compacting made" {
+  var heap = heap_with_small_gaps()
+  page = heap.keep(4)
+  heap.collect()
+  heap.write(heap.get(page), 0, "news")
+  quieter = heap.keep(1)
+  expect heap.keep(7) fails :full
+  expect heap.report().activity.compactions == 1 and heap.place(heap.get(quieter)) == :fragile
+  expect heap.bytes(heap.get(page)).starts_with("news")
+}
