@@ -36,29 +36,63 @@ test "an object that no memory could hold is refused" {
   expect heap.allocate(links: each(5000, (1 << 32) - 1, 1 << 56)) fails :too_large
 }
 
-type Misuse = old_ref | old_target | hold_old | released | release_twice | past_bytes | past_links
+type Misuse = released | release_twice | past_bytes | past_links | read_past_links
 
 test "each misuse panics" {
   sim.allow_panics(1)
   misuse = each(Misuse.all)
-  expect tasks.isolated(() => commit(misuse)) fails tasks.StopReport { .. }
-  expect tasks.isolated(() => commit(none)) succeeds
+  is_slot_reused = each(false, true)
+  expect tasks.isolated(() => commit(misuse, is_slot_reused)) fails tasks.StopReport { .. }
+  expect tasks.isolated(() => commit(none, is_slot_reused)) succeeds
 }
 
-fn commit(misuse: Misuse?) {
+fn commit(misuse: Misuse?, is_slot_reused: Bool) {
   var heap = small_heap()
-  earlier = heap.allocate(links: 1, bytes: 4)
-  root = heap.hold(earlier)
+  root = heap.hold(heap.allocate())
   heap.release(root)
   current = heap.allocate(links: 1, bytes: 4)
+  if is_slot_reused { _ = heap.hold(current) }
   match misuse else return {
-    :old_ref => _ = heap.bytes(earlier)
-    :old_target => heap.set_link(current, 0, earlier)
-    :hold_old => _ = heap.hold(earlier)
     :released => _ = heap.get(root)
     :release_twice => heap.release(root)
     :past_bytes => heap.write(current, 1, "four")
     :past_links => heap.set_link(current, 1, none)
+    :read_past_links => _ = heap.link(current, 1)
+  }
+}
+
+type Outdating = allocation | refusal | collection | full_collection
+type Use = bytes | write | write_nothing | link | link_count | set_link | target | place | hold
+
+test "every use of a Ref panics once it's out of date, even if its object hasn't moved" {
+  sim.allow_panics(1)
+  (cause, use) = (each(Outdating.all), each(Use.all))
+  expect tasks.isolated(() => use_ref(use, cause)) fails tasks.StopReport { .. }
+  expect tasks.isolated(() => use_ref(use, none)) succeeds
+}
+
+fn use_ref(use: Use, after: Outdating?) {
+  var heap = small_heap()
+  ref = heap.allocate(links: 1, bytes: 4)
+  root = heap.hold(ref)
+  match after {
+    some(:allocation) => _ = heap.allocate()
+    some(:refusal) => _ = heap.allocate(bytes: 1 << 40) catch _ {}
+    some(:collection) => heap.collect()
+    some(:full_collection) => heap.collect_all()
+    none => {}
+  }
+
+  match use {
+    :bytes => _ = heap.bytes(ref)
+    :write => heap.write(ref, 0, "x")
+    :write_nothing => heap.write(ref, 0, "")
+    :link => _ = heap.link(ref, 0)
+    :link_count => _ = heap.link_count(ref)
+    :set_link => heap.set_link(ref, 0, none)
+    :target => heap.set_link(heap.get(root), 0, ref)
+    :place => _ = heap.place(ref)
+    :hold => _ = heap.hold(ref)
   }
 }
 
