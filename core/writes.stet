@@ -8,6 +8,9 @@ pub fn Writes.recent(self) -> Size { Int(@this_period) + @last_period }
 
 // An object that's written four billion times in a period is as busy as one can be.
 pub fn Writes.plus_one(self) -> Writes {
+  claim result.this_period == min(@this_period + 1, (1 << 32) - 1)
+  claim result.last_period == @last_period
+
   Writes { ..self, this_period: @this_period.saturating_add(1) }
 }
 

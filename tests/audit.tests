@@ -1,6 +1,6 @@
 // Follows random work from outside, and checks each collection's placement and every fragile write
 // against the rules in README.md and NOTES.md.
-import fragile { Place, Settings, Tally }
+import fragile { Movement, Place, Report, Settings, Tally }
 import random
 import ./twin { Event, Twin }
 
@@ -41,7 +41,8 @@ fn growth(before: Tally, after: Tally) -> Cost {
 }
 
 fn Audit.step(edit self, edit rng: random.Rng) {
-  before = @twin.heap.report().wear
+  earlier = @twin.heap.report()
+  before = earlier.wear
   event = @twin.step(edit rng)
   report = @twin.heap.report()
   after = report.wear
@@ -52,12 +53,15 @@ fn Audit.step(edit self, edit rng: random.Rng) {
   wanted = if event is :made(id) { (@twin.objects[id].body_size() + 8).round_up(16) } else { 0 }
   if report.activity.collections == @collections {
     expect after.copying == before.copying and after.link_repair == before.link_repair
+    expect report.activity == earlier.activity
+    expect report.ordinary_bytes_used == earlier.ordinary_bytes_used + wanted
   } else {
     expect report.activity.collections == @collections + 1
     places = @places()
     @check_placement(places, wanted)
     @check_copying(places, growth(before.copying, after.copying))
     expect growth(before.link_repair, after.link_repair) == @repairs(places)
+    @check_movement(places, earlier, report, wanted)
     @note_collection(places)
   }
 
@@ -138,6 +142,23 @@ fn Audit.check_placement(self, places: Map<Int, Place>, wanted: Int) {
     blocked = [id] + evicted.filter(other => @density(other) >= @density(id))
     expect blocked.any(other => @size_of(rivals) + @histories[other].size > room)
   }
+}
+
+fn Audit.check_movement(self, places: Map<Int, Place>, before: Report, after: Report, wanted: Int) {
+  var moved_out = before.activity.moved_out, brought_back = before.activity.brought_back
+  var ordinary_bytes = wanted, fragile_bytes = 0
+  for id, place in places {
+    history = @histories[id]
+    size = @twin.objects[id].body_size()
+    if place is :ordinary { ordinary_bytes += history.size }
+    if place is :fragile or history.has_been_out { fragile_bytes += size.round_up(16) }
+    if place == history.place { continue }
+    edit movement = if place is :fragile { moved_out } else { brought_back }
+    movement = Movement { objects: movement.objects + 1, bytes: movement.bytes + size }
+  }
+
+  expect after.activity.moved_out == moved_out and after.activity.brought_back == brought_back
+  expect after.ordinary_bytes_used == ordinary_bytes and after.fragile_bytes_used == fragile_bytes
 }
 
 // An object that goes home again writes its header's line and any others that changed. Which those

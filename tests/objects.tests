@@ -36,6 +36,26 @@ test "an object that no memory could hold is refused" {
   expect heap.allocate(links: each(5000, (1 << 32) - 1, 1 << 56)) fails :too_large
 }
 
+test "a memory's size is rounded down to 16 bytes" {
+  var heap = Heap.new(Settings { ordinary_bytes: 47, fragile_bytes: 79 })
+  expect heap.place(heap.allocate(bytes: 16)) == :ordinary
+  expect heap.place(heap.allocate(bytes: 17)) == :fragile
+  expect heap.allocate(bytes: 56) succeeds
+  expect heap.allocate(bytes: 57) fails :too_large
+  expect heap.line_wear().size == 1
+}
+
+test "the settings' defaults are those in README.md" {
+  expect Settings { ordinary_bytes: 0, fragile_bytes: 0 } == Settings {
+    ordinary_bytes: 0,
+    fragile_bytes: 0,
+    nursery_percent: 50,
+    probation: 4,
+    busy_writes: 4,
+    policy: :by_writes,
+  }
+}
+
 type Misuse = released | release_twice | past_bytes | past_links | read_past_links
 
 test "each misuse panics" {

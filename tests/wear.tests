@@ -1,6 +1,6 @@
 // The wear report, against counts that were worked out by hand. A body is 8 bytes of header, 4 for
 // each link, and then the data.
-import fragile { Heap, Movement, Root, Settings, Tally, Wear }
+import fragile { Heap, Movement, Policy, Root, Settings, Tally, Wear }
 
 fn new_heap() -> Heap {
   Heap.new(Settings { ordinary_bytes: 1024, fragile_bytes: 512, probation: 1 })
@@ -142,7 +142,14 @@ test "the store is compacted as a last resort, and those writes are counted too"
 }
 
 test "a busy counter wears the store only when placement is by age" {
-  settings = Settings { ordinary_bytes: 1024, fragile_bytes: 512, probation: 1 }
+  // The comparison tries both policies, whichever the settings name.
+  settings = Settings {
+    ordinary_bytes: 1024,
+    fragile_bytes: 512,
+    probation: 1,
+    policy: each(Policy.all),
+  }
+
   comparison = fragile.compare(settings, (edit heap) => {
     counter = heap.hold(heap.allocate(bytes: 8))
     for _ in 0..12 {
