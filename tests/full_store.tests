@@ -1,5 +1,6 @@
 // Placement when the fragile store has few gaps or none.
 import fragile { Heap, Place, Root, Settings }
+import random
 
 // Survivors have room for 512 bytes, and probation lasts one collection.
 fn new_heap(fragile_bytes: Size) -> Heap {
@@ -108,4 +109,86 @@ test "if there isn't room for all that turned busy, the most writes per byte com
 
   heap.collect()
   expect heap.places([roots[busier], roots[1 - busier]]) == [:ordinary, :fragile]
+}
+
+// A plain model of placement, written from NOTES.md. Nothing is released and each collection is a
+// full one, so the store fills from its start, and its only gap is what's left at the end.
+data Page {
+  root: Root,
+  size: Int,
+  place: Place = :ordinary,
+  has_home: Bool = false,
+  is_new: Bool = true,
+  writes: [Int; 2] = [0, 0],  // In this period and the last
+}
+
+fn Page.density(self) -> F64 { F64(@writes.sum()) / F64(@size) }
+
+test "a store that fills up takes objects in the order that the rules give" (seed: u32) {
+  var rng = random.new(seed), pages = List<Page>()
+  var heap = new_heap(16 * rng.below(60))
+  for _ in 0..30 {
+    for _ in 0..rng.below(4) {
+      size = 32 + 16 * rng.below(if rng.below(10) == 0 { 36 } else { 10 })
+      if heap.report().ordinary_bytes_used + size > 1024 { continue }
+      pages.push(Page { root: heap.keep(size), size })
+    }
+
+    for edit page in pages {
+      if page.is_new or rng.below(2) == 0 { continue }
+      page.writes[0] = rng.below(if rng.below(2) == 0 { 3 } else { 30 })
+      heap.scribble(page.root, page.writes[0])
+    }
+
+    // NOTES.md doesn't say which of two pages with homes goes first, so their ties are broken here.
+    for id in 0..pages.size {
+      while pages[id].has_home
+          and pages[id].writes.sum() >= 3
+          and pages[..id].any(other => other.has_home and other.density() == pages[id].density()) {
+        pages[id].writes[0] += 1
+        heap.scribble(pages[id].root, 1)
+      }
+    }
+
+    heap.collect_all()
+    place_by_the_rules(edit pages, heap.settings.fragile_bytes)
+    expect heap.places(pages.map(page => page.root)) == pages.map(page => page.place)
+  }
+}
+
+fn place_by_the_rules(edit pages: List<Page>, fragile_bytes: Int) {
+  ranking = List.filled_by(pages.size, id => id).sorted_by(id => {
+    page = pages[id]
+    (page.density(), if page.place is :fragile { -2 } else if page.has_home { -1 } else { id })
+  })
+
+  // The busiest are kept, down to the first that's in ordinary memory and doesn't fit.
+  var kept = List<Int>()
+  for id in ranking.reversed() {
+    page = pages[id]
+    if page.size > 512 or not (page.is_new or page.writes.sum() >= 3) { continue }
+    if kept.sum(other => pages[other].size) + page.size <= 512 {
+      kept.push(id)
+    } else if page.place is :ordinary {
+      break
+    }
+  }
+
+  for id in ranking {
+    gap = fragile_bytes - pages.sum(page => if page.has_home { page.size } else { 0 })
+    edit page = pages[id]
+    if not kept.has(id) and (page.has_home or page.size <= gap) {
+      page.place = :fragile
+      page.has_home = true
+    }
+  }
+
+  for id in kept {
+    used = pages.sum(page => if page.place is :ordinary { page.size } else { 0 })
+    if used + pages[id].size <= 512 { pages[id].place = :ordinary }
+  }
+
+  for edit page in pages {
+    page = Page { ..page, is_new: false, writes: [0, page.writes[0]] }
+  }
 }
