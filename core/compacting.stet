@@ -17,9 +17,9 @@ fn Heap.compact_store(edit self) {
     }
   })
 
-  @roots.edit_each((edit held) => { held.link = packed(held.link, ranks) })
-  @bridges.edit_each((edit bridge) => { bridge.owner = u32(ranks.below(bridge.owner)) })
-  @guests.edit_each((edit guest) => { guest.home = u32(ranks.below(guest.home)) })
+  @roots.replace_each(held => Held { ..held, link: packed(held.link, ranks) })
+  @bridges.replace_each(bridge => Bridge { ..bridge, owner: u32(ranks.below(bridge.owner)) })
+  @guests.replace_each(guest => Guest { ..guest, home: u32(ranks.below(guest.home)) })
   @fragile_writes =
     Map.of_pairs(@fragile_writes.map((home, writes) => (u32(ranks.below(home)), writes)))
   @activity.compactions += 1

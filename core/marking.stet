@@ -76,8 +76,8 @@ inline fn Marker.reach(edit self, link: Link) {
 
 // Frees the fragile objects that weren't marked, along with what's kept on their behalf.
 fn Heap.sweep(edit self, take live: Bitmap) {
-  @bridges.retain((edit bridge) => live.has(bridge.owner))
-  @guests.retain((edit guest) => live.has(guest.home))
+  @bridges.retain(bridge => live.has(bridge.owner))
+  @guests.retain(guest => live.has(guest.home))
   @fragile_writes.retain((at, _) => live.has(at))
   @space.keep_only(live)
   @cells_after_sweep = @space.used_cells

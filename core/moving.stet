@@ -10,10 +10,10 @@ fn Heap.carry_out(edit self, plan: Plan) {
     @ordinary.store_le32(departure.object.at * cell_size, departure.to)
   }
 
-  @roots.edit_each((edit held) => { held.link = moved(held.link, @ordinary, ranks) })
-  @bridges.edit_each((edit bridge) => { bridge.target = moved(bridge.target, @ordinary, ranks) })
+  @roots.replace_each(held => Held { ..held, link: moved(held.link, @ordinary, ranks) })
+  @bridges.replace_each(each => Bridge { ..each, target: moved(each.target, @ordinary, ranks) })
   for departure in plan.departures { @move_out(departure, ranks) }
-  @guests.edit_each((edit guest) => { guest.at = u32(ranks.below(guest.at)) })
+  @guests.replace_each(guest => Guest { ..guest, at: u32(ranks.below(guest.at)) })
   @update_staying_links(plan.staying, ranks)
   @slide(plan.staying)
 
@@ -37,12 +37,13 @@ inline fn moved(link: u32, ordinary: [u8], staying: Ranks) -> u32 {
 
 // Replaces each bridge whose target has moved out with a direct link.
 fn Heap.repair_bridged_links(edit self) {
-  @bridges.retain((edit bridge) => {
-    if Link.unpack(bridge.target) is :ordinary(_) { return true }
+  for number in 0..@bridges.size() {
+    bridge = @bridges.get(number) else continue
+    if Link.unpack(bridge.target) is :ordinary(_) { continue }
     slot = link_slot(fragile_body(bridge.owner), bridge.index)
     @store.write(slot, bridge.target.le_bytes(), :link_repair)
-    false
-  })
+    @bridges.remove(number)
+  }
 }
 
 // The links are put right in ordinary memory first, so that the copy is the only fragile write.

@@ -102,8 +102,15 @@ pub fn Store.write(edit self, at: Size, bytes: [u8], cause: Cause) {
 // ones, since reading costs no wear.
 pub fn Store.write_changes(edit self, at: Size, bytes: [u8], cause: Cause) {
   require at + bytes.size <= @bytes.size
+  claim @bytes.size == old @bytes.size and @bytes[at..at + bytes.size] == bytes
+  claim every index, byte in @bytes { at <= index < at + bytes.size or byte == (old @bytes)[index] }
 
   each_piece(at, bytes.size, (start, end) => {
+    invariant @bytes.size == old @bytes.size
+    invariant every index, byte in @bytes {
+      byte == if at <= index < at + start { bytes[index - at] } else { (old @bytes)[index] }
+    }
+
     piece = bytes[start..end]
     if @bytes[at + start..at + end] != piece { @write(at + start, piece, cause) }
   })
@@ -111,12 +118,25 @@ pub fn Store.write_changes(edit self, at: Size, bytes: [u8], cause: Cause) {
 
 // Sets bytes to zero, and skips the lines where they're zero already.
 pub fn Store.clear(edit self, at: Size, size: Size, cause: Cause) {
+  require at + size <= @bytes.size
+  claim @bytes.size == old @bytes.size
+  claim every index, byte in @bytes {
+    byte == if at <= index < at + size { 0 } else { (old @bytes)[index] }
+  }
+
   zeros = [u8(0); line_size]
-  each_piece(at, size, (start, end) => @write_changes(at + start, zeros[..end - start], cause))
+  each_piece(at, size, (start, end) => {
+    invariant @bytes.size == old @bytes.size
+    invariant every index, byte in @bytes {
+      byte == if at <= index < at + start { 0 } else { (old @bytes)[index] }
+    }
+
+    @write_changes(at + start, zeros[..end - start], cause)
+  })
 }
 
 // Cuts the `size` bytes from `at` where the lines end. The pieces' offsets count from `at`.
-pub inline fn each_piece(at: Size, size: Size, visit: fn(Size, Size)) {
+pub inline fn each_piece(at: Size, size: Size, visit: fn(Int, Int)) {
   var start = 0
   while start < size {
     end = min(start + line_size - (at + start) % line_size, size)
