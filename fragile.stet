@@ -3,13 +3,14 @@
 
 pub module
 
-part core/marking, core/planning, core/moving, core/compacting
+part core/marking, core/planning, core/moving, core/compacting, core/soundness
 
 import ./core/bitmap { Bitmap, Ranks }
 import ./core/layout {
   Address, Link, Shape, cell_size, fragile_body, guest_header, guest_number, header_size, link_size,
   link_slot, load_link, max_cells, ordinary_body, prefix_size,
 }
+import ./core/model { Model, Object, Site, differs_only_in, has_data, link_at, word_at }
 import ./core/placement { Candidate }
 import ./core/pool { Pool }
 import ./core/report
@@ -128,11 +129,16 @@ pub type Heap {
   era: Int = 0,  // A Ref is current if it has this number.
 
   activity: Activity = Activity {},
+
+  // Every object that was ever made, and where it is. Only the claims have this.
+  model: ProofOnly<Model> = proof_only(Model {}),
 }
-  // A Ref that has gone out of date never becomes current again.
-  claim every pub method { @era >= old @era }
+  // A Ref that has gone out of date never becomes current again, and no serial is used twice.
+  claim every pub method { @era >= old @era and @roots_made >= old @roots_made }
 
 pub fn Heap.new(settings: Settings) -> Heap {
+  claim result.is_sound()
+
   Heap {
     settings,
     ordinary: List.filled(settings.ordinary_bytes.round_down(cell_size), u8(0)),
@@ -259,6 +265,14 @@ pub fn Heap.line_wear(self) -> [Int] { @store.line_wear }
 
 pub fn Heap.hold(edit self, object: Ref) -> Root {
   require @is_current(object)
+  claim if (old self).id_of(object) is some(id) { @is_sound() and @id_held_by(result) == id }
+  claim identical(@model, old @model)
+  claim every other: Root {
+    other == result or @id_held_by(other) == (old self).id_held_by(other)
+  }
+
+  // It can't be a Root that was released, since those have lower serials.
+  claim result.serial == @roots_made > old @roots_made
 
   @roots_made += 1
   Root { index: @roots.add(Held { link: object.link, serial: @roots_made }), serial: @roots_made }
@@ -266,12 +280,19 @@ pub fn Heap.hold(edit self, object: Ref) -> Root {
 
 pub fn Heap.get(self, root: Root) -> Ref {
   require @is_held(root)
+  claim @is_current(result)
+  claim if @is_sound() { @id_of(result) is some(id) and @id_held_by(root) == id }
 
   Ref { link: @roots.at(root.index).link, era: @era }
 }
 
 pub fn Heap.release(edit self, root: Root) {
   require @is_held(root)
+  claim if (old self).is_sound() { @is_sound() }
+  claim identical(@model, old @model) and not @is_held(root)
+  claim every other: Root {
+    other == root or @id_held_by(other) == (old self).id_held_by(other)
+  }
 
   @roots.remove(root.index)
 }
@@ -282,9 +303,15 @@ pub fn Heap.is_held(self, root: Root) -> Bool {
 
 pub fn Heap.is_current(self, object: Ref) -> Bool { object.era == @era }
 
-pub fn Heap.place(self, object: Ref) -> Place { @locate(object).place }
+pub fn Heap.place(self, object: Ref) -> Place {
+  claim if @id_of(object) is some(id) { (result is :fragile) == (@model.site(id).at is none) }
+
+  @locate(object).place
+}
 
 pub fn Heap.bytes(self, object: Ref) -> [u8] {
+  claim if @id_of(object) is some(id) { result == @model.object(id).bytes }
+
   spot = @locate(object)
   shape = @shape(spot)
   @memory(spot)[spot.body + shape.data_offset()..spot.body + shape.body_size()]
@@ -304,17 +331,26 @@ pub fn Heap.write(edit self, object: Ref, offset: Size, bytes: [u8]) {
   }
 }
 
-pub fn Heap.link_count(self, object: Ref) -> Size { @shape(@locate(object)).links }
+pub fn Heap.link_count(self, object: Ref) -> Size {
+  claim if @id_of(object) is some(id) { result == @model.object(id).links.size }
+
+  @shape(@locate(object)).links
+}
 
 // Returns the object that a link leads to.
 pub fn Heap.link(self, object: Ref, index: Size) -> Ref? {
   require @is_current(object), index < @link_count(object)
+  claim if @id_of(object) is some(id) { @id_of(result) == @model.object(id).target(index) }
+  claim if result is some(target) { @is_current(target) }
+  claim if @id_of(object) is not none { (result is none) == (@id_of(result) is none) }
 
   spot = @locate(object)
-  match @across_bridge(load_link(@memory(spot), link_slot(spot.body, index))) {
-    :null => none
-    link => @ref_to(link)
+  link = @target(spot, index)
+  proof if @id_of(object) is some(id) and @model.object(id).target(index) is some(target) {
+    model.a_link_finds_its_object(@model, target)
   }
+
+  if link is :null { none } else { @ref_to(link) }
 }
 
 pub fn Heap.set_link(edit self, object: Ref, index: Size, target: Ref?) {
@@ -366,7 +402,15 @@ inline fn Heap.bridge_if_needed(edit self, owner: Address, index: Size, target: 
   :bridge(@bridges.add(Bridge { owner: u32(owner), index: u32(index), target: target.pack() }))
 }
 
-inline fn Heap.across_bridge(self, link: Link) -> Link {
+// Returns where one of an object's links leads, across its bridge if it has one.
+inline fn Heap.target(self, spot: Spot, index: Size) -> Link {
+  claim every id in 0..@model.sites.size {
+    if @is_intact() and is_spot_of(spot, @model.site(id)) and index < @model.object(id).links.size {
+      result.pack() == @model.link(@model.object(id).links[index])
+    }
+  }
+
+  link = load_link(@memory(spot), link_slot(spot.body, index))
   if link is :bridge(number) { Link.unpack(@bridges.at(number).target) } else { link }
 }
 
@@ -380,6 +424,9 @@ inline fn Heap.ref_to(self, link: Link) -> Ref { Ref { link: link.pack(), era: @
 type Spot { place: Place, body: Size }
 
 inline fn Heap.locate(self, object: Ref) -> Spot {
+  claim @is_current(object)
+  claim if @id_of(object) is some(id) { is_spot_of(result, @model.site(id)) }
+
   if not @is_current(object) {
     panic("the Ref is from before an allocation or a collection")
   }
@@ -392,6 +439,10 @@ inline fn Heap.locate(self, object: Ref) -> Spot {
 }
 
 inline fn Heap.locate_from_home(self, home: Address) -> Spot {
+  claim every id in 0..@model.sites.size {
+    if @is_intact() and @model.site(id).home == home { is_spot_of(result, @model.site(id)) }
+  }
+
   body = fragile_body(home)
   number = guest_number(@store.bytes, body) else return Spot { place: :fragile, body }
   Spot { place: :ordinary, body: ordinary_body(@guests.at(number).at) }

@@ -31,6 +31,8 @@ pub inline fn Link.pack(self) -> u32 {
 }
 
 pub inline fn Link.unpack(bits: u32) -> Link {
+  claim result.pack() == if bits % 4 == 0 { 0 } else { bits }
+
   at = Int(bits >> 2)
   match bits & 3 {
     0 => :null
@@ -54,11 +56,18 @@ pub fn link_slot(body: Size, index: Size) -> Size { body + header_size + index *
 pub data Shape { links: u32, bytes: u32 }
 
 pub inline fn Shape.load(memory: [u8], body: Size) -> Shape {
+  claim body + 8 <= memory.size
+  claim result.links == memory.load_le32(body) and result.bytes == memory.load_le32(body + 4)
+
   header = memory.load_le64(body)
   Shape { links: u32.wrap(header), bytes: u32(header >> 32) }
 }
 
-pub fn Shape.header(self) -> u64 { u64(@links) | (u64(@bytes) << 32) }
+pub fn Shape.header(self) -> u64 {
+  claim result == @links + @bytes * (1 << 32)
+
+  u64(@links) | (u64(@bytes) << 32)
+}
 
 pub fn Shape.data_offset(self) -> Size { header_size + Int(@links) * link_size }
 pub fn Shape.body_size(self) -> Size { @data_offset() + @bytes }

@@ -51,12 +51,8 @@ fn Heap.mark(self, scope: Scope) -> Marks {
 
 // Reaches all that an object links to, and returns its shape.
 inline fn Heap.scan(self, edit marker: Marker, spot: Spot) -> Shape {
-  memory = @memory(spot)
-  shape = Shape.load(memory, spot.body)
-  for index in 0..shape.links {
-    marker.reach(@across_bridge(load_link(memory, link_slot(spot.body, index))))
-  }
-
+  shape = @shape(spot)
+  for index in 0..shape.links { marker.reach(@target(spot, index)) }
   shape
 }
 

@@ -1,0 +1,124 @@
+// What a heap should hold, for the claims to compare it with. None of this is built. It states the
+// layout in its own numbers, so that a slip in layout.stet can't change both sides of a claim.
+
+// An object as its user has left it. A link is the id of its target.
+pub spec data Object { links: List<Int?> = [], bytes: List<u8> = [] }
+
+// The cells at which an object starts, in ordinary memory and in the store. A guest has both, and
+// an object that has been freed has neither.
+pub spec data Site { at: Int? = none, home: Int? = none }
+
+// An object's id is its place in both lists. A collection changes only the sites.
+pub spec data Model { objects: List<Object> = [], sites: List<Site> = [] }
+
+pub spec fn Object.size(self) -> Int { 8 + 4 * @links.size + @bytes.size }
+pub spec fn Object.ordinary_cells(self) -> Int { (8 + @size() + 15) / 16 }
+pub spec fn Object.fragile_cells(self) -> Int { (@size() + 15) / 16 }
+
+pub spec fn Object.target(self, index: Int) -> Int? {
+  if 0 <= index < @links.size { @links[index] } else { none }
+}
+
+pub spec fn Model.object(self, id: Int) -> Object {
+  if 0 <= id < @objects.size { @objects[id] } else { Object {} }
+}
+
+pub spec fn Model.site(self, id: Int) -> Site {
+  if 0 <= id < @sites.size { @sites[id] } else { Site {} }
+}
+
+pub spec fn Model.is_live(self, id: Int) -> Bool {
+  @site(id).at is not none or @site(id).home is not none
+}
+
+// The bits of a link that leads to the object, or of one that leads nowhere.
+pub spec fn Model.link(self, target: Int?) -> Int {
+  id = target else return 0
+  if @site(id).home is some(home) { return home * 4 + 2 }
+  if @site(id).at is some(at) { at * 4 + 1 } else { 0 }
+}
+
+// The object that a link leads to.
+pub spec fn Model.find(self, link: Int) -> Int? {
+  claim if result is some(id) {
+    @is_live(id) and @link(id) == link
+  } else {
+    every id in 0..@sites.size { not (@is_live(id) and @link(id) == link) }
+  }
+
+  range_list(0, @sites.size).find_where(id => @is_live(id) and @link(id) == link)
+}
+
+// No live object links to one that has been freed.
+pub spec fn Model.is_closed(self) -> Bool {
+  every id in 0..@sites.size {
+    every link in @object(id).links {
+      if @is_live(id) and link is some(target) { @is_live(target) }
+    }
+  }
+}
+
+pub spec fn Model.has_no_overlaps(self) -> Bool {
+  every a in 0..@sites.size {
+    every b in 0..@sites.size {
+      a == b
+        or (are_apart(
+          @site(a).at,
+          @object(a).ordinary_cells(),
+          @site(b).at,
+          @object(b).ordinary_cells(),
+        )
+          and are_apart(
+            @site(a).home,
+            @object(a).fragile_cells(),
+            @site(b).home,
+            @object(b).fragile_cells(),
+          ))
+    }
+  }
+}
+
+spec fn are_apart(a: Int?, a_cells: Int, b: Int?, b_cells: Int) -> Bool {
+  if a is some(first) and b is some(second) {
+    first + a_cells <= second or second + b_cells <= first
+  }
+}
+
+// Whether the object takes up this cell of ordinary memory, or of the store.
+pub spec fn Model.has_ordinary_cell(self, id: Int, cell: Int) -> Bool {
+  @site(id).at is some(at) and at <= cell < at + @object(id).ordinary_cells()
+}
+
+pub spec fn Model.has_fragile_cell(self, id: Int, cell: Int) -> Bool {
+  @site(id).home is some(home) and home <= cell < home + @object(id).fragile_cells()
+}
+
+pub spec fn word_at(memory: [u8], at: Int) -> Int {
+  if 0 <= at and at + 4 <= memory.size { memory.load_le32(at) } else { 0 }
+}
+
+pub spec fn link_at(memory: [u8], body: Int, index: Int) -> Int {
+  word_at(memory, body + 8 + 4 * index)
+}
+
+// Whether a body has the object's header and bytes. That leaves its links.
+pub spec fn has_data(memory: [u8], body: Int, object: Object) -> Bool {
+  0 <= body
+    and body + object.size() <= memory.size
+    and word_at(memory, body) == object.links.size
+    and word_at(memory, body + 4) == object.bytes.size
+    and every offset, byte in object.bytes {
+      memory[body + 8 + 4 * object.links.size + offset] == byte
+    }
+}
+
+// Whether two memories are the same, apart from the bytes in start..end.
+pub spec fn differs_only_in(after: [u8], before: [u8], start: Int, end: Int) -> Bool {
+  after.size == before.size
+    and every at in 0..after.size { start <= at < end or after[at] == before[at] }
+}
+
+// No two objects have the same link, so a link finds the object that it was made for.
+pub proof fn a_link_finds_its_object(model: Model, id: Int) {
+  claim if model.has_no_overlaps() and model.is_live(id) { model.find(model.link(id)) == id }
+}

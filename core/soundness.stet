@@ -1,0 +1,161 @@
+// Says when a heap really holds what its model says. The claims show that a new heap does, and that
+// every call keeps it so. None of this is built.
+
+part of fragile
+
+// This holds between calls, unless one was given a Ref from another heap.
+spec fn Heap.is_sound(self) -> Bool {
+  @is_intact()
+    and @has_no_stray_ordinary_cells()
+    and @has_no_stray_fragile_cells()
+    and @bridges_lead_in()
+}
+
+// Every live object is where the model says, with its bytes and links. This also holds between
+// most steps of a collection, when some cells belong to no object.
+spec fn Heap.is_intact(self) -> Bool {
+  @is_laid_out()
+    and @ordinary_side_matches(@model)
+    and @fragile_side_matches(@model)
+    and @roots_lead_somewhere()
+}
+
+spec fn Heap.is_laid_out(self) -> Bool {
+  @model.objects.size == @model.sites.size
+    and @model.is_closed()
+    and @model.has_no_overlaps()
+    and @ordinary.size % 16 == 0
+    and @top * 16 <= @ordinary.size <= 1 << 34
+    and @space.used.size * 16 == @store.bytes.size <= 1 << 34
+    and (every at in @top * 16..@ordinary.size { @ordinary[at] == 0 })
+    and every id in 0..@model.sites.size {
+      (if @model.site(id).at is some(at) {
+        0 <= at and at + @model.object(id).ordinary_cells() <= @top
+      })
+        and if @model.site(id).home is some(home) {
+          0 <= home
+            and home + @model.object(id).fragile_cells() <= @space.used.size
+            and every cell in home..home + @model.object(id).fragile_cells() {
+              @space.used.is_set(cell)
+            }
+        }
+    }
+}
+
+// The links lead to where `targets` has the objects. While those move, each memory's links are
+// brought up to date in turn.
+spec fn Heap.ordinary_side_matches(self, targets: Model) -> Bool {
+  every id in 0..@model.sites.size {
+    if @model.site(id).at is some(at) {
+      has_body(@ordinary, at * 16 + 8, @model.object(id), targets)
+    }
+  }
+}
+
+spec fn has_body(memory: [u8], body: Int, object: Object, targets: Model) -> Bool {
+  has_data(memory, body, object)
+    and every index, target in object.links { link_at(memory, body, index) == targets.link(target) }
+}
+
+spec fn Heap.fragile_side_matches(self, targets: Model) -> Bool {
+  (every id in 0..@model.sites.size { @home_matches(id, targets) })
+    and @bridges_have_owners()
+    and @guests_have_homes()
+    and @counts_have_objects()
+}
+
+spec fn Heap.home_matches(self, id: Int, targets: Model) -> Bool {
+  home = @model.site(id).home else return true
+  if @model.site(id).at is some(at) {
+    return word_at(@store.bytes, home * 16) == (1 << 32) - 1
+      and @guests.entry(word_at(@store.bytes, home * 16 + 4)) is some(guest)
+      and guest.home == home
+      and guest.at == at
+  }
+
+  has_data(@store.bytes, home * 16, @model.object(id))
+    and every index, target in @model.object(id).links {
+      leads_to(@bridges, link_at(@store.bytes, home * 16, index), home, index, targets.link(target))
+    }
+}
+
+// Whether what's stored as one of a fragile object's links stands for the target.
+spec fn leads_to(bridges: Pool<Bridge>, stored: Int, owner: Int, index: Int, target: Int) -> Bool {
+  if stored % 4 != 3 { return stored == target and stored % 4 != 1 }
+  bridges.entry(stored / 4) is some(bridge)
+    and bridge.owner == owner
+    and bridge.index == index
+    and bridge.target == target
+}
+
+spec fn Heap.bridges_have_owners(self) -> Bool {
+  every number: Int {
+    if @bridges.entry(number) is some(bridge) {
+      link_at(@store.bytes, bridge.owner * 16, bridge.index) == number * 4 + 3
+        and any id in 0..@model.sites.size {
+          @model.site(id) == Site { home: bridge.owner }
+            and bridge.index < @model.object(id).links.size
+        }
+    }
+  }
+}
+
+spec fn Heap.guests_have_homes(self) -> Bool {
+  every number: Int {
+    if @guests.entry(number) is some(guest) {
+      word_at(@store.bytes, guest.home * 16 + 4) == number and any id in 0..@model.sites.size {
+        @model.site(id) == Site { at: guest.at, home: guest.home }
+      }
+    }
+  }
+}
+
+spec fn Heap.counts_have_objects(self) -> Bool {
+  every home, _ in @fragile_writes {
+    any id in 0..@model.sites.size { @model.site(id) == Site { home } }
+  }
+}
+
+spec fn Heap.roots_lead_somewhere(self) -> Bool {
+  every index: Int {
+    if @roots.entry(index) is some(held) { @model.find(held.link) is not none }
+  }
+}
+
+spec fn Heap.has_no_stray_ordinary_cells(self) -> Bool {
+  every cell in 0..@top {
+    any id in 0..@model.sites.size { @model.has_ordinary_cell(id, cell) }
+  }
+}
+
+spec fn Heap.has_no_stray_fragile_cells(self) -> Bool {
+  every cell in 0..@space.used.size {
+    if @space.used.is_set(cell) {
+      any id in 0..@model.sites.size { @model.has_fragile_cell(id, cell) }
+    }
+  }
+}
+
+spec fn Heap.bridges_lead_in(self) -> Bool {
+  every number: Int {
+    if @bridges.entry(number) is some(bridge) { bridge.target % 4 == 1 }
+  }
+}
+
+// The object that a Ref leads to, if the heap is sound and the Ref is one of its own.
+spec fn Heap.id_of(self, object: Ref?) -> Int? {
+  if @is_sound() and object is some(ref) { @model.find(ref.link) } else { none }
+}
+
+spec fn Heap.id_held_by(self, root: Root) -> Int? {
+  if @roots.entry(root.index) is some(held) and held.serial == root.serial {
+    @model.find(held.link)
+  } else {
+    none
+  }
+}
+
+spec fn is_spot_of(spot: Spot, site: Site) -> Bool {
+  if site.at is some(at) { return spot.place is :ordinary and spot.body == at * 16 + 8 }
+  site.home is some(home) and spot.place is :fragile and spot.body == home * 16
+}
