@@ -4,6 +4,7 @@
 pub module
 
 part core/marking, core/planning, core/moving, core/compacting, core/soundness
+part proofs/writing
 
 import ./core/bitmap { Bitmap, Ranks }
 import ./core/layout {
@@ -320,14 +321,37 @@ pub fn Heap.bytes(self, object: Ref) -> [u8] {
 // Replaces the object's bytes from `offset` on.
 pub fn Heap.write(edit self, object: Ref, offset: Size, bytes: [u8]) {
   require @is_current(object), offset + bytes.size <= @shape(@locate(object)).bytes
+  claim if (old self).id_of(object) is some(id) {
+    @is_sound() and @model == (old @model).with_bytes(id, offset, bytes)
+  }
+
+  claim identical(@roots, old @roots)
 
   if bytes.is_empty() { return }
   spot = @locate(object)
   @count_write(spot)
+  spec before = self
+  prove if (old self).id_of(object) is some(id) {
+    before.is_sound() and is_spot_of(spot, @model.site(id))
+  }
+
+  prove if (old self).id_of(object) is some(id) {
+    @shape(spot).links == @model.object(id).links.size
+  }
+
+  prove if (old self).id_of(object) is some(id) {
+    offset + bytes.size <= @model.object(id).bytes.size
+  }
+
   start = spot.body + @shape(spot).data_offset() + offset
   match spot.place {
     :ordinary => @ordinary[start..start + bytes.size].copy_from(bytes)
     :fragile => @store.write(start, bytes, :program)
+  }
+
+  @model = proof_only(@model.with_bytes(@model.find(object.link) else -1, offset, bytes))
+  proof if (old self).id_of(object) is some(id) {
+    writing_bytes_is_sound(before, self, id, spot, offset, bytes)
   }
 }
 
@@ -356,17 +380,43 @@ pub fn Heap.link(self, object: Ref, index: Size) -> Ref? {
 pub fn Heap.set_link(edit self, object: Ref, index: Size, target: Ref?) {
   require @is_current(object), index < @link_count(object)
   require target is not some(ref) or @is_current(ref)
+  spec target_id = (old self).id_of(target)
+  claim if (old self).id_of(object) is some(id) and (target is none or target_id is not none) {
+    @is_sound() and @model == (old @model).with_link(id, index, target_id)
+  }
+
+  claim identical(@roots, old @roots)
 
   spot = @locate(object)
   @count_write(spot)
+  spec before = self
+  prove if (old self).id_of(object) is some(id) {
+    before.is_sound() and is_spot_of(spot, @model.site(id)) and index < @model.object(id).links.size
+  }
+
   link = target?.link else Link.null.pack()
   match spot.place {
     :ordinary => @ordinary.store_le32(link_slot(spot.body, index), link)
     :fragile => @set_fragile_link(spot.body / cell_size, index, Link.unpack(link))
   }
+
+  @model = proof_only(@model.with_link(@model.find(object.link) else -1, index, target_id))
+  proof if (old self).id_of(object) is some(id) and (target is none or target_id is not none) {
+    prove link == before.model.link(target_id)
+    setting_a_link_is_sound(before, self, id, index, target_id)
+  }
 }
 
 inline fn Heap.count_write(edit self, spot: Spot) {
+  claim identical(self, Heap { ..old self, ordinary: @ordinary, fragile_writes: @fragile_writes })
+  claim every id in 0..@model.sites.size {
+    if (old self).is_sound() and is_spot_of(spot, @model.site(id)) { @is_sound() }
+  } by {
+    if (old self).is_sound() and is_spot_of(spot, @model.site(id)) {
+      counting_is_sound(old self, self, id)
+    }
+  }
+
   if @settings.policy is :by_age { return }
 
   match spot.place {
@@ -382,6 +432,18 @@ inline fn Heap.count_write(edit self, spot: Spot) {
 }
 
 fn Heap.set_fragile_link(edit self, owner: Address, index: Size, target: Link) {
+  claim every id in 0..@model.sites.size {
+    if (old self).is_intact()
+        and @model.site(id) == Site { home: owner }
+        and index < @model.object(id).links.size
+        and target is not :bridge(_) {
+      @has_relinked(old self, owner, index, target.pack())
+    }
+  }
+
+  claim if (old self).bridges_lead_in() { @bridges_lead_in() }
+  claim identical(self, Heap { ..old self, store: @store, bridges: @bridges })
+
   slot = link_slot(fragile_body(owner), index)
   if load_link(@store.bytes, slot) is :bridge(number) {
     if target is :ordinary(_) {

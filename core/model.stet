@@ -49,6 +49,22 @@ pub spec fn Model.find(self, link: Int) -> Int? {
   range_list(0, @sites.size).find_where(id => @is_live(id) and @link(id) == link)
 }
 
+pub spec fn Model.with_bytes(self, id: Int, offset: Int, bytes: [u8]) -> Model {
+  before = @object(id).bytes
+  if not (0 <= id < @objects.size and 0 <= offset and offset + bytes.size <= before.size) {
+    return self
+  }
+
+  after = before[..offset] + bytes + before[offset + bytes.size..]
+  Model { ..self, objects: @objects.with_item_at(id, Object { ..@object(id), bytes: after }) }
+}
+
+pub spec fn Model.with_link(self, id: Int, index: Int, target: Int?) -> Model {
+  if not (0 <= id < @objects.size and 0 <= index < @object(id).links.size) { return self }
+  links = @object(id).links.with_item_at(index, target)
+  Model { ..self, objects: @objects.with_item_at(id, Object { ..@object(id), links }) }
+}
+
 // No live object links to one that has been freed.
 pub spec fn Model.is_closed(self) -> Bool {
   every id in 0..@sites.size {

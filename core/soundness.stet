@@ -21,7 +21,7 @@ spec fn Heap.is_intact(self) -> Bool {
 }
 
 spec fn Heap.is_laid_out(self) -> Bool {
-  @model.objects.size == @model.sites.size
+  @model.objects.size == @model.sites.size <= @era
     and @model.is_closed()
     and @model.has_no_overlaps()
     and @ordinary.size % 16 == 0
