@@ -7,71 +7,163 @@ fn Heap.find_live(edit self, scope: Scope) -> Bitmap {
   // Neither marking nor sweeping writes to the fragile store.
   claim identical(@store, old @store)
 
-  Marks { ordinary, fragile } = @mark(scope)
+  claim if (old self).is_settled() {
+    @is_settled() and @keeps_all_of(old self) and @are_residents(result)
+  }
+
+  claim if (old self).is_settled() and (scope is :full or (old self).has_no_stray_fragile_cells()) {
+    @has_no_stray_fragile_cells()
+  }
+
+  marks = @mark(scope)
+  spec found = marks
+  @model = proof_only(Model { ..@model, sites: (old self).marked_sites(marks) })
+  Marks { ordinary, fragile, .. } = take marks
   if scope is :full { @sweep(fragile) }
+  proof if (old self).is_settled() { freeing_the_unmarked(old self, self, found) }
   ordinary
 }
 
 // The cells of each memory that hold live objects. A guest is marked at its home alone.
-type Marks { ordinary: Bitmap, fragile: Bitmap }
+type Marks { scope: Scope, ordinary: Bitmap, fragile: Bitmap }
 
 // This can only read the heap, so it can't write to the fragile store.
 fn Heap.mark(self, scope: Scope) -> Marks {
-  var marker = Marker {
-    scope,
-    ordinary: Bitmap.new(@top),
-    fragile: Bitmap.new(if scope is :full { @space.used.size } else { 0 }),
-  }
+  claim result.scope == scope
+  claim if @is_intact() { @is_fully_marked(result) }
 
-  @roots.each((_, held) => marker.reach(Link.unpack(held.link)))
-  if scope is :partial {
-    // These are all the ways from the fragile objects into ordinary memory.
-    @bridges.each((_, bridge) => marker.reach(Link.unpack(bridge.target)))
-    @guests.each((_, guest) => {
-      _ = @scan(edit marker, Spot { place: :ordinary, body: ordinary_body(guest.at) })
-    })
-  }
+  fragile = Bitmap.new(if scope is :full { @space.used.size } else { 0 })
+  var marker = Marker { marks: Marks { scope, ordinary: Bitmap.new(@top), fragile } }
+  @reach_from_outside(edit marker)
+  while marker.pending.last() is some(next) {
+    invariant marker.marks.scope == scope
+    invariant if @is_intact() { @is_being_marked(marker) }
 
-  while marker.pending.pop() is some(next) {
+    spec before = marker
+    marker.pending.pop()
+    spec popped = marker
     match Link.unpack(next) {
       :ordinary(at) => {
         shape = @scan(edit marker, Spot { place: :ordinary, body: ordinary_body(at) })
-        marker.ordinary.add_range(at, at + shape.ordinary_cells())
+        spec scanned = marker
+        marker.marks.ordinary.add_range(at, at + shape.ordinary_cells())
+        proof if @is_intact() { finishing_an_object(self, before, popped, scanned, marker) }
       }
       :fragile(at) => {
         shape = @scan(edit marker, @locate_from_home(at))
-        marker.fragile.add_range(at, at + shape.fragile_cells())
+        spec scanned = marker
+        marker.marks.fragile.add_range(at, at + shape.fragile_cells())
+        proof if @is_intact() { finishing_an_object(self, before, popped, scanned, marker) }
       }
       :null | :bridge(_) => panic("only objects are queued")
     }
   }
 
-  Marks { ordinary: marker.ordinary, fragile: marker.fragile }
+  marker.marks
+}
+
+// Reaches what the roots hold, and in a partial collection what any fragile object links to.
+fn Heap.reach_from_outside(self, edit marker: Marker) {
+  spec is_ready = @is_intact() and @is_marker(old marker)
+  claim marker.extends(old marker)
+  claim if is_ready { @is_marker(marker) and @has_marked_entrances(marker.marks) }
+
+  for index in 0..@roots.size() {
+    invariant marker.extends(old marker)
+    invariant if is_ready {
+      @is_marker(marker) and @has_marked_roots(marker.marks, index)
+    }
+
+    if @roots.get(index) is some(held) { @reach(edit marker, Link.unpack(held.link)) }
+  }
+
+  if marker.marks.scope is :full { return }
+
+  // These are all the ways from the fragile objects into ordinary memory.
+  spec after_roots = marker
+  for number in 0..@bridges.size() {
+    invariant marker.extends(after_roots)
+    invariant if is_ready {
+      @is_marker(marker) and @has_marked_bridges(marker.marks, number)
+    }
+
+    if @bridges.get(number) is some(bridge) {
+      proof if is_ready { a_bridge_leads_somewhere(self, number) }
+      @reach(edit marker, Link.unpack(bridge.target))
+    }
+  }
+
+  spec after_bridges = marker
+  for number in 0..@guests.size() {
+    invariant marker.extends(after_bridges)
+    invariant if is_ready {
+      @is_marker(marker) and @has_scanned_guests(marker.marks, number)
+    }
+
+    guest = @guests.get(number) else continue
+    _ = @scan(edit marker, Spot { place: :ordinary, body: ordinary_body(guest.at) })
+  }
+
+  proof if is_ready { no_other_way_leads_in(self, marker.marks) }
 }
 
 // Reaches all that an object links to, and returns its shape.
 inline fn Heap.scan(self, edit marker: Marker, spot: Spot) -> Shape {
+  spec is_ready = @is_intact() and @is_marker(old marker)
+  claim marker.extends(old marker)
+  claim every id in 0..@model.sites.size {
+    if is_ready and is_spot_of(spot, @model.site(id)) {
+      @is_marker(marker)
+        and @has_marked_links(marker.marks, id, result.links)
+        and is_shape_of(result, @model.object(id))
+    }
+  }
+
   shape = @shape(spot)
-  for index in 0..shape.links { marker.reach(@target(spot, index)) }
+  for index in 0..shape.links {
+    invariant marker.extends(old marker)
+    invariant every id in 0..@model.sites.size {
+      if is_ready and is_spot_of(spot, @model.site(id)) {
+        @is_marker(marker) and @has_marked_links(marker.marks, id, index)
+      }
+    }
+
+    @reach(edit marker, @target(spot, index))
+  }
+
   shape
 }
 
 // An object's first cell is marked as it's queued, and the rest when its header is read. The queue
 // is a list and not the call stack, since a chain of links can be any length.
-type Marker { scope: Scope, ordinary: Bitmap, fragile: Bitmap, pending: List<u32> = [] }
+type Marker { marks: Marks, pending: List<u32> = [] }
 
-inline fn Marker.reach(edit self, link: Link) {
+inline fn Heap.reach(self, edit marker: Marker, link: Link) {
+  claim marker.extends(old marker)
+  claim if link is :null { identical(marker, old marker) }
+  claim every id in 0..@model.sites.size {
+    if @is_intact()
+        and @is_marker(old marker)
+        and @model.is_live(id)
+        and link.pack() == @model.link(id) {
+      @is_marker(marker) and @is_marked(marker.marks, id)
+    }
+  }
+
+  edit marks = marker.marks
   match link {
-    :ordinary(at) if not @ordinary.has(at) => @ordinary.add(at)
-    :fragile(at) if @scope is :full and not @fragile.has(at) => @fragile.add(at)
+    :ordinary(at) if not marks.ordinary.has(at) => marks.ordinary.add(at)
+    :fragile(at) if marks.scope is :full and not marks.fragile.has(at) => marks.fragile.add(at)
     else => return
   }
 
-  @pending.push(link.pack())
+  marker.pending.push(link.pack())
 }
 
 // Frees the fragile objects that weren't marked, along with what's kept on their behalf.
 fn Heap.sweep(edit self, take live: Bitmap) {
+  claim @has_swept(old self, old live)
+
   @bridges.retain(bridge => live.has(bridge.owner))
   @guests.retain(guest => live.has(guest.home))
   @fragile_writes.retain((at, _) => live.has(at))

@@ -11,6 +11,9 @@ spec fn Heap.is_sound(self) -> Bool {
     and @bridges_lead_in()
 }
 
+// No bridge is waiting to be replaced by a direct link.
+spec fn Heap.is_settled(self) -> Bool { @is_intact() and @bridges_lead_in() }
+
 // Every live object is where the model says, with its bytes and links. This also holds between
 // most steps of a collection, when some cells belong to no object.
 spec fn Heap.is_intact(self) -> Bool {
@@ -158,4 +161,24 @@ spec fn Heap.id_held_by(self, root: Root) -> Int? {
 spec fn is_spot_of(spot: Spot, site: Site) -> Bool {
   if site.at is some(at) { return spot.place is :ordinary and spot.body == at * 16 + 8 }
   site.home is some(home) and spot.place is :fragile and spot.body == home * 16
+}
+
+spec fn is_shape_of(shape: Shape, object: Object) -> Bool {
+  shape.links == object.links.size and shape.bytes == object.bytes.size
+}
+
+// Every object has the bytes and links that it had, and every Root leads to the same one. Since a
+// live object links only to live ones, that covers all that can be reached.
+spec fn Heap.keeps_all_of(self, before: Heap) -> Bool {
+  @model.objects == before.model.objects
+    and every root: Root { @id_held_by(root) == before.id_held_by(root) }
+}
+
+// Whether the cells are just those of the live objects that have never left ordinary memory.
+spec fn Heap.are_residents(self, cells: Bitmap) -> Bool {
+  cells.size == @top and every cell in 0..@top {
+    cells.is_set(cell) == any id in 0..@model.sites.size {
+      @model.site(id).home is none and @model.has_ordinary_cell(id, cell)
+    }
+  }
 }
