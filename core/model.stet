@@ -49,6 +49,17 @@ pub spec fn Model.find(self, link: Int) -> Int? {
   range_list(0, @sites.size).find_where(id => @is_live(id) and @link(id) == link)
 }
 
+// The id of the object that starts at this cell of ordinary memory, or -1.
+pub spec fn Model.occupant(self, at: Int) -> Int {
+  claim if result == -1 {
+    every id in 0..@sites.size { @site(id).at != at }
+  } else {
+    0 <= result < @sites.size and @site(result).at == at
+  }
+
+  range_list(0, @sites.size).find_where(id => @site(id).at == at) else -1
+}
+
 pub spec fn Model.with_bytes(self, id: Int, offset: Int, bytes: [u8]) -> Model {
   before = @object(id).bytes
   if not (0 <= id < @objects.size and 0 <= offset and offset + bytes.size <= before.size) {

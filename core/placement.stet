@@ -246,3 +246,25 @@ spec fn deserves_room(candidate: Candidate, room: Int, busy_writes: Int) -> Bool
 spec fn wanted_cells(candidates: [Candidate], room: Int, busy_writes: Int) -> Int {
   candidates.sum(each => if deserves_room(each, room, busy_writes) { Int(each.cells) } else { 0 })
 }
+
+// No object is listed twice.
+pub spec fn are_distinct(candidates: [Candidate]) -> Bool {
+  every later, second in candidates {
+    every first in candidates[..later] {
+      first.at != second.at or (first.standing is :away) != (second.standing is :away)
+    }
+  }
+}
+
+pub proof fn a_selection_is_distinct(part: [Candidate], whole: [Candidate]) {
+  require every each: Candidate { part.count_of(each) <= whole.count_of(each) }
+  claim every each in part { whole.has(each) }
+  claim if are_distinct(whole) { are_distinct(part) }
+
+  prove every each in part { whole.has(each) }
+
+  if are_distinct(whole) {
+    prove every each in part { whole.count_of(each) <= 1 }
+    prove every later, second in part { not part[..later].has(second) }
+  }
+}

@@ -13,31 +13,78 @@ type Departure { object: Candidate, to: u32 }
 
 // Reserves the departures' places in the fragile store. An object that finds none stays.
 fn Heap.plan(edit self, take live: Bitmap, wanted: Size) -> Plan {
+  spec is_ready = (old self).is_settled()
+    and (old self).are_residents(old live)
+    and (old self).has_no_stray_fragile_cells()
+  claim identical(self, Heap { ..old self, space: @space })
+  claim if is_ready { @is_settled() and @can_carry_out(result) }
+
   nursery = (@ordinary_cells() * @settings.nursery_percent).ceil_div(100)
   room = @ordinary_cells() - max(nursery, wanted)
-  choice = placement.choose(@candidates(live), room, @settings.busy_writes)
+  candidates = @candidates(live)
+  choice = placement.choose(candidates, room, @settings.busy_writes)
+  proof placement.a_selection_is_distinct(choice.leaving, candidates)
 
-  var plan = Plan { staying: live }
-  @guests.each((_, guest) => {
-    plan.staying.add_range(guest.at, guest.at + @ordinary_shape(guest.at).ordinary_cells())
-  })
+  var plan = Plan { staying: @with_guests(live) }
+  for turn, object in choice.leaving {
+    invariant identical(self, Heap { ..old self, space: @space })
+    invariant plan.returning.is_empty()
+    invariant every departure in plan.departures { choice.leaving[..turn].has(departure.object) }
+    invariant if is_ready { @is_settled() and @can_carry_out(plan) }
 
-  for object in choice.leaving {
+    spec before = self
+    spec earlier = plan
+    prove if is_ready {
+      @describes(object) and every departure in plan.departures { departure.object.at != object.at }
+    }
+
     to = @find_home(object) else {
       plan.turned_away.push(@ordinary_shape(object.at))
+      proof if is_ready { turning_one_away(before, self, earlier, plan) }
       continue
     }
 
     plan.departures.push(Departure { object, to: u32(to) })
     plan.staying.remove_range(object.at, object.at + object.cells)
+    proof if is_ready {
+      adding_a_departure(before, self, earlier, plan, Departure { object, to: u32(to) })
+    }
   }
 
   // If some couldn't leave, there may not be room for all that were to come back.
   plan.returning = placement.choose_returning(choice.keeping, max(room - plan.staying.count(), 0))
+  proof placement.a_selection_is_distinct(plan.returning, candidates)
   plan
 }
 
+// Adds the guests' cells to the residents'.
+fn Heap.with_guests(self, take residents: Bitmap) -> Bitmap {
+  spec is_ready = @is_intact() and @are_residents(old residents)
+  claim if is_ready { @are_ordinary_cells(result, @guests.size()) }
+
+  var cells = residents
+  for number in 0..@guests.size() {
+    invariant if is_ready { @are_ordinary_cells(cells, number) }
+
+    guest = @guests.get(number) else continue
+    cells.add_range(guest.at, guest.at + @ordinary_shape(guest.at).ordinary_cells())
+  }
+
+  cells
+}
+
 fn Heap.find_home(edit self, object: Candidate) -> Address? {
+  claim identical(self, Heap { ..old self, space: @space })
+  claim if (old self).is_intact()
+      and (old self).describes(object)
+      and object.standing is not :away {
+    if result is some(to) {
+      @has_reserved(old self, object, to)
+    } else {
+      @has_same_cells_in_use(old self)
+    }
+  }
+
   if object.standing is :guest(number) { return @guests.at(number).home }
   @space.reserve(@ordinary_shape(object.at).fragile_cells())
 }
@@ -45,20 +92,43 @@ fn Heap.find_home(edit self, object: Candidate) -> Address? {
 // The order settles ties, by what's cheapest to be without: first those that are out already, then
 // the guests, which have little to write, and then the residents from oldest to youngest.
 fn Heap.candidates(self, live: Bitmap) -> List<Candidate> {
+  spec is_ready = @is_intact() and @are_residents(live)
+  claim if is_ready { @are_candidates(result) }
+
   var candidates = List<Candidate>()
   for at, writes in @fragile_writes {
+    invariant every each in candidates { each.standing is :away and not _rest.has(u32(each.at)) }
+    invariant if is_ready { @are_candidates(candidates) }
+
     if writes.recent() < @settings.busy_writes { continue }
     cells = u32(Shape.load(@store.bytes, fragile_body(at)).ordinary_cells())
     candidates.push(Candidate { at, standing: :away, cells, writes, is_on_probation: false })
   }
 
-  @guests.each((number, guest) => candidates.push(@candidate(guest.at, :guest(u32(number)))))
+  for number in 0..@guests.size() {
+    invariant every each in candidates {
+      each.standing is :away or (each.standing is :guest(earlier) and earlier < number)
+    }
+
+    invariant if is_ready { @are_candidates(candidates) }
+
+    guest = @guests.get(number) else continue
+    candidates.push(@candidate(guest.at, :guest(u32(number))))
+  }
 
   var at = live.next_set(0, live.size)
+  proof if is_ready { finds_the_next_object(self, live, 0, at) }
   while at < live.size {
+    invariant every each in candidates { each.standing is not :resident or each.at < at }
+    invariant if is_ready { @are_candidates(candidates) and @starts_an_object(live, at) }
+
     resident = @candidate(at, :resident)
+    prove if is_ready { @describes(resident) }
     candidates.push(resident)
     at = live.next_set(at + resident.cells, live.size)
+    proof if is_ready {
+      finds_the_next_object(self, live, resident.at + resident.cells, at)
+    }
   }
 
   candidates

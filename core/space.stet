@@ -179,3 +179,13 @@ proof fn a_gap_is_free(used: Bitmap, at: Int, cells: Int) {
     bitmap.ranks_keep_order(used, at + cells, used.size)
   }
 }
+
+pub proof fn a_gap_is_clear_of(used: Bitmap, gap: Int, cells: Int, start: Int, end: Int) {
+  require is_gap(used, gap, cells),
+    cells > 0,
+    start < end,
+    every cell in start..end { used.is_set(cell) }
+  claim end <= gap or gap + cells <= start
+
+  prove end <= gap or gap + cells <= start or used.is_set(max(gap, start))
+}
