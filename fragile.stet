@@ -4,14 +4,16 @@
 pub module
 
 part core/marking, core/planning, core/moving, core/compacting, core/soundness
-part proofs/writing, proofs/marking, proofs/planning
+part proofs/writing, proofs/marking, proofs/planning, proofs/returning
 
 import ./core/bitmap { Bitmap, Ranks }
 import ./core/layout {
   Address, Link, Shape, cell_size, fragile_body, guest_header, guest_number, header_size, link_size,
   link_slot, load_link, max_cells, ordinary_body, prefix_size,
 }
-import ./core/model { Model, Object, Site, differs_only_in, has_data, link_at, word_at }
+import ./core/model {
+  Model, Object, Site, differs_only_in, has_data, link_at, reads_the_same, word_at,
+}
 import ./core/placement { Candidate }
 import ./core/pool { Pool }
 import ./core/report

@@ -10,19 +10,26 @@ fn Heap.compact_store(edit self) {
   var at = used.next_set(0, used.size)
   while at < used.size { at = used.next_set(at + @pack_object(at, ranks), used.size) }
 
-  @each_ordinary_object((edit memory, body, shape) => {
-    for index in 0..shape.links {
-      slot = link_slot(body, index)
-      memory.store_le32(slot, packed(memory.load_le32(slot), ranks))
-    }
-  })
-
+  @pack_ordinary_links(ranks)
   @roots.replace_each(held => Held { ..held, link: packed(held.link, ranks) })
   @bridges.replace_each(bridge => Bridge { ..bridge, owner: u32(ranks.below(bridge.owner)) })
   @guests.replace_each(guest => Guest { ..guest, home: u32(ranks.below(guest.home)) })
   @fragile_writes =
     Map.of_pairs(@fragile_writes.map((home, writes) => (u32(ranks.below(home)), writes)))
   @activity.compactions += 1
+}
+
+fn Heap.pack_ordinary_links(edit self, used: Ranks) {
+  var at = 0
+  while at < @top {
+    shape = @ordinary_shape(at)
+    for index in 0..shape.links {
+      slot = link_slot(ordinary_body(at), index)
+      @ordinary.store_le32(slot, packed(@ordinary.load_le32(slot), used))
+    }
+
+    at += shape.ordinary_cells()
+  }
 }
 
 // Returns what a link has to become once the gaps are closed.

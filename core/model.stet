@@ -76,6 +76,10 @@ pub spec fn Model.with_link(self, id: Int, index: Int, target: Int?) -> Model {
   Model { ..self, objects: @objects.with_item_at(id, Object { ..@object(id), links }) }
 }
 
+pub spec fn Model.with_site(self, id: Int, site: Site) -> Model {
+  if 0 <= id < @sites.size { Model { ..self, sites: @sites.with_item_at(id, site) } } else { self }
+}
+
 // No live object links to one that has been freed.
 pub spec fn Model.is_closed(self) -> Bool {
   every id in 0..@sites.size {
@@ -148,4 +152,81 @@ pub spec fn differs_only_in(after: [u8], before: [u8], start: Int, end: Int) -> 
 // No two objects have the same link, so a link finds the object that it was made for.
 pub proof fn a_link_finds_its_object(model: Model, id: Int) {
   claim if model.has_no_overlaps() and model.is_live(id) { model.find(model.link(id)) == id }
+}
+
+pub proof fn a_copy_is_the_same(memory: [u8], body: Int, source: [u8], from: Int, object: Object) {
+  require has_data(source, from, object), 0 <= body, body + object.size() <= memory.size
+  require every at in body..body + object.size() { memory[at] == source[at - body + from] }
+  claim has_data(memory, body, object)
+  claim every index in 0..object.links.size {
+    link_at(memory, body, index) == link_at(source, from, index)
+  }
+}
+
+// Whether a body reads the same in two versions of a memory.
+pub spec fn reads_the_same(after: [u8], before: [u8], body: Int, object: Object) -> Bool {
+  word_at(after, body) == word_at(before, body)
+    and word_at(after, body + 4) == word_at(before, body + 4)
+    and (if has_data(before, body, object) { has_data(after, body, object) })
+    and every index in 0..object.links.size {
+      link_at(after, body, index) == link_at(before, body, index)
+    }
+}
+
+pub proof fn a_write_spares_a_body(
+  after: [u8],
+  before: [u8],
+  start: Int,
+  end: Int,
+  body: Int,
+  object: Object,
+) {
+  require differs_only_in(after, before, start, end)
+  claim if end <= body or body + object.size() <= start {
+    reads_the_same(after, before, body, object)
+  }
+}
+
+pub proof fn a_write_spares_ordinary_objects(
+  model: Model,
+  after: [u8],
+  before: [u8],
+  start: Int,
+  end: Int,
+) {
+  require differs_only_in(after, before, start, end)
+  claim every id in 0..model.sites.size {
+    if model.site(id).at is some(at)
+        and (end <= at * 16 + 8 or (at + model.object(id).ordinary_cells()) * 16 <= start) {
+      reads_the_same(after, before, at * 16 + 8, model.object(id))
+    }
+  } by {
+    a_write_spares_a_body(
+      after,
+      before,
+      start,
+      end,
+      (model.site(id).at else 0) * 16 + 8,
+      model.object(id),
+    )
+  }
+}
+
+pub proof fn a_write_spares_homes(model: Model, after: [u8], before: [u8], start: Int, end: Int) {
+  require differs_only_in(after, before, start, end)
+  claim every id in 0..model.sites.size {
+    if model.site(id).home is some(home)
+        and (end <= home * 16 or (home + model.object(id).fragile_cells()) * 16 <= start) {
+      reads_the_same(after, before, home * 16, model.object(id))
+    }
+  } by {
+    a_write_spares_a_body(
+      after,
+      before,
+      start,
+      end,
+      (model.site(id).home else 0) * 16,
+      model.object(id),
+    )
+  }
 }

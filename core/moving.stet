@@ -37,12 +37,25 @@ inline fn moved(link: u32, ordinary: [u8], staying: Ranks) -> u32 {
 
 // Replaces each bridge whose target has moved out with a direct link.
 fn Heap.repair_bridged_links(edit self) {
+  claim if (old self).is_intact() { @is_settled() }
+  claim identical(self, Heap { ..old self, store: @store, bridges: @bridges })
+
   for number in 0..@bridges.size() {
+    invariant identical(self, Heap { ..old self, store: @store, bridges: @bridges })
+    invariant @bridges.size() == old @bridges.size()
+    invariant every done in 0..number {
+      @bridges.entry(done) is not some(kept) or kept.target % 4 == 1
+    }
+
+    invariant if (old self).is_intact() { @is_intact() }
+
+    spec before = self
     bridge = @bridges.get(number) else continue
     if Link.unpack(bridge.target) is :ordinary(_) { continue }
     slot = link_slot(fragile_body(bridge.owner), bridge.index)
     @store.write(slot, bridge.target.le_bytes(), :link_repair)
     @bridges.remove(number)
+    proof if (old self).is_intact() { repairing_a_link(before, self, number) }
   }
 }
 
@@ -71,22 +84,56 @@ fn Heap.move_out(edit self, departure: Departure, staying: Ranks) {
 }
 
 fn Heap.bring_back(edit self, object: Candidate) {
+  spec id = (old self).id_for(object)
+  spec is_ready = (old self).is_intact()
+    and (old self).has_no_stray_cells()
+    and (old self).describes(object)
+    and object.standing is :away
+  claim if is_ready {
+    @is_intact() and @has_no_stray_cells() and @keeps_all_of(old self)
+  }
+
+  claim if is_ready {
+    @model == (old @model).with_site(id, Site { at: old @top, home: object.at })
+  }
+
   home = fragile_body(object.at)
   shape = Shape.load(@store.bytes, home)
   body = ordinary_body(@top)
-  @ordinary[body..body + shape.body_size()].copy_from(@store.bytes[home..home + shape.body_size()])
-  for index in 0..shape.links {
-    slot = link_slot(body, index)
-    :bridge(number) = load_link(@ordinary, slot) else continue
-    @ordinary.store_le32(slot, @bridges.remove(number).target)
+  prove if is_ready {
+    (old self).home_matches(id, @model) and is_shape_of(shape, @model.object(id))
   }
 
+  @ordinary[body..body + shape.body_size()].copy_from(@store.bytes[home..home + shape.body_size()])
+  proof if is_ready {
+    model.a_copy_is_the_same(@ordinary, body, @store.bytes, home, @model.object(id))
+  }
+
+  for index in 0..shape.links {
+    invariant if is_ready { @is_unbridged_below(old self, id, object.at, index) }
+
+    spec before = self
+    slot = link_slot(body, index)
+    if load_link(@ordinary, slot) is :bridge(number) {
+      @ordinary.store_le32(slot, @bridges.remove(number).target)
+    }
+
+    proof if is_ready {
+      unbridging_a_link(old self, before, self, id, object.at, index)
+    }
+  }
+
+  spec copied = self
   object.writes.store(edit @ordinary, body - prefix_size)
   @fragile_writes.swap_remove(u32(object.at))
   number = @guests.add(Guest { home: u32(object.at), at: u32(@top) })
   @store.write(home, guest_header(number).le_bytes(), :link_repair)
+  @model = proof_only(@model.with_site(id, Site { at: @top, home: object.at }))
   @top += object.cells
   @activity.brought_back.add(shape.body_size())
+  proof if is_ready {
+    becoming_a_guest(old self, copied, self, id, object.at, number)
+  }
 }
 
 fn Heap.update_staying_links(edit self, staying: Bitmap, ranks: Ranks) {
@@ -131,20 +178,24 @@ fn Heap.end_generation(edit self, staying: Ranks) {
 }
 
 fn Heap.start_period(edit self) {
-  @each_ordinary_object((edit memory, body, _) => {
-    prefix = body - prefix_size
-    Writes.load(memory, prefix).in_next_period().store(edit memory, prefix)
-  })
+  claim if (old self).is_sound() { @is_sound() and @keeps_all_of(old self) }
+
+  var at = 0
+  while at < @top {
+    invariant identical(self, Heap { ..old self, ordinary: @ordinary })
+    invariant if (old self).is_sound() { @is_sound() and (at >= @top or @model.occupant(at) != -1) }
+
+    spec before = self
+    prefix = at * cell_size
+    Writes.load(@ordinary, prefix).in_next_period().store(edit @ordinary, prefix)
+    proof if (old self).is_sound() {
+      editing_a_prefix(before, self, @model.occupant(at), @model)
+      another_object_follows(self, at)
+    }
+
+    at += @ordinary_shape(at).ordinary_cells()
+  }
 
   for _, edit writes in @fragile_writes { writes = writes.in_next_period() }
   @fragile_writes.retain((_, writes) => writes.recent() > 0)
-}
-
-inline fn Heap.each_ordinary_object(edit self, visit: fn(edit [u8], Size, Shape)) {
-  var at = 0
-  while at < @top {
-    shape = @ordinary_shape(at)
-    visit(edit @ordinary, ordinary_body(at), shape)
-    at += shape.ordinary_cells()
-  }
 }

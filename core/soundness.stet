@@ -4,11 +4,10 @@
 part of fragile
 
 // This holds between calls, unless one was given a Ref from another heap.
-spec fn Heap.is_sound(self) -> Bool {
-  @is_intact()
-    and @has_no_stray_ordinary_cells()
-    and @has_no_stray_fragile_cells()
-    and @bridges_lead_in()
+spec fn Heap.is_sound(self) -> Bool { @is_settled() and @has_no_stray_cells() }
+
+spec fn Heap.has_no_stray_cells(self) -> Bool {
+  @has_no_stray_ordinary_cells() and @has_no_stray_fragile_cells()
 }
 
 // No bridge is waiting to be replaced by a direct link.

@@ -65,6 +65,21 @@ proof fn writing_bytes_is_sound(
   }
 
   claim after.is_sound()
+
+  end = start + bytes.size
+  if spot.place is :ordinary {
+    model.a_write_spares_ordinary_objects(before.model, after.ordinary, before.ordinary, start, end)
+  } else {
+    model.a_write_spares_homes(before.model, after.store.bytes, before.store.bytes, start, end)
+  }
+
+  prove after.is_laid_out()
+  prove after.ordinary_side_matches(after.model)
+  prove every other in 0..after.model.sites.size { after.home_matches(other, after.model) }
+  prove after.bridges_have_owners()
+  prove after.guests_have_homes()
+  prove after.roots_lead_somewhere()
+  prove after.has_no_stray_cells()
 }
 
 // Whether one link of a fragile object now stands for the target, and all else is as it was.
@@ -118,4 +133,26 @@ proof fn setting_a_link_is_sound(before: Heap, after: Heap, id: Int, index: Int,
   }
 
   claim after.is_sound()
+
+  if site.at is some(at) {
+    slot = at * 16 + 16 + 4 * index
+    model.a_write_spares_ordinary_objects(
+      before.model,
+      after.ordinary,
+      before.ordinary,
+      slot,
+      slot + 4,
+    )
+  } else if site.home is some(home) {
+    slot = home * 16 + 8 + 4 * index
+    model.a_write_spares_homes(before.model, after.store.bytes, before.store.bytes, slot, slot + 4)
+  }
+
+  prove after.is_laid_out()
+  prove after.ordinary_side_matches(after.model)
+  prove every other in 0..after.model.sites.size { after.home_matches(other, after.model) }
+  prove after.bridges_have_owners()
+  prove after.guests_have_homes()
+  prove after.roots_lead_somewhere()
+  prove after.has_no_stray_cells()
 }
