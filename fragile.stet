@@ -4,7 +4,7 @@
 pub module
 
 part core/marking, core/planning, core/moving, core/compacting, core/soundness
-part proofs/writing, proofs/marking, proofs/planning, proofs/returning
+part proofs/writing, proofs/marking, proofs/planning, proofs/returning, proofs/sliding
 
 import ./core/bitmap { Bitmap, Ranks }
 import ./core/layout {

@@ -6,6 +6,7 @@ part of fragile
 // that say where the departing objects go.
 fn Heap.carry_out(edit self, plan: Plan) {
   ranks = Ranks.new(plan.staying)
+  move: ProofOnly<Move> = proof_only(Move { before: @model, after: @model_after(plan) })
   for departure in plan.departures {
     @ordinary.store_le32(departure.object.at * cell_size, departure.to)
   }
@@ -14,7 +15,7 @@ fn Heap.carry_out(edit self, plan: Plan) {
   @bridges.replace_each(each => Bridge { ..each, target: moved(each.target, @ordinary, ranks) })
   for departure in plan.departures { @move_out(departure, ranks) }
   @guests.replace_each(guest => Guest { ..guest, at: u32(ranks.below(guest.at)) })
-  @update_staying_links(plan.staying, ranks)
+  @update_staying_links(ranks, move)
   @slide(plan.staying)
 
   // Those that come back go on top, so they start a new probation. They go before the repairs,
@@ -27,6 +28,8 @@ fn Heap.carry_out(edit self, plan: Plan) {
 
 // Returns what a link has to become once the objects have moved.
 inline fn moved(link: u32, ordinary: [u8], staying: Ranks) -> u32 {
+  claim result == forwarded(link, ordinary, staying.bitmap)
+
   :ordinary(at) = Link.unpack(link) else return link
   if staying.bitmap.has(at) {
     Link.ordinary(staying.below(at)).pack()
@@ -136,24 +139,73 @@ fn Heap.bring_back(edit self, object: Candidate) {
   }
 }
 
-fn Heap.update_staying_links(edit self, staying: Bitmap, ranks: Ranks) {
+fn Heap.update_staying_links(edit self, ranks: Ranks, move: ProofOnly<Move>) {
+  spec is_ready = (old self).is_moving(ranks.bitmap, move)
+    and (old self).are_whole_objects(ranks.bitmap)
+    and (old self).all_stay(ranks.bitmap)
+  claim identical(self, Heap { ..old self, ordinary: @ordinary })
+  claim if is_ready { @is_laid_out() and @ordinary_side_matches(move.after) }
+
+  staying = ranks.bitmap
   var at = staying.next_set(0, staying.size)
+  proof if is_ready { finds_the_next_object(self, staying, 0, at) }
   while at < staying.size {
+    invariant identical(self, Heap { ..old self, ordinary: @ordinary })
+    invariant if is_ready {
+      @is_relinked_below(at, move)
+        and @is_forwarding(staying, move)
+        and @starts_an_object(staying, at)
+    }
+
+    spec before = self
+    spec start = at
     body = ordinary_body(at)
     shape = Shape.load(@ordinary, body)
+    prove if is_ready { is_shape_of(shape, @model.object(@model.occupant(at))) }
     for index in 0..shape.links {
+      invariant identical(self, Heap { ..old self, ordinary: @ordinary })
+      invariant differs_only_in(@ordinary, before.ordinary, body + 8, body + 8 + 4 * index)
+      invariant if is_ready {
+        has_links_below(@ordinary, body, @model.object(@model.occupant(at)), index, move.after)
+      }
+
       slot = link_slot(body, index)
+      proof if is_ready {
+        forwarding_a_link(before, @ordinary, staying, move, at, index)
+      }
+
       @ordinary.store_le32(slot, moved(@ordinary.load_le32(slot), @ordinary, ranks))
     }
 
     at = staying.next_set(at + shape.ordinary_cells(), staying.size)
+    proof if is_ready {
+      relinking_an_object(before, self, move, start, at)
+      editing_links_keeps_forwarding(before, @ordinary, staying, move, start)
+      finds_the_next_object(self, staying, start + shape.ordinary_cells(), at)
+    }
   }
 }
 
 // Moves each run of neighbors in one piece, and zeroes what's left over for new objects.
 fn Heap.slide(edit self, staying: Bitmap) {
+  claim identical(self, Heap { ..old self, ordinary: @ordinary, top: @top })
+  claim @top == staying.rank(staying.size) and @ordinary.size == old @ordinary.size
+  claim if staying.size == old @top {
+    has_slid(@ordinary, old @ordinary, staying, staying.size)
+      and every at in @top * 16..@ordinary.size {
+        @ordinary[at] == if at < staying.size * 16 { 0 } else { (old @ordinary)[at] }
+      }
+  }
+
   var to = 0, from = staying.next_set(0, staying.size)
+  proof bitmap.clear_run_adds_nothing(staying, 0, from)
   while from < staying.size {
+    invariant from <= staying.size and to == staying.rank(from)
+    invariant differs_only_in(@ordinary, old @ordinary, 0, to * 16)
+    invariant has_slid(@ordinary, old @ordinary, staying, from)
+
+    spec before = @ordinary
+    spec start = from
     end = staying.next_clear(from, staying.size)
     if from != to {
       @ordinary.copy_items(from * cell_size, to * cell_size, (end - from) * cell_size)
@@ -161,10 +213,16 @@ fn Heap.slide(edit self, staying: Bitmap) {
 
     to += end - from
     from = staying.next_set(end, staying.size)
+    proof sliding_a_run(@ordinary, before, old @ordinary, staying, start, end, from)
   }
 
   @ordinary[to * cell_size..@top * cell_size].fill(0)
   @top = to
+  prove every cell in 0..staying.size {
+    if staying.is_set(cell) { staying.rank(cell) < to }
+  } by {
+    bitmap.ranks_keep_order(staying, cell, staying.size)
+  }
 }
 
 fn Heap.end_generation(edit self, staying: Ranks) {
