@@ -4,7 +4,12 @@
 pub module
 
 part core/marking, core/planning, core/moving, core/compacting, core/soundness
-part proofs/writing, proofs/marking, proofs/planning, proofs/returning, proofs/sliding
+part proofs/writing
+part proofs/marking
+part proofs/planning
+part proofs/returning
+part proofs/sliding
+part proofs/leaving
 
 import ./core/bitmap { Bitmap, Ranks }
 import ./core/layout {
@@ -209,6 +214,7 @@ fn Heap.reserve_in_store(edit self, cells: Size) -> Address? {
 // goes out of date.
 pub fn Heap.collect(edit self) {
   claim @era > old @era
+  claim if (old self).is_sound() { @is_sound() and @keeps_all_of(old self) }
 
   @collect_for(0, @scope_due())
 }
@@ -216,6 +222,7 @@ pub fn Heap.collect(edit self) {
 // Like `collect`, but frees everything that can't be reached from a root, in both memories.
 pub fn Heap.collect_all(edit self) {
   claim @era > old @era
+  claim if (old self).is_sound() { @is_sound() and @keeps_all_of(old self) }
 
   @collect_for(0, :full)
 }
@@ -233,6 +240,9 @@ fn Heap.scope_due(self) -> Scope {
 // Collects, and tries to leave at least this many ordinary cells free. Returns the objects that the
 // fragile store had no gap for, even after a sweep.
 fn Heap.collect_for(edit self, wanted: Size, scope: Scope) -> ignorable List<Shape> {
+  claim @era > old @era
+  claim if (old self).is_sound() { @is_sound() and @keeps_all_of(old self) }
+
   @era += 1
   @activity.collections += 1
   var plan = @plan(@find_live(scope), wanted)

@@ -254,3 +254,18 @@ proof fn whole_words_rank(bitmap: Bitmap, words: Int) {
     rank_in_word(bitmap, words - 1, 64)
   }
 }
+
+// Once the set bits have slid together, there are no gaps between them.
+pub proof fn every_rank_is_taken(bitmap: Bitmap, end: Int, place: Int) {
+  require 0 <= place < bitmap.rank(end)
+  decreases end
+  claim any at in 0..end { bitmap.is_set(at) and bitmap.rank(at) == place }
+
+  if place < bitmap.rank(end - 1) { every_rank_is_taken(bitmap, end - 1, place) }
+}
+
+pub proof fn ranks_never_fall(bitmap: Bitmap) {
+  claim every high in 0..=bitmap.size {
+    every low in 0..=high { bitmap.rank(low) <= bitmap.rank(high) }
+  }
+}

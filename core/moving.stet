@@ -2,28 +2,96 @@
 
 part of fragile
 
-// Every link is brought up to date before anything slides, since sliding overwrites the prefixes
-// that say where the departing objects go.
 fn Heap.carry_out(edit self, plan: Plan) {
-  ranks = Ranks.new(plan.staying)
-  move: ProofOnly<Move> = proof_only(Move { before: @model, after: @model_after(plan) })
-  for departure in plan.departures {
-    @ordinary.store_le32(departure.object.at * cell_size, departure.to)
-  }
+  spec is_ready = (old self).is_intact() and (old self).can_carry_out(plan)
+  claim if is_ready { @is_sound() and @keeps_all_of(old self) }
 
-  @roots.replace_each(held => Held { ..held, link: moved(held.link, @ordinary, ranks) })
-  @bridges.replace_each(each => Bridge { ..each, target: moved(each.target, @ordinary, ranks) })
-  for departure in plan.departures { @move_out(departure, ranks) }
-  @guests.replace_each(guest => Guest { ..guest, at: u32(ranks.below(guest.at)) })
-  @update_staying_links(ranks, move)
-  @slide(plan.staying)
+  ranks = Ranks.new(plan.staying)
+  @relocate(plan, ranks)
+  proof if is_ready { the_returning_are_still_away(old self, self, plan.returning) }
 
   // Those that come back go on top, so they start a new probation. They go before the repairs,
   // since their own links then need none.
-  for object in plan.returning { @bring_back(object) }
+  for turn, object in plan.returning {
+    invariant if is_ready {
+      @is_intact()
+        and @has_no_stray_cells()
+        and @keeps_all_of(old self)
+        and @can_return(plan.returning[turn..])
+    }
+
+    spec before = self
+    @bring_back(object)
+    proof if is_ready {
+      the_returning_are_still_away(before, self, plan.returning[turn + 1..])
+    }
+  }
+
   @repair_bridged_links()
   @end_generation(ranks)
   if @activity.collections % @settings.probation == 0 { @start_period() }
+}
+
+// Moves the departures out, and slides the rest together. Every link is brought up to date before
+// anything slides, since sliding overwrites the prefixes that say where the departures go.
+fn Heap.relocate(edit self, plan: Plan, ranks: Ranks) {
+  spec is_ready = (old self).is_intact()
+    and (old self).can_move(plan.staying, plan.departures)
+    and identical(ranks.bitmap, plan.staying)
+  claim if is_ready {
+    @is_intact() and @has_no_stray_cells() and @keeps_all_of(old self)
+  }
+
+  claim if is_ready { @model == (old self).model_after(plan) }
+
+  move: ProofOnly<Move> = proof_only(Move { before: @model, after: @model_after(plan) })
+  @note_destinations(plan.departures)
+  spec noted = self
+  proof if is_ready { destinations_forward_links(self, plan, move) }
+  @roots.replace_each(held => Held { ..held, link: moved(held.link, @ordinary, ranks) })
+  @bridges.replace_each(each => Bridge { ..each, target: moved(each.target, @ordinary, ranks) })
+  proof if is_ready { starting_to_move(noted, self, plan.staying, move) }
+
+  for turn, departure in plan.departures {
+    invariant if is_ready {
+      @is_moving(plan.staying, move)
+        and @is_headed_for(move.after, plan.staying, plan.departures[turn..])
+    }
+
+    spec before = self
+    @move_out(departure, ranks, move)
+    proof if is_ready {
+      one_fewer_departure(before, self, move.after, plan.staying, plan.departures[turn..])
+    }
+  }
+
+  @update_staying_links(ranks, move)
+  spec relinked = self
+  @slide(plan.staying)
+  @guests.replace_each(guest => Guest { ..guest, at: u32(ranks.below(guest.at)) })
+  @model = proof_only(move.after)
+  proof if is_ready {
+    arriving(relinked, self, plan.staying)
+    roots_follow_their_objects(old self, self)
+  }
+}
+
+// Puts each departure's new home in its prefix. The plan has its write counts.
+fn Heap.note_destinations(edit self, departures: [Departure]) {
+  spec is_ready = (old self).is_intact() and (old self).can_all_depart(departures)
+  claim identical(self, Heap { ..old self, ordinary: @ordinary })
+  claim if is_ready { @is_intact() and @has_noted(departures) }
+
+  for turn, departure in departures {
+    invariant identical(self, Heap { ..old self, ordinary: @ordinary })
+    invariant if is_ready { @is_intact() and @has_noted(departures[..turn]) }
+
+    spec before = self
+    @ordinary.store_le32(departure.object.at * cell_size, departure.to)
+    proof if is_ready {
+      editing_a_prefix(before, self, @model.occupant(departure.object.at), @model)
+    }
+  }
 }
 
 // Returns what a link has to become once the objects have moved.
@@ -63,16 +131,39 @@ fn Heap.repair_bridged_links(edit self) {
 }
 
 // The links are put right in ordinary memory first, so that the copy is the only fragile write.
-fn Heap.move_out(edit self, departure: Departure, staying: Ranks) {
+fn Heap.move_out(edit self, departure: Departure, staying: Ranks, move: ProofOnly<Move>) {
+  spec id = (old @model).occupant(departure.object.at)
+  spec is_ready = (old self).is_moving(staying.bitmap, move) and (old self).can_depart(departure)
+  claim if is_ready {
+    @is_moving(staying.bitmap, move) and @has_moved_out(old self, departure)
+  }
+
   body = ordinary_body(departure.object.at)
   shape = Shape.load(@ordinary, body)
+  prove if is_ready {
+    has_body(@ordinary, body, @model.object(id), move.before)
+      and is_shape_of(shape, @model.object(id))
+  }
+
   for index in 0..shape.links {
+    invariant identical(self, Heap { ..old self, ordinary: @ordinary, bridges: @bridges })
+    invariant if is_ready { @is_bridged_below(old self, departure, index, move.after) }
+
+    spec before = self
     slot = link_slot(body, index)
+    proof if is_ready {
+      forwarding_a_link(old self, @ordinary, staying.bitmap, move, departure.object.at, index)
+    }
+
     target = Link.unpack(moved(@ordinary.load_le32(slot), @ordinary, staying))
     link = @bridge_if_needed(departure.to, index, target)
     @ordinary.store_le32(slot, link.pack())
+    proof if is_ready {
+      bridging_a_link(old self, before, self, departure, index, move.after)
+    }
   }
 
+  spec bridged = self
   contents = @ordinary[body..body + shape.body_size()]
   if departure.object.standing is :guest(number) {
     @store.write_changes(fragile_body(departure.to), contents, :copying)
@@ -84,6 +175,10 @@ fn Heap.move_out(edit self, departure: Departure, staying: Ranks) {
   writes = departure.object.writes
   if writes.recent() > 0 { @fragile_writes[departure.to] = writes }
   @activity.moved_out.add(shape.body_size())
+  @model = proof_only(@model.with_site(id, Site { home: departure.to }))
+  proof if is_ready {
+    leaving_ordinary_memory(old self, bridged, self, departure, staying.bitmap, move)
+  }
 }
 
 fn Heap.bring_back(edit self, object: Candidate) {

@@ -94,30 +94,39 @@ spec fn Heap.can_depart(self, departure: Departure) -> Bool {
     }
 }
 
+spec fn Heap.can_all_depart(self, departures: [Departure]) -> Bool {
+  (every departure in departures { @can_depart(departure) }) and every later, second in departures {
+    every first in departures[..later] {
+      first.object.at != second.object.at
+        and (@end_of(first) <= second.to or @end_of(second) <= first.to)
+    }
+  }
+}
+
 spec fn Heap.can_carry_out(self, plan: Plan) -> Bool {
-  @are_whole_objects(plan.staying)
+  @can_move(plan.staying, plan.departures) and @can_return(plan.returning)
+}
+
+spec fn Heap.can_return(self, returning: [Candidate]) -> Bool {
+  @are_candidates(returning) and every object in returning { object.standing is :away }
+}
+
+// Each ordinary object stays or departs, and each used cell of the store has or awaits an object.
+spec fn Heap.can_move(self, staying: Bitmap, departures: [Departure]) -> Bool {
+  @are_whole_objects(staying)
     and (every id in 0..@model.sites.size {
       if @model.site(id).at is some(at) {
-        plan.staying.is_set(at) or any departure in plan.departures { departure.object.at == at }
+        staying.is_set(at) or any departure in departures { departure.object.at == at }
       }
     })
-    and (every departure in plan.departures {
-      @can_depart(departure) and not plan.staying.is_set(departure.object.at)
-    })
-    and (every later, second in plan.departures {
-      every first in plan.departures[..later] {
-        first.object.at != second.object.at
-          and (@end_of(first) <= second.to or @end_of(second) <= first.to)
-      }
-    })
+    and (every departure in departures { not staying.is_set(departure.object.at) })
+    and @can_all_depart(departures)
     and (every cell in 0..@space.used.size {
       if @space.used.is_set(cell) {
         (any id in 0..@model.sites.size { @model.has_fragile_cell(id, cell) })
-          or any departure in plan.departures { @will_take(departure, cell) }
+          or any departure in departures { @will_take(departure, cell) }
       }
     })
-    and @are_candidates(plan.returning)
-    and every object in plan.returning { object.standing is :away }
 }
 
 spec fn Heap.has_same_cells_in_use(self, before: Heap) -> Bool {

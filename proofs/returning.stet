@@ -178,3 +178,18 @@ proof fn another_object_follows(heap: Heap, at: Int) {
 
   claim end >= heap.top or heap.model.occupant(end) != -1
 }
+
+proof fn the_returning_are_still_away(before: Heap, after: Heap, returning: [Candidate]) {
+  require before.can_return(returning),
+    after.model.has_no_overlaps(),
+    after.model.objects == before.model.objects
+  require every object in returning {
+    after.model.site(before.id_for(object)) == Site { home: object.at }
+  }
+
+  claim after.can_return(returning)
+
+  prove every object in returning { after.id_for(object) == before.id_for(object) } by {
+    model.a_link_finds_its_object(after.model, before.id_for(object))
+  }
+}

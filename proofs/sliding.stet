@@ -196,3 +196,130 @@ proof fn sliding_a_run(
     bitmap.ranks_keep_order(staying, cell, start)
   }
 }
+
+// Each root has the link of the object that it had, wherever `targets` has that.
+spec fn Heap.has_roots_of(self, before: Heap, targets: Model) -> Bool {
+  every index: Int {
+    if before.roots.entry(index) is some(held) {
+      @roots.entry(index) is some(now)
+        and now.serial == held.serial
+        and now.link == targets.link(before.model.find(held.link))
+    } else {
+      @roots.entry(index) is none
+    }
+  }
+}
+
+proof fn roots_follow_their_objects(before: Heap, after: Heap) {
+  require before.roots_lead_somewhere(),
+    after.has_roots_of(before, after.model),
+    after.model.has_no_overlaps()
+  require after.model.objects == before.model.objects
+  require every id in 0..before.model.sites.size {
+    if before.model.is_live(id) { after.model.is_live(id) }
+  }
+
+  claim after.roots_lead_somewhere() and after.keeps_all_of(before)
+
+  prove every index: Int {
+    if before.roots.entry(index) is some(held) and after.roots.entry(index) is some(now) {
+      after.model.find(now.link) == before.model.find(held.link)
+    }
+  } by {
+    if before.roots.entry(index) is some(held) {
+      model.a_link_finds_its_object(after.model, before.model.find(held.link) else -1)
+    }
+  }
+}
+
+proof fn sliding_an_object(before: Heap, after: Heap, staying: Bitmap, id: Int, at: Int) {
+  spec object = before.model.object(id)
+  spec to = staying.rank(at)
+
+  require before.is_laid_out(),
+    before.are_whole_objects(staying),
+    before.model.site(id).at == at,
+    staying.is_set(at)
+  require has_body(before.ordinary, at * 16 + 8, object, after.model)
+  require has_slid(after.ordinary, before.ordinary, staying, staying.size)
+
+  claim has_body(after.ordinary, to * 16 + 8, object, after.model)
+  claim every cell in at..=at + object.ordinary_cells() { staying.rank(cell) == to + cell - at }
+  claim to + object.ordinary_cells() <= staying.rank(staying.size)
+
+  bitmap.set_run_adds_its_size(staying, at, at + object.ordinary_cells())
+  bitmap.ranks_keep_order(staying, at + object.ordinary_cells(), staying.size)
+  prove every byte in at * 16..(at + object.ordinary_cells()) * 16 {
+    after.ordinary[byte - (at - to) * 16] == before.ordinary[byte]
+  }
+
+  prove every byte in to * 16..(to + object.ordinary_cells()) * 16 {
+    after.ordinary[byte] == before.ordinary[byte + (at - to) * 16]
+  }
+
+  model.a_copy_is_the_same(after.ordinary, to * 16 + 8, before.ordinary, at * 16 + 8, object)
+}
+
+proof fn arriving(before: Heap, after: Heap, staying: Bitmap) {
+  require before.is_laid_out(), before.is_headed_for(after.model, staying, [])
+  require before.ordinary_side_matches(after.model), before.fragile_side_matches(after.model)
+  require identical(after, Heap {
+    ..before,
+    ordinary: after.ordinary,
+    top: after.top,
+    guests: after.guests,
+    model: after.model,
+  })
+
+  require after.top == staying.rank(staying.size),
+    has_slid(after.ordinary, before.ordinary, staying, staying.size)
+  require every at in after.top * 16..after.ordinary.size { after.ordinary[at] == 0 }
+  require every number: Int {
+    if before.guests.entry(number) is some(guest) {
+      after.guests.entry(number) is some(now)
+        and now.home == guest.home
+        and now.at == staying.rank(guest.at)
+    } else {
+      after.guests.entry(number) is none
+    }
+  }
+
+  claim after.is_laid_out()
+    and after.ordinary_side_matches(after.model)
+    and after.fragile_side_matches(after.model)
+  claim after.has_no_stray_cells()
+
+  prove every id in 0..before.model.sites.size {
+    if before.model.site(id).at is some(at) {
+      after.model.site(id) == Site { at: staying.rank(at), home: before.model.site(id).home }
+        and has_body(
+          after.ordinary,
+          staying.rank(at) * 16 + 8,
+          before.model.object(id),
+          after.model,
+        )
+        and staying.rank(at) + before.model.object(id).ordinary_cells() <= after.top
+        and every cell in at..=at + before.model.object(id).ordinary_cells() {
+          staying.rank(cell) == staying.rank(at) + cell - at
+        }
+    }
+  } by {
+    if before.model.site(id).at is some(at) { sliding_an_object(before, after, staying, id, at) }
+  }
+
+  bitmap.ranks_never_fall(staying)
+
+  prove after.model.has_no_overlaps()
+  prove after.model.is_closed()
+  prove after.is_laid_out()
+  prove after.ordinary_side_matches(after.model)
+  prove every id in 0..after.model.sites.size { after.home_matches(id, after.model) }
+  prove after.bridges_have_owners()
+  prove after.guests_have_homes()
+  prove after.counts_have_objects()
+  prove every place in 0..after.top {
+    any id in 0..after.model.sites.size { after.model.has_ordinary_cell(id, place) }
+  } by {
+    bitmap.every_rank_is_taken(staying, staying.size, place)
+  }
+}
