@@ -9,7 +9,7 @@ part proofs/marking
 part proofs/planning
 part proofs/returning
 part proofs/sliding
-part proofs/leaving
+part proofs/leaving, proofs/packing
 
 import ./core/bitmap { Bitmap, Ranks }
 import ./core/layout {
