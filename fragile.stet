@@ -9,7 +9,7 @@ part proofs/marking
 part proofs/planning
 part proofs/returning
 part proofs/sliding
-part proofs/leaving, proofs/packing
+part proofs/leaving, proofs/packing, proofs/allocating
 
 import ./core/bitmap { Bitmap, Ranks }
 import ./core/layout {
@@ -17,7 +17,7 @@ import ./core/layout {
   link_slot, load_link, max_cells, ordinary_body, prefix_size,
 }
 import ./core/model {
-  Model, Object, Site, differs_only_in, has_data, link_at, reads_the_same, word_at,
+  Model, Object, Site, blank, differs_only_in, has_data, link_at, reads_the_same, word_at,
 }
 import ./core/placement { Candidate }
 import ./core/pool { Pool }
@@ -144,6 +144,11 @@ pub type Heap {
   // A Ref that has gone out of date never becomes current again, and no serial is used twice.
   claim every pub method { @era >= old @era and @roots_made >= old @roots_made }
 
+  // Those that take a Ref claim this too, given that it's one of this heap's.
+  claim every pub method except [hold, write, set_link] {
+    if (old self).is_sound() { @is_sound() }
+  }
+
 pub fn Heap.new(settings: Settings) -> Heap {
   claim result.is_sound()
 
@@ -160,6 +165,14 @@ pub fn Heap.new(settings: Settings) -> Heap {
 pub fn Heap.allocate(edit self, links: Size = 0, bytes: Size = 0) -> Ref fails Refusal {
   claim @era > old @era
   claim if succeeds { @is_current(result) }
+  claim if (old self).is_sound() {
+    @is_sound()
+      and if succeeds {
+        @has_added(old self, result, blank(links, bytes))
+      } else {
+        @keeps_all_of(old self)
+      }
+  }
 
   @era += 1
   shape = Shape {
@@ -173,13 +186,20 @@ pub fn Heap.allocate(edit self, links: Size = 0, bytes: Size = 0) -> Ref fails R
     @make_room(cells)
   }
 
+  spec before = self
   at = @top
   @top += cells
   @ordinary.store_le64(ordinary_body(at), shape.header())
+  @model = proof_only(@model.with_new(blank(links, bytes), Site { at }))
+  proof if (old self).is_sound() { making_an_ordinary_object(before, self, shape) }
   @ref_to(:ordinary(at))
 }
 
 fn Heap.make_room(edit self, cells: Size) fails Refusal {
+  claim @era > old @era
+  claim if succeeds { @top + cells <= @ordinary.size / 16 }
+  claim if (old self).is_sound() { @is_sound() and @keeps_all_of(old self) }
+
   turned_away = @collect_for(cells, @scope_due())
   if cells <= @free_cells() { return }
   if cells > @free_cells() + @gain_from_compacting(turned_away) { fail :full }
@@ -191,21 +211,48 @@ fn Heap.make_room(edit self, cells: Size) fails Refusal {
 
 // An object that's larger than all of ordinary memory has to start in the fragile store.
 fn Heap.allocate_in_store(edit self, shape: Shape) -> Ref fails Refusal {
+  claim @era >= old @era
+  claim if succeeds { @is_current(result) }
+  claim if (old self).is_sound() and old @model.sites.size < old @era {
+    @is_sound()
+      and if succeeds {
+        @has_added(old self, result, blank(shape.links, shape.bytes))
+      } else {
+        @keeps_all_of(old self)
+      }
+  }
+
   cells = shape.fragile_cells()
   if cells > @space.used.size { fail :too_large }
   at = @reserve_in_store(cells) else fail :full
+  spec before = self
   body = fragile_body(at)
   @store.write(body, shape.header().le_bytes(), :allocation)
   @store.clear(body + header_size, shape.body_size() - header_size, :allocation)
+  @model = proof_only(@model.with_new(blank(shape.links, shape.bytes), Site { home: at }))
+  proof if (old self).is_sound() and old @model.sites.size < old @era {
+    making_a_fragile_object(before, self, shape, at)
+  }
+
   @ref_to(:fragile(at))
 }
 
 fn Heap.reserve_in_store(edit self, cells: Size) -> Address? {
-  if @space.reserve(cells) is some(at) { return at }
+  claim @era >= old @era
+  claim if (old self).is_sound() { @keeps_all_of(old self) and @is_sound_but_for(result, cells) }
+
+  if @reserve(cells) is some(at) { return at }
   @collect_all()
-  if @space.reserve(cells) is some(at) { return at }
+  if @reserve(cells) is some(at) { return at }
   if cells > @space.free_cells() { return none }
   @compact_store()
+  @reserve(cells)
+}
+
+fn Heap.reserve(edit self, cells: Size) -> Address? {
+  claim identical(self, Heap { ..old self, space: @space })
+  claim if (old self).is_sound() { @is_sound_but_for(result, cells) }
+
   @space.reserve(cells)
 }
 

@@ -11,6 +11,18 @@ pub spec data Site { at: Int? = none, home: Int? = none }
 // An object's id is its place in both lists. A collection changes only the sites.
 pub spec data Model { objects: List<Object> = [], sites: List<Site> = [] }
 
+pub spec fn blank(links: Int, bytes: Int) -> Object {
+  claim result.links.size == max(links, 0) and every link in result.links { link is none }
+  claim result.bytes.size == max(bytes, 0) and every byte in result.bytes { byte == 0 }
+
+  Object {
+    links: range_list(0, links).map(_ => no_link()),
+    bytes: range_list(0, bytes).map(_ => u8(0)),
+  }
+}
+
+spec fn no_link() -> Int? { none }
+
 pub spec fn Object.size(self) -> Int { 8 + 4 * @links.size + @bytes.size }
 pub spec fn Object.ordinary_cells(self) -> Int { (8 + @size() + 15) / 16 }
 pub spec fn Object.fragile_cells(self) -> Int { (@size() + 15) / 16 }
@@ -74,6 +86,10 @@ pub spec fn Model.with_link(self, id: Int, index: Int, target: Int?) -> Model {
   if not (0 <= id < @objects.size and 0 <= index < @object(id).links.size) { return self }
   links = @object(id).links.with_item_at(index, target)
   Model { ..self, objects: @objects.with_item_at(id, Object { ..@object(id), links }) }
+}
+
+pub spec fn Model.with_new(self, object: Object, site: Site) -> Model {
+  Model { objects: @objects + [object], sites: @sites + [site] }
 }
 
 pub spec fn Model.with_site(self, id: Int, site: Site) -> Model {

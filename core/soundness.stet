@@ -173,6 +173,13 @@ spec fn Heap.keeps_all_of(self, before: Heap) -> Bool {
     and every root: Root { @id_held_by(root) == before.id_held_by(root) }
 }
 
+// The same, but for one new object, which the Ref leads to.
+spec fn Heap.has_added(self, before: Heap, ref: Ref, object: Object) -> Bool {
+  @model.objects == before.model.objects + [object]
+    and @id_of(ref) == before.model.objects.size
+    and every root: Root { @id_held_by(root) == before.id_held_by(root) }
+}
+
 // Whether the cells are just those of the live objects that have never left ordinary memory.
 spec fn Heap.are_residents(self, cells: Bitmap) -> Bool {
   cells.size == @top and every cell in 0..@top {
