@@ -4,12 +4,8 @@
 pub module
 
 part core/marking, core/planning, core/moving, core/compacting, core/soundness
-part proofs/writing
-part proofs/marking
-part proofs/planning
-part proofs/returning
-part proofs/sliding
-part proofs/leaving, proofs/packing, proofs/allocating
+part proofs/allocating, proofs/writing, proofs/marking, proofs/planning
+part proofs/leaving, proofs/sliding, proofs/returning, proofs/packing
 
 import ./core/bitmap { Bitmap, Ranks }
 import ./core/layout {
@@ -461,7 +457,6 @@ pub fn Heap.set_link(edit self, object: Ref, index: Size, target: Ref?) {
 
   @model = proof_only(@model.with_link(@model.find(object.link) else -1, index, target_id))
   proof if (old self).id_of(object) is some(id) and (target is none or target_id is not none) {
-    prove link == before.model.link(target_id)
     setting_a_link_is_sound(before, self, id, index, target_id)
   }
 }
@@ -470,10 +465,6 @@ inline fn Heap.count_write(edit self, spot: Spot) {
   claim identical(self, Heap { ..old self, ordinary: @ordinary, fragile_writes: @fragile_writes })
   claim every id in 0..@model.sites.size {
     if (old self).is_sound() and is_spot_of(spot, @model.site(id)) { @is_sound() }
-  } by {
-    if (old self).is_sound() and is_spot_of(spot, @model.site(id)) {
-      counting_is_sound(old self, self, id)
-    }
   }
 
   if @settings.policy is :by_age { return }

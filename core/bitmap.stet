@@ -88,13 +88,7 @@ inline fn fill_bits(edit words: [u64], start: Size, end: Size, is_set: Bool) {
     mask = all_ones
   }
 
-  top = all_ones >> (63 - (end - 1) % 64)
-  prove every bit in 0..64 { has_bit(top, bit) == (bit <= (end - 1) % 64) }
-  prove every bit in 0..64 {
-    has_bit(mask & top, bit) == (has_bit(mask, bit) and has_bit(top, bit))
-  }
-
-  words[last] = filled(words[last], mask & top, is_set)
+  words[last] = filled(words[last], mask & (all_ones >> (63 - (end - 1) % 64)), is_set)
 }
 
 inline fn filled(word: u64, mask: u64, is_set: Bool) -> u64 {
@@ -137,7 +131,6 @@ inline fn Bitmap.next(self, start: Size, end: Size, is_set: Bool) -> Size {
   flip = if is_set { 0 } else { all_ones }
   var at: Int = start
   while at < end {
-    invariant at >= start
     invariant every passed in start..min(at, end) { @is_set(passed) != is_set }
 
     rest = (@words[at / 64] ^ flip) >> (at % 64)
@@ -164,8 +157,6 @@ pub fn Ranks.new(bitmap: Bitmap) -> Ranks {
 
   var before_word = List.filled(bitmap.words.size + 1, u32(0))
   for index, word in bitmap.words {
-    invariant every done in 0..=index { before_word[done] == bitmap.rank(done * 64) }
-
     proof rank_in_word(bitmap, index, 64)
     before_word[index + 1] = before_word[index] + u32(word.count_ones())
   }
@@ -226,9 +217,7 @@ proof fn finds_the_lowest_bit(word: u64, from: Int) {
 proof fn counts_one_more_bit(word: u64, bits: Int) {
   require 1 <= bits < 64
   claim (word <<% (63 - bits)).count_ones()
-      == (word <<% (64 - bits)).count_ones() + Int(has_bit(word, bits)) by {
-    cases bits
-  }
+    == (word <<% (64 - bits)).count_ones() + Int(has_bit(word, bits))
 }
 
 proof fn rank_in_word(bitmap: Bitmap, word: Int, bits: Int) {

@@ -42,7 +42,6 @@ fn Heap.pack_store(edit self, ranks: Ranks, start: ProofOnly<Heap>) {
   var at = used.next_set(0, used.size)
   proof if is_ready { finds_the_next_home(start, 0, at) }
   while at < used.size {
-    invariant identical(self, Heap { ..old self, store: @store })
     invariant if is_ready {
       start.is_packed_below(@store.bytes, at) and start.starts_a_home(at)
     }
@@ -167,7 +166,6 @@ fn Heap.copy_down(edit self, from: Size, to: Size, shape: Shape, used: Ranks) {
 
   var line = [u8(0); store.line_size]
   store.each_piece(to, shape.body_size(), (start, end) => {
-    invariant identical(self, Heap { ..old self, store: @store })
     invariant start <= shape.body_size() and (start % cell_size == 0 or start == shape.body_size())
     invariant is_packed_copy(
       @store.bytes,
@@ -179,7 +177,6 @@ fn Heap.copy_down(edit self, from: Size, to: Size, shape: Shape, used: Ranks) {
       used.bitmap,
     )
 
-    spec before = @store.bytes
     line[..end - start].copy_from(@store.bytes[from + start..from + end])
     spec raw = line
     first = max(start, header_size) - start
@@ -197,12 +194,6 @@ fn Heap.copy_down(edit self, from: Size, to: Size, shape: Shape, used: Ranks) {
       if start <= 8 + 4 * index < end {
         link_at(old @store.bytes, from, index) == word_at(raw, (2 + index - start / 4) * 4)
           and link_at(@store.bytes, to, index) == word_at(line, (2 + index - start / 4) * 4)
-      }
-    }
-
-    prove every index in 0..shape.links {
-      if 8 + 4 * index < start {
-        link_at(@store.bytes, to, index) == link_at(before, to, index)
       }
     }
   })
@@ -225,7 +216,6 @@ fn Heap.repair_in_place(edit self, body: Size, shape: Shape, used: Ranks) {
     == links_to_repair(old @store.bytes, body, shape.links, used.bitmap)
 
   for index in 0..shape.links {
-    invariant identical(self, Heap { ..old self, store: @store })
     invariant is_packed_copy(
       @store.bytes,
       body,
@@ -235,8 +225,6 @@ fn Heap.repair_in_place(edit self, body: Size, shape: Shape, used: Ranks) {
       8 + 4 * index,
       used.bitmap,
     )
-    invariant @store.wear.link_repair.writes - old @store.wear.link_repair.writes
-      == links_to_repair(old @store.bytes, body, index, used.bitmap)
 
     slot = link_slot(body, index)
     link = @store.bytes.load_le32(slot)

@@ -36,7 +36,6 @@ fn Heap.mark(self, scope: Scope) -> Marks {
   var marker = Marker { marks: Marks { scope, ordinary: Bitmap.new(@top), fragile } }
   @reach_from_outside(edit marker)
   while marker.pending.last() is some(next) {
-    invariant marker.marks.scope == scope
     invariant if @is_intact() { @is_being_marked(marker) }
 
     spec before = marker
@@ -69,7 +68,6 @@ fn Heap.reach_from_outside(self, edit marker: Marker) {
   claim if is_ready { @is_marker(marker) and @has_marked_entrances(marker.marks) }
 
   for index in 0..@roots.size() {
-    invariant marker.extends(old marker)
     invariant if is_ready {
       @is_marker(marker) and @has_marked_roots(marker.marks, index)
     }
@@ -93,9 +91,7 @@ fn Heap.reach_from_outside(self, edit marker: Marker) {
     }
   }
 
-  spec after_bridges = marker
   for number in 0..@guests.size() {
-    invariant marker.extends(after_bridges)
     invariant if is_ready {
       @is_marker(marker) and @has_scanned_guests(marker.marks, number)
     }
@@ -121,7 +117,6 @@ inline fn Heap.scan(self, edit marker: Marker, spot: Spot) -> Shape {
 
   shape = @shape(spot)
   for index in 0..shape.links {
-    invariant marker.extends(old marker)
     invariant every id in 0..@model.sites.size {
       if is_ready and is_spot_of(spot, @model.site(id)) {
         @is_marker(marker) and @has_marked_links(marker.marks, id, index)

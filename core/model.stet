@@ -216,15 +216,6 @@ pub proof fn a_write_spares_ordinary_objects(
         and (end <= at * 16 + 8 or (at + model.object(id).ordinary_cells()) * 16 <= start) {
       reads_the_same(after, before, at * 16 + 8, model.object(id))
     }
-  } by {
-    a_write_spares_a_body(
-      after,
-      before,
-      start,
-      end,
-      (model.site(id).at else 0) * 16 + 8,
-      model.object(id),
-    )
   }
 }
 
@@ -235,14 +226,5 @@ pub proof fn a_write_spares_homes(model: Model, after: [u8], before: [u8], start
         and (end <= home * 16 or (home + model.object(id).fragile_cells()) * 16 <= start) {
       reads_the_same(after, before, home * 16, model.object(id))
     }
-  } by {
-    a_write_spares_a_body(
-      after,
-      before,
-      start,
-      end,
-      (model.site(id).home else 0) * 16,
-      model.object(id),
-    )
   }
 }

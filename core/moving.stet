@@ -83,7 +83,6 @@ fn Heap.note_destinations(edit self, departures: [Departure]) {
   claim if is_ready { @is_intact() and @has_noted(departures) }
 
   for turn, departure in departures {
-    invariant identical(self, Heap { ..old self, ordinary: @ordinary })
     invariant if is_ready { @is_intact() and @has_noted(departures[..turn]) }
 
     spec before = self
@@ -112,8 +111,6 @@ fn Heap.repair_bridged_links(edit self) {
   claim identical(self, Heap { ..old self, store: @store, bridges: @bridges })
 
   for number in 0..@bridges.size() {
-    invariant identical(self, Heap { ..old self, store: @store, bridges: @bridges })
-    invariant @bridges.size() == old @bridges.size()
     invariant every done in 0..number {
       @bridges.entry(done) is not some(kept) or kept.target % 4 == 1
     }
@@ -146,7 +143,6 @@ fn Heap.move_out(edit self, departure: Departure, staying: Ranks, move: ProofOnl
   }
 
   for index in 0..shape.links {
-    invariant identical(self, Heap { ..old self, ordinary: @ordinary, bridges: @bridges })
     invariant if is_ready { @is_bridged_below(old self, departure, index, move.after) }
 
     spec before = self
@@ -208,6 +204,7 @@ fn Heap.bring_back(edit self, object: Candidate) {
   }
 
   for index in 0..shape.links {
+    // A link in ordinary memory needs no bridge, and the earlier ones have given theirs up.
     invariant if is_ready { @is_unbridged_below(old self, id, object.at, index) }
 
     spec before = self
@@ -245,7 +242,6 @@ fn Heap.update_staying_links(edit self, ranks: Ranks, move: ProofOnly<Move>) {
   var at = staying.next_set(0, staying.size)
   proof if is_ready { finds_the_next_object(self, staying, 0, at) }
   while at < staying.size {
-    invariant identical(self, Heap { ..old self, ordinary: @ordinary })
     invariant if is_ready {
       @is_relinked_below(at, move)
         and @is_forwarding(staying, move)
@@ -258,7 +254,6 @@ fn Heap.update_staying_links(edit self, ranks: Ranks, move: ProofOnly<Move>) {
     shape = Shape.load(@ordinary, body)
     prove if is_ready { is_shape_of(shape, @model.object(@model.occupant(at))) }
     for index in 0..shape.links {
-      invariant identical(self, Heap { ..old self, ordinary: @ordinary })
       invariant differs_only_in(@ordinary, before.ordinary, body + 8, body + 8 + 4 * index)
       invariant if is_ready {
         has_links_below(@ordinary, body, @model.object(@model.occupant(at)), index, move.after)
@@ -296,8 +291,10 @@ fn Heap.slide(edit self, staying: Bitmap) {
   proof bitmap.clear_run_adds_nothing(staying, 0, from)
   while from < staying.size {
     invariant from <= staying.size and to == staying.rank(from)
-    invariant differs_only_in(@ordinary, old @ordinary, 0, to * 16)
+
+    // What has slid is in its place, and nothing that's still to slide has been overwritten.
     invariant has_slid(@ordinary, old @ordinary, staying, from)
+      and differs_only_in(@ordinary, old @ordinary, 0, to * 16)
 
     spec before = @ordinary
     spec start = from
@@ -315,8 +312,6 @@ fn Heap.slide(edit self, staying: Bitmap) {
   @top = to
   prove every cell in 0..staying.size {
     if staying.is_set(cell) { staying.rank(cell) < to }
-  } by {
-    bitmap.ranks_keep_order(staying, cell, staying.size)
   }
 }
 
@@ -335,7 +330,6 @@ fn Heap.start_period(edit self) {
 
   var at = 0
   while at < @top {
-    invariant identical(self, Heap { ..old self, ordinary: @ordinary })
     invariant if (old self).is_sound() { @is_sound() and (at >= @top or @model.occupant(at) != -1) }
 
     spec before = self

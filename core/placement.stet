@@ -260,11 +260,4 @@ pub proof fn a_selection_is_distinct(part: [Candidate], whole: [Candidate]) {
   require every each: Candidate { part.count_of(each) <= whole.count_of(each) }
   claim every each in part { whole.has(each) }
   claim if are_distinct(whole) { are_distinct(part) }
-
-  prove every each in part { whole.has(each) }
-
-  if are_distinct(whole) {
-    prove every each in part { whole.count_of(each) <= 1 }
-    prove every later, second in part { not part[..later].has(second) }
-  }
 }

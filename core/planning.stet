@@ -27,8 +27,6 @@ fn Heap.plan(edit self, take live: Bitmap, wanted: Size) -> Plan {
 
   var plan = Plan { staying: @with_guests(live) }
   for turn, object in choice.leaving {
-    invariant identical(self, Heap { ..old self, space: @space })
-    invariant plan.returning.is_empty()
     invariant every departure in plan.departures { choice.leaving[..turn].has(departure.object) }
     invariant if is_ready { @is_settled() and @can_carry_out(plan) }
 
@@ -40,7 +38,6 @@ fn Heap.plan(edit self, take live: Bitmap, wanted: Size) -> Plan {
 
     to = @find_home(object) else {
       plan.turned_away.push(@ordinary_shape(object.at))
-      proof if is_ready { turning_one_away(before, self, earlier, plan) }
       continue
     }
 

@@ -65,10 +65,6 @@ pub fn Space.reserve(edit self, cells: Size) -> Address? {
 
   if cells > @gap_limit { return none }
   at = @find_gap(@cursor, cells) else @find_gap(0, cells) else {
-    prove every gap in 0..@used.size { not is_gap(@used, gap, cells) } by {
-      each_gap_begins(@used, gap, cells)
-    }
-
     @gap_limit = cells - 1
     return none
   }
@@ -95,15 +91,10 @@ fn Space.find_gap(edit self, start: Size, cells: Size) -> Size? {
 
   var at = start
   while at < @used.size {
-    invariant at >= start
+    // The search has missed no gap.
     invariant every passed in start..at { not begins_gap(@used, passed, cells) }
     invariant at >= @used.size or every passed in max(start, at - at % region_cells)..at {
       at - at % region_cells < start or not begins_gap(@used, passed, 1)
-    }
-
-    invariant @region_limits.size == old @region_limits.size
-    invariant every cell in 0..@used.size {
-      not begins_gap(@used, cell, @region_limits[cell / region_cells] + 1)
     }
 
     region = at / region_cells
@@ -115,7 +106,6 @@ fn Space.find_gap(edit self, start: Size, cells: Size) -> Size? {
 
     var largest = 0
     while at < end {
-      invariant at >= start and largest < cells
       invariant every passed in start..at { not begins_gap(@used, passed, cells) }
       invariant every passed in end..at { not begins_gap(@used, passed, 1) }
       invariant region * region_cells < start
@@ -162,22 +152,11 @@ pub fn Space.pack(edit self) -> Bitmap {
   @keep_only(packed)
 }
 
-proof fn each_gap_begins(used: Bitmap, at: Int, cells: Int) {
-  require cells > 0, every first in 0..used.size { not begins_gap(used, first, cells) }
-  decreases at
-  claim not is_gap(used, at, cells)
-
-  if at > 0 { each_gap_begins(used, at - 1, cells) }
-}
-
 proof fn a_gap_is_free(used: Bitmap, at: Int, cells: Int) {
   require cells > 0
   claim if is_gap(used, at, cells) { cells <= used.size - used.rank(used.size) }
 
-  if is_gap(used, at, cells) {
-    bitmap.clear_run_adds_nothing(used, at, at + cells)
-    bitmap.ranks_keep_order(used, at + cells, used.size)
-  }
+  if is_gap(used, at, cells) { bitmap.clear_run_adds_nothing(used, at, at + cells) }
 }
 
 pub proof fn a_gap_is_clear_of(used: Bitmap, gap: Int, cells: Int, start: Int, end: Int) {
@@ -186,6 +165,4 @@ pub proof fn a_gap_is_clear_of(used: Bitmap, gap: Int, cells: Int, start: Int, e
     start < end,
     every cell in start..end { used.is_set(cell) }
   claim end <= gap or gap + cells <= start
-
-  prove end <= gap or gap + cells <= start or used.is_set(max(gap, start))
 }

@@ -106,11 +106,6 @@ pub fn Store.write_changes(edit self, at: Size, bytes: [u8], cause: Cause) {
   claim every index, byte in @bytes { at <= index < at + bytes.size or byte == (old @bytes)[index] }
 
   each_piece(at, bytes.size, (start, end) => {
-    invariant @bytes.size == old @bytes.size
-    invariant every index, byte in @bytes {
-      byte == if at <= index < at + start { bytes[index - at] } else { (old @bytes)[index] }
-    }
-
     piece = bytes[start..end]
     if @bytes[at + start..at + end] != piece { @write(at + start, piece, cause) }
   })
@@ -125,14 +120,7 @@ pub fn Store.clear(edit self, at: Size, size: Size, cause: Cause) {
   }
 
   zeros = [u8(0); line_size]
-  each_piece(at, size, (start, end) => {
-    invariant @bytes.size == old @bytes.size
-    invariant every index, byte in @bytes {
-      byte == if at <= index < at + start { 0 } else { (old @bytes)[index] }
-    }
-
-    @write_changes(at + start, zeros[..end - start], cause)
-  })
+  each_piece(at, size, (start, end) => @write_changes(at + start, zeros[..end - start], cause))
 }
 
 // Cuts the `size` bytes from `at` where the lines end. The pieces' offsets count from `at`.

@@ -54,7 +54,6 @@ proof fn adding_an_object(before: Heap, after: Heap, object: Object, site: Site)
     }
   }
 
-  model.a_link_finds_its_object(after.model, id)
   prove every index: Int {
     if before.roots.entry(index) is some(held) {
       after.model.find(held.link) == before.model.find(held.link)
@@ -86,7 +85,6 @@ proof fn making_an_ordinary_object(before: Heap, after: Heap, shape: Shape) {
   claim after.is_sound() and after.model.find(before.top * 4 + 1) == before.model.sites.size
   claim every root: Root { after.id_held_by(root) == before.id_held_by(root) }
 
-  prove after.model.has_no_overlaps()
   adding_an_object(before, after, object, Site { at: before.top })
   model.a_write_spares_ordinary_objects(
     before.model,
@@ -133,7 +131,6 @@ proof fn making_a_fragile_object(before: Heap, after: Heap, shape: Shape, home: 
     }
   }
 
-  prove after.model.has_no_overlaps()
   adding_an_object(before, after, object, Site { home })
   model.a_write_spares_homes(
     before.model,

@@ -36,15 +36,9 @@ proof fn destinations_forward_links(heap: Heap, plan: Plan, move: Move) {
     and heap.is_headed_for(move.after, plan.staying, plan.departures)
   claim every id in 0..heap.model.sites.size { move.after.is_live(id) == heap.model.is_live(id) }
 
-  prove every departure in plan.departures {
-    move.after.site(heap.model.occupant(departure.object.at)) == Site { home: departure.to }
-  }
-
   prove every id in 0..heap.model.sites.size {
     if heap.model.site(id).at is some(at) { heap.model.occupant(at) == id }
   }
-
-  prove heap.is_headed_for(move.after, plan.staying, plan.departures)
 }
 
 // The roots and the bridges have been forwarded.
@@ -75,7 +69,6 @@ proof fn starting_to_move(before: Heap, after: Heap, staying: Bitmap, move: Move
   claim after.is_moving(staying, move) and after.has_roots_of(before, move.after)
 
   prove every id in 0..after.model.sites.size { after.home_matches(id, move.after) }
-  prove after.bridges_have_owners()
 }
 
 // A departure's first links are as the store will have them, with new bridges where they need one.
@@ -136,11 +129,6 @@ proof fn bridging_a_link(
   }
 
   claim after.is_bridged_below(start, departure, index + 1, targets)
-
-  prove every earlier in 0..index {
-    link_at(after.ordinary, departure.object.at * 16 + 8, earlier)
-      == link_at(before.ordinary, departure.object.at * 16 + 8, earlier)
-  }
 }
 
 spec fn Heap.has_moved_out(self, before: Heap, departure: Departure) -> Bool {
@@ -190,7 +178,6 @@ proof fn leaving_ordinary_memory(
   claim after.is_moving(staying, move)
 
   prove has_body(before.ordinary, body, object, move.before)
-  prove has_data(after.ordinary, body, object)
   model.a_copy_is_the_same(after.store.bytes, home, after.ordinary, body, object)
   model.a_write_spares_ordinary_objects(
     before.model,
@@ -198,13 +185,6 @@ proof fn leaving_ordinary_memory(
     before.ordinary,
     body + 8,
     body + 8 + 4 * object.links.size,
-  )
-  model.a_write_spares_homes(
-    before.model,
-    after.store.bytes,
-    before.store.bytes,
-    home,
-    home + object.size(),
   )
   editing_links_keeps_forwarding(before, after.ordinary, staying, move, departure.object.at)
   prove every other in 0..after.model.sites.size {
@@ -222,21 +202,13 @@ proof fn leaving_ordinary_memory(
   prove after.is_laid_out()
   prove after.is_forwarding(staying, move)
   prove after.ordinary_side_matches(move.before)
-  prove after.home_matches(id, move.after)
   prove every other in 0..after.model.sites.size { after.home_matches(other, move.after) }
   prove after.bridges_have_owners()
   prove after.guests_have_homes()
-  prove after.model.site(id) == Site { home: departure.to }
-  prove every other in 0..before.model.sites.size {
-    if before.model.site(other).at is none { after.model.site(other) == before.model.site(other) }
-  }
 
-  prove before.counts_have_objects()
   prove every key, _ in before.fragile_writes {
     any other in 0..after.model.sites.size { after.model.site(other) == Site { home: key } }
   }
-
-  prove after.counts_have_objects()
 }
 
 proof fn one_fewer_departure(

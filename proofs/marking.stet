@@ -231,9 +231,6 @@ proof fn finishing_an_object(
   }
 
   prove heap.is_finished(after.marks, id)
-  prove every other in 0..heap.model.sites.size {
-    if heap.is_finished(before.marks, other) { heap.is_finished(after.marks, other) }
-  }
 
   prove every other in 0..heap.model.sites.size {
     if other != id and before.has_queued(heap.model.link(other)) {
@@ -248,7 +245,6 @@ proof fn finishing_an_object(
   }
 
   prove heap.is_marker(after)
-  prove heap.has_marked_entrances(after.marks)
 }
 
 proof fn freeing_the_unmarked(before: Heap, after: Heap, marks: Marks) {

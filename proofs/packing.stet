@@ -128,11 +128,6 @@ proof fn a_home_stays_whole(heap: Heap, id: Int, home: Int) {
 
   claim every cell in home..=home + cells { used.rank(cell) == used.rank(home) + cell - home }
   claim every later in home + cells..=used.size { used.rank(home) + cells <= used.rank(later) }
-
-  bitmap.set_run_adds_its_size(used, home, home + cells)
-  prove every later in home + cells..=used.size { used.rank(home + cells) <= used.rank(later) } by {
-    bitmap.ranks_keep_order(used, home + cells, later)
-  }
 }
 
 proof fn packing_an_object(start: Heap, before: Heap, bytes: [u8], home: Int, end: Int, next: Int) {
@@ -161,15 +156,8 @@ proof fn packing_an_object(start: Heap, before: Heap, bytes: [u8], home: Int, en
     object,
   )
   prove start.home_matches(id, start.model)
-  prove stored
-    == if start.model.site(id).at is none {
-      StoredPart { links: object.links.size, size: object.size() }
-    } else {
-      StoredPart { links: 0, size: 8 }
-    }
 
   prove end == home + object.fragile_cells()
-  prove every offset in 0..8 { bytes[to + offset] == before.store.bytes[home * 16 + offset] }
   prove start.is_packed(bytes, id)
   prove every other in 0..start.model.sites.size {
     if start.model.site(other).home is some(at) {
@@ -185,7 +173,6 @@ proof fn packing_an_object(start: Heap, before: Heap, bytes: [u8], home: Int, en
     if start.model.site(other).home is some(lower) and lower < home {
       a_home_stays_whole(start, other, lower)
       prove lower + start.model.object(other).fragile_cells() <= home
-      prove used.rank(lower) + start.model.object(other).fragile_cells() <= used.rank(home)
       model.a_write_spares_a_body(
         bytes,
         before.store.bytes,
@@ -195,10 +182,6 @@ proof fn packing_an_object(start: Heap, before: Heap, bytes: [u8], home: Int, en
         start.model.object(other),
       )
     }
-  }
-
-  prove every other in 0..start.model.sites.size {
-    start.model.site(other).home is not some(at) or other == id or not (home <= at < next)
   }
 }
 
@@ -240,14 +223,11 @@ proof fn packing_keeps_objects_apart(before: Heap, after: Heap) {
   prove every id in 0..before.model.sites.size { after.model.site(id) == before.packed_site(id) }
   prove after.model.has_no_overlaps()
   prove after.model.is_closed()
-  prove after.is_laid_out()
   prove every place in 0..used.rank(used.size) {
     any id in 0..after.model.sites.size { after.model.has_fragile_cell(id, place) }
   } by {
     bitmap.every_rank_is_taken(used, used.size, place)
   }
-
-  prove after.has_no_stray_ordinary_cells()
 }
 
 proof fn packed_homes_match(before: Heap, after: Heap) {
@@ -287,6 +267,5 @@ proof fn packed_homes_match(before: Heap, after: Heap) {
 
   prove every id in 0..after.model.sites.size { after.home_matches(id, after.model) }
   prove after.bridges_have_owners()
-  prove after.guests_have_homes()
   prove after.counts_have_objects()
 }

@@ -146,14 +146,6 @@ spec fn Heap.has_reserved(self, before: Heap, object: Candidate, to: Int) -> Boo
     }
 }
 
-proof fn turning_one_away(before: Heap, after: Heap, earlier: Plan, plan: Plan) {
-  require before.is_settled(), before.can_carry_out(earlier)
-  require identical(after, Heap { ..before, space: after.space }),
-    after.has_same_cells_in_use(before)
-  require identical(plan, Plan { ..earlier, turned_away: plan.turned_away })
-  claim after.is_settled() and after.can_carry_out(plan)
-}
-
 proof fn adding_a_departure(
   before: Heap,
   after: Heap,
@@ -180,7 +172,6 @@ proof fn adding_a_departure(
 
   claim after.is_settled() and after.can_carry_out(plan)
 
-  prove after.is_settled()
   prove after.are_whole_objects(plan.staying)
   if object.standing is :resident {
     cells = after.end_of(departure) - departure.to
@@ -213,6 +204,4 @@ proof fn adding_a_departure(
   prove every other in earlier.departures {
     after.end_of(other) <= departure.to or after.end_of(departure) <= other.to
   }
-
-  prove every other in earlier.departures + [departure] { plan.departures.has(other) }
 }

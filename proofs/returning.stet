@@ -53,7 +53,6 @@ proof fn unbridging_a_link(start: Heap, before: Heap, after: Heap, id: Int, home
 
   claim after.is_unbridged_below(start, id, home, index + 1)
 
-  prove start.home_matches(id, start.model)
   prove leads_to(
     start.bridges,
     stored,
@@ -108,7 +107,6 @@ proof fn becoming_a_guest(
     body - 8,
     body + object.size(),
   )
-  model.a_write_spares_a_body(after.ordinary, copied.ordinary, body - 8, body, body, object)
   model.a_write_spares_homes(
     before.model,
     after.store.bytes,
@@ -167,7 +165,6 @@ proof fn repairing_a_link(before: Heap, after: Heap, number: Int) {
   }
 
   prove every id in 0..after.model.sites.size { after.home_matches(id, after.model) }
-  prove after.bridges_have_owners()
   prove after.guests_have_homes()
 }
 
@@ -188,8 +185,4 @@ proof fn the_returning_are_still_away(before: Heap, after: Heap, returning: [Can
   }
 
   claim after.can_return(returning)
-
-  prove every object in returning { after.id_for(object) == before.id_for(object) } by {
-    model.a_link_finds_its_object(after.model, before.id_for(object))
-  }
 }

@@ -102,12 +102,6 @@ proof fn editing_links_keeps_forwarding(
   claim every id in 0..heap.model.sites.size {
     forwarded(move.before.link(id), memory, staying) == move.after.link(id)
   }
-
-  prove every id in 0..heap.model.sites.size {
-    if move.before.site(id).at is some(start) {
-      word_at(memory, start * 16) == word_at(heap.ordinary, start * 16)
-    }
-  }
 }
 
 // The object's earlier links have been rewritten in `memory`.
@@ -131,7 +125,6 @@ proof fn forwarding_a_link(
     == move.after.link(object.links[index])
 
   editing_links_keeps_forwarding(heap, memory, staying, move, at)
-  prove link_at(memory, at * 16 + 8, index) == move.before.link(object.links[index])
 }
 
 proof fn relinking_an_object(before: Heap, after: Heap, move: Move, at: Int, next: Int) {
@@ -189,7 +182,6 @@ proof fn sliding_a_run(
   claim has_slid(after, original, staying, next) and staying.rank(next) == to + end - start
 
   bitmap.set_run_adds_its_size(staying, start, end)
-  bitmap.clear_run_adds_nothing(staying, end, next)
   prove every cell in 0..start {
     if staying.is_set(cell) { staying.rank(cell) < to }
   } by {
@@ -220,16 +212,6 @@ proof fn roots_follow_their_objects(before: Heap, after: Heap) {
   }
 
   claim after.roots_lead_somewhere() and after.keeps_all_of(before)
-
-  prove every index: Int {
-    if before.roots.entry(index) is some(held) and after.roots.entry(index) is some(now) {
-      after.model.find(now.link) == before.model.find(held.link)
-    }
-  } by {
-    if before.roots.entry(index) is some(held) {
-      model.a_link_finds_its_object(after.model, before.model.find(held.link) else -1)
-    }
-  }
 }
 
 proof fn sliding_an_object(before: Heap, after: Heap, staying: Bitmap, id: Int, at: Int) {
@@ -249,15 +231,10 @@ proof fn sliding_an_object(before: Heap, after: Heap, staying: Bitmap, id: Int, 
 
   bitmap.set_run_adds_its_size(staying, at, at + object.ordinary_cells())
   bitmap.ranks_keep_order(staying, at + object.ordinary_cells(), staying.size)
-  prove every byte in at * 16..(at + object.ordinary_cells()) * 16 {
-    after.ordinary[byte - (at - to) * 16] == before.ordinary[byte]
-  }
 
   prove every byte in to * 16..(to + object.ordinary_cells()) * 16 {
     after.ordinary[byte] == before.ordinary[byte + (at - to) * 16]
   }
-
-  model.a_copy_is_the_same(after.ordinary, to * 16 + 8, before.ordinary, at * 16 + 8, object)
 }
 
 proof fn arriving(before: Heap, after: Heap, staying: Bitmap) {
@@ -310,13 +287,6 @@ proof fn arriving(before: Heap, after: Heap, staying: Bitmap) {
   bitmap.ranks_never_fall(staying)
 
   prove after.model.has_no_overlaps()
-  prove after.model.is_closed()
-  prove after.is_laid_out()
-  prove after.ordinary_side_matches(after.model)
-  prove every id in 0..after.model.sites.size { after.home_matches(id, after.model) }
-  prove after.bridges_have_owners()
-  prove after.guests_have_homes()
-  prove after.counts_have_objects()
   prove every place in 0..after.top {
     any id in 0..after.model.sites.size { after.model.has_ordinary_cell(id, place) }
   } by {

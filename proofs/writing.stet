@@ -11,28 +11,6 @@ proof fn editing_a_prefix(before: Heap, after: Heap, id: Int, targets: Model) {
   claim after.is_laid_out() and after.ordinary_side_matches(targets)
 }
 
-proof fn counting_is_sound(before: Heap, after: Heap, id: Int) {
-  require before.is_sound()
-  require identical(after, Heap {
-    ..before,
-    ordinary: after.ordinary,
-    fragile_writes: after.fragile_writes,
-  })
-
-  require if before.model.site(id).at is some(at) {
-    differs_only_in(after.ordinary, before.ordinary, at * 16, at * 16 + 8)
-      and identical(after.fragile_writes, before.fragile_writes)
-  } else {
-    after.ordinary == before.ordinary and every home, _ in after.fragile_writes {
-      before.fragile_writes.has(home) or before.model.site(id).home == home
-    }
-  }
-
-  claim after.is_sound()
-
-  if before.model.site(id).at is not none { editing_a_prefix(before, after, id, before.model) }
-}
-
 proof fn writing_bytes_is_sound(
   before: Heap,
   after: Heap,
@@ -78,7 +56,6 @@ proof fn writing_bytes_is_sound(
   prove every other in 0..after.model.sites.size { after.home_matches(other, after.model) }
   prove after.bridges_have_owners()
   prove after.guests_have_homes()
-  prove after.roots_lead_somewhere()
   prove after.has_no_stray_cells()
 }
 
@@ -151,8 +128,6 @@ proof fn setting_a_link_is_sound(before: Heap, after: Heap, id: Int, index: Int,
   prove after.is_laid_out()
   prove after.ordinary_side_matches(after.model)
   prove every other in 0..after.model.sites.size { after.home_matches(other, after.model) }
-  prove after.bridges_have_owners()
   prove after.guests_have_homes()
-  prove after.roots_lead_somewhere()
   prove after.has_no_stray_cells()
 }
