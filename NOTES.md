@@ -1,6 +1,11 @@
 # Notes
 
 ## Open questions
+- **When the store turns objects away, should the survivors' room be shared out again?** It isn't.
+  Who stays is chosen as if all the rest could leave. So a busy object can be sent out, or kept out,
+  for a busier one that then doesn't fit beside those that were turned away. That falls short of
+  rule 5, but only in a store that's full. Choosing again would slow the collections that are already
+  the slowest. The last test in tests/full_store.tests shows the case.
 - **What is "placement by age alone"?** Here it's the same collector, with the same memory and the
   same probation, that ignores writes. Every survivor moves out when its probation ends, the oldest
   go first when memory is short, and none comes back.
@@ -33,14 +38,16 @@ it is, and one that the fragile store has no gap for stays however quiet it is.
 - For writes per byte, an object's size is what it takes in ordinary memory: 16 bytes, 4 for each link,
   and its data, rounded up to 16. In the store it takes 8 bytes less before rounding.
 - Of objects that tie on writes per byte, one in the store stays there, and then those that were
-  brought back leave, and then the oldest.
-- Those that leave ordinary memory take the store's gaps in that same order, whether they're quiet,
-  too large or pushed out.
+  brought back leave, in no set order, and then the oldest.
+- Those that leave take the store's gaps by fewest writes per byte and then by age, whether they're
+  quiet, too large or pushed out. One that finds no gap doesn't hold back the rest.
 - A busy object comes back only if it fits, once those with fewer writes per byte have made way. It
   then starts a new probation. If objects that were turned away leave too little room for all that
   would come back, those with the most writes per byte come first.
 - Survivors leave early to make room for a new object that's larger than the nursery.
 - An object that's larger than all of ordinary memory starts in the fragile store, and stays there.
+- If the store couldn't hold everything, an allocation may be refused even after compacting it, since
+  a quieter object can take the gap that was made.
 - An object has at most 2^32 - 1 bytes of data. A memory's size is rounded down to 16 bytes.
 - The header that's written when an object comes back is reported as a link repair, and compaction as
   copying and link repair.

@@ -192,3 +192,17 @@ fn place_by_the_rules(edit pages: List<Page>, fragile_bytes: Int) {
     page = Page { ..page, is_new: false, writes: [0, page.writes[0]] }
   }
 }
+
+// NOTES.md has an open question about this.
+test "the room isn't shared out again when one that was to come back doesn't fit after all" {
+  var heap = new_heap(528)
+  (small, large) = (heap.archive([128])[0], heap.archive([400])[0])
+  stuck = heap.keep(256)
+  heap.scribble(small, 3)
+  heap.collect()
+  expect heap.places([stuck, small, large]) == [:ordinary, :ordinary, :fragile]
+
+  heap.scribble(large, 100)
+  heap.collect()
+  expect heap.places([stuck, small, large]) == [:ordinary, :fragile, :fragile]
+}
