@@ -100,22 +100,45 @@ while it's being marked), and a few dozen bytes for each of the things in that l
 wear counters take 1/8 of the store's size.
 
 ## What's proved
+The proofs are about calls that return or fail. That no call panics when it's used properly is only
+tested. Those about objects assume that Refs are used only with the heap that made them.
+
+- **An object that you can reach keeps its bytes and its links, wherever it's moved.** A new object is
+  blank. A write or a new link changes just that part of just that object, and reading gives what was
+  last put there. Each Root and each link leads to the same object after any collection, compaction,
+  allocation or refusal. core/model.stet says what a heap should hold, and core/soundness.stet says
+  when it does.
 - A write to the store changes only the bytes that it's given. It adds one to the wear of each line
-  that it touches and no other, and adds itself and its bytes to exactly one cause's count. The causes'
-  line writes add up to the lines' own counts, and the most worn line's figure is right. Nothing
-  outside the store's module can change its bytes. Putting these figures in the report is only tested.
+  that it touches and no other, and adds itself and its bytes to exactly one cause's count. Nothing
+  outside the store's module can change its bytes. The report gives these counts, its totals cover all
+  four causes, and its line writes and most worn line agree with `line_wear()`.
 - Marking and sweeping leave the store and its wear exactly as they were.
 - Given the objects' sizes and write counts, the choice of what to keep in ordinary memory fits its
   room, and keeps only objects that are busy or on probation. It keeps all of those if they fit.
-  Otherwise, none of those is pushed out while one with fewer writes per byte is kept, unless it's
-  larger than all the room. Counting the writes, pushing out no more than have to go, and carrying
-  out the choice are only tested.
-- Each allocation or collection puts every earlier Ref out of date for good. That a Ref is current,
-  that a Root is held and that an access is in bounds are checked on every call.
+  Otherwise, for each of those that isn't larger than all the room:
+  - it isn't pushed out while one with fewer writes per byte is kept;
+  - it's left out only if it doesn't fit beside those kept with at least as many writes per byte, or
+    if one with at least as many had to leave for that reason.
+- That choice lines up those that need a gap in the store by fewest writes per byte, and then by
+  address. Given the room that's left, one that was chosen to come back stays out only if it doesn't
+  fit beside those that come back with at least as many writes per byte.
+- A search of the store hands out only free cells, and fails only if no gap is large enough.
+- Compacting takes each object's recent writes along with it. Its step that repairs an object in place
+  counts one repair for each link that changes, and no more.
+- Each allocation or collection puts every earlier Ref out of date for good, and a new Root is never
+  one that was released.
+
+That a Ref is current, that a Root is held and that an access is in bounds are checked on every call.
 
 ## What's only tested
-- Reachable objects keep their bytes and links through every kind of move, and an allocation is only
-  refused if the store couldn't hold it along with everything reachable. Random work is compared with
-  a plain model, and test/large.stet reads back what it wrote at full size.
-- Each collection puts each object where the rules say, and each write is put down to the right
-  cause. tests/audit.tests follows random work, and tests/wear.tests has counts worked out by hand.
+- **That each collection puts each object where the rules say.** The proofs of the choice stop short of
+  counting the writes, timing probation, working out the room, listing the objects in the order that
+  settles ties, and following the choice. tests/audit.tests follows random work in a store with room,
+  and tests/full_store.tests compares one that fills up with a plain model.
+- **That garbage is freed, and that an allocation is only refused if the store couldn't hold it along
+  with everything reachable.** tests/model.tests checks each refusal during random work.
+- Which cause a write is put down to, that the collector writes no more than it needs to, the figures
+  for movement and memory in use, and the text of a comparison. The audit checks each collection, and
+  tests/wear.tests and tests/compacting.tests have counts worked out by hand.
+- When the store is swept or compacted.
+- Speed and size. test/large.stet runs on stores of up to 1 GiB, and reads back what it wrote.
