@@ -1,5 +1,6 @@
 // A store that has room for more objects, but only in gaps that are too small for some of them.
 import fragile { Heap, Root, Settings }
+import random
 
 // Makes an object that takes up this many bytes in either memory.
 fn Heap.keep(edit self, size: Size) -> Root { @hold(@allocate(bytes: size - 16)) }
@@ -35,4 +36,67 @@ test "quiet pages that fit no gap don't keep a busy counter in a store that's mo
   expect heap.place(heap.get(counter)) == :ordinary
   expect pages.all(page => heap.place(heap.get(page)) is :fragile)
   expect heap.report().wear.program.writes == 200
+}
+
+// Fills a store with small objects, and releases anything from few to most of them.
+fn heap_with_random_gaps(edit rng: random.Rng) -> (Heap, Root) {
+  var heap = Heap.new(Settings {
+    ordinary_bytes: 1024,
+    fragile_bytes: 4096 + 16 * rng.below(1000),
+    probation: 1 + rng.below(3),
+  })
+
+  var roots = List<Root>(), unused = heap.settings.fragile_bytes
+  while unused > 0 {
+    size = min(32 + 16 * rng.below(4), unused)
+    roots.push(heap.keep(size))
+    unused -= size
+  }
+
+  for _ in 0..4 { heap.collect() }
+  percent = 5 + rng.below(80)
+  for root in roots[1..] {
+    if rng.below(100) < percent { heap.release(root) }
+  }
+
+  heap.collect_all()
+  (heap, roots[0])
+}
+
+fn Heap.line_writes(self) -> Int { @report().wear.total().line_writes }
+fn Heap.lines_in_use(self) -> Int { @report().fragile_bytes_used.ceil_div(64) }
+
+// The store has room for every page, so only the size of its gaps can keep one in ordinary memory.
+test "small gaps do harm only until the store has worn as much as closing them would" (seed: u32) {
+  var rng = random.new(seed)
+  var (heap, counter) = heap_with_random_gaps(edit rng)
+  var unused = heap.settings.fragile_bytes - heap.report().fragile_bytes_used
+  var wear_when_compacted = 0, cramped_rounds = 0
+  turns_busy = rng.below(20)
+  for round in 0..60 {
+    size = 128 + 16 * rng.below(20)
+    if rng.below(4) == 0 and size <= min(unused, 1024 - heap.report().ordinary_bytes_used) {
+      _ = heap.keep(size)
+      unused -= size
+    }
+
+    if round >= turns_busy { heap.scribble(counter, 20) }
+    (lines, compactions) = (heap.lines_in_use(), heap.report().activity.compactions)
+    has_paid = heap.line_writes() - wear_when_compacted >= lines
+    heap.collect()
+
+    // Collections don't go on leaving less than half of the nursery free.
+    is_cramped = heap.report().ordinary_bytes_used > 768
+    cramped_rounds = if is_cramped and has_paid { cramped_rounds + 1 } else { 0 }
+    expect cramped_rounds < 3
+
+    // Nor is the cure worse than the harm.
+    if heap.report().activity.compactions > compactions {
+      expect has_paid
+      wear_when_compacted = heap.line_writes()
+    }
+  }
+
+  expect heap.place(heap.get(counter)) == :ordinary
+  expect heap.report().wear.program.writes <= heap.lines_in_use() + 3 * 20
 }
