@@ -46,6 +46,10 @@ it is, and one that the fragile store has no gap for stays however quiet it is.
   would come back, those with the most writes per byte come first.
 - Survivors leave early to make room for a new object that's larger than the nursery.
 - An object that's larger than all of ordinary memory starts in the fragile store, and stays there.
+- Objects that fit no gap crowd ordinary memory if they keep a busy object from coming back, or leave
+  less than half of the nursery free. The store is then compacted, if that would make a gap for one of
+  them and it has taken as many line writes since it was last compacted as it has lines in use. They
+  leave at the collection after that.
 - If the store couldn't hold everything, an allocation may be refused even after compacting it, since
   a quieter object can take the gap that was made.
 - An object has at most 2^32 - 1 bytes of data. A memory's size is rounded down to 16 bytes.

@@ -81,8 +81,9 @@ Writes to the most worn line             95         26,957
 
 ## How it spares the store
 - Marks, write counts and the record of free space are kept outside it.
-- New arrivals go round the whole store, so the wear is spread. They only move again if an allocation
-  would otherwise be refused, and then the store is compacted.
+- New arrivals go round the whole store, so the wear is spread. They only move again when the store is
+  compacted. That's done if an allocation would otherwise be refused, or if objects that fit no gap
+  are crowding ordinary memory and the store has already worn about as much as compacting would cost.
 - A link from the store into ordinary memory goes through a table, so it's repaired once, when its
   target moves out, and not each time that the target moves.
 - An object that's brought back keeps its place in the store. That takes one 8-byte write, however

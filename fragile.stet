@@ -122,6 +122,7 @@ pub type Heap {
   store: Store,
   space: Space,
   cells_after_sweep: Size = 0,
+  wear_after_compaction: Int = 0,  // In line writes
   bridges: Pool<Bridge> = Pool.new(),
   guests: Pool<Guest> = Pool.new(),
 
@@ -295,7 +296,11 @@ fn Heap.collect_for(edit self, wanted: Size, scope: Scope) -> ignorable List<Sha
     plan = @plan(@find_live(:full), wanted)
   }
 
+  should_compact = @is_worth_compacting(plan)
   @carry_out(plan)
+
+  // The next collection makes use of the gap. If room is short now, `make_room` decides.
+  if should_compact and wanted <= @free_cells() { @compact_store() }
   plan.turned_away
 }
 

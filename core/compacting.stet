@@ -1,5 +1,5 @@
 // Closes the gaps between the fragile store's objects. That may rewrite most of them, so it's only
-// done when an allocation would otherwise be refused.
+// done when an allocation would otherwise be refused, or when the gaps are doing harm.
 
 part of fragile
 
@@ -24,6 +24,7 @@ fn Heap.compact_store(edit self) {
   @guests.replace_each(guest => Guest { ..guest, home: u32(ranks.below(guest.home)) })
   @fragile_writes = packed_counts(@fragile_writes, ranks)
   @activity.compactions += 1
+  @wear_after_compaction = @store.wear.total().line_writes
   proof if is_ready {
     packed_homes_match(old self, self)
     roots_follow_their_objects(old self, self)
@@ -232,6 +233,16 @@ fn Heap.repair_in_place(edit self, body: Size, shape: Shape, used: Ranks) {
     repaired = packed(link, used)
     if repaired != link { @store.write(slot, repaired.le_bytes(), :link_repair) }
   }
+}
+
+// Objects that fit no gap can crowd ordinary memory for good, without any allocation being refused.
+// Compacting writes each line that's in use about once, so waiting until the store has taken that
+// much wear anyway keeps the cure from costing more than all the other writes.
+fn Heap.is_worth_compacting(self, plan: Plan) -> Bool {
+  lines_in_use = (@space.used_cells * cell_size).ceil_div(store.line_size)
+  plan.is_crowded
+    and @store.wear.total().line_writes - @wear_after_compaction >= lines_in_use
+    and @gain_from_compacting(plan.turned_away) > 0
 }
 
 // Returns how many ordinary cells these objects would free, if the store's gaps were all one.

@@ -7,6 +7,9 @@ type Plan {
   departures: List<Departure> = [],
   returning: List<Candidate> = [],
   turned_away: List<Shape> = [],  // Those that were to leave, but found no gap in the store
+
+  // Whether those take room that a busy object was to come back to, or over half of the nursery
+  is_crowded: Bool = false,
 }
 
 type Departure { object: Candidate, to: u32 }
@@ -49,7 +52,11 @@ fn Heap.plan(edit self, take live: Bitmap, wanted: Size) -> Plan {
   }
 
   // If some couldn't leave, there may not be room for all that were to come back.
-  plan.returning = placement.choose_returning(choice.keeping, max(room - plan.staying.count(), 0))
+  staying = plan.staying.count()
+  free = max(room - staying, 0)
+  plan.is_crowded = staying > room + nursery / 2
+    or choice.keeping.sum(each => if each.standing is :away { Int(each.cells) } else { 0 }) > free
+  plan.returning = placement.choose_returning(choice.keeping, free)
   proof placement.a_selection_is_distinct(plan.returning, candidates)
   plan
 }

@@ -38,6 +38,14 @@ test "quiet pages that fit no gap don't keep a busy counter in a store that's mo
   expect heap.report().wear.program.writes == 200
 }
 
+test "the gaps are left alone while nothing is kept out, and half of the nursery is free" {
+  var (heap, _) = heap_with_small_gaps()
+  (size, compactions) = each((768, 0), (784, 1))
+  _ = heap.keep(size)
+  for _ in 0..10 { heap.collect() }
+  expect heap.report().activity.compactions == compactions
+}
+
 // Fills a store with small objects, and releases anything from few to most of them.
 fn heap_with_random_gaps(edit rng: random.Rng) -> (Heap, Root) {
   var heap = Heap.new(Settings {
