@@ -46,6 +46,17 @@ test "the gaps are left alone while nothing is kept out, and half of the nursery
   expect heap.report().activity.compactions == compactions
 }
 
+test "one page that fits no gap doesn't make every collection mark the store" {
+  var (heap, _) = heap_with_small_gaps()
+  _ = heap.keep(256)
+  for _ in 0..2 { heap.collect() }
+  sweeps = heap.report().activity.full_collections
+
+  // The store holds four times what ordinary memory can, and its marks add a little to that.
+  for _ in 0..100 { heap.collect() }
+  expect heap.report().activity.full_collections - sweeps == 100 / 5
+}
+
 // Fills a store with small objects, and releases anything from few to most of them.
 fn heap_with_random_gaps(edit rng: random.Rng) -> (Heap, Root) {
   var heap = Heap.new(Settings {
