@@ -119,3 +119,29 @@ test "small gaps do harm only until the store has worn as much as closing them w
   expect heap.place(heap.get(counter)) == :ordinary
   expect heap.report().wear.program.writes <= heap.lines_in_use() + 3 * 20
 }
+
+// Pages come and go, and may be more than the store has room for.
+test "the store is marked no faster than collections go through ordinary memory" (seed: u32) {
+  var rng = random.new(seed), pages = List<Root>(), marked = 0
+  var (heap, _) = heap_with_random_gaps(edit rng)
+  (rounds, arrivals, departures) = (200, rng.below(100), rng.below(100))
+  for _ in 0..rounds {
+    size = 128 + 16 * rng.below(40)
+    if rng.below(100) < arrivals and heap.report().ordinary_bytes_used + size <= 1024 {
+      pages.push(heap.keep(size))
+    }
+
+    if rng.below(100) < departures and not pages.is_empty() { heap.release(pages.remove(0)) }
+    before = heap.report()
+    heap.collect()
+    after = heap.report()
+
+    // A sweep that ends a shortage of ordinary memory was worth whatever it cost.
+    was_needed = before.ordinary_bytes_used > 768 and after.ordinary_bytes_used <= 768
+    if after.activity.full_collections > before.activity.full_collections and not was_needed {
+      marked += after.fragile_bytes_used
+    }
+  }
+
+  expect marked <= 2 * (rounds * 1024 + heap.settings.fragile_bytes)
+}
