@@ -57,5 +57,9 @@ it is, and one that the fragile store has no gap for stays however quiet it is.
   copying and link repair.
 - The bytes that are reported as moved are whole objects. The wear has the bytes really written.
 - The store is swept when what's been added since the last sweep exceeds what was alive then, plus the
-  larger of ordinary memory and 1/128 of the store, or when it has no gap for an object. Until then
-  its garbage keeps alive whatever it links to.
+  larger of ordinary memory and 1/128 of the store. Until then its garbage keeps alive whatever it
+  links to.
+- It's also swept when it has no gap for an object. That's done at once if an allocation would be
+  refused, if ordinary memory has become crowded since the last sweep, or before compacting. Otherwise
+  it waits one collection for each ordinary memory's worth of what was alive at the last sweep, plus
+  1/128 of the store.

@@ -93,8 +93,9 @@ Writes to the most worn line             95         26,957
 On one core, with 4 MiB of ordinary memory, test/large.stet makes and writes a short-lived object in
 about 7 ns. Filling 1 GiB with a chain of 16 million objects and reading it back takes under 3 s. Most
 collections don't mark the store, and take time in proportion to the survivors, the roots, the links
-from the store into ordinary memory, and the store's recently written objects. Once the store is so
-full that it turns objects away, most collections mark all of it.
+from the store into ordinary memory, and the store's recently written objects. While the store turns
+objects away it's marked more often, which adds about as much to each collection as marking all of
+ordinary memory would. Each allocation that's refused as `:full` marks all of it.
 
 The collector's tables are outside `ordinary_bytes`. They take 1/128 of the store's size (twice that
 while it's being marked), and a few dozen bytes for each of the things in that list. The simulation's

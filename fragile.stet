@@ -122,6 +122,8 @@ pub type Heap {
   store: Store,
   space: Space,
   cells_after_sweep: Size = 0,
+  last_sweep: Int = 0,  // The collection that it was part of
+  was_crowded_after_sweep: Bool = false,
   wear_after_compaction: Int = 0,  // In line writes
   bridges: Pool<Bridge> = Pool.new(),
   guests: Pool<Guest> = Pool.new(),
@@ -281,27 +283,52 @@ fn Heap.scope_due(self) -> Scope {
   if @space.used_cells - @cells_after_sweep > cost { :full } else { :partial }
 }
 
+// Whether to look for garbage in the store, on behalf of the objects that it turned away. They may
+// be turned away for good, so unless it's urgent, that waits until the collections since the last
+// sweep have gone through as much memory as a sweep does.
+fn Heap.is_worth_sweeping(self, plan: Plan, wanted: Size) -> Bool {
+  if plan.turned_away.is_empty() { return false }
+
+  is_urgent = plan.staying.count() + wanted > @ordinary_cells()
+    or (plan.is_crowded and not @was_crowded_after_sweep)
+    or @is_worth_compacting(plan)
+  wait = (@cells_after_sweep + @space.used.size / 128).ceil_div(@ordinary_cells())
+  is_urgent or @activity.collections - @last_sweep >= wait
+}
+
 // Collects, and tries to leave at least this many ordinary cells free. Returns the objects that the
-// fragile store had no gap for, even after a sweep.
+// fragile store had no gap for. If too few cells are free, it has been swept for them.
 fn Heap.collect_for(edit self, wanted: Size, scope: Scope) -> ignorable List<Shape> {
   claim @era > old @era
   claim if (old self).is_sound() { @is_sound() and @keeps_all_of(old self) }
 
   @era += 1
   @activity.collections += 1
-  var plan = @plan(@find_live(scope), wanted)
-
-  // Sweeping also drops the places that the first plan reserved.
-  if not plan.turned_away.is_empty() and scope is :partial {
-    plan = @plan(@find_live(:full), wanted)
-  }
-
+  plan = @mark_and_plan(wanted, scope)
   should_compact = @is_worth_compacting(plan)
   @carry_out(plan)
 
   // The next collection makes use of the gap. If room is short now, `make_room` decides.
   if should_compact and wanted <= @free_cells() { @compact_store() }
   plan.turned_away
+}
+
+fn Heap.mark_and_plan(edit self, wanted: Size, scope: Scope) -> Plan {
+  claim @era == old @era
+  claim if (old self).is_sound() {
+    @is_intact() and @keeps_all_of(old self) and @can_carry_out(result)
+  }
+
+  if scope is :partial {
+    plan = @plan(@find_live(:partial), wanted)
+    if not @is_worth_sweeping(plan, wanted) { return plan }
+  }
+
+  // Sweeping also drops the places that the first plan reserved.
+  plan = @plan(@find_live(:full), wanted)
+  @last_sweep = @activity.collections
+  @was_crowded_after_sweep = plan.is_crowded
+  plan
 }
 
 pub fn Heap.report(self) -> Report {

@@ -57,6 +57,26 @@ test "one page that fits no gap doesn't make every collection mark the store" {
   expect heap.report().activity.full_collections - sweeps == 100 / 5
 }
 
+test "the store is swept at once if that may save an allocation, or let a busy object come back" {
+  var heap = Heap.new(Settings { ordinary_bytes: 1024, fragile_bytes: 16_384, probation: 1 })
+  roots = List.filled_by(32, _ => heap.keep(512))
+  for _ in 0..2 { heap.collect_all() }
+  heap.release(roots[1])
+  page = heap.keep(512)
+  for _ in 0..2 { heap.collect() }
+  expect heap.place(heap.get(page)) == :ordinary
+
+  if each(false, true) {
+    _ = heap.keep(528)
+  } else {
+    heap.scribble(roots[0], 4)
+    heap.collect()
+    expect heap.place(heap.get(roots[0])) == :ordinary
+  }
+
+  expect heap.place(heap.get(page)) == :fragile
+}
+
 // Fills a store with small objects, and releases anything from few to most of them.
 fn heap_with_random_gaps(edit rng: random.Rng) -> (Heap, Root) {
   var heap = Heap.new(Settings {
