@@ -1,0 +1,66 @@
+// Checks that a collection's time depends on what the heap holds now, and not on what it once held.
+// Each past is run at a small size and a large one, which leave the same behind. The large is 2,000
+// times the small, so there's a wide margin for a noisy machine.
+import fragile { Heap, Ref, Settings }
+
+const allowed_ratio = 10
+
+fn main() -> u8 {
+  passed = [
+    check("roots that were released", released_roots),
+    check("links whose target has moved out", repaired_links),
+  ]
+
+  if passed.has(false) { 1 } else { 0 }
+}
+
+fn check(name: Str, past: fn(Size) -> Heap) -> Bool {
+  (small, large) = (time_collections(past(100)), time_collections(past(200_000)))
+  Console.print("{name}: {small} after 100, and {large} after 200,000")
+  large <= small * allowed_ratio
+}
+
+// Returns the best of several tries, since other work on the machine can only add to a time.
+fn time_collections(take heap: Heap) -> Duration {
+  var best = 1h
+  for _ in 0..10 {
+    start = Clock.monotonic()
+    for _ in 0..200 { heap.collect() }
+    best = min(best, Clock.monotonic() - start)
+  }
+
+  best
+}
+
+fn new_heap() -> Heap {
+  Heap.new(Settings { ordinary_bytes: 16 << 20, fragile_bytes: 16 << 20 })
+}
+
+fn make(edit heap: Heap, links: Size = 0, bytes: Size = 0) -> Ref {
+  heap.allocate(links, bytes) catch e { panic("{e}") }
+}
+
+// Lets every quiet object move out, and every write grow old.
+fn settle(edit heap: Heap) {
+  for _ in 0..10 { heap.collect_all() }
+}
+
+// The last one is kept, so it isn't enough to drop the end of the table.
+fn released_roots(count: Size) -> Heap {
+  var heap = new_heap()
+  object = make(edit heap)
+  roots = List.filled_by(count, _ => heap.hold(object))
+  for root in roots[..count - 1] { heap.release(root) }
+  settle(edit heap)
+  heap
+}
+
+fn repaired_links(count: Size) -> Heap {
+  var heap = new_heap()
+  table = heap.hold(make(edit heap, links: count))
+  settle(edit heap)
+  placeholder = make(edit heap)
+  for index in 0..count { heap.set_link(heap.get(table), index, placeholder) }
+  settle(edit heap)
+  heap
+}
