@@ -16,7 +16,7 @@ pub fn Pool.new() -> Pool<T> {
   Pool {}
 }
 
-// Every entry's number is below this.
+// How many entries there are, which is what it costs to go through them.
 pub fn Pool.size(self) -> Size { @slots.size }
 
 pub fn Pool.add(edit self, take entry: T) -> Size {
@@ -24,6 +24,8 @@ pub fn Pool.add(edit self, take entry: T) -> Size {
   claim every other: Int {
     other == result or identical(@entry(other), (old self).entry(other))
   }
+
+  claim @size() == old @size() + 1
 
   if @vacant.pop() is some(index) {
     @slots[index] = entry
@@ -44,7 +46,7 @@ pub fn Pool.remove(edit self, index: Size) -> ignorable T {
     other == index or identical(@entry(other), (old self).entry(other))
   }
 
-  claim @size() == old @size()
+  claim @size() == old @size() - 1
 
   entry = @slots[index].take() else panic("the entry was already removed")
   @vacant.push(u32(index))

@@ -1,7 +1,7 @@
 // Checks that a collection's time depends on what the heap holds now, and not on what it once held.
 // Each past is run at a small size and a large one, which leave the same behind. The large is 2,000
 // times the small, so there's a wide margin for a noisy machine.
-import fragile { Heap, Ref, Settings }
+import fragile { Heap, Ref, Root, Settings }
 
 const allowed_ratio = 10
 
@@ -9,6 +9,9 @@ fn main() -> u8 {
   passed = [
     check("roots that were released", released_roots),
     check("links whose target has moved out", repaired_links),
+    check("objects that came back and left again", departed_guests),
+    check("objects that came back and died", dead_guests),
+    check("writes that are no longer recent", old_writes),
   ]
 
   if passed.has(false) { 1 } else { 0 }
@@ -61,6 +64,46 @@ fn repaired_links(count: Size) -> Heap {
   settle(edit heap)
   placeholder = make(edit heap)
   for index in 0..count { heap.set_link(heap.get(table), index, placeholder) }
+  settle(edit heap)
+  heap
+}
+
+// Moves this many objects out, writes to each so many times, and collects.
+fn write_to_archive(edit heap: Heap, count: Size, times: Size) -> Root {
+  table = heap.hold(make(edit heap, links: count))
+  for index in 0..count {
+    item = make(edit heap, bytes: 8)
+    heap.set_link(heap.get(table), index, item)
+  }
+
+  settle(edit heap)
+  for index in 0..count {
+    item = heap.link(heap.get(table), index) else panic("a link was lost")
+    for _ in 0..times { heap.write(item, 0, "x") }
+  }
+
+  heap.collect()
+  table
+}
+
+fn departed_guests(count: Size) -> Heap {
+  var heap = new_heap()
+  _ = write_to_archive(edit heap, count, times: heap.settings.busy_writes)
+  settle(edit heap)
+  heap
+}
+
+fn dead_guests(count: Size) -> Heap {
+  var heap = new_heap()
+  table = write_to_archive(edit heap, count, times: heap.settings.busy_writes)
+  heap.release(table)
+  settle(edit heap)
+  heap
+}
+
+fn old_writes(count: Size) -> Heap {
+  var heap = new_heap()
+  _ = write_to_archive(edit heap, count, times: 1)
   settle(edit heap)
   heap
 }
