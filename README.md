@@ -98,7 +98,8 @@ objects away it's marked more often, which adds about as much to each collection
 ordinary memory would. Each allocation that's refused as `:full` marks all of it.
 
 The collector's tables are outside `ordinary_bytes`. They take 1/128 of the store's size (twice that
-while it's being marked), and a few dozen bytes for each of the things in that list. The simulation's
+while it's being marked), and a few dozen bytes for each of the things in that list, counting the most
+that there have been at once. The simulation's
 wear counters take 1/8 of the store's size.
 
 ## What's proved

@@ -67,36 +67,32 @@ fn Heap.reach_from_outside(self, edit marker: Marker) {
   claim marker.extends(old marker)
   claim if is_ready { @is_marker(marker) and @has_marked_entrances(marker.marks) }
 
-  for index in 0..@roots.size() {
-    invariant if is_ready {
-      @is_marker(marker) and @has_marked_roots(marker.marks, index)
-    }
+  for turn, number in @roots.numbers {
+    invariant if is_ready { @is_marker(marker) and @has_marked_roots(marker.marks, turn) }
 
-    if @roots.get(index) is some(held) { @reach(edit marker, Link.unpack(held.link)) }
+    @reach(edit marker, Link.unpack(@roots.at(number).link))
   }
 
   if marker.marks.scope is :full { return }
 
   // These are all the ways from the fragile objects into ordinary memory.
   spec after_roots = marker
-  for number in 0..@bridges.size() {
+  for turn, bridge in @bridges.entries {
     invariant marker.extends(after_roots)
     invariant if is_ready {
-      @is_marker(marker) and @has_marked_bridges(marker.marks, number)
+      @is_marker(marker) and @has_marked_bridges(marker.marks, turn)
     }
 
-    if @bridges.get(number) is some(bridge) {
-      proof if is_ready { a_bridge_leads_somewhere(self, number) }
-      @reach(edit marker, Link.unpack(bridge.target))
-    }
+    proof if is_ready { a_bridge_leads_somewhere(self, @bridges.numbers[turn]) }
+    @reach(edit marker, Link.unpack(bridge.target))
   }
 
-  for number in 0..@guests.size() {
+  for turn, number in @guests.numbers {
     invariant if is_ready {
-      @is_marker(marker) and @has_scanned_guests(marker.marks, number)
+      @is_marker(marker) and @has_scanned_guests(marker.marks, turn)
     }
 
-    guest = @guests.get(number) else continue
+    guest = @guests.at(number)
     _ = @scan(edit marker, Spot { place: :ordinary, body: ordinary_body(guest.at) })
   }
 

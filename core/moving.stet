@@ -110,19 +110,23 @@ fn Heap.repair_bridged_links(edit self) {
   claim if (old self).is_intact() { @is_settled() }
   claim identical(self, Heap { ..old self, store: @store, bridges: @bridges })
 
-  for number in 0..@bridges.size() {
-    invariant every done in 0..number {
-      @bridges.entry(done) is not some(kept) or kept.target % 4 == 1
-    }
-
+  var turn = 0
+  while turn < @bridges.size() {
+    invariant turn <= @bridges.size()
+    invariant every done in 0..turn { @bridges.entries[done].target % 4 == 1 }
     invariant if (old self).is_intact() { @is_intact() }
 
     spec before = self
-    bridge = @bridges.get(number) else continue
-    if Link.unpack(bridge.target) is :ordinary(_) { continue }
+    bridge = @bridges.entries[turn]
+    if Link.unpack(bridge.target) is :ordinary(_) {
+      turn += 1
+      continue
+    }
+
+    number = @bridges.numbers[turn]
     slot = link_slot(fragile_body(bridge.owner), bridge.index)
     @store.write(slot, bridge.target.le_bytes(), :link_repair)
-    @bridges.remove(number)
+    @bridges.remove(number)  // Another bridge takes this turn.
     proof if (old self).is_intact() { repairing_a_link(before, self, number) }
   }
 }

@@ -67,10 +67,10 @@ fn Heap.with_guests(self, take residents: Bitmap) -> Bitmap {
   claim if is_ready { @are_ordinary_cells(result, @guests.size()) }
 
   var cells = residents
-  for number in 0..@guests.size() {
-    invariant if is_ready { @are_ordinary_cells(cells, number) }
+  for turn, number in @guests.numbers {
+    invariant if is_ready { @are_ordinary_cells(cells, turn) }
 
-    guest = @guests.get(number) else continue
+    guest = @guests.at(number)
     cells.add_range(guest.at, guest.at + @ordinary_shape(guest.at).ordinary_cells())
   }
 
@@ -109,15 +109,15 @@ fn Heap.candidates(self, live: Bitmap) -> List<Candidate> {
     candidates.push(Candidate { at, standing: :away, cells, writes, is_on_probation: false })
   }
 
-  for number in 0..@guests.size() {
+  for turn, number in @guests.numbers {
     invariant every each in candidates {
-      each.standing is :away or (each.standing is :guest(earlier) and earlier < number)
+      each.standing is :away
+        or (each.standing is :guest(earlier) and @guests.turn_of(earlier) < turn)
     }
 
     invariant if is_ready { @are_candidates(candidates) }
 
-    guest = @guests.get(number) else continue
-    candidates.push(@candidate(guest.at, :guest(u32(number))))
+    candidates.push(@candidate(@guests.at(number).at, :guest(number)))
   }
 
   var at = live.next_set(0, live.size)

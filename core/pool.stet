@@ -1,13 +1,30 @@
-// A table whose entries keep their numbers while others come and go.
+// A table whose entries keep their numbers while others come and go. The entries are kept together,
+// in no set order, so going through them costs nothing for those that have gone.
 
-pub type Pool<T: Plain> { slots: List<T?> = [], vacant: List<u32> = [] }
-  claim every index in @vacant { index < @slots.size and @slots[index] is none }
+pub type Pool<T: Plain> {
+  pub readonly entries: List<T> = [],
+  pub readonly numbers: List<u32> = [],  // Those of the entries, in the same order
+  turns: List<u32?> = [],                // For each number, where its entry is
+  vacant: List<u32> = [],
+}
+  claim @numbers.size == @entries.size
+  claim every turn, number in @numbers {
+    number < @turns.size and @turns[number] is some(place) and place == turn
+  }
+  claim every number, place in @turns {
+    if place is some(turn) { turn < @numbers.size and @numbers[turn] == number }
+  }
+  claim every number in @vacant { number < @turns.size and @turns[number] is none }
   claim every later in 0..@vacant.size {
     every earlier in 0..later { @vacant[earlier] != @vacant[later] }
   }
 
-pub spec fn Pool.entry(self, index: Int) -> T? {
-  if 0 <= index < @slots.size { @slots[index] } else { none }
+pub spec fn Pool.turn_of(self, number: Int) -> Int {
+  if 0 <= number < @turns.size and @turns[number] is some(turn) { turn } else { -1 }
+}
+
+pub spec fn Pool.entry(self, number: Int) -> T? {
+  if 0 <= @turn_of(number) < @entries.size { @entries[@turn_of(number)] } else { none }
 }
 
 pub fn Pool.new() -> Pool<T> {
@@ -17,7 +34,7 @@ pub fn Pool.new() -> Pool<T> {
 }
 
 // How many entries there are, which is what it costs to go through them.
-pub fn Pool.size(self) -> Size { @slots.size }
+pub fn Pool.size(self) -> Size { @numbers.size }
 
 pub fn Pool.add(edit self, take entry: T) -> Size {
   claim (old self).entry(result) is none and identical(@entry(result), some(old entry))
@@ -27,62 +44,70 @@ pub fn Pool.add(edit self, take entry: T) -> Size {
 
   claim @size() == old @size() + 1
 
-  if @vacant.pop() is some(index) {
-    @slots[index] = entry
-    return index
-  }
-
-  @slots.push(entry)
-  @slots.size - 1
+  number = @vacant.pop() else u32(@turns.size)
+  if number == @turns.size { @turns.push(none) }
+  @turns[number] = u32(@entries.size)
+  @numbers.push(number)
+  @entries.push(entry)
+  number
 }
 
-pub fn Pool.get(self, index: Size) -> edit T? { try (try @slots.get(index)) }
+pub fn Pool.get(self, number: Size) -> edit T? { @entries[try (try @turns.get(number))] }
 
-pub fn Pool.at(self, index: Size) -> edit T { @slots[index] else panic("the entry was removed") }
+pub fn Pool.at(self, number: Size) -> edit T {
+  @entries[@turns[number] else panic("the entry was removed")]
+}
 
-pub fn Pool.remove(edit self, index: Size) -> ignorable T {
-  claim identical((old self).entry(index), some(result)) and @entry(index) is none
+pub fn Pool.remove(edit self, number: Size) -> ignorable T {
+  claim identical((old self).entry(number), some(result)) and @entry(number) is none
   claim every other: Int {
-    other == index or identical(@entry(other), (old self).entry(other))
+    other == number or identical(@entry(other), (old self).entry(other))
   }
 
   claim @size() == old @size() - 1
-
-  entry = @slots[index].take() else panic("the entry was already removed")
-  @vacant.push(u32(index))
-  entry
-}
-
-pub fn Pool.each(self, visit: fn(Size, T)) {
-  for index, slot in @slots {
-    if slot is some(entry) { visit(index, entry) }
+  claim every turn in 0..(old self).turn_of(number) {
+    identical(@entries[turn], (old @entries)[turn])
   }
+
+  // The last entry takes its place.
+  turn = @turns[number] else panic("the entry was already removed")
+  @turns[@numbers[@numbers.size - 1]] = turn
+  @turns[number] = none
+  @vacant.push(@numbers.swap_remove(turn))
+  @entries.swap_remove(turn)
 }
 
 pub fn Pool.replace_each(edit self, change: fn(T) -> T) {
-  claim every index: Int {
-    if (old self).entry(index) is some(entry) {
-      identical(@entry(index), some(change(entry)))
+  claim every number: Int {
+    if (old self).entry(number) is some(entry) {
+      identical(@entry(number), some(change(entry)))
     } else {
-      @entry(index) is none
+      @entry(number) is none
     }
   }
 
-  for edit slot in @slots {
-    if edit slot is some(entry) { entry = change(entry) }
-  }
+  @entries = @entries.map(change)
 }
 
 pub fn Pool.retain(edit self, keep: fn(T) -> Bool) {
-  claim every index: Int {
-    if (old self).entry(index) is some(entry) and keep(entry) {
-      identical(@entry(index), some(entry))
+  claim every number: Int {
+    if (old self).entry(number) is some(entry) and keep(entry) {
+      identical(@entry(number), some(entry))
     } else {
-      @entry(index) is none
+      @entry(number) is none
     }
   }
 
-  for index in 0..@slots.size {
-    if @slots[index] is some(entry) and not keep(entry) { @remove(index) }
+  for turn, next in copy @numbers {
+    invariant every number: Int {
+      if (old self).entry(number) is some(entry)
+          and ((old self).turn_of(number) >= turn or keep(entry)) {
+        identical(@entry(number), some(entry))
+      } else {
+        @entry(number) is none
+      }
+    }
+
+    if not keep(@at(next)) { @remove(next) }
   }
 }

@@ -87,21 +87,27 @@ spec fn Heap.has_marked_links(self, marks: Marks, id: Int, count: Int) -> Bool {
 }
 
 spec fn Heap.has_marked_roots(self, marks: Marks, count: Int) -> Bool {
-  every index in 0..count {
-    if @roots.entry(index) is some(held) { @has_marked_target(marks, held.link) }
+  every index: Int {
+    if @roots.entry(index) is some(held) and @roots.turn_of(index) < count {
+      @has_marked_target(marks, held.link)
+    }
   }
 }
 
 spec fn Heap.has_marked_bridges(self, marks: Marks, count: Int) -> Bool {
-  every number in 0..count {
-    if @bridges.entry(number) is some(bridge) { @has_marked_target(marks, bridge.target) }
+  every number: Int {
+    if @bridges.entry(number) is some(bridge) and @bridges.turn_of(number) < count {
+      @has_marked_target(marks, bridge.target)
+    }
   }
 }
 
 spec fn Heap.has_scanned_guests(self, marks: Marks, count: Int) -> Bool {
-  every number in 0..count {
+  every number: Int {
     every id in 0..@model.sites.size {
-      if @guests.entry(number) is some(guest) and @model.site(id).at == guest.at {
+      if @guests.entry(number) is some(guest)
+          and @guests.turn_of(number) < count
+          and @model.site(id).at == guest.at {
         @has_marked_links(marks, id, @model.object(id).links.size)
       }
     }

@@ -26,13 +26,13 @@ spec fn Heap.are_candidates(self, candidates: [Candidate]) -> Bool {
   placement.are_distinct(candidates) and every each in candidates { @describes(each) }
 }
 
-// Whether the cells are those of the residents, and of the guests below this number.
+// Whether the cells are those of the residents, and of the first so many guests.
 spec fn Heap.are_ordinary_cells(self, cells: Bitmap, guests: Int) -> Bool {
   cells.size == @top and every cell in 0..@top {
     cells.is_set(cell) == any id in 0..@model.sites.size {
       @model.has_ordinary_cell(id, cell)
         and (@model.site(id).home is not some(home)
-          or word_at(@store.bytes, home * 16 + 4) < guests)
+          or @guests.turn_of(word_at(@store.bytes, home * 16 + 4)) < guests)
     }
   }
 }
