@@ -193,16 +193,20 @@ fn place_by_the_rules(edit pages: List<Page>, fragile_bytes: Int) {
   }
 }
 
-// NOTES.md has an open question about this.
-test "the room isn't shared out again when one that was to come back doesn't fit after all" {
+test "a busy object isn't sent out, or kept out, for a busier one that doesn't fit after all" {
   var heap = new_heap(528)
   (small, large) = (heap.archive([128])[0], heap.archive([400])[0])
   stuck = heap.keep(256)
-  heap.scribble(small, 3)
-  heap.collect()
-  expect heap.places([stuck, small, large]) == [:ordinary, :ordinary, :fragile]
+  if each(false, true) {
+    heap.scribble(small, 3)
+    heap.collect()
+    expect heap.places([stuck, small, large]) == [:ordinary, :ordinary, :fragile]
+  }
 
-  heap.scribble(large, 100)
-  heap.collect()
-  expect heap.places([stuck, small, large]) == [:ordinary, :fragile, :fragile]
+  for _ in 0..5 {
+    heap.scribble(small, 3)
+    heap.scribble(large, 100)
+    heap.collect()
+    expect heap.places([stuck, small, large]) == [:ordinary, :ordinary, :fragile]
+  }
 }
