@@ -127,8 +127,12 @@ fn Page.density(self) -> F64 { F64(@writes.sum()) / F64(@size) }
 test "a store that fills up takes objects in the order that the rules give" (seed: u32) {
   var rng = random.new(seed), pages = List<Page>()
   var heap = new_heap(16 * rng.below(60))
+
+  // If pages keep arriving, those that are turned away soon take all of the survivors' room.
+  stops_when_full = each(false, true)
   for _ in 0..30 {
     for _ in 0..rng.below(4) {
+      if stops_when_full and pages.sum(page => page.size) > heap.settings.fragile_bytes { break }
       size = 32 + 16 * rng.below(if rng.below(10) == 0 { 36 } else { 10 })
       if heap.report().ordinary_bytes_used + size > 1024 { continue }
       pages.push(Page { root: heap.keep(size), size })
@@ -151,8 +155,24 @@ test "a store that fills up takes objects in the order that the rules give" (see
     }
 
     heap.collect_all()
+    expect_no_wasted_room(heap, pages)
     place_by_the_rules(edit pages, heap.settings.fragile_bytes)
     expect heap.places(pages.map(page => page.root)) == pages.map(page => page.place)
+  }
+}
+
+// A busy page that has been in the store isn't there now if the survivors have room to spare for
+// it.
+// The one excuse is rule 4: another with as many writes per byte has just been pushed out.
+fn expect_no_wasted_room(heap: Heap, before: [Page]) {
+  spare = 512 - heap.report().ordinary_bytes_used
+  out = before.filter(
+    page => heap.place(heap.get(page.root)) is :fragile and page.writes.sum() >= 3
+  )
+  for page in out.filter(page => page.has_home and page.size <= spare) {
+    expect out.any(other => {
+      other != page and other.place is :ordinary and other.density() >= page.density()
+    })
   }
 }
 
