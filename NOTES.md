@@ -1,11 +1,11 @@
 # Notes
 
 ## Open questions
-- **When the store turns objects away, should the survivors' room be shared out again?** It isn't.
-  Who stays is chosen as if all the rest could leave. So a busy object can be sent out, or kept out,
-  for a busier one that then doesn't fit beside those that were turned away. That falls short of
-  rule 5, but only in a store that's full. Choosing again would slow the collections that are already
-  the slowest. The last test in tests/full_store.tests shows the case.
+- **Should an object's first move out be called off if its room isn't used after all?** It isn't. It
+  can be pushed out for a busier one that then doesn't fit beside those that the store turned away, and
+  by rule 4 the quieter go with it. Those that are busy come back at the next collection, but one on
+  probation has left early, which falls short of rule 5. Calling it off would mean giving back a gap
+  and searching the store again. The last test in tests/full_store.tests shows the case.
 - **What is "placement by age alone"?** Here it's the same collector, with the same memory and the
   same probation, that ignores writes. Every survivor moves out when its probation ends, the oldest
   go first when memory is short, and none comes back.
@@ -42,8 +42,8 @@ it is, and one that the fragile store has no gap for stays however quiet it is.
 - Those that leave take the store's gaps by fewest writes per byte and then by age, whether they're
   quiet, too large or pushed out. One that finds no gap doesn't hold back the rest.
 - A busy object comes back only if it fits, once those with fewer writes per byte have made way. It
-  then starts a new probation. If objects that were turned away leave too little room for all that
-  would come back, those with the most writes per byte come first.
+  then starts a new probation. If objects are turned away, the room that's left is shared out again, by
+  the same rules, among those that would come back and those that would go back to the store.
 - Survivors leave early to make room for a new object that's larger than the nursery.
 - An object that's larger than all of ordinary memory starts in the fragile store, and stays there.
 - Objects that fit no gap crowd ordinary memory if they keep a busy object from coming back, or leave

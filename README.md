@@ -123,8 +123,10 @@ tested. Those about objects assume that Refs are used only with the heap that ma
   - it's left out only if it doesn't fit beside those kept with at least as many writes per byte, or
     if one with at least as many had to leave for that reason.
 - That choice lines up those that need a gap in the store by fewest writes per byte, and then by
-  address. Given the room that's left, one that was chosen to come back stays out only if it doesn't
-  fit beside those that come back with at least as many writes per byte.
+  address.
+- If the store turns objects away, a second choice shares out the room that's left. The same holds of
+  it, except that an object also stays out if one with at least as many writes per byte has just been
+  pushed out.
 - A search of the store hands out only free cells, and fails only if no gap is large enough.
 - Compacting takes each object's recent writes along with it. Its step that repairs an object in place
   counts one repair for each link that changes, and no more.

@@ -37,7 +37,7 @@ pub fn choose(candidates: [Candidate], room: Size, busy_writes: Int) -> Choice {
   // No more are pushed out, or kept out, than have to be.
   claim every each in candidates {
     if deserves_room(each, room, busy_writes) {
-      result.keeping.has(each) or has_to_make_way(each, result, room, busy_writes)
+      result.keeping.has(each) or has_to_make_way(each, result, room, room, busy_writes)
     }
   }
 
@@ -77,14 +77,11 @@ pub fn choose(candidates: [Candidate], room: Size, busy_writes: Int) -> Choice {
       }
     }
 
-    is_quiet = not candidate.is_on_probation and candidate.writes.recent() < busy_writes
-
-    // One that's larger than all the room has to go anyway, so it mustn't push the others out.
-    if is_quiet or candidate.cells > room {
-      if candidate.standing is not :away { leaving.push(candidate) }
-    } else {
+    if is_contender(candidate, room, busy_writes) {
       contenders.push(candidate)
       needed += candidate.cells
+    } else if candidate.standing is not :away {
+      leaving.push(candidate)
     }
   }
 
@@ -101,27 +98,125 @@ pub fn choose(candidates: [Candidate], room: Size, busy_writes: Int) -> Choice {
   }
 
   prove every each in contenders {
-    choice.keeping.has(each) or has_to_make_way(each, choice, room, busy_writes)
+    choice.keeping.has(each) or has_to_make_way(each, choice, room, room, busy_writes)
   }
 
   choice
 }
 
-// Picks those of the kept that come back from the store. If it turned others away, they may not all
-// fit in the cells that are free, and then the most writes per byte come first.
-pub fn choose_returning(keeping: [Candidate], free: Size) -> List<Candidate> {
-  claim result.sum(back => back.cells) <= free
-  claim every back in result { back.standing is :away }
-  claim every each: Candidate { result.count_of(each) <= keeping.count_of(each) }
-  claim every each in keeping {
-    each.standing is not :away or result.has(each) or is_crowded_out(each, result, free)
+// If the store turns objects away, some that were chosen to come back may not fit after all. This
+// shares out the cells that are really `free` among the `waiting`, which all have homes in the
+// store. None stays ahead of a busier one that has been `sent` there already.
+pub fn choose_again(
+  waiting: [Candidate],
+  sent: [Candidate],
+  free: Size,
+  room: Size,
+  busy_writes: Int,
+) -> Choice {
+  claim result.keeping.sum(kept => kept.cells) <= free
+  claim every kept in result.keeping { deserves_room(kept, room, busy_writes) }
+
+  // Nothing is pushed out while something with fewer writes per byte is kept.
+  claim every gone: Candidate {
+    if (sent.has(gone) or result.leaving.has(gone)) and deserves_room(gone, room, busy_writes) {
+      every kept in result.keeping { not is_busier(gone, kept) }
+    }
   }
 
-  var waiting = keeping.filter(each => each.standing is :away)
-  if waiting.sum(each => Int(each.cells)) <= free { return waiting }
+  // That's the only reason for leaving out one that fits.
+  claim every each in waiting {
+    if deserves_room(each, room, busy_writes) {
+      result.keeping.has(each)
+        or has_to_make_way(each, result, free, room, busy_writes)
+        or any gone in sent {
+          deserves_room(gone, room, busy_writes) and not is_busier(each, gone)
+        }
+    }
+  }
 
-  waiting.sort_with(has_fewer_writes_per_byte)
-  keep_the_last(waiting, free).keeping
+  claim every each: Candidate {
+    result.keeping.count_of(each) + result.leaving.count_of(each) <= waiting.count_of(each)
+  }
+
+  claim every gone in result.leaving { gone.standing is not :away }
+  claim every each in waiting {
+    each.standing is :away or result.keeping.has(each) or result.leaving.has(each)
+  }
+
+  bar = busiest(sent.filter(each => is_contender(each, room, busy_writes)))
+  var leaving = List<Candidate>(), contenders = List<Candidate>()
+  for index, candidate in waiting {
+    invariant every each: Candidate {
+      contenders.count_of(each) + leaving.count_of(each) <= waiting[..index].count_of(each)
+    }
+
+    invariant every each in contenders {
+      deserves_room(each, room, busy_writes) and (bar is not some(gone) or is_busier(each, gone))
+    }
+
+    invariant every each in leaving {
+      each.standing is not :away
+        and (not deserves_room(each, room, busy_writes)
+          or (bar is some(gone) and not is_busier(each, gone)))
+    }
+
+    invariant every each in waiting[..index] {
+      if deserves_room(each, room, busy_writes)
+          and (bar is not some(gone) or is_busier(each, gone)) {
+        contenders.has(each)
+      } else {
+        each.standing is :away or leaving.has(each)
+      }
+    }
+
+    is_outranked = bar is some(gone) and not has_fewer_writes_per_byte(gone, candidate)
+    if is_contender(candidate, room, busy_writes) and not is_outranked {
+      contenders.push(candidate)
+    } else if candidate.standing is not :away {
+      leaving.push(candidate)
+    }
+  }
+
+  contenders.sort_with(has_fewer_writes_per_byte)
+  Choice { keeping, leaving: pushed_out } = keep_the_last(contenders, free)
+  leaving.extend(pushed_out)
+  choice = Choice { keeping, leaving }
+  prove every gone in pushed_out {
+    choice.leaving.has(gone) and deserves_room(gone, room, busy_writes)
+  }
+
+  prove every each in contenders {
+    choice.keeping.has(each) or has_to_make_way(each, choice, free, room, busy_writes)
+  }
+
+  prove every gone: Candidate {
+    every kept in choice.keeping {
+      if bar is some(middle) and not is_busier(gone, middle) { not is_busier(gone, kept) }
+    }
+  } by {
+    if bar is some(middle) { being_busier_is_an_order(gone, middle, kept) }
+  }
+
+  choice
+}
+
+fn busiest(candidates: [Candidate]) -> Candidate? {
+  claim if result is some(best) {
+    candidates.has(best) and every each in candidates { not is_busier(each, best) }
+  } else {
+    candidates.is_empty()
+  }
+
+  var ranking = copy candidates
+  ranking.sort_with(has_fewer_writes_per_byte)
+  ranking.last()
+}
+
+// One that's larger than all the room has to go anyway, so it mustn't push the others out.
+fn is_contender(candidate: Candidate, room: Size, busy_writes: Int) -> Bool {
+  is_quiet = not candidate.is_on_probation and candidate.writes.recent() < busy_writes
+  not is_quiet and candidate.cells <= room
 }
 
 // Fills the room from the end of the ranking.
@@ -226,12 +321,18 @@ pub spec fn is_crowded_out(candidate: Candidate, keeping: [Candidate], room: Int
     > room
 }
 
-// Either it doesn't fit, or one that it may not outlast doesn't.
-spec fn has_to_make_way(candidate: Candidate, choice: Choice, room: Int, busy_writes: Int) -> Bool {
-  is_crowded_out(candidate, choice.keeping, room) or any gone in choice.leaving {
+// Either it doesn't fit in the free cells, or one that it may not outlast doesn't.
+spec fn has_to_make_way(
+  candidate: Candidate,
+  choice: Choice,
+  free: Int,
+  room: Int,
+  busy_writes: Int,
+) -> Bool {
+  is_crowded_out(candidate, choice.keeping, free) or any gone in choice.leaving {
     deserves_room(gone, room, busy_writes)
       and not is_busier(candidate, gone)
-      and is_crowded_out(gone, choice.keeping, room)
+      and is_crowded_out(gone, choice.keeping, free)
   }
 }
 
@@ -260,4 +361,8 @@ pub proof fn a_selection_is_distinct(part: [Candidate], whole: [Candidate]) {
   require every each: Candidate { part.count_of(each) <= whole.count_of(each) }
   claim every each in part { whole.has(each) }
   claim if are_distinct(whole) { are_distinct(part) }
+}
+
+proof fn being_busier_is_an_order(low: Candidate, middle: Candidate, high: Candidate) {
+  claim if not is_busier(low, middle) and is_busier(high, middle) { not is_busier(low, high) }
 }

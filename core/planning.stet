@@ -28,9 +28,70 @@ fn Heap.plan(edit self, take live: Bitmap, wanted: Size) -> Plan {
   choice = placement.choose(candidates, room, @settings.busy_writes)
   proof placement.a_selection_is_distinct(choice.leaving, candidates)
 
+  // The residents go first, since they may find no gap.
   var plan = Plan { staying: @with_guests(live) }
-  for turn, object in choice.leaving {
-    invariant every departure in plan.departures { choice.leaving[..turn].has(departure.object) }
+  residents = choice.leaving.filter(each => each.standing is :resident)
+  guests = choice.leaving.filter(each => each.standing is not :resident)
+  proof placement.a_selection_is_distinct(residents, candidates)
+  prove if is_ready { @can_carry_out(plan) and @are_candidates(residents) }
+  @send_out(edit plan, residents)
+  prove if is_ready {
+    @is_settled() and @can_carry_out(plan) and @are_candidates(candidates)
+  }
+
+  staying = plan.staying.count() - guests.sum(each => Int(each.cells))
+  free = max(room - staying, 0)
+  plan.is_crowded = staying > room + nursery / 2
+    or choice.keeping.sum(each => if each.standing is :away { Int(each.cells) } else { 0 }) > free
+
+  rest = if plan.turned_away.is_empty() {
+    Choice { keeping: choice.keeping, leaving: guests }
+  } else {
+    waiting = candidates.filter(each => each.standing is :away) + guests
+    sent = plan.departures.map(departure => departure.object)
+    placement.choose_again(waiting, sent, free, room, @settings.busy_writes)
+  }
+
+  proof placement.a_selection_is_distinct(rest.leaving, candidates)
+  prove every each in rest.leaving { each.standing is :guest(_) }
+  prove if is_ready {
+    every each in rest.leaving {
+      every departure in plan.departures { departure.object.at != each.at }
+    }
+  }
+
+  @send_out(edit plan, rest.leaving)
+  prove if is_ready {
+    @is_settled() and @can_carry_out(plan) and @are_candidates(candidates)
+  }
+
+  plan.returning = rest.keeping.filter(each => each.standing is :away)
+  proof placement.a_selection_is_distinct(plan.returning, candidates)
+  plan
+}
+
+// Adds each object to the plan's departures, or to those that are turned away.
+fn Heap.send_out(edit self, edit plan: Plan, leaving: [Candidate]) {
+  spec is_ready = (old self).is_settled()
+    and (old self).can_carry_out(old plan)
+    and (old plan.returning).is_empty()
+    and (old self).are_candidates(leaving)
+    and every object in leaving {
+      object.standing is not :away
+        and every departure in old plan.departures { departure.object.at != object.at }
+    }
+
+  claim identical(self, Heap { ..old self, space: @space }) and plan.returning == old plan.returning
+  claim if is_ready { @is_settled() and @can_carry_out(plan) }
+  claim every departure in plan.departures {
+    (old plan.departures).has(departure) or leaving.has(departure.object)
+  }
+
+  for turn, object in leaving {
+    invariant every departure in plan.departures {
+      (old plan.departures).has(departure) or leaving[..turn].has(departure.object)
+    }
+
     invariant if is_ready { @is_settled() and @can_carry_out(plan) }
 
     spec before = self
@@ -50,15 +111,6 @@ fn Heap.plan(edit self, take live: Bitmap, wanted: Size) -> Plan {
       adding_a_departure(before, self, earlier, plan, Departure { object, to: u32(to) })
     }
   }
-
-  // If some couldn't leave, there may not be room for all that were to come back.
-  staying = plan.staying.count()
-  free = max(room - staying, 0)
-  plan.is_crowded = staying > room + nursery / 2
-    or choice.keeping.sum(each => if each.standing is :away { Int(each.cells) } else { 0 }) > free
-  plan.returning = placement.choose_returning(choice.keeping, free)
-  proof placement.a_selection_is_distinct(plan.returning, candidates)
-  plan
 }
 
 // Adds the guests' cells to the residents'.

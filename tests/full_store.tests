@@ -123,6 +123,7 @@ data Page {
 }
 
 fn Page.density(self) -> F64 { F64(@writes.sum()) / F64(@size) }
+fn Page.deserves_room(self) -> Bool { @size <= 512 and (@is_new or @writes.sum() >= 3) }
 
 test "a store that fills up takes objects in the order that the rules give" (seed: u32) {
   var rng = random.new(seed), pages = List<Page>()
@@ -186,7 +187,7 @@ fn place_by_the_rules(edit pages: List<Page>, fragile_bytes: Int) {
   var kept = List<Int>()
   for id in ranking.reversed() {
     page = pages[id]
-    if page.size > 512 or not (page.is_new or page.writes.sum() >= 3) { continue }
+    if not page.deserves_room() { continue }
     if kept.sum(other => pages[other].size) + page.size <= 512 {
       kept.push(id)
     } else if page.place is :ordinary {
@@ -194,18 +195,28 @@ fn place_by_the_rules(edit pages: List<Page>, fragile_bytes: Int) {
     }
   }
 
-  for id in ranking {
+  // Those that need a gap leave if they find one. Any that was pushed out takes the quieter with
+  // it.
+  var outranked = 0
+  for rank, id in ranking {
     gap = fragile_bytes - pages.sum(page => if page.has_home { page.size } else { 0 })
     edit page = pages[id]
-    if not kept.has(id) and (page.has_home or page.size <= gap) {
+    if not kept.has(id) and not page.has_home and page.size <= gap {
       page.place = :fragile
       page.has_home = true
+      if page.deserves_room() { outranked = rank + 1 }
     }
   }
 
-  for id in kept {
+  // The room that's left is filled in the same way as before, from those that have homes.
+  guests =
+    ranking.filter(id => pages[id].has_home and pages[id].place is :ordinary and not kept.has(id))
+  for id in guests { pages[id].place = :fragile }
+  for id in ranking[outranked..].reversed() {
     used = pages.sum(page => if page.place is :ordinary { page.size } else { 0 })
-    if used + pages[id].size <= 512 { pages[id].place = :ordinary }
+    edit page = pages[id]
+    if page.place is :ordinary or not page.deserves_room() { continue }
+    if used + page.size <= 512 { page.place = :ordinary } else if guests.has(id) { break }
   }
 
   for edit page in pages {
@@ -228,5 +239,20 @@ test "a busy object isn't sent out, or kept out, for a busier one that doesn't f
     heap.scribble(large, 100)
     heap.collect()
     expect heap.places([stuck, small, large]) == [:ordinary, :ordinary, :fragile]
+  }
+}
+
+// NOTES.md has an open question about this.
+test "one that's sent out for the first time goes anyway, with the quieter, until the next collection" {
+  var heap = new_heap(656)
+  (guest, large) = (heap.archive([128])[0], heap.archive([464])[0])
+  (stuck, resident) = (heap.keep(256), heap.keep(64))
+  heap.scribble(guest, 3)
+  heap.collect()
+
+  for place in [Place.fragile, :ordinary, :ordinary] {
+    for (root, times) in [(guest, 3), (resident, 5), (large, 100)] { heap.scribble(root, times) }
+    heap.collect()
+    expect heap.places([stuck, large, resident, guest]) == [:ordinary, :fragile, place, place]
   }
 }
