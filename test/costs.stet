@@ -12,6 +12,7 @@ fn main() -> u8 {
     check("objects that came back and left again", departed_guests),
     check("objects that came back and died", dead_guests),
     check("writes that are no longer recent", old_writes),
+    check("collections during a long probation", long_probation),
   ]
 
   if passed.has(false) { 1 } else { 0 }
@@ -105,5 +106,17 @@ fn old_writes(count: Size) -> Heap {
   var heap = new_heap()
   _ = write_to_archive(edit heap, count, times: 1)
   settle(edit heap)
+  heap
+}
+
+// Each of those collections has a survivor, which dies before the next.
+fn long_probation(count: Size) -> Heap {
+  var heap = Heap.new(Settings { ..new_heap().settings, probation: 1_000_000 })
+  for _ in 0..count {
+    root = heap.hold(make(edit heap))
+    heap.collect()
+    heap.release(root)
+  }
+
   heap
 }
