@@ -320,6 +320,11 @@ fn Heap.slide(edit self, staying: Bitmap) {
 }
 
 fn Heap.end_generation(edit self, staying: Ranks) {
+  // Each generation after the first has a survivor, so they cost no more than the survivors do.
+  claim every index in 1..@generation_ends.size {
+    @generation_ends[index] != @generation_ends[index - 1]
+  }
+
   if @generation_ends.size == @settings.probation { @generation_ends.pop_front() }
   for index in 0..@generation_ends.size {
     @generation_ends[index] = staying.below(@generation_ends[index])
