@@ -104,6 +104,9 @@ type Bridge { owner: u32, index: u32, target: u32 }
 // however many links it has, and going home again rewrites only the lines that have changed.
 type Guest { home: u32, at: u32 }
 
+// The objects that first survived a collection, or came back in it. They lie together, up to `end`.
+type Generation { collection: Int, end: Size }
+
 // Use a Ref or a Root only with the heap that it came from.
 pub type Heap {
   pub readonly settings: Settings,
@@ -111,9 +114,10 @@ pub type Heap {
   ordinary: List<u8>,
   top: Size = 0,  // Ordinary memory is free, and zero, from this cell up.
 
-  // Where the survivors of each of the last `probation` collections end, earliest first. Sliding
-  // keeps objects in order of age, so they needn't store one.
-  generation_ends: Deque<Size> = Deque(),
+  // Sliding keeps objects in order of age, so they needn't store one. Those from this cell up are
+  // on probation, and their generations are listed from the oldest.
+  probation_start: Size = 0,
+  generations: List<Generation> = [],
 
   // Writes are counted below this cell. That leaves out new objects, since filling one in says
   // nothing about how it'll be used.

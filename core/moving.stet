@@ -321,16 +321,20 @@ fn Heap.slide(edit self, staying: Bitmap) {
 
 fn Heap.end_generation(edit self, staying: Ranks) {
   // Each generation after the first has a survivor, so they cost no more than the survivors do.
-  claim every index in 1..@generation_ends.size {
-    @generation_ends[index] != @generation_ends[index - 1]
+  claim every index in 1..@generations.size {
+    @generations[index].end != @generations[index - 1].end
   }
 
-  if @generation_ends.size == @settings.probation { @generation_ends.pop_front() }
-  for index in 0..@generation_ends.size {
-    @generation_ends[index] = staying.below(@generation_ends[index])
+  @probation_start = staying.below(@probation_start)
+  for edit generation in @generations { generation.end = staying.below(generation.end) }
+  @generations.push(Generation { collection: @activity.collections, end: @top })
+  @generations.dedup_by(generation => generation.end)
+
+  // The next collection is the last of the oldest one's probation, and may move it out.
+  if @activity.collections + 1 - @generations[0].collection >= @settings.probation {
+    @probation_start = @generations.remove(0).end
   }
 
-  @generation_ends.push_back(@top)
   @survivors_end = @top
 }
 

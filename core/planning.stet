@@ -196,7 +196,7 @@ inline fn Heap.candidate(self, at: Address, standing: placement.Standing) -> Can
     standing,
     cells: u32(@ordinary_shape(at).ordinary_cells()),
     writes: Writes.load(@ordinary, at * cell_size),
-    is_on_probation: @generation_ends.size < @settings.probation or at >= @generation_ends[0],
+    is_on_probation: at >= @probation_start,
   }
 }
 

@@ -1,5 +1,6 @@
 // Which memory an object is in, and when it moves.
 import fragile { Heap, Place, Policy, Root, Settings }
+import random
 
 // Survivors have room for 512 bytes.
 fn new_heap(policy: Policy = :by_writes) -> Heap {
@@ -32,6 +33,23 @@ test "a quiet survivor moves out when its probation ends" {
   expect heap.places([first, second]) == [:fragile, :ordinary]
   heap.collect()
   expect heap.places([first, second]) == [:fragile, :fragile]
+}
+
+test "each probation is as long as was set, whoever dies around it" (seed: u32) {
+  var rng = random.new(seed), survivors = List<(Int, Root)>()
+  probation = 1 + rng.below(40)
+  var heap = Heap.new(Settings { ordinary_bytes: 1 << 14, fragile_bytes: 1 << 14, probation })
+  for collection in 0..100 {
+    for _ in 0..rng.below(3) { survivors.push((collection, heap.keep(32))) }
+    if rng.below(2) == 0 and not survivors.is_empty() {
+      heap.release(survivors.remove(rng.below(survivors.size)).1)
+    }
+
+    heap.collect()
+    for (first, root) in survivors {
+      expect (heap.place(heap.get(root)) is :fragile) == (collection - first >= probation)
+    }
+  }
 }
 
 test "survivors make way for a new object that's larger than the nursery" {
