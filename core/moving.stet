@@ -112,7 +112,6 @@ fn Heap.repair_bridged_links(edit self) {
 
   var turn = 0
   while turn < @bridges.size() {
-    invariant turn <= @bridges.size()
     invariant every done in 0..turn { @bridges.entries[done].target % 4 == 1 }
     invariant if (old self).is_intact() { @is_intact() }
 

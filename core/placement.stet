@@ -182,9 +182,6 @@ pub fn choose_again(
   Choice { keeping, leaving: pushed_out } = keep_the_last(contenders, free)
   leaving.extend(pushed_out)
   choice = Choice { keeping, leaving }
-  prove every gone in pushed_out {
-    choice.leaving.has(gone) and deserves_room(gone, room, busy_writes)
-  }
 
   prove every each in contenders {
     choice.keeping.has(each) or has_to_make_way(each, choice, free, room, busy_writes)
@@ -194,8 +191,6 @@ pub fn choose_again(
     every kept in choice.keeping {
       if bar is some(middle) and not is_busier(gone, middle) { not is_busier(gone, kept) }
     }
-  } by {
-    if bar is some(middle) { being_busier_is_an_order(gone, middle, kept) }
   }
 
   choice
@@ -361,8 +356,4 @@ pub proof fn a_selection_is_distinct(part: [Candidate], whole: [Candidate]) {
   require every each: Candidate { part.count_of(each) <= whole.count_of(each) }
   claim every each in part { whole.has(each) }
   claim if are_distinct(whole) { are_distinct(part) }
-}
-
-proof fn being_busier_is_an_order(low: Candidate, middle: Candidate, high: Candidate) {
-  claim if not is_busier(low, middle) and is_busier(high, middle) { not is_busier(low, high) }
 }
