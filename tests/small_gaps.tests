@@ -46,6 +46,30 @@ test "the gaps are left alone while nothing is kept out, and half of the nursery
   expect heap.report().activity.compactions == compactions
 }
 
+test "crowding compacts the store again after a write for each line in use, and sweeps it first" {
+  var heap = Heap.new(Settings { ordinary_bytes: 1024, fragile_bytes: 16_384, probation: 1 })
+  roots = List.filled_by(256, _ => heap.keep(64))
+  for _ in 0..2 { heap.collect() }
+  for index in 1..256 by 8 { heap.release(roots[index]) }
+  _ = heap.keep(2048)
+  expect heap.report().activity.compactions == 1
+
+  // That leaves 240 lines in use, and two pages that fit no gap.
+  for index in 2..256 by 16 { heap.release(roots[index]) }
+  heap.collect_all()
+  for _ in 0..2 { _ = heap.keep(256) }
+  for _ in 0..2 { heap.collect() }
+  heap.scribble(roots[0], 239 - heap.report().wear.allocation.line_writes)
+  heap.collect()
+  before = heap.report().activity
+  expect before.compactions == 1
+
+  heap.scribble(roots[0], 1)
+  heap.collect()
+  after = heap.report().activity
+  expect after.compactions == 2 and after.full_collections == before.full_collections + 1
+}
+
 test "one page that fits no gap doesn't make every collection mark the store" {
   var (heap, _) = heap_with_small_gaps()
   _ = heap.keep(256)
