@@ -1,6 +1,17 @@
 # Notes
 
 ## Open questions
+- **Should the store be swept sooner, when its garbage is causing wear?** It isn't. Garbage in the
+  store keeps alive whatever it links to. So if one node of a linked queue moves out and dies, every
+  later node is copied to the store, until about as much has been added as was alive there. Beside
+  100 MiB of live data, that was 2.4 million line writes for a queue of one node. Sweeping sooner costs
+  time, and no wear. A caller can prevent it by clearing a node's link as it's dropped.
+- **Should a Ref or a Root from another heap be refused?** It isn't checked, and can silently read or
+  overwrite the wrong object. That includes the two heaps of `compare`, and a copy of a heap. Telling
+  heaps apart needs a random number or a name from the caller, which would change `Heap.new`.
+- **Is it worth compacting the store so that a busy object can come back?** Here it is, once the store
+  has worn about as much as compacting costs. That adds to the total, but spares the most worn line.
+  Until then the object stays out, which falls short of rule 5.
 - **Should an object's first move out be called off if its room isn't used after all?** It isn't. It
   can be pushed out for a busier one that then doesn't fit beside those that the store turned away, and
   by rule 4 the quieter go with it. Those that are busy come back at the next collection, but one on

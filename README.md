@@ -43,7 +43,8 @@ fn main() {
 An object has a fixed number of links and of bytes. **A `Ref` to one lasts only until the next
 allocation or collection.** To keep an object, `hold` it and keep the `Root`, or link to it from
 something that's held. Using an old Ref or a released Root panics, as does going past an object's end.
-Use Refs and Roots only with the heap that made them, which isn't checked.
+Use Refs and Roots only with the heap that made them, which isn't checked. When you drop an old node
+from a linked list or queue, clear its link, or it may get the later nodes copied to the store.
 
 | Call | What it does |
 |-|-|
@@ -94,13 +95,12 @@ On one core, with 4 MiB of ordinary memory, test/large.stet makes and writes a s
 about 7 ns. Filling 1 GiB with a chain of 16 million objects and reading it back takes under 3 s. Most
 collections don't mark the store, and take time in proportion to the survivors, the roots, the links
 from the store into ordinary memory, and the store's recently written objects. While the store turns
-objects away it's marked more often, which adds about as much to each collection as marking all of
-ordinary memory would. Each allocation that's refused as `:full` marks all of it.
+objects away, collections come more often, and each costs about as much more as marking all of ordinary
+memory would. An allocation that finds no room otherwise marks the whole store.
 
 The collector's tables are outside `ordinary_bytes`. They take 1/128 of the store's size (twice that
 while it's being marked), and a few dozen bytes for each of the things in that list, counting the most
-that there have been at once. The simulation's
-wear counters take 1/8 of the store's size.
+that there have been at once. The simulation's wear counters take 1/8 of the store's size.
 
 ## What's proved
 The proofs are about calls that return or fail. That no call panics when it's used properly is only
@@ -136,14 +136,15 @@ tested. Those about objects assume that Refs are used only with the heap that ma
 That a Ref is current, that a Root is held and that an access is in bounds are checked on every call.
 
 ## What's only tested
-- **That each collection puts each object where the rules say.** The proofs of the choice stop short of
+- **That each collection puts each object where the rules say.** The proofs of both choices stop short of
   counting the writes, timing probation, working out the room, listing the objects in the order that
-  settles ties, and following the choice. tests/audit.tests follows random work in a store with room,
+  settles ties, and following the choices. tests/audit.tests follows random work in a store with room,
   and tests/full_store.tests compares one that fills up with a plain model.
 - **That garbage is freed, and that an allocation is only refused if the store couldn't hold it along
   with everything reachable.** tests/model.tests checks each refusal during random work.
 - Which cause a write is put down to, that the collector writes no more than it needs to, the figures
   for movement and memory in use, and the text of a comparison. The audit checks each collection, and
   tests/wear.tests and tests/compacting.tests have counts worked out by hand.
-- When the store is swept or compacted.
+- When the store is swept or compacted. tests/small_gaps.tests covers one whose gaps are too small.
 - Speed and size. test/large.stet runs on stores of up to 1 GiB, and reads back what it wrote.
+  test/costs.stet checks that what a heap once held doesn't slow its collections.

@@ -243,7 +243,7 @@ test "a busy object isn't sent out, or kept out, for a busier one that doesn't f
 }
 
 // NOTES.md has an open question about this.
-test "one that's sent out for the first time goes anyway, with the quieter, until the next collection" {
+test "a first move out isn't called off, and takes the quieter with it until the next collection" {
   var heap = new_heap(656)
   (guest, large) = (heap.archive([128])[0], heap.archive([464])[0])
   (stuck, resident) = (heap.keep(256), heap.keep(64))
