@@ -74,7 +74,7 @@ fn Audit.note_write(edit self, event: Event) -> Cost {
     :wrote(id, size) => (id, size)
     :relinked(id, before, after) =>
       (id, if @is_resident(before) and @is_resident(after) { 0 } else { 4 })
-    :made(_) | :nothing_written => return Cost {}
+    :made(_) | :collected_all | :nothing_written => return Cost {}
   }
 
   edit history = @histories[id]

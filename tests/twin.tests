@@ -6,7 +6,7 @@ import random
 pub data Object { bytes: List<u8>, links: List<Int?> }
 
 pub fn Object.body_size(self) -> Int { 8 + 4 * @links.size + @bytes.size }
-fn Object.fragile_size(self) -> Int { @body_size().round_up(16) }
+pub fn Object.fragile_size(self) -> Int { @body_size().round_up(16) }
 
 pub data Twin {
   heap: Heap,
@@ -16,7 +16,12 @@ pub data Twin {
 }
 
 // What a step did. A new object's first contents count as part of making it.
-pub type Event = made(Int) | wrote(Int, Size) | relinked(Int, Int?, Int?) | nothing_written
+pub type Event =
+  | made(Int)
+  | wrote(Int, Size)
+  | relinked(Int, Int?, Int?)
+  | collected_all
+  | nothing_written
 
 pub fn Twin.new(settings: Settings) -> Twin { Twin { heap: Heap.new(settings) } }
 
@@ -62,7 +67,10 @@ pub fn Twin.step(edit self, edit rng: random.Rng) -> Event {
     75..=78 => return @set_link(id, ref, none, edit rng)
     79..=81 => @roots.push((live.key_at(other), @heap.hold(live.value_at(other))))
     82..=95 => @heap.release(@roots.swap_remove(rng.below(@roots.size)).1)
-    96 => @heap.collect_all()
+    96 => {
+      @heap.collect_all()
+      return :collected_all
+    }
     else => @heap.collect()
   }
 
