@@ -1,11 +1,6 @@
 # Notes
 
 ## Open questions
-- **Should the store be swept sooner, when its garbage is causing wear?** It isn't. Garbage in the
-  store keeps alive whatever it links to. So if one node of a linked queue moves out and dies, every
-  later node is copied to the store, until about as much has been added as was alive there. Beside
-  100 MiB of live data, that was 2.4 million line writes for a queue of one node. Sweeping sooner costs
-  time, and no wear. A caller can prevent it by clearing a node's link as it's dropped.
 - **Should a Ref or a Root from another heap be refused?** It isn't checked, and can silently read or
   overwrite the wrong object. That includes the two heaps of `compare`, and a copy of a heap. Telling
   heaps apart needs a random number or a name from the caller, which would change `Heap.new`.
@@ -36,6 +31,9 @@
 6. I'm never refused an object that the fragile store could hold along with all that I can reach,
    and a refusal loses nothing.
 7. A reference that's out of date is refused, and never leads to some other object.
+8. Once more than the allowance has been added to the store, no collection moves anything there
+   without first looking for its garbage. README.md says what the allowance is.
+9. A sweep, however early, loses nothing that I can reach, and writes nothing to the store.
 
 Rule 4 has two exceptions. An object that's larger than the survivors' whole share leaves however busy
 it is, and one that the fragile store has no gap for stays however quiet it is.
@@ -67,10 +65,12 @@ it is, and one that the fragile store has no gap for stays however quiet it is.
 - The header that's written when an object comes back is reported as a link repair, and compaction as
   copying and link repair.
 - The bytes that are reported as moved are whole objects. The wear has the bytes really written.
-- The store is swept when what's been added since the last sweep exceeds what was alive then, plus the
-  larger of ordinary memory and 1/128 of the store. Until then its garbage keeps alive whatever it
-  links to.
-- It's also swept when it has no gap for an object. That's done at once if an allocation would be
-  refused, if ordinary memory has become crowded since the last sweep, or before compacting. Otherwise
-  it waits one collection for each ordinary memory's worth of what was alive at the last sweep, plus
-  1/128 of the store.
+- What's been added to the store is measured by the room that it takes there. Reaching the allowance
+  exactly doesn't cause a sweep. Before the first sweep nothing counts as having been alive, and every
+  sweep starts the count again, whatever caused it.
+- An object that has been brought back counts toward the allowance, since it keeps its place in the
+  store. Going back there adds nothing.
+- The store is also swept when it has no gap for an object. That's done at once if an allocation would
+  be refused, if ordinary memory has become crowded since the last sweep, or before compacting.
+  Otherwise it waits one collection for each ordinary memory's worth of what was alive at the last
+  sweep, data included, plus 1/128 of the store.

@@ -90,13 +90,31 @@ Writes to the most worn line             95         26,957
 - An object that's brought back keeps its place in the store. That takes one 8-byte write, however
   many links lead to it, and when it leaves again only the lines that changed are written.
 
+## Garbage in the store
+Until the store is swept, its garbage keeps alive whatever it links to, and that may be copied there
+too. So a collection sweeps the store, before it moves anything, if what's been added there since the
+last sweep exceeds an *allowance*. That's the sum of:
+- 8 bytes for each object that was alive in the store at the last sweep, and 4 for each of its links,
+  set or not. Its data doesn't count.
+- The larger of ordinary memory and 1/128 of the store.
+
+**Between two sweeps, the garbage that's copied to the store can still take up the allowance, plus the
+size of ordinary memory,** which is the most that one last collection can move. Apart from that, an
+object that's dropped after it was brought back may still have its changed lines written to its old
+place.
+
+test/queue.stet has 1 MiB of ordinary memory, and 25,600 pages with a link each in a 256 MiB store, so
+its allowance is 2.4 MB. Each time that a node of its queue moves out and is dropped, that costs about
+47,000 line writes. Clearing the dropped node's link makes it 6.
+
 ## What it costs
 On one core, with 4 MiB of ordinary memory, test/large.stet makes and writes a short-lived object in
-about 7 ns. Filling 1 GiB with a chain of 16 million objects and reading it back takes under 3 s. Most
+about 7 ns. Filling 1 GiB with a chain of 16 million objects and reading it back takes about 3 s. Most
 collections don't mark the store, and take time in proportion to the survivors, the roots, the links
 from the store into ordinary memory, and the store's recently written objects. While the store turns
 objects away, collections come more often, and each costs about as much more as marking all of ordinary
-memory would. An allocation that finds no room otherwise marks the whole store.
+memory would. An allocation that finds no room otherwise marks the whole store, and so does each
+collection that finds the allowance exceeded.
 
 The collector's tables are outside `ordinary_bytes`. They take 1/128 of the store's size (twice that
 while it's being marked), and a few dozen bytes for each of the things in that list, counting the most
@@ -145,6 +163,7 @@ That a Ref is current, that a Root is held and that an access is in bounds are c
 - Which cause a write is put down to, that the collector writes no more than it needs to, the figures
   for movement and memory in use, and the text of a comparison. The audit checks each collection, and
   tests/wear.tests and tests/compacting.tests have counts worked out by hand.
-- When the store is swept or compacted. tests/small_gaps.tests covers one whose gaps are too small.
+- When the store is swept or compacted, and how much garbage is copied. tests/sweeping.tests compares
+  the sweeps with a plain model, and tests/small_gaps.tests covers a store whose gaps are too small.
 - Speed and size. test/large.stet runs on stores of up to 1 GiB, and reads back what it wrote.
   test/costs.stet checks that what a heap once held doesn't slow its collections.

@@ -126,7 +126,8 @@ pub type Heap {
   store: Store,
   space: Space,
   cells_after_sweep: Size = 0,
-  last_sweep: Int = 0,  // The collection that it was part of
+  scanned_at_sweep: Int = 0,  // The bytes of header and links in those cells' objects
+  last_sweep: Int = 0,        // The collection that it was part of
   was_crowded_after_sweep: Bool = false,
   wear_after_compaction: Int = 0,  // In line writes
   bridges: Pool<Bridge> = Pool.new(),
@@ -280,16 +281,18 @@ pub fn Heap.collect_all(edit self) {
 // A partial collection takes every fragile object to be alive, and so needn't look at any.
 type Scope = partial | full
 
-// A full collection goes through the live objects, ordinary memory, and marks that are 1/128 the
-// size of the store. Waiting for that much growth keeps its cost in proportion to the work done.
+// A full collection goes through the live objects' headers and links, ordinary memory, and marks
+// that are 1/128 the size of the store. Waiting for that much growth keeps its cost in proportion
+// to the work done. Waiting longer would add wear, since garbage gets what it links to copied.
 fn Heap.scope_due(self) -> Scope {
-  cost = @cells_after_sweep + max(@ordinary_cells(), @space.used.size / 128)
-  if @space.used_cells - @cells_after_sweep > cost { :full } else { :partial }
+  added = (@space.used_cells - @cells_after_sweep) * cell_size
+  allowance = @scanned_at_sweep + max(@ordinary.size, @store.bytes.size / 128)
+  if added > allowance { :full } else { :partial }
 }
 
 // Whether to look for garbage in the store, on behalf of the objects that it turned away. They may
 // be turned away for good, so unless it's urgent, that waits until the collections since the last
-// sweep have gone through as much memory as a sweep does.
+// sweep have gone through as much memory as it left in use, and its marks.
 fn Heap.is_worth_sweeping(self, plan: Plan, wanted: Size) -> Bool {
   if plan.turned_away.is_empty() { return false }
 

@@ -18,14 +18,19 @@ fn Heap.find_live(edit self, scope: Scope) -> Bitmap {
   marks = @mark(scope)
   spec found = marks
   @model = proof_only(Model { ..@model, sites: (old self).marked_sites(marks) })
-  Marks { ordinary, fragile, .. } = take marks
-  if scope is :full { @sweep(fragile) }
+  Marks { ordinary, fragile, scanned, .. } = take marks
+  if scope is :full { @sweep(fragile, scanned) }
   proof if (old self).is_settled() { freeing_the_unmarked(old self, self, found) }
   ordinary
 }
 
 // The cells of each memory that hold live objects. A guest is marked at its home alone.
-type Marks { scope: Scope, ordinary: Bitmap, fragile: Bitmap }
+type Marks {
+  scope: Scope,
+  ordinary: Bitmap,
+  fragile: Bitmap,
+  scanned: Int = 0,  // The bytes of header and links in the objects that `fragile` marks
+}
 
 // This can only read the heap, so it can't write to the fragile store.
 fn Heap.mark(self, scope: Scope) -> Marks {
@@ -52,6 +57,7 @@ fn Heap.mark(self, scope: Scope) -> Marks {
         shape = @scan(edit marker, @locate_from_home(at))
         spec scanned = marker
         marker.marks.fragile.add_range(at, at + shape.fragile_cells())
+        marker.marks.scanned += shape.data_offset()
         proof if @is_intact() { finishing_an_object(self, before, popped, scanned, marker) }
       }
       :null | :bridge(_) => panic("only objects are queued")
@@ -152,7 +158,7 @@ inline fn Heap.reach(self, edit marker: Marker, link: Link) {
 }
 
 // Frees the fragile objects that weren't marked, along with what's kept on their behalf.
-fn Heap.sweep(edit self, take live: Bitmap) {
+fn Heap.sweep(edit self, take live: Bitmap, scanned: Int) {
   claim @has_swept(old self, old live)
 
   @bridges.retain(bridge => live.has(bridge.owner))
@@ -160,5 +166,6 @@ fn Heap.sweep(edit self, take live: Bitmap) {
   @fragile_writes.retain((at, _) => live.has(at))
   @space.keep_only(live)
   @cells_after_sweep = @space.used_cells
+  @scanned_at_sweep = scanned
   @activity.full_collections += 1
 }

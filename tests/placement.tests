@@ -159,7 +159,7 @@ test "the store is swept as garbage builds up, and not at every collection" {
   expect heap.report().activity.full_collections <= 200 * 128 / slack
 }
 
-test "a sweep waits until more has been added than was alive at the last one, plus some slack" {
+test "a sweep waits until more has been added than the last one scanned, plus some slack" {
   (fragile_bytes, slack) = each((1 << 16, 1024), (1 << 18, 2048))
   var heap = Heap.new(Settings { ordinary_bytes: 1024, fragile_bytes, nursery_percent: 100 })
   for _ in 0..4 { _ = heap.keep(128) }
@@ -168,11 +168,13 @@ test "a sweep waits until more has been added than was alive at the last one, pl
   expect heap.report().activity.full_collections == 1
 
   // With no room for survivors, each object moves out at its first collection.
-  for _ in 0..(512 + slack) / 128 {
+  for _ in 0..slack / 128 {
     _ = heap.keep(128)
     heap.collect()
   }
 
+  _ = heap.keep(4 * 8)  // The four headers that the sweep scanned
+  heap.collect()
   _ = heap.keep(16)
   heap.collect()
   expect heap.report().activity.full_collections == 1

@@ -64,6 +64,15 @@ test "a large store allows 1/128 of its size, in place of ordinary memory's" {
   expect heap.sweeps_after(bytes) == sweeps
 }
 
+test "the allowance isn't rounded to whole cells" {
+  // It's 8 + 8200 in the first store, and just under that in the second.
+  (fragile_bytes, sweeps) = each((8200 * 128, false), (8200 * 128 - 16, true))
+  var heap = new_heap(fragile_bytes)
+  _ = heap.hold(heap.allocate(bytes: 4000))
+  heap.collect_all()
+  expect heap.sweeps_after(8200) == sweeps
+}
+
 // A plain model of when the store is due a sweep, written from NOTES.md.
 data Ledger {
   twin: Twin,
