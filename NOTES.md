@@ -1,24 +1,7 @@
 # Notes
 
 ## Open questions
-- **Should a Ref or a Root from another heap be refused?** It isn't checked, and can silently read or
-  overwrite the wrong object. That includes the two heaps of `compare`, and a copy of a heap. Telling
-  heaps apart needs a random number or a name from the caller, which would change `Heap.new`.
-- **Is it worth compacting the store so that a busy object can come back?** Here it is, once the store
-  has worn about as much as compacting costs. That adds to the total, but spares the most worn line.
-  Until then the object stays out, which falls short of rule 5.
-- **Should an object's first move out be called off if its room isn't used after all?** It isn't. It
-  can be pushed out for a busier one that then doesn't fit beside those that the store turned away, and
-  by rule 4 the quieter go with it. Those that are busy come back at the next collection, but one on
-  probation has left early, which falls short of rule 5. Calling it off would mean giving back a gap
-  and searching the store again. The last test in tests/full_store.tests shows the case.
-- **What is "placement by age alone"?** Here it's the same collector, with the same memory and the
-  same probation, that ignores writes. Every survivor moves out when its probation ends, the oldest
-  go first when memory is short, and none comes back.
-- **Should a worn line stop working?** SPEC.md gives no endurance, so the store counts each line's
-  writes and never fails.
-- **Does a long write make an object busier than a short one?** SPEC.md counts writes, so each call
-  counts once toward placement. The wear report counts its bytes and lines too.
+None.
 
 ## Rules that must always hold
 1. An object that I can still reach keeps its bytes and its links, wherever it's moved.
@@ -30,7 +13,9 @@
    one moves out, a busy one stays, and one that turns busy comes back.
 6. I'm never refused an object that the fragile store could hold along with all that I can reach,
    and a refusal loses nothing.
-7. A reference that's out of date is refused, and never leads to some other object.
+7. A reference that's out of date is refused, and never leads to some other object. This assumes that
+   each Ref and Root is used only with its own heap, which is the caller's duty. A copy of a heap is
+   another heap, and so is each of the two that `compare` makes.
 8. Once more than the allowance has been added to the store, no collection moves anything there
    without first looking for its garbage. README.md says what the allowance is.
 9. A sweep, however early, loses nothing that I can reach, and writes nothing to the store.
@@ -38,7 +23,20 @@
 Rule 4 has two exceptions. An object that's larger than the survivors' whole share leaves however busy
 it is, and one that the fragile store has no gap for stays however quiet it is.
 
+Rule 5 has those two, and two more.
+- While objects that fit no gap take its room, a busy object stays in the store. The store is compacted
+  so that it can come back, but only once it has worn about as much as compacting costs.
+- An object's first move out isn't called off. It can be pushed out for a busier one that then doesn't
+  fit beside those that the store turned away, and by rule 4 the quieter go with it, though their room
+  goes unused. Those that are busy come back at the next collection, but one on probation has left early.
+
 ## Other rules
+- Placement by age alone is the same collector, with the same memory and the same probation, that
+  ignores writes. Every survivor moves out when its probation ends, the oldest go first when memory is
+  short, and none comes back.
+- A worn line keeps working. The store counts each line's writes, and never fails.
+- A write call counts once toward placement, however long it is. The wear report counts its bytes and
+  lines too.
 - Writes to a new object don't count toward placement until it has survived a collection.
 - Time is cut into periods of `probation` collections. A write is recent during its own period and
   the next, in either memory. An object's count stops at 2^32 - 1 for each period.

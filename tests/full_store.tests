@@ -242,7 +242,7 @@ test "a busy object isn't sent out, or kept out, for a busier one that doesn't f
   }
 }
 
-// NOTES.md has an open question about this.
+// This is one of the exceptions to rule 5 in NOTES.md.
 test "a first move out isn't called off, and takes the quieter with it until the next collection" {
   var heap = new_heap(656)
   (guest, large) = (heap.archive([128])[0], heap.archive([464])[0])
