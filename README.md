@@ -134,6 +134,8 @@ tested. Those about objects assume that Refs are used only with the heap that ma
   outside the store's module can change its bytes. The report gives these counts, its totals cover all
   four causes, and its line writes and most worn line agree with `line_wear()`.
 - Marking and sweeping leave the store and its wear exactly as they were.
+- Once the allowance is exceeded, a collection writes nothing to the store until it has swept it. That's
+  by the figures that the last sweep recorded, and that those are right is only tested.
 - Given the objects' sizes and write counts, the choice of what to keep in ordinary memory fits its
   room, and keeps only objects that are busy or on probation. It keeps all of those if they fit.
   Otherwise, for each of those that isn't larger than all the room:

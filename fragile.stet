@@ -148,6 +148,13 @@ pub type Heap {
   // A Ref that has gone out of date never becomes current again, and no serial is used twice.
   claim every pub method { @era >= old @era and @roots_made >= old @roots_made }
 
+  // Only a sweep starts the count toward the next one again.
+  claim every pub method {
+    @activity.full_collections > old @activity.full_collections
+      or (@cells_after_sweep == old @cells_after_sweep
+        and @scanned_at_sweep == old @scanned_at_sweep)
+  }
+
   // Those that take a Ref claim this too, given that it's one of this heap's.
   claim every pub method except [hold, write, set_link] {
     if (old self).is_sound() { @is_sound() }
@@ -209,7 +216,7 @@ fn Heap.make_room(edit self, cells: Size) fails Refusal {
   if cells > @free_cells() + @gain_from_compacting(turned_away) { fail :full }
 
   @compact_store()
-  @collect_for(cells, :partial)
+  @collect_for(cells, @scope_due())
   if cells > @free_cells() { fail :full }
 }
 
@@ -285,6 +292,8 @@ type Scope = partial | full
 // that are 1/128 the size of the store. Waiting for that much growth keeps its cost in proportion
 // to the work done. Waiting longer would add wear, since garbage gets what it links to copied.
 fn Heap.scope_due(self) -> Scope {
+  claim (result is :full) == @is_past_allowance()
+
   added = (@space.used_cells - @cells_after_sweep) * cell_size
   allowance = @scanned_at_sweep + max(@ordinary.size, @store.bytes.size / 128)
   if added > allowance { :full } else { :partial }
@@ -306,8 +315,12 @@ fn Heap.is_worth_sweeping(self, plan: Plan, wanted: Size) -> Bool {
 // Collects, and tries to leave at least this many ordinary cells free. Returns the objects that the
 // fragile store had no gap for. If too few cells are free, it has been swept for them.
 fn Heap.collect_for(edit self, wanted: Size, scope: Scope) -> ignorable List<Shape> {
+  proved require scope is :full or not @is_past_allowance()
   claim @era > old @era
   claim if (old self).is_sound() { @is_sound() and @keeps_all_of(old self) }
+
+  // Once the allowance is exceeded, nothing is written to the store until it has been swept.
+  claim before Store.write { not (old self).is_past_allowance() or Heap.sweep returned _ }
 
   @era += 1
   @activity.collections += 1

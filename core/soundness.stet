@@ -188,3 +188,9 @@ spec fn Heap.are_residents(self, cells: Bitmap) -> Bool {
     }
   }
 }
+
+// Whether more than the allowance has been added to the store since its last sweep.
+spec fn Heap.is_past_allowance(self) -> Bool {
+  beyond_scanned = 16 * (@space.used_cells - @cells_after_sweep) - @scanned_at_sweep
+  beyond_scanned > @ordinary.size and 128 * beyond_scanned > @store.bytes.size
+}
