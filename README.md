@@ -134,8 +134,9 @@ tested. Those about objects assume that Refs are used only with the heap that ma
   outside the store's module can change its bytes. The report gives these counts, its totals cover all
   four causes, and its line writes and most worn line agree with `line_wear()`.
 - Marking and sweeping leave the store and its wear exactly as they were.
-- Once the allowance is exceeded, a collection writes nothing to the store until it has swept it. That's
-  by the figures that the last sweep recorded, and that those are right is only tested.
+- Once the allowance is exceeded, a collection writes nothing to the store until it has swept it. A
+  sweep counts the header and links of each object that it keeps there exactly once, and a call that
+  doesn't sweep leaves that count alone. That a sweep keeps no garbage is only tested.
 - Given the objects' sizes and write counts, the choice of what to keep in ordinary memory fits its
   room, and keeps only objects that are busy or on probation. It keeps all of those if they fit.
   Otherwise, for each of those that isn't larger than all the room:
@@ -165,7 +166,8 @@ That a Ref is current, that a Root is held and that an access is in bounds are c
 - Which cause a write is put down to, that the collector writes no more than it needs to, the figures
   for movement and memory in use, and the text of a comparison. The audit checks each collection, and
   tests/wear.tests and tests/compacting.tests have counts worked out by hand.
-- When the store is swept or compacted, and how much garbage is copied. tests/sweeping.tests compares
-  the sweeps with a plain model, and tests/small_gaps.tests covers a store whose gaps are too small.
+- That the store isn't swept without a reason, how much garbage is copied between sweeps, and when it's
+  swept or compacted for lack of a gap. tests/sweeping.tests compares the sweeps with a plain model, and
+  tests/small_gaps.tests covers a store whose gaps are too small.
 - Speed and size. test/large.stet runs on stores of up to 1 GiB, and reads back what it wrote.
   test/costs.stet checks that what a heap once held doesn't slow its collections.

@@ -4,7 +4,7 @@
 pub module
 
 part core/marking, core/planning, core/moving, core/compacting, core/soundness
-part proofs/allocating, proofs/writing, proofs/marking, proofs/planning
+part proofs/allocating, proofs/writing, proofs/marking, proofs/counting, proofs/planning
 part proofs/leaving, proofs/sliding, proofs/returning, proofs/packing
 
 import ./core/bitmap { Bitmap, Ranks }

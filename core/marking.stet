@@ -15,12 +15,21 @@ fn Heap.find_live(edit self, scope: Scope) -> Bitmap {
     @has_no_stray_fragile_cells()
   }
 
+  // A sweep starts the count toward the next one from just the objects that it keeps.
+  claim if (old self).is_settled() and scope is :full {
+    @cells_after_sweep == @space.used_cells and @scanned_at_sweep == @model.allowance_for_objects()
+  }
+
   marks = @mark(scope)
   spec found = marks
   @model = proof_only(Model { ..@model, sites: (old self).marked_sites(marks) })
   Marks { ordinary, fragile, scanned, .. } = take marks
   if scope is :full { @sweep(fragile, scanned) }
   proof if (old self).is_settled() { freeing_the_unmarked(old self, self, found) }
+  proof if (old self).is_settled() and scope is :full {
+    counting_the_marked(old self, found, @model)
+  }
+
   ordinary
 }
 
@@ -36,12 +45,16 @@ type Marks {
 fn Heap.mark(self, scope: Scope) -> Marks {
   claim result.scope == scope
   claim if @is_intact() { @is_fully_marked(result) }
+  claim if @is_intact() { result.scanned == @scanned_by(Marker { marks: result }) }
 
   fragile = Bitmap.new(if scope is :full { @space.used.size } else { 0 })
   var marker = Marker { marks: Marks { scope, ordinary: Bitmap.new(@top), fragile } }
+  spec unmarked = marker
   @reach_from_outside(edit marker)
+  proof starting_to_count(self, unmarked, marker)
   while marker.pending.last() is some(next) {
     invariant if @is_intact() { @is_being_marked(marker) }
+    invariant if @is_intact() { @is_being_counted(marker) }
 
     spec before = marker
     marker.pending.pop()
@@ -52,6 +65,7 @@ fn Heap.mark(self, scope: Scope) -> Marks {
         spec scanned = marker
         marker.marks.ordinary.add_range(at, at + shape.ordinary_cells())
         proof if @is_intact() { finishing_an_object(self, before, popped, scanned, marker) }
+        proof if @is_intact() { counting_an_object(self, before, popped, scanned, marker) }
       }
       :fragile(at) => {
         shape = @scan(edit marker, @locate_from_home(at))
@@ -59,6 +73,7 @@ fn Heap.mark(self, scope: Scope) -> Marks {
         marker.marks.fragile.add_range(at, at + shape.fragile_cells())
         marker.marks.scanned += shape.data_offset()
         proof if @is_intact() { finishing_an_object(self, before, popped, scanned, marker) }
+        proof if @is_intact() { counting_an_object(self, before, popped, scanned, marker) }
       }
       :null | :bridge(_) => panic("only objects are queued")
     }
@@ -160,6 +175,7 @@ inline fn Heap.reach(self, edit marker: Marker, link: Link) {
 // Frees the fragile objects that weren't marked, along with what's kept on their behalf.
 fn Heap.sweep(edit self, take live: Bitmap, scanned: Int) {
   claim @has_swept(old self, old live)
+  claim @cells_after_sweep == @space.used_cells and @scanned_at_sweep == scanned
 
   @bridges.retain(bridge => live.has(bridge.owner))
   @guests.retain(guest => live.has(guest.home))

@@ -96,6 +96,15 @@ pub spec fn Model.with_site(self, id: Int, site: Site) -> Model {
   if 0 <= id < @sites.size { Model { ..self, sites: @sites.with_item_at(id, site) } } else { self }
 }
 
+// What the objects that have a place in the store add to its allowance.
+pub spec fn Model.allowance_for_objects(self) -> Int {
+  range_list(0, @sites.size).sum(id => @allowance_for(id))
+}
+
+pub spec fn Model.allowance_for(self, id: Int) -> Int {
+  if @site(id).home is none { 0 } else { 8 + 4 * @object(id).links.size }
+}
+
 // No live object links to one that has been freed.
 pub spec fn Model.is_closed(self) -> Bool {
   every id in 0..@sites.size {

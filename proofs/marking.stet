@@ -60,6 +60,7 @@ spec fn Marker.has_queued(self, link: Int) -> Bool {
 // No mark or queued link has gone, and each new mark was queued.
 spec fn Marker.extends(self, before: Marker) -> Bool {
   @marks.scope == before.marks.scope
+    and @has_only_queued(before)
     and @marks.ordinary.size == before.marks.ordinary.size
     and @marks.fragile.size == before.marks.fragile.size
     and (every link in before.pending { @has_queued(link) })

@@ -1,0 +1,105 @@
+// Why marking counts each object in the store toward the allowance exactly once.
+
+part of fragile
+
+spec fn Marker.has_scanned(self, home: Int) -> Bool {
+  @marks.fragile.is_set(home) and not @has_queued(home * 4 + 2)
+}
+
+// Each queued object of the store is marked, so it can't be queued again.
+spec fn Marker.has_no_repeats(self) -> Bool {
+  every later, link in @pending {
+    if link % 4 == 2 {
+      @marks.fragile.is_set(link / 4) and every earlier in 0..later { @pending[earlier] != link }
+    }
+  }
+}
+
+spec fn Marker.has_only_queued(self, before: Marker) -> Bool {
+  @marks.scanned == before.marks.scanned
+    and (every cell in 0..@marks.fragile.size { @has_scanned(cell) == before.has_scanned(cell) })
+    and if before.has_no_repeats() { @has_no_repeats() }
+}
+
+spec fn Heap.scanned_of(self, marker: Marker, id: Int) -> Int {
+  if @model.site(id).home is some(home) and marker.has_scanned(home) {
+    @model.allowance_for(id)
+  } else {
+    0
+  }
+}
+
+spec fn Heap.scanned_by(self, marker: Marker) -> Int {
+  range_list(0, @model.sites.size).sum(id => @scanned_of(marker, id))
+}
+
+spec fn Heap.is_being_counted(self, marker: Marker) -> Bool {
+  marker.has_no_repeats() and marker.marks.scanned == @scanned_by(marker)
+}
+
+proof fn starting_to_count(heap: Heap, unmarked: Marker, marker: Marker) {
+  require unmarked.pending.is_empty(), unmarked.marks.scanned == 0, marker.extends(unmarked)
+  require every cell in 0..unmarked.marks.fragile.size { not unmarked.marks.fragile.is_set(cell) }
+  claim heap.is_being_counted(marker)
+
+  sum_bounds(range_list(0, heap.model.sites.size), id => heap.scanned_of(marker, id), 0, 0)
+}
+
+// The steps are those of `finishing_an_object`.
+proof fn counting_an_object(
+  heap: Heap,
+  before: Marker,
+  popped: Marker,
+  scanned: Marker,
+  after: Marker,
+) {
+  require heap.is_intact(), heap.is_marker(before), heap.is_being_counted(before)
+  require before.pending.size > 0,
+    popped.pending == before.pending[..before.pending.size - 1],
+    identical(popped.marks, before.marks)
+
+  spec id = heap.model.find(before.pending[before.pending.size - 1]) else -1
+
+  require scanned.extends(popped), after.pending == scanned.pending
+  require after.marks.fragile.size == scanned.marks.fragile.size
+  require every cell in 0..after.marks.fragile.size {
+    after.marks.fragile.is_set(cell)
+      == (scanned.marks.fragile.is_set(cell) or heap.model.has_fragile_cell(id, cell))
+  }
+
+  require after.marks.scanned == scanned.marks.scanned + heap.model.allowance_for(id)
+
+  claim heap.is_being_counted(after)
+
+  prove heap.is_traced(before.marks, id)
+  prove popped.has_no_repeats()
+  prove after.has_no_repeats()
+  prove heap.scanned_of(before, id) == 0
+  prove heap.scanned_of(popped, id) == heap.model.allowance_for(id)
+  prove heap.scanned_of(after, id) == heap.model.allowance_for(id)
+  prove every other in 0..heap.model.sites.size {
+    other == id or heap.scanned_of(popped, other) == heap.scanned_of(before, other)
+  }
+
+  prove every other in 0..heap.model.sites.size {
+    other == id or heap.scanned_of(after, other) == heap.scanned_of(popped, other)
+  }
+
+  sum_differs_at(
+    range_list(0, heap.model.sites.size),
+    id,
+    each => heap.scanned_of(before, each),
+    each => heap.scanned_of(after, each),
+  )
+}
+
+proof fn counting_the_marked(heap: Heap, marks: Marks, kept: Model) {
+  require marks.scope is :full, kept == Model { ..heap.model, sites: heap.marked_sites(marks) }
+  claim heap.scanned_by(Marker { marks }) == kept.allowance_for_objects()
+
+  sum_same(
+    range_list(0, heap.model.sites.size),
+    id => heap.scanned_of(Marker { marks }, id),
+    id => kept.allowance_for(id),
+  )
+}
