@@ -54,6 +54,8 @@ fn Heap.mark(self, scope: Scope) -> Marks {
   proof starting_to_count(self, unmarked, marker)
   while marker.pending.last() is some(next) {
     invariant if @is_intact() { @is_being_marked(marker) }
+
+    // The count covers the store's objects that have been marked and have left the queue.
     invariant if @is_intact() { @is_being_counted(marker) }
 
     spec before = marker

@@ -202,9 +202,6 @@ fn Heap.bring_back(edit self, object: Candidate) {
   }
 
   @ordinary[body..body + shape.body_size()].copy_from(@store.bytes[home..home + shape.body_size()])
-  proof if is_ready {
-    model.a_copy_is_the_same(@ordinary, body, @store.bytes, home, @model.object(id))
-  }
 
   for index in 0..shape.links {
     // A link in ordinary memory needs no bridge, and the earlier ones have given theirs up.
@@ -291,7 +288,6 @@ fn Heap.slide(edit self, staying: Bitmap) {
   }
 
   var to = 0, from = staying.next_set(0, staying.size)
-  proof bitmap.clear_run_adds_nothing(staying, 0, from)
   while from < staying.size {
     invariant from <= staying.size and to == staying.rank(from)
 

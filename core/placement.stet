@@ -65,6 +65,8 @@ pub fn choose(candidates: [Candidate], room: Size, busy_writes: Int) -> Choice {
   for index, candidate in candidates {
     invariant needed == wanted_cells(candidates[..index], room, busy_writes)
     invariant needed == contenders.sum(each => each.cells)
+
+    // No candidate is listed twice.
     invariant every each: Candidate {
       contenders.count_of(each) + leaving.count_of(each) <= candidates[..index].count_of(each)
     }

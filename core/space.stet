@@ -106,7 +106,10 @@ fn Space.find_gap(edit self, start: Size, cells: Size) -> Size? {
 
     var largest = 0
     while at < end {
+      // It has missed none in this region either.
       invariant every passed in start..at { not begins_gap(@used, passed, cells) }
+
+      // A gap that runs on past the region's end hides no other.
       invariant every passed in end..at { not begins_gap(@used, passed, 1) }
       invariant region * region_cells < start
         or every passed in region * region_cells..at { not begins_gap(@used, passed, largest + 1) }

@@ -155,7 +155,6 @@ proof fn packing_an_object(start: Heap, before: Heap, bytes: [u8], home: Int, en
     home * 16,
     object,
   )
-  prove start.home_matches(id, start.model)
 
   prove end == home + object.fragile_cells()
   prove start.is_packed(bytes, id)

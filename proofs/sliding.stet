@@ -182,11 +182,6 @@ proof fn sliding_a_run(
   claim has_slid(after, original, staying, next) and staying.rank(next) == to + end - start
 
   bitmap.set_run_adds_its_size(staying, start, end)
-  prove every cell in 0..start {
-    if staying.is_set(cell) { staying.rank(cell) < to }
-  } by {
-    bitmap.ranks_keep_order(staying, cell, start)
-  }
 }
 
 // Each root has the link of the object that it had, wherever `targets` has that.
