@@ -20,11 +20,11 @@ fn Heap.find_live(edit self, scope: Scope) -> Bitmap {
     @cells_after_sweep == @space.used_cells and @scanned_at_sweep == @model.allowance_for_objects()
   }
 
-  marks = @mark(scope)
+  (marks, scanned_bytes) = @mark(scope)
   spec found = marks
   @model = proof_only(Model { ..@model, sites: (old self).marked_sites(marks) })
-  Marks { ordinary, fragile, scanned, .. } = take marks
-  if scope is :full { @sweep(fragile, scanned) }
+  Marks { ordinary, fragile, .. } = take marks
+  if scope is :full { @sweep(fragile, scanned_bytes) }
   proof if (old self).is_settled() { freeing_the_unmarked(old self, self, found) }
   proof if (old self).is_settled() and scope is :full {
     counting_the_marked(old self, found, @model)
@@ -34,29 +34,28 @@ fn Heap.find_live(edit self, scope: Scope) -> Bitmap {
 }
 
 // The cells of each memory that hold live objects. A guest is marked at its home alone.
-type Marks {
-  scope: Scope,
-  ordinary: Bitmap,
-  fragile: Bitmap,
-  scanned: Int = 0,  // The bytes of header and links in the objects that `fragile` marks
-}
+type Marks { scope: Scope, ordinary: Bitmap, fragile: Bitmap }
 
-// This can only read the heap, so it can't write to the fragile store.
-fn Heap.mark(self, scope: Scope) -> Marks {
-  claim result.scope == scope
-  claim if @is_intact() { @is_fully_marked(result) }
-  claim if @is_intact() { result.scanned == @scanned_by(Marker { marks: result }) }
+// Returns the marks, and the bytes of header and links in the store's marked objects. This can only
+// read the heap, so it can't write to the fragile store.
+fn Heap.mark(self, scope: Scope) -> (Marks, Int) {
+  claim result.0.scope == scope
+  claim if @is_intact() { @is_fully_marked(result.0) }
+  claim if @is_intact() { result.1 == @scanned_by(Marker { marks: result.0 }) }
 
   fragile = Bitmap.new(if scope is :full { @space.used.size } else { 0 })
   var marker = Marker { marks: Marks { scope, ordinary: Bitmap.new(@top), fragile } }
   spec unmarked = marker
   @reach_from_outside(edit marker)
   proof starting_to_count(self, unmarked, marker)
+  var scanned_bytes = 0
   while marker.pending.last() is some(next) {
     invariant if @is_intact() { @is_being_marked(marker) }
 
     // The count covers the store's objects that have been marked and have left the queue.
-    invariant if @is_intact() { @is_being_counted(marker) }
+    invariant if @is_intact() {
+      marker.has_no_repeats() and scanned_bytes == @scanned_by(marker)
+    }
 
     spec before = marker
     marker.pending.pop()
@@ -73,7 +72,7 @@ fn Heap.mark(self, scope: Scope) -> Marks {
         shape = @scan(edit marker, @locate_from_home(at))
         spec scanned = marker
         marker.marks.fragile.add_range(at, at + shape.fragile_cells())
-        marker.marks.scanned += shape.data_offset()
+        scanned_bytes += shape.data_offset()
         proof if @is_intact() { finishing_an_object(self, before, popped, scanned, marker) }
         proof if @is_intact() { counting_an_object(self, before, popped, scanned, marker) }
       }
@@ -81,7 +80,7 @@ fn Heap.mark(self, scope: Scope) -> Marks {
     }
   }
 
-  marker.marks
+  (marker.marks, scanned_bytes)
 }
 
 // Reaches what the roots hold, and in a partial collection what any fragile object links to.
@@ -175,15 +174,15 @@ inline fn Heap.reach(self, edit marker: Marker, link: Link) {
 }
 
 // Frees the fragile objects that weren't marked, along with what's kept on their behalf.
-fn Heap.sweep(edit self, take live: Bitmap, scanned: Int) {
+fn Heap.sweep(edit self, take live: Bitmap, scanned_bytes: Int) {
   claim @has_swept(old self, old live)
-  claim @cells_after_sweep == @space.used_cells and @scanned_at_sweep == scanned
+  claim @cells_after_sweep == @space.used_cells and @scanned_at_sweep == scanned_bytes
 
   @bridges.retain(bridge => live.has(bridge.owner))
   @guests.retain(guest => live.has(guest.home))
   @fragile_writes.retain((at, _) => live.has(at))
   @space.keep_only(live)
   @cells_after_sweep = @space.used_cells
-  @scanned_at_sweep = scanned
+  @scanned_at_sweep = scanned_bytes
   @activity.full_collections += 1
 }

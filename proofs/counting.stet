@@ -16,8 +16,7 @@ spec fn Marker.has_no_repeats(self) -> Bool {
 }
 
 spec fn Marker.has_only_queued(self, before: Marker) -> Bool {
-  @marks.scanned == before.marks.scanned
-    and (every cell in 0..@marks.fragile.size { @has_scanned(cell) == before.has_scanned(cell) })
+  (every cell in 0..@marks.fragile.size { @has_scanned(cell) == before.has_scanned(cell) })
     and if before.has_no_repeats() { @has_no_repeats() }
 }
 
@@ -33,14 +32,10 @@ spec fn Heap.scanned_by(self, marker: Marker) -> Int {
   range_list(0, @model.sites.size).sum(id => @scanned_of(marker, id))
 }
 
-spec fn Heap.is_being_counted(self, marker: Marker) -> Bool {
-  marker.has_no_repeats() and marker.marks.scanned == @scanned_by(marker)
-}
-
 proof fn starting_to_count(heap: Heap, unmarked: Marker, marker: Marker) {
-  require unmarked.pending.is_empty(), unmarked.marks.scanned == 0, marker.extends(unmarked)
+  require unmarked.pending.is_empty(), marker.extends(unmarked)
   require every cell in 0..unmarked.marks.fragile.size { not unmarked.marks.fragile.is_set(cell) }
-  claim heap.is_being_counted(marker)
+  claim marker.has_no_repeats() and heap.scanned_by(marker) == 0
 
   sum_bounds(range_list(0, heap.model.sites.size), id => heap.scanned_of(marker, id), 0, 0)
 }
@@ -53,7 +48,7 @@ proof fn counting_an_object(
   scanned: Marker,
   after: Marker,
 ) {
-  require heap.is_intact(), heap.is_marker(before), heap.is_being_counted(before)
+  require heap.is_intact(), heap.is_marker(before), before.has_no_repeats()
   require before.pending.size > 0,
     popped.pending == before.pending[..before.pending.size - 1],
     identical(popped.marks, before.marks)
@@ -67,9 +62,8 @@ proof fn counting_an_object(
       == (scanned.marks.fragile.is_set(cell) or heap.model.has_fragile_cell(id, cell))
   }
 
-  require after.marks.scanned == scanned.marks.scanned + heap.model.allowance_for(id)
-
-  claim heap.is_being_counted(after)
+  claim after.has_no_repeats()
+  claim heap.scanned_by(after) == heap.scanned_by(before) + heap.model.allowance_for(id)
 
   prove heap.is_traced(before.marks, id)
   prove popped.has_no_repeats()
