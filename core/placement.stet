@@ -63,7 +63,10 @@ pub fn choose(candidates: [Candidate], room: Size, busy_writes: Int) -> Choice {
 
   var leaving = List<Candidate>(), contenders = List<Candidate>(), needed = 0
   for index, candidate in candidates {
+    // What's needed is the size of those so far that deserve room.
     invariant needed == wanted_cells(candidates[..index], room, busy_writes)
+
+    // The contenders take up just that much.
     invariant needed == contenders.sum(each => each.cells)
 
     // No candidate is listed twice.
