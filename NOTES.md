@@ -1,13 +1,18 @@
 # Notes
 
 ## Open questions
-None.
+1. Should every `collect()` free a worn-out store's garbage? The ticket says that collections still
+   free garbage in both memories, but not how soon. Marking the whole store each time would slow a
+   server just as it wears out, so for now it's swept as often as a store with no gaps is (see the
+   last rule below). `collect_all()` always frees it, and so does an allocation that needs the room.
+2. Should `compare` still report if the work gives up at a worn-out store? For now it passes on that
+   failure like any other, so work that wants the figures has to catch the refusal.
 
 ## Rules that must always hold
 1. An object that I can still reach keeps its bytes and its links, wherever it's moved.
 2. Marking never writes to the fragile store.
 3. The wear report counts every write to the fragile store exactly, including the collector's own
-   copying and link repairs.
+   copying and link repairs, and the copies that replace worn lines.
 4. When ordinary memory is short, the objects with the fewest writes per byte leave first.
 5. While there's room, a survivor stays in ordinary memory through its probation. After that a quiet
    one moves out, a busy one stays, and one that turns busy comes back.
@@ -19,6 +24,15 @@ None.
 8. Once more than the allowance has been added to the store, no collection moves anything there
    without first looking for its garbage. README.md says what the allowance is.
 9. A sweep, however early, loses nothing that I can reach, and writes nothing to the store.
+10. No line takes more than its endurance, except by reported overruns in the one call that wears the
+    store out.
+11. Until the store is worn out, every object is placed just as with no endurance.
+12. A worn-out store is never written again, and everything that I can reach still reads back.
+13. A refused write or link change alters no object and uses no spare, and my Refs stay current.
+14. Once the store is worn out, nothing moves between the memories, and an allocation succeeds exactly
+    when ordinary memory could hold the object along with all that I can reach there.
+
+Rules 4, 5 and 6 give way to rule 14, but only once the store is worn out.
 
 Rule 4 has two exceptions. An object that's larger than the survivors' whole share leaves however busy
 it is, and one that the fragile store has no gap for stays however quiet it is.
@@ -34,7 +48,16 @@ Rule 5 has those two, and two more.
 - Placement by age alone is the same collector, with the same memory and the same probation, that
   ignores writes. Every survivor moves out when its probation ends, the oldest go first when memory is
   short, and none comes back.
-- A worn line keeps working. The store counts each line's writes, and never fails.
+- With no endurance, a line keeps working however worn it is. Any spares are then reported as left,
+  but aren't in the list of each line's wear.
+- A line is replaced when a write touches it after it has taken its endurance, and not before. A write's
+  lines are replaced in address order. The copy counts as 64 bytes, even for a short last line.
+- Replacing counts neither toward placement nor toward the wear that pays for compacting.
+- A collection or an allocation that runs out of spares first uses those that are left. An overrun is
+  also counted under its write's own cause, and its line stays in service, so it's nearly worn.
+- The call that overruns follows the old rules to its end, through all its collections and any
+  compaction. So an allocation can be refused as full and leave the store worn out.
+- A link change that wears nothing needs no spare, so it's only refused once the store is worn out.
 - A write call counts once toward placement, however long it is. The wear report counts its bytes and
   lines too.
 - Writes to a new object don't count toward placement until it has survived a collection.
@@ -55,8 +78,8 @@ Rule 5 has those two, and two more.
 - An object that's larger than all of ordinary memory starts in the fragile store, and stays there.
 - Objects that fit no gap crowd ordinary memory if they keep a busy object from coming back, or leave
   less than half of the nursery free. The store is then compacted, if that would make a gap for one of
-  them and it has taken as many line writes since it was last compacted as it has lines in use. They
-  leave at the collection after that.
+  them and it has taken as many line writes since it was last compacted as it has lines in use, not
+  counting replacing. They leave at the collection after that.
 - If the store couldn't hold everything, an allocation may be refused even after compacting it, since
   a quieter object can take the gap that was made.
 - An object has at most 2^32 - 1 bytes of data. A memory's size is rounded down to 16 bytes.
@@ -72,3 +95,5 @@ Rule 5 has those two, and two more.
   be refused, if ordinary memory has become crowded since the last sweep, or before compacting.
   Otherwise it waits one collection for each ordinary memory's worth of what was alive at the last
   sweep, data included, plus 1/128 of the store.
+- A worn-out store is swept after that same wait, whether or not anything would have left for it, and
+  at once if an allocation that's no larger than ordinary memory would be refused.
