@@ -28,9 +28,13 @@ pub type Activity = report.Activity
 pub type Movement = report.Movement
 pub type Wear = store.Wear
 pub type Tally = store.Tally
+pub type Endurance = store.Endurance
 
 // The size of a memory in bytes, up to the 16 GiB that a link can address.
 pub type MemorySize = Int where 0 <= it <= max_cells * cell_size
+
+// A number of 64-byte lines, up to 16 GiB of them.
+pub type LineCount = Int where 0 <= it <= (16 << 30) / store.line_size
 
 pub type Percent = Int where 1 <= it <= 100
 pub type Positive = Int where it >= 1
@@ -52,6 +56,12 @@ pub data Settings {
   busy_writes: Positive = 4,
 
   policy: Policy = :by_writes,
+
+  // How many writes a line of the store can take. With none, it never wears out.
+  endurance: Endurance? = none,
+
+  // Extra lines that take the places of worn ones. They add no room for objects.
+  spare_lines: LineCount = 0,
 }
 
 // Runs the work twice, each time on a new heap: first placing by writes, and then by age alone. The
@@ -129,7 +139,7 @@ pub type Heap {
   scanned_at_sweep: Int = 0,  // The bytes of header and links in those cells' objects
   last_sweep: Int = 0,        // The collection that it was part of
   was_crowded_after_sweep: Bool = false,
-  wear_after_compaction: Int = 0,  // In line writes
+  wear_after_compaction: Int = 0,  // In line writes, apart from replacing
   bridges: Pool<Bridge> = Pool.new(),
   guests: Pool<Guest> = Pool.new(),
 
@@ -166,7 +176,11 @@ pub fn Heap.new(settings: Settings) -> Heap {
   Heap {
     settings,
     ordinary: List.filled(settings.ordinary_bytes.round_down(cell_size), u8(0)),
-    store: Store.new(settings.fragile_bytes.round_down(cell_size)),
+    store: Store.new(
+      settings.fragile_bytes.round_down(cell_size),
+      settings.endurance,
+      settings.spare_lines,
+    ),
     space: Space.new(settings.fragile_bytes / cell_size),
   }
 }
@@ -365,10 +379,16 @@ pub fn Heap.report(self) -> Report {
     activity: @activity,
     ordinary_bytes_used: @top * cell_size,
     fragile_bytes_used: @space.used_cells * cell_size,
+    endurance: @store.endurance,
+    lines_retired: @store.lines_retired,
+    spares_left: @store.spares_left,
+    nearly_worn_lines: @store.nearly_worn_lines,
+    overruns: @store.overruns,
   }
 }
 
-// Returns how many writes each 64-byte line of the fragile store has taken.
+// Returns how many writes each 64-byte line of the fragile store has taken. With an endurance,
+// every spare follows, in order of use.
 pub fn Heap.line_wear(self) -> [Int] { @store.line_wear }
 
 pub fn Heap.hold(edit self, object: Ref) -> Root {

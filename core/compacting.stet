@@ -24,7 +24,7 @@ fn Heap.compact_store(edit self) {
   @guests.replace_each(guest => Guest { ..guest, home: u32(ranks.below(guest.home)) })
   @fragile_writes = packed_counts(@fragile_writes, ranks)
   @activity.compactions += 1
-  @wear_after_compaction = @store.wear.total().line_writes
+  @wear_after_compaction = @wear_toward_compacting()
   proof if is_ready {
     packed_homes_match(old self, self)
     roots_follow_their_objects(old self, self)
@@ -241,8 +241,13 @@ fn Heap.repair_in_place(edit self, body: Size, shape: Shape, used: Ranks) {
 fn Heap.is_worth_compacting(self, plan: Plan) -> Bool {
   lines_in_use = (@space.used_cells * cell_size).ceil_div(store.line_size)
   plan.is_crowded
-    and @store.wear.total().line_writes - @wear_after_compaction >= lines_in_use
+    and @wear_toward_compacting() - @wear_after_compaction >= lines_in_use
     and @gain_from_compacting(plan.turned_away) > 0
+}
+
+// Replacing is left out, so that an endurance doesn't change where anything is placed.
+fn Heap.wear_toward_compacting(self) -> Int {
+  @store.wear.total().line_writes - @store.wear.replacing.line_writes
 }
 
 // Returns how many ordinary cells these objects would free, if the store's gaps were all one.

@@ -1,5 +1,5 @@
 // What a heap has done since it was made.
-import ./store { Wear }
+import ./store { Endurance, Wear }
 
 // The bytes are those of the objects' bodies: a header, the links and the data.
 pub data Movement { objects: Int = 0, bytes: Int = 0 }
@@ -25,6 +25,12 @@ pub data Report {
   // These include garbage that hasn't been collected yet.
   ordinary_bytes_used: Int,
   fragile_bytes_used: Int,
+
+  endurance: Endurance? = none,
+  lines_retired: Int = 0,
+  spares_left: Int = 0,
+  nearly_worn_lines: Int = 0,  // Those in service that have taken nine tenths of their endurance
+  overruns: Int = 0,           // Line writes past the endurance, for want of a spare
 }
 
 // Two reports of the same work, on the same memory.

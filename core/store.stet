@@ -5,7 +5,10 @@
 // line it covers.
 pub const line_size = 64
 
-pub type Cause = program | allocation | copying | link_repair
+// How many writes a line can take. A new spare takes two at once: the copy, and the write itself.
+pub type Endurance = Int where it >= 2
+
+pub type Cause = program | allocation | copying | link_repair | replacing
 
 pub data Tally { writes: Int = 0, bytes: Int = 0, line_writes: Int = 0 }
 
@@ -14,6 +17,7 @@ pub data Wear {
   allocation: Tally = Tally {},   // Setting up objects that are too large for ordinary memory
   copying: Tally = Tally {},      // The collector's moving objects into the store, or within it
   link_repair: Tally = Tally {},  // The collector's pointing the way to objects that have moved
+  replacing: Tally = Tally {},    // Copying worn lines to the spares that take their places
 }
 
 fn Wear.by(self, cause: Cause) -> edit Tally {
@@ -22,6 +26,7 @@ fn Wear.by(self, cause: Cause) -> edit Tally {
     :allocation => @allocation
     :copying => @copying
     :link_repair => @link_repair
+    :replacing => @replacing
   }
 }
 
@@ -30,7 +35,7 @@ pub fn Wear.total(self) -> Tally {
   claim result.bytes == Cause.all.sum(cause => @by(cause).bytes)
   claim result.line_writes == Cause.all.sum(cause => @by(cause).line_writes)
 
-  tallies = [@program, @allocation, @copying, @link_repair]
+  tallies = [@program, @allocation, @copying, @link_repair, @replacing]
   Tally {
     writes: tallies.sum(tally => tally.writes),
     bytes: tallies.sum(tally => tally.bytes),
@@ -38,11 +43,23 @@ pub fn Wear.total(self) -> Tally {
   }
 }
 
+// A spare answers to the addresses of the line that it replaces. So the bytes stay where they are
+// in the simulation, and it's only the counting that moves.
 pub type Store {
   pub readonly bytes: List<u8>,
-  pub readonly line_wear: List<Int>,
-  pub readonly worst_line: Int,
-  pub readonly wear: Wear,
+  pub readonly line_wear: List<Int>,  // The store's own lines, and with an endurance the spares
+  pub readonly worst_line: Int = 0,
+  pub readonly wear: Wear = Wear {},
+
+  pub readonly endurance: Endurance?,
+  pub readonly spares_left: Size,
+  pub readonly lines_retired: Size = 0,
+  pub readonly nearly_worn_lines: Int = 0,
+  pub readonly overruns: Int = 0,
+
+  // With an endurance, how far on in `line_wear` each line's spare is, or 0 if it has none. Memory
+  // that's all zeros costs nothing until it's written.
+  detours: List<u32>,
 }
   // The report's figures agree with the lines' own counts.
   claim @line_wear.sum()
@@ -50,6 +67,7 @@ pub type Store {
       + @wear.allocation.line_writes
       + @wear.copying.line_writes
       + @wear.link_repair.line_writes
+      + @wear.replacing.line_writes
   claim every count in @line_wear { count <= @worst_line }
   claim @worst_line == 0 or any count in @line_wear { count == @worst_line }
 
@@ -58,23 +76,28 @@ spec fn touches(at: Int, size: Int, line: Int) -> Bool {
   at < (line + 1) * line_size and line * line_size < at + size
 }
 
-pub fn Store.new(size: Size) -> Store {
+pub fn Store.new(size: Size, endurance: Endurance? = none, spares: Size = 0) -> Store {
+  lines = size.ceil_div(line_size)
   Store {
     bytes: List.filled(size, u8(0)),
-    line_wear: List.filled(size.ceil_div(line_size), 0),
-    worst_line: 0,
-    wear: Wear {},
+    line_wear: List.filled(if endurance is none { lines } else { lines + spares }, 0),
+    endurance,
+    spares_left: spares,
+    detours: List.filled(if endurance is none { 0 } else { lines }, u32(0)),
   }
 }
 
+// Replaces the worn lines that it touches while there are spares, and overruns the rest.
 pub fn Store.write(edit self, at: Size, bytes: [u8], cause: Cause) {
   require not bytes.is_empty(), at + bytes.size <= @bytes.size
   spec before = old @wear.by(cause)
 
   claim @bytes.size == old @bytes.size and @bytes[at..at + bytes.size] == bytes
   claim @line_wear.size == old @line_wear.size
-  claim every line, count in @line_wear {
-    count == (old @line_wear)[line] + Int(touches(at, bytes.size, line))
+  claim if @endurance is none {
+    every line, count in @line_wear {
+      count == (old @line_wear)[line] + Int(touches(at, bytes.size, line))
+    }
   }
 
   claim @wear.by(cause).writes == before.writes + 1
@@ -87,15 +110,54 @@ pub fn Store.write(edit self, at: Size, bytes: [u8], cause: Cause) {
   @bytes[at..at + bytes.size].copy_from(bytes)
   first = at / line_size
   end = (at + bytes.size - 1) / line_size + 1
-  for line in first..end {
-    @line_wear[line] += 1
-    @worst_line = max(@worst_line, @line_wear[line])
+  if @endurance is some(endurance) {
+    for line in first..end { @wear_down(line, endurance, cause) }
+  } else {
+    for line in first..end {
+      @line_wear[line] += 1
+      @worst_line = max(@worst_line, @line_wear[line])
+    }
+
+    @wear.by(cause).line_writes += end - first
   }
 
   edit tally = @wear.by(cause)
   tally.writes += 1
   tally.bytes += bytes.size
-  tally.line_writes += end - first
+}
+
+// Returns the place in `line_wear` of what takes a line's writes: the line, or its latest spare.
+fn Store.serving(self, line: Size) -> Size { line + @detours[line] }
+
+fn Store.is_spent(self, line: Size, endurance: Endurance) -> Bool {
+  @line_wear[@serving(line)] >= endurance
+}
+
+fn Store.wear_down(edit self, line: Size, endurance: Endurance, cause: Cause) {
+  if @is_spent(line, endurance) and @spares_left > 0 { @replace(line) }
+
+  edit count = @line_wear[@serving(line)]
+  count += 1
+  if count > endurance { @overruns += 1 }
+
+  // This is nine tenths, rounded up.
+  if count == endurance - endurance / 10 { @nearly_worn_lines += 1 }
+  @worst_line = max(@worst_line, count)
+  @wear.by(cause).line_writes += 1
+}
+
+// Retires a spent line, and copies it to the next spare.
+fn Store.replace(edit self, line: Size) {
+  spare = @detours.size + @lines_retired
+  @detours[line] = u32(spare - line)
+  @spares_left -= 1
+  @lines_retired += 1
+  @nearly_worn_lines -= 1
+
+  @line_wear[spare] += 1
+  @wear.replacing.writes += 1
+  @wear.replacing.bytes += line_size
+  @wear.replacing.line_writes += 1
 }
 
 // Has the same effect on the bytes as `write`, but skips the lines that already hold the right

@@ -46,3 +46,41 @@ test "each cause has its own tally, and the total has them all" {
 
   expect store.wear.total() == Tally { writes: 15, bytes: 990, line_writes: 45 }
 }
+
+test "a write's spent lines take the spares in address order, and the rest are overrun" {
+  var store = Store.new(256, endurance: 2, spares: 2)
+  for _ in 0..2 { store.write(64, [1; 192], :program) }
+  expect store.line_wear == [0, 2, 2, 2, 0, 0] and store.lines_retired == 0
+
+  store.write(0, [2; 256], :copying)
+  expect store.line_wear == [1, 2, 2, 3, 2, 2] and store.bytes == List.filled(256, u8(2))
+  expect (store.lines_retired, store.spares_left, store.overruns) == (2, 0, 1)
+  expect store.wear.replacing == Tally { writes: 2, bytes: 128, line_writes: 2 }
+  expect store.wear.copying == Tally { writes: 1, bytes: 256, line_writes: 4 }
+
+  store.write(64, [3], :copying)
+  expect store.line_wear == [1, 2, 2, 3, 3, 2] and store.overruns == 2
+}
+
+test "a short last line is replaced by a copy of 64 bytes, and keeps its contents" {
+  var store = Store.new(80, endurance: 2, spares: 1)
+  for at in 64..67 { store.write(at, [7], :program) }
+  expect store.wear.replacing == Tally { writes: 1, bytes: 64, line_writes: 1 }
+  expect store.bytes[64..68] == [7, 7, 7, 0]
+}
+
+test "a spent line that's skipped as unchanged isn't replaced" {
+  var store = Store.new(128, endurance: 2, spares: 2)
+  for _ in 0..2 { store.write(63, [0, 1], :program) }
+  store.clear(0, 128, :allocation)
+  expect store.line_wear == [2, 2, 2, 0] and store.lines_retired == 1
+}
+
+test "a line is nearly worn from nine tenths of its endurance" {
+  (endurance, writes) = each((2, 2), (9, 9), (10, 9), (11, 10), (19, 18), (20, 18), (1000, 900))
+  var store = Store.new(64, endurance)
+  for _ in 1..writes { store.write(0, [1], :program) }
+  expect store.nearly_worn_lines == 0
+  store.write(0, [1], :program)
+  expect store.nearly_worn_lines == 1
+}

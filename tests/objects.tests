@@ -53,6 +53,8 @@ test "the settings' defaults are those in README.md" {
     probation: 4,
     busy_writes: 4,
     policy: :by_writes,
+    endurance: none,
+    spare_lines: 0,
   }
 }
 

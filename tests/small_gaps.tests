@@ -47,7 +47,15 @@ test "the gaps are left alone while nothing is kept out, and half of the nursery
 }
 
 test "crowding compacts the store again after a write for each line in use, and sweeps it first" {
-  var heap = Heap.new(Settings { ordinary_bytes: 1024, fragile_bytes: 16_384, probation: 1 })
+  // The copies that replace worn lines don't count.
+  var heap = Heap.new(Settings {
+    ordinary_bytes: 1024,
+    fragile_bytes: 16_384,
+    probation: 1,
+    endurance: each(none, some(2)),
+    spare_lines: 2000,
+  })
+
   roots = List.filled_by(256, _ => heap.keep(64))
   for _ in 0..2 { heap.collect() }
   for index in 1..256 by 8 { heap.release(roots[index]) }

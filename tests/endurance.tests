@@ -1,0 +1,95 @@
+// Lines that wear out, against counts that were worked out by hand.
+import fragile { Heap, Root, Settings, Tally }
+
+const small = Settings { ordinary_bytes: 1024, fragile_bytes: 4096, endurance: 10 }
+
+// The board is at the start of the store, whose first two lines have taken one write each.
+data Game { heap: Heap, board: Root, score: Int = 0 }
+
+fn Game.new(settings: Settings, links: Size = 0) -> Game {
+  var heap = Heap.new(settings)
+  board = heap.hold(heap.allocate(links, bytes: 100))
+  heap.collect_times(5)
+  Game { heap, board }
+}
+
+fn Game.write_scores(edit self, count: Size) {
+  for _ in 0..count {
+    @heap.write(@heap.get(@board), 0, u64(@score + 1).le_bytes())
+    @score += 1
+  }
+}
+
+fn Game.shown_score(self) -> Int { Int(@heap.bytes(@heap.get(@board)).load_le64(0)) }
+
+fn Game.is_in_store(self) -> Bool { @heap.place(@heap.get(@board)) is :fragile }
+
+fn Heap.collect_times(edit self, times: Size) {
+  for _ in 0..times { @collect() }
+}
+
+fn Heap.line_writes(self) -> Int { @report().wear.total().line_writes }
+
+test "a line is nearly worn first, and is only replaced by a write past its endurance" {
+  var game = Game.new(Settings { ..small, spare_lines: 2 })
+  board = game.heap.get(game.board)
+  game.write_scores(7)
+  expect game.heap.report().nearly_worn_lines == 0
+  game.write_scores(1)
+  expect game.heap.report().nearly_worn_lines == 1
+  game.write_scores(1)
+  expect game.heap.report().lines_retired == 0
+
+  game.write_scores(1)
+  report = game.heap.report()
+  expect (report.lines_retired, report.nearly_worn_lines, report.spares_left) == (1, 0, 1)
+  expect report.wear.replacing == Tally { writes: 1, bytes: 64, line_writes: 1 }
+  expect game.heap.line_wear()[64..] == [2, 0]
+  expect game.heap.bytes(board).load_le64(0) == 10
+}
+
+test "the collector's writes use spares too" {
+  var game = Game.new(Settings { ..small, spare_lines: 1 })
+  game.write_scores(9)
+  game.heap.collect()
+  expect not game.is_in_store() and game.heap.report().overruns == 0
+
+  game.heap.collect_times(20)
+  expect game.is_in_store() and game.shown_score() == 9
+  expect game.heap.line_wear()[64] == 3 and game.heap.line_writes() == 14
+}
+
+test "a million scores go through ten spares" {
+  var game = Game.new(Settings {
+    ordinary_bytes: 1 << 20,
+    fragile_bytes: 64 << 20,
+    endurance: 100_000,
+    spare_lines: 16,
+  })
+
+  game.write_scores(1_000_000)
+  report = game.heap.report()
+  expect game.shown_score() == 1_000_000 and game.heap.line_writes() == 1_000_012
+  expect (report.lines_retired, report.spares_left, report.worst_line) == (10, 6, 100_000)
+}
+
+test "spares add no room for objects" {
+  var heap = Heap.new(Settings { ..small, spare_lines: 100 })
+  expect heap.allocate(bytes: 4089) fails :too_large
+  _ = heap.hold(heap.allocate(bytes: 4088))
+  expect heap.allocate(bytes: 1009) fails :full
+}
+
+test "with no endurance the spares are never used, and aren't in the list of wear" {
+  var game = Game.new(Settings { ..small, endurance: none, spare_lines: 2 })
+  game.write_scores(100)
+  report = game.heap.report()
+  expect game.heap.line_wear().size == 64 and report.worst_line == 101
+  expect (report.lines_retired, report.spares_left, report.nearly_worn_lines) == (0, 2, 0)
+}
+
+test "the largest endurance doesn't overflow" {
+  var game = Game.new(Settings { ..small, endurance: Int.max_value() })
+  game.write_scores(3)
+  expect game.heap.report().nearly_worn_lines == 0
+}
