@@ -81,13 +81,14 @@ fn measure<E>(settings: Settings, work: fn(edit Heap) fails E) -> Report fails E
 
 pub type Place = ordinary | fragile
 
-pub type Refusal = full | too_large
+pub type Refusal = full | too_large | worn_out
 
 Refusal is Shown {
   fn text(self) -> Text {
     match self {
       :full => "the heap is full: release a root, or raise fragile_bytes"
       :too_large => "the object is larger than both memories, or than a header can describe"
+      :worn_out => "the fragile store is worn out: only ordinary memory can be written"
     }
   }
 }
@@ -384,6 +385,7 @@ pub fn Heap.report(self) -> Report {
     spares_left: @store.spares_left,
     nearly_worn_lines: @store.nearly_worn_lines,
     overruns: @store.overruns,
+    is_worn_out: @store.is_worn_out,
   }
 }
 
@@ -445,17 +447,22 @@ pub fn Heap.bytes(self, object: Ref) -> [u8] {
   @memory(spot)[spot.body + shape.data_offset()..spot.body + shape.body_size()]
 }
 
-// Replaces the object's bytes from `offset` on.
-pub fn Heap.write(edit self, object: Ref, offset: Size, bytes: [u8]) {
+// Replaces the object's bytes from `offset` on. If the object is in a store that's worn out, or
+// that has too few spares for this, it fails with :worn_out and changes none of them.
+pub fn Heap.write(edit self, object: Ref, offset: Size, bytes: [u8]) fails Refusal {
   require @is_current(object), offset + bytes.size <= @shape(@locate(object)).bytes
   claim if (old self).id_of(object) is some(id) {
-    @is_sound() and @model == (old @model).with_bytes(id, offset, bytes)
+    @is_sound() and if succeeds { @model == (old @model).with_bytes(id, offset, bytes) }
   }
 
+  claim if fails { @has_only_worn_out(old self) }
   claim identical(@roots, old @roots)
 
   if bytes.is_empty() { return }
   spot = @locate(object)
+  start = spot.body + @shape(spot).data_offset() + offset
+  if spot.place is :fragile and not @store.admit(start, bytes.size) { fail :worn_out }
+
   @count_write(spot)
   spec before = self
   prove if (old self).id_of(object) is some(id) {
@@ -470,7 +477,6 @@ pub fn Heap.write(edit self, object: Ref, offset: Size, bytes: [u8]) {
     offset + bytes.size <= @model.object(id).bytes.size
   }
 
-  start = spot.body + @shape(spot).data_offset() + offset
   match spot.place {
     :ordinary => @ordinary[start..start + bytes.size].copy_from(bytes)
     :fragile => @store.write(start, bytes, :program)
@@ -504,24 +510,30 @@ pub fn Heap.link(self, object: Ref, index: Size) -> Ref? {
   if link is :null { none } else { @ref_to(link) }
 }
 
-pub fn Heap.set_link(edit self, object: Ref, index: Size, target: Ref?) {
+// This is refused as `write` is.
+pub fn Heap.set_link(edit self, object: Ref, index: Size, target: Ref?) fails Refusal {
   require @is_current(object), index < @link_count(object)
   require target is not some(ref) or @is_current(ref)
   spec target_id = (old self).id_of(target)
   claim if (old self).id_of(object) is some(id) and (target is none or target_id is not none) {
-    @is_sound() and @model == (old @model).with_link(id, index, target_id)
+    @is_sound() and if succeeds { @model == (old @model).with_link(id, index, target_id) }
   }
 
+  claim if fails { @has_only_worn_out(old self) }
   claim identical(@roots, old @roots)
 
   spot = @locate(object)
+  link = target?.link else Link.null.pack()
+  if spot.place is :fragile and not @admit_link(link_slot(spot.body, index), Link.unpack(link)) {
+    fail :worn_out
+  }
+
   @count_write(spot)
   spec before = self
   prove if (old self).id_of(object) is some(id) {
     before.is_sound() and is_spot_of(spot, @model.site(id)) and index < @model.object(id).links.size
   }
 
-  link = target?.link else Link.null.pack()
   match spot.place {
     :ordinary => @ordinary.store_le32(link_slot(spot.body, index), link)
     :fragile => @set_fragile_link(spot.body / cell_size, index, Link.unpack(link))
@@ -551,6 +563,12 @@ inline fn Heap.count_write(edit self, spot: Spot) {
       writes = writes.plus_one()
     }
   }
+}
+
+// A link that keeps its bridge isn't written to the store, so it needs no spare.
+inline fn Heap.admit_link(edit self, slot: Size, target: Link) -> Bool {
+  keeps_bridge = target is :ordinary(_) and load_link(@store.bytes, slot) is :bridge(_)
+  @store.admit(slot, if keeps_bridge { 0 } else { link_size })
 }
 
 fn Heap.set_fragile_link(edit self, owner: Address, index: Size, target: Link) {

@@ -31,6 +31,7 @@ pub data Report {
   spares_left: Int = 0,
   nearly_worn_lines: Int = 0,  // Those in service that have taken nine tenths of their endurance
   overruns: Int = 0,           // Line writes past the endurance, for want of a spare
+  is_worn_out: Bool = false,
 }
 
 // Two reports of the same work, on the same memory.

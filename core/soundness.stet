@@ -180,6 +180,13 @@ spec fn Heap.has_added(self, before: Heap, ref: Ref, object: Object) -> Bool {
     and every root: Root { @id_held_by(root) == before.id_held_by(root) }
 }
 
+// The store is worn out, and nothing else has changed: no object, no count and no Ref.
+spec fn Heap.has_only_worn_out(self, before: Heap) -> Bool {
+  identical(self, Heap { ..before, store: @store })
+    and @store.is_worn_out
+    and @store.is_unwritten_since(before.store)
+}
+
 // Whether the cells are just those of the live objects that have never left ordinary memory.
 spec fn Heap.are_residents(self, cells: Bitmap) -> Bool {
   cells.size == @top and every cell in 0..@top {

@@ -57,6 +57,10 @@ pub type Store {
   pub readonly nearly_worn_lines: Int = 0,
   pub readonly overruns: Int = 0,
 
+  // This is set by a refusal or an overrun. The store still takes writes, so that the call that
+  // overran can finish, and it's for the heap to make no more after that.
+  pub readonly is_worn_out: Bool = false,
+
   // With an endurance, how far on in `line_wear` each line's spare is, or 0 if it has none. Memory
   // that's all zeros costs nothing until it's written.
   detours: List<u32>,
@@ -76,6 +80,15 @@ spec fn touches(at: Int, size: Int, line: Int) -> Bool {
   at < (line + 1) * line_size and line * line_size < at + size
 }
 
+// Whether nothing has changed, except perhaps that the store has refused a write.
+pub spec fn Store.is_unwritten_since(self, before: Store) -> Bool {
+  @bytes == before.bytes
+    and @line_wear == before.line_wear
+    and @wear == before.wear
+    and @spares_left == before.spares_left
+    and @overruns == before.overruns
+}
+
 pub fn Store.new(size: Size, endurance: Endurance? = none, spares: Size = 0) -> Store {
   lines = size.ceil_div(line_size)
   Store {
@@ -85,6 +98,25 @@ pub fn Store.new(size: Size, endurance: Endurance? = none, spares: Size = 0) -> 
     spares_left: spares,
     detours: List.filled(if endurance is none { 0 } else { lines }, u32(0)),
   }
+}
+
+// Returns whether a write that can be refused may go ahead. One that needs more spares than are
+// left wears the store out. The size is 0 for a change that's kept outside the store.
+pub inline fn Store.admit(edit self, at: Size, size: Size) -> Bool {
+  endurance = @endurance else return true
+  if @spares_needed(at, size, endurance) > @spares_left { @is_worn_out = true }
+  not @is_worn_out
+}
+
+fn Store.spares_needed(self, at: Size, size: Size, endurance: Endurance) -> Size {
+  if size == 0 { return 0 }
+
+  var needed = 0
+  for line in at / line_size..(at + size - 1) / line_size + 1 {
+    if @is_spent(line, endurance) { needed += 1 }
+  }
+
+  needed
 }
 
 // Replaces the worn lines that it touches while there are spares, and overruns the rest.
@@ -138,7 +170,10 @@ fn Store.wear_down(edit self, line: Size, endurance: Endurance, cause: Cause) {
 
   edit count = @line_wear[@serving(line)]
   count += 1
-  if count > endurance { @overruns += 1 }
+  if count > endurance {
+    @overruns += 1
+    @is_worn_out = true
+  }
 
   // This is nine tenths, rounded up.
   if count == endurance - endurance / 10 { @nearly_worn_lines += 1 }

@@ -1,7 +1,7 @@
 // Checks that a collection's time depends on what the heap holds now, and not on what it once held.
 // Each past is run at a small size and a large one, which leave the same behind. The large is 2,000
 // times the small, so there's a wide margin for a noisy machine.
-import fragile { Heap, Ref, Root, Settings }
+import fragile { Heap, Ref, Refusal, Root, Settings }
 
 const allowed_ratio = 10
 
@@ -18,7 +18,7 @@ fn main() -> u8 {
   if passed.has(false) { 1 } else { 0 }
 }
 
-fn check(name: Str, past: fn(Size) -> Heap) -> Bool {
+fn check(name: Str, past: fn(Size) -> Heap fails Refusal) -> Bool {
   (small, large) = (time_collections(past(100)), time_collections(past(200_000)))
   Console.print("{name}: {small} after 100, and {large} after 200,000")
   large <= small * allowed_ratio

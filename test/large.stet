@@ -1,6 +1,6 @@
 // Runs the heap at a real size, with 4 MiB of ordinary memory and up to 1 GiB of fragile. Each load
 // checks what it reads back, and prints how long it took.
-import fragile { Heap, Ref, Root, Settings }
+import fragile { Heap, Ref, Refusal, Root, Settings }
 import random
 
 fn main() {
@@ -11,7 +11,7 @@ fn main() {
   run("replacements in a store that's 90% full", 1 << 28, 300_000, nearly_full)
 }
 
-fn run(name: Str, fragile_bytes: Size, count: Size, load: fn(edit Heap, Size)) {
+fn run(name: Str, fragile_bytes: Size, count: Size, load: fn(edit Heap, Size) fails Refusal) {
   var heap = Heap.new(Settings { ordinary_bytes: 4 << 20, fragile_bytes })
   start = Clock.monotonic()
   load(edit heap, count)

@@ -48,6 +48,65 @@ test "a line is nearly worn first, and is only replaced by a write past its endu
   expect game.heap.bytes(board).load_le64(0) == 10
 }
 
+test "the last spare can be used up, and then a write is refused" {
+  var game = Game.new(Settings { ..small, spare_lines: 2 })
+  board = game.heap.get(game.board)
+  game.write_scores(27)
+  expect not game.heap.report().is_worn_out
+
+  expect game.write_scores(1) fails :worn_out
+  expect game.heap.bytes(board).load_le64(0) == 27
+  expect game.heap.line_wear() == [10, 1] + List.filled(62, 0) + [10, 10]
+  report = game.heap.report()
+  expect report.is_worn_out and report.overruns == 0 and game.heap.line_writes() == 31
+  expect report.wear.program.line_writes == 27 and report.wear.copying.line_writes == 2
+  expect report.wear.replacing == Tally { writes: 2, bytes: 128, line_writes: 2 }
+
+  // That byte is in a line that has hardly been worn.
+  expect game.heap.write(board, 90, "x") fails :worn_out
+  expect game.heap.write(board, 0, "") succeeds
+  expect game.heap.report() == report
+}
+
+fn Game.fill_board(edit self, byte: Int) { @heap.write(@heap.get(@board), 0, [u8(byte); 100]) }
+
+test "a write that needs two spares is refused whole if there's one" {
+  var game = Game.new(Settings { ..small, spare_lines: 1 })
+  for byte in 1..=9 { game.fill_board(byte) }
+  expect game.fill_board(10) fails :worn_out
+  expect game.heap.bytes(game.heap.get(game.board)) == [9; 100] and game.heap.line_writes() == 20
+  expect game.heap.report().spares_left == 1 and game.heap.report().is_worn_out
+
+  // The spare that's left would do for this.
+  expect game.write_scores(1) fails :worn_out
+}
+
+test "a write that needs two spares takes both if there are two" {
+  var game = Game.new(Settings { ..small, spare_lines: 2 })
+  for byte in 1..=10 { game.fill_board(byte) }
+  expect game.heap.line_wear()[64..] == [2, 2] and game.heap.line_writes() == 24
+  expect not game.heap.report().is_worn_out
+}
+
+test "a link change that wears nothing needs no spare, but a worn-out store refuses it" {
+  var game = Game.new(small, links: 1)
+  (first, second) = (game.heap.hold(game.heap.allocate()), game.heap.allocate())
+  board = game.heap.get(game.board)
+  game.heap.set_link(board, 0, game.heap.get(first))
+  game.write_scores(8)
+  expect game.heap.set_link(board, 0, second) succeeds
+  expect game.heap.report().worst_line == 10 and not game.heap.report().is_worn_out
+
+  expect game.heap.set_link(board, 0, each(none, some(board))) fails :worn_out
+  expect game.heap.set_link(board, 0, game.heap.get(first)) fails :worn_out
+  expect game.heap.link(board, 0) == second and game.heap.line_writes() == 11
+
+  // The board can still be linked to.
+  page = game.heap.allocate(links: 1)
+  game.heap.set_link(page, 0, game.heap.get(game.board))
+  expect game.heap.link(page, 0) == game.heap.get(game.board)
+}
+
 test "the collector's writes use spares too" {
   var game = Game.new(Settings { ..small, spare_lines: 1 })
   game.write_scores(9)
