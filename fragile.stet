@@ -3,7 +3,7 @@
 
 pub module
 
-part core/marking, core/planning, core/moving, core/compacting, core/soundness
+part core/marking, core/planning, core/moving, core/compacting, core/worn_out, core/soundness
 part proofs/allocating, proofs/writing, proofs/marking, proofs/counting, proofs/planning
 part proofs/leaving, proofs/sliding, proofs/returning, proofs/packing
 
@@ -209,7 +209,7 @@ pub fn Heap.allocate(edit self, links: Size = 0, bytes: Size = 0) -> Ref fails R
   cells = shape.ordinary_cells()
   if cells > @free_cells() {
     if cells > @ordinary_cells() { return @allocate_in_store(shape) }
-    @make_room(cells)
+    if @store.is_worn_out { @make_room_in_place(cells) } else { @make_room(cells) }
   }
 
   spec before = self
@@ -250,6 +250,7 @@ fn Heap.allocate_in_store(edit self, shape: Shape) -> Ref fails Refusal {
 
   cells = shape.fragile_cells()
   if cells > @space.used.size { fail :too_large }
+  if @store.is_worn_out { fail :worn_out }
   at = @reserve_in_store(cells) else fail :full
   spec before = self
   body = fragile_body(at)
@@ -268,7 +269,7 @@ fn Heap.reserve_in_store(edit self, cells: Size) -> Address? {
   claim if (old self).is_sound() { @keeps_all_of(old self) and @is_sound_but_for(result, cells) }
 
   if @reserve(cells) is some(at) { return at }
-  @collect_all()
+  @collect_for(0, :full)
   if @reserve(cells) is some(at) { return at }
   if cells > @space.free_cells() { return none }
   @compact_store()
@@ -289,7 +290,7 @@ pub fn Heap.collect(edit self) {
   claim @era > old @era
   claim if (old self).is_sound() { @is_sound() and @keeps_all_of(old self) }
 
-  @collect_for(0, @scope_due())
+  @collect_within(@scope_due())
 }
 
 // Like `collect`, but frees everything that can't be reached from a root, in both memories.
@@ -297,7 +298,11 @@ pub fn Heap.collect_all(edit self) {
   claim @era > old @era
   claim if (old self).is_sound() { @is_sound() and @keeps_all_of(old self) }
 
-  @collect_for(0, :full)
+  @collect_within(:full)
+}
+
+inline fn Heap.collect_within(edit self, scope: Scope) {
+  if @store.is_worn_out { @collect_in_place(0, scope) } else { @collect_for(0, scope) }
 }
 
 // A partial collection takes every fragile object to be alive, and so needn't look at any.
@@ -315,16 +320,21 @@ fn Heap.scope_due(self) -> Scope {
 }
 
 // Whether to look for garbage in the store, on behalf of the objects that it turned away. They may
-// be turned away for good, so unless it's urgent, that waits until the collections since the last
-// sweep have gone through as much memory as it left in use, and its marks.
+// be turned away for good, so unless it's urgent, that has to wait.
 fn Heap.is_worth_sweeping(self, plan: Plan, wanted: Size) -> Bool {
   if plan.turned_away.is_empty() { return false }
 
   is_urgent = plan.staying.count() + wanted > @ordinary_cells()
     or (plan.is_crowded and not @was_crowded_after_sweep)
     or @is_worth_compacting(plan)
-  wait = (@cells_after_sweep + @space.used.size / 128).ceil_div(@ordinary_cells())
-  is_urgent or @activity.collections - @last_sweep >= wait
+  is_urgent or @has_waited_to_sweep()
+}
+
+// Whether the collections since the last sweep have gone through as much memory as it left in use,
+// and its marks. In a heap with no ordinary memory, each counts as one cell.
+fn Heap.has_waited_to_sweep(self) -> Bool {
+  wait = (@cells_after_sweep + @space.used.size / 128).ceil_div(max(@ordinary_cells(), 1))
+  @activity.collections - @last_sweep >= wait
 }
 
 // Collects, and tries to leave at least this many ordinary cells free. Returns the objects that the

@@ -116,6 +116,7 @@ test "the collector's writes use spares too" {
   game.heap.collect_times(20)
   expect game.is_in_store() and game.shown_score() == 9
   expect game.heap.line_wear()[64] == 3 and game.heap.line_writes() == 14
+  expect not game.heap.report().is_worn_out
 }
 
 test "a million scores go through ten spares" {
@@ -151,4 +152,125 @@ test "the largest endurance doesn't overflow" {
   var game = Game.new(Settings { ..small, endurance: Int.max_value() })
   game.write_scores(3)
   expect game.heap.report().nearly_worn_lines == 0
+}
+
+test "a collection with no spare overruns, and what it brought back stays and can be written" {
+  var game = Game.new(small)
+  game.write_scores(9)
+  game.heap.collect()
+  report = game.heap.report()
+  expect not game.is_in_store() and report.is_worn_out
+  expect report.overruns == 1 and report.worst_line == 11 and report.nearly_worn_lines == 1
+
+  game.write_scores(1)
+  game.heap.collect_times(20)
+  expect not game.is_in_store() and game.shown_score() == 10 and game.heap.line_writes() == 12
+
+  // It takes up ordinary memory until it's released, and then it's freed from both.
+  expect game.heap.allocate(bytes: 881) fails :worn_out
+  game.heap.release(game.board)
+  expect game.heap.allocate(bytes: 1008) succeeds
+  expect game.heap.report().fragile_bytes_used == 0
+}
+
+test "once the store is worn out, objects are made as long as ordinary memory can hold them" {
+  var game = Game.new(Settings { ..small, spare_lines: 2 })
+  expect game.write_scores(28) fails :worn_out
+
+  var pages = List.filled_by(4, _ => game.heap.hold(game.heap.allocate(bytes: 240)))
+  expect game.heap.allocate(bytes: 240) fails :worn_out
+  game.heap.release(pages[0])
+  pages[0] = game.heap.hold(game.heap.allocate(bytes: 240))
+  expect game.heap.allocate(bytes: 2000) fails :worn_out
+  expect game.heap.allocate(bytes: 5000) fails :too_large
+
+  game.heap.collect_times(10)
+  expect game.is_in_store() and game.shown_score() == 27 and game.heap.line_writes() == 31
+  expect pages.all(page => game.heap.place(game.heap.get(page)) is :ordinary)
+}
+
+test "what a worn-out store links to stays in ordinary memory, until its owner is garbage" {
+  var game = Game.new(small, links: 1)
+  page = game.heap.allocate(bytes: 900)
+  game.heap.set_link(game.heap.get(game.board), 0, page)
+  game.write_scores(8)
+  expect game.write_scores(1) fails :worn_out
+  expect game.heap.set_link(game.heap.get(game.board), 0, none) fails :worn_out
+
+  game.heap.collect_times(10)
+  linked = game.heap.link(game.heap.get(game.board), 0) else panic("the link was lost")
+  expect game.heap.place(linked) == :ordinary
+  expect game.heap.write(linked, 0, "news") succeeds
+  expect game.heap.allocate(bytes: 900) fails :worn_out
+
+  game.heap.release(game.board)
+  expect game.heap.allocate(bytes: 900) succeeds
+  expect game.heap.report().fragile_bytes_used == 0 and game.heap.line_writes() == 11
+}
+
+test "an allocation that runs out of spares still makes a blank object" {
+  var heap = Heap.new(Settings { ..small, fragile_bytes: 2048, endurance: 2, spare_lines: 1 })
+  film = heap.allocate(bytes: 2000)
+  heap.write(film, 0, [1; 2000])
+  heap.write(film, 56, [2; 128])
+
+  remake = heap.allocate(bytes: 2000)
+  expect heap.bytes(remake) == [0; 2000]
+  report = heap.report()
+  expect (report.lines_retired, report.overruns, report.worst_line) == (1, 3, 3)
+  expect heap.line_writes() == 69 and report.is_worn_out
+}
+
+test "an allocation follows the old rules to its end, though its first collection overruns" {
+  var game = Game.new(small)
+  scrap = game.heap.hold(game.heap.allocate(bytes: 1912))
+  game.write_scores(9)
+  _ = game.heap.hold(game.heap.allocate(bytes: 1016))
+  game.heap.release(scrap)
+
+  // The board comes back with an overrun, and then the store has 2,960 bytes free, in two gaps.
+  if each(false, true) {
+    expect game.heap.allocate(bytes: 2952) succeeds
+    expect game.heap.report().activity.compactions == 1
+  } else {
+    expect game.heap.allocate(bytes: 2953) fails :full
+  }
+
+  expect game.heap.report().is_worn_out and game.shown_score() == 9
+}
+
+// The store's 4,096 bytes are nearly all in use, and it's worn out.
+fn worn_out_archive(ordinary_bytes: Size) -> (Heap, Root) {
+  var heap = Heap.new(Settings { ..small, ordinary_bytes, endurance: 2 })
+  archive = heap.hold(heap.allocate(links: 1, bytes: 4000))
+  page = if ordinary_bytes > 0 { some(heap.allocate(bytes: 900)) } else { none }
+  heap.set_link(heap.get(archive), 0, page)
+  expect heap.write(heap.get(archive), 0, "x") fails :worn_out
+  heap.collect_all()
+  (heap, archive)
+}
+
+test "a worn-out store is swept as often as one with no gaps, or at once to save an allocation" {
+  var (heap, archive) = worn_out_archive(1024)
+  heap.collect_times(100)
+  expect heap.report().activity.full_collections == 1 + 100 / 4
+
+  heap.release(archive)
+  heap.collect()
+  expect heap.report().fragile_bytes_used == 4016
+  match each(0, 1, 2) {
+    0 => heap.collect_times(3)
+    1 => heap.collect_all()
+    else => _ = heap.allocate(bytes: 900)
+  }
+
+  expect heap.report().fragile_bytes_used == 0
+}
+
+test "a worn-out heap with no ordinary memory refuses every object, and still frees its garbage" {
+  var (heap, archive) = worn_out_archive(0)
+  expect heap.allocate() fails :worn_out
+  heap.release(archive)
+  heap.collect_times(300)
+  expect heap.report().fragile_bytes_used == 0
 }
