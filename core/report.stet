@@ -40,9 +40,10 @@ pub data Comparison { by_writes: Report, by_age: Report }
 pub Comparison is Shown {
   fn text(self) -> Text {
     var lines = [table_line("", "by writes", "by age")].list()
-    baseline = figures(@by_age)
-    for index, (label, count) in figures(@by_writes) {
-      lines.push(table_line(label, count.with_commas(), baseline[index].1.with_commas()))
+    has_endurance = @by_writes.endurance is not none
+    baseline = figures(@by_age, has_endurance)
+    for index, (label, figure) in figures(@by_writes, has_endurance) {
+      lines.push(table_line(label, figure, baseline[index].1))
     }
 
     lines.join("\n")
@@ -53,14 +54,21 @@ fn table_line(label: Str, left: Str, right: Str) -> Text {
   "{label.pad_end(28)} {left.pad_start(14)} {right.pad_start(14)}"
 }
 
-fn figures(report: Report) -> List<(Text, Int)> {
+fn figures(report: Report, has_endurance: Bool) -> List<(Text, Text)> {
   Report { wear, activity, .. } = report
-  [
+  var counts: List<(Text, Int)> = [
     ("Fragile line writes", wear.total().line_writes),
     ("  by the program", wear.program.line_writes),
     ("  allocating large objects", wear.allocation.line_writes),
     ("  copying", wear.copying.line_writes),
     ("  repairing links", wear.link_repair.line_writes),
+  ]
+
+  if has_endurance {
+    counts.push(("  replacing worn lines", wear.replacing.line_writes))
+  }
+
+  counts += [
     ("Writes to the most worn line", report.worst_line),
     ("Fragile bytes written", wear.total().bytes),
     ("Objects moved out", activity.moved_out.objects),
@@ -70,5 +78,18 @@ fn figures(report: Report) -> List<(Text, Int)> {
     ("Collections", activity.collections),
     ("  full ones", activity.full_collections),
     ("Compactions of the store", activity.compactions),
+  ]
+
+  rows = counts.map(((label, count)) => (label, count.with_commas()))
+  if has_endurance { rows + endurance_figures(report) } else { rows }
+}
+
+fn endurance_figures(report: Report) -> List<(Text, Text)> {
+  [
+    ("Lines retired", report.lines_retired.with_commas()),
+    ("Spares left", report.spares_left.with_commas()),
+    ("Nearly worn lines", report.nearly_worn_lines.with_commas()),
+    ("Overruns", report.overruns.with_commas()),
+    ("Worn out", if report.is_worn_out { "yes" } else { "no" }),
   ]
 }

@@ -11,9 +11,10 @@ const live_stories = 20
 // A story's bytes are a count of its updates, and then its text.
 const counter_size = 8
 
+const memories = Settings { ordinary_bytes: 1 << 20, fragile_bytes: 256 << 20 }
+
 fn main() {
-  settings = Settings { ordinary_bytes: 1 << 20, fragile_bytes: 256 << 20 }
-  Console.print("{fragile.compare(settings, (edit heap) => serve(edit heap, requests))}")
+  Console.print("{fragile.compare(memories, (edit heap) => serve(edit heap, requests))}")
 }
 
 fn serve(edit heap: Heap, request_count: Size) {
