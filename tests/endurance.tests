@@ -274,3 +274,27 @@ test "a worn-out heap with no ordinary memory refuses every object, and still fr
   heap.collect_times(300)
   expect heap.report().fragile_bytes_used == 0
 }
+
+test "an allocation whose first collection overruns still compacts the store, and collects again" {
+  var heap = Heap.new(Settings {
+    ordinary_bytes: 256,
+    fragile_bytes: 256,
+    nursery_percent: 10,
+    probation: 1,
+    endurance: 2,
+  })
+
+  // Each of these takes a line. That leaves two gaps, and the first has taken its endurance.
+  roots = List.filled_by(4, _ => heap.hold(heap.allocate(bytes: 48)))
+  heap.collect_times(2)
+  heap.write(heap.get(roots[0]), 0, "x")
+  for index in [0, 2] { heap.release(roots[index]) }
+  heap.collect_all()
+
+  // The smaller moves out to the first gap, and the larger fits neither.
+  (smaller, larger) = (heap.hold(heap.allocate()), heap.hold(heap.allocate(bytes: 64)))
+  expect heap.report().worst_line == 2 and not heap.report().is_worn_out
+  expect heap.allocate(bytes: 240) succeeds
+  expect heap.report().activity.compactions == 1 and heap.report().is_worn_out
+  expect [smaller, larger].all(root => heap.place(heap.get(root)) is :fragile)
+}

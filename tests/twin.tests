@@ -1,12 +1,13 @@
 // Runs a heap beside a plain model, which is a list of objects that never move and are never freed.
 // The model is written from SPEC.md and README.md, and uses nothing of the collector's.
-import fragile { Heap, Ref, Root, Settings }
+import fragile { Heap, Ref, Refusal, Root, Settings }
 import random
 
 pub data Object { bytes: List<u8>, links: List<Int?> }
 
 pub fn Object.body_size(self) -> Int { 8 + 4 * @links.size + @bytes.size }
 pub fn Object.fragile_size(self) -> Int { @body_size().round_up(16) }
+pub fn Object.ordinary_size(self) -> Int { (8 + @body_size()).round_up(16) }
 
 pub data Twin {
   heap: Heap,
@@ -80,33 +81,69 @@ pub fn Twin.step(edit self, edit rng: random.Rng) -> Event {
 fn Twin.allocate(edit self, edit rng: random.Rng) -> Event {
   links = rng.below(5)
   bytes = rng.below(if rng.below(12) == 0 { 700 } else { 40 })
-  ref = @heap.allocate(links, bytes) catch _ {
-    // A refusal is only fair if the fragile store couldn't hold everything.
-    needed = @reachable().keys().sum(id => @objects[id].fragile_size())
-    expect needed + (8 + 4 * links + bytes).round_up(16) > @heap.settings.fragile_bytes
+  object = Object { bytes: List.filled(bytes, u8(0)), links: List.filled(links, none) }
+  was_worn_out = @is_worn_out()
+  due = if was_worn_out { @refusal_once_worn_out(object) } else { none }
+  ref = @heap.allocate(links, bytes) catch refusal {
+    if was_worn_out {
+      expect due == refusal
+    } else {
+      // A refusal is only fair if the fragile store couldn't hold everything.
+      needed = @reachable().keys().sum(id => @objects[id].fragile_size())
+      expect needed + object.fragile_size() > @heap.settings.fragile_bytes and refusal != :worn_out
+    }
+
     return :nothing_written
   }
 
+  expect due is none
   @roots.push((@objects.size, @heap.hold(ref)))
-  @objects.push(Object { bytes: List.filled(bytes, u8(0)), links: List.filled(links, none) })
+  @objects.push(object)
   _ = @write(@objects.size - 1, ref, edit rng)
   :made(@objects.size - 1)
 }
 
+pub fn Twin.is_worn_out(self) -> Bool { @heap.report().is_worn_out }
+
+// What the objects that can be reached take up in ordinary memory.
+pub fn Twin.ordinary_size(self) -> Int {
+  kept = @reachable().filter((_, ref) => @heap.place(ref) is :ordinary)
+  kept.keys().sum(id => @objects[id].ordinary_size())
+}
+
+fn Twin.refusal_once_worn_out(self, object: Object) -> Refusal? {
+  Settings { ordinary_bytes, fragile_bytes, .. } = @heap.settings
+  if @ordinary_size() + object.ordinary_size() <= ordinary_bytes { return none }
+  fits_nowhere = object.ordinary_size() > ordinary_bytes and object.fragile_size() > fragile_bytes
+  if fits_nowhere { :too_large } else { :worn_out }
+}
+
+// A change is refused just when the object is in the store, and that's then worn out.
+fn Twin.is_frozen(self, ref: Ref) -> Bool { @is_worn_out() and @heap.place(ref) is :fragile }
+
 fn Twin.write(edit self, id: Int, ref: Ref, edit rng: random.Rng) -> Event {
-  edit object = @objects[id]
-  offset = rng.below(object.bytes.size + 1)
-  bytes = List.filled_by(rng.below(object.bytes.size - offset + 1), _ => u8(rng.below(256)))
-  object.bytes[offset..offset + bytes.size].copy_from(bytes)
-  @heap.write(ref, offset, bytes)
+  size = @objects[id].bytes.size
+  offset = rng.below(size + 1)
+  bytes = List.filled_by(rng.below(size - offset + 1), _ => u8(rng.below(256)))
+  @heap.write(ref, offset, bytes) catch refusal {
+    expect refusal == :worn_out and @is_frozen(ref) and not bytes.is_empty()
+    return :nothing_written
+  }
+
+  expect bytes.is_empty() or not @is_frozen(ref)
+  @objects[id].bytes[offset..offset + bytes.size].copy_from(bytes)
   if bytes.is_empty() { :nothing_written } else { :wrote(id, bytes.size) }
 }
 
 fn Twin.set_link(edit self, id: Int, ref: Ref, target: (Int, Ref)?, edit rng: random.Rng) -> Event {
-  edit object = @objects[id]
-  if object.links.is_empty() { return :nothing_written }
-  index = rng.below(object.links.size)
-  before = replace(edit object.links[index], target.map(pair => pair.0))
-  @heap.set_link(ref, index, target.map(pair => pair.1))
-  :relinked(id, before, object.links[index])
+  if @objects[id].links.is_empty() { return :nothing_written }
+  index = rng.below(@objects[id].links.size)
+  @heap.set_link(ref, index, target.map(pair => pair.1)) catch refusal {
+    expect refusal == :worn_out and @is_frozen(ref)
+    return :nothing_written
+  }
+
+  expect not @is_frozen(ref)
+  before = replace(edit @objects[id].links[index], target.map(pair => pair.0))
+  :relinked(id, before, @objects[id].links[index])
 }
