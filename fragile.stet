@@ -534,9 +534,7 @@ pub fn Heap.set_link(edit self, object: Ref, index: Size, target: Ref?) fails Re
 
   spot = @locate(object)
   link = target?.link else Link.null.pack()
-  if spot.place is :fragile and not @admit_link(link_slot(spot.body, index), Link.unpack(link)) {
-    fail :worn_out
-  }
+  if spot.place is :fragile and not @admit_link(spot.body, index, link) { fail :worn_out }
 
   @count_write(spot)
   spec before = self
@@ -576,8 +574,10 @@ inline fn Heap.count_write(edit self, spot: Spot) {
 }
 
 // A link that keeps its bridge isn't written to the store, so it needs no spare.
-inline fn Heap.admit_link(edit self, slot: Size, target: Link) -> Bool {
-  keeps_bridge = target is :ordinary(_) and load_link(@store.bytes, slot) is :bridge(_)
+inline fn Heap.admit_link(edit self, body: Size, index: Size, target: u32) -> Bool {
+  if @store.endurance is none { return true }
+  slot = link_slot(body, index)
+  keeps_bridge = Link.unpack(target) is :ordinary(_) and load_link(@store.bytes, slot) is :bridge(_)
   @store.admit(slot, if keeps_bridge { 0 } else { link_size })
 }
 

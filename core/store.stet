@@ -1,6 +1,8 @@
 // The simulated fragile memory. Its bytes are private to this module, and only `write` changes
 // them, so nothing can reach them without being counted.
 
+import hint
+
 // The store wears in lines. A write wears each line that it touches once, however little of the
 // line it covers.
 pub const line_size = 64
@@ -109,6 +111,7 @@ pub inline fn Store.admit(edit self, at: Size, size: Size) -> Bool {
 }
 
 fn Store.spares_needed(self, at: Size, size: Size, endurance: Endurance) -> Size {
+  hint.no_inline()
   if size == 0 { return 0 }
 
   var needed = 0
@@ -142,20 +145,16 @@ pub fn Store.write(edit self, at: Size, bytes: [u8], cause: Cause) {
   @bytes[at..at + bytes.size].copy_from(bytes)
   first = at / line_size
   end = (at + bytes.size - 1) / line_size + 1
-  if @endurance is some(endurance) {
-    for line in first..end { @wear_down(line, endurance, cause) }
-  } else {
-    for line in first..end {
-      @line_wear[line] += 1
-      @worst_line = max(@worst_line, @line_wear[line])
-    }
-
-    @wear.by(cause).line_writes += end - first
-  }
-
   edit tally = @wear.by(cause)
   tally.writes += 1
   tally.bytes += bytes.size
+  if @endurance is some(endurance) { return @wear_down_all(first, end, endurance, cause) }
+
+  tally.line_writes += end - first
+  for line in first..end {
+    @line_wear[line] += 1
+    @worst_line = max(@worst_line, @line_wear[line])
+  }
 }
 
 // Returns the place in `line_wear` of what takes a line's writes: the line, or its latest spare.
@@ -163,6 +162,11 @@ fn Store.serving(self, line: Size) -> Size { line + @detours[line] }
 
 fn Store.is_spent(self, line: Size, endurance: Endurance) -> Bool {
   @line_wear[@serving(line)] >= endurance
+}
+
+fn Store.wear_down_all(edit self, first: Size, end: Size, endurance: Endurance, cause: Cause) {
+  hint.no_inline()  // This would slow the writes to a store with no endurance.
+  for line in first..end { @wear_down(line, endurance, cause) }
 }
 
 fn Store.wear_down(edit self, line: Size, endurance: Endurance, cause: Cause) {
