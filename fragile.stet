@@ -166,6 +166,19 @@ pub type Heap {
         and @scanned_at_sweep == old @scanned_at_sweep)
   }
 
+  // A worn-out store is never written again, and stays worn out. Since an overrun wears it out,
+  // only one call can have any.
+  claim every pub method {
+    if (old self).is_sound() and old @store.is_worn_out { identical(@store, old @store) }
+  }
+
+  // Nor does anything move between the memories after that.
+  claim every pub method {
+    if (old self).is_sound() and old @store.is_worn_out { @model.has_stayed_put(old @model) }
+  }
+
+  claim every pub method { @store.endurance == old @store.endurance }
+
   // Those that take a Ref claim this too, given that it's one of this heap's.
   claim every pub method except [hold, write, set_link] {
     if (old self).is_sound() { @is_sound() }
@@ -173,6 +186,8 @@ pub type Heap {
 
 pub fn Heap.new(settings: Settings) -> Heap {
   claim result.is_sound()
+  claim result.store.endurance == settings.endurance and not result.store.is_worn_out
+  claim result.store.spares_left == settings.spare_lines
 
   Heap {
     settings,
@@ -191,6 +206,9 @@ pub fn Heap.new(settings: Settings) -> Heap {
 pub fn Heap.allocate(edit self, links: Size = 0, bytes: Size = 0) -> Ref fails Refusal {
   claim @era > old @era
   claim if succeeds { @is_current(result) }
+
+  // The call that wears the store out isn't refused for that, and no later one is refused as full.
+  claim if old @store.is_worn_out { never fails :full } else { never fails :worn_out }
   claim if (old self).is_sound() {
     @is_sound()
       and if succeeds {
@@ -383,6 +401,21 @@ pub fn Heap.report(self) -> Report {
   claim result.wear.total().line_writes == @line_wear().sum()
   claim every count in @line_wear() { count <= result.worst_line }
   claim result.worst_line == 0 or @line_wear().has(result.worst_line)
+  claim result.endurance == @store.endurance and result.is_worn_out == @store.is_worn_out
+  claim result.lines_retired == @store.lines_retired and result.spares_left == @store.spares_left
+
+  // No line takes more than its endurance, except by reported overruns that wore the store out.
+  claim if result.endurance is some(limit) {
+    result.overruns == @line_wear().sum(count => max(count - limit, 0))
+      and every count in @line_wear() {
+        count <= limit or (result.is_worn_out and result.spares_left == 0)
+      }
+  }
+
+  claim if result.endurance is some(limit) {
+    result.nearly_worn_lines + result.lines_retired
+      == @line_wear().count(count => 10 * count >= 9 * limit)
+  }
 
   Report {
     wear: @store.wear,
@@ -465,7 +498,19 @@ pub fn Heap.write(edit self, object: Ref, offset: Size, bytes: [u8]) fails Refus
     @is_sound() and if succeeds { @model == (old @model).with_bytes(id, offset, bytes) }
   }
 
-  claim if fails { @has_only_worn_out(old self) }
+  claim if fails { @has_only_worn_out(old self) } else { @has_not_worn_out(old self) }
+
+  // It's refused only for a store that's worn out, or has too few spares for the lines it touches.
+  claim if (old self).id_of(object) is some(id) {
+    fails
+      == (not bytes.is_empty()
+        and (old self).would_refuse(
+          id,
+          4 * (old @model).object(id).links.size + offset,
+          bytes.size,
+        ))
+  }
+
   claim identical(@roots, old @roots)
 
   if bytes.is_empty() { return }
@@ -529,11 +574,27 @@ pub fn Heap.set_link(edit self, object: Ref, index: Size, target: Ref?) fails Re
     @is_sound() and if succeeds { @model == (old @model).with_link(id, index, target_id) }
   }
 
-  claim if fails { @has_only_worn_out(old self) }
+  claim if fails { @has_only_worn_out(old self) } else { @has_not_worn_out(old self) }
+
+  // Changing it from one object that has never left ordinary memory to another needs no spare.
+  claim if (old self).id_of(object) is some(id) and (target is none or target_id is not none) {
+    is_free = (old @model).is_resident((old @model).object(id).target(index))
+      and (old @model).is_resident(target_id)
+    fails == (old self).would_refuse(id, 4 * index, if is_free { 0 } else { 4 })
+  }
+
   claim identical(@roots, old @roots)
 
   spot = @locate(object)
   link = target?.link else Link.null.pack()
+  proof if @id_of(object) is some(id) and spot.place is :fragile {
+    a_bridge_is_for_a_resident(self, id, spot.body / cell_size, index)
+  }
+
+  prove if @is_sound() and (target is none or target_id is not none) {
+    (link % 4 == 1) == @model.is_resident(target_id)
+  }
+
   if spot.place is :fragile and not @admit_link(spot.body, index, link) { fail :worn_out }
 
   @count_write(spot)
@@ -575,6 +636,17 @@ inline fn Heap.count_write(edit self, spot: Spot) {
 
 // A link that keeps its bridge isn't written to the store, so it needs no spare.
 inline fn Heap.admit_link(edit self, body: Size, index: Size, target: u32) -> Bool {
+  spec size = if target % 4 == 1 and link_at(old @store.bytes, body, index) % 4 == 3 {
+    0
+  } else {
+    4
+  }
+
+  claim result
+    == (not old @store.is_worn_out
+      and (old @store).spares_for(body + 8 + 4 * index, size) <= old @store.spares_left)
+  claim if result { identical(self, old self) } else { @has_only_worn_out(old self) }
+
   if @store.endurance is none { return true }
   slot = link_slot(body, index)
   keeps_bridge = Link.unpack(target) is :ordinary(_) and load_link(@store.bytes, slot) is :bridge(_)

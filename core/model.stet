@@ -43,6 +43,22 @@ pub spec fn Model.is_live(self, id: Int) -> Bool {
   @site(id).at is not none or @site(id).home is not none
 }
 
+// Whether a link leads to an object that has never left ordinary memory.
+pub spec fn Model.is_resident(self, target: Int?) -> Bool {
+  target is some(id) and @is_live(id) and @site(id).home is none
+}
+
+// Whether each object that's still alive is in the memory that it was in, with any place that it
+// had in the store, and each new one is in ordinary memory.
+pub spec fn Model.has_stayed_put(self, before: Model) -> Bool {
+  every id in 0..@sites.size {
+    if @is_live(id) {
+      @site(id).home == before.site(id).home
+        and (@site(id).at is none) == (before.is_live(id) and before.site(id).at is none)
+    }
+  }
+}
+
 // The bits of a link that leads to the object, or of one that leads nowhere.
 pub spec fn Model.link(self, target: Int?) -> Int {
   id = target else return 0

@@ -5,6 +5,9 @@ part of fragile
 fn Heap.carry_out(edit self, plan: Plan) {
   spec is_ready = (old self).is_intact() and (old self).can_carry_out(plan)
   claim if is_ready { @is_sound() and @keeps_all_of(old self) }
+  claim if is_ready and (old self).bridges_lead_in() and plan.moves_nothing() {
+    identical(@store, old @store) and @model.has_stayed_put(old @model)
+  }
 
   ranks = Ranks.new(plan.staying)
   @relocate(plan, ranks)
@@ -43,6 +46,9 @@ fn Heap.relocate(edit self, plan: Plan, ranks: Ranks) {
   }
 
   claim if is_ready { @model == (old self).model_after(plan) }
+  claim if is_ready and (old self).bridges_lead_in() and plan.departures.is_empty() {
+    identical(@store, old @store) and @bridges_lead_in() and @model.has_stayed_put(old @model)
+  }
 
   move: ProofOnly<Move> = proof_only(Move { before: @model, after: @model_after(plan) })
   @note_destinations(plan.departures)
@@ -51,6 +57,13 @@ fn Heap.relocate(edit self, plan: Plan, ranks: Ranks) {
   @roots.replace_each(held => Held { ..held, link: moved(held.link, @ordinary, ranks) })
   @bridges.replace_each(each => Bridge { ..each, target: moved(each.target, @ordinary, ranks) })
   proof if is_ready { starting_to_move(noted, self, plan.staying, move) }
+  prove if is_ready and (old self).bridges_lead_in() and plan.departures.is_empty() {
+    every number: Int {
+      if @bridges.entry(number) is some(bridge) { bridge.target % 4 == 1 }
+    }
+  } by {
+    no_target_departs(old self, plan.staying)
+  }
 
   for turn, departure in plan.departures {
     invariant if is_ready {
@@ -109,6 +122,7 @@ inline fn moved(link: u32, ordinary: [u8], staying: Ranks) -> u32 {
 fn Heap.repair_bridged_links(edit self) {
   claim if (old self).is_intact() { @is_settled() }
   claim identical(self, Heap { ..old self, store: @store, bridges: @bridges })
+  claim if (old self).bridges_lead_in() { identical(@store, old @store) }
 
   var turn = 0
   while turn < @bridges.size() {

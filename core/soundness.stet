@@ -187,6 +187,17 @@ spec fn Heap.has_only_worn_out(self, before: Heap) -> Bool {
     and @store.is_unwritten_since(before.store)
 }
 
+spec fn Heap.has_not_worn_out(self, before: Heap) -> Bool {
+  @store.is_worn_out == before.store.is_worn_out and @store.overruns == before.store.overruns
+}
+
+// Whether the object is in a store that can't take a write of this size, so far past its header.
+spec fn Heap.would_refuse(self, id: Int, offset: Int, size: Int) -> Bool {
+  @model.site(id).at is none
+    and @model.site(id).home is some(home)
+    and (@store.is_worn_out or @store.spares_for(home * 16 + 8 + offset, size) > @store.spares_left)
+}
+
 // Whether the cells are just those of the live objects that have never left ordinary memory.
 spec fn Heap.are_residents(self, cells: Bitmap) -> Bool {
   cells.size == @top and every cell in 0..@top {

@@ -7,6 +7,9 @@ fn Heap.make_room_in_place(edit self, cells: Size) fails Refusal {
   claim @era > old @era
   claim if succeeds { @top + cells <= @ordinary.size / 16 }
   claim if (old self).is_sound() { @is_sound() and @keeps_all_of(old self) }
+  claim if (old self).is_sound() {
+    identical(@store, old @store) and @model.has_stayed_put(old @model)
+  }
 
   @collect_in_place(cells, @scope_due())
   if cells > @free_cells() { fail :worn_out }
@@ -17,6 +20,9 @@ fn Heap.make_room_in_place(edit self, cells: Size) fails Refusal {
 fn Heap.collect_in_place(edit self, wanted: Size, scope: Scope) {
   claim @era > old @era
   claim if (old self).is_sound() { @is_sound() and @keeps_all_of(old self) }
+  claim if (old self).is_sound() {
+    identical(@store, old @store) and @model.has_stayed_put(old @model)
+  }
 
   @era += 1
   @activity.collections += 1
@@ -32,6 +38,9 @@ fn Heap.mark_and_keep(edit self, wanted: Size, scope: Scope) -> Plan {
     @is_intact() and @keeps_all_of(old self) and @can_carry_out(result)
   }
 
+  claim identical(@store, old @store) and result.moves_nothing()
+  claim if (old self).is_sound() { @bridges_lead_in() and @model.has_stayed_put(old @model) }
+
   if scope is :partial and not @has_waited_to_sweep() {
     staying = @with_guests(@find_live(:partial))
     if staying.count() + wanted <= @ordinary_cells() { return Plan { staying } }
@@ -40,3 +49,5 @@ fn Heap.mark_and_keep(edit self, wanted: Size, scope: Scope) -> Plan {
   @last_sweep = @activity.collections
   Plan { staying: @with_guests(@find_live(:full)) }
 }
+
+spec fn Plan.moves_nothing(self) -> Bool { @departures.is_empty() and @returning.is_empty() }

@@ -288,3 +288,13 @@ proof fn arriving(before: Heap, after: Heap, staying: Bitmap) {
     bitmap.every_rank_is_taken(staying, staying.size, place)
   }
 }
+
+// If nothing departs, then every bridge's target stays.
+proof fn no_target_departs(heap: Heap, staying: Bitmap) {
+  require heap.is_settled(), heap.all_stay(staying)
+  claim every number: Int {
+    if heap.bridges.entry(number) is some(bridge) { staying.is_set(bridge.target / 4) }
+  } by {
+    if heap.bridges.entry(number) is not none { a_bridge_leads_somewhere(heap, number) }
+  }
+}

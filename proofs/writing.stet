@@ -131,3 +131,13 @@ proof fn setting_a_link_is_sound(before: Heap, after: Heap, id: Int, index: Int,
   prove after.guests_have_homes()
   prove after.has_no_stray_cells()
 }
+
+// A fragile object's link has a bridge just when its target has never left ordinary memory.
+proof fn a_bridge_is_for_a_resident(heap: Heap, id: Int, home: Int, index: Int) {
+  require heap.is_sound(), heap.model.site(id) == Site { home }
+  require 0 <= index < heap.model.object(id).links.size
+  claim (link_at(heap.store.bytes, home * 16, index) % 4 == 3)
+    == heap.model.is_resident(heap.model.object(id).target(index))
+
+  prove heap.home_matches(id, heap.model)
+}
