@@ -48,14 +48,14 @@ from a linked list or queue, clear its link, or it may get the later nodes copie
 
 | Call | What it does |
 |-|-|
-| `allocate(links:, bytes:)` | Makes a blank object, and collects if it has to. It fails with `:full` or `:too_large`. |
+| `allocate(links:, bytes:)` | Makes a blank object, and collects if it has to. It fails with `:full`, `:too_large` or `:worn_out`. |
 | `hold(ref)`, `get(root)`, `release(root)` | Keep an object alive, find it again, and let it go |
-| `bytes(ref)`, `write(ref, offset, bytes)` | Read and change its bytes |
-| `link(ref, index)`, `set_link(ref, index, target)`, `link_count(ref)` | Read and change its links |
+| `bytes(ref)`, `write(ref, offset, bytes)` | Read and change its bytes. A change can fail with `:worn_out`. |
+| `link(ref, index)`, `set_link(ref, index, target)`, `link_count(ref)` | Read and change its links, likewise |
 | `place(ref)` | Says which memory it's in |
 | `collect()` | Collects now. Writing never does, so call this if you write for long without allocating. |
 | `collect_all()` | The same, but always frees the fragile store's garbage too |
-| `report()`, `line_wear()` | Give the wear by cause, the movement, and each 64-byte line's writes |
+| `report()`, `line_wear()` | Give the wear by cause, the movement, how near the store is to wearing out, and each 64-byte line's writes |
 | `fragile.compare(settings, work)` | Reports on the same work placed by writes and by age alone |
 
 | Setting | Default | Meaning |
@@ -65,6 +65,79 @@ from a linked list or queue, clear its link, or it may get the later nodes copie
 | `probation` | 4 | For how many more collections a survivor is watched |
 | `busy_writes` | 4 | How many recent writes make an object busy |
 | `policy` | `:by_writes` | `:by_age` ignores writes |
+| `endurance` | none | How many writes a line can take, at least 2. With none, the store never wears out. |
+| `spare_lines` | 0 | How many extra lines there are to replace worn ones, up to 16 GiB of them. They add no room. |
+
+## Wearing out
+With an `endurance`, a write that touches a line that has taken that many first retires the line, and
+copies it to the next spare. That's one write of 64 bytes, which is reported under `wear.replacing`. No
+object is placed differently for it, and no Ref goes out of date.
+
+The store is *worn out* once a call needs more spares than are left. A write or a link change is then
+refused whole, with `:worn_out`. A collection or an allocation finishes anyway, and each of its writes to
+a line that got no spare is an *overrun*. After that call the store is never written again:
+- Its objects can be read, held and linked to, but writing to one or setting its link is refused.
+- Objects in ordinary memory stay there, and can be written.
+- Garbage is still freed in both memories. `collect_all()` frees the store's at once.
+- An allocation succeeds if ordinary memory could hold the object along with all that you can reach
+  there. Otherwise it's refused with `:worn_out`, or with `:too_large` as before.
+
+This server is warned, notices the end, and goes on serving:
+
+```stet
+import fragile { Heap, Root, Settings }
+
+fn count_view(edit heap: Heap, edit views: Root) {
+  count = (heap.bytes(heap.get(views)).load_le64(0) + 1).le_bytes()
+  heap.write(heap.get(views), 0, count) catch :worn_out {
+    // The old counter can only be read now, so a copy in ordinary memory takes over.
+    counter = heap.allocate(bytes: 8)
+    heap.write(counter, 0, count)
+    heap.release(views)
+    views = heap.hold(counter)
+  }
+}
+
+fn health(heap: Heap) -> Str {
+  report = heap.report()
+  if report.is_worn_out { return "worn out, and serving from ordinary memory" }
+  if report.nearly_worn_lines > report.spares_left { "short of spares" } else { "fine" }
+}
+
+fn main() {
+  // Placing by age sends the busy counter to the store, which brings the end on sooner.
+  var heap = Heap.new(Settings {
+    ordinary_bytes: 64 << 10,
+    fragile_bytes: 16 << 20,
+    policy: :by_age,
+    endurance: 1000,
+    spare_lines: 10,
+  })
+
+  story = heap.hold(heap.allocate(bytes: 5))
+  heap.write(heap.get(story), 0, "Storm")
+  var views = heap.hold(heap.allocate(bytes: 8)), last_health = "fine"
+  for request in 0..100_000 {
+    reply = heap.allocate(bytes: 200)
+    heap.write(reply, 0, copy heap.bytes(heap.get(story)))
+    count_view(edit heap, edit views)
+
+    // A collection can wear the store out without anything being refused, so watch the report.
+    if health(heap) != last_health {
+      last_health = health(heap)
+      Console.print("After {request} requests, the store is {last_health}")
+    }
+  }
+
+  Console.print("{heap.bytes(heap.get(views)).load_le64(0)} views")  // 100000: none was lost.
+}
+```
+
+The report has `lines_retired`, `spares_left`, `overruns`, `is_worn_out` and `nearly_worn_lines`, which
+are those in service that have taken at least nine tenths of their endurance. With an endurance, a
+comparison shows those five and the replacing, and `line_wear()` lists every spare after the store's own
+lines, in order of use. Retired lines keep their counts. `compare` fails if its work does, so catch
+`:worn_out` there to see the figures.
 
 ## The demo
 demo/main.stet is a news site that publishes 20,000 stories and updates a few at a time. Build and
@@ -118,7 +191,11 @@ collection that finds the allowance exceeded.
 
 The collector's tables are outside `ordinary_bytes`. They take 1/128 of the store's size (twice that
 while it's being marked), and a few dozen bytes for each of the things in that list, counting the most
-that there have been at once. The simulation's wear counters take 1/8 of the store's size.
+that there have been at once. The simulation's wear counters take 1/8 of the store's size. With
+an endurance they take up to 1/16 more, and 8 bytes for each spare that has been used.
+
+A worn-out store is marked about once each time that the collections have gone through as much ordinary
+memory as it holds, and whenever an allocation finds no room otherwise.
 
 ## What's proved
 The proofs are about calls that return or fail. That no call panics when it's used properly is only
@@ -130,9 +207,19 @@ tested. Those about objects assume that Refs are used only with the heap that ma
   allocation or refusal. core/model.stet says what a heap should hold, and core/soundness.stet says
   when it does.
 - A write to the store changes only the bytes that it's given. It adds one to the wear of each line
-  that it touches and no other, and adds itself and its bytes to exactly one cause's count. Nothing
-  outside the store's module can change its bytes. The report gives these counts, its totals cover all
-  four causes, and its line writes and most worn line agree with `line_wear()`.
+  that it touches and no other, and adds itself and its bytes to exactly one cause's count. Lines that
+  have taken their endurance first get the next spares, in address order and as far as those go, and
+  each copy is counted under replacing. Nothing outside the store's module can change its bytes. The
+  report gives these counts, its totals cover all five causes, and its line writes, most worn line,
+  overruns and nearly worn lines agree with `line_wear()`.
+- **No line takes more than its endurance, except by reported overruns in the one call that wears the
+  store out.** Those come only when no spare is left, and never from your own write or link change.
+- **A worn-out store is never written again,** and nothing moves between the memories or within the
+  store. All that's said above about objects still holds. An allocation is never refused as worn out
+  before then, or as full after.
+- A write or a link change is refused exactly when its object is in the store, and that's worn out or
+  has too few spares for it, except that writing no bytes is never refused. A refusal leaves the store
+  worn out, and changes no object, no Ref, no line's wear and no spare.
 - Marking and sweeping leave the store and its wear exactly as they were.
 - Once the allowance is exceeded, a collection writes nothing to the store until it has swept it. A
   sweep counts the header and links of each object that it keeps there exactly once, and a call that
@@ -163,6 +250,10 @@ That a Ref is current, that a Root is held and that an access is in bounds are c
   and tests/full_store.tests compares one that fills up with a plain model.
 - **That garbage is freed, and that an allocation is only refused if the store couldn't hold it along
   with everything reachable.** tests/model.tests checks each refusal during random work.
+- **That an endurance changes no object's placement until the store is worn out, and that an allocation
+  then succeeds exactly when ordinary memory could hold it.** tests/lifetime.tests does the same random
+  work with an endurance and without, and goes on past the end. tests/endurance.tests has cases worked
+  out by hand, and checks how often a worn-out store is swept.
 - Which cause a write is put down to, that the collector writes no more than it needs to, the figures
   for movement and memory in use, and the text of a comparison. The audit checks each collection, and
   tests/wear.tests and tests/compacting.tests have counts worked out by hand.
@@ -170,4 +261,5 @@ That a Ref is current, that a Root is held and that an access is in bounds are c
   swept or compacted for lack of a gap. tests/sweeping.tests compares the sweeps with a plain model, and
   tests/small_gaps.tests covers a store whose gaps are too small.
 - Speed and size. test/large.stet runs on stores of up to 1 GiB, and reads back what it wrote.
+  test/lifetime.stet replaces millions of lines, and outlives a store of 256 MiB.
   test/costs.stet checks that what a heap once held doesn't slow its collections.
