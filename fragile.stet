@@ -599,10 +599,6 @@ pub fn Heap.set_link(edit self, object: Ref, index: Size, target: Ref?) fails Re
 
   @count_write(spot)
   spec before = self
-  prove if (old self).id_of(object) is some(id) {
-    before.is_sound() and is_spot_of(spot, @model.site(id)) and index < @model.object(id).links.size
-  }
-
   match spot.place {
     :ordinary => @ordinary.store_le32(link_slot(spot.body, index), link)
     :fragile => @set_fragile_link(spot.body / cell_size, index, Link.unpack(link))

@@ -207,6 +207,7 @@ fn Store.spares_needed(self, at: Size, size: Size, endurance: Endurance) -> Size
 
   var needed = 0
   for line in at / line_size..(at + size - 1) / line_size + 1 {
+    // Each line so far that has taken its endurance needs one spare.
     invariant needed == @spent_among(at / 64, line)
 
     if @is_spent(line, endurance) { needed += 1 }
@@ -277,6 +278,8 @@ fn Store.wear_down_all(edit self, first: Size, end: Size, endurance: Endurance, 
   for line in first..end {
     invariant @has_worn(old self, first, line)
     invariant @has_replaced(old self, (old self).spent_among(first, line))
+
+    // The tallies have kept up with the lines so far.
     invariant @has_counted(old self, cause, line - first)
 
     @wear_down(line, endurance, cause)

@@ -107,13 +107,6 @@ proof fn becoming_a_guest(
     body - 8,
     body + object.size(),
   )
-  model.a_write_spares_homes(
-    before.model,
-    after.store.bytes,
-    before.store.bytes,
-    home * 16,
-    home * 16 + 8,
-  )
   prove every other in 0..after.model.sites.size {
     if other != id and before.model.site(other).home is some(at) {
       at != home

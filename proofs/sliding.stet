@@ -294,7 +294,5 @@ proof fn no_target_departs(heap: Heap, staying: Bitmap) {
   require heap.is_settled(), heap.all_stay(staying)
   claim every number: Int {
     if heap.bridges.entry(number) is some(bridge) { staying.is_set(bridge.target / 4) }
-  } by {
-    if heap.bridges.entry(number) is not none { a_bridge_leads_somewhere(heap, number) }
   }
 }

@@ -54,7 +54,6 @@ proof fn writing_bytes_is_sound(
   prove after.is_laid_out()
   prove after.ordinary_side_matches(after.model)
   prove every other in 0..after.model.sites.size { after.home_matches(other, after.model) }
-  prove after.bridges_have_owners()
   prove after.guests_have_homes()
   prove after.has_no_stray_cells()
 }
@@ -138,6 +137,4 @@ proof fn a_bridge_is_for_a_resident(heap: Heap, id: Int, home: Int, index: Int) 
   require 0 <= index < heap.model.object(id).links.size
   claim (link_at(heap.store.bytes, home * 16, index) % 4 == 3)
     == heap.model.is_resident(heap.model.object(id).target(index))
-
-  prove heap.home_matches(id, heap.model)
 }
