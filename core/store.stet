@@ -1,8 +1,6 @@
 // The simulated fragile memory. Its bytes are private to this module, and only `write` changes
 // them, so nothing can reach them without being counted.
 
-import hint
-
 // The store wears in lines. A write wears each line that it touches once, however little of the
 // line it covers.
 pub const line_size = 64
@@ -202,7 +200,6 @@ fn Store.spares_needed(self, at: Size, size: Size, endurance: Endurance) -> Size
   proved require @endurance == endurance
   claim result == @spares_for(at, size)
 
-  hint.no_inline()
   if size == 0 { return 0 }
 
   var needed = 0
@@ -217,7 +214,7 @@ fn Store.spares_needed(self, at: Size, size: Size, endurance: Endurance) -> Size
 }
 
 // Replaces the worn lines that it touches while there are spares, and overruns the rest.
-pub fn Store.write(edit self, at: Size, bytes: [u8], cause: Cause) {
+pub inline fn Store.write(edit self, at: Size, bytes: [u8], cause: Cause) {
   require not bytes.is_empty(), at + bytes.size <= @bytes.size
   claim @bytes.size == old @bytes.size and @bytes[at..at + bytes.size] == bytes
   claim @line_wear.size == old @line_wear.size
@@ -246,19 +243,45 @@ pub fn Store.write(edit self, at: Size, bytes: [u8], cause: Cause) {
   // No byte changes without being counted.
   claim every index, byte in @bytes { at <= index < at + bytes.size or byte == (old @bytes)[index] }
 
+  // These are kept apart, so that a store with no endurance doesn't pay for the other's work.
+  if @endurance is some(endurance) {
+    @write_with_endurance(at, bytes, endurance, cause)
+  } else {
+    @write_without_endurance(at, bytes, cause)
+  }
+}
+
+fn Store.write_without_endurance(edit self, at: Size, bytes: [u8], cause: Cause) {
+  proved require @endurance is none and not bytes.is_empty() and at + bytes.size <= @bytes.size
+
   @bytes[at..at + bytes.size].copy_from(bytes)
   first = at / line_size
   end = (at + bytes.size - 1) / line_size + 1
-  edit tally = @wear.by(cause)
-  tally.writes += 1
-  tally.bytes += bytes.size
-  if @endurance is some(endurance) { return @wear_down_all(first, end, endurance, cause) }
-
-  tally.line_writes += end - first
   for line in first..end {
     @line_wear[line] += 1
     @worst_line = max(@worst_line, @line_wear[line])
   }
+
+  edit tally = @wear.by(cause)
+  tally.writes += 1
+  tally.bytes += bytes.size
+  tally.line_writes += end - first
+}
+
+fn Store.write_with_endurance(
+  edit self,
+  at: Size,
+  bytes: [u8],
+  endurance: Endurance,
+  cause: Cause,
+) {
+  proved require @endurance == endurance and not bytes.is_empty() and at + bytes.size <= @bytes.size
+
+  @wear_down_all(at / line_size, (at + bytes.size - 1) / line_size + 1, endurance, cause)
+  @bytes[at..at + bytes.size].copy_from(bytes)
+  edit tally = @wear.by(cause)
+  tally.writes += 1
+  tally.bytes += bytes.size
 }
 
 // Returns the place in `line_wear` of what takes a line's writes: the line, or its latest spare.
@@ -274,7 +297,6 @@ fn Store.wear_down_all(edit self, first: Size, end: Size, endurance: Endurance, 
     and @has_replaced(old self, (old self).spent_among(first, end))
   claim @has_counted(old self, cause, end - first)
 
-  hint.no_inline()  // Inlining this would slow the writes to a store with no endurance.
   for line in first..end {
     invariant @has_worn(old self, first, line)
     invariant @has_replaced(old self, (old self).spent_among(first, line))
