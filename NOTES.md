@@ -1,12 +1,11 @@
 # Notes
 
 ## Open questions
-1. Should every `collect()` free a worn-out store's garbage? The ticket says that collections still
-   free garbage in both memories, but not how soon. Marking the whole store each time would slow a
-   server just as it wears out, so for now it's swept as often as a store with no gaps is (see the
-   last rule below). `collect_all()` always frees it, and so does an allocation that needs the room.
-2. Should `compare` still report if the work gives up at a worn-out store? For now it passes on that
-   failure like any other, so work that wants the figures has to catch the refusal.
+1. Should a ready object be favored when ordinary memory is short? The ticket doesn't say, and SPEC.md
+   has the fewest writes per byte leave first, so for now it ranks by its writes like any other, and
+   ties go as before. An unwritten one is then the first to be pushed out, even by newer survivors that
+   are just as unwritten, and it's in the store until there's room again. Letting it win ties would
+   keep rule 4. Putting it ahead of objects with more writes per byte wouldn't.
 
 ## Rules that must always hold
 1. An object that I can still reach keeps its bytes and its links, wherever it's moved.
@@ -15,7 +14,8 @@
    copying and link repairs, and the copies that replace worn lines.
 4. When ordinary memory is short, the objects with the fewest writes per byte leave first.
 5. While there's room, a survivor stays in ordinary memory through its probation. After that a quiet
-   one moves out, a busy one stays, and one that turns busy comes back.
+   one moves out unless it's ready, a busy or ready one stays, and one that turns busy or ready comes
+   back.
 6. I'm never refused an object that the fragile store could hold along with all that I can reach,
    and a refusal loses nothing.
 7. A reference that's out of date is refused, and never leads to some other object. This assumes that
@@ -31,23 +31,30 @@
 13. A refused write or link change alters no object and uses no spare, and my Refs stay current.
 14. Once the store is worn out, nothing moves between the memories, and an allocation succeeds exactly
     when ordinary memory could hold the object along with all that I can reach there.
+15. Placing by writes, a ready object never moves out just because it's quiet.
+16. Holding an object ready, or releasing it, itself moves nothing, writes nothing to the store, and
+    puts no Ref out of date.
 
-Rules 4, 5 and 6 give way to rule 14, but only once the store is worn out.
+Rules 4, 5 and 6 give way to rule 14, but only once the store is worn out. A ready object that's in the
+store then stays there.
 
 Rule 4 has two exceptions. An object that's larger than the survivors' whole share leaves however busy
-it is, and one that the fragile store has no gap for stays however quiet it is.
+it is, ready or not, and one that the fragile store has no gap for stays however quiet it is.
 
 Rule 5 has those two, and two more.
-- While objects that fit no gap take its room, a busy object stays in the store. The store is compacted
-  so that it can come back, but only once it has worn about as much as compacting costs.
+- While objects that fit no gap take its room, a busy or ready object stays in the store. The store is
+  compacted so that it can come back, but only once it has worn about as much as compacting costs.
 - An object's first move out isn't called off. It can be pushed out for a busier one that then doesn't
   fit beside those that the store turned away, and by rule 4 the quieter go with it, though their room
-  goes unused. Those that are busy come back at the next collection, but one on probation has left early.
+  goes unused. Those that are busy or ready come back at the next collection, but one on probation has
+  left early.
 
 ## Other rules
 - Placement by age alone is the same collector, with the same memory and the same probation, that
-  ignores writes. Every survivor moves out when its probation ends, the oldest go first when memory is
-  short, and none comes back.
+  ignores writes and readiness. Every survivor moves out when its probation ends, the oldest go first
+  when memory is short, and none comes back.
+- A ready object's probation runs, and its writes are counted, as any other's. Only its Roots at the
+  time of a collection matter, so one that's held ready and released between two doesn't come back.
 - With no endurance, a line keeps working however worn it is. Any spares are then reported as left,
   but aren't in the list of each line's wear.
 - A line is replaced when a write touches it after it has taken its endurance, and not before. A write's
@@ -71,15 +78,15 @@ Rule 5 has those two, and two more.
   brought back leave, in no set order, and then the oldest.
 - Those that leave take the store's gaps by fewest writes per byte and then by age, whether they're
   quiet, too large or pushed out. One that finds no gap doesn't hold back the rest.
-- A busy object comes back only if it fits, once those with fewer writes per byte have made way. It
-  then starts a new probation. If objects are turned away, the room that's left is shared out again, by
-  the same rules, among those that would come back and those that would go back to the store.
+- A busy or ready object comes back only if it fits, once those with fewer writes per byte have made
+  way. It then starts a new probation. If objects are turned away, the room that's left is shared out
+  again, by the same rules, among those that would come back and those that would go back to the store.
 - Survivors leave early to make room for a new object that's larger than the nursery.
 - An object that's larger than all of ordinary memory starts in the fragile store, and stays there.
-- Objects that fit no gap crowd ordinary memory if they keep a busy object from coming back, or leave
-  less than half of the nursery free. The store is then compacted, if that would make a gap for one of
-  them and it has taken as many line writes since it was last compacted as it has lines in use, not
-  counting replacing. They leave at the collection after that.
+- Objects that fit no gap crowd ordinary memory if they keep a busy or ready object from coming back,
+  or leave less than half of the nursery free. The store is then compacted, if that would make a gap for
+  one of them and it has taken as many line writes since it was last compacted as it has lines in use,
+  not counting replacing. They leave at the collection after that.
 - If the store couldn't hold everything, an allocation may be refused even after compacting it, since
   a quieter object can take the gap that was made.
 - An object has at most 2^32 - 1 bytes of data. A memory's size is rounded down to 16 bytes.
