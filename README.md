@@ -85,7 +85,7 @@ a line that got no spare is an *overrun*. After that call the store is never wri
 This server is warned, notices the end, and goes on serving:
 
 ```stet
-import fragile { Heap, Root, Settings }
+import local/fragile { Heap, Root, Settings }
 
 fn count_view(edit heap: Heap, edit views: Root) {
   count = (heap.bytes(heap.get(views)).load_le64(0) + 1).le_bytes()
@@ -263,3 +263,4 @@ That a Ref is current, that a Root is held and that an access is in bounds are c
 - Speed and size. test/large.stet runs on stores of up to 1 GiB, and reads back what it wrote.
   test/lifetime.stet replaces millions of lines, and outlives a store of 256 MiB.
   test/costs.stet checks that what a heap once held doesn't slow its collections.
+- The examples above. test/readme.sh builds and runs them in a program that adds this package.
