@@ -39,7 +39,7 @@ pub type LineCount = Int where 0 <= it <= (16 << 30) / store.line_size
 pub type Percent = Int where 1 <= it <= 100
 pub type Positive = Int where it >= 1
 
-// Placement by age is the yardstick. It counts no writes, so every survivor looks quiet.
+// Placement by age is the yardstick. It counts no writes, and takes nothing to be ready.
 pub type Policy = by_writes | by_age
 
 pub data Settings {
@@ -104,7 +104,7 @@ Ref is Equal
 pub type Root { index: Size, serial: Int }
 
 // No two roots get the same serial, so one that's been released can't be taken for its successor.
-type Held { link: u32, serial: Int }
+type Held { serial: Int, link: u32, is_ready: Bool = false }
 
 // Carries a link of the fragile object `owner` to an object in ordinary memory. A collection
 // updates the bridge as the target slides, and only repairs the link once the target has moved out.
@@ -180,7 +180,7 @@ pub type Heap {
   claim every pub method { @store.endurance == old @store.endurance }
 
   // Those that take a Ref claim this too, given that it's one of this heap's.
-  claim every pub method except [hold, write, set_link] {
+  claim every pub method except [hold, hold_ready, write, set_link] {
     if (old self).is_sound() { @is_sound() }
   }
 
@@ -449,6 +449,16 @@ pub fn Heap.hold(edit self, object: Ref) -> Root {
 
   @roots_made += 1
   Root { index: @roots.add(Held { link: object.link, serial: @roots_made }), serial: @roots_made }
+}
+
+// Like `hold`, but while this Root is held, being quiet doesn't send the object to the store. When
+// ordinary memory is short, it still takes its turn to leave by its writes per byte.
+pub fn Heap.hold_ready(edit self, object: Ref) -> Root {
+  require @is_current(object)
+
+  root = @hold(object)
+  @roots.at(root.index).is_ready = true
+  root
 }
 
 pub fn Heap.get(self, root: Root) -> Ref {

@@ -15,14 +15,15 @@ pub data Candidate {
   cells: Cells,  // What it takes up in ordinary memory
   writes: Writes,
   is_on_probation: Bool,
+  is_held_ready: Bool = false,
 }
 
 // What's kept includes those that come back. The leaving are in the order that they should go,
 // which decides who gets the store's last gaps.
 pub data Choice { keeping: List<Candidate> = [], leaving: List<Candidate> = [] }
 
-// Keeps what's busy or on probation, as far as it fits in `room` cells. Those with the fewest
-// writes per byte leave first, and of those that tie, the earliest in the list.
+// Keeps what's busy, ready or on probation, as far as it fits in `room` cells. Those with the
+// fewest writes per byte leave first, and of those that tie, the earliest in the list.
 pub fn choose(candidates: [Candidate], room: Size, busy_writes: Int) -> Choice {
   claim result.keeping.sum(kept => kept.cells) <= room
   claim every kept in result.keeping { deserves_room(kept, room, busy_writes) }
@@ -54,7 +55,7 @@ pub fn choose(candidates: [Candidate], room: Size, busy_writes: Int) -> Choice {
     each.standing is :away or result.keeping.has(each) or result.leaving.has(each)
   }
 
-  // Unless memory is short, all that's busy or on probation is kept or brought back.
+  // Unless memory is short, all that's busy, ready or on probation is kept or brought back.
   claim if wanted_cells(candidates, room, busy_writes) <= room {
     (every each in candidates {
       if deserves_room(each, room, busy_writes) { result.keeping.has(each) }
@@ -216,7 +217,7 @@ fn busiest(candidates: [Candidate]) -> Candidate? {
 // One that's larger than all the room has to go anyway, so it mustn't push the others out.
 fn is_contender(candidate: Candidate, room: Size, busy_writes: Int) -> Bool {
   is_quiet = not candidate.is_on_probation and candidate.writes.recent() < busy_writes
-  not is_quiet and candidate.cells <= room
+  (candidate.is_held_ready or not is_quiet) and candidate.cells <= room
 }
 
 // Fills the room from the end of the ranking.
@@ -341,7 +342,8 @@ spec fn recent_writes(candidate: Candidate) -> Int {
 }
 
 spec fn deserves_room(candidate: Candidate, room: Int, busy_writes: Int) -> Bool {
-  (candidate.is_on_probation or recent_writes(candidate) >= busy_writes) and candidate.cells <= room
+  (candidate.is_on_probation or candidate.is_held_ready or recent_writes(candidate) >= busy_writes)
+    and candidate.cells <= room
 }
 
 spec fn wanted_cells(candidates: [Candidate], room: Int, busy_writes: Int) -> Int {

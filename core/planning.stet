@@ -151,6 +151,7 @@ fn Heap.candidates(self, live: Bitmap) -> List<Candidate> {
   spec is_ready = @is_intact() and @are_residents(live)
   claim if is_ready { @are_candidates(result) }
 
+  ready = @ready_links()
   var candidates = List<Candidate>()
   for at, writes in @fragile_writes {
     invariant every each in candidates { each.standing is :away and not _rest.has(u32(each.at)) }
@@ -169,7 +170,10 @@ fn Heap.candidates(self, live: Bitmap) -> List<Candidate> {
 
     invariant if is_ready { @are_candidates(candidates) }
 
-    candidates.push(@candidate(@guests.at(number).at, :guest(number)))
+    guest = @guests.at(number)
+    candidates.push(
+      @candidate(guest.at, :guest(number), ready.has(Link.fragile(guest.home).pack()))
+    )
   }
 
   var at = live.next_set(0, live.size)
@@ -178,7 +182,7 @@ fn Heap.candidates(self, live: Bitmap) -> List<Candidate> {
     invariant every each in candidates { each.standing is not :resident or each.at < at }
     invariant if is_ready { @are_candidates(candidates) and @starts_an_object(live, at) }
 
-    resident = @candidate(at, :resident)
+    resident = @candidate(at, :resident, ready.has(Link.ordinary(at).pack()))
     prove if is_ready { @describes(resident) }
     candidates.push(resident)
     at = live.next_set(at + resident.cells, live.size)
@@ -190,13 +194,30 @@ fn Heap.candidates(self, live: Bitmap) -> List<Candidate> {
   candidates
 }
 
-inline fn Heap.candidate(self, at: Address, standing: placement.Standing) -> Candidate {
+// Returns the links to the objects that placement has to treat as ready.
+fn Heap.ready_links(self) -> Set<u32> {
+  var links = Set<u32>()
+  if @settings.policy is :by_age { return links }
+  for held in @roots.entries {
+    if held.is_ready { links.add(held.link) }
+  }
+
+  links
+}
+
+inline fn Heap.candidate(
+  self,
+  at: Address,
+  standing: placement.Standing,
+  is_held_ready: Bool,
+) -> Candidate {
   Candidate {
     at,
     standing,
     cells: u32(@ordinary_shape(at).ordinary_cells()),
     writes: Writes.load(@ordinary, at * cell_size),
     is_on_probation: at >= @probation_start,
+    is_held_ready,
   }
 }
 

@@ -63,14 +63,17 @@ type Misuse = released | release_twice | past_bytes | past_links | read_past_lin
 test "each misuse panics" {
   sim.allow_panics(1)
   misuse = each(Misuse.all)
-  is_slot_reused = each(false, true)
-  expect tasks.isolated(() => commit(misuse, is_slot_reused)) fails tasks.StopReport { .. }
-  expect tasks.isolated(() => commit(none, is_slot_reused)) succeeds
+  (is_ready, is_slot_reused) = (each(false, true), each(false, true))
+  expect tasks.isolated(() => commit(misuse, is_ready, is_slot_reused)) fails tasks.StopReport {
+    ..,
+  }
+
+  expect tasks.isolated(() => commit(none, is_ready, is_slot_reused)) succeeds
 }
 
-fn commit(misuse: Misuse?, is_slot_reused: Bool) {
+fn commit(misuse: Misuse?, is_ready: Bool, is_slot_reused: Bool) {
   var heap = small_heap()
-  root = heap.hold(heap.allocate())
+  root = if is_ready { heap.hold_ready(heap.allocate()) } else { heap.hold(heap.allocate()) }
   heap.release(root)
   current = heap.allocate(links: 1, bytes: 4)
   if is_slot_reused { _ = heap.hold(current) }
@@ -84,7 +87,18 @@ fn commit(misuse: Misuse?, is_slot_reused: Bool) {
 }
 
 type Outdating = allocation | refusal | collection | full_collection
-type Use = bytes | write | write_nothing | link | link_count | set_link | target | place | hold
+
+type Use =
+  | bytes
+  | write
+  | write_nothing
+  | link
+  | link_count
+  | set_link
+  | target
+  | place
+  | hold
+  | hold_ready
 
 test "every use of a Ref panics once it's out of date, even if its object hasn't moved" {
   sim.allow_panics(1)
@@ -115,6 +129,7 @@ fn use_ref(use: Use, after: Outdating?) {
     :target => heap.set_link(heap.get(root), 0, ref)
     :place => _ = heap.place(ref)
     :hold => _ = heap.hold(ref)
+    :hold_ready => _ = heap.hold_ready(ref)
   }
 }
 
