@@ -451,8 +451,9 @@ pub fn Heap.hold(edit self, object: Ref) -> Root {
   Root { index: @roots.add(Held { link: object.link, serial: @roots_made }), serial: @roots_made }
 }
 
-// Like `hold`, but while this Root is held, being quiet doesn't send the object to the store. When
-// ordinary memory is short, it still takes its turn to leave by its writes per byte.
+// Like `hold`, but while this Root is held, being quiet doesn't send the object to the store, and
+// if it's there, the next collection brings it back. When ordinary memory is short, it still gets
+// room by its writes per byte, as a busy object does.
 pub fn Heap.hold_ready(edit self, object: Ref) -> Root {
   require @is_current(object)
 

@@ -8,7 +8,7 @@ type Plan {
   returning: List<Candidate> = [],
   turned_away: List<Shape> = [],  // Those that were to leave, but found no gap in the store
 
-  // Whether those take room that a busy object was to come back to, or over half of the nursery
+  // Whether those take room that an object was to come back to, or over half of the nursery
   is_crowded: Bool = false,
 }
 
@@ -157,9 +157,16 @@ fn Heap.candidates(self, live: Bitmap) -> List<Candidate> {
     invariant every each in candidates { each.standing is :away and not _rest.has(u32(each.at)) }
     invariant if is_ready { @are_candidates(candidates) }
 
-    if writes.recent() < @settings.busy_writes { continue }
-    cells = u32(Shape.load(@store.bytes, fragile_body(at)).ordinary_cells())
-    candidates.push(Candidate { at, standing: :away, cells, writes, is_on_probation: false })
+    if writes.recent() < @settings.busy_writes or ready.has(Link.fragile(at).pack()) { continue }
+    candidates.push(@stored_candidate(at, writes, is_held_ready: false))
+  }
+
+  // A link to a guest leads to its home too, but the guests are listed next.
+  for link in ready {
+    :fragile(at) = Link.unpack(link) else continue
+    if @locate_from_home(at).place is :ordinary { continue }
+    writes = @fragile_writes.get(u32(at)) else Writes {}
+    candidates.push(@stored_candidate(at, writes, is_held_ready: true))
   }
 
   for turn, number in @guests.numbers {
@@ -219,6 +226,16 @@ inline fn Heap.candidate(
     is_on_probation: at >= @probation_start,
     is_held_ready,
   }
+}
+
+inline fn Heap.stored_candidate(
+  self,
+  at: Address,
+  writes: Writes,
+  is_held_ready: Bool,
+) -> Candidate {
+  cells = u32(Shape.load(@store.bytes, fragile_body(at)).ordinary_cells())
+  Candidate { at, standing: :away, cells, writes, is_on_probation: false, is_held_ready }
 }
 
 inline fn Heap.ordinary_shape(self, at: Address) -> Shape {

@@ -1,5 +1,5 @@
 // Objects that are held ready, against counts that were worked out by hand.
-import fragile { Heap, Place, Ref, Root, Settings }
+import fragile { Heap, Place, Policy, Ref, Root, Settings }
 
 // Survivors have room for 512 bytes.
 const small = Settings { ordinary_bytes: 1024, fragile_bytes: 4096 }
@@ -100,4 +100,128 @@ test "placement by age ignores readiness" {
 
   expect comparison.by_writes.wear.total().line_writes == 0
   expect comparison.by_age.wear.total().line_writes == 1002
+}
+
+// The board has one score, and is held in the usual way.
+fn heap_with_stored_board(settings: Settings = small) -> (Heap, Root) {
+  var heap = Heap.new(settings)
+  board = heap.hold(heap.new_board())
+  heap.write_scores(board, 1)
+  heap.collect_times(5)
+  expect heap.place_of(board) == :fragile and heap.line_writes() == 2
+  (heap, board)
+}
+
+test "a ready board comes back at the next collection, and stays until its last ready Root goes" {
+  var (heap, board) = heap_with_stored_board()
+  ref = heap.get(board)
+  first = heap.hold_ready(ref)
+  expect heap.is_current(ref) and heap.place(ref) == :fragile and heap.line_writes() == 2
+
+  for collections in [1, 20] {
+    heap.collect_times(collections)
+    expect heap.place_of(board) == :ordinary and heap.score(board) == 1
+    expect heap.report().activity.brought_back.objects == 1 and heap.line_writes() == 3
+  }
+
+  second = heap.hold_ready(heap.get(board))
+  heap.release(first)
+  heap.collect()
+  expect heap.place_of(board) == :ordinary
+
+  guest = heap.get(board)
+  heap.release(second)
+  expect heap.is_current(guest) and heap.place(guest) == :ordinary and heap.line_writes() == 3
+  heap.collect()
+  expect heap.place_of(board) == :fragile and heap.line_writes() == 4
+}
+
+test "a board comes back once, however many ready Roots and recent writes it has" {
+  var (heap, board) = heap_with_stored_board()
+  scores = each(0, 3, 4)
+  heap.write_scores(board, scores)
+  for _ in 0..each(1, 3) { _ = heap.hold_ready(heap.get(board)) }
+  if each(false, true) { heap.collect_all() } else { heap.collect() }
+
+  report = heap.report()
+  expect report.activity.brought_back.objects == 1 and report.ordinary_bytes_used == 128
+  expect heap.line_writes() == 3 + scores
+}
+
+test "a board that comes back for being ready starts a new probation" {
+  var (heap, board) = heap_with_stored_board()
+  ready = heap.hold_ready(heap.get(board))
+  heap.collect()
+  heap.release(ready)
+  heap.collect_times(3)
+  expect heap.place_of(board) == :ordinary
+  heap.collect()
+  expect heap.place_of(board) == :fragile
+}
+
+test "a board stays in the store if it's released before a collection, or placement is by age" {
+  policy = each(Policy.all)
+  var (heap, board) = heap_with_stored_board(Settings { ..small, policy })
+  ready = heap.hold_ready(heap.get(board))
+  if policy is :by_writes { heap.release(ready) }
+  heap.collect()
+  expect heap.place_of(board) == :fragile and heap.line_writes() == 2
+}
+
+test "when memory is short a ready board makes way by its writes per byte, and then comes back" {
+  var heap = Heap.new(small)
+  (other, board) = (heap.hold(heap.new_board()), heap.hold_ready(heap.new_board()))
+  heap.collect()
+  (scores, places) = each((4, [Place.ordinary, :fragile]), (6, [Place.fragile, :ordinary]))
+  heap.write_scores(other, 5)
+  heap.write_scores(board, scores)
+
+  // This leaves room for one of the two, and is then garbage.
+  _ = heap.allocate(bytes: 880)
+  expect [heap.place_of(other), heap.place_of(board)] == places
+  heap.collect()
+  expect heap.place_of(board) == :ordinary
+}
+
+// This is the open question in NOTES.md.
+test "readiness doesn't settle a tie, so an unwritten board waits for newer survivors to leave" {
+  var heap = Heap.new(small)
+  board = heap.hold_ready(heap.new_board())
+  for _ in 0..4 { _ = heap.hold(heap.new_board()) }
+  for _ in 0..4 {
+    heap.collect()
+    expect heap.place_of(board) == :fragile
+  }
+
+  heap.collect()
+  expect heap.place_of(board) == :ordinary
+}
+
+test "more ready boards than fit are all allocated, and don't take turns" {
+  var heap = Heap.new(small)
+  boards = List.filled_by(30, _ => heap.hold_ready(heap.new_board()))
+  heap.collect()
+  line_writes = heap.line_writes()
+  heap.collect_times(20)
+  expect boards.count(board => heap.place_of(board) is :ordinary) == 4
+  expect heap.line_writes() == line_writes
+}
+
+test "a ready object that's larger than the survivors' share stays out, and pushes out no other" {
+  var heap = Heap.new(small)
+  board = heap.hold_ready(heap.new_board())
+  large = heap.hold_ready(heap.allocate(bytes: each(497, 2000)))
+  heap.write_scores(large, 100)
+  heap.collect_times(10)
+  expect heap.place_of(board) == :ordinary and heap.place_of(large) == :fragile
+  expect heap.report().activity.brought_back.objects == 0
+}
+
+test "a worn-out store keeps its ready board" {
+  var (heap, board) = heap_with_stored_board(Settings { ..small, endurance: 2 })
+  expect heap.write_scores(board, 2) fails :worn_out
+  ready = heap.hold_ready(heap.get(board))
+  heap.collect()
+  heap.collect_all()
+  expect heap.place_of(ready) == :fragile and heap.score(ready) == 1 and heap.line_writes() == 3
 }

@@ -38,6 +38,17 @@ test "quiet pages that fit no gap don't keep a busy counter in a store that's mo
   expect heap.report().wear.program.writes == 200
 }
 
+test "nor do they keep a ready object there, though it's never written" {
+  var (heap, board) = heap_with_small_gaps()
+  for _ in 0..2 { _ = heap.keep(256) }
+  for _ in 0..2 { heap.collect() }
+  ready = heap.hold_ready(heap.get(board))
+  heap.collect()
+  expect heap.report().activity.compactions == 1 and heap.place(heap.get(ready)) == :fragile
+  heap.collect()
+  expect heap.place(heap.get(ready)) == :ordinary
+}
+
 test "the gaps are left alone while nothing is kept out, and half of the nursery is free" {
   var (heap, _) = heap_with_small_gaps()
   (size, compactions) = each((768, 0), (784, 1))
