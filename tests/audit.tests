@@ -2,7 +2,7 @@
 // against the rules in README.md and NOTES.md.
 import fragile { Movement, Place, Report, Settings, Tally }
 import random
-import ./twin { Event, Twin }
+import ./twin { Event, Hold, Twin }
 
 test "every collection places by the rules, and the wear adds up" (seed: u32) {
   var rng = random.new(seed)
@@ -15,7 +15,7 @@ test "every collection places by the rules, and the wear adds up" (seed: u32) {
     policy: if rng.below(5) == 0 { :by_age } else { :by_writes },
   }
 
-  var audit = Audit { settings, twin: Twin.new(settings) }
+  var audit = Audit { settings, twin: Twin.new(settings, ready_one_in: each(none, some(3))) }
   for _ in 0..300 { audit.step(edit rng) }
 }
 
@@ -122,7 +122,9 @@ fn Audit.check_placement(self, places: Map<Int, Place>, wanted: Int) {
     history = @histories[id]
     age = @collections - (history.arrived else @collections)
     is_on_probation = history.place is :ordinary and age < @settings.probation
-    if history.size > room or not (is_on_probation or @recent(id) >= @settings.busy_writes) {
+    is_ready = @twin.is_ready(id) and @settings.policy is :by_writes
+    is_busy = @recent(id) >= @settings.busy_writes
+    if history.size > room or not (is_on_probation or is_ready or is_busy) {
       expect place == :fragile
     } else if place is :ordinary {
       kept.push(id)
@@ -204,7 +206,7 @@ fn Audit.note_collection(edit self, places: Map<Int, Place>) {
     history.place = place
     if place is :fragile and not history.has_been_out {
       history.has_been_out = true
-      @twin.pinned.push((id, @twin.heap.hold(refs[id])))
+      @twin.pinned.push(Hold { id, root: @twin.heap.hold(refs[id]) })
     }
   }
 

@@ -111,7 +111,7 @@ test "if there isn't room for all that turned busy, the most writes per byte com
   expect heap.places([roots[busier], roots[1 - busier]]) == [:ordinary, :fragile]
 }
 
-// A plain model of placement, written from NOTES.md. Nothing is released and each collection is a
+// A plain model of placement, written from NOTES.md. No page is dropped and each collection is a
 // full one, so the store fills from its start, and its only gap is what's left at the end.
 data Page {
   root: Root,
@@ -119,11 +119,13 @@ data Page {
   place: Place = :ordinary,
   has_home: Bool = false,
   is_new: Bool = true,
+  ready: Root? = none,
   writes: [Int; 2] = [0, 0],  // In this period and the last
 }
 
 fn Page.density(self) -> F64 { F64(@writes.sum()) / F64(@size) }
-fn Page.deserves_room(self) -> Bool { @size <= 512 and (@is_new or @writes.sum() >= 3) }
+fn Page.is_busy_or_ready(self) -> Bool { @writes.sum() >= 3 or @ready is not none }
+fn Page.deserves_room(self) -> Bool { @size <= 512 and (@is_new or @is_busy_or_ready()) }
 
 test "a store that fills up takes objects in the order that the rules give" (seed: u32) {
   var rng = random.new(seed), pages = List<Page>()
@@ -131,6 +133,7 @@ test "a store that fills up takes objects in the order that the rules give" (see
 
   // If pages keep arriving, those that are turned away soon take all of the survivors' room.
   stops_when_full = each(false, true)
+  holds_ready = each(false, true)
   for _ in 0..30 {
     for _ in 0..rng.below(4) {
       if stops_when_full and pages.sum(page => page.size) > heap.settings.fragile_bytes { break }
@@ -145,10 +148,19 @@ test "a store that fills up takes objects in the order that the rules give" (see
       heap.scribble(page.root, page.writes[0])
     }
 
+    for edit page in pages {
+      if not holds_ready or rng.below(4) != 0 { continue }
+      if page.ready.take() is some(ready) {
+        heap.release(ready)
+      } else {
+        page.ready = heap.hold_ready(heap.get(page.root))
+      }
+    }
+
     // NOTES.md doesn't say which of two pages with homes goes first, so their ties are broken here.
     for id in 0..pages.size {
       while pages[id].has_home
-          and pages[id].writes.sum() >= 3
+          and pages[id].is_busy_or_ready()
           and pages[..id].any(other => other.has_home and other.density() == pages[id].density()) {
         pages[id].writes[0] += 1
         heap.scribble(pages[id].root, 1)
@@ -162,14 +174,15 @@ test "a store that fills up takes objects in the order that the rules give" (see
   }
 }
 
-// A busy page that has been in the store isn't there now if the survivors have room to spare for
-// it.
-// The one excuse is rule 4: another with as many writes per byte has just been pushed out.
+// A busy or ready page that has been in the store isn't there now if the survivors have room to
+// spare for it. The one excuse is rule 4: another with as many writes per byte has just been pushed
+// out.
 fn expect_no_wasted_room(heap: Heap, before: [Page]) {
   spare = 512 - heap.report().ordinary_bytes_used
-  out = before.filter(
-    page => heap.place(heap.get(page.root)) is :fragile and page.writes.sum() >= 3
-  )
+  out = before.filter(page => {
+    heap.place(heap.get(page.root)) is :fragile and (page.is_new or page.is_busy_or_ready())
+  })
+
   for page in out.filter(page => page.has_home and page.size <= spare) {
     expect out.any(other => {
       other != page and other.place is :ordinary and other.density() >= page.density()

@@ -22,7 +22,9 @@ test "a store places as if it had no endurance, wears out on time, and then lose
     spare_lines: rng.below(each(3, 100)),
   }
 
-  var twin = Twin.new(settings), lasting = Twin.new(Settings { ..settings, endurance: none })
+  ready_one_in = each(none, some(3))
+  var twin = Twin.new(settings, ready_one_in)
+  var lasting = Twin.new(Settings { ..settings, endurance: none }, ready_one_in)
   for _ in 0..400 {
     if twin.is_worn_out() {
       step_worn_out(edit twin, edit rng)

@@ -197,6 +197,17 @@ test "readiness doesn't settle a tie, so an unwritten board waits for newer surv
   expect heap.place_of(board) == :ordinary
 }
 
+test "a ready board that would fit waits a collection, if a survivor that ties with it has to go" {
+  var (heap, board) = heap_with_stored_board()
+  _ = heap.hold_ready(heap.get(board))
+  pages = List.filled_by(3, _ => heap.hold(heap.allocate(bytes: 176)))
+  heap.collect()
+  expect heap.report().ordinary_bytes_used == 384
+  expect heap.place_of(pages[0]) == :fragile and heap.place_of(board) == :fragile
+  heap.collect()
+  expect heap.place_of(board) == :ordinary
+}
+
 test "more ready boards than fit are all allocated, and don't take turns" {
   var heap = Heap.new(small)
   boards = List.filled_by(30, _ => heap.hold_ready(heap.new_board()))

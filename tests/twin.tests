@@ -12,9 +12,15 @@ pub fn Object.ordinary_size(self) -> Int { (8 + @body_size()).round_up(16) }
 pub data Twin {
   heap: Heap,
   objects: List<Object> = [],
-  roots: List<(Int, Root)> = [],
-  pinned: List<(Int, Root)> = [],  // Roots that no step releases
+  roots: List<Hold> = [],
+  pinned: List<Hold> = [],  // Roots that no step releases
+
+  // One Root in so many is a ready one. That draws no random number, so it changes no step.
+  ready_one_in: Int? = none,
+  holds_made: Int = 0,
 }
+
+pub data Hold { id: Int, root: Root, is_ready: Bool = false }
 
 // What a step did. A new object's first contents count as part of making it.
 pub type Event =
@@ -24,13 +30,24 @@ pub type Event =
   | collected_all
   | nothing_written
 
-pub fn Twin.new(settings: Settings) -> Twin { Twin { heap: Heap.new(settings) } }
+pub fn Twin.new(settings: Settings, ready_one_in: Int? = none) -> Twin {
+  Twin { heap: Heap.new(settings), ready_one_in }
+}
+
+pub fn Twin.is_ready(self, id: Int) -> Bool { @roots.any(hold => hold.id == id and hold.is_ready) }
+
+fn Twin.hold(edit self, id: Int, ref: Ref) {
+  @holds_made += 1
+  is_ready = @ready_one_in is some(count) and @holds_made % count == 0
+  root = if is_ready { @heap.hold_ready(ref) } else { @heap.hold(ref) }
+  @roots.push(Hold { id, root, is_ready })
+}
 
 // Walks the heap and the model together, and expects the same objects with the same links. Returns
 // each reachable object's Ref, by its place in the model.
 pub fn Twin.reachable(self) -> Map<Int, Ref> {
   var found = Map<Int, Ref>()
-  var pending = (@roots + @pinned).map(((id, root)) => (id, @heap.get(root)))
+  var pending = (@roots + @pinned).map(hold => (hold.id, @heap.get(hold.root)))
   while pending.pop() is some((id, ref)) {
     if found.get(id) is some(known) {
       expect known == ref
@@ -66,8 +83,8 @@ pub fn Twin.step(edit self, edit rng: random.Rng) -> Event {
     25..=49 => return @write(id, ref, edit rng)
     50..=74 => return @set_link(id, ref, (live.key_at(other), live.value_at(other)), edit rng)
     75..=78 => return @set_link(id, ref, none, edit rng)
-    79..=81 => @roots.push((live.key_at(other), @heap.hold(live.value_at(other))))
-    82..=95 => @heap.release(@roots.swap_remove(rng.below(@roots.size)).1)
+    79..=81 => @hold(live.key_at(other), live.value_at(other))
+    82..=95 => @heap.release(@roots.swap_remove(rng.below(@roots.size)).root)
     96 => {
       @heap.collect_all()
       return :collected_all
@@ -97,7 +114,7 @@ fn Twin.allocate(edit self, edit rng: random.Rng) -> Event {
   }
 
   expect due is none
-  @roots.push((@objects.size, @heap.hold(ref)))
+  @hold(@objects.size, ref)
   @objects.push(object)
   _ = @write(@objects.size - 1, ref, edit rng)
   :made(@objects.size - 1)
