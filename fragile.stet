@@ -104,7 +104,7 @@ Ref is Equal
 pub type Root { index: Size, serial: Int }
 
 // No two roots get the same serial, so one that's been released can't be taken for its successor.
-type Held { serial: Int, link: u32, is_ready: Bool = false }
+type Held { link: u32, serial: Int }
 
 // Carries a link of the fragile object `owner` to an object in ordinary memory. A collection
 // updates the bridge as the target slides, and only repairs the link once the target has moved out.
@@ -148,6 +148,7 @@ pub type Heap {
   fragile_writes: Map<u32, Writes> = Map(),
 
   roots: Pool<Held> = Pool.new(),
+  ready_roots: Set<Root> = Set(),  // Listed apart, so that finding them doesn't take all the roots
   roots_made: Int = 0,
   era: Int = 0,  // A Ref is current if it has this number.
 
@@ -458,7 +459,7 @@ pub fn Heap.hold_ready(edit self, object: Ref) -> Root {
   require @is_current(object)
 
   root = @hold(object)
-  @roots.at(root.index).is_ready = true
+  @ready_roots.add(root)
   root
 }
 
@@ -479,6 +480,9 @@ pub fn Heap.release(edit self, root: Root) {
   }
 
   @roots.remove(root.index)
+
+  // Most work holds nothing ready, and needn't hash the Root.
+  if not @ready_roots.is_empty() { @ready_roots.swap_remove(root) }
 }
 
 pub fn Heap.is_held(self, root: Root) -> Bool {

@@ -157,7 +157,7 @@ fn Heap.candidates(self, live: Bitmap) -> List<Candidate> {
     invariant every each in candidates { each.standing is :away and not _rest.has(u32(each.at)) }
     invariant if is_ready { @are_candidates(candidates) }
 
-    if writes.recent() < @settings.busy_writes or ready.has(Link.fragile(at).pack()) { continue }
+    if writes.recent() < @settings.busy_writes or is_among(:fragile(at), ready) { continue }
     candidates.push(@stored_candidate(at, writes, is_held_ready: false))
   }
 
@@ -178,9 +178,7 @@ fn Heap.candidates(self, live: Bitmap) -> List<Candidate> {
     invariant if is_ready { @are_candidates(candidates) }
 
     guest = @guests.at(number)
-    candidates.push(
-      @candidate(guest.at, :guest(number), ready.has(Link.fragile(guest.home).pack()))
-    )
+    candidates.push(@candidate(guest.at, :guest(number), is_among(:fragile(guest.home), ready)))
   }
 
   var at = live.next_set(0, live.size)
@@ -189,7 +187,7 @@ fn Heap.candidates(self, live: Bitmap) -> List<Candidate> {
     invariant every each in candidates { each.standing is not :resident or each.at < at }
     invariant if is_ready { @are_candidates(candidates) and @starts_an_object(live, at) }
 
-    resident = @candidate(at, :resident, ready.has(Link.ordinary(at).pack()))
+    resident = @candidate(at, :resident, is_among(:ordinary(at), ready))
     prove if is_ready { @describes(resident) }
     candidates.push(resident)
     at = live.next_set(at + resident.cells, live.size)
@@ -205,11 +203,13 @@ fn Heap.candidates(self, live: Bitmap) -> List<Candidate> {
 fn Heap.ready_links(self) -> Set<u32> {
   var links = Set<u32>()
   if @settings.policy is :by_age { return links }
-  for held in @roots.entries {
-    if held.is_ready { links.add(held.link) }
-  }
-
+  for root in @ready_roots { links.add(@get(root).link) }
   links
+}
+
+// Most work holds nothing ready, and needn't hash a link for each survivor.
+inline fn is_among(link: Link, links: Set<u32>) -> Bool {
+  not links.is_empty() and links.has(link.pack())
 }
 
 inline fn Heap.candidate(

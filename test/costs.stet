@@ -8,6 +8,7 @@ const allowed_ratio = 10
 fn main() -> u8 {
   passed = [
     check("roots that were released", released_roots),
+    check("objects that were held ready", once_ready),
     check("links whose target has moved out", repaired_links),
     check("objects that came back and left again", departed_guests),
     check("objects that came back and died", dead_guests),
@@ -54,6 +55,15 @@ fn released_roots(count: Size) -> Heap {
   var heap = new_heap()
   object = make(edit heap)
   roots = List.filled_by(count, _ => heap.hold(object))
+  for root in roots[..count - 1] { heap.release(root) }
+  settle(edit heap)
+  heap
+}
+
+fn once_ready(count: Size) -> Heap {
+  var heap = new_heap()
+  roots = List.filled_by(count, _ => heap.hold_ready(make(edit heap)))
+  settle(edit heap)
   for root in roots[..count - 1] { heap.release(root) }
   settle(edit heap)
   heap

@@ -9,6 +9,7 @@ fn main() {
   run("writes to more busy objects than fit", 1 << 30, 10_000_000, crowd)
   run("requests beside a million links to one counter", 1 << 30, 5_000_000, shared_counter)
   run("replacements in a store that's 90% full", 1 << 28, 300_000, nearly_full)
+  run("more ready objects than fit", 1 << 28, 1_000_000, all_ready)
 }
 
 fn run(name: Str, fragile_bytes: Size, count: Size, load: fn(edit Heap, Size) fails Refusal) {
@@ -122,4 +123,23 @@ fn nearly_full(edit heap: Heap, count: Size) {
   }
 
   for index in 0..size { check(number_in(heap, item_at(heap, table, index)) == index) }
+}
+
+// Each takes 32 bytes, so the survivors' share holds 65,536. Once that's full, nothing more moves.
+fn all_ready(edit heap: Heap, count: Size) {
+  roots = List.filled_by(count, number => {
+    object = make(edit heap, 0, 8)
+    set_number(edit heap, object, number)
+    heap.hold(object)
+  })
+
+  for _ in 0..5 { heap.collect() }
+  for root in roots { _ = heap.hold_ready(heap.get(root)) }
+  for _ in 0..5 {
+    heap.collect()
+    activity = heap.report().activity
+    check(activity.moved_out.objects == count and activity.brought_back.objects == 65_536)
+  }
+
+  for number, root in roots { check(number_in(heap, heap.get(root)) == number) }
 }
