@@ -154,7 +154,10 @@ fn Heap.candidates(self, live: Bitmap) -> List<Candidate> {
   ready = @ready_links()
   var candidates = List<Candidate>()
   for at, writes in @fragile_writes {
-    invariant every each in candidates { each.standing is :away and not _rest.has(u32(each.at)) }
+    invariant every each in candidates {
+      each.standing is :away and not _rest.has(u32(each.at)) and not ready.has(u32(each.at * 4 + 2))
+    }
+
     invariant if is_ready { @are_candidates(candidates) }
 
     if writes.recent() < @settings.busy_writes or is_among(:fragile(at), ready) { continue }
@@ -163,6 +166,12 @@ fn Heap.candidates(self, live: Bitmap) -> List<Candidate> {
 
   // A link to a guest leads to its home too, but the guests are listed next.
   for link in ready {
+    invariant every each in candidates {
+      each.standing is :away and not _rest.has(u32(each.at * 4 + 2))
+    }
+
+    invariant if is_ready { @are_candidates(candidates) }
+
     :fragile(at) = Link.unpack(link) else continue
     if @locate_from_home(at).place is :ordinary { continue }
     writes = @fragile_writes.get(u32(at)) else Writes {}
@@ -201,6 +210,8 @@ fn Heap.candidates(self, live: Bitmap) -> List<Candidate> {
 
 // Returns the links to the objects that placement has to treat as ready.
 fn Heap.ready_links(self) -> Set<u32> {
+  claim if @is_intact() { every link in result { @model.find(link) is not none } }
+
   var links = Set<u32>()
   if @settings.policy is :by_age { return links }
   for root in @ready_roots { links.add(@get(root).link) }
