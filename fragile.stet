@@ -180,13 +180,19 @@ pub type Heap {
 
   claim every pub method { @store.endurance == old @store.endurance }
 
+  // Nothing else makes a Root ready, or stops it being so.
+  claim every pub method except [hold_ready, release] { identical(@ready_roots, old @ready_roots) }
+  claim every pub method {
+    if (old self).has_made_its_ready_roots() { @has_made_its_ready_roots() }
+  }
+
   // Those that take a Ref claim this too, given that it's one of this heap's.
   claim every pub method except [hold, hold_ready, write, set_link] {
     if (old self).is_sound() { @is_sound() }
   }
 
 pub fn Heap.new(settings: Settings) -> Heap {
-  claim result.is_sound()
+  claim result.is_sound() and result.ready_roots.is_empty()
   claim result.store.endurance == settings.endurance and not result.store.is_worn_out
   claim result.store.spares_left == settings.spare_lines
 
@@ -447,6 +453,8 @@ pub fn Heap.hold(edit self, object: Ref) -> Root {
 
   // It can't be a Root that was released, since those have lower serials.
   claim result.serial == @roots_made > old @roots_made
+  claim @has_only_changed_roots(old self)
+  claim if (old self).has_made_its_ready_roots() { not @ready_roots.has(result) }
 
   @roots_made += 1
   Root { index: @roots.add(Held { link: object.link, serial: @roots_made }), serial: @roots_made }
@@ -457,6 +465,16 @@ pub fn Heap.hold(edit self, object: Ref) -> Root {
 // room by its writes per byte, as a busy object does.
 pub fn Heap.hold_ready(edit self, object: Ref) -> Root {
   require @is_current(object)
+  claim if (old self).id_of(object) is some(id) { @is_sound() and @id_held_by(result) == id }
+  claim every other: Root {
+    other == result or @id_held_by(other) == (old self).id_held_by(other)
+  }
+
+  claim result.serial == @roots_made > old @roots_made
+  claim @has_only_changed_roots(old self)
+  claim every other: Root {
+    @ready_roots.has(other) == (other == result or (old @ready_roots).has(other))
+  }
 
   root = @hold(object)
   @ready_roots.add(root)
@@ -477,6 +495,11 @@ pub fn Heap.release(edit self, root: Root) {
   claim identical(@model, old @model) and not @is_held(root)
   claim every other: Root {
     other == root or @id_held_by(other) == (old self).id_held_by(other)
+  }
+
+  claim @has_only_changed_roots(old self)
+  claim every other: Root {
+    @ready_roots.has(other) == (other != root and (old @ready_roots).has(other))
   }
 
   @roots.remove(root.index)

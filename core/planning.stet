@@ -210,7 +210,9 @@ fn Heap.candidates(self, live: Bitmap) -> List<Candidate> {
 
 // Returns the links to the objects that placement has to treat as ready.
 fn Heap.ready_links(self) -> Set<u32> {
-  claim if @is_intact() { every link in result { @model.find(link) is not none } }
+  claim if @is_intact() {
+    every link in result { @model.find(link) is not none }
+  }
 
   var links = Set<u32>()
   if @settings.policy is :by_age { return links }

@@ -157,6 +157,21 @@ spec fn Heap.id_held_by(self, root: Root) -> Int? {
   }
 }
 
+// So a new Root isn't ready by accident.
+spec fn Heap.has_made_its_ready_roots(self) -> Bool {
+  every root in @ready_roots { root.serial <= @roots_made }
+}
+
+// Nothing has moved or been written, and every Ref is as current as it was.
+spec fn Heap.has_only_changed_roots(self, before: Heap) -> Bool {
+  identical(self, Heap {
+    ..before,
+    roots: @roots,
+    ready_roots: @ready_roots,
+    roots_made: @roots_made,
+  })
+}
+
 spec fn is_spot_of(spot: Spot, site: Site) -> Bool {
   if site.at is some(at) { return spot.place is :ordinary and spot.body == at * 16 + 8 }
   site.home is some(home) and spot.place is :fragile and spot.body == home * 16
