@@ -346,7 +346,7 @@ spec fn deserves_room(candidate: Candidate, room: Int, busy_writes: Int) -> Bool
     and candidate.cells <= room
 }
 
-spec fn wanted_cells(candidates: [Candidate], room: Int, busy_writes: Int) -> Int {
+pub spec fn wanted_cells(candidates: [Candidate], room: Int, busy_writes: Int) -> Int {
   candidates.sum(each => if deserves_room(each, room, busy_writes) { Int(each.cells) } else { 0 })
 }
 

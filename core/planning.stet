@@ -22,6 +22,30 @@ fn Heap.plan(edit self, take live: Bitmap, wanted: Size) -> Plan {
   claim identical(self, Heap { ..old self, space: @space })
   claim if is_ready { @is_settled() and @can_carry_out(result) }
 
+  // Unless memory is short, a ready object only leaves if it's larger than the survivors' room.
+  spec share = (old self).room_for_survivors(wanted)
+  spec has_room = placement.wanted_cells(
+    (old self).candidates(old live),
+    share,
+    old @settings.busy_writes,
+  ) <= share
+  claim if is_ready and has_room {
+    every departure in result.departures {
+      if @counts_as_ready(@model.occupant(departure.object.at)) { departure.object.cells > share }
+    }
+  }
+
+  // And if the store turns nothing away, each that's there and isn't that large comes back.
+  claim if is_ready and has_room and result.turned_away.is_empty() {
+    every id in 0..@model.sites.size {
+      if @counts_as_ready(id)
+          and @model.site(id).at is none
+          and @model.object(id).ordinary_cells() <= share {
+        any object in result.returning { @model.site(id).home == object.at }
+      }
+    }
+  }
+
   nursery = (@ordinary_cells() * @settings.nursery_percent).ceil_div(100)
   room = @ordinary_cells() - max(nursery, wanted)
   candidates = @candidates(live)
@@ -68,6 +92,11 @@ fn Heap.plan(edit self, take live: Bitmap, wanted: Size) -> Plan {
   plan.returning = rest.keeping.filter(each => each.standing is :away)
   proof placement.a_selection_is_distinct(plan.returning, candidates)
   plan
+}
+
+spec fn Heap.room_for_survivors(self, wanted: Int) -> Int {
+  cells = @ordinary.size / 16
+  min(cells * (100 - @settings.nursery_percent) / 100, cells - wanted)
 }
 
 // Adds each object to the plan's departures, or to those that are turned away.
@@ -151,6 +180,9 @@ fn Heap.candidates(self, live: Bitmap) -> List<Candidate> {
   spec is_ready = @is_intact() and @are_residents(live)
   claim if is_ready { @are_candidates(result) }
 
+  // Just the ready objects are listed as ready, and that covers all of them that are in the store.
+  claim if is_ready { @know_readiness(result) and @has_the_stored_ready(result) }
+
   ready = @ready_links()
   var candidates = List<Candidate>()
   for at, writes in @fragile_writes {
@@ -158,7 +190,7 @@ fn Heap.candidates(self, live: Bitmap) -> List<Candidate> {
       each.standing is :away and not _rest.has(u32(each.at)) and not ready.has(u32(each.at * 4 + 2))
     }
 
-    invariant if is_ready { @are_candidates(candidates) }
+    invariant if is_ready { @are_candidates(candidates) and @know_readiness(candidates) }
 
     if writes.recent() < @settings.busy_writes or is_among(:fragile(at), ready) { continue }
     candidates.push(@stored_candidate(at, writes, is_held_ready: false))
@@ -170,7 +202,15 @@ fn Heap.candidates(self, live: Bitmap) -> List<Candidate> {
       each.standing is :away and not _rest.has(u32(each.at * 4 + 2))
     }
 
-    invariant if is_ready { @are_candidates(candidates) }
+    invariant if is_ready { @are_candidates(candidates) and @know_readiness(candidates) }
+    invariant every id in 0..@model.sites.size {
+      if is_ready
+          and @counts_as_ready(id)
+          and @model.site(id).at is none
+          and not _rest.has(u32(@model.link(id))) {
+        any each in candidates { each.standing is :away and @model.site(id).home == each.at }
+      }
+    }
 
     :fragile(at) = Link.unpack(link) else continue
     if @locate_from_home(at).place is :ordinary { continue }
@@ -184,7 +224,8 @@ fn Heap.candidates(self, live: Bitmap) -> List<Candidate> {
         or (each.standing is :guest(earlier) and @guests.turn_of(earlier) < turn)
     }
 
-    invariant if is_ready { @are_candidates(candidates) }
+    invariant if is_ready { @are_candidates(candidates) and @know_readiness(candidates) }
+    invariant if is_ready { @has_the_stored_ready(candidates) }
 
     guest = @guests.at(number)
     candidates.push(@candidate(guest.at, :guest(number), is_among(:fragile(guest.home), ready)))
@@ -195,6 +236,9 @@ fn Heap.candidates(self, live: Bitmap) -> List<Candidate> {
   while at < live.size {
     invariant every each in candidates { each.standing is not :resident or each.at < at }
     invariant if is_ready { @are_candidates(candidates) and @starts_an_object(live, at) }
+    invariant if is_ready {
+      @know_readiness(candidates) and @has_the_stored_ready(candidates)
+    }
 
     resident = @candidate(at, :resident, is_among(:ordinary(at), ready))
     prove if is_ready { @describes(resident) }
@@ -214,9 +258,24 @@ fn Heap.ready_links(self) -> Set<u32> {
     every link in result { @model.find(link) is not none }
   }
 
+  claim every id in 0..@model.sites.size {
+    if @is_intact() and @model.is_live(id) {
+      result.has(u32(@model.link(id))) == @counts_as_ready(id)
+    }
+  }
+
   var links = Set<u32>()
   if @settings.policy is :by_age { return links }
-  for root in @ready_roots { links.add(@get(root).link) }
+  for root in @ready_roots {
+    invariant every link in links {
+      any done in @ready_roots {
+        @is_held(done) and @roots.entry(done.index) is some(held) and held.link == link
+      }
+    }
+
+    links.add(@get(root).link)
+  }
+
   links
 }
 

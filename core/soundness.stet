@@ -157,6 +157,11 @@ spec fn Heap.id_held_by(self, root: Root) -> Int? {
   }
 }
 
+// Whether placement has to treat the object as ready.
+spec fn Heap.counts_as_ready(self, id: Int) -> Bool {
+  @settings.policy is :by_writes and any root in @ready_roots { @id_held_by(root) == id }
+}
+
 // So a new Root isn't ready by accident.
 spec fn Heap.has_made_its_ready_roots(self) -> Bool {
   every root in @ready_roots { root.serial <= @roots_made }
