@@ -4,8 +4,8 @@ wears out with writing. The fragile memory is simulated, and counts every write.
 
 Objects start in ordinary memory. One that survives a collection is watched for a few more. If it's
 quiet it then moves to the fragile store, and if it's busy it stays. One that turns busy later is
-brought back by the next collection. When ordinary memory is short, the objects with the fewest
-writes per byte leave first.
+brought back by the next collection, and you can hold one *ready* if you know that writes are coming.
+When ordinary memory is short, the objects with the fewest writes per byte leave first.
 
 ## Using it
 Add this folder to your program with `stet add DIR local/fragile`.
@@ -50,6 +50,7 @@ from a linked list or queue, clear its link, or it may get the later nodes copie
 |-|-|
 | `allocate(links:, bytes:)` | Makes a blank object, and collects if it has to. It fails with `:full`, `:too_large` or `:worn_out`. |
 | `hold(ref)`, `get(root)`, `release(root)` | Keep an object alive, find it again, and let it go |
+| `hold_ready(ref)` | Like `hold`, but also keeps it ready for a burst of writes |
 | `bytes(ref)`, `write(ref, offset, bytes)` | Read and change its bytes. A change can fail with `:worn_out`. |
 | `link(ref, index)`, `set_link(ref, index, target)`, `link_count(ref)` | Read and change its links, likewise |
 | `place(ref)` | Says which memory it's in |
@@ -64,9 +65,43 @@ from a linked list or queue, clear its link, or it may get the later nodes copie
 | `nursery_percent` | 50 | How much ordinary memory a collection leaves free. Survivors have the rest. |
 | `probation` | 4 | For how many more collections a survivor is watched |
 | `busy_writes` | 4 | How many recent writes make an object busy |
-| `policy` | `:by_writes` | `:by_age` ignores writes |
+| `policy` | `:by_writes` | `:by_age` ignores writes and readiness |
 | `endurance` | none | How many writes a line can take, at least 2. With none, the store never wears out. |
 | `spare_lines` | 0 | How many extra lines there are to replace worn ones, up to 16 GiB of them. They add no room. |
+
+## Getting ready for a burst of writes
+Writing never collects, so a burst of writes to an object in the store all lands there. If you know
+that one is coming, call `hold_ready`. It gives a Root that works like any other, and the object is
+*ready* for as long as at least one such Root holds it. The objects that it links to aren't.
+
+```stet
+import local/fragile { Heap, Settings }
+
+fn main() {
+  var heap = Heap.new(Settings { ordinary_bytes: 1 << 20, fragile_bytes: 64 << 20 })
+  board = heap.hold(heap.allocate(bytes: 100))
+  for _ in 0..100 { heap.collect() }  // It sits untouched all day, and moves to the store.
+
+  ready = heap.hold_ready(heap.get(board))
+  heap.collect()  // This is what brings it back.
+  for score in 0..1_000_000 { heap.write(heap.get(board), 0, u64(score).le_bytes()) }
+  heap.release(ready)
+
+  Console.print("{heap.report().wear.total().line_writes} line writes")  // 3: two out, and one back
+}
+```
+
+- A ready object isn't sent to the store for being quiet, however long it goes unwritten. One that's
+  there already is brought back by the next collection, as a busy one is, and at the same cost.
+- Holding it ready, or releasing it, itself moves nothing, writes nothing to the store, and puts no Ref
+  out of date.
+- Once its last ready Root is released, it's an object like any other. If its probation is over and it's
+  quiet, it leaves at the next collection.
+- **Being ready doesn't reserve room.** When ordinary memory is short, the fewest writes per byte still
+  leave first, so an unwritten ready object can be pushed out until there's room again. One that's larger
+  than the survivors' whole share doesn't stay, and none comes back from a worn-out store. `place` says
+  where it is.
+- Placement by age ignores readiness, so that it stays the same yardstick.
 
 ## Wearing out
 With an `endurance`, a write that touches a line that has taken that many first retires the line, and
@@ -184,7 +219,7 @@ its allowance is 2.4 MB. Each time that a node of its queue moves out and is dro
 On one core, with 4 MiB of ordinary memory, test/large.stet makes and writes a short-lived object in
 about 7 ns. Filling 1 GiB with a chain of 16 million objects and reading it back takes about 3 s. Most
 collections don't mark the store, and take time in proportion to the survivors, the roots, the links
-from the store into ordinary memory, and the store's recently written objects. While the store turns
+from the store into ordinary memory, and the store's recently written or ready objects. While the store turns
 objects away, collections come more often, and each costs about as much more as marking all of ordinary
 memory would. An allocation that finds no room otherwise marks the whole store, and so does each
 collection that finds the allowance exceeded.
@@ -224,8 +259,14 @@ tested. Those about objects assume that Refs are used only with the heap that ma
 - Once the allowance is exceeded, a collection writes nothing to the store until it has swept it. A
   sweep counts the header and links of each object that it keeps there exactly once, and a call that
   doesn't sweep leaves that count alone. That a sweep keeps no garbage is only tested.
+- Holding an object, ready or not, and releasing it change nothing but the Roots. Only `hold_ready`
+  makes a ready Root, and only releasing that Root ends it.
+- **Placing by writes, a collection never plans to move a ready object out just because it's quiet.**
+  If all that it finds busy, ready or on probation fit in the survivors' share, no ready object is to
+  leave unless it's larger than that share. If the store also turns nothing away and isn't worn out, each
+  one there that isn't that large is to come back. Placing by age, none is taken to be ready.
 - Given the objects' sizes and write counts, the choice of what to keep in ordinary memory fits its
-  room, and keeps only objects that are busy or on probation. It keeps all of those if they fit.
+  room, and keeps only objects that are busy, ready or on probation. It keeps all of those if they fit.
   Otherwise, for each of those that isn't larger than all the room:
   - it isn't pushed out while one with fewer writes per byte is kept;
   - it's left out only if it doesn't fit beside those kept with at least as many writes per byte, or
@@ -247,7 +288,8 @@ That a Ref is current, that a Root is held and that an access is in bounds are c
 - **That each collection puts each object where the rules say.** The proofs of both choices stop short of
   counting the writes, timing probation, working out the room, listing the objects in the order that
   settles ties, and following the choices. tests/audit.tests follows random work in a store with room,
-  and tests/full_store.tests compares one that fills up with a plain model.
+  and tests/full_store.tests compares one that fills up with a plain model. Both run with ready objects
+  and without, and tests/ready.tests has cases worked out by hand.
 - **That garbage is freed, and that an allocation is only refused if the store couldn't hold it along
   with everything reachable.** tests/model.tests checks each refusal during random work.
 - **That an endurance changes no object's placement until the store is worn out, and that an allocation
