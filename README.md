@@ -219,10 +219,10 @@ its allowance is 2.4 MB. Each time that a node of its queue moves out and is dro
 On one core, with 4 MiB of ordinary memory, test/large.stet makes and writes a short-lived object in
 about 7 ns. Filling 1 GiB with a chain of 16 million objects and reading it back takes about 3 s. Most
 collections don't mark the store, and take time in proportion to the survivors, the roots, the links
-from the store into ordinary memory, and the store's recently written or ready objects. While the store turns
-objects away, collections come more often, and each costs about as much more as marking all of ordinary
-memory would. An allocation that finds no room otherwise marks the whole store, and so does each
-collection that finds the allowance exceeded.
+from the store into ordinary memory, and the store's recently written or ready objects. While the store
+turns objects away, collections come more often, and each costs about as much more as marking all of
+ordinary memory would. An allocation that finds no room otherwise marks the whole store, and so does
+each collection that finds the allowance exceeded.
 
 The collector's tables are outside `ordinary_bytes`. They take 1/128 of the store's size (twice that
 while it's being marked), and a few dozen bytes for each of the things in that list, counting the most
