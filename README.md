@@ -241,11 +241,12 @@ tested. Those about objects assume that Refs are used only with the heap that ma
   last put there. Each Root and each link leads to the same object after any collection, compaction,
   allocation or refusal. core/model.stet says what a heap should hold, and core/soundness.stet says
   when it does.
-- A write to the store changes only the bytes that it's given. It adds one to the wear of each line
-  that it touches and no other, and adds itself and its bytes to exactly one cause's count. Lines that
-  have taken their endurance first get the next spares, in address order and as far as those go, and
-  each copy is counted under replacing. Nothing outside the store's module can change its bytes. The
-  report gives these counts, its totals cover all five causes, and its line writes, most worn line,
+- Each write to the store changes only the bytes that it's given, and adds one to the wear of just the
+  lines that it touches. It's counted, with its bytes, under exactly one cause. That the store changes in
+  no other way isn't proved, though only core/store.stet is able to change it.
+- A write first replaces those of its lines that have taken their endurance, in address order and as far
+  as the spares go. Each copy is counted under replacing.
+- The report gives those counts, and its totals cover all five causes. Its line writes, most worn line,
   overruns and nearly worn lines agree with `line_wear()`.
 - **No line takes more than its endurance, except by reported overruns in the one call that wears the
   store out.** Those come only when no spare is left, and never from your own write or link change.
@@ -256,40 +257,49 @@ tested. Those about objects assume that Refs are used only with the heap that ma
   has too few spares for it, except that writing no bytes is never refused. A refusal leaves the store
   worn out, and changes no object, no Ref, no line's wear and no spare.
 - Marking and sweeping leave the store and its wear exactly as they were.
-- Once the allowance is exceeded, a collection writes nothing to the store until it has swept it. A
-  sweep counts the header and links of each object that it keeps there exactly once, and a call that
-  doesn't sweep leaves that count alone. That a sweep keeps no garbage is only tested.
+- Once the allowance is exceeded, a collection writes nothing to the store until it has swept it. Only a
+  sweep changes the allowance, and it counts the header and links of each object that it keeps there
+  exactly once. That a sweep keeps no garbage is only tested.
 - Holding an object, ready or not, and releasing it change nothing but the Roots. Only `hold_ready`
   makes a ready Root, and only releasing that Root ends it.
-- **Placing by writes, a collection never plans to move a ready object out just because it's quiet.**
-  If all that it finds busy, ready or on probation fit in the survivors' share, no ready object is to
-  leave unless it's larger than that share. If the store also turns nothing away and isn't worn out, each
-  one there that isn't that large is to come back. Placing by age, none is taken to be ready.
-- Given the objects' sizes and write counts, the choice of what to keep in ordinary memory fits its
-  room, and keeps only objects that are busy, ready or on probation. It keeps all of those if they fit.
-  Otherwise, for each of those that isn't larger than all the room:
-  - it isn't pushed out while one with fewer writes per byte is kept;
-  - it's left out only if it doesn't fit beside those kept with at least as many writes per byte, or
-    if one with at least as many had to leave for that reason.
-- That choice lines up those that need a gap in the store by fewest writes per byte, and then by
-  address.
-- If the store turns objects away, a second choice shares out the room that's left. The same holds of
-  it, except that an object also stays out if one with at least as many writes per byte has just been
-  pushed out.
-- A search of the store hands out only free cells, and fails only if no gap is large enough.
-- Compacting takes each object's recent writes along with it. Its step that repairs an object in place
-  counts one repair for each link that changes, and no more.
+- A search of the store hands out only free room, and fails only if no gap is large enough.
+- Compacting keeps the recent writes of each object that's in the store. When it repairs an object in
+  place, it counts one repair for each link that changes, and no more.
 - Each allocation or collection puts every earlier Ref out of date for good, and a new Root is never
   one that was released.
 
 That a Ref is current, that a Root is held and that an access is in bounds are checked on every call.
 
+### What's proved about placement
+These proofs cover what a collection *decides*, from the write counts and ages that it has recorded.
+Recording those, and carrying out the decision, are only tested.
+
+An object *wants room* in ordinary memory if it's busy, ready or on probation, and is no larger than the
+survivors' share. That share is what `nursery_percent` leaves, or less if a new object needs more than
+the nursery. Memory is *short* if those that want room don't all fit. **Until the store is swept, its
+garbage can want room too,** and so can whatever that links to. So memory can count as short even though
+all that you can reach would fit.
+
+- **Placing by writes, a ready object never moves out just because it's quiet.** What's proved is that,
+  unless memory is short, each ready object that wants room stays. One in the store comes back, unless
+  the store is worn out or turns an object away for lack of a gap. Placing by age, none counts as ready.
+
+The rest is proved of the step that chooses. That it's given the right amount of room is only tested.
+- Only objects that want room are chosen to keep, and they fit in the share. Unless memory is short, all
+  of them are chosen.
+- **When memory is short, the fewest writes per byte leave first.** No object that wants room is pushed
+  out while one with fewer writes per byte is chosen. It's left out only if it doesn't fit beside the
+  chosen that have at least as many, or if one with at least as many had to leave for that reason.
+- Those that leave are lined up for the store's gaps by fewest writes per byte, and then by address.
+- If the store turns objects away, the room that's left is shared out again in the same way. An object
+  then also stays out if one with at least as many writes per byte has just been pushed out.
+
 ## What's only tested
-- **That each collection puts each object where the rules say.** The proofs of both choices stop short of
-  counting the writes, timing probation, working out the room, listing the objects in the order that
-  settles ties, and following the choices. tests/audit.tests follows random work in a store with room,
-  and tests/full_store.tests compares one that fills up with a plain model. Both run with ready objects
-  and without, and tests/ready.tests has cases worked out by hand.
+- **That each collection puts each object where the rules say.** That takes counting the writes, timing
+  probation, working out the room, settling ties and carrying out the decision. tests/audit.tests follows
+  random work in a store with room, and tests/full_store.tests compares one that fills up with a plain
+  model. Both run with ready objects and without, but neither has garbage in the store.
+  tests/ready.tests has cases worked out by hand.
 - **That garbage is freed, and that an allocation is only refused if the store couldn't hold it along
   with everything reachable.** tests/model.tests checks each refusal during random work.
 - **That an endurance changes no object's placement until the store is worn out, and that an allocation
