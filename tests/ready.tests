@@ -3,6 +3,7 @@ import fragile { Heap, Place, Policy, Ref, Root, Settings }
 
 // Survivors have room for 512 bytes.
 const small = Settings { ordinary_bytes: 1024, fragile_bytes: 4096 }
+const large = Settings { ordinary_bytes: 1 << 20, fragile_bytes: 64 << 20 }
 
 // A board takes up 128 bytes of ordinary memory, and two lines of the store.
 fn Heap.new_board(edit self) -> Ref { @allocate(bytes: 100) }
@@ -15,6 +16,12 @@ fn Heap.score(self, board: Root) -> Int { Int(@bytes(@get(board)).load_le64(0)) 
 
 fn Heap.place_of(self, root: Root) -> Place { @place(@get(root)) }
 
+fn Heap.places(self, roots: [Root]) -> List<Place> { roots.map(root => @place_of(root)) }
+
+fn Heap.hold_boards(edit self, count: Size) -> List<Root> {
+  List.filled_by(count, _ => @hold(@new_board()))
+}
+
 fn Heap.collect_times(edit self, times: Size) {
   for _ in 0..times { @collect() }
 }
@@ -22,13 +29,7 @@ fn Heap.collect_times(edit self, times: Size) {
 fn Heap.line_writes(self) -> Int { @report().wear.total().line_writes }
 
 test "a ready board waits in ordinary memory, and a million scores wear nothing" {
-  var heap = Heap.new(Settings {
-    ordinary_bytes: 1 << 20,
-    fragile_bytes: 64 << 20,
-    endurance: 100_000,
-    spare_lines: 16,
-  })
-
+  var heap = Heap.new(Settings { ..large, endurance: 100_000, spare_lines: 16 })
   board = heap.hold_ready(heap.new_board())
   heap.collect_times(100)
   expect heap.place_of(board) == :ordinary
@@ -183,29 +184,61 @@ test "when memory is short a ready board makes way by its writes per byte, and t
   expect heap.place_of(board) == :ordinary
 }
 
-// This is the open question in NOTES.md.
-test "readiness doesn't settle a tie, so an unwritten board waits for newer survivors to leave" {
-  var heap = Heap.new(small)
+test "thousands of unwritten new pages don't push out a ready board" {
+  var heap = Heap.new(large)
   board = heap.hold_ready(heap.new_board())
-  for _ in 0..4 { _ = heap.hold(heap.new_board()) }
-  for _ in 0..4 {
-    heap.collect()
-    expect heap.place_of(board) == :fragile
-  }
-
+  for _ in 0..3000 { _ = heap.hold(heap.allocate(bytes: 200)) }
   heap.collect()
   expect heap.place_of(board) == :ordinary
+
+  before = heap.line_writes()
+  heap.write_scores(board, 1_000_000)
+  expect heap.line_writes() == before
 }
 
-test "a ready board that would fit waits a collection, if a survivor that ties with it has to go" {
+test "of boards that tie, a ready one is the last to leave, though it's the oldest" {
+  var heap = Heap.new(small)
+  board = heap.hold_ready(heap.new_board())
+  others = heap.hold_boards(4)
+  heap.collect()
+  expect heap.place_of(board) == :ordinary and heap.line_writes() == 2
+  expect heap.places(others) == [:fragile, :ordinary, :ordinary, :ordinary]
+}
+
+test "a ready board comes back in place of the oldest that ties with it" {
+  var (heap, board) = heap_with_stored_board()
+  others = heap.hold_boards(4)
+  _ = heap.hold_ready(heap.get(board))
+  heap.collect()
+  expect heap.place_of(board) == :ordinary and heap.line_writes() == 6
+  expect heap.places(others) == [:fragile, :ordinary, :ordinary, :ordinary]
+}
+
+test "a ready board doesn't wait for a survivor that ties with it and has to go anyway" {
   var (heap, board) = heap_with_stored_board()
   _ = heap.hold_ready(heap.get(board))
   pages = List.filled_by(3, _ => heap.hold(heap.allocate(bytes: 176)))
   heap.collect()
-  expect heap.report().ordinary_bytes_used == 384
-  expect heap.place_of(pages[0]) == :fragile and heap.place_of(board) == :fragile
+  expect heap.report().ordinary_bytes_used == 512
+  expect heap.place_of(pages[0]) == :fragile and heap.place_of(board) == :ordinary
+}
+
+test "a ready board never beats one with more writes per byte" {
+  var heap = Heap.new(small)
+  others = heap.hold_boards(4)
   heap.collect()
-  expect heap.place_of(board) == :ordinary
+  for other in others { heap.write_scores(other, 1) }
+  board = heap.hold_ready(heap.new_board())
+  heap.collect()
+  expect heap.place_of(board) == :fragile and heap.line_writes() == 2
+  expect heap.places(others).all(place => place is :ordinary)
+}
+
+test "if a ready board has to leave with one that ties with it, the other gets the last gap" {
+  var heap = Heap.new(Settings { ..small, fragile_bytes: 128 })
+  (board, other) = (heap.hold_ready(heap.new_board()), heap.hold(heap.new_board()))
+  expect heap.allocate(bytes: 1000) fails :full
+  expect heap.places([board, other]) == [:ordinary, :fragile]
 }
 
 test "more ready boards than fit are all allocated, and don't take turns" {
@@ -221,10 +254,10 @@ test "more ready boards than fit are all allocated, and don't take turns" {
 test "a ready object that's larger than the survivors' share stays out, and pushes out no other" {
   var heap = Heap.new(small)
   board = heap.hold_ready(heap.new_board())
-  large = heap.hold_ready(heap.allocate(bytes: each(497, 2000)))
-  heap.write_scores(large, 100)
+  video = heap.hold_ready(heap.allocate(bytes: each(497, 2000)))
+  heap.write_scores(video, 100)
   heap.collect_times(10)
-  expect heap.place_of(board) == :ordinary and heap.place_of(large) == :fragile
+  expect heap.place_of(board) == :ordinary and heap.place_of(video) == :fragile
   expect heap.report().activity.brought_back.objects == 0
 }
 
