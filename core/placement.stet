@@ -28,10 +28,17 @@ pub fn choose(candidates: [Candidate], room: Size, busy_writes: Int) -> Choice {
   claim result.keeping.sum(kept => kept.cells) <= room
   claim every kept in result.keeping { deserves_room(kept, room, busy_writes) }
 
-  // Nothing is pushed out while something with fewer writes per byte is kept.
+  // Nothing is pushed out while something that it outranks is kept.
   claim every gone in result.leaving {
     every kept in result.keeping {
-      if deserves_room(gone, room, busy_writes) { not is_busier(gone, kept) }
+      if deserves_room(gone, room, busy_writes) { not outranks(gone, kept) }
+    }
+  }
+
+  // A ready object that could fit only loses its place to those that are ready or busier.
+  claim every gone in result.leaving {
+    every kept in result.keeping {
+      if gone.is_held_ready and gone.cells <= room { kept.is_held_ready or is_busier(kept, gone) }
     }
   }
 
@@ -123,10 +130,10 @@ pub fn choose_again(
   claim result.keeping.sum(kept => kept.cells) <= free
   claim every kept in result.keeping { deserves_room(kept, room, busy_writes) }
 
-  // Nothing is pushed out while something with fewer writes per byte is kept.
+  // Nothing is pushed out while something that it outranks is kept.
   claim every gone: Candidate {
     if (sent.has(gone) or result.leaving.has(gone)) and deserves_room(gone, room, busy_writes) {
-      every kept in result.keeping { not is_busier(gone, kept) }
+      every kept in result.keeping { not outranks(gone, kept) }
     }
   }
 
@@ -136,7 +143,7 @@ pub fn choose_again(
       result.keeping.has(each)
         or has_to_make_way(each, result, free, room, busy_writes)
         or any gone in sent {
-          deserves_room(gone, room, busy_writes) and not is_busier(each, gone)
+          deserves_room(gone, room, busy_writes) and not outranks(each, gone)
         }
     }
   }
@@ -158,18 +165,18 @@ pub fn choose_again(
     }
 
     invariant every each in contenders {
-      deserves_room(each, room, busy_writes) and (bar is not some(gone) or is_busier(each, gone))
+      deserves_room(each, room, busy_writes) and (bar is not some(gone) or outranks(each, gone))
     }
 
     invariant every each in leaving {
       each.standing is not :away
         and (not deserves_room(each, room, busy_writes)
-          or (bar is some(gone) and not is_busier(each, gone)))
+          or (bar is some(gone) and not outranks(each, gone)))
     }
 
     invariant every each in waiting[..index] {
       if deserves_room(each, room, busy_writes)
-          and (bar is not some(gone) or is_busier(each, gone)) {
+          and (bar is not some(gone) or outranks(each, gone)) {
         contenders.has(each)
       } else {
         each.standing is :away or leaving.has(each)
@@ -195,7 +202,7 @@ pub fn choose_again(
 
   prove every gone: Candidate {
     every kept in choice.keeping {
-      if bar is some(middle) and not is_busier(gone, middle) { not is_busier(gone, kept) }
+      if bar is some(middle) and not outranks(gone, middle) { not outranks(gone, kept) }
     }
   }
 
@@ -204,7 +211,7 @@ pub fn choose_again(
 
 fn busiest(candidates: [Candidate]) -> Candidate? {
   claim if result is some(best) {
-    candidates.has(best) and every each in candidates { not is_busier(each, best) }
+    candidates.has(best) and every each in candidates { not outranks(each, best) }
   } else {
     candidates.is_empty()
   }
@@ -247,7 +254,7 @@ fn keep_the_last(ranking: [Candidate], room: Size) -> Choice {
     result.keeping.has(each)
       or is_crowded_out(each, result.keeping, room)
       or any gone in result.leaving {
-        not is_busier(each, gone) and is_crowded_out(gone, result.keeping, room)
+        not outranks(each, gone) and is_crowded_out(gone, result.keeping, room)
       }
   }
 
@@ -265,7 +272,7 @@ fn keep_the_last(ranking: [Candidate], room: Size) -> Choice {
     invariant every kept in keeping { ranking[undecided..].has(kept) }
 
     best = ranking[undecided - 1]
-    prove every kept in keeping { not is_busier(best, kept) }
+    prove every kept in keeping { not outranks(best, kept) }
     prove is_crowded_out(best, keeping, room) == (best.cells > free)
     if best.cells <= free {
       free -= best.cells
@@ -300,25 +307,29 @@ fn has_fewer_writes_per_byte(a: Candidate, b: Candidate) -> Bool {
 }
 
 // Whether `a` has more recent writes per byte than `b`.
-pub spec fn is_busier(a: Candidate, b: Candidate) -> Bool {
+spec fn is_busier(a: Candidate, b: Candidate) -> Bool {
   recent_writes(a) * b.cells > recent_writes(b) * a.cells
 }
 
-// Of those that need a gap, the fewest writes per byte go first, and then the oldest.
+// Readiness settles a tie, and nothing else.
+spec fn outranks(a: Candidate, b: Candidate) -> Bool {
+  is_busier(a, b) or (a.is_held_ready and not b.is_held_ready and not is_busier(b, a))
+}
+
+// Of those that need a gap, the lowest in rank go first, and then the oldest.
 pub spec fn is_in_leaving_order(leaving: [Candidate]) -> Bool {
   every later, second in leaving {
     every first in leaving[..later] {
       if first.standing is :resident and second.standing is :resident {
-        is_busier(second, first) or (not is_busier(first, second) and first.at <= second.at)
+        outranks(second, first) or (not outranks(first, second) and first.at <= second.at)
       }
     }
   }
 }
 
-// Whether it wouldn't fit beside those of the kept that have at least as many writes per byte.
+// Whether it wouldn't fit beside those of the kept that rank at least as high.
 pub spec fn is_crowded_out(candidate: Candidate, keeping: [Candidate], room: Int) -> Bool {
-  candidate.cells
-      + keeping.sum(kept => if is_busier(candidate, kept) { 0 } else { Int(kept.cells) })
+  candidate.cells + keeping.sum(kept => if outranks(candidate, kept) { 0 } else { Int(kept.cells) })
     > room
 }
 
@@ -332,7 +343,7 @@ spec fn has_to_make_way(
 ) -> Bool {
   is_crowded_out(candidate, choice.keeping, free) or any gone in choice.leaving {
     deserves_room(gone, room, busy_writes)
-      and not is_busier(candidate, gone)
+      and not outranks(candidate, gone)
       and is_crowded_out(gone, choice.keeping, free)
   }
 }

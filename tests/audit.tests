@@ -102,12 +102,17 @@ fn Audit.recent(self, id: Int) -> Int {
 
 fn Audit.density(self, id: Int) -> F64 { F64(@recent(id)) / F64(@histories[id].size) }
 
-// The lower an object ranks, the sooner it gives way. Ties go against one that's in the store, then
-// against one that was brought back, and then against the older.
-fn Audit.rank(self, id: Int) -> (F64, Int) {
+fn Audit.is_ready(self, id: Int) -> Bool { @twin.is_ready(id) and @settings.policy is :by_writes }
+
+// Of objects that tie on writes per byte, a ready one has the better right to room.
+fn Audit.merit(self, id: Int) -> (F64, Bool) { (@density(id), @is_ready(id)) }
+
+// The lower an object ranks, the sooner it gives way. Other ties go against one that's in the
+// store, then against one that was brought back, and then against the older.
+fn Audit.rank(self, id: Int) -> ((F64, Bool), Int) {
   history = @histories[id]
   seniority = if history.place is :fragile { -2 } else if history.has_been_out { -1 } else { id }
-  (@density(id), seniority)
+  (@merit(id), seniority)
 }
 
 fn Audit.size_of(self, ids: [Int]) -> Int { ids.sum(id => @histories[id].size) }
@@ -122,9 +127,8 @@ fn Audit.check_placement(self, places: Map<Int, Place>, wanted: Int) {
     history = @histories[id]
     age = @collections - (history.arrived else @collections)
     is_on_probation = history.place is :ordinary and age < @settings.probation
-    is_ready = @twin.is_ready(id) and @settings.policy is :by_writes
     is_busy = @recent(id) >= @settings.busy_writes
-    if history.size > room or not (is_on_probation or is_ready or is_busy) {
+    if history.size > room or not (is_on_probation or @is_ready(id) or is_busy) {
       expect place == :fragile
     } else if place is :ordinary {
       kept.push(id)
@@ -140,8 +144,8 @@ fn Audit.check_placement(self, places: Map<Int, Place>, wanted: Int) {
 
   // Nothing is left out unless it, or something at least as deserving, really didn't fit.
   for id in evicted + kept_out {
-    rivals = kept.filter(other => @density(other) >= @density(id))
-    blocked = [id] + evicted.filter(other => @density(other) >= @density(id))
+    rivals = kept.filter(other => @merit(other) >= @merit(id))
+    blocked = [id] + evicted.filter(other => @merit(other) >= @merit(id))
     expect blocked.any(other => @size_of(rivals) + @histories[other].size > room)
   }
 }

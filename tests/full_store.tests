@@ -124,6 +124,7 @@ data Page {
 }
 
 fn Page.density(self) -> F64 { F64(@writes.sum()) / F64(@size) }
+fn Page.merit(self) -> (F64, Bool) { (@density(), @ready is not none) }
 fn Page.is_busy_or_ready(self) -> Bool { @writes.sum() >= 3 or @ready is not none }
 fn Page.deserves_room(self) -> Bool { @size <= 512 and (@is_new or @is_busy_or_ready()) }
 
@@ -161,7 +162,7 @@ test "a store that fills up takes objects in the order that the rules give" (see
     for id in 0..pages.size {
       while pages[id].has_home
           and pages[id].is_busy_or_ready()
-          and pages[..id].any(other => other.has_home and other.density() == pages[id].density()) {
+          and pages[..id].any(other => other.has_home and other.merit() == pages[id].merit()) {
         pages[id].writes[0] += 1
         heap.scribble(pages[id].root, 1)
       }
@@ -175,8 +176,7 @@ test "a store that fills up takes objects in the order that the rules give" (see
 }
 
 // A busy or ready page that has been in the store isn't there now if the survivors have room to
-// spare for it. The one excuse is rule 4: another with as many writes per byte has just been pushed
-// out.
+// spare for it. The one excuse is rule 4: another that ranks as high has just been pushed out.
 fn expect_no_wasted_room(heap: Heap, before: [Page]) {
   spare = 512 - heap.report().ordinary_bytes_used
   out = before.filter(page => {
@@ -185,7 +185,7 @@ fn expect_no_wasted_room(heap: Heap, before: [Page]) {
 
   for page in out.filter(page => page.has_home and page.size <= spare) {
     expect out.any(other => {
-      other != page and other.place is :ordinary and other.density() >= page.density()
+      other != page and other.place is :ordinary and other.merit() >= page.merit()
     })
   }
 }
@@ -193,7 +193,7 @@ fn expect_no_wasted_room(heap: Heap, before: [Page]) {
 fn place_by_the_rules(edit pages: List<Page>, fragile_bytes: Int) {
   ranking = List.filled_by(pages.size, id => id).sorted_by(id => {
     page = pages[id]
-    (page.density(), if page.place is :fragile { -2 } else if page.has_home { -1 } else { id })
+    (page.merit(), if page.place is :fragile { -2 } else if page.has_home { -1 } else { id })
   })
 
   // The busiest are kept, down to the first that's in ordinary memory and doesn't fit.
