@@ -1,11 +1,7 @@
 # Notes
 
 ## Open questions
-1. Should a ready object be favored when ordinary memory is short? The ticket doesn't say, and SPEC.md
-   has the fewest writes per byte leave first, so for now it ranks by its writes like any other, and
-   ties go as before. An unwritten one is then the first to be pushed out, even by newer survivors that
-   are just as unwritten, and it's in the store until there's room again. Letting it win ties would
-   keep rule 4. Putting it ahead of objects with more writes per byte wouldn't.
+None.
 
 ## Rules that must always hold
 1. An object that I can still reach keeps its bytes and its links, wherever it's moved.
@@ -34,12 +30,14 @@
 15. Placing by writes, a ready object never moves out just because it's quiet.
 16. Holding an object ready, or releasing it, itself moves nothing, writes nothing to the store, and
     puts no Ref out of date.
+17. A ready object is never pushed out while one stays that isn't ready and has no more writes per byte.
 
 Rules 4, 5 and 6 give way to rule 14, but only once the store is worn out. A ready object that's in the
 store then stays there.
 
-Rule 4 has two exceptions. An object that's larger than the survivors' whole share leaves however busy
-it is, ready or not, and one that the fragile store has no gap for stays however quiet it is.
+Rules 4 and 17 have two exceptions. An object that's larger than the survivors' whole share leaves
+however busy it is, ready or not, and one that the fragile store has no gap for stays however
+quiet it is.
 
 Rule 5 has those two, and two more.
 - While objects that fit no gap take its room, a busy or ready object stays in the store. The store is
@@ -74,12 +72,14 @@ Rule 5 has those two, and two more.
 - Changing a fragile link from one object that has never left ordinary memory to another wears nothing.
 - For writes per byte, an object's size is what it takes in ordinary memory: 16 bytes, 4 for each link,
   and its data, rounded up to 16. In the store it takes 8 bytes less before rounding.
-- Of objects that tie on writes per byte, one in the store stays there, and then those that were
-  brought back leave, in no set order, and then the oldest.
-- Those that leave take the store's gaps by fewest writes per byte and then by age, whether they're
-  quiet, too large or pushed out. One that finds no gap doesn't hold back the rest.
-- A busy or ready object comes back only if it fits, once those with fewer writes per byte have made
-  way. It then starts a new probation. If objects are turned away, the room that's left is shared out
+- Wherever objects tie on writes per byte, a ready one is the last to leave and the first to come back.
+  Of those that still tie, one in the store stays there, and then those that were brought back leave,
+  in no set order, and then the oldest.
+- Those that leave take the store's gaps by fewest writes per byte, then with the ready last, and then
+  by age, whether they're quiet, too large or pushed out. One that finds no gap doesn't hold back the
+  rest.
+- A busy or ready object comes back only if it fits, once those that rank below it have made way.
+  It then starts a new probation. If objects are turned away, the room that's left is shared out
   again, by the same rules, among those that would come back and those that would go back to the store.
 - Survivors leave early to make room for a new object that's larger than the nursery.
 - An object that's larger than all of ordinary memory starts in the fragile store, and stays there.

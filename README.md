@@ -97,10 +97,11 @@ fn main() {
   out of date.
 - Once its last ready Root is released, it's an object like any other. If its probation is over and it's
   quiet, it leaves at the next collection.
-- **Being ready doesn't reserve room.** When ordinary memory is short, the fewest writes per byte still
-  leave first, so an unwritten ready object can be pushed out until there's room again. One that's larger
-  than the survivors' whole share doesn't stay, and none comes back from a worn-out store. `place` says
-  where it is.
+- **Being ready wins ties, but doesn't reserve room.** When ordinary memory is short, the fewest writes
+  per byte still leave first. Of objects that tie, a ready one is the last to leave and the first to come
+  back, even if that pushes out another. So unwritten pages never push out a ready board, but written
+  ones can, until there's room again. One that's larger than the survivors' whole share doesn't stay, and
+  none comes back from a worn-out store. `place` says where it is.
 - Placement by age ignores readiness, so that it stays the same yardstick.
 
 ## Wearing out
@@ -287,16 +288,17 @@ all that you can reach would fit.
 The rest is proved of the step that chooses. That it's given the right amount of room is only tested.
 - Only objects that want room are chosen to keep, and they fit in the share. Unless memory is short, all
   of them are chosen.
-- **When memory is short, the fewest writes per byte leave first.** No object that wants room is pushed
-  out while one with fewer writes per byte is chosen. It's left out only if it doesn't fit beside the
-  chosen that have at least as many, or if one with at least as many had to leave for that reason.
-- Those that leave are lined up for the store's gaps by fewest writes per byte, and then by address.
+- **When memory is short, the fewest writes per byte leave first, and a ready object wins a tie.** That's
+  an object's *rank*. No object that wants room is pushed out while one of lower rank is chosen. It's left
+  out only if it doesn't fit beside the chosen that rank at least as high, or if one that ranks at least
+  as high had to leave for that reason.
+- Those that leave for the first time are lined up for the store's gaps by rank, and then by address.
 - If the store turns objects away, the room that's left is shared out again in the same way. An object
-  then also stays out if one with at least as many writes per byte has just been pushed out.
+  then also stays out if one that ranks at least as high has just been pushed out.
 
 ## What's only tested
 - **That each collection puts each object where the rules say.** That takes counting the writes, timing
-  probation, working out the room, settling ties and carrying out the decision. tests/audit.tests follows
+  probation, working out the room, settling other ties and carrying out the decision. tests/audit.tests follows
   random work in a store with room, and tests/full_store.tests compares one that fills up with a plain
   model. Both run with ready objects and without, but neither has garbage in the store.
   tests/ready.tests has cases worked out by hand.

@@ -462,7 +462,7 @@ pub fn Heap.hold(edit self, object: Ref) -> Root {
 
 // Like `hold`, but while this Root is held, being quiet doesn't send the object to the store, and
 // if it's there, the next collection brings it back. When ordinary memory is short, it still gets
-// room by its writes per byte, as a busy object does.
+// room by its writes per byte, but it wins a tie with one that isn't ready.
 pub fn Heap.hold_ready(edit self, object: Ref) -> Root {
   require @is_current(object)
   claim if (old self).id_of(object) is some(id) { @is_sound() and @id_held_by(result) == id }

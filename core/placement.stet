@@ -22,8 +22,8 @@ pub data Candidate {
 // which decides who gets the store's last gaps.
 pub data Choice { keeping: List<Candidate> = [], leaving: List<Candidate> = [] }
 
-// Keeps what's busy, ready or on probation, as far as it fits in `room` cells. Those with the
-// fewest writes per byte leave first, and of those that tie, the earliest in the list.
+// Keeps what's busy, ready or on probation, as far as it fits in `room` cells. The lowest in
+// rank leave first, and of those that rank the same, the earliest in the list.
 pub fn choose(candidates: [Candidate], room: Size, busy_writes: Int) -> Choice {
   claim result.keeping.sum(kept => kept.cells) <= room
   claim every kept in result.keeping { deserves_room(kept, room, busy_writes) }
@@ -102,7 +102,7 @@ pub fn choose(candidates: [Candidate], room: Size, busy_writes: Int) -> Choice {
     return Choice { keeping: contenders, leaving: in_leaving_order(leaving) }
   }
 
-  contenders.sort_with(has_fewer_writes_per_byte)
+  contenders.sort_with(ranks_below)
   Choice { keeping, leaving: pushed_out } = keep_the_last(contenders, room)
   leaving.extend(pushed_out)
   choice = Choice { keeping, leaving: in_leaving_order(leaving) }
@@ -119,7 +119,7 @@ pub fn choose(candidates: [Candidate], room: Size, busy_writes: Int) -> Choice {
 
 // If the store turns objects away, some that were chosen to come back may not fit after all. This
 // shares out the cells that are really `free` among the `waiting`, which all have homes in the
-// store. None stays ahead of a busier one that has been `sent` there already.
+// store. None stays ahead of one that outranks it and has been `sent` there already.
 pub fn choose_again(
   waiting: [Candidate],
   sent: [Candidate],
@@ -157,7 +157,7 @@ pub fn choose_again(
     each.standing is :away or result.keeping.has(each) or result.leaving.has(each)
   }
 
-  bar = busiest(sent.filter(each => is_contender(each, room, busy_writes)))
+  bar = highest_ranked(sent.filter(each => is_contender(each, room, busy_writes)))
   var leaving = List<Candidate>(), contenders = List<Candidate>()
   for index, candidate in waiting {
     invariant every each: Candidate {
@@ -183,7 +183,7 @@ pub fn choose_again(
       }
     }
 
-    is_outranked = bar is some(gone) and not has_fewer_writes_per_byte(gone, candidate)
+    is_outranked = bar is some(gone) and not ranks_below(gone, candidate)
     if is_contender(candidate, room, busy_writes) and not is_outranked {
       contenders.push(candidate)
     } else if candidate.standing is not :away {
@@ -191,7 +191,7 @@ pub fn choose_again(
     }
   }
 
-  contenders.sort_with(has_fewer_writes_per_byte)
+  contenders.sort_with(ranks_below)
   Choice { keeping, leaving: pushed_out } = keep_the_last(contenders, free)
   leaving.extend(pushed_out)
   choice = Choice { keeping, leaving }
@@ -209,7 +209,7 @@ pub fn choose_again(
   choice
 }
 
-fn busiest(candidates: [Candidate]) -> Candidate? {
+fn highest_ranked(candidates: [Candidate]) -> Candidate? {
   claim if result is some(best) {
     candidates.has(best) and every each in candidates { not outranks(each, best) }
   } else {
@@ -217,7 +217,7 @@ fn busiest(candidates: [Candidate]) -> Candidate? {
   }
 
   var ranking = copy candidates
-  ranking.sort_with(has_fewer_writes_per_byte)
+  ranking.sort_with(ranks_below)
   ranking.last()
 }
 
@@ -230,9 +230,7 @@ fn is_contender(candidate: Candidate, room: Size, busy_writes: Int) -> Bool {
 // Fills the room from the end of the ranking.
 fn keep_the_last(ranking: [Candidate], room: Size) -> Choice {
   proved require every later in 0..ranking.size {
-    every earlier in 0..later {
-      not has_fewer_writes_per_byte(ranking[later], ranking[earlier])
-    }
+    every earlier in 0..later { not ranks_below(ranking[later], ranking[earlier]) }
   }
 
   claim result.keeping.sum(kept => kept.cells) <= room
@@ -242,7 +240,7 @@ fn keep_the_last(ranking: [Candidate], room: Size) -> Choice {
   }
 
   claim every gone in result.leaving {
-    every kept in result.keeping { not has_fewer_writes_per_byte(kept, gone) }
+    every kept in result.keeping { not ranks_below(kept, gone) }
   }
 
   claim every each: Candidate {
@@ -278,7 +276,7 @@ fn keep_the_last(ranking: [Candidate], room: Size) -> Choice {
       free -= best.cells
       keeping.push(best)
     } else if best.standing is not :away {
-      break  // This one has to leave, and so do all that have fewer writes per byte.
+      break  // This one has to leave, and so do all that rank below it.
     }
 
     undecided -= 1
@@ -293,17 +291,16 @@ fn in_leaving_order(leaving: [Candidate]) -> List<Candidate> {
   claim is_in_leaving_order(result)
 
   var residents = leaving.filter(each => each.standing is :resident)
-  residents.sort_with((a, b) => {
-    has_fewer_writes_per_byte(a, b) or (a.at < b.at and not has_fewer_writes_per_byte(b, a))
-  })
+  residents.sort_with((a, b) => { ranks_below(a, b) or (a.at < b.at and not ranks_below(b, a)) })
 
   residents.extend(leaving.filter(each => each.standing is not :resident))
   residents
 }
 
-// Multiplying across keeps the comparison exact.
-fn has_fewer_writes_per_byte(a: Candidate, b: Candidate) -> Bool {
-  i128(a.writes.recent()) * b.cells < i128(b.writes.recent()) * a.cells
+// Objects rank by writes per byte, and a ready one wins a tie. Multiplying across keeps it exact.
+fn ranks_below(a: Candidate, b: Candidate) -> Bool {
+  (left, right) = (i128(a.writes.recent()) * b.cells, i128(b.writes.recent()) * a.cells)
+  left < right or (left == right and b.is_held_ready and not a.is_held_ready)
 }
 
 // Whether `a` has more recent writes per byte than `b`.

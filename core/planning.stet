@@ -174,8 +174,8 @@ fn Heap.find_home(edit self, object: Candidate) -> Address? {
   @space.reserve(@ordinary_shape(object.at).fragile_cells())
 }
 
-// The order settles ties, by what's cheapest to be without: first those that are out already, then
-// the guests, which have little to write, and then the residents from oldest to youngest.
+// The order settles ties of rank, by what's cheapest to be without: first those that are out
+// already, then the guests, which have little to write, and then the residents, oldest first.
 fn Heap.candidates(self, live: Bitmap) -> List<Candidate> {
   spec is_ready = @is_intact() and @are_residents(live)
   claim if is_ready { @are_candidates(result) }
