@@ -269,3 +269,48 @@ test "a worn-out store keeps its ready board" {
   heap.collect_all()
   expect heap.place_of(ready) == :fragile and heap.score(ready) == 1 and heap.line_writes() == 3
 }
+
+// Brings a stored board back for a burst of scores, and then drops it.
+fn Heap.hold_election(edit self, board: Root, scores: Size) {
+  ready = @hold_ready(@get(board))
+  @collect()
+  @write_scores(board, scores)
+  for root in [ready, board] { @release(root) }
+}
+
+test "the last election's board doesn't push out the next" {
+  var heap = Heap.new(Settings { ..small, endurance: 100_000, spare_lines: 16 })
+  first = heap.hold(heap.allocate(bytes: 300))
+  heap.collect_times(100)
+  heap.hold_election(first, scores: 1_000_000)
+
+  second = heap.hold_ready(heap.allocate(bytes: 300))
+  heap.collect()
+  expect heap.place_of(second) == :ordinary
+  heap.write_scores(second, 1_000_000)
+  expect heap.line_writes() == 6 and heap.report().spares_left == 16
+}
+
+test "nor does it keep the next one in the store" {
+  var heap = Heap.new(small)
+  boards = List.filled_by(2, _ => heap.hold(heap.allocate(bytes: 300)))
+  heap.collect_times(100)
+  heap.hold_election(boards[0], scores: 100)
+
+  _ = heap.hold_ready(heap.get(boards[1]))
+  heap.collect()
+  expect heap.place_of(boards[1]) == :ordinary and heap.line_writes() == 12
+}
+
+test "a dropped page isn't brought back in a ready board's place" {
+  var heap = Heap.new(small)
+  page = heap.hold(heap.allocate(bytes: 400))
+  heap.collect_times(5)
+  board = heap.hold_ready(heap.new_board())
+  heap.collect_times(10)
+  heap.write_scores(page, 4)
+  heap.release(page)
+  heap.collect()
+  expect heap.place_of(board) == :ordinary
+  expect heap.report().activity.brought_back.objects == 0 and heap.line_writes() == 11
+}
