@@ -389,6 +389,13 @@ fn Heap.mark_and_plan(edit self, wanted: Size, scope: Scope) -> Plan {
     @is_intact() and @keeps_all_of(old self) and @can_carry_out(result)
   }
 
+  // No ready object is to move out unless the garbage has been freed first.
+  claim if (old self).is_sound() and @activity.full_collections == old @activity.full_collections {
+    every departure in result.departures {
+      not @counts_as_ready(@model.occupant(departure.object.at))
+    }
+  }
+
   if scope is :partial {
     plan = @plan(@find_live(:partial), wanted)
     if not @is_worth_sweeping(plan, wanted) { return plan }
