@@ -31,6 +31,8 @@ None.
 16. Holding an object ready, or releasing it, itself moves nothing, writes nothing to the store, and
     puts no Ref out of date.
 17. A ready object is never pushed out while one stays that isn't ready and has no more writes per byte.
+18. A collection moves a ready object out only if it would also have done so with all the garbage freed
+    first. The same goes for leaving one in the store, at the first collection after I hold it ready.
 
 Rules 4, 5 and 6 give way to rule 14, but only once the store is worn out. A ready object that's in the
 store then stays there.
@@ -53,6 +55,7 @@ Rule 5 has those two, and two more.
   when memory is short, and none comes back.
 - A ready object's probation runs, and its writes are counted, as any other's. Only its Roots at the
   time of a collection matter, so one that's held ready and released between two doesn't come back.
+- Each `hold_ready` counts as holding an object ready for rule 18, even if it was ready already.
 - With no endurance, a line keeps working however worn it is. Any spares are then reported as left,
   but aren't in the list of each line's wear.
 - A line is replaced when a write touches it after it has taken its endurance, and not before. A write's

@@ -102,6 +102,14 @@ fn main() {
   back, even if that pushes out another. So unwritten pages never push out a ready board, but written
   ones can, until there's room again. One that's larger than the survivors' whole share doesn't stay, and
   none comes back from a worn-out store. `place` says where it is.
+- **Garbage doesn't cost it its place.** A collection moves a ready object out only if it would also have
+  done so with all the garbage freed first. The same goes for leaving one in the store, at the first
+  collection after you hold it ready. If it's out for a good reason, and you then drop what took its room,
+  it may wait for that to turn quiet. To bring it back at once, hold it ready again or `collect_all()`.
+- **That can cost a sweep of the whole store,** which takes as long as `collect_all()`: 10 to 50 ms for
+  each million objects that are alive, or 250 ms if their links lead all over the store. Each collection
+  that would move a ready object out pays that. So does the first after a `hold_ready`, if it would leave
+  that object in the store though it's no larger than the survivors' share. No other collection does.
 - Placement by age ignores readiness, so that it stays the same yardstick.
 
 ## Wearing out
@@ -216,6 +224,11 @@ test/queue.stet has 1 MiB of ordinary memory, and 25,600 pages with a link each 
 its allowance is 2.4 MB. Each time that a node of its queue moves out and is dropped, that costs about
 47,000 line writes. Clearing the dropped node's link makes it 6.
 
+**A dropped object can take room in ordinary memory until it turns quiet,** and may even be brought back
+for the writes that it had. That's over by `3 * probation` collections after you drop it, which is 12 by
+default. Until then it can keep out objects that aren't ready. If the store has no gap for it, or is worn
+out, it stays until the next sweep.
+
 ## What it costs
 On one core, with 4 MiB of ordinary memory, test/large.stet makes and writes a short-lived object in
 about 7 ns. Filling 1 GiB with a chain of 16 million objects and reading it back takes about 3 s. Most
@@ -223,7 +236,7 @@ collections don't mark the store, and take time in proportion to the survivors, 
 from the store into ordinary memory, and the store's recently written or ready objects. While the store
 turns objects away, collections come more often, and each costs about as much more as marking all of
 ordinary memory would. An allocation that finds no room otherwise marks the whole store, and so does
-each collection that finds the allowance exceeded.
+each collection that finds the allowance exceeded or has a ready object at stake.
 
 The collector's tables are outside `ordinary_bytes`. They take 1/128 of the store's size (twice that
 while it's being marked), and a few dozen bytes for each of the things in that list, counting the most
@@ -284,6 +297,8 @@ all that you can reach would fit.
 - **Placing by writes, a ready object never moves out just because it's quiet.** What's proved is that,
   unless memory is short, each ready object that wants room stays. One in the store comes back, unless
   the store is worn out or turns an object away for lack of a gap. Placing by age, none counts as ready.
+- **Only a collection that has swept the store plans to move a ready object out,** or to leave one there
+  that has been held ready since the last collection and is no larger than the share.
 
 The rest is proved of the step that chooses. That it's given the right amount of room is only tested.
 - Only objects that want room are chosen to keep, and they fit in the share. Unless memory is short, all
@@ -302,6 +317,8 @@ The rest is proved of the step that chooses. That it's given the right amount of
   random work in a store with room, and tests/full_store.tests compares one that fills up with a plain
   model. Both run with ready objects and without, but neither has garbage in the store.
   tests/ready.tests has cases worked out by hand.
+- That a ready object fares no worse than with all the garbage freed, and how long a dropped object takes
+  room. tests/garbage.tests compares `collect()` with `collect_all()` at each step of random work.
 - **That garbage is freed, and that an allocation is only refused if the store couldn't hold it along
   with everything reachable.** tests/model.tests checks each refusal during random work.
 - **That an endurance changes no object's placement until the store is worn out, and that an allocation

@@ -150,7 +150,8 @@ pub type Heap {
   roots: Pool<Held> = Pool.new(),
   ready_roots: Set<Root> = Set(),  // Listed apart, so that finding them doesn't take all the roots
   roots_made: Int = 0,
-  era: Int = 0,  // A Ref is current if it has this number.
+  roots_before_collection: Int = 0,  // How many had been made by the last collection
+  era: Int = 0,                      // A Ref is current if it has this number.
 
   activity: Activity = Activity {},
 
@@ -344,6 +345,28 @@ fn Heap.scope_due(self) -> Scope {
   if added > allowance { :full } else { :partial }
 }
 
+// Whether the plan moves a ready object out, or leaves one in the store that has been held ready
+// since the last collection and could fit. Garbage may be the cause, and only a sweep can tell.
+// One that has been left there before isn't asked about again, or every collection would sweep.
+fn Heap.fails_a_ready_object(self, plan: Plan, wanted: Size) -> Bool {
+  if not @has_ready_objects() { return false }
+  if plan.departures.any(departure => departure.object.is_held_ready) { return true }
+
+  returning = Set.of(plan.returning.map(object => Link.fragile(object.at).pack()))
+  @ready_roots.any(root => {
+    if root.serial <= @roots_before_collection { return false }
+    object = @get(root)
+    spot = @locate(object)
+    spot.place is :fragile
+      and @shape(spot).ordinary_cells() <= @survivor_cells(wanted)
+      and not returning.has(object.link)
+  })
+}
+
+fn Heap.has_ready_objects(self) -> Bool {
+  @settings.policy is :by_writes and not @ready_roots.is_empty()
+}
+
 // Whether to look for garbage in the store, on behalf of the objects that it turned away. They may
 // be turned away for good, so unless it's urgent, that has to wait.
 fn Heap.is_worth_sweeping(self, plan: Plan, wanted: Size) -> Bool {
@@ -377,6 +400,7 @@ fn Heap.collect_for(edit self, wanted: Size, scope: Scope) -> ignorable List<Sha
   plan = @mark_and_plan(wanted, scope)
   should_compact = @is_worth_compacting(plan)
   @carry_out(plan)
+  @roots_before_collection = @roots_made
 
   // The next collection makes use of the gap. If room is short now, `make_room` decides.
   if should_compact and wanted <= @free_cells() { @compact_store() }
@@ -389,16 +413,21 @@ fn Heap.mark_and_plan(edit self, wanted: Size, scope: Scope) -> Plan {
     @is_intact() and @keeps_all_of(old self) and @can_carry_out(result)
   }
 
-  // No ready object is to move out unless the garbage has been freed first.
+  // A ready object is only let down once the garbage has been freed.
   claim if (old self).is_sound() and @activity.full_collections == old @activity.full_collections {
-    every departure in result.departures {
-      not @counts_as_ready(@model.occupant(departure.object.at))
-    }
+    @is_fair_to_the_ready(result, wanted)
   }
 
   if scope is :partial {
+    cursor = @space.cursor
     plan = @plan(@find_live(:partial), wanted)
-    if not @is_worth_sweeping(plan, wanted) { return plan }
+    if not @fails_a_ready_object(plan, wanted) and not @is_worth_sweeping(plan, wanted) {
+      return plan
+    }
+
+    // Who finds a gap depends on where the search starts. A ready object mustn't fare worse for a
+    // plan that had garbage in it.
+    if @has_ready_objects() { @space.search_from(cursor) }
   }
 
   // Sweeping also drops the places that the first plan reserved.

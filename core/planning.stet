@@ -22,6 +22,12 @@ fn Heap.plan(edit self, take live: Bitmap, wanted: Size) -> Plan {
   claim identical(self, Heap { ..old self, space: @space })
   claim if is_ready { @is_settled() and @can_carry_out(result) }
 
+  claim if is_ready {
+    every departure in result.departures {
+      departure.object.is_held_ready == @counts_as_ready(@model.occupant(departure.object.at))
+    }
+  }
+
   // Unless memory is short, a ready object only leaves if it's larger than the survivors' room.
   spec share = (old self).room_for_survivors(wanted)
   spec has_room = placement.wanted_cells(
@@ -46,11 +52,21 @@ fn Heap.plan(edit self, take live: Bitmap, wanted: Size) -> Plan {
     }
   }
 
-  nursery = (@ordinary_cells() * @settings.nursery_percent).ceil_div(100)
-  room = @ordinary_cells() - max(nursery, wanted)
+  room = @survivor_cells(wanted)
+  prove room == share
   candidates = @candidates(live)
   choice = placement.choose(candidates, room, @settings.busy_writes)
+  prove has_room == (placement.wanted_cells(candidates, room, @settings.busy_writes) <= room)
   proof placement.a_selection_is_distinct(choice.leaving, candidates)
+  prove if has_room {
+    every each in choice.leaving { not each.is_held_ready or each.cells > share }
+  }
+
+  prove if has_room {
+    every each in candidates {
+      if each.is_held_ready and each.cells <= share { choice.keeping.has(each) }
+    }
+  }
 
   // The residents go first, since they may find no gap.
   var plan = Plan { staying: @with_guests(live) }
@@ -65,7 +81,7 @@ fn Heap.plan(edit self, take live: Bitmap, wanted: Size) -> Plan {
 
   staying = plan.staying.count() - guests.sum(each => Int(each.cells))
   free = max(room - staying, 0)
-  plan.is_crowded = staying > room + nursery / 2
+  plan.is_crowded = staying > room + @nursery_cells() / 2
     or choice.keeping.sum(each => if each.standing is :away { Int(each.cells) } else { 0 }) > free
 
   rest = if plan.turned_away.is_empty() {
@@ -89,9 +105,31 @@ fn Heap.plan(edit self, take live: Bitmap, wanted: Size) -> Plan {
     @is_settled() and @can_carry_out(plan) and @are_candidates(candidates)
   }
 
+  prove every departure in plan.departures { candidates.has(departure.object) }
+  prove if has_room {
+    every each in rest.leaving { not each.is_held_ready or each.cells > share }
+  }
+
+  prove if has_room {
+    every departure in plan.departures {
+      not departure.object.is_held_ready or departure.object.cells > share
+    }
+  }
+
   plan.returning = rest.keeping.filter(each => each.standing is :away)
   proof placement.a_selection_is_distinct(plan.returning, candidates)
   plan
+}
+
+fn Heap.nursery_cells(self) -> Size {
+  (@ordinary_cells() * @settings.nursery_percent).ceil_div(100)
+}
+
+// The survivors' share, in a collection that has to leave `wanted` cells free.
+fn Heap.survivor_cells(self, wanted: Size) -> Size {
+  claim result == @room_for_survivors(wanted)
+
+  @ordinary_cells() - max(@nursery_cells(), wanted)
 }
 
 spec fn Heap.room_for_survivors(self, wanted: Int) -> Int {

@@ -162,6 +162,23 @@ spec fn Heap.counts_as_ready(self, id: Int) -> Bool {
   @settings.policy is :by_writes and any root in @ready_roots { @id_held_by(root) == id }
 }
 
+// No ready object is to move out, and each that has been held ready since the last collection is to
+// be in ordinary memory, unless it's larger than the survivors' share.
+spec fn Heap.is_fair_to_the_ready(self, plan: Plan, wanted: Int) -> Bool {
+  (every departure in plan.departures {
+    not @counts_as_ready(@model.occupant(departure.object.at))
+  })
+    and every root in @ready_roots {
+      if root.serial > @roots_before_collection
+          and @id_held_by(root) is some(id)
+          and @counts_as_ready(id)
+          and @model.site(id).at is none
+          and @model.object(id).ordinary_cells() <= @room_for_survivors(wanted) {
+        any object in plan.returning { @model.site(id).home == object.at }
+      }
+    }
+}
+
 // So a new Root isn't ready by accident.
 spec fn Heap.has_made_its_ready_roots(self) -> Bool {
   every root in @ready_roots { root.serial <= @roots_made }

@@ -11,7 +11,7 @@ pub type Space {
 
   // Each search starts where the last one ended, even if cells before that have been freed. That
   // spreads the wear over the whole store.
-  cursor: Size = 0,
+  pub readonly cursor: Size = 0,
 
   // No gap is larger than this. It saves searching a full store again for each object.
   gap_limit: Size,
@@ -79,6 +79,8 @@ pub fn Space.reserve(edit self, cells: Size) -> Address? {
   if @cursor < @used.size { @region_limits[@cursor / region_cells] = u32(@gap_limit) }
   at
 }
+
+pub fn Space.search_from(edit self, cursor: Size) { @cursor = cursor }
 
 fn Space.find_gap(edit self, start: Size, cells: Size) -> Size? {
   require cells > 0

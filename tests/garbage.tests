@@ -1,9 +1,20 @@
 // What garbage that hasn't been swept yet may do to the objects that are alive.
-import fragile { Place, Settings }
+import fragile { Heap, Place, Root, Settings }
 import random
 import ./twin { Twin }
 
-fn Twin.sweeps(self) -> Int { @heap.report().activity.full_collections }
+// Survivors have room for 512 bytes.
+const small = Settings { ordinary_bytes: 1024, fragile_bytes: 4096 }
+
+fn Heap.sweeps(self) -> Int { @report().activity.full_collections }
+
+fn Heap.collect_times(edit self, times: Size) {
+  for _ in 0..times { @collect() }
+}
+
+fn Heap.scribble(edit self, root: Root, times: Size) {
+  for _ in 0..times { @write(@get(root), 0, "x") }
+}
 
 fn Twin.ready_places(self) -> Map<Int, Place> {
   ready = @roots.filter(hold => hold.is_ready)
@@ -11,7 +22,7 @@ fn Twin.ready_places(self) -> Map<Int, Place> {
 }
 
 // Follows which ready objects the next collection may not leave in the store for garbage's sake.
-data Watch { twin: Twin, earlier_roots: List<fragile.Root> = [] }
+data Watch { twin: Twin, earlier_roots: List<Root> = [] }
 
 fn Watch.at_stake(self) -> List<Int> {
   places = @twin.ready_places()
@@ -42,7 +53,7 @@ fn Watch.step(edit self, edit rng: random.Rng) {
   @earlier_roots = roots
   for id, place in @twin.ready_places() {
     if place is :fragile and places.get(id) is some(:ordinary) {
-      expect @twin.sweeps() > before.full_collections
+      expect @twin.heap.sweeps() > before.full_collections
     }
   }
 }
@@ -64,4 +75,35 @@ test "a ready object is only moved out, or at first left out, if it would be wit
     watch.step(edit rng)
     watch.expect_no_loss_to_garbage()
   }
+}
+
+test "a ready object that's kept out costs one sweep, and none if it comes back or never could" {
+  (bytes, busy_bytes, sweeps) = each((100, 300, 0), (100, 400, 1), (497, 400, 0))
+  var heap = Heap.new(Settings { ..small, fragile_bytes: 1 << 20 })
+  (board, busy) =
+    (heap.hold(heap.allocate(bytes: bytes)), heap.hold(heap.allocate(bytes: busy_bytes)))
+  for round in 0..30 {
+    if round == 10 { _ = heap.hold_ready(heap.get(board)) }
+    heap.collect()
+    heap.scribble(busy, 4)
+  }
+
+  expect heap.sweeps() == sweeps
+}
+
+test "a dropped object takes room for less than three probations" {
+  probation = each(1..=4)
+  var heap = Heap.new(Settings { ..small, probation })
+  (page, rival) = (heap.hold(heap.allocate(bytes: 300)), heap.hold(heap.allocate(bytes: 300)))
+  heap.collect_times(3 * probation)
+  heap.scribble(page, 4)
+  heap.release(page)
+
+  // A busier object can put off its coming back, and so the end of its new probation.
+  heap.scribble(rival, 100)
+  delay = each(0..=2 * probation)
+  heap.collect_times(delay)
+  heap.release(rival)
+  heap.collect_times(3 * probation - delay)
+  expect heap.report().ordinary_bytes_used == 0
 }
