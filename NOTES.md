@@ -33,6 +33,8 @@ None.
 17. A ready object is never pushed out while one stays that isn't ready and has no more writes per byte.
 18. A collection moves a ready object out only if it would also have done so with all the garbage freed
     first. The same goes for leaving one in the store, at the first collection after I hold it ready.
+19. Unless the store was compacted meanwhile, going back there writes only an object's header, and the
+    lines where I changed something or a link's target has since moved out for the first time.
 
 Rules 4, 5 and 6 give way to rule 14, but only once the store is worn out. A ready object that's in the
 store then stays there.

@@ -205,7 +205,8 @@ Writes to the most worn line             95         26,957
 - A link from the store into ordinary memory goes through a table, so it's repaired once, when its
   target moves out, and not each time that the target moves.
 - An object that's brought back keeps its place in the store. That takes one 8-byte write, however
-  many links lead to it, and when it leaves again only the lines that changed are written.
+  many links lead to it. Going back writes only its header, and the lines where you changed something or
+  a link's target has since moved out for the first time, unless the store was compacted meanwhile.
 
 ## Garbage in the store
 Until the store is swept, its garbage keeps alive whatever it links to, and that may be copied there
@@ -327,7 +328,8 @@ The rest is proved of the step that chooses. That it's given the right amount of
   out by hand, and checks how often a worn-out store is swept.
 - Which cause a write is put down to, that the collector writes no more than it needs to, the figures
   for movement and memory in use, and the text of a comparison. The audit checks each collection, and
-  tests/wear.tests and tests/compacting.tests have counts worked out by hand.
+  tests/wear.tests and tests/compacting.tests have counts worked out by hand. tests/going_back.tests
+  checks each trip back to the store against the lines that may be written.
 - That the store isn't swept without a reason, how much garbage is copied between sweeps, and when it's
   swept or compacted for lack of a gap. tests/sweeping.tests compares the sweeps with a plain model, and
   tests/small_gaps.tests covers a store whose gaps are too small.

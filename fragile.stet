@@ -115,6 +115,10 @@ type Bridge { owner: u32, index: u32, target: u32 }
 // however many links it has, and going home again rewrites only the lines that have changed.
 type Guest { home: u32, at: u32 }
 
+// A guest needs no bridges, but its home still has their numbers. Each is set aside for its link,
+// so that a link which hasn't changed needn't be written when the guest goes home.
+type IdleBridge { index: u32, number: u32 }
+
 // The objects that first survived a collection, or came back in it. They lie together, up to `end`.
 type Generation { collection: Int, end: Size }
 
@@ -143,6 +147,7 @@ pub type Heap {
   wear_after_compaction: Int = 0,  // In line writes, apart from replacing
   bridges: Pool<Bridge> = Pool.new(),
   guests: Pool<Guest> = Pool.new(),
+  idle_bridges: Map<u32, List<IdleBridge>> = Map(),  // For each guest that has any, in link order
 
   // The objects in the store that have recent writes. Counting in their headers would wear it.
   fragile_writes: Map<u32, Writes> = Map(),

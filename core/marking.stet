@@ -180,9 +180,23 @@ fn Heap.sweep(edit self, take live: Bitmap, scanned_bytes: Int) {
 
   @bridges.retain(bridge => live.has(bridge.owner))
   @guests.retain(guest => live.has(guest.home))
+  @vacate_orphaned_bridges()
   @fragile_writes.retain((at, _) => live.has(at))
   @space.keep_only(live)
   @cells_after_sweep = @space.used_cells
   @scanned_at_sweep = scanned_bytes
   @activity.full_collections += 1
+}
+
+// Gives up the numbers that were set aside for guests that have since been freed.
+fn Heap.vacate_orphaned_bridges(edit self) {
+  claim identical(self, Heap { ..old self, bridges: @bridges, idle_bridges: @idle_bridges })
+  claim every number: Int { @bridges.entry(number) == (old @bridges).entry(number) }
+
+  for guest, idle in @idle_bridges {
+    if @guests.get(guest) is not none { continue }
+    for bridge in idle { @bridges.vacate(bridge.number) }
+  }
+
+  @idle_bridges.retain((guest, _) => @guests.get(guest) is not none)
 }

@@ -159,8 +159,16 @@ fn Heap.move_out(edit self, departure: Departure, staying: Ranks, move: ProofOnl
       and is_shape_of(shape, @model.object(id))
   }
 
+  idle = @take_idle_bridges(departure.object)
+  var vacated = 0
   for index in 0..shape.links {
     invariant if is_ready { @is_bridged_below(old self, departure, index, move.after) }
+
+    // If the link still needs a bridge, the number that was vacated last is the one that it gets.
+    if vacated < idle.size and idle[vacated].index == index {
+      @bridges.vacate(idle[vacated].number)
+      vacated += 1
+    }
 
     spec before = self
     slot = link_slot(body, index)
@@ -194,6 +202,11 @@ fn Heap.move_out(edit self, departure: Departure, staying: Ranks, move: ProofOnl
   }
 }
 
+inline fn Heap.take_idle_bridges(edit self, object: Candidate) -> List<IdleBridge> {
+  :guest(number) = object.standing else return []
+  @idle_bridges.swap_remove(number) else []
+}
+
 fn Heap.bring_back(edit self, object: Candidate) {
   spec id = (old self).id_for(object)
   spec is_ready = (old self).is_intact()
@@ -217,6 +230,7 @@ fn Heap.bring_back(edit self, object: Candidate) {
 
   @ordinary[body..body + shape.body_size()].copy_from(@store.bytes[home..home + shape.body_size()])
 
+  var idle = List<IdleBridge>()
   for index in 0..shape.links {
     // A link in ordinary memory needs no bridge, and the earlier ones have given theirs up.
     invariant if is_ready { @is_unbridged_below(old self, id, object.at, index) }
@@ -224,7 +238,8 @@ fn Heap.bring_back(edit self, object: Candidate) {
     spec before = self
     slot = link_slot(body, index)
     if load_link(@ordinary, slot) is :bridge(number) {
-      @ordinary.store_le32(slot, @bridges.remove(number).target)
+      @ordinary.store_le32(slot, @bridges.set_aside(number).target)
+      idle.push(IdleBridge { index: u32(index), number: u32(number) })
     }
 
     proof if is_ready {
@@ -236,6 +251,7 @@ fn Heap.bring_back(edit self, object: Candidate) {
   object.writes.store(edit @ordinary, body - prefix_size)
   @fragile_writes.swap_remove(u32(object.at))
   number = @guests.add(Guest { home: u32(object.at), at: u32(@top) })
+  if not idle.is_empty() { @idle_bridges[u32(number)] = idle }
   @store.write(home, guest_header(number).le_bytes(), :link_repair)
   @model = proof_only(@model.with_site(id, Site { at: @top, home: object.at }))
   @top += object.cells

@@ -1,26 +1,29 @@
 // A table whose entries keep their numbers while others come and go. The entries are kept together,
 // in no set order, so going through them costs nothing for those that have gone.
 
+// What a number stands for: the entry at this turn, nothing for now, or nothing at all.
+type Slot = used(u32) | set_aside | vacant
+
 pub type Pool<T: Plain> {
   pub readonly entries: List<T> = [],
   pub readonly numbers: List<u32> = [],  // Those of the entries, in the same order
-  turns: List<u32?> = [],                // For each number, where its entry is
+  slots: List<Slot> = [],                // One for each number
   vacant: List<u32> = [],
 }
   claim @numbers.size == @entries.size
   claim every turn, number in @numbers {
-    number < @turns.size and @turns[number] is some(place) and place == turn
+    number < @slots.size and @slots[number] is :used(place) and place == turn
   }
-  claim every number, place in @turns {
-    if place is some(turn) { turn < @numbers.size and @numbers[turn] == number }
+  claim every number, slot in @slots {
+    if slot is :used(turn) { turn < @numbers.size and @numbers[turn] == number }
   }
-  claim every number in @vacant { number < @turns.size and @turns[number] is none }
+  claim every number in @vacant { number < @slots.size and @slots[number] is :vacant }
   claim every later in 0..@vacant.size {
     every earlier in 0..later { @vacant[earlier] != @vacant[later] }
   }
 
 pub spec fn Pool.turn_of(self, number: Int) -> Int {
-  if 0 <= number < @turns.size and @turns[number] is some(turn) { turn } else { -1 }
+  if 0 <= number < @slots.size and @slots[number] is :used(turn) { turn } else { -1 }
 }
 
 pub spec fn Pool.entry(self, number: Int) -> T? {
@@ -36,6 +39,7 @@ pub fn Pool.new() -> Pool<T> {
 // How many entries there are, which is what it costs to go through them.
 pub fn Pool.size(self) -> Size { @numbers.size }
 
+// Gives it the number that was vacated last, if any is vacant.
 pub fn Pool.add(edit self, take entry: T) -> Size {
   claim (old self).entry(result) is none and identical(@entry(result), some(old entry))
   claim every other: Int {
@@ -44,21 +48,32 @@ pub fn Pool.add(edit self, take entry: T) -> Size {
 
   claim @size() == old @size() + 1
 
-  number = @vacant.pop() else u32(@turns.size)
-  if number == @turns.size { @turns.push(none) }
-  @turns[number] = u32(@entries.size)
+  number = @vacant.pop() else u32(@slots.size)
+  if number == @slots.size { @slots.push(:vacant) }
+  @slots[number] = :used(u32(@entries.size))
   @numbers.push(number)
   @entries.push(entry)
   number
 }
 
-pub fn Pool.get(self, number: Size) -> edit T? { @entries[try (try @turns.get(number))] }
-
-pub fn Pool.at(self, number: Size) -> edit T {
-  @entries[@turns[number] else panic("the entry was removed")]
+pub fn Pool.get(self, number: Size) -> edit T? {
+  :used(turn) = try @slots.get(number) else return none
+  @entries[turn]
 }
 
-pub fn Pool.remove(edit self, number: Size) -> ignorable T {
+pub fn Pool.at(self, number: Size) -> edit T {
+  :used(turn) = @slots[number] else panic("the entry was removed")
+  @entries[turn]
+}
+
+pub inline fn Pool.remove(edit self, number: Size) -> ignorable T {
+  entry = @set_aside(number)
+  @vacate(number)
+  entry
+}
+
+// Removes an entry, but gives its number to no other until it has been vacated.
+pub fn Pool.set_aside(edit self, number: Size) -> T {
   claim identical((old self).entry(number), some(result)) and @entry(number) is none
   claim every other: Int {
     other == number or identical(@entry(other), (old self).entry(other))
@@ -70,11 +85,20 @@ pub fn Pool.remove(edit self, number: Size) -> ignorable T {
   }
 
   // The last entry takes its place.
-  turn = @turns[number] else panic("the entry was already removed")
-  @turns[@numbers[@numbers.size - 1]] = turn
-  @turns[number] = none
-  @vacant.push(@numbers.swap_remove(turn))
+  :used(turn) = @slots[number] else panic("the entry was already removed")
+  @slots[@numbers[@numbers.size - 1]] = :used(turn)
+  @slots[number] = :set_aside
+  _ = @numbers.swap_remove(turn)
   @entries.swap_remove(turn)
+}
+
+pub fn Pool.vacate(edit self, number: Size) {
+  claim identical(@entries, old @entries) and @numbers == old @numbers
+  claim every other: Int { @turn_of(other) == (old self).turn_of(other) }
+
+  if @slots[number] is not :set_aside { panic("the number wasn't set aside") }
+  @slots[number] = :vacant
+  @vacant.push(u32(number))
 }
 
 pub fn Pool.replace_each(edit self, change: fn(T) -> T) {
