@@ -354,6 +354,10 @@ fn Heap.scope_due(self) -> Scope {
 // since the last collection and could fit. Garbage may be the cause, and only a sweep can tell.
 // One that has been left there before isn't asked about again, or every collection would sweep.
 fn Heap.fails_a_ready_object(self, plan: Plan, wanted: Size) -> Bool {
+  claim if @is_intact() and @knows_who_is_ready(plan) {
+    result or @is_fair_to_the_ready(plan, wanted)
+  }
+
   if not @has_ready_objects() { return false }
   if plan.departures.any(departure => departure.object.is_held_ready) { return true }
 

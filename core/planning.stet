@@ -21,12 +21,7 @@ fn Heap.plan(edit self, take live: Bitmap, wanted: Size) -> Plan {
     and (old self).has_no_stray_fragile_cells()
   claim identical(self, Heap { ..old self, space: @space })
   claim if is_ready { @is_settled() and @can_carry_out(result) }
-
-  claim if is_ready {
-    every departure in result.departures {
-      departure.object.is_held_ready == @counts_as_ready(@model.occupant(departure.object.at))
-    }
-  }
+  claim if is_ready { @knows_who_is_ready(result) }
 
   // Unless memory is short, a ready object only leaves if it's larger than the survivors' room.
   spec share = (old self).room_for_survivors(wanted)

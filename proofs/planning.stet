@@ -30,6 +30,12 @@ spec fn Heap.know_readiness(self, candidates: [Candidate]) -> Bool {
   every each in candidates { each.is_held_ready == @counts_as_ready(@id_for(each)) }
 }
 
+spec fn Heap.knows_who_is_ready(self, plan: Plan) -> Bool {
+  every departure in plan.departures {
+    departure.object.is_held_ready == @counts_as_ready(@model.occupant(departure.object.at))
+  }
+}
+
 spec fn Heap.has_the_stored_ready(self, candidates: [Candidate]) -> Bool {
   every id in 0..@model.sites.size {
     if @counts_as_ready(id) and @model.site(id).at is none {
