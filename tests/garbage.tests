@@ -107,3 +107,37 @@ test "a dropped object takes room for less than three probations" {
   heap.collect_times(3 * probation - delay)
   expect heap.report().ordinary_bytes_used == 0
 }
+
+// A plain model of how long the store's links into ordinary memory may be followed without a sweep,
+// written from README.md. Each page is a whole number of cells, and its links lead to ready boards.
+test "pages that link into ordinary memory are swept on time, dropped or not, and no sooner" (
+  seed: u32,
+) {
+  var rng = random.new(seed)
+  (ordinary_bytes, slack) = (512 + 16 * rng.below(30), 100 + rng.below(1000))
+  var heap = Heap.new(Settings { ordinary_bytes, fragile_bytes: 128 * slack, probation: 1 })
+  boards = List.filled_by(1 + rng.below(3), _ => heap.hold_ready(heap.allocate()))
+  links = 2 + 4 * rng.below(5)
+  var pages = List.filled_by(5 + rng.below(20), _ => {
+    page = heap.allocate(links, bytes: 64)
+    for index in 0..links {
+      heap.set_link(page, index, heap.get(boards[rng.below(boards.size)]))
+    }
+
+    heap.hold(page)
+  })
+
+  heap.collect_times(2)
+  heap.collect_all()
+  for _ in 0..2 {
+    (sweeps, followed) = (heap.sweeps(), pages.size * links)
+    allowance = pages.size * (8 + 4 * links) + max(ordinary_bytes, slack)
+    for _ in 0..rng.below(pages.size) { heap.release(pages.swap_remove(rng.below(pages.size))) }
+
+    heap.collect_times(8 * allowance / followed + 1)
+    expect heap.sweeps() == sweeps
+    heap.collect()
+    expect heap.sweeps() == sweeps + 1
+    expect heap.report().fragile_bytes_used == pages.size * (8 + 4 * links + 64)
+  }
+}
