@@ -17,8 +17,9 @@ None.
 7. A reference that's out of date is refused, and never leads to some other object. This assumes that
    each Ref and Root is used only with its own heap, which is the caller's duty. A copy of a heap is
    another heap, and so is each of the two that `compare` makes.
-8. Once more than the allowance has been added to the store, no collection moves anything there
-   without first looking for its garbage. README.md says what the allowance is.
+8. Once more than the allowance has been added to the store, or its links into ordinary memory have been
+   followed more than 8 times for each byte of that, no collection moves anything there without first
+   looking for its garbage. README.md says what the allowance is.
 9. A sweep, however early, loses nothing that I can reach, and writes nothing to the store.
 10. No line takes more than its endurance, except by reported overruns in the one call that wears the
     store out.
@@ -100,7 +101,9 @@ Rule 5 has those two, and two more.
 - The bytes that are reported as moved are whole objects. The wear has the bytes really written.
 - What's been added to the store is measured by the room that it takes there. Reaching the allowance
   exactly doesn't cause a sweep. Before the first sweep nothing counts as having been alive, and every
-  sweep starts the count again, whatever caused it.
+  sweep starts both counts again, whatever caused it.
+- The links that count toward a sweep are those from the store to an object that has never left ordinary
+  memory. They count under either policy, and in a worn-out store too.
 - An object that has been brought back counts toward the allowance, since it keeps its place in the
   store. Going back there adds nothing.
 - The store is also swept when it has no gap for an object. That's done at once if an allocation would

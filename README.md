@@ -225,6 +225,19 @@ test/queue.stet has 1 MiB of ordinary memory, and 25,600 pages with a link each 
 its allowance is 2.4 MB. Each time that a node of its queue moves out and is dropped, that costs about
 47,000 line writes. Clearing the dropped node's link makes it 6.
 
+Dropped objects that link to something in ordinary memory, such as a busy counter, have a cost even while
+nothing is added, since each collection follows every such link. So **a collection also sweeps once
+those links have been followed, since the last sweep, more than 8 times for each byte of the allowance.**
+Until then:
+- Each link takes 5 to 10 ns in each collection. That's up to 80 ms in all for each megabyte of the
+  allowance, plus one collection.
+- If its target moves out, the link is repaired, which is one line write in the dropped object. That
+  happens at most once to each. To avoid it, call `collect_all()` before you let the target go quiet.
+
+test/dropped.stet drops a million pages that link to one counter, with an allowance of 24 MB. They're
+freed within 200 collections, or about 1.5 s. If the pages stay alive, those sweeps add about 4% to the
+collections' time. They can add 25% where the live objects' links lead all over the store.
+
 **A dropped object can take room in ordinary memory until it turns quiet,** and may even be brought back
 for the writes that it had. That's over by `3 * probation` collections after you drop it, which is 12 by
 default. Until then it can keep out objects that aren't ready. If the store has no gap for it, or is worn
@@ -237,7 +250,7 @@ collections don't mark the store, and take time in proportion to the survivors, 
 from the store into ordinary memory, and the store's recently written or ready objects. While the store
 turns objects away, collections come more often, and each costs about as much more as marking all of
 ordinary memory would. An allocation that finds no room otherwise marks the whole store, and so does
-each collection that finds the allowance exceeded or has a ready object at stake.
+each collection that finds a sweep due or has a ready object at stake.
 
 The collector's tables are outside `ordinary_bytes`. They take 1/128 of the store's size (twice that
 while it's being marked), and a few dozen bytes for each of the things in that list, counting the most
@@ -272,9 +285,10 @@ tested. Those about objects assume that Refs are used only with the heap that ma
   has too few spares for it, except that writing no bytes is never refused. A refusal leaves the store
   worn out, and changes no object, no Ref, no line's wear and no spare.
 - Marking and sweeping leave the store and its wear exactly as they were.
-- Once the allowance is exceeded, a collection writes nothing to the store until it has swept it. Only a
-  sweep changes the allowance, and it counts the header and links of each object that it keeps there
-  exactly once. That a sweep keeps no garbage is only tested.
+- Once a sweep is due, for what's been added or for the links that have been followed, a collection
+  writes nothing to the store until it has swept it. Only a sweep changes the allowance or lowers the
+  count of links followed, and it counts the header and links of each object that it keeps there exactly
+  once. That a sweep keeps no garbage is only tested.
 - Holding an object, ready or not, and releasing it change nothing but the Roots. Only `hold_ready`
   makes a ready Root, and only releasing that Root ends it.
 - A search of the store hands out only free room, and fails only if no gap is large enough.
@@ -332,8 +346,10 @@ The rest is proved of the step that chooses. That it's given the right amount of
   checks each trip back to the store against the lines that may be written.
 - That the store isn't swept without a reason, how much garbage is copied between sweeps, and when it's
   swept or compacted for lack of a gap. tests/sweeping.tests compares the sweeps with a plain model, and
-  tests/small_gaps.tests covers a store whose gaps are too small.
+  tests/small_gaps.tests covers a store whose gaps are too small. tests/garbage.tests times the sweeps
+  that links into ordinary memory bring on.
 - Speed and size. test/large.stet runs on stores of up to 1 GiB, and reads back what it wrote.
   test/lifetime.stet replaces millions of lines, and outlives a store of 256 MiB.
-  test/costs.stet checks that what a heap once held doesn't slow its collections.
+  test/costs.stet checks that what a heap once held doesn't slow its collections, once it's been swept,
+  and test/dropped.stet that it's swept unasked.
 - The examples above. test/readme.sh builds and runs them in a program that adds this package.

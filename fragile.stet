@@ -143,6 +143,7 @@ pub type Heap {
   cells_after_sweep: Size = 0,
   scanned_at_sweep: Int = 0,  // The bytes of header and links in those cells' objects
   last_sweep: Int = 0,        // The collection that it was part of
+  bridges_crossed: Int = 0,   // By the collections since then
   was_crowded_after_sweep: Bool = false,
   wear_after_compaction: Int = 0,  // In line writes, apart from replacing
   bridges: Pool<Bridge> = Pool.new(),
@@ -170,7 +171,8 @@ pub type Heap {
   claim every pub method {
     @activity.full_collections > old @activity.full_collections
       or (@cells_after_sweep == old @cells_after_sweep
-        and @scanned_at_sweep == old @scanned_at_sweep)
+        and @scanned_at_sweep == old @scanned_at_sweep
+        and @bridges_crossed >= old @bridges_crossed)
   }
 
   // A worn-out store is never written again, and stays worn out. Since an overrun wears it out,
@@ -339,15 +341,25 @@ inline fn Heap.collect_within(edit self, scope: Scope) {
 // A partial collection takes every fragile object to be alive, and so needn't look at any.
 type Scope = partial | full
 
+// How many bridges collections may cross between sweeps, for each byte of the allowance. With this
+// many, the sweeps add a few percent to their time if the bridges' owners are alive after all.
+const crossings_per_byte = 8
+
 // A full collection goes through the live objects' headers and links, ordinary memory, and marks
 // that are 1/128 the size of the store. Waiting for that much growth keeps its cost in proportion
 // to the work done. Waiting longer would add wear, since garbage gets what it links to copied.
+// Garbage's bridges cost every partial collection time, even while nothing is added, so crossing
+// them is work that pays for a sweep too.
 fn Heap.scope_due(self) -> Scope {
-  claim (result is :full) == @is_past_allowance()
+  claim (result is :full) == @is_due_a_sweep()
 
   added = (@space.used_cells - @cells_after_sweep) * cell_size
   allowance = @scanned_at_sweep + max(@ordinary.size, @store.bytes.size / 128)
-  if added > allowance { :full } else { :partial }
+  if added > allowance or @bridges_crossed > crossings_per_byte * allowance {
+    :full
+  } else {
+    :partial
+  }
 }
 
 // Whether the plan moves a ready object out, or leaves one in the store that has been held ready
@@ -397,12 +409,12 @@ fn Heap.has_waited_to_sweep(self) -> Bool {
 // Collects, and tries to leave at least this many ordinary cells free. Returns the objects that the
 // fragile store had no gap for. If too few cells are free, it has been swept for them.
 fn Heap.collect_for(edit self, wanted: Size, scope: Scope) -> ignorable List<Shape> {
-  proved require scope is :full or not @is_past_allowance()
+  proved require scope is :full or not @is_due_a_sweep()
   claim @era > old @era
   claim if (old self).is_sound() { @is_sound() and @keeps_all_of(old self) }
 
-  // Once the allowance is exceeded, nothing is written to the store until it has been swept.
-  claim before Store.write { not (old self).is_past_allowance() or Heap.sweep returned _ }
+  // Once a sweep is due, nothing is written to the store until it has been swept.
+  claim before Store.write { not (old self).is_due_a_sweep() or Heap.sweep returned _ }
 
   @era += 1
   @activity.collections += 1

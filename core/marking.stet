@@ -20,11 +20,13 @@ fn Heap.find_live(edit self, scope: Scope) -> Bitmap {
     @cells_after_sweep == @space.used_cells and @scanned_at_sweep == @model.allowance_for_objects()
   }
 
+  claim @bridges_crossed == if scope is :full { 0 } else { old @bridges_crossed + @bridges.size() }
+
   (marks, scanned_bytes) = @mark(scope)
   spec found = marks
   @model = proof_only(Model { ..@model, sites: (old self).marked_sites(marks) })
   Marks { ordinary, fragile, .. } = take marks
-  if scope is :full { @sweep(fragile, scanned_bytes) }
+  if scope is :full { @sweep(fragile, scanned_bytes) } else { @bridges_crossed += @bridges.size() }
   proof if (old self).is_settled() { freeing_the_unmarked(old self, self, found) }
   proof if (old self).is_settled() and scope is :full {
     counting_the_marked(old self, found, @model)
@@ -185,6 +187,7 @@ fn Heap.sweep(edit self, take live: Bitmap, scanned_bytes: Int) {
   @space.keep_only(live)
   @cells_after_sweep = @space.used_cells
   @scanned_at_sweep = scanned_bytes
+  @bridges_crossed = 0
   @activity.full_collections += 1
 }
 

@@ -244,6 +244,11 @@ spec fn Heap.are_residents(self, cells: Bitmap) -> Bool {
   }
 }
 
+spec fn Heap.is_due_a_sweep(self) -> Bool {
+  @is_past_allowance()
+    or @bridges_crossed > 8 * (@scanned_at_sweep + max(@ordinary.size, @store.bytes.size / 128))
+}
+
 // Whether more than the allowance has been added to the store since its last sweep.
 spec fn Heap.is_past_allowance(self) -> Bool {
   beyond_scanned = 16 * (@space.used_cells - @cells_after_sweep) - @scanned_at_sweep

@@ -268,10 +268,11 @@ proof fn freeing_the_unmarked(before: Heap, after: Heap, marks: Marks) {
       fragile_writes: after.fragile_writes,
       cells_after_sweep: after.cells_after_sweep,
       scanned_at_sweep: after.scanned_at_sweep,
+      bridges_crossed: after.bridges_crossed,
       activity: after.activity,
     })
   } else {
-    identical(after, Heap { ..before, model: after.model })
+    identical(after, Heap { ..before, model: after.model, bridges_crossed: after.bridges_crossed })
   }
 
   claim after.is_settled() and after.keeps_all_of(before) and after.are_residents(marks.ordinary)
