@@ -54,6 +54,11 @@ fn Heap.mark(self, scope: Scope) -> (Marks, Int) {
   while marker.pending.last() is some(next) {
     invariant if @is_intact() { @is_being_marked(marker) }
 
+    // However they're linked, the list has at most one of the store's objects for each 1,024 cells.
+    invariant every turn, link in marker.pending {
+      if link % 4 == 2 { turn < @space.used.size / 1024 }
+    }
+
     // The count covers the store's objects that have been marked and have left the queue.
     invariant if @is_intact() {
       marker.has_no_repeats() and scanned_bytes == @scanned_by(marker)
