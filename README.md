@@ -252,10 +252,13 @@ turns objects away, collections come more often, and each costs about as much mo
 ordinary memory would. An allocation that finds no room otherwise marks the whole store, and so does
 each collection that finds a sweep due or has a ready object at stake.
 
-The collector's tables are outside `ordinary_bytes`. They take 1/128 of the store's size (twice that
-while it's being marked), and a few dozen bytes for each of the things in that list, counting the most
-that there have been at once. The simulation's wear counters take 1/8 of the store's size. With
-an endurance they take up to 1/16 more, and 8 bytes for each spare that has been used.
+The collector's tables are outside `ordinary_bytes`. They take 1/128 of the store's size, and a few dozen
+bytes for each of the things in that list, counting the most that there have been at once. Marking the
+store takes another 1/128, so that's about 16 MiB for a store of 1 GiB. **However its objects are linked,
+marking takes at most one more 1/128, and 1/2,048 for a list,** so the limit there is 25 MiB. That last
+part is only for where very many objects wait to be scanned at once. Compacting stays within the same
+limit. The simulation's wear counters take 1/8 of the store's size. With an endurance they take up to
+1/16 more, and 8 bytes for each spare that has been used.
 
 A worn-out store is marked about once each time that the collections have gone through as much ordinary
 memory as it holds, and whenever an allocation finds no room otherwise.
@@ -285,6 +288,8 @@ tested. Those about objects assume that Refs are used only with the heap that ma
   has too few spares for it, except that writing no bytes is never refused. A refusal leaves the store
   worn out, and changes no object, no Ref, no line's wear and no spare.
 - Marking and sweeping leave the store and its wear exactly as they were.
+- Marking's list never has more than one of the store's objects for each 16 KiB of the store. The memory
+  that it takes in all is only tested.
 - Once a sweep is due, for what's been added or for the links that have been followed, a collection
   writes nothing to the store until it has swept it. Only a sweep changes the allowance or lowers the
   count of links followed, and it counts the header and links of each object that it keeps there exactly
@@ -349,6 +354,7 @@ The rest is proved of the step that chooses. That it's given the right amount of
   tests/small_gaps.tests covers a store whose gaps are too small. tests/garbage.tests times the sweeps
   that links into ordinary memory bring on.
 - Speed and size. test/large.stet runs on stores of up to 1 GiB, and reads back what it wrote.
+  test/memory.stet measures the peak while an index of 20 million objects is marked.
   test/lifetime.stet replaces millions of lines, and outlives a store of 256 MiB.
   test/costs.stet checks that what a heap once held doesn't slow its collections, once it's been swept,
   and test/dropped.stet that it's swept unasked.

@@ -15,6 +15,7 @@ import ./core/layout {
 import ./core/model {
   Model, Object, Site, blank, differs_only_in, has_data, link_at, reads_the_same, word_at,
 }
+import ./core/pending { Pending }
 import ./core/placement { Candidate, Choice }
 import ./core/pool { Pool }
 import ./core/report

@@ -40,6 +40,14 @@ pub fn Bitmap.add(edit self, at: Size) {
   @words[at / 64] |= u64(1) << (at % 64)
 }
 
+pub fn Bitmap.remove(edit self, at: Size) {
+  require at < @size
+  claim @size == old @size
+  claim every bit in 0..@size { @is_set(bit) == (bit != at and (old self).is_set(bit)) }
+
+  @words[at / 64] &= ~(u64(1) << (at % 64))
+}
+
 pub fn Bitmap.add_range(edit self, start: Size, end: Size) {
   require start < end <= @size
   claim @size == old @size

@@ -43,21 +43,20 @@ type Marks { scope: Scope, ordinary: Bitmap, fragile: Bitmap }
 fn Heap.mark(self, scope: Scope) -> (Marks, Int) {
   claim result.0.scope == scope
   claim if @is_intact() { @is_fully_marked(result.0) }
-  claim if @is_intact() { result.1 == @scanned_by(Marker { marks: result.0 }) }
+  claim if @is_intact() { result.1 == @allowance_for_marked(result.0) }
 
-  fragile = Bitmap.new(if scope is :full { @space.used.size } else { 0 })
-  var marker = Marker { marks: Marks { scope, ordinary: Bitmap.new(@top), fragile } }
+  store_cells = if scope is :full { @space.used.size } else { 0 }
+  var marker = Marker {
+    marks: Marks { scope, ordinary: Bitmap.new(@top), fragile: Bitmap.new(store_cells) },
+    pending: Pending.new(store_cells),
+  }
+
   spec unmarked = marker
   @reach_from_outside(edit marker)
   proof starting_to_count(self, unmarked, marker)
   var scanned_bytes = 0
-  while marker.pending.last() is some(next) {
+  loop {
     invariant if @is_intact() { @is_being_marked(marker) }
-
-    // However they're linked, the list has at most one of the store's objects for each 1,024 cells.
-    invariant every turn, link in marker.pending {
-      if link % 4 == 2 { turn < @space.used.size / 1024 }
-    }
 
     // The count covers the store's objects that have been marked and have left the queue.
     invariant if @is_intact() {
@@ -65,29 +64,41 @@ fn Heap.mark(self, scope: Scope) -> (Marks, Int) {
     }
 
     spec before = marker
-    marker.pending.pop()
+    next = marker.pending.pop() else {
+      proof if @is_intact() { counting_is_over(self, before) }
+      return (marker.marks, scanned_bytes)
+    }
+
     spec popped = marker
     match Link.unpack(next) {
       :ordinary(at) => {
         shape = @scan(edit marker, Spot { place: :ordinary, body: ordinary_body(at) })
         spec scanned = marker
         marker.marks.ordinary.add_range(at, at + shape.ordinary_cells())
-        proof if @is_intact() { finishing_an_object(self, before, popped, scanned, marker) }
-        proof if @is_intact() { counting_an_object(self, before, popped, scanned, marker) }
+        proof if @is_intact() {
+          finishing_an_object(self, before, next, popped, scanned, marker)
+        }
+
+        proof if @is_intact() {
+          counting_an_object(self, before, next, popped, scanned, marker)
+        }
       }
       :fragile(at) => {
         shape = @scan(edit marker, @locate_from_home(at))
         spec scanned = marker
         marker.marks.fragile.add_range(at, at + shape.fragile_cells())
         scanned_bytes += shape.data_offset()
-        proof if @is_intact() { finishing_an_object(self, before, popped, scanned, marker) }
-        proof if @is_intact() { counting_an_object(self, before, popped, scanned, marker) }
+        proof if @is_intact() {
+          finishing_an_object(self, before, next, popped, scanned, marker)
+        }
+
+        proof if @is_intact() {
+          counting_an_object(self, before, next, popped, scanned, marker)
+        }
       }
       :null | :bridge(_) => panic("only objects are queued")
     }
   }
-
-  (marker.marks, scanned_bytes)
 }
 
 // Reaches what the roots hold, and in a partial collection what any fragile object links to.
@@ -154,9 +165,8 @@ inline fn Heap.scan(self, edit marker: Marker, spot: Spot) -> Shape {
   shape
 }
 
-// An object's first cell is marked as it's queued, and the rest when its header is read. The queue
-// is a list and not the call stack, since a chain of links can be any length.
-type Marker { marks: Marks, pending: List<u32> = [] }
+// An object's first cell is marked as it's queued, and the rest when its header is read.
+type Marker { marks: Marks, pending: Pending }
 
 inline fn Heap.reach(self, edit marker: Marker, link: Link) {
   claim marker.extends(old marker)

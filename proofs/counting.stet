@@ -8,10 +8,8 @@ spec fn Marker.has_scanned(self, home: Int) -> Bool {
 
 // Each queued object of the store is marked, so it can't be queued again.
 spec fn Marker.has_no_repeats(self) -> Bool {
-  every later, link in @pending {
-    if link % 4 == 2 {
-      @marks.fragile.is_set(link / 4) and every earlier in 0..later { @pending[earlier] != link }
-    }
+  @pending.has_no_repeats() and every link: Int {
+    if link % 4 == 2 and @has_queued(link) { @marks.fragile.is_set(link / 4) }
   }
 }
 
@@ -33,7 +31,7 @@ spec fn Heap.scanned_by(self, marker: Marker) -> Int {
 }
 
 proof fn starting_to_count(heap: Heap, unmarked: Marker, marker: Marker) {
-  require unmarked.pending.is_empty(), marker.extends(unmarked)
+  require unmarked.has_no_repeats(), marker.extends(unmarked)
   require every cell in 0..unmarked.marks.fragile.size { not unmarked.marks.fragile.is_set(cell) }
   claim marker.has_no_repeats() and heap.scanned_by(marker) == 0
 
@@ -44,18 +42,17 @@ proof fn starting_to_count(heap: Heap, unmarked: Marker, marker: Marker) {
 proof fn counting_an_object(
   heap: Heap,
   before: Marker,
+  next: Int,
   popped: Marker,
   scanned: Marker,
   after: Marker,
 ) {
   require heap.is_intact(), heap.is_marker(before), before.has_no_repeats()
-  require before.pending.size > 0,
-    popped.pending == before.pending[..before.pending.size - 1],
-    identical(popped.marks, before.marks)
+  require popped.pending.has_given_up(before.pending, next), identical(popped.marks, before.marks)
 
-  spec id = heap.model.find(before.pending[before.pending.size - 1]) else -1
+  spec id = heap.model.find(next) else -1
 
-  require scanned.extends(popped), after.pending == scanned.pending
+  require scanned.extends(popped), identical(after.pending, scanned.pending)
   require after.marks.fragile.size == scanned.marks.fragile.size
   require every cell in 0..after.marks.fragile.size {
     after.marks.fragile.is_set(cell)
@@ -87,13 +84,36 @@ proof fn counting_an_object(
   )
 }
 
-proof fn counting_the_marked(heap: Heap, marks: Marks, kept: Model) {
-  require marks.scope is :full, kept == Model { ..heap.model, sites: heap.marked_sites(marks) }
-  claim heap.scanned_by(Marker { marks }) == kept.allowance_for_objects()
+spec fn Heap.allowance_if_marked(self, marks: Marks, id: Int) -> Int {
+  if @model.site(id).home is some(home) and marks.fragile.is_set(home) {
+    @model.allowance_for(id)
+  } else {
+    0
+  }
+}
+
+spec fn Heap.allowance_for_marked(self, marks: Marks) -> Int {
+  range_list(0, @model.sites.size).sum(id => @allowance_if_marked(marks, id))
+}
+
+proof fn counting_is_over(heap: Heap, marker: Marker) {
+  require every link: Int { not marker.has_queued(link) }
+  claim heap.scanned_by(marker) == heap.allowance_for_marked(marker.marks)
 
   sum_same(
     range_list(0, heap.model.sites.size),
-    id => heap.scanned_of(Marker { marks }, id),
+    id => heap.scanned_of(marker, id),
+    id => heap.allowance_if_marked(marker.marks, id),
+  )
+}
+
+proof fn counting_the_marked(heap: Heap, marks: Marks, kept: Model) {
+  require marks.scope is :full, kept == Model { ..heap.model, sites: heap.marked_sites(marks) }
+  claim heap.allowance_for_marked(marks) == kept.allowance_for_objects()
+
+  sum_same(
+    range_list(0, heap.model.sites.size),
+    id => heap.allowance_if_marked(marks, id),
     id => kept.allowance_for(id),
   )
 }

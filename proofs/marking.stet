@@ -48,14 +48,14 @@ spec fn Heap.are_marks(self, marks: Marks) -> Bool {
 }
 
 spec fn Heap.is_marker(self, marker: Marker) -> Bool {
-  @are_marks(marker.marks) and every link in marker.pending {
-    any id in 0..@model.sites.size { @is_traced(marker.marks, id) and @model.link(id) == link }
+  @are_marks(marker.marks) and every link: Int {
+    if marker.has_queued(link) {
+      any id in 0..@model.sites.size { @is_traced(marker.marks, id) and @model.link(id) == link }
+    }
   }
 }
 
-spec fn Marker.has_queued(self, link: Int) -> Bool {
-  any queued in @pending { queued == link }
-}
+spec fn Marker.has_queued(self, link: Int) -> Bool { @pending.has(link) }
 
 // No mark or queued link has gone, and each new mark was queued.
 spec fn Marker.extends(self, before: Marker) -> Bool {
@@ -63,7 +63,9 @@ spec fn Marker.extends(self, before: Marker) -> Bool {
     and @has_only_queued(before)
     and @marks.ordinary.size == before.marks.ordinary.size
     and @marks.fragile.size == before.marks.fragile.size
-    and (every link in before.pending { @has_queued(link) })
+    and (every link: Int {
+      if before.has_queued(link) { @has_queued(link) }
+    })
     and (every cell in 0..@marks.ordinary.size {
       if before.marks.ordinary.is_set(cell) {
         @marks.ordinary.is_set(cell)
@@ -194,25 +196,24 @@ proof fn no_other_way_leads_in(heap: Heap, marks: Marks) {
   }
 }
 
-// The last in the queue is taken off it and scanned, and then the rest of its cells are marked.
+// The next in the queue is taken off it and scanned, and then the rest of its cells are marked.
 proof fn finishing_an_object(
   heap: Heap,
   before: Marker,
+  next: Int,
   popped: Marker,
   scanned: Marker,
   after: Marker,
 ) {
   require heap.is_intact(), heap.is_being_marked(before)
-  require before.pending.size > 0,
-    popped.pending == before.pending[..before.pending.size - 1],
-    identical(popped.marks, before.marks)
+  require popped.pending.has_given_up(before.pending, next), identical(popped.marks, before.marks)
 
-  spec id = heap.model.find(before.pending[before.pending.size - 1]) else -1
+  spec id = heap.model.find(next) else -1
 
   require scanned.extends(popped),
     heap.is_marker(scanned),
     heap.has_marked_links(scanned.marks, id, heap.model.object(id).links.size)
-  require after.pending == scanned.pending, after.marks.scope == scanned.marks.scope
+  require identical(after.pending, scanned.pending), after.marks.scope == scanned.marks.scope
   require after.marks.ordinary.size == scanned.marks.ordinary.size,
     after.marks.fragile.size == scanned.marks.fragile.size
   require every cell in 0..after.marks.ordinary.size {
