@@ -54,9 +54,9 @@ fn Heap.mark(self, scope: Scope) -> (Marks, Int) {
   spec unmarked = marker
   @reach_from_outside(edit marker)
   proof starting_to_count(self, unmarked, marker)
-  var scanned_bytes = 0
+  var scanned_bytes = 0, rest = Remainder {}
   loop {
-    invariant if @is_intact() { @is_being_marked(marker) }
+    invariant if @is_intact() { @is_being_marked(marker, rest) }
 
     // The count covers the store's objects that have been marked and have left the queue.
     invariant if @is_intact() {
@@ -64,19 +64,27 @@ fn Heap.mark(self, scope: Scope) -> (Marks, Int) {
     }
 
     spec before = marker
+    spec earlier = rest
     next = marker.pending.pop() else {
+      if rest.start < rest.end {
+        proof queuing_counts_nothing(self, before, marker)
+        @reach_more(edit marker, edit rest)
+        continue
+      }
+
       proof if @is_intact() { counting_is_over(self, before) }
       return (marker.marks, scanned_bytes)
     }
 
     spec popped = marker
+    prove if @is_intact() { @is_marker(popped) }
     match Link.unpack(next) {
       :ordinary(at) => {
         shape = @scan(edit marker, Spot { place: :ordinary, body: ordinary_body(at) })
         spec scanned = marker
         marker.marks.ordinary.add_range(at, at + shape.ordinary_cells())
         proof if @is_intact() {
-          finishing_an_object(self, before, next, popped, scanned, marker)
+          finishing_an_object(self, before, next, popped, scanned, marker, earlier, rest)
         }
 
         proof if @is_intact() {
@@ -84,12 +92,33 @@ fn Heap.mark(self, scope: Scope) -> (Marks, Int) {
         }
       }
       :fragile(at) => {
-        shape = @scan(edit marker, @locate_from_home(at))
+        spot = @locate_from_home(at)
+        shape = @shape(spot)
+        if shape.links > marker.pending.limit and rest.start >= rest.end {
+          rest = Remainder { spot, end: shape.links }
+        } else {
+          _ = @scan(edit marker, spot)
+        }
+
+        spec id = @model.find(next) else -1
+        prove if @is_intact() {
+          is_spot_of(spot, @model.site(id)) and is_shape_of(shape, @model.object(id))
+        }
+
+        prove if @is_intact() {
+          not @is_remainder_of(earlier, id)
+            or @has_marked_links(marker.marks, id, @model.object(id).links.size)
+        }
+
+        prove if @is_intact() {
+          @has_marked_links(marker.marks, id, @links_followed(id, rest))
+        }
+
         spec scanned = marker
         marker.marks.fragile.add_range(at, at + shape.fragile_cells())
         scanned_bytes += shape.data_offset()
         proof if @is_intact() {
-          finishing_an_object(self, before, next, popped, scanned, marker)
+          finishing_an_object(self, before, next, popped, scanned, marker, earlier, rest)
         }
 
         proof if @is_intact() {
@@ -99,6 +128,30 @@ fn Heap.mark(self, scope: Scope) -> (Marks, Int) {
       :null | :bridge(_) => panic("only objects are queued")
     }
   }
+}
+
+// The links of an object that are yet to be followed. One with more than the list can take has them
+// followed a listful at a time, which is quicker than spilling them.
+type Remainder { spot: Spot = Spot { place: :fragile, body: 0 }, start: Size = 0, end: Size = 0 }
+
+fn Heap.reach_more(self, edit marker: Marker, edit rest: Remainder) {
+  spec is_ready = @is_intact() and @is_being_marked(old marker, old rest)
+  claim marker.extends(old marker) and @scanned_by(marker) == @scanned_by(old marker)
+  claim if is_ready { @is_being_marked(marker, rest) }
+
+  stop = min(rest.start + max(marker.pending.limit, 1), rest.end)
+  while rest.start < stop {
+    invariant marker.extends(old marker)
+    invariant if is_ready { @is_being_marked(marker, rest) }
+
+    spec before = marker
+    spec earlier = rest
+    @reach(edit marker, @target(rest.spot, rest.start))
+    rest.start += 1
+    proof if is_ready { following_a_link(self, before, marker, earlier, rest) }
+  }
+
+  proof queuing_counts_nothing(self, old marker, marker)
 }
 
 // Reaches what the roots hold, and in a partial collection what any fragile object links to.

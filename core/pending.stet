@@ -64,7 +64,7 @@ pub inline fn Pending.push(edit self, link: u32) {
   }
 }
 
-inline fn Pending.spill(edit self, at: Address) {
+fn Pending.spill(edit self, at: Address) {
   claim @listed == old @listed and @limit == old @limit
   claim every cell: Int {
     is_spilled(@spilled, cell) == (cell == at or is_spilled(old @spilled, cell))
@@ -81,7 +81,7 @@ pub inline fn Pending.pop(edit self) -> u32? {
   claim if result is some(link) {
     @has_given_up(old self, link)
   } else {
-    every link: Int { not (old self).has(link) }
+    @has_no_repeats() and every link: Int { not (old self).has(link) and not @has(link) }
   }
 
   if @listed.pop() is some(link) { return link }
@@ -89,7 +89,7 @@ pub inline fn Pending.pop(edit self) -> u32? {
 }
 
 // Takes the lowest, so that they're scanned in the order that they lie in the store.
-inline fn Pending.unspill(edit self) -> Address? {
+fn Pending.unspill(edit self) -> Address? {
   claim @listed == old @listed and @limit == old @limit
   claim if result is some(at) {
     is_spilled(old @spilled, at) and every cell: Int {

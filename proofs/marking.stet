@@ -131,9 +131,9 @@ spec fn Heap.has_marked_entrances(self, marks: Marks) -> Bool {
   }
 }
 
-// Whether all of an object's cells are marked, and all that it links to.
-spec fn Heap.is_finished(self, marks: Marks, id: Int) -> Bool {
-  @has_marked_links(marks, id, @model.object(id).links.size)
+// Whether all of an object's cells are marked, and all that it links to but for the remainder.
+spec fn Heap.is_finished(self, marks: Marks, id: Int, rest: Remainder) -> Bool {
+  @has_marked_links(marks, id, @links_followed(id, rest))
     and if @model.site(id).home is some(home) {
       every cell in home..home + @model.object(id).fragile_cells() { marks.fragile.is_set(cell) }
     } else {
@@ -143,17 +143,30 @@ spec fn Heap.is_finished(self, marks: Marks, id: Int) -> Bool {
     }
 }
 
-spec fn Heap.is_being_marked(self, marker: Marker) -> Bool {
-  @is_marker(marker) and @has_marked_entrances(marker.marks) and every id in 0..@model.sites.size {
-    if @is_traced(marker.marks, id) {
-      marker.has_queued(@model.link(id)) or @is_finished(marker.marks, id)
+spec fn Heap.links_followed(self, id: Int, rest: Remainder) -> Int {
+  if @is_remainder_of(rest, id) { rest.start } else { @model.object(id).links.size }
+}
+
+spec fn Heap.is_remainder_of(self, rest: Remainder, id: Int) -> Bool {
+  rest.start < rest.end
+    and is_spot_of(rest.spot, @model.site(id))
+    and rest.end == @model.object(id).links.size
+}
+
+spec fn Heap.is_being_marked(self, marker: Marker, rest: Remainder) -> Bool {
+  @is_marker(marker)
+    and @has_marked_entrances(marker.marks)
+    and (rest.start >= rest.end or any id in 0..@model.sites.size { @is_remainder_of(rest, id) })
+    and every id in 0..@model.sites.size {
+      if @is_traced(marker.marks, id) {
+        marker.has_queued(@model.link(id)) or @is_finished(marker.marks, id, rest)
+      }
     }
-  }
 }
 
 spec fn Heap.is_fully_marked(self, marks: Marks) -> Bool {
   @are_marks(marks) and @has_marked_entrances(marks) and every id in 0..@model.sites.size {
-    if @is_traced(marks, id) { @is_finished(marks, id) }
+    if @is_traced(marks, id) { @is_finished(marks, id, Remainder {}) }
   }
 }
 
@@ -204,15 +217,18 @@ proof fn finishing_an_object(
   popped: Marker,
   scanned: Marker,
   after: Marker,
+  earlier: Remainder,
+  rest: Remainder,
 ) {
-  require heap.is_intact(), heap.is_being_marked(before)
+  require heap.is_intact(), heap.is_being_marked(before, earlier)
   require popped.pending.has_given_up(before.pending, next), identical(popped.marks, before.marks)
 
   spec id = heap.model.find(next) else -1
 
   require scanned.extends(popped),
     heap.is_marker(scanned),
-    heap.has_marked_links(scanned.marks, id, heap.model.object(id).links.size)
+    heap.has_marked_links(scanned.marks, id, heap.links_followed(id, rest))
+  require rest == earlier or (earlier.start >= earlier.end and heap.is_remainder_of(rest, id))
   require identical(after.pending, scanned.pending), after.marks.scope == scanned.marks.scope
   require after.marks.ordinary.size == scanned.marks.ordinary.size,
     after.marks.fragile.size == scanned.marks.fragile.size
@@ -227,7 +243,7 @@ proof fn finishing_an_object(
       == (scanned.marks.fragile.is_set(cell) or heap.model.has_fragile_cell(id, cell))
   }
 
-  claim heap.is_being_marked(after)
+  claim heap.is_being_marked(after, rest)
 
   prove heap.is_traced(before.marks, id)
   prove every other in 0..heap.model.sites.size {
@@ -238,7 +254,7 @@ proof fn finishing_an_object(
     if heap.is_marked(before.marks, other) { heap.is_marked(after.marks, other) }
   }
 
-  prove heap.is_finished(after.marks, id)
+  prove heap.is_finished(after.marks, id, rest)
 
   prove every other in 0..heap.model.sites.size {
     if other != id and before.has_queued(heap.model.link(other)) {
@@ -253,6 +269,43 @@ proof fn finishing_an_object(
   }
 
   prove heap.is_marker(after)
+}
+
+proof fn following_a_link(
+  heap: Heap,
+  before: Marker,
+  after: Marker,
+  earlier: Remainder,
+  rest: Remainder,
+) {
+  require heap.is_intact(),
+    heap.is_being_marked(before, earlier),
+    after.extends(before),
+    heap.is_marker(after)
+  require rest.spot == earlier.spot, rest.end == earlier.end, rest.start == earlier.start + 1
+  require every id in 0..heap.model.sites.size {
+    if heap.is_remainder_of(earlier, id)
+        and heap.model.object(id).target(earlier.start) is some(target) {
+      heap.is_marked(after.marks, target)
+    }
+  }
+
+  require earlier.start < earlier.end
+  claim heap.is_being_marked(after, rest)
+
+  prove every id in 0..heap.model.sites.size {
+    if heap.is_marked(before.marks, id) { heap.is_marked(after.marks, id) }
+  }
+
+  prove every id in 0..heap.model.sites.size {
+    if heap.is_traced(after.marks, id) and not heap.is_traced(before.marks, id) {
+      after.has_queued(heap.model.link(id))
+    }
+  }
+
+  prove every id in 0..heap.model.sites.size {
+    if heap.is_finished(before.marks, id, earlier) { heap.is_finished(after.marks, id, rest) }
+  }
 }
 
 proof fn freeing_the_unmarked(before: Heap, after: Heap, marks: Marks) {

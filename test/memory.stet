@@ -4,18 +4,27 @@ import fragile { Heap, Ref, Root, Settings }
 import unix { Process }
 
 const count = 20_000_000
+const outer_links = 1_000_000
 const allowed_bytes = 16 << 20
 
 fn main() -> u8 {
   var heap = Heap.new(Settings { ordinary_bytes: 1 << 20, fragile_bytes: 1 << 30 })
   index = heap.hold(make(edit heap, count, 0))
   build_chain(edit heap, index)
+  outer = heap.hold(make(edit heap, outer_links, 0))
   chain = peak_after_marking(edit heap)
 
   link_each_from_the_index(edit heap, index)
-  extra = peak_after_marking(edit heap) - chain
-  Console.print("A chain peaks at {chain >> 20} MiB, and an index at {extra >> 20} MiB more")
-  if extra <= allowed_bytes { 0 } else { 1 }
+  alone = peak_after_marking(edit heap) - chain
+
+  // Only one index at a time is scanned in parts, so now all of the objects wait at once.
+  heap.set_link(heap.get(outer), 0, heap.get(index))
+  heap.release(index)
+  nested = peak_after_marking(edit heap) - chain
+
+  Console.print("A chain peaks at {chain >> 20} MiB")
+  Console.print("An index adds {alone >> 20} MiB, or {nested >> 20} MiB inside another")
+  if max(alone, nested) <= allowed_bytes { 0 } else { 1 }
 }
 
 // The index's first link leads to the chain, and the others to the index itself.
@@ -40,10 +49,13 @@ fn link_each_from_the_index(edit heap: Heap, index: Root) {
   }
 }
 
-// Marking has to have kept the index and all of the objects, of 16 bytes each.
+// Marking has to have kept the indexes and all of the objects, of 16 bytes each.
 fn peak_after_marking(edit heap: Heap) -> Int {
   heap.collect_all()
-  if heap.report().fragile_bytes_used != 16 + 20 * count { panic("an object was lost") }
+  if heap.report().fragile_bytes_used != 32 + 20 * count + 4 * outer_links {
+    panic("an object was lost")
+  }
+
   :ok(_, _, peak) = Process.resource_usage() else panic("the peak can't be read")
   peak
 }
