@@ -105,11 +105,13 @@ fn main() {
 - **Garbage doesn't cost it its place.** A collection moves a ready object out only if it would also have
   done so with all the garbage freed first. The same goes for leaving one in the store, at the first
   collection after you hold it ready. If it's out for a good reason, and you then drop what took its room,
-  it may wait for that to turn quiet. To bring it back at once, hold it ready again or `collect_all()`.
+  it may wait for that to turn quiet. To bring it back sooner, hold it ready again and collect, or
+  call `collect_all()`.
 - **That can cost a sweep of the whole store,** which takes as long as `collect_all()`: 10 to 50 ms for
   each million objects that are alive, or 250 ms if their links lead all over the store. Each collection
   that would move a ready object out pays that. So does the first after a `hold_ready`, if it would leave
-  that object in the store though it's no larger than the survivors' share. No other collection does.
+  that object in the store though it's no larger than the survivors' share. No other collection pays
+  for readiness, even while a ready object stays out.
 - Placement by age ignores readiness, so that it stays the same yardstick.
 
 ## Wearing out
@@ -317,8 +319,9 @@ all that you can reach would fit.
 - **Placing by writes, a ready object never moves out just because it's quiet.** What's proved is that,
   unless memory is short, each ready object that wants room stays. One in the store comes back, unless
   the store is worn out or turns an object away for lack of a gap. Placing by age, none counts as ready.
-- **Only a collection that has swept the store plans to move a ready object out,** or to leave one there
-  that has been held ready since the last collection and is no larger than the share.
+- **Only a collection that has swept the store plans to move a ready object out.** Until the store is worn
+  out, the same goes for leaving one there that has a new ready Root and is no larger than the share.
+  Keeping track of which Roots are new since the last collection is only tested.
 
 The rest is proved of the step that chooses. That it's given the right amount of room is only tested.
 - Only objects that want room are chosen to keep, and they fit in the share. Unless memory is short, all

@@ -23,6 +23,8 @@ pub type Pending {
     if link % 4 == 2 { turn < @limit }
   }
 
+  claim every pub method { @limit == old @limit }
+
   claim every bits in @spilled { bits.size == 0 or bits.size == region_cells }
   claim every cell in 0..@lowest { not is_spilled(@spilled, cell) }
 
