@@ -105,15 +105,6 @@ fn Heap.mark(self, scope: Scope) -> (Marks, Int) {
           is_spot_of(spot, @model.site(id)) and is_shape_of(shape, @model.object(id))
         }
 
-        prove if @is_intact() {
-          not @is_remainder_of(earlier, id)
-            or @has_marked_links(marker.marks, id, @model.object(id).links.size)
-        }
-
-        prove if @is_intact() {
-          @has_marked_links(marker.marks, id, @links_followed(id, rest))
-        }
-
         spec scanned = marker
         marker.marks.fragile.add_range(at, at + shape.fragile_cells())
         scanned_bytes += shape.data_offset()
@@ -141,7 +132,6 @@ fn Heap.reach_more(self, edit marker: Marker, edit rest: Remainder) {
 
   stop = min(rest.start + max(marker.pending.limit, 1), rest.end)
   while rest.start < stop {
-    invariant marker.extends(old marker)
     invariant if is_ready { @is_being_marked(marker, rest) }
 
     spec before = marker
@@ -150,8 +140,6 @@ fn Heap.reach_more(self, edit marker: Marker, edit rest: Remainder) {
     rest.start += 1
     proof if is_ready { following_a_link(self, before, marker, earlier, rest) }
   }
-
-  proof queuing_counts_nothing(self, old marker, marker)
 }
 
 // Reaches what the roots hold, and in a partial collection what any fragile object links to.

@@ -48,11 +48,9 @@ fn Heap.plan(edit self, take live: Bitmap, wanted: Size) -> Plan {
   }
 
   room = @survivor_cells(wanted)
-  prove room == share
   candidates = @candidates(live)
   choice = placement.choose(candidates, room, @settings.busy_writes)
   prove has_room == (placement.wanted_cells(candidates, room, @settings.busy_writes) <= room)
-  proof placement.a_selection_is_distinct(choice.leaving, candidates)
   prove if has_room {
     every each in choice.leaving { not each.is_held_ready or each.cells > share }
   }

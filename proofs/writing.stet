@@ -45,6 +45,8 @@ proof fn writing_bytes_is_sound(
   claim after.is_sound()
 
   end = start + bytes.size
+
+  // Whichever memory the write is in, it spares the other objects there.
   if spot.place is :ordinary {
     model.a_write_spares_ordinary_objects(before.model, after.ordinary, before.ordinary, start, end)
   } else {
