@@ -258,8 +258,8 @@ The collector's tables are outside `ordinary_bytes`. They take 1/128 of the stor
 bytes for each of the things in that list, counting the most that there have been at once. Marking the
 store takes another 1/128, so that's about 16 MiB for a store of 1 GiB. **However its objects are linked,
 marking takes at most one more 1/128, and 1/2,048 for a list,** so the limit there is 25 MiB. That last
-part is only for where very many objects wait to be scanned at once, and one large index doesn't need
-it. Compacting stays within the same limit. The simulation's wear counters take 1/8 of the store's size. With an endurance they take up to
+part is only for where very many objects wait to be scanned at once, and one large index needs little or
+none of it. Compacting stays within the same limit. The simulation's wear counters take 1/8 of the store's size. With an endurance they take up to
 1/16 more, and 8 bytes for each spare that has been used.
 
 A worn-out store is marked about once each time that the collections have gone through as much ordinary

@@ -66,7 +66,17 @@ pub fn Pool.at(self, number: Size) -> edit T {
   @entries[turn]
 }
 
-pub inline fn Pool.remove(edit self, number: Size) -> ignorable T {
+pub fn Pool.remove(edit self, number: Size) -> ignorable T {
+  claim identical((old self).entry(number), some(result)) and @entry(number) is none
+  claim every other: Int {
+    other == number or identical(@entry(other), (old self).entry(other))
+  }
+
+  claim @size() == old @size() - 1
+  claim every turn in 0..(old self).turn_of(number) {
+    identical(@entries[turn], (old @entries)[turn])
+  }
+
   entry = @set_aside(number)
   @vacate(number)
   entry
