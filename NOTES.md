@@ -41,8 +41,8 @@ Rules 4, 5 and 6 give way to rule 14, but only once the store is worn out. A rea
 store then stays there.
 
 Rules 4 and 17 have two exceptions. An object that's larger than the survivors' whole share leaves
-however busy it is, ready or not, and one that the fragile store has no gap for stays however
-quiet it is.
+however busy it is, ready or not, and one that the fragile store has no gap for stays however quiet it
+is.
 
 Rule 5 has those two, and two more.
 - While objects that fit no gap take its room, a busy or ready object stays in the store. The store is

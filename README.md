@@ -98,20 +98,20 @@ fn main() {
 - Once its last ready Root is released, it's an object like any other. If its probation is over and it's
   quiet, it leaves at the next collection.
 - **Being ready wins ties, but doesn't reserve room.** When ordinary memory is short, the fewest writes
-  per byte still leave first. Of objects that tie, a ready one is the last to leave and the first to come
-  back, even if that pushes out another. So unwritten pages never push out a ready board, but written
-  ones can, until there's room again. One that's larger than the survivors' whole share doesn't stay, and
-  none comes back from a worn-out store. `place` says where it is.
+  per byte still leave first. Of objects that tie, a ready one is the last to leave and the first to
+  come back, even if that pushes out another. So unwritten pages that aren't ready never push out a
+  ready board, but written ones can, until there's room again. One that's larger than the survivors'
+  whole share doesn't stay, and none comes back from a worn-out store. `place` says where it is.
 - **Garbage doesn't cost it its place.** A collection moves a ready object out only if it would also have
   done so with all the garbage freed first. The same goes for leaving one in the store, at the first
   collection after you hold it ready. If it's out for a good reason, and you then drop what took its room,
   it may wait for that to turn quiet. To bring it back sooner, hold it ready again and collect, or
   call `collect_all()`.
 - **That can cost a sweep of the whole store,** which takes as long as `collect_all()`: 10 to 50 ms for
-  each million objects that are alive, or 250 ms if their links lead all over the store. Each collection
-  that would move a ready object out pays that. So does the first after a `hold_ready`, if it would leave
-  that object in the store though it's no larger than the survivors' share. No other collection pays
-  for readiness, even while a ready object stays out.
+  each million objects that are alive, or 250 ms if their links lead all over the store, plus 1 ms for
+  each GiB of its size. Each collection that would move a ready object out pays that. So does the first
+  after a `hold_ready`, if it would leave that object in the store though it's no larger than the
+  survivors' share. No other collection pays for readiness, even while a ready object stays out.
 - Placement by age ignores readiness, so that it stays the same yardstick.
 
 ## Wearing out
@@ -254,13 +254,14 @@ turns objects away, collections come more often, and each costs about as much mo
 ordinary memory would. An allocation that finds no room otherwise marks the whole store, and so does
 each collection that finds a sweep due or has a ready object at stake.
 
-The collector's tables are outside `ordinary_bytes`. They take 1/128 of the store's size, and a few dozen
-bytes for each of the things in that list, counting the most that there have been at once. Marking the
-store takes another 1/128, so that's about 16 MiB for a store of 1 GiB. **However its objects are linked,
-marking takes at most one more 1/128, and 1/2,048 for a list,** so the limit there is 25 MiB. That last
-part is only for where very many objects wait to be scanned at once, and one large index needs little or
-none of it. Compacting stays within the same limit. The simulation's wear counters take 1/8 of the store's size. With an endurance they take up to
-1/16 more, and 8 bytes for each spare that has been used.
+The collector's tables are outside `ordinary_bytes`. They take 1/128 of the store's size, and a few
+dozen bytes for each of the things in that list, counting the most that there have been at once. Marking
+the store takes another 1/128, so that's about 16 MiB for a store of 1 GiB. **However its objects are
+linked, marking takes at most one more 1/128, and 1/2,048 for a list,** so the limit there is 25 MiB.
+That last part is only for where very many objects wait to be scanned at once, and one large index needs
+little or none of it. Compacting stays within the same limit. The simulation's wear counters take 1/8 of
+the store's size. With an endurance they take up to 1/16 more, and 8 bytes for each spare that has been
+used.
 
 A worn-out store is marked about once each time that the collections have gone through as much ordinary
 memory as it holds, and whenever an allocation finds no room otherwise.
@@ -336,9 +337,9 @@ The rest is proved of the step that chooses. That it's given the right amount of
 
 ## What's only tested
 - **That each collection puts each object where the rules say.** That takes counting the writes, timing
-  probation, working out the room, settling other ties and carrying out the decision. tests/audit.tests follows
-  random work in a store with room, and tests/full_store.tests compares one that fills up with a plain
-  model. Both run with ready objects and without, but neither has garbage in the store.
+  probation, working out the room, settling other ties and carrying out the decision. tests/audit.tests
+  follows random work in a store with room, and tests/full_store.tests compares one that fills up with a
+  plain model. Both run with ready objects and without, but neither has garbage in the store.
   tests/ready.tests has cases worked out by hand.
 - That a ready object fares no worse than with all the garbage freed, and how long a dropped object takes
   room. tests/garbage.tests compares `collect()` with `collect_all()` at each step of random work.
@@ -357,8 +358,8 @@ The rest is proved of the step that chooses. That it's given the right amount of
   tests/small_gaps.tests covers a store whose gaps are too small. tests/garbage.tests times the sweeps
   that links into ordinary memory bring on.
 - Speed and size. test/large.stet runs on stores of up to 1 GiB, and reads back what it wrote.
-  test/memory.stet measures the peak while an index of 20 million objects is marked.
-  test/lifetime.stet replaces millions of lines, and outlives a store of 256 MiB.
-  test/costs.stet checks that what a heap once held doesn't slow its collections, once it's been swept,
-  and test/dropped.stet that it's swept unasked.
+  test/memory.stet measures the peak while an index of 20 million objects is marked. test/lifetime.stet
+  replaces millions of lines, and outlives a store of 256 MiB. test/costs.stet checks that what a heap
+  once held doesn't slow its collections, once it's been swept, and test/dropped.stet that it's swept
+  unasked.
 - The examples above. test/readme.sh builds and runs them in a program that adds this package.
