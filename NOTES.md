@@ -4,14 +4,16 @@
 None.
 
 ## Rules that must always hold
-1. An object that I can still reach keeps its bytes and its links, wherever it's moved.
-2. Marking never writes to the fragile store.
+1. An object that I can still reach keeps its bytes and its links, wherever it's moved and however early
+   the store is swept.
+2. Neither marking nor sweeping ever writes to the fragile store.
 3. The wear report counts every write to the fragile store exactly, including the collector's own
    copying and link repairs, and the copies that replace worn lines.
-4. When ordinary memory is short, the objects with the fewest writes per byte leave first.
-5. While there's room, a survivor stays in ordinary memory through its probation. After that a quiet
-   one moves out unless it's ready, a busy or ready one stays, and one that turns busy or ready comes
-   back.
+4. When ordinary memory is short, the objects with the fewest writes per byte leave first. A ready object
+   is never pushed out while one stays that isn't ready and has no more writes per byte.
+5. While there's room, a survivor stays in ordinary memory through its probation. After that a busy or
+   ready one stays, any other moves out, and one that turns busy or ready comes back. So, placing by
+   writes, a ready object never moves out just because it's quiet.
 6. I'm never refused an object that the fragile store could hold along with all that I can reach,
    and a refusal loses nothing.
 7. A reference that's out of date is refused, and never leads to some other object. This assumes that
@@ -20,29 +22,25 @@ None.
 8. Once more than the allowance has been added to the store, or its links into ordinary memory have been
    followed more than 8 times for each byte of that, no collection moves anything there without first
    looking for its garbage. README.md says what the allowance is.
-9. A sweep, however early, loses nothing that I can reach, and writes nothing to the store.
-10. No line takes more than its endurance, except by reported overruns in the one call that wears the
-    store out.
-11. Until the store is worn out, every object is placed just as with no endurance.
-12. A worn-out store is never written again, and everything that I can reach still reads back.
-13. A refused write or link change alters no object and uses no spare, and my Refs stay current.
-14. Once the store is worn out, nothing moves between the memories, and an allocation succeeds exactly
-    when ordinary memory could hold the object along with all that I can reach there.
-15. Placing by writes, a ready object never moves out just because it's quiet.
-16. Holding an object ready, or releasing it, itself moves nothing, writes nothing to the store, and
+9. No line takes more than its endurance, except by reported overruns in the one call that wears the
+   store out.
+10. An endurance changes no object's placement until the store is worn out.
+11. A worn-out store is never written again, nothing moves between the memories, and everything that I can
+    reach still reads back. An allocation then succeeds exactly when ordinary memory could hold the object
+    along with all that I can reach there.
+12. A refused write or link change alters no object and uses no spare, and my Refs stay current.
+13. Holding an object ready, or releasing it, itself moves nothing, writes nothing to the store, and
     puts no Ref out of date.
-17. A ready object is never pushed out while one stays that isn't ready and has no more writes per byte.
-18. A collection moves a ready object out only if it would also have done so with all the garbage freed
-    first. The same goes for leaving one in the store, at the first collection after I hold it ready.
-19. Unless the store was compacted meanwhile, going back there writes only an object's header, and the
+14. A collection moves a ready object out only if it would also have done so with all the garbage freed
+    first. The same goes for leaving one in the store, at the first collection after each `hold_ready` of
+    it, even if it was ready already.
+15. Unless the store was compacted meanwhile, going back there writes only an object's header, and the
     lines where I changed something or a link's target has since moved out for the first time.
 
-Rules 4, 5 and 6 give way to rule 14, but only once the store is worn out. A ready object that's in the
-store then stays there.
+Rules 4, 5 and 6 give way to rule 11, but only once the store is worn out.
 
-Rules 4 and 17 have two exceptions. An object that's larger than the survivors' whole share leaves
-however busy it is, ready or not, and one that the fragile store has no gap for stays however quiet it
-is.
+Rule 4 has two exceptions. An object that's larger than the survivors' whole share leaves however busy it
+is, ready or not, and one that the fragile store has no gap for stays however quiet it is.
 
 Rule 5 has those two, and two more.
 - While objects that fit no gap take its room, a busy or ready object stays in the store. The store is
@@ -56,19 +54,16 @@ Rule 5 has those two, and two more.
 - Placement by age alone is the same collector, with the same memory and the same probation, that
   ignores writes and readiness. Every survivor moves out when its probation ends, the oldest go first
   when memory is short, and none comes back.
-- A ready object's probation runs, and its writes are counted, as any other's. Only its Roots at the
-  time of a collection matter, so one that's held ready and released between two doesn't come back.
-- Each `hold_ready` counts as holding an object ready for rule 18, even if it was ready already.
-- With no endurance, a line keeps working however worn it is. Any spares are then reported as left,
-  but aren't in the list of each line's wear.
+- Only an object's Roots at the time of a collection make it ready, so one that's held ready and released
+  between two doesn't come back.
+- With no endurance, any spares are reported as left, but aren't in the list of each line's wear.
 - A line is replaced when a write touches it after it has taken its endurance, and not before. A write's
   lines are replaced in address order. The copy counts as 64 bytes, even for a short last line.
 - Replacing counts neither toward placement nor toward the wear that pays for compacting.
 - A collection or an allocation that runs out of spares first uses those that are left. An overrun is
   also counted under its write's own cause, and its line stays in service, so it's nearly worn.
-- The call that overruns follows the old rules to its end, through all its collections and any
-  compaction. So an allocation can be refused as full and leave the store worn out.
-- A link change that wears nothing needs no spare, so it's only refused once the store is worn out.
+- Rule 11 starts once the call that overruns has finished all its collections and any compaction. So an
+  allocation can be refused as full and leave the store worn out.
 - A write call counts once toward placement, however long it is. The wear report counts its bytes and
   lines too.
 - Writes to a new object don't count toward placement until it has survived a collection.
@@ -76,6 +71,7 @@ Rule 5 has those two, and two more.
   the next, in either memory. An object's count stops at 2^32 - 1 for each period.
 - Setting a link counts as a write. Writing no bytes doesn't.
 - Changing a fragile link from one object that has never left ordinary memory to another wears nothing.
+  It needs no spare, so it's only refused once the store is worn out.
 - For writes per byte, an object's size is what it takes in ordinary memory: 16 bytes, 4 for each link,
   and its data, rounded up to 16. In the store it takes 8 bytes less before rounding.
 - Wherever objects tie on writes per byte, a ready one is the last to leave and the first to come back.
