@@ -1,5 +1,6 @@
 // What compacting the store keeps, and what it costs.
 import fragile { Heap, Place, Positive, Root, Settings, Tally }
+import ./helpers { collect_times, keep, place_of, sweep_count }
 
 // The store has eight lines, and an object of over 192 bytes has to start there.
 fn new_heap(busy_writes: Positive) -> Heap {
@@ -9,7 +10,7 @@ fn new_heap(busy_writes: Positive) -> Heap {
 // Moves a body of one line out to the store.
 fn Heap.archive(edit self, links: Size = 0) -> Root {
   root = @hold(@allocate(links, bytes: 56 - 4 * links))
-  for _ in 0..3 { @collect() }
+  collect_times(edit self, 3)
   root
 }
 
@@ -33,8 +34,7 @@ test "an object's recent writes follow it when the store is compacted" {
   for index in [0, 2, 3] { heap.write(heap.get(roots[index]), 0, "x") }
   heap.collect()
   for index in [0, 2, 3] {
-    expect heap.place(heap.get(roots[index]))
-      == if index == written { Place.ordinary } else { :fragile }
+    expect place_of(heap, roots[index]) == if index == written { Place.ordinary } else { :fragile }
   }
 }
 
@@ -71,7 +71,7 @@ test "compacting makes no write older or younger" {
   while heap.report().activity.collections < last - 1 { heap.collect() }
   heap.write(heap.get(page), 0, "x")
   heap.collect()
-  expect heap.place(heap.get(page)) == if last == 12 { Place.ordinary } else { :fragile }
+  expect place_of(heap, page) == if last == 12 { Place.ordinary } else { :fragile }
 }
 
 test "a large object takes a gap if there is one, and then what a sweep frees, before compacting" {
@@ -85,8 +85,8 @@ test "a large object takes a gap if there is one, and then what a sweep frees, b
   expect activity.full_collections == 1 and activity.compactions == 0
 }
 
-// Ordinary memory is empty and has ten cells. The store has two gaps, of two cells each.
-fn heap_with_small_gaps() -> Heap {
+// Ordinary memory is empty and has 160 bytes. The store has two gaps, of 32 bytes each.
+fn heap_with_two_gaps() -> Heap {
   var heap = Heap.new(Settings {
     ordinary_bytes: 160,
     fragile_bytes: 128,
@@ -94,43 +94,40 @@ fn heap_with_small_gaps() -> Heap {
     probation: 1,
   })
 
-  roots = List.filled_by(4, _ => heap.keep(2))
-  for _ in 0..2 { heap.collect() }
+  roots = List.filled_by(4, _ => keep(edit heap, 32))
+  collect_times(edit heap, 2)
   for index in [0, 2] { heap.release(roots[index]) }
   heap.collect_all()
   heap
 }
 
-// Makes an object that takes up this many cells in either memory.
-fn Heap.keep(edit self, cells: Size) -> Root { @hold(@allocate(bytes: cells * 16 - 16)) }
-
 test "the store is compacted for a small object only if that would make room" {
-  // The objects in ordinary memory, and the most cells that closing the gaps could leave free.
-  (sizes, most) = each(([5, 4], 5), ([3, 3], 7), ([5, 5], 0))
-  var heap = heap_with_small_gaps()
-  for cells in sizes { _ = heap.keep(cells) }
+  // The objects in ordinary memory, and the most bytes that closing the gaps could leave free.
+  (sizes, most) = each(([80, 64], 80), ([48, 48], 112), ([80, 80], 0))
+  var heap = heap_with_two_gaps()
+  for size in sizes { _ = keep(edit heap, size) }
   heap.collect()
 
   wear = heap.report().wear
-  expect heap.keep(most + 1) fails :full
+  expect keep(edit heap, most + 16) fails :full
   expect heap.report().activity.compactions == 0 and heap.report().wear == wear
   if most == 0 { return }
 
-  sweeps = heap.report().activity.full_collections
-  expect heap.keep(most) succeeds
+  sweeps = sweep_count(heap)
+  expect keep(edit heap, most) succeeds
   expect heap.report().activity.compactions == 1
 
   // One of the two is still turned away, so both collections sweep.
-  expect heap.report().activity.full_collections == sweeps + 2
+  expect sweep_count(heap) == sweeps + 2
 }
 
 test "an object is refused, and nothing lost, if a quieter one takes the gap that compacting made" {
-  var heap = heap_with_small_gaps()
-  page = heap.keep(4)
+  var heap = heap_with_two_gaps()
+  page = keep(edit heap, 64)
   heap.collect()
   heap.write(heap.get(page), 0, "news")
-  quieter = heap.keep(1)
-  expect heap.keep(7) fails :full
-  expect heap.report().activity.compactions == 1 and heap.place(heap.get(quieter)) == :fragile
+  quieter = keep(edit heap, 16)
+  expect keep(edit heap, 112) fails :full
+  expect heap.report().activity.compactions == 1 and place_of(heap, quieter) == :fragile
   expect heap.bytes(heap.get(page)).starts_with("news")
 }

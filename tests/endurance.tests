@@ -1,37 +1,29 @@
 // Lines that wear out, against counts that were worked out by hand.
 import fragile { Heap, Root, Settings, Tally }
+import ./helpers {
+  collect_times, large, line_writes, place_of, score, small, sweep_count, write_scores,
+}
 
-const small = Settings { ordinary_bytes: 1024, fragile_bytes: 4096, endurance: 10 }
+const frail = Settings { ..small, endurance: 10 }
 
 // The board is at the start of the store, whose first two lines have taken one write each.
-data Game { heap: Heap, board: Root, score: Int = 0 }
+data Game { heap: Heap, board: Root }
 
 fn Game.new(settings: Settings, links: Size = 0) -> Game {
   var heap = Heap.new(settings)
   board = heap.hold(heap.allocate(links, bytes: 100))
-  heap.collect_times(5)
+  collect_times(edit heap, 5)
   Game { heap, board }
 }
 
-fn Game.write_scores(edit self, count: Size) {
-  for _ in 0..count {
-    @heap.write(@heap.get(@board), 0, u64(@score + 1).le_bytes())
-    @score += 1
-  }
-}
+fn Game.write_scores(edit self, count: Size) { write_scores(edit @heap, @board, count) }
 
-fn Game.shown_score(self) -> Int { Int(@heap.bytes(@heap.get(@board)).load_le64(0)) }
+fn Game.shown_score(self) -> Int { score(@heap, @board) }
 
-fn Game.is_in_store(self) -> Bool { @heap.place(@heap.get(@board)) is :fragile }
-
-fn Heap.collect_times(edit self, times: Size) {
-  for _ in 0..times { @collect() }
-}
-
-fn Heap.line_writes(self) -> Int { @report().wear.total().line_writes }
+fn Game.is_in_store(self) -> Bool { place_of(@heap, @board) is :fragile }
 
 test "a line is nearly worn first, and is only replaced by a write past its endurance" {
-  var game = Game.new(Settings { ..small, spare_lines: 2 })
+  var game = Game.new(Settings { ..frail, spare_lines: 2 })
   board = game.heap.get(game.board)
   game.write_scores(7)
   expect game.heap.report().nearly_worn_lines == 0
@@ -49,7 +41,7 @@ test "a line is nearly worn first, and is only replaced by a write past its endu
 }
 
 test "the last spare can be used up, and then a write is refused" {
-  var game = Game.new(Settings { ..small, spare_lines: 2 })
+  var game = Game.new(Settings { ..frail, spare_lines: 2 })
   board = game.heap.get(game.board)
   game.write_scores(27)
   expect not game.heap.report().is_worn_out
@@ -58,7 +50,7 @@ test "the last spare can be used up, and then a write is refused" {
   expect game.heap.bytes(board).load_le64(0) == 27
   expect game.heap.line_wear() == [10, 1] + List.filled(62, 0) + [10, 10]
   report = game.heap.report()
-  expect report.is_worn_out and report.overruns == 0 and game.heap.line_writes() == 31
+  expect report.is_worn_out and report.overruns == 0 and line_writes(game.heap) == 31
   expect report.wear.program.line_writes == 27 and report.wear.copying.line_writes == 2
   expect report.wear.replacing == Tally { writes: 2, bytes: 128, line_writes: 2 }
 
@@ -71,10 +63,10 @@ test "the last spare can be used up, and then a write is refused" {
 fn Game.fill_board(edit self, byte: Int) { @heap.write(@heap.get(@board), 0, [u8(byte); 100]) }
 
 test "a write that needs two spares is refused whole if there's one" {
-  var game = Game.new(Settings { ..small, spare_lines: 1 })
+  var game = Game.new(Settings { ..frail, spare_lines: 1 })
   for byte in 1..=9 { game.fill_board(byte) }
   expect game.fill_board(10) fails :worn_out
-  expect game.heap.bytes(game.heap.get(game.board)) == [9; 100] and game.heap.line_writes() == 20
+  expect game.heap.bytes(game.heap.get(game.board)) == [9; 100] and line_writes(game.heap) == 20
   expect game.heap.report().spares_left == 1 and game.heap.report().is_worn_out
 
   // The spare that's left would do for this.
@@ -82,14 +74,14 @@ test "a write that needs two spares is refused whole if there's one" {
 }
 
 test "a write that needs two spares takes both if there are two" {
-  var game = Game.new(Settings { ..small, spare_lines: 2 })
+  var game = Game.new(Settings { ..frail, spare_lines: 2 })
   for byte in 1..=10 { game.fill_board(byte) }
-  expect game.heap.line_wear()[64..] == [2, 2] and game.heap.line_writes() == 24
+  expect game.heap.line_wear()[64..] == [2, 2] and line_writes(game.heap) == 24
   expect not game.heap.report().is_worn_out
 }
 
 test "a link change that wears nothing needs no spare, but a worn-out store refuses it" {
-  var game = Game.new(small, links: 1)
+  var game = Game.new(frail, links: 1)
   (first, second) = (game.heap.hold(game.heap.allocate()), game.heap.allocate())
   board = game.heap.get(game.board)
   game.heap.set_link(board, 0, game.heap.get(first))
@@ -99,7 +91,7 @@ test "a link change that wears nothing needs no spare, but a worn-out store refu
 
   expect game.heap.set_link(board, 0, each(none, some(board))) fails :worn_out
   expect game.heap.set_link(board, 0, game.heap.get(first)) fails :worn_out
-  expect game.heap.link(board, 0) == second and game.heap.line_writes() == 11
+  expect game.heap.link(board, 0) == second and line_writes(game.heap) == 11
 
   // The board can still be linked to.
   page = game.heap.allocate(links: 1)
@@ -108,40 +100,34 @@ test "a link change that wears nothing needs no spare, but a worn-out store refu
 }
 
 test "the collector's writes use spares too" {
-  var game = Game.new(Settings { ..small, spare_lines: 1 })
+  var game = Game.new(Settings { ..frail, spare_lines: 1 })
   game.write_scores(9)
   game.heap.collect()
   expect not game.is_in_store() and game.heap.report().overruns == 0
 
-  game.heap.collect_times(20)
+  collect_times(edit game.heap, 20)
   expect game.is_in_store() and game.shown_score() == 9
-  expect game.heap.line_wear()[64] == 3 and game.heap.line_writes() == 14
+  expect game.heap.line_wear()[64] == 3 and line_writes(game.heap) == 14
   expect not game.heap.report().is_worn_out
 }
 
 test "a million scores go through ten spares" {
-  var game = Game.new(Settings {
-    ordinary_bytes: 1 << 20,
-    fragile_bytes: 64 << 20,
-    endurance: 100_000,
-    spare_lines: 16,
-  })
-
+  var game = Game.new(Settings { ..large, endurance: 100_000, spare_lines: 16 })
   game.write_scores(1_000_000)
   report = game.heap.report()
-  expect game.shown_score() == 1_000_000 and game.heap.line_writes() == 1_000_012
+  expect game.shown_score() == 1_000_000 and line_writes(game.heap) == 1_000_012
   expect (report.lines_retired, report.spares_left, report.worst_line) == (10, 6, 100_000)
 }
 
 test "spares add no room for objects" {
-  var heap = Heap.new(Settings { ..small, spare_lines: 100 })
+  var heap = Heap.new(Settings { ..frail, spare_lines: 100 })
   expect heap.allocate(bytes: 4089) fails :too_large
   _ = heap.hold(heap.allocate(bytes: 4088))
   expect heap.allocate(bytes: 1009) fails :full
 }
 
 test "with no endurance the spares are never used, and aren't in the list of wear" {
-  var game = Game.new(Settings { ..small, endurance: none, spare_lines: 2 })
+  var game = Game.new(Settings { ..frail, endurance: none, spare_lines: 2 })
   game.write_scores(100)
   report = game.heap.report()
   expect game.heap.line_wear().size == 64 and report.worst_line == 101
@@ -149,13 +135,13 @@ test "with no endurance the spares are never used, and aren't in the list of wea
 }
 
 test "the largest endurance doesn't overflow" {
-  var game = Game.new(Settings { ..small, endurance: Int.max_value() })
+  var game = Game.new(Settings { ..frail, endurance: Int.max_value() })
   game.write_scores(3)
   expect game.heap.report().nearly_worn_lines == 0
 }
 
 test "a collection with no spare overruns, and what it brought back stays and can be written" {
-  var game = Game.new(small)
+  var game = Game.new(frail)
   game.write_scores(9)
   game.heap.collect()
   report = game.heap.report()
@@ -163,8 +149,8 @@ test "a collection with no spare overruns, and what it brought back stays and ca
   expect report.overruns == 1 and report.worst_line == 11 and report.nearly_worn_lines == 1
 
   game.write_scores(1)
-  game.heap.collect_times(20)
-  expect not game.is_in_store() and game.shown_score() == 10 and game.heap.line_writes() == 12
+  collect_times(edit game.heap, 20)
+  expect not game.is_in_store() and game.shown_score() == 10 and line_writes(game.heap) == 12
 
   // It takes up ordinary memory until it's released, and then it's freed from both.
   expect game.heap.allocate(bytes: 881) fails :worn_out
@@ -174,7 +160,7 @@ test "a collection with no spare overruns, and what it brought back stays and ca
 }
 
 test "once the store is worn out, objects are made as long as ordinary memory can hold them" {
-  var game = Game.new(Settings { ..small, spare_lines: 2 })
+  var game = Game.new(Settings { ..frail, spare_lines: 2 })
   expect game.write_scores(28) fails :worn_out
 
   var pages = List.filled_by(4, _ => game.heap.hold(game.heap.allocate(bytes: 240)))
@@ -184,20 +170,20 @@ test "once the store is worn out, objects are made as long as ordinary memory ca
   expect game.heap.allocate(bytes: 2000) fails :worn_out
   expect game.heap.allocate(bytes: 5000) fails :too_large
 
-  game.heap.collect_times(10)
-  expect game.is_in_store() and game.shown_score() == 27 and game.heap.line_writes() == 31
+  collect_times(edit game.heap, 10)
+  expect game.is_in_store() and game.shown_score() == 27 and line_writes(game.heap) == 31
   expect pages.all(page => game.heap.place(game.heap.get(page)) is :ordinary)
 }
 
 test "what a worn-out store links to stays in ordinary memory, until its owner is garbage" {
-  var game = Game.new(small, links: 1)
+  var game = Game.new(frail, links: 1)
   page = game.heap.allocate(bytes: 900)
   game.heap.set_link(game.heap.get(game.board), 0, page)
   game.write_scores(8)
   expect game.write_scores(1) fails :worn_out
   expect game.heap.set_link(game.heap.get(game.board), 0, none) fails :worn_out
 
-  game.heap.collect_times(10)
+  collect_times(edit game.heap, 10)
   linked = game.heap.link(game.heap.get(game.board), 0) else panic("the link was lost")
   expect game.heap.place(linked) == :ordinary
   expect game.heap.write(linked, 0, "news") succeeds
@@ -205,11 +191,11 @@ test "what a worn-out store links to stays in ordinary memory, until its owner i
 
   game.heap.release(game.board)
   expect game.heap.allocate(bytes: 900) succeeds
-  expect game.heap.report().fragile_bytes_used == 0 and game.heap.line_writes() == 11
+  expect game.heap.report().fragile_bytes_used == 0 and line_writes(game.heap) == 11
 }
 
 test "an allocation that runs out of spares still makes a blank object" {
-  var heap = Heap.new(Settings { ..small, fragile_bytes: 2048, endurance: 2, spare_lines: 1 })
+  var heap = Heap.new(Settings { ..frail, fragile_bytes: 2048, endurance: 2, spare_lines: 1 })
   film = heap.allocate(bytes: 2000)
   heap.write(film, 0, [1; 2000])
   heap.write(film, 56, [2; 128])
@@ -218,11 +204,11 @@ test "an allocation that runs out of spares still makes a blank object" {
   expect heap.bytes(remake) == [0; 2000]
   report = heap.report()
   expect (report.lines_retired, report.overruns, report.worst_line) == (1, 3, 3)
-  expect heap.line_writes() == 69 and report.is_worn_out
+  expect line_writes(heap) == 69 and report.is_worn_out
 }
 
 test "an allocation follows the old rules to its end, though its first collection overruns" {
-  var game = Game.new(small)
+  var game = Game.new(frail)
   scrap = game.heap.hold(game.heap.allocate(bytes: 1912))
   game.write_scores(9)
   _ = game.heap.hold(game.heap.allocate(bytes: 1016))
@@ -241,7 +227,7 @@ test "an allocation follows the old rules to its end, though its first collectio
 
 // The store's 4,096 bytes are nearly all in use, and it's worn out.
 fn worn_out_archive(ordinary_bytes: Size) -> (Heap, Root) {
-  var heap = Heap.new(Settings { ..small, ordinary_bytes, endurance: 2 })
+  var heap = Heap.new(Settings { ..frail, ordinary_bytes, endurance: 2 })
   archive = heap.hold(heap.allocate(links: 1, bytes: 4000))
   page = if ordinary_bytes > 0 { some(heap.allocate(bytes: 900)) } else { none }
   heap.set_link(heap.get(archive), 0, page)
@@ -252,14 +238,14 @@ fn worn_out_archive(ordinary_bytes: Size) -> (Heap, Root) {
 
 test "a worn-out store is swept as often as one with no gaps, or at once to save an allocation" {
   var (heap, archive) = worn_out_archive(1024)
-  heap.collect_times(100)
-  expect heap.report().activity.full_collections == 1 + 100 / 4
+  collect_times(edit heap, 100)
+  expect sweep_count(heap) == 1 + 100 / 4
 
   heap.release(archive)
   heap.collect()
   expect heap.report().fragile_bytes_used == 4016
   match each(0, 1, 2) {
-    0 => heap.collect_times(3)
+    0 => collect_times(edit heap, 3)
     1 => heap.collect_all()
     else => _ = heap.allocate(bytes: 900)
   }
@@ -271,7 +257,7 @@ test "a worn-out heap with no ordinary memory refuses every object, and still fr
   var (heap, archive) = worn_out_archive(0)
   expect heap.allocate() fails :worn_out
   heap.release(archive)
-  heap.collect_times(300)
+  collect_times(edit heap, 300)
   expect heap.report().fragile_bytes_used == 0
 }
 
@@ -286,7 +272,7 @@ test "an allocation whose first collection overruns still compacts the store, an
 
   // Each of these takes a line. That leaves two gaps, and the first has taken its endurance.
   roots = List.filled_by(4, _ => heap.hold(heap.allocate(bytes: 48)))
-  heap.collect_times(2)
+  collect_times(edit heap, 2)
   heap.write(heap.get(roots[0]), 0, "x")
   for index in [0, 2] { heap.release(roots[index]) }
   heap.collect_all()
@@ -296,5 +282,5 @@ test "an allocation whose first collection overruns still compacts the store, an
   expect heap.report().worst_line == 2 and not heap.report().is_worn_out
   expect heap.allocate(bytes: 240) succeeds
   expect heap.report().activity.compactions == 1 and heap.report().is_worn_out
-  expect [smaller, larger].all(root => heap.place(heap.get(root)) is :fragile)
+  expect [smaller, larger].all(root => place_of(heap, root) is :fragile)
 }

@@ -1,114 +1,106 @@
 // Placement when the fragile store has few gaps or none.
 import fragile { Heap, Place, Root, Settings }
 import random
+import ./helpers { collect_times, keep, place_of, places, scribble }
 
 // Survivors have room for 512 bytes, and probation lasts one collection.
 fn new_heap(fragile_bytes: Size) -> Heap {
   Heap.new(Settings { ordinary_bytes: 1024, fragile_bytes, probation: 1, busy_writes: 3 })
 }
 
-// Makes an object that takes up this many bytes in either memory.
-fn Heap.keep(edit self, size: Size) -> Root { @hold(@allocate(bytes: size - 16)) }
-
-fn Heap.scribble(edit self, root: Root, times: Size) {
-  for _ in 0..times { @write(@get(root), 0, "x") }
-}
-
-fn Heap.places(self, roots: [Root]) -> List<Place> { roots.map(root => @place(@get(root))) }
-
 // Makes objects of these sizes, and lets them move out.
 fn Heap.archive(edit self, sizes: [Size]) -> List<Root> {
-  roots = sizes.map(size => @keep(size))
+  roots = sizes.map(size => keep(edit self, size))
   @collect()
   @collect()
-  expect @places(roots).all(place => place is :fragile)
+  expect places(self, roots).all(place => place is :fragile)
   roots
 }
 
 test "of busy objects that have to leave, the fewest writes per byte get the last gap" {
   var heap = new_heap(128)
-  roots = List.filled_by(4, _ => heap.keep(128))
+  roots = List.filled_by(4, _ => keep(edit heap, 128))
   heap.collect()
-  for index, times in [5, 4, 6, 7] { heap.scribble(roots[index], times) }
+  for index, times in [5, 4, 6, 7] { scribble(edit heap, roots[index], times) }
   expect heap.allocate(bytes: 880) fails :full
-  expect heap.places(roots) == [:ordinary, :fragile, :ordinary, :ordinary]
+  expect places(heap, roots) == [:ordinary, :fragile, :ordinary, :ordinary]
 }
 
 test "an object that finds no gap doesn't hold back a smaller one" {
   var heap = new_heap(128)
-  roots = [heap.keep(64), heap.keep(256), heap.keep(64), heap.keep(32)]
+  roots = [keep(edit heap, 64), keep(edit heap, 256), keep(edit heap, 64), keep(edit heap, 32)]
   heap.collect()
   heap.collect()
-  expect heap.places(roots) == [:fragile, :ordinary, :fragile, :ordinary]
+  expect places(heap, roots) == [:fragile, :ordinary, :fragile, :ordinary]
 }
 
 test "a busy object comes back beside those that were turned away, if the survivors have room" {
   var heap = new_heap(128)
   score = heap.archive([128])[0]
   (size, place) = each((384, Place.ordinary), (400, Place.fragile))
-  stuck = heap.keep(size)
+  stuck = keep(edit heap, size)
   heap.collect()
-  heap.scribble(score, 3)
+  scribble(edit heap, score, 3)
   heap.collect()
-  expect heap.places([stuck, score]) == [:ordinary, place]
+  expect places(heap, [stuck, score]) == [:ordinary, place]
   expect heap.report().ordinary_bytes_used <= 512
 }
 
 test "a guest goes home even if the store is full" {
   var heap = new_heap(128)
   score = heap.archive([128])[0]
-  stuck = heap.keep(32)
-  heap.scribble(score, 3)
+  stuck = keep(edit heap, 32)
+  scribble(edit heap, score, 3)
   heap.collect()
-  expect heap.places([stuck, score]) == [:ordinary, :ordinary]
+  expect places(heap, [stuck, score]) == [:ordinary, :ordinary]
   heap.collect()
   heap.collect()  // Its writes were still recent at the last one.
-  expect heap.places([stuck, score]) == [:ordinary, :fragile]
+  expect places(heap, [stuck, score]) == [:ordinary, :fragile]
 }
 
 test "an object that was turned away leaves as soon as garbage makes a gap" {
   var heap = new_heap(128)
   page = heap.archive([128])[0]
-  stuck = heap.keep(128)
-  for _ in 0..3 { heap.collect() }
-  expect heap.places([stuck]) == [:ordinary]
+  stuck = keep(edit heap, 128)
+  collect_times(edit heap, 3)
+  expect places(heap, [stuck]) == [:ordinary]
   heap.release(page)
   heap.collect()
-  expect heap.places([stuck]) == [:fragile]
+  expect places(heap, [stuck]) == [:fragile]
 }
 
 test "a quiet object doesn't take the last gap from a quieter one" {
   var heap = new_heap(128)
-  roots = [heap.keep(128), heap.keep(128)]
+  roots = [keep(edit heap, 128), keep(edit heap, 128)]
   heap.collect()
-  heap.scribble(roots[0], 2)
-  _ = heap.keep(896)
-  expect heap.places(roots) == [:ordinary, :fragile]
+  scribble(edit heap, roots[0], 2)
+  _ = keep(edit heap, 896)
+  expect places(heap, roots) == [:ordinary, :fragile]
 }
 
 test "an object that outgrows the survivors' room takes its turn for the last gap" {
   var heap = new_heap(256)
-  roots = [heap.keep(128), heap.keep(128), heap.keep(256)]
+  roots = [keep(edit heap, 128), keep(edit heap, 128), keep(edit heap, 256)]
   heap.collect()
-  for index, times in [4, 5, each(8, 100)] { heap.scribble(roots[index], times) }
+  for index, times in [4, 5, each(8, 100)] { scribble(edit heap, roots[index], times) }
 
   // This leaves room for 128 bytes. The oldest has no more writes per byte than the largest.
   expect heap.allocate(bytes: 880) fails :full
-  expect heap.places(roots) == [:fragile, :ordinary, :ordinary]
+  expect places(heap, roots) == [:fragile, :ordinary, :ordinary]
 }
 
 test "if there isn't room for all that turned busy, the most writes per byte come back" {
   var heap = new_heap(256)
   roots = heap.archive([128, 128])
-  _ = heap.keep(384)
+  _ = keep(edit heap, 384)
   heap.collect()
   busier = each(0, 1)
   for index, root in roots {
-    heap.scribble(root, if index == busier { 300 } else { 3 })
+    scribble(edit heap, root, if index == busier { 300 } else { 3 })
   }
 
   heap.collect()
-  expect heap.places([roots[busier], roots[1 - busier]]) == [:ordinary, :fragile]
+  expect places(heap, [roots[busier], roots[1 - busier]]) == [:ordinary, :fragile]
 }
 
 // A plain model of placement, written from NOTES.md. No page is dropped and each collection is a
@@ -140,13 +132,13 @@ test "a store that fills up takes objects in the order that the rules give" (see
       if stops_when_full and pages.sum(page => page.size) > heap.settings.fragile_bytes { break }
       size = 32 + 16 * rng.below(if rng.below(10) == 0 { 36 } else { 10 })
       if heap.report().ordinary_bytes_used + size > 1024 { continue }
-      pages.push(Page { root: heap.keep(size), size })
+      pages.push(Page { root: keep(edit heap, size), size })
     }
 
     for edit page in pages {
       if page.is_new or rng.below(2) == 0 { continue }
       page.writes[0] = rng.below(if rng.below(2) == 0 { 3 } else { 30 })
-      heap.scribble(page.root, page.writes[0])
+      scribble(edit heap, page.root, page.writes[0])
     }
 
     for edit page in pages {
@@ -164,14 +156,14 @@ test "a store that fills up takes objects in the order that the rules give" (see
           and pages[id].is_busy_or_ready()
           and pages[..id].any(other => other.has_home and other.merit() == pages[id].merit()) {
         pages[id].writes[0] += 1
-        heap.scribble(pages[id].root, 1)
+        scribble(edit heap, pages[id].root, 1)
       }
     }
 
     heap.collect_all()
     expect_no_wasted_room(heap, pages)
     place_by_the_rules(edit pages, heap.settings.fragile_bytes)
-    expect heap.places(pages.map(page => page.root)) == pages.map(page => page.place)
+    expect places(heap, pages.map(page => page.root)) == pages.map(page => page.place)
   }
 }
 
@@ -180,7 +172,7 @@ test "a store that fills up takes objects in the order that the rules give" (see
 fn expect_no_wasted_room(heap: Heap, before: [Page]) {
   spare = 512 - heap.report().ordinary_bytes_used
   out = before.filter(page => {
-    heap.place(heap.get(page.root)) is :fragile and (page.is_new or page.is_busy_or_ready())
+    place_of(heap, page.root) is :fragile and (page.is_new or page.is_busy_or_ready())
   })
 
   for page in out.filter(page => page.has_home and page.size <= spare) {
@@ -240,18 +232,18 @@ fn place_by_the_rules(edit pages: List<Page>, fragile_bytes: Int) {
 test "a busy object isn't sent out, or kept out, for a busier one that doesn't fit after all" {
   var heap = new_heap(528)
   (small, large) = (heap.archive([128])[0], heap.archive([400])[0])
-  stuck = heap.keep(256)
+  stuck = keep(edit heap, 256)
   if each(false, true) {
-    heap.scribble(small, 3)
+    scribble(edit heap, small, 3)
     heap.collect()
-    expect heap.places([stuck, small, large]) == [:ordinary, :ordinary, :fragile]
+    expect places(heap, [stuck, small, large]) == [:ordinary, :ordinary, :fragile]
   }
 
   for _ in 0..5 {
-    heap.scribble(small, 3)
-    heap.scribble(large, 100)
+    scribble(edit heap, small, 3)
+    scribble(edit heap, large, 100)
     heap.collect()
-    expect heap.places([stuck, small, large]) == [:ordinary, :ordinary, :fragile]
+    expect places(heap, [stuck, small, large]) == [:ordinary, :ordinary, :fragile]
   }
 }
 
@@ -259,13 +251,16 @@ test "a busy object isn't sent out, or kept out, for a busier one that doesn't f
 test "a first move out isn't called off, and takes the quieter with it until the next collection" {
   var heap = new_heap(656)
   (guest, large) = (heap.archive([128])[0], heap.archive([464])[0])
-  (stuck, resident) = (heap.keep(256), heap.keep(64))
-  heap.scribble(guest, 3)
+  (stuck, resident) = (keep(edit heap, 256), keep(edit heap, 64))
+  scribble(edit heap, guest, 3)
   heap.collect()
 
   for place in [Place.fragile, :ordinary, :ordinary] {
-    for (root, times) in [(guest, 3), (resident, 5), (large, 100)] { heap.scribble(root, times) }
+    for (root, times) in [(guest, 3), (resident, 5), (large, 100)] {
+      scribble(edit heap, root, times)
+    }
+
     heap.collect()
-    expect heap.places([stuck, large, resident, guest]) == [:ordinary, :fragile, place, place]
+    expect places(heap, [stuck, large, resident, guest]) == [:ordinary, :fragile, place, place]
   }
 }

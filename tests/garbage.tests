@@ -1,24 +1,12 @@
 // What garbage that hasn't been swept yet may do to the objects that are alive.
 import fragile { Heap, Place, Root, Settings }
 import random
+import ./helpers { collect_times, place_of, scribble, small, sweep_count }
 import ./twin { Twin }
-
-// Survivors have room for 512 bytes.
-const small = Settings { ordinary_bytes: 1024, fragile_bytes: 4096 }
-
-fn Heap.sweeps(self) -> Int { @report().activity.full_collections }
-
-fn Heap.collect_times(edit self, times: Size) {
-  for _ in 0..times { @collect() }
-}
-
-fn Heap.scribble(edit self, root: Root, times: Size) {
-  for _ in 0..times { @write(@get(root), 0, "x") }
-}
 
 fn Twin.ready_places(self) -> Map<Int, Place> {
   ready = @roots.filter(hold => hold.is_ready)
-  Map.of(ready, hold => (hold.id, @heap.place(@heap.get(hold.root))))
+  Map.of(ready, hold => (hold.id, place_of(@heap, hold.root)))
 }
 
 // Follows which ready objects the next collection may not leave in the store for garbage's sake.
@@ -53,7 +41,7 @@ fn Watch.step(edit self, edit rng: random.Rng) {
   @earlier_roots = roots
   for id, place in @twin.ready_places() {
     if place is :fragile and places.get(id) is some(:ordinary) {
-      expect @twin.heap.sweeps() > before.full_collections
+      expect sweep_count(@twin.heap) > before.full_collections
     }
   }
 }
@@ -85,26 +73,26 @@ test "a ready object that's kept out costs one sweep, and none if it comes back 
   for round in 0..30 {
     if round == 10 { _ = heap.hold_ready(heap.get(board)) }
     heap.collect()
-    heap.scribble(busy, 4)
+    scribble(edit heap, busy, 4)
   }
 
-  expect heap.sweeps() == sweeps
+  expect sweep_count(heap) == sweeps
 }
 
 test "a dropped object takes room for less than three probations" {
   probation = each(1..=4)
   var heap = Heap.new(Settings { ..small, probation })
   (page, rival) = (heap.hold(heap.allocate(bytes: 300)), heap.hold(heap.allocate(bytes: 300)))
-  heap.collect_times(3 * probation)
-  heap.scribble(page, 4)
+  collect_times(edit heap, 3 * probation)
+  scribble(edit heap, page, 4)
   heap.release(page)
 
   // A busier object can put off its coming back, and so the end of its new probation.
-  heap.scribble(rival, 100)
+  scribble(edit heap, rival, 100)
   delay = each(0..=2 * probation)
-  heap.collect_times(delay)
+  collect_times(edit heap, delay)
   heap.release(rival)
-  heap.collect_times(3 * probation - delay)
+  collect_times(edit heap, 3 * probation - delay)
   expect heap.report().ordinary_bytes_used == 0
 }
 
@@ -127,17 +115,17 @@ test "pages that link into ordinary memory are swept on time, dropped or not, an
     heap.hold(page)
   })
 
-  heap.collect_times(2)
+  collect_times(edit heap, 2)
   heap.collect_all()
   for _ in 0..2 {
-    (sweeps, followed) = (heap.sweeps(), pages.size * links)
+    (sweeps, followed) = (sweep_count(heap), pages.size * links)
     allowance = pages.size * (8 + 4 * links) + max(ordinary_bytes, slack)
     for _ in 0..rng.below(pages.size) { heap.release(pages.swap_remove(rng.below(pages.size))) }
 
-    heap.collect_times(8 * allowance / followed + 1)
-    expect heap.sweeps() == sweeps
+    collect_times(edit heap, 8 * allowance / followed + 1)
+    expect sweep_count(heap) == sweeps
     heap.collect()
-    expect heap.sweeps() == sweeps + 1
+    expect sweep_count(heap) == sweeps + 1
     expect heap.report().fragile_bytes_used == pages.size * (8 + 4 * links + 64)
   }
 }
@@ -149,7 +137,7 @@ test "a sweep keeps just what can be reached, however many links the objects hav
   var heap = Heap.new(Settings { ..small, fragile_bytes: 16_384 * (1 + rng.below(30)) })
   widths = List.filled_by(60, _ => rng.below(if rng.below(5) == 0 { 60 } else { 3 }))
   roots = widths.map(links => heap.hold(heap.allocate(links)))
-  heap.collect_times(5)
+  collect_times(edit heap, 5)
 
   targets = widths.map(links => List.filled_by(links, _ => rng.below(widths.size)))
   for id, links in targets {

@@ -1,26 +1,12 @@
 // What it costs to send an object back to its place in the store.
 import fragile { Heap, Place, Root, Settings }
 import random
-
-const large = Settings { ordinary_bytes: 1 << 20, fragile_bytes: 64 << 20 }
-
-fn Heap.line_writes(self) -> Int { @report().wear.total().line_writes }
-
-fn Heap.collect_times(edit self, times: Size) {
-  for _ in 0..times { @collect() }
-}
-
-// Each is a number that the object didn't have before.
-fn Heap.write_scores(edit self, root: Root, count: Size) {
-  for _ in 0..count {
-    @write(@get(root), 0, (@bytes(@get(root)).load_le64(0) + 1).le_bytes())
-  }
-}
+import ./helpers { collect_times, large, line_writes, place_of, write_scores }
 
 fn Heap.keep_busy_for_a_round(edit self, counter: Root) {
   for _ in 0..12 {
     @collect()
-    @write_scores(counter, 4)
+    write_scores(edit self, counter, 4)
   }
 }
 
@@ -31,12 +17,12 @@ test "an index's links to a busy counter aren't rewritten when it goes back" {
   index = heap.hold(heap.allocate(links: 100_000, bytes: 8))
   for link in 0..100_000 { heap.set_link(heap.get(index), link, heap.get(counter)) }
   heap.keep_busy_for_a_round(counter)
-  expect heap.line_writes() == 6251
+  expect line_writes(heap) == 6251
 
   for trip in 1..=100 {
-    heap.write_scores(index, 4)
+    write_scores(edit heap, index, 4)
     heap.keep_busy_for_a_round(counter)
-    expect heap.line_writes() == 6251 + 6 * trip
+    expect line_writes(heap) == 6251 + 6 * trip
   }
 
   for link in 0..100_000 { expect heap.link(heap.get(index), link) == heap.get(counter) }
@@ -47,15 +33,15 @@ test "nor are its links to a thousand ready boards" {
   index = heap.hold(heap.allocate(links: 1000))
   boards = List.filled_by(1000, _ => heap.hold_ready(heap.allocate(bytes: 100)))
   for link, board in boards { heap.set_link(heap.get(index), link, heap.get(board)) }
-  heap.collect_times(10)
-  expect heap.line_writes() == 63
+  collect_times(edit heap, 10)
+  expect line_writes(heap) == 63
 
   for trip in 1..=3 {
     ready = heap.hold_ready(heap.get(index))
     heap.collect()
     heap.release(ready)
-    heap.collect_times(10)
-    expect heap.line_writes() == 63 + 2 * trip
+    collect_times(edit heap, 10)
+    expect line_writes(heap) == 63 + 2 * trip
   }
 
   for link, board in boards { expect heap.link(heap.get(index), link) == heap.get(board) }
@@ -130,7 +116,7 @@ fn Site.collect(edit self) {
   before = @heap.report().wear.copying.line_writes
   @heap.collect_all()
   first_out =
-    @pages.filter((_, page) => not page.has_home and @heap.place(@heap.get(page.root)) is :fragile)
+    @pages.filter((_, page) => not page.has_home and place_of(@heap, page.root) is :fragile)
 
   var allowed = 0
   for _, edit page in @pages {
@@ -139,7 +125,7 @@ fn Site.collect(edit self) {
       if link is some(target) and first_out.has(target) { page.changed.add(line_of_link(index)) }
     }
 
-    place = @heap.place(@heap.get(page.root))
+    place = place_of(@heap, page.root)
     if page.place is :ordinary and place is :fragile {
       allowed += if page.has_home { page.changed.size } else { page.lines }
       page.has_home = true

@@ -1,6 +1,7 @@
 // Which memory an object is in, and when it moves.
 import fragile { Heap, Place, Policy, Root, Settings }
 import random
+import ./helpers { collect_times, keep, place_of, places, scribble, sweep_count }
 
 // Survivors have room for 512 bytes.
 fn new_heap(policy: Policy = :by_writes) -> Heap {
@@ -13,26 +14,17 @@ fn new_heap(policy: Policy = :by_writes) -> Heap {
   })
 }
 
-// Makes an object that takes up this many bytes of ordinary memory.
-fn Heap.keep(edit self, size: Size) -> Root { @hold(@allocate(bytes: size - 16)) }
-
-fn Heap.scribble(edit self, root: Root, times: Size) {
-  for _ in 0..times { @write(@get(root), 0, "x") }
-}
-
-fn Heap.places(self, roots: [Root]) -> List<Place> { roots.map(root => @place(@get(root))) }
-
 test "a quiet survivor moves out when its probation ends" {
   var heap = new_heap()
-  first = heap.keep(32)
+  first = keep(edit heap, 32)
   heap.collect()
-  second = heap.keep(32)
+  second = keep(edit heap, 32)
   heap.collect()
-  expect heap.places([first, second]) == [:ordinary, :ordinary]
+  expect places(heap, [first, second]) == [:ordinary, :ordinary]
   heap.collect()
-  expect heap.places([first, second]) == [:fragile, :ordinary]
+  expect places(heap, [first, second]) == [:fragile, :ordinary]
   heap.collect()
-  expect heap.places([first, second]) == [:fragile, :fragile]
+  expect places(heap, [first, second]) == [:fragile, :fragile]
 }
 
 test "each probation is as long as was set, whoever dies around it" (seed: u32) {
@@ -40,68 +32,68 @@ test "each probation is as long as was set, whoever dies around it" (seed: u32) 
   probation = 1 + rng.below(40)
   var heap = Heap.new(Settings { ordinary_bytes: 1 << 14, fragile_bytes: 1 << 14, probation })
   for collection in 0..100 {
-    for _ in 0..rng.below(3) { survivors.push((collection, heap.keep(32))) }
+    for _ in 0..rng.below(3) { survivors.push((collection, keep(edit heap, 32))) }
     if rng.below(2) == 0 and not survivors.is_empty() {
       heap.release(survivors.remove(rng.below(survivors.size)).1)
     }
 
     heap.collect()
     for (first, root) in survivors {
-      expect (heap.place(heap.get(root)) is :fragile) == (collection - first >= probation)
+      expect (place_of(heap, root) is :fragile) == (collection - first >= probation)
     }
   }
 }
 
 test "survivors make way for a new object that's larger than the nursery" {
   var heap = new_heap()
-  roots = [heap.keep(128), heap.keep(128), heap.keep(896)]
-  expect heap.places(roots) == [:fragile, :ordinary, :ordinary]
+  roots = [keep(edit heap, 128), keep(edit heap, 128), keep(edit heap, 896)]
+  expect places(heap, roots) == [:fragile, :ordinary, :ordinary]
 }
 
 test "a full heap refuses an object, and takes it once a root is released" {
   var heap = Heap.new(Settings { ordinary_bytes: 256, fragile_bytes: 256 })
-  roots = [heap.keep(256), heap.keep(256)]
+  roots = [keep(edit heap, 256), keep(edit heap, 256)]
   expect heap.allocate() fails :full
   heap.release(roots[0])
   expect heap.allocate() succeeds
-  expect heap.places(roots[1..]) == [:fragile]
+  expect places(heap, roots[1..]) == [:fragile]
 }
 
 test "a busy survivor stays for as long as it's busy, unless placement is by age" {
   policy = each(Policy.all)
   var heap = new_heap(policy)
-  counter = heap.keep(32)
+  counter = keep(edit heap, 32)
   for _ in 0..10 {
-    heap.scribble(counter, 2)
+    scribble(edit heap, counter, 2)
     heap.collect()
   }
 
-  expect heap.places([counter]) == [if policy is :by_age { :fragile } else { :ordinary }]
-  for _ in 0..4 { heap.collect() }
-  expect heap.places([counter]) == [:fragile]
+  expect places(heap, [counter]) == [if policy is :by_age { :fragile } else { :ordinary }]
+  collect_times(edit heap, 4)
+  expect places(heap, [counter]) == [:fragile]
 }
 
 test "every write of a probation counts, whenever it starts, and none from before it" {
   var heap = new_heap()
   for _ in 0..each(0..4) { heap.collect() }
-  roots = [heap.keep(32), heap.keep(32)]
-  heap.scribble(roots[0], 100)
+  roots = [keep(edit heap, 32), keep(edit heap, 32)]
+  scribble(edit heap, roots[0], 100)
   heap.collect()
-  heap.scribble(roots[0], 2)
-  heap.scribble(roots[1], 3)
+  scribble(edit heap, roots[0], 2)
+  scribble(edit heap, roots[1], 3)
   heap.collect()
   heap.collect()
-  expect heap.places(roots) == [:fragile, :ordinary]
+  expect places(heap, roots) == [:fragile, :ordinary]
 }
 
 test "when memory is short, the fewest writes per byte leave first, or by age the oldest" {
   policy = each(Policy.all)
   var heap = new_heap(policy)
-  roots = [heap.keep(128), heap.keep(256), heap.keep(128)]
+  roots = [keep(edit heap, 128), keep(edit heap, 256), keep(edit heap, 128)]
   heap.collect()
-  for index, times in [6, 10, 7] { heap.scribble(roots[index], times) }
-  _ = heap.keep(640)
-  expect heap.places(roots) == match policy {
+  for index, times in [6, 10, 7] { scribble(edit heap, roots[index], times) }
+  _ = keep(edit heap, 640)
+  expect places(heap, roots) == match policy {
     :by_writes => [:ordinary, :fragile, :ordinary]
     :by_age => [:fragile, :ordinary, :ordinary]
   }
@@ -109,87 +101,87 @@ test "when memory is short, the fewest writes per byte leave first, or by age th
 
 test "of objects that tie, one in the store stays there, then guests leave, then the oldest" {
   var heap = new_heap()
-  (guest, away) = (heap.keep(128), heap.keep(128))
-  for _ in 0..3 { heap.collect() }
-  (older, younger) = (heap.keep(128), heap.keep(128))
+  (guest, away) = (keep(edit heap, 128), keep(edit heap, 128))
+  collect_times(edit heap, 3)
+  (older, younger) = (keep(edit heap, 128), keep(edit heap, 128))
   heap.collect()
 
   // The guest comes back on top of the other two, so its address isn't what sends it out first.
-  heap.scribble(guest, 3)
+  scribble(edit heap, guest, 3)
   heap.collect()
-  for root in [away, older, younger] { heap.scribble(root, 3) }
+  for root in [away, older, younger] { scribble(edit heap, root, 3) }
   roots = [away, guest, older, younger]
-  expect heap.places(roots) == [:fragile, :ordinary, :ordinary, :ordinary]
+  expect places(heap, roots) == [:fragile, :ordinary, :ordinary, :ordinary]
 
   // The garbage forces a collection, and the new object leaves room for just this many of the four.
   kept = each(0..4)
   _ = heap.allocate()
-  _ = heap.keep(1024 - kept * 128)
-  expect heap.places(roots) == List.filled(4 - kept, Place.fragile) + List.filled(kept, :ordinary)
+  _ = keep(edit heap, 1024 - kept * 128)
+  expect places(heap, roots) == List.filled(4 - kept, Place.fragile) + List.filled(kept, :ordinary)
 }
 
 test "an object that turns busy comes back at the next collection, and leaves when it's quiet" {
   var heap = new_heap()
-  score = heap.keep(32)
-  for _ in 0..3 { heap.collect() }
-  heap.scribble(score, 2)
+  score = keep(edit heap, 32)
+  collect_times(edit heap, 3)
+  scribble(edit heap, score, 2)
   heap.collect()
-  expect heap.places([score]) == [:fragile]
+  expect places(heap, [score]) == [:fragile]
 
-  heap.scribble(score, 1)
+  scribble(edit heap, score, 1)
   heap.collect()
-  expect heap.places([score]) == [:ordinary]
+  expect places(heap, [score]) == [:ordinary]
   heap.collect()
-  expect heap.places([score]) == [:ordinary]
+  expect places(heap, [score]) == [:ordinary]
   heap.collect()
-  expect heap.places([score]) == [:fragile]
+  expect places(heap, [score]) == [:fragile]
 }
 
 test "the store is swept as garbage builds up, and not at every collection" {
   (fragile_bytes, slack) = each((1 << 16, 1024), (1 << 20, 8192))
   var heap = Heap.new(Settings { ordinary_bytes: 1024, fragile_bytes, probation: 1 })
   for _ in 0..200 {
-    page = heap.keep(128)
+    page = keep(edit heap, 128)
     heap.collect()
     heap.collect()
     heap.release(page)
     expect heap.report().fragile_bytes_used <= slack + 3 * 128
   }
 
-  expect heap.report().activity.full_collections <= 200 * 128 / slack
+  expect sweep_count(heap) <= 200 * 128 / slack
 }
 
 test "a sweep waits until more has been added than the last one scanned, plus some slack" {
   (fragile_bytes, slack) = each((1 << 16, 1024), (1 << 18, 2048))
   var heap = Heap.new(Settings { ordinary_bytes: 1024, fragile_bytes, nursery_percent: 100 })
-  for _ in 0..4 { _ = heap.keep(128) }
+  for _ in 0..4 { _ = keep(edit heap, 128) }
   heap.collect()
   heap.collect_all()
-  expect heap.report().activity.full_collections == 1
+  expect sweep_count(heap) == 1
 
   // With no room for survivors, each object moves out at its first collection.
   for _ in 0..slack / 128 {
-    _ = heap.keep(128)
+    _ = keep(edit heap, 128)
     heap.collect()
   }
 
-  _ = heap.keep(4 * 8)  // The four headers that the sweep scanned
+  _ = keep(edit heap, 4 * 8)  // The four headers that the sweep scanned
   heap.collect()
-  _ = heap.keep(16)
+  _ = keep(edit heap, 16)
   heap.collect()
-  expect heap.report().activity.full_collections == 1
+  expect sweep_count(heap) == 1
   heap.collect()
-  expect heap.report().activity.full_collections == 2
+  expect sweep_count(heap) == 2
 }
 
 test "a survivor that fits no gap in the store still makes way for a new object" {
   var heap = Heap.new(Settings { ordinary_bytes: 48, fragile_bytes: 96, nursery_percent: 100 })
-  small = List.filled_by(6, _ => heap.keep(16))
+  small = List.filled_by(6, _ => keep(edit heap, 16))
   heap.collect()
   for index in [0, 2, 4, 5] { heap.release(small[index]) }
   roots = [heap.hold(heap.allocate(bytes: 24)), heap.hold(heap.allocate(bytes: 24))]
   expect heap.report().activity.compactions == 0
 
   expect heap.allocate(bytes: 24) succeeds
-  expect heap.report().activity.compactions == 1 and heap.places(roots) == [:fragile, :fragile]
+  expect heap.report().activity.compactions == 1 and places(heap, roots) == [:fragile, :fragile]
 }

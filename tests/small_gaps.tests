@@ -1,20 +1,14 @@
 // A store that has room for more objects, but only in gaps that are too small for some of them.
 import fragile { Heap, Root, Settings }
 import random
-
-// Makes an object that takes up this many bytes in either memory.
-fn Heap.keep(edit self, size: Size) -> Root { @hold(@allocate(bytes: size - 16)) }
-
-fn Heap.scribble(edit self, root: Root, times: Size) {
-  for _ in 0..times { @write(@get(root), 0, "x") }
-}
+import ./helpers { collect_times, keep, line_writes, place_of, scribble, sweep_count }
 
 // Survivors have room for 512 bytes. The store is a quarter full, and its gaps are of 192 bytes.
 // Returns the heap, and one of the objects in its store.
 fn heap_with_small_gaps() -> (Heap, Root) {
   var heap = Heap.new(Settings { ordinary_bytes: 1024, fragile_bytes: 16_384, probation: 1 })
-  roots = List.filled_by(256, _ => heap.keep(64))
-  for _ in 0..2 { heap.collect() }
+  roots = List.filled_by(256, _ => keep(edit heap, 64))
+  collect_times(edit heap, 2)
   for index, root in roots {
     if index % 4 != 0 { heap.release(root) }
   }
@@ -26,34 +20,34 @@ fn heap_with_small_gaps() -> (Heap, Root) {
 
 test "quiet pages that fit no gap don't keep a busy counter in a store that's mostly free" {
   var (heap, counter) = heap_with_small_gaps()
-  pages = [heap.keep(256), heap.keep(256)]
-  for _ in 0..2 { heap.collect() }
+  pages = [keep(edit heap, 256), keep(edit heap, 256)]
+  collect_times(edit heap, 2)
   for _ in 0..10 {
-    heap.scribble(counter, 100)
+    scribble(edit heap, counter, 100)
     heap.collect()
   }
 
-  expect heap.place(heap.get(counter)) == :ordinary
-  expect pages.all(page => heap.place(heap.get(page)) is :fragile)
+  expect place_of(heap, counter) == :ordinary
+  expect pages.all(page => place_of(heap, page) is :fragile)
   expect heap.report().wear.program.writes == 200
 }
 
 test "nor do they keep a ready object there, though it's never written" {
   var (heap, board) = heap_with_small_gaps()
-  for _ in 0..2 { _ = heap.keep(256) }
-  for _ in 0..2 { heap.collect() }
+  for _ in 0..2 { _ = keep(edit heap, 256) }
+  collect_times(edit heap, 2)
   ready = heap.hold_ready(heap.get(board))
   heap.collect()
-  expect heap.report().activity.compactions == 1 and heap.place(heap.get(ready)) == :fragile
+  expect heap.report().activity.compactions == 1 and place_of(heap, ready) == :fragile
   heap.collect()
-  expect heap.place(heap.get(ready)) == :ordinary
+  expect place_of(heap, ready) == :ordinary
 }
 
 test "the gaps are left alone while nothing is kept out, and half of the nursery is free" {
   var (heap, _) = heap_with_small_gaps()
   (size, compactions) = each((768, 0), (784, 1))
-  _ = heap.keep(size)
-  for _ in 0..10 { heap.collect() }
+  _ = keep(edit heap, size)
+  collect_times(edit heap, 10)
   expect heap.report().activity.compactions == compactions
 }
 
@@ -67,23 +61,23 @@ test "crowding compacts the store again after a write for each line in use, and 
     spare_lines: 2000,
   })
 
-  roots = List.filled_by(256, _ => heap.keep(64))
-  for _ in 0..2 { heap.collect() }
+  roots = List.filled_by(256, _ => keep(edit heap, 64))
+  collect_times(edit heap, 2)
   for index in 1..256 by 8 { heap.release(roots[index]) }
-  _ = heap.keep(2048)
+  _ = keep(edit heap, 2048)
   expect heap.report().activity.compactions == 1
 
   // That leaves 240 lines in use, and two pages that fit no gap.
   for index in 2..256 by 16 { heap.release(roots[index]) }
   heap.collect_all()
-  for _ in 0..2 { _ = heap.keep(256) }
-  for _ in 0..2 { heap.collect() }
-  heap.scribble(roots[0], 239 - heap.report().wear.allocation.line_writes)
+  for _ in 0..2 { _ = keep(edit heap, 256) }
+  collect_times(edit heap, 2)
+  scribble(edit heap, roots[0], 239 - heap.report().wear.allocation.line_writes)
   heap.collect()
   before = heap.report().activity
   expect before.compactions == 1
 
-  heap.scribble(roots[0], 1)
+  scribble(edit heap, roots[0], 1)
   heap.collect()
   after = heap.report().activity
   expect after.compactions == 2 and after.full_collections == before.full_collections + 1
@@ -91,33 +85,33 @@ test "crowding compacts the store again after a write for each line in use, and 
 
 test "one page that fits no gap doesn't make every collection mark the store" {
   var (heap, _) = heap_with_small_gaps()
-  _ = heap.keep(256)
-  for _ in 0..2 { heap.collect() }
-  sweeps = heap.report().activity.full_collections
+  _ = keep(edit heap, 256)
+  collect_times(edit heap, 2)
+  sweeps = sweep_count(heap)
 
   // The store holds four times what ordinary memory can, and its marks add a little to that.
-  for _ in 0..100 { heap.collect() }
-  expect heap.report().activity.full_collections - sweeps == 100 / 5
+  collect_times(edit heap, 100)
+  expect sweep_count(heap) - sweeps == 100 / 5
 }
 
 test "the store is swept at once if that may save an allocation, or let a busy object come back" {
   var heap = Heap.new(Settings { ordinary_bytes: 1024, fragile_bytes: 16_384, probation: 1 })
-  roots = List.filled_by(32, _ => heap.keep(512))
+  roots = List.filled_by(32, _ => keep(edit heap, 512))
   for _ in 0..2 { heap.collect_all() }
   heap.release(roots[1])
-  page = heap.keep(512)
-  for _ in 0..2 { heap.collect() }
-  expect heap.place(heap.get(page)) == :ordinary
+  page = keep(edit heap, 512)
+  collect_times(edit heap, 2)
+  expect place_of(heap, page) == :ordinary
 
   if each(false, true) {
-    _ = heap.keep(528)
+    _ = keep(edit heap, 528)
   } else {
-    heap.scribble(roots[0], 4)
+    scribble(edit heap, roots[0], 4)
     heap.collect()
-    expect heap.place(heap.get(roots[0])) == :ordinary
+    expect place_of(heap, roots[0]) == :ordinary
   }
 
-  expect heap.place(heap.get(page)) == :fragile
+  expect place_of(heap, page) == :fragile
 }
 
 // Fills a store with small objects, and releases anything from few to most of them.
@@ -131,11 +125,11 @@ fn heap_with_random_gaps(edit rng: random.Rng) -> (Heap, Root) {
   var roots = List<Root>(), unused = heap.settings.fragile_bytes
   while unused > 0 {
     size = min(32 + 16 * rng.below(4), unused)
-    roots.push(heap.keep(size))
+    roots.push(keep(edit heap, size))
     unused -= size
   }
 
-  for _ in 0..4 { heap.collect() }
+  collect_times(edit heap, 4)
   percent = 5 + rng.below(80)
   for root in roots[1..] {
     if rng.below(100) < percent { heap.release(root) }
@@ -145,7 +139,6 @@ fn heap_with_random_gaps(edit rng: random.Rng) -> (Heap, Root) {
   (heap, roots[0])
 }
 
-fn Heap.line_writes(self) -> Int { @report().wear.total().line_writes }
 fn Heap.lines_in_use(self) -> Int { @report().fragile_bytes_used.ceil_div(64) }
 
 // The store has room for every page, so only the size of its gaps can keep one in ordinary memory.
@@ -158,13 +151,13 @@ test "small gaps do harm only until the store has worn as much as closing them w
   for round in 0..60 {
     size = 128 + 16 * rng.below(20)
     if rng.below(4) == 0 and size <= min(unused, 1024 - heap.report().ordinary_bytes_used) {
-      _ = heap.keep(size)
+      _ = keep(edit heap, size)
       unused -= size
     }
 
-    if round >= turns_busy { heap.scribble(counter, 20) }
+    if round >= turns_busy { scribble(edit heap, counter, 20) }
     (lines, compactions) = (heap.lines_in_use(), heap.report().activity.compactions)
-    has_paid = heap.line_writes() - wear_when_compacted >= lines
+    has_paid = line_writes(heap) - wear_when_compacted >= lines
     heap.collect()
 
     // Collections don't go on leaving less than half of the nursery free.
@@ -175,11 +168,11 @@ test "small gaps do harm only until the store has worn as much as closing them w
     // Nor is the cure worse than the harm.
     if heap.report().activity.compactions > compactions {
       expect has_paid
-      wear_when_compacted = heap.line_writes()
+      wear_when_compacted = line_writes(heap)
     }
   }
 
-  expect heap.place(heap.get(counter)) == :ordinary
+  expect place_of(heap, counter) == :ordinary
   expect heap.report().wear.program.writes <= heap.lines_in_use() + 3 * 20
 }
 
@@ -191,7 +184,7 @@ test "the store is marked no faster than collections go through ordinary memory"
   for _ in 0..rounds {
     size = 128 + 16 * rng.below(40)
     if rng.below(100) < arrivals and heap.report().ordinary_bytes_used + size <= 1024 {
-      pages.push(heap.keep(size))
+      pages.push(keep(edit heap, size))
     }
 
     if rng.below(100) < departures and not pages.is_empty() { heap.release(pages.remove(0)) }

@@ -1,20 +1,19 @@
 // When a collection sweeps the store because of what's been added there.
 import fragile { Heap, Settings }
 import random
+import ./helpers { collect_times, place_of, sweep_count }
 import ./twin { Twin }
 
 fn new_heap(fragile_bytes: Size) -> Heap {
   Heap.new(Settings { ordinary_bytes: 1024, fragile_bytes })
 }
 
-fn Heap.sweeps(self) -> Int { @report().activity.full_collections }
-
 // Makes garbage that's too large for ordinary memory, collects, and returns whether that swept.
 fn Heap.sweeps_after(edit self, bytes: Size) -> Bool {
-  before = @sweeps()
+  before = sweep_count(self)
   expect @place(@allocate(bytes: bytes)) == :fragile
   @collect()
-  @sweeps() > before
+  sweep_count(self) > before
 }
 
 test "a live object's data doesn't put off a sweep" {
@@ -41,11 +40,11 @@ test "a live object's links put off a sweep, even if they aren't set" {
 test "an object that was brought back counts toward the allowance" {
   var heap = new_heap(65_536)
   table = heap.hold(heap.allocate(links: 100))
-  for _ in 0..5 { heap.collect() }
-  expect heap.place(heap.get(table)) == :fragile
+  collect_times(edit heap, 5)
+  expect place_of(heap, table) == :fragile
   for _ in 0..4 { heap.set_link(heap.get(table), 0, none) }
   heap.collect()
-  expect heap.place(heap.get(table)) == :ordinary
+  expect place_of(heap, table) == :ordinary
   heap.collect_all()
 
   // The allowance is 8 + 100 * 4 + 1024.
@@ -149,7 +148,7 @@ fn queue_cost(
 
   var queue = [heap.hold(heap.allocate(links: 1, bytes: 36))].list()
   for _ in 0..pauses {
-    for _ in 0..10 { heap.collect() }
+    collect_times(edit heap, 10)
     for _ in 0..500 {
       node = heap.allocate(links: 1, bytes: 36)  // Its body fills three cells.
       heap.set_link(heap.get(queue[queue.size - 1]), 0, node)

@@ -1,19 +1,16 @@
 // The wear report, against counts that were worked out by hand. A body is 8 bytes of header, 4 for
 // each link, and then the data.
 import fragile { Heap, Movement, Policy, Root, Settings, Tally, Wear }
+import ./helpers { collect_times, place_of }
 
 fn new_heap() -> Heap {
   Heap.new(Settings { ordinary_bytes: 1024, fragile_bytes: 512, probation: 1 })
 }
 
-fn Heap.collect_times(edit self, times: Size) {
-  for _ in 0..times { @collect() }
-}
-
 // Moves a body of 8 + 8 + 100 bytes to the start of the store, where it covers two lines.
 fn Heap.archive_page(edit self) -> Root {
   page = @hold(@allocate(links: 2, bytes: 100))
-  @collect_times(2)
+  collect_times(edit self, 2)
   page
 }
 
@@ -49,7 +46,7 @@ test "a link is repaired once, when its target moves out, and not when it slides
   heap.collect()
   expect heap.report().wear.link_repair == Tally {}
 
-  heap.collect_times(5)
+  collect_times(edit heap, 5)
   one_link = Tally { writes: 1, bytes: 4, line_writes: 1 }
   expect heap.report().wear == Wear {
     program: one_link,
@@ -64,14 +61,14 @@ test "objects that move out together need no repairs" {
   second = heap.allocate(links: 1)
   heap.set_link(second, 0, heap.get(first))
   heap.set_link(heap.get(first), 0, second)
-  heap.collect_times(2)
+  collect_times(edit heap, 2)
   expect heap.report().wear == Wear { copying: Tally { writes: 2, bytes: 24, line_writes: 2 } }
 }
 
 test "marking and freeing write nothing" {
   var heap = new_heap()
   page = heap.archive_page()
-  heap.collect_times(10)
+  collect_times(edit heap, 10)
   heap.collect_all()
   heap.release(page)
   heap.collect_all()
@@ -82,11 +79,11 @@ test "marking and freeing write nothing" {
 test "a visit to ordinary memory writes a header, and then only the lines that changed" {
   var heap = new_heap()
   page = heap.hold(heap.allocate(bytes: 248))  // The body covers four lines.
-  heap.collect_times(2)
+  collect_times(edit heap, 2)
   for _ in 0..4 { heap.write(heap.get(page), 0, "a") }
   heap.collect()
   for _ in 0..1000 { heap.write(heap.get(page), 130, "b") }
-  heap.collect_times(3)
+  collect_times(edit heap, 3)
 
   report = heap.report()
   expect report.activity.brought_back == Movement { objects: 1, bytes: 256 }
@@ -122,7 +119,7 @@ test "the store is compacted as a last resort, and those writes are counted too"
   var roots = List<Root>()
   for _ in 0..4 {
     roots.push(heap.hold(heap.allocate(links: 1, bytes: 52)))  // The body is one line.
-    heap.collect_times(2)
+    collect_times(edit heap, 2)
   }
 
   heap.set_link(heap.get(roots[0]), 0, heap.get(roots[3]))
@@ -191,7 +188,7 @@ test "compacting moves only the header of an object that has come back" {
   heap.release(film)
 
   _ = heap.allocate(bytes: 300)
-  expect heap.report().activity.compactions == 1 and heap.place(heap.get(page)) == :ordinary
+  expect heap.report().activity.compactions == 1 and place_of(heap, page) == :ordinary
   expect heap.report().wear.copying == Tally { writes: 2, bytes: 116 + 8, line_writes: 3 }
   expect heap.bytes(heap.get(page)).starts_with("live")
 }
