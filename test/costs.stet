@@ -2,6 +2,7 @@
 // Each past is run at a small size and a large one, which leave the same behind. The large is 2,000
 // times the small, so there's a wide margin for a noisy machine.
 import fragile { Heap, Ref, Refusal, Root, Settings }
+import ./helpers { make }
 
 const allowed_ratio = 10
 
@@ -39,10 +40,6 @@ fn time_collections(take heap: Heap) -> Duration {
 
 fn new_heap() -> Heap {
   Heap.new(Settings { ordinary_bytes: 16 << 20, fragile_bytes: 16 << 20 })
-}
-
-fn make(edit heap: Heap, links: Size = 0, bytes: Size = 0) -> Ref {
-  heap.allocate(links, bytes) catch e { panic("{e}") }
 }
 
 // Lets every quiet object move out, and every write grow old.

@@ -1,6 +1,7 @@
 // Serves requests beside a million pages that each link to one busy counter. If the pages have been
 // dropped, the heap has to notice by itself. If they're alive, it has to look for garbage seldom.
 import fragile { Heap, Ref, Root, Settings }
+import ./helpers { make }
 
 fn main() -> u8 {
   if [dropped_pages(), live_pages()].has(false) { 1 } else { 0 }
@@ -69,8 +70,4 @@ fn serve(edit heap: Heap, counter: Root, requests: Size) {
 fn count(edit heap: Heap, counter: Root) {
   total = heap.bytes(heap.get(counter)).load_le64(0) + 1
   heap.write(heap.get(counter), 0, total.le_bytes()) catch e { panic("{e}") }
-}
-
-fn make(edit heap: Heap, links: Size, bytes: Size) -> Ref {
-  heap.allocate(links, bytes) catch e { panic("{e}") }
 }

@@ -2,6 +2,7 @@
 // checks what it reads back, and prints how long it took.
 import fragile { Heap, Ref, Refusal, Root, Settings }
 import random
+import ./helpers { check, make }
 
 fn main() {
   run("short-lived objects", 1 << 30, 50_000_000, churn)
@@ -22,14 +23,6 @@ fn run(name: Str, fragile_bytes: Size, count: Size, load: fn(edit Heap, Size) fa
   Console.print(
     "  {activity.collections} collections, {activity.full_collections} full, {activity.compactions} compactions"
   )
-}
-
-fn check(is_right: Bool) {
-  if not is_right { panic("the heap gave a wrong answer") }
-}
-
-fn make(edit heap: Heap, links: Size, bytes: Size) -> Ref {
-  heap.allocate(links, bytes) catch e { panic("{e}") }
 }
 
 fn number_in(heap: Heap, object: Ref) -> Int { Int(heap.bytes(object).load_le64(0)) }

@@ -1,16 +1,13 @@
 // Wears out stores of a real size. Each load checks what it reads back, and prints how long it
 // took.
 import fragile { Heap, Ref, Settings }
+import ./helpers { check }
 
 const memories = Settings { ordinary_bytes: 4 << 20, fragile_bytes: 256 << 20 }
 
 fn main() {
   replace_every_line()
   outlive_a_full_store()
-}
-
-fn check(is_right: Bool) {
-  if not is_right { panic("the heap gave a wrong answer") }
 }
 
 // There are as many spares as there can be. Each write after the first replaces all of the lines.

@@ -2,6 +2,7 @@
 // what README.md allows the collector. A peak only ever rises, so the chain is marked first.
 import fragile { Heap, Ref, Root, Settings }
 import unix { Process }
+import ./helpers { make }
 
 const count = 20_000_000
 const outer_links = 1_000_000
@@ -58,8 +59,4 @@ fn peak_after_marking(edit heap: Heap) -> Int {
 
   :ok(_, _, peak) = Process.resource_usage() else panic("the peak can't be read")
   peak
-}
-
-fn make(edit heap: Heap, links: Size, bytes: Size) -> Ref {
-  heap.allocate(links, bytes) catch e { panic("{e}") }
 }

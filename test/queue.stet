@@ -1,6 +1,7 @@
 // Passes requests through a linked queue of one node, beside 100 MiB of pages, and checks the wear.
 // The node moves out whenever traffic pauses. Once it's dropped, it keeps the later ones alive.
 import fragile { Heap, Ref, Root, Settings }
+import ./helpers { make }
 
 const page_count = 25_600
 const page_bytes = 4000
@@ -43,10 +44,10 @@ fn run(name: Str, traffic: Traffic) -> Cost {
 }
 
 fn serve(edit heap: Heap, traffic: Traffic) {
-  var held = heap.hold(make(edit heap, 200))
+  var held = heap.hold(make(edit heap, links: 1, bytes: 200))
   for request in 0..traffic.requests {
     if request % traffic.pause_every == 0 { pause(edit heap) }
-    node = make(edit heap, 200)
+    node = make(edit heap, links: 1, bytes: 200)
     heap.set_link(heap.get(held), 0, node)
     if traffic.clears_links { heap.set_link(heap.get(held), 0, none) }
     heap.release(held)
@@ -58,17 +59,13 @@ fn pause(edit heap: Heap) {
   for _ in 0..10 { heap.collect() }
 }
 
-fn make(edit heap: Heap, bytes: Size) -> Ref {
-  heap.allocate(links: 1, bytes) catch e { panic("{e}") }
-}
-
 fn contents(number: Size) -> Text { number.zero_pad(8).repeat(page_bytes / 8) }
 
 // Each page links to the one before, and only the newest is held.
 fn make_pages(edit heap: Heap) -> Root {
   var newest: Root? = none
   for number in 0..page_count {
-    page = make(edit heap, page_bytes)
+    page = make(edit heap, links: 1, bytes: page_bytes)
     heap.write(page, 0, contents(number))
     if newest is some(previous) {
       heap.set_link(page, 0, heap.get(previous))
