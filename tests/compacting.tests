@@ -1,6 +1,6 @@
-// What compacting the store keeps, and what it costs.
+// When the store is compacted for an allocation, what that keeps, and what it costs.
 import fragile { Heap, Place, Positive, Root, Settings, Tally }
-import ./helpers { collect_times, keep, place_of, sweep_count }
+import ./helpers { collect_times, keep, place_of, places, sweep_count }
 
 // The store has eight lines, and an object of over 192 bytes has to start there.
 fn new_heap(busy_writes: Positive) -> Heap {
@@ -74,17 +74,6 @@ test "compacting makes no write older or younger" {
   expect place_of(heap, page) == if last == 12 { Place.ordinary } else { :fragile }
 }
 
-test "a large object takes a gap if there is one, and then what a sweep frees, before compacting" {
-  var heap = new_heap(busy_writes: 3)
-  _ = heap.allocate(bytes: 248)
-  _ = heap.hold(heap.allocate(bytes: 248))
-  expect heap.report().activity.collections == 0
-
-  _ = heap.allocate(bytes: 248)
-  activity = heap.report().activity
-  expect activity.full_collections == 1 and activity.compactions == 0
-}
-
 // Ordinary memory is empty and has 160 bytes. The store has two gaps, of 32 bytes each.
 fn heap_with_two_gaps() -> Heap {
   var heap = Heap.new(Settings {
@@ -130,4 +119,16 @@ test "an object is refused, and nothing lost, if a quieter one takes the gap tha
   expect keep(edit heap, 112) fails :full
   expect heap.report().activity.compactions == 1 and place_of(heap, quieter) == :fragile
   expect heap.bytes(heap.get(page)).starts_with("news")
+}
+
+test "a survivor that fits no gap in the store still makes way for a new object" {
+  var heap = Heap.new(Settings { ordinary_bytes: 48, fragile_bytes: 96, nursery_percent: 100 })
+  small = List.filled_by(6, _ => keep(edit heap, 16))
+  heap.collect()
+  for index in [0, 2, 4, 5] { heap.release(small[index]) }
+  roots = [heap.hold(heap.allocate(bytes: 24)), heap.hold(heap.allocate(bytes: 24))]
+  expect heap.report().activity.compactions == 0
+
+  expect heap.allocate(bytes: 24) succeeds
+  expect heap.report().activity.compactions == 1 and places(heap, roots) == [:fragile, :fragile]
 }

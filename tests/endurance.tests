@@ -1,8 +1,6 @@
 // Lines that wear out, against counts that were worked out by hand.
 import fragile { Heap, Root, Settings, Tally }
-import ./helpers {
-  collect_times, large, line_writes, place_of, score, small, sweep_count, write_scores,
-}
+import ./helpers { collect_times, large, line_writes, place_of, score, small, write_scores }
 
 const frail = Settings { ..small, endurance: 10 }
 
@@ -223,42 +221,6 @@ test "an allocation follows the old rules to its end, though its first collectio
   }
 
   expect game.heap.report().is_worn_out and game.shown_score() == 9
-}
-
-// The store's 4,096 bytes are nearly all in use, and it's worn out.
-fn worn_out_archive(ordinary_bytes: Size) -> (Heap, Root) {
-  var heap = Heap.new(Settings { ..frail, ordinary_bytes, endurance: 2 })
-  archive = heap.hold(heap.allocate(links: 1, bytes: 4000))
-  page = if ordinary_bytes > 0 { some(heap.allocate(bytes: 900)) } else { none }
-  heap.set_link(heap.get(archive), 0, page)
-  expect heap.write(heap.get(archive), 0, "x") fails :worn_out
-  heap.collect_all()
-  (heap, archive)
-}
-
-test "a worn-out store is swept as often as one with no gaps, or at once to save an allocation" {
-  var (heap, archive) = worn_out_archive(1024)
-  collect_times(edit heap, 100)
-  expect sweep_count(heap) == 1 + 100 / 4
-
-  heap.release(archive)
-  heap.collect()
-  expect heap.report().fragile_bytes_used == 4016
-  match each(0, 1, 2) {
-    0 => collect_times(edit heap, 3)
-    1 => heap.collect_all()
-    else => _ = heap.allocate(bytes: 900)
-  }
-
-  expect heap.report().fragile_bytes_used == 0
-}
-
-test "a worn-out heap with no ordinary memory refuses every object, and still frees its garbage" {
-  var (heap, archive) = worn_out_archive(0)
-  expect heap.allocate() fails :worn_out
-  heap.release(archive)
-  collect_times(edit heap, 300)
-  expect heap.report().fragile_bytes_used == 0
 }
 
 test "an allocation whose first collection overruns still compacts the store, and collects again" {

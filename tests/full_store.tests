@@ -264,3 +264,12 @@ test "a first move out isn't called off, and takes the quieter with it until the
     expect places(heap, [stuck, large, resident, guest]) == [:ordinary, :fragile, place, place]
   }
 }
+
+test "a full heap refuses an object, and takes it once a root is released" {
+  var heap = Heap.new(Settings { ordinary_bytes: 256, fragile_bytes: 256 })
+  roots = [keep(edit heap, 256), keep(edit heap, 256)]
+  expect heap.allocate() fails :full
+  heap.release(roots[0])
+  expect heap.allocate() succeeds
+  expect places(heap, roots[1..]) == [:fragile]
+}

@@ -1,4 +1,4 @@
-// What garbage that hasn't been swept yet may do to the objects that are alive.
+// What garbage that hasn't been swept yet may cost, in room and in wear.
 import fragile { Heap, Place, Root, Settings }
 import random
 import ./helpers { collect_times, place_of, scribble, small, sweep_count }
@@ -65,20 +65,6 @@ test "a ready object is only moved out, or at first left out, if it would be wit
   }
 }
 
-test "a ready object that's kept out costs one sweep, and none if it comes back or never could" {
-  (bytes, busy_bytes, sweeps) = each((100, 300, 0), (100, 400, 1), (497, 400, 0))
-  var heap = Heap.new(Settings { ..small, fragile_bytes: 1 << 20 })
-  (board, busy) =
-    (heap.hold(heap.allocate(bytes: bytes)), heap.hold(heap.allocate(bytes: busy_bytes)))
-  for round in 0..30 {
-    if round == 10 { _ = heap.hold_ready(heap.get(board)) }
-    heap.collect()
-    scribble(edit heap, busy, 4)
-  }
-
-  expect sweep_count(heap) == sweeps
-}
-
 test "a dropped object takes room for less than three probations" {
   probation = each(1..=4)
   var heap = Heap.new(Settings { ..small, probation })
@@ -96,64 +82,48 @@ test "a dropped object takes room for less than three probations" {
   expect heap.report().ordinary_bytes_used == 0
 }
 
-// A plain model of how long the store's links into ordinary memory may be followed without a sweep,
-// written from README.md. Each page is a whole number of cells, and its links lead to ready boards.
-test "pages that link into ordinary memory are swept on time, dropped or not, and no sooner" (
-  seed: u32,
-) {
-  var rng = random.new(seed)
-  (ordinary_bytes, slack) = (512 + 16 * rng.below(30), 100 + rng.below(1000))
-  var heap = Heap.new(Settings { ordinary_bytes, fragile_bytes: 128 * slack, probation: 1 })
-  boards = List.filled_by(1 + rng.below(3), _ => heap.hold_ready(heap.allocate()))
-  links = 2 + 4 * rng.below(5)
-  var pages = List.filled_by(5 + rng.below(20), _ => {
-    page = heap.allocate(links, bytes: 64)
-    for index in 0..links {
-      heap.set_link(page, index, heap.get(boards[rng.below(boards.size)]))
+// Passes requests through a linked queue, whose nodes move out during each pause. The pages are all
+// in the store by then. Returns the room that the nodes took there.
+fn queue_cost(
+  settings: Settings,
+  pages: Size,
+  page_bytes: Size,
+  length: Size,
+  pauses: Size,
+) -> Int {
+  var heap = Heap.new(settings)
+  for _ in 0..pages { _ = heap.hold(heap.allocate(bytes: page_bytes)) }
+  for _ in 0..10 { heap.collect_all() }
+  before = heap.report().activity.moved_out.bytes
+
+  var queue = [heap.hold(heap.allocate(links: 1, bytes: 36))].list()
+  for _ in 0..pauses {
+    collect_times(edit heap, 10)
+    for _ in 0..500 {
+      node = heap.allocate(links: 1, bytes: 36)  // Its body fills three cells.
+      heap.set_link(heap.get(queue[queue.size - 1]), 0, node)
+      queue.push(heap.hold(node))
+      if queue.size > length { heap.release(queue.remove(0)) }
     }
-
-    heap.hold(page)
-  })
-
-  collect_times(edit heap, 2)
-  heap.collect_all()
-  for _ in 0..2 {
-    (sweeps, followed) = (sweep_count(heap), pages.size * links)
-    allowance = pages.size * (8 + 4 * links) + max(ordinary_bytes, slack)
-    for _ in 0..rng.below(pages.size) { heap.release(pages.swap_remove(rng.below(pages.size))) }
-
-    collect_times(edit heap, 8 * allowance / followed + 1)
-    expect sweep_count(heap) == sweeps
-    heap.collect()
-    expect sweep_count(heap) == sweeps + 1
-    expect heap.report().fragile_bytes_used == pages.size * (8 + 4 * links + 64)
   }
+
+  heap.report().activity.moved_out.bytes - before
 }
 
-test "a sweep keeps just what can be reached, however many links the objects have" (seed: u32) {
+test "a queue's dead nodes cost little, and no more beside large pages than small" (seed: u32) {
   var rng = random.new(seed)
-
-  // Marking's list takes up to 30 of the store's objects, so some have more links than that.
-  var heap = Heap.new(Settings { ..small, fragile_bytes: 16_384 * (1 + rng.below(30)) })
-  widths = List.filled_by(60, _ => rng.below(if rng.below(5) == 0 { 60 } else { 3 }))
-  roots = widths.map(links => heap.hold(heap.allocate(links)))
-  collect_times(edit heap, 5)
-
-  targets = widths.map(links => List.filled_by(links, _ => rng.below(widths.size)))
-  for id, links in targets {
-    for index, target in links {
-      heap.set_link(heap.get(roots[id]), index, heap.get(roots[target]))
-    }
+  settings = Settings {
+    ordinary_bytes: 1024 + 16 * rng.below(100),
+    fragile_bytes: 100_000 + rng.below(200_000),
+    probation: 1 + rng.below(4),
+    policy: if rng.below(2) == 0 { :by_age } else { :by_writes },
   }
 
-  for root in roots[3..] { heap.release(root) }
-  var reached = Set.of([0, 1, 2]), done = 0
-  while done < reached.size {
-    reached.extend(targets[reached.key_at(done)])
-    done += 1
-  }
+  (pages, length, pauses) = (rng.below(30), 1 + rng.below(4), 1 + rng.below(3))
+  cost = queue_cost(settings, pages, rng.below(2000), length, pauses)
+  expect cost == queue_cost(settings, pages, 0, length, pauses)
 
-  heap.collect_all()
-  expect heap.report().fragile_bytes_used
-    == reached.keys().sum(id => (8 + 4 * widths[id]).round_up(16))
+  // This is README.md's limit. The pages and the queue are all that a sweep can find alive.
+  allowance = 8 * pages + 12 * length + max(settings.ordinary_bytes, settings.fragile_bytes / 128)
+  expect 0 < cost <= pauses * (allowance + settings.ordinary_bytes)
 }

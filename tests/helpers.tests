@@ -1,5 +1,6 @@
 // What the tests of the whole heap share.
 import fragile { Heap, Place, Ref, Root, Settings }
+import random
 
 // Survivors have room for 512 bytes.
 pub const small = Settings { ordinary_bytes: 1024, fragile_bytes: 4096 }
@@ -36,3 +37,43 @@ pub fn places(heap: Heap, roots: [Root]) -> List<Place> { roots.map(root => plac
 pub fn line_writes(heap: Heap) -> Int { heap.report().wear.total().line_writes }
 
 pub fn sweep_count(heap: Heap) -> Int { heap.report().activity.full_collections }
+
+// Survivors have room for 512 bytes. The store is a quarter full, and its gaps are of 192 bytes.
+// Returns the heap, and one of the objects in its store.
+pub fn heap_with_small_gaps() -> (Heap, Root) {
+  var heap = Heap.new(Settings { ordinary_bytes: 1024, fragile_bytes: 16_384, probation: 1 })
+  roots = List.filled_by(256, _ => keep(edit heap, 64))
+  collect_times(edit heap, 2)
+  for index, root in roots {
+    if index % 4 != 0 { heap.release(root) }
+  }
+
+  heap.collect_all()
+  expect heap.report().fragile_bytes_used == 4096
+  (heap, roots[0])
+}
+
+// Fills a store with small objects, and releases anything from few to most of them.
+pub fn heap_with_random_gaps(edit rng: random.Rng) -> (Heap, Root) {
+  var heap = Heap.new(Settings {
+    ordinary_bytes: 1024,
+    fragile_bytes: 4096 + 16 * rng.below(1000),
+    probation: 1 + rng.below(3),
+  })
+
+  var roots = List<Root>(), unused = heap.settings.fragile_bytes
+  while unused > 0 {
+    size = min(32 + 16 * rng.below(4), unused)
+    roots.push(keep(edit heap, size))
+    unused -= size
+  }
+
+  collect_times(edit heap, 4)
+  percent = 5 + rng.below(80)
+  for root in roots[1..] {
+    if rng.below(100) < percent { heap.release(root) }
+  }
+
+  heap.collect_all()
+  (heap, roots[0])
+}

@@ -1,7 +1,7 @@
 // Which memory an object is in, and when it moves.
 import fragile { Heap, Place, Policy, Root, Settings }
 import random
-import ./helpers { collect_times, keep, place_of, places, scribble, sweep_count }
+import ./helpers { collect_times, keep, place_of, places, scribble }
 
 // Survivors have room for 512 bytes.
 fn new_heap(policy: Policy = :by_writes) -> Heap {
@@ -48,15 +48,6 @@ test "survivors make way for a new object that's larger than the nursery" {
   var heap = new_heap()
   roots = [keep(edit heap, 128), keep(edit heap, 128), keep(edit heap, 896)]
   expect places(heap, roots) == [:fragile, :ordinary, :ordinary]
-}
-
-test "a full heap refuses an object, and takes it once a root is released" {
-  var heap = Heap.new(Settings { ordinary_bytes: 256, fragile_bytes: 256 })
-  roots = [keep(edit heap, 256), keep(edit heap, 256)]
-  expect heap.allocate() fails :full
-  heap.release(roots[0])
-  expect heap.allocate() succeeds
-  expect places(heap, roots[1..]) == [:fragile]
 }
 
 test "a busy survivor stays for as long as it's busy, unless placement is by age" {
@@ -135,53 +126,4 @@ test "an object that turns busy comes back at the next collection, and leaves wh
   expect places(heap, [score]) == [:ordinary]
   heap.collect()
   expect places(heap, [score]) == [:fragile]
-}
-
-test "the store is swept as garbage builds up, and not at every collection" {
-  (fragile_bytes, slack) = each((1 << 16, 1024), (1 << 20, 8192))
-  var heap = Heap.new(Settings { ordinary_bytes: 1024, fragile_bytes, probation: 1 })
-  for _ in 0..200 {
-    page = keep(edit heap, 128)
-    heap.collect()
-    heap.collect()
-    heap.release(page)
-    expect heap.report().fragile_bytes_used <= slack + 3 * 128
-  }
-
-  expect sweep_count(heap) <= 200 * 128 / slack
-}
-
-test "a sweep waits until more has been added than the last one scanned, plus some slack" {
-  (fragile_bytes, slack) = each((1 << 16, 1024), (1 << 18, 2048))
-  var heap = Heap.new(Settings { ordinary_bytes: 1024, fragile_bytes, nursery_percent: 100 })
-  for _ in 0..4 { _ = keep(edit heap, 128) }
-  heap.collect()
-  heap.collect_all()
-  expect sweep_count(heap) == 1
-
-  // With no room for survivors, each object moves out at its first collection.
-  for _ in 0..slack / 128 {
-    _ = keep(edit heap, 128)
-    heap.collect()
-  }
-
-  _ = keep(edit heap, 4 * 8)  // The four headers that the sweep scanned
-  heap.collect()
-  _ = keep(edit heap, 16)
-  heap.collect()
-  expect sweep_count(heap) == 1
-  heap.collect()
-  expect sweep_count(heap) == 2
-}
-
-test "a survivor that fits no gap in the store still makes way for a new object" {
-  var heap = Heap.new(Settings { ordinary_bytes: 48, fragile_bytes: 96, nursery_percent: 100 })
-  small = List.filled_by(6, _ => keep(edit heap, 16))
-  heap.collect()
-  for index in [0, 2, 4, 5] { heap.release(small[index]) }
-  roots = [heap.hold(heap.allocate(bytes: 24)), heap.hold(heap.allocate(bytes: 24))]
-  expect heap.report().activity.compactions == 0
-
-  expect heap.allocate(bytes: 24) succeeds
-  expect heap.report().activity.compactions == 1 and places(heap, roots) == [:fragile, :fragile]
 }

@@ -1,21 +1,8 @@
 // A store that has room for more objects, but only in gaps that are too small for some of them.
 import fragile { Heap, Root, Settings }
 import random
-import ./helpers { collect_times, keep, line_writes, place_of, scribble, sweep_count }
-
-// Survivors have room for 512 bytes. The store is a quarter full, and its gaps are of 192 bytes.
-// Returns the heap, and one of the objects in its store.
-fn heap_with_small_gaps() -> (Heap, Root) {
-  var heap = Heap.new(Settings { ordinary_bytes: 1024, fragile_bytes: 16_384, probation: 1 })
-  roots = List.filled_by(256, _ => keep(edit heap, 64))
-  collect_times(edit heap, 2)
-  for index, root in roots {
-    if index % 4 != 0 { heap.release(root) }
-  }
-
-  heap.collect_all()
-  expect heap.report().fragile_bytes_used == 4096
-  (heap, roots[0])
+import ./helpers {
+  collect_times, heap_with_random_gaps, heap_with_small_gaps, keep, line_writes, place_of, scribble,
 }
 
 test "quiet pages that fit no gap don't keep a busy counter in a store that's mostly free" {
@@ -83,62 +70,6 @@ test "crowding compacts the store again after a write for each line in use, and 
   expect after.compactions == 2 and after.full_collections == before.full_collections + 1
 }
 
-test "one page that fits no gap doesn't make every collection mark the store" {
-  var (heap, _) = heap_with_small_gaps()
-  _ = keep(edit heap, 256)
-  collect_times(edit heap, 2)
-  sweeps = sweep_count(heap)
-
-  // The store holds four times what ordinary memory can, and its marks add a little to that.
-  collect_times(edit heap, 100)
-  expect sweep_count(heap) - sweeps == 100 / 5
-}
-
-test "the store is swept at once if that may save an allocation, or let a busy object come back" {
-  var heap = Heap.new(Settings { ordinary_bytes: 1024, fragile_bytes: 16_384, probation: 1 })
-  roots = List.filled_by(32, _ => keep(edit heap, 512))
-  for _ in 0..2 { heap.collect_all() }
-  heap.release(roots[1])
-  page = keep(edit heap, 512)
-  collect_times(edit heap, 2)
-  expect place_of(heap, page) == :ordinary
-
-  if each(false, true) {
-    _ = keep(edit heap, 528)
-  } else {
-    scribble(edit heap, roots[0], 4)
-    heap.collect()
-    expect place_of(heap, roots[0]) == :ordinary
-  }
-
-  expect place_of(heap, page) == :fragile
-}
-
-// Fills a store with small objects, and releases anything from few to most of them.
-fn heap_with_random_gaps(edit rng: random.Rng) -> (Heap, Root) {
-  var heap = Heap.new(Settings {
-    ordinary_bytes: 1024,
-    fragile_bytes: 4096 + 16 * rng.below(1000),
-    probation: 1 + rng.below(3),
-  })
-
-  var roots = List<Root>(), unused = heap.settings.fragile_bytes
-  while unused > 0 {
-    size = min(32 + 16 * rng.below(4), unused)
-    roots.push(keep(edit heap, size))
-    unused -= size
-  }
-
-  collect_times(edit heap, 4)
-  percent = 5 + rng.below(80)
-  for root in roots[1..] {
-    if rng.below(100) < percent { heap.release(root) }
-  }
-
-  heap.collect_all()
-  (heap, roots[0])
-}
-
 fn Heap.lines_in_use(self) -> Int { @report().fragile_bytes_used.ceil_div(64) }
 
 // The store has room for every page, so only the size of its gaps can keep one in ordinary memory.
@@ -174,30 +105,4 @@ test "small gaps do harm only until the store has worn as much as closing them w
 
   expect place_of(heap, counter) == :ordinary
   expect heap.report().wear.program.writes <= heap.lines_in_use() + 3 * 20
-}
-
-// Pages come and go, and may be more than the store has room for.
-test "the store is marked no faster than collections go through ordinary memory" (seed: u32) {
-  var rng = random.new(seed), pages = List<Root>(), marked = 0
-  var (heap, _) = heap_with_random_gaps(edit rng)
-  (rounds, arrivals, departures) = (200, rng.below(100), rng.below(100))
-  for _ in 0..rounds {
-    size = 128 + 16 * rng.below(40)
-    if rng.below(100) < arrivals and heap.report().ordinary_bytes_used + size <= 1024 {
-      pages.push(keep(edit heap, size))
-    }
-
-    if rng.below(100) < departures and not pages.is_empty() { heap.release(pages.remove(0)) }
-    before = heap.report()
-    heap.collect()
-    after = heap.report()
-
-    // A sweep that ends a shortage of ordinary memory was worth whatever it cost.
-    was_needed = before.ordinary_bytes_used > 768 and after.ordinary_bytes_used <= 768
-    if after.activity.full_collections > before.activity.full_collections and not was_needed {
-      marked += after.fragile_bytes_used
-    }
-  }
-
-  expect marked <= 2 * (rounds * 1024 + heap.settings.fragile_bytes)
 }

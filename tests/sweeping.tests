@@ -1,8 +1,13 @@
-// When a collection sweeps the store because of what's been added there.
-import fragile { Heap, Settings }
+// When a collection sweeps the store, reason by reason.
+import fragile { Heap, Root, Settings }
 import random
-import ./helpers { collect_times, place_of, sweep_count }
+import ./helpers {
+  collect_times, heap_with_random_gaps, heap_with_small_gaps, keep, place_of, scribble, small,
+  sweep_count,
+}
 import ./twin { Twin }
+
+// ---- What has been added to the store
 
 fn new_heap(fragile_bytes: Size) -> Heap {
   Heap.new(Settings { ordinary_bytes: 1024, fragile_bytes })
@@ -14,6 +19,43 @@ fn Heap.sweeps_after(edit self, bytes: Size) -> Bool {
   expect @place(@allocate(bytes: bytes)) == :fragile
   @collect()
   sweep_count(self) > before
+}
+
+test "the store is swept as garbage builds up, and not at every collection" {
+  (fragile_bytes, slack) = each((1 << 16, 1024), (1 << 20, 8192))
+  var heap = Heap.new(Settings { ordinary_bytes: 1024, fragile_bytes, probation: 1 })
+  for _ in 0..200 {
+    page = keep(edit heap, 128)
+    heap.collect()
+    heap.collect()
+    heap.release(page)
+    expect heap.report().fragile_bytes_used <= slack + 3 * 128
+  }
+
+  expect sweep_count(heap) <= 200 * 128 / slack
+}
+
+test "a sweep waits until more has been added than the last one scanned, plus some slack" {
+  (fragile_bytes, slack) = each((1 << 16, 1024), (1 << 18, 2048))
+  var heap = Heap.new(Settings { ordinary_bytes: 1024, fragile_bytes, nursery_percent: 100 })
+  for _ in 0..4 { _ = keep(edit heap, 128) }
+  heap.collect()
+  heap.collect_all()
+  expect sweep_count(heap) == 1
+
+  // With no room for survivors, each object moves out at its first collection.
+  for _ in 0..slack / 128 {
+    _ = keep(edit heap, 128)
+    heap.collect()
+  }
+
+  _ = keep(edit heap, 4 * 8)  // The four headers that the sweep scanned
+  heap.collect()
+  _ = keep(edit heap, 16)
+  heap.collect()
+  expect sweep_count(heap) == 1
+  heap.collect()
+  expect sweep_count(heap) == 2
 }
 
 test "a live object's data doesn't put off a sweep" {
@@ -132,48 +174,163 @@ test "a collection sweeps once the allowance is exceeded, and needs another reas
   }
 }
 
-// Passes requests through a linked queue, whose nodes move out during each pause. The pages are all
-// in the store by then. Returns the room that the nodes took there.
-fn queue_cost(
-  settings: Settings,
-  pages: Size,
-  page_bytes: Size,
-  length: Size,
-  pauses: Size,
-) -> Int {
-  var heap = Heap.new(settings)
-  for _ in 0..pages { _ = heap.hold(heap.allocate(bytes: page_bytes)) }
-  for _ in 0..10 { heap.collect_all() }
-  before = heap.report().activity.moved_out.bytes
+// ---- Links into ordinary memory
 
-  var queue = [heap.hold(heap.allocate(links: 1, bytes: 36))].list()
-  for _ in 0..pauses {
-    collect_times(edit heap, 10)
-    for _ in 0..500 {
-      node = heap.allocate(links: 1, bytes: 36)  // Its body fills three cells.
-      heap.set_link(heap.get(queue[queue.size - 1]), 0, node)
-      queue.push(heap.hold(node))
-      if queue.size > length { heap.release(queue.remove(0)) }
+// A plain model of how long the store's links into ordinary memory may be followed without a sweep,
+// written from README.md. Each page is a whole number of cells, and its links lead to ready boards.
+test "pages that link into ordinary memory are swept on time, dropped or not, and no sooner" (
+  seed: u32,
+) {
+  var rng = random.new(seed)
+  (ordinary_bytes, slack) = (512 + 16 * rng.below(30), 100 + rng.below(1000))
+  var heap = Heap.new(Settings { ordinary_bytes, fragile_bytes: 128 * slack, probation: 1 })
+  boards = List.filled_by(1 + rng.below(3), _ => heap.hold_ready(heap.allocate()))
+  links = 2 + 4 * rng.below(5)
+  var pages = List.filled_by(5 + rng.below(20), _ => {
+    page = heap.allocate(links, bytes: 64)
+    for index in 0..links {
+      heap.set_link(page, index, heap.get(boards[rng.below(boards.size)]))
+    }
+
+    heap.hold(page)
+  })
+
+  collect_times(edit heap, 2)
+  heap.collect_all()
+  for _ in 0..2 {
+    (sweeps, followed) = (sweep_count(heap), pages.size * links)
+    allowance = pages.size * (8 + 4 * links) + max(ordinary_bytes, slack)
+    for _ in 0..rng.below(pages.size) { heap.release(pages.swap_remove(rng.below(pages.size))) }
+
+    collect_times(edit heap, 8 * allowance / followed + 1)
+    expect sweep_count(heap) == sweeps
+    heap.collect()
+    expect sweep_count(heap) == sweeps + 1
+    expect heap.report().fragile_bytes_used == pages.size * (8 + 4 * links + 64)
+  }
+}
+
+// ---- A ready object at stake
+
+test "a ready object that's kept out costs one sweep, and none if it comes back or never could" {
+  (bytes, busy_bytes, sweeps) = each((100, 300, 0), (100, 400, 1), (497, 400, 0))
+  var heap = Heap.new(Settings { ..small, fragile_bytes: 1 << 20 })
+  (board, busy) =
+    (heap.hold(heap.allocate(bytes: bytes)), heap.hold(heap.allocate(bytes: busy_bytes)))
+  for round in 0..30 {
+    if round == 10 { _ = heap.hold_ready(heap.get(board)) }
+    heap.collect()
+    scribble(edit heap, busy, 4)
+  }
+
+  expect sweep_count(heap) == sweeps
+}
+
+// ---- No gap for an object
+
+test "a large object takes a gap if there is one, and then what a sweep frees, before compacting" {
+  var heap =
+    Heap.new(Settings { ordinary_bytes: 192, fragile_bytes: 512, probation: 2, busy_writes: 3 })
+  _ = heap.allocate(bytes: 248)
+  _ = heap.hold(heap.allocate(bytes: 248))
+  expect heap.report().activity.collections == 0
+
+  _ = heap.allocate(bytes: 248)
+  activity = heap.report().activity
+  expect activity.full_collections == 1 and activity.compactions == 0
+}
+
+test "one page that fits no gap doesn't make every collection mark the store" {
+  var (heap, _) = heap_with_small_gaps()
+  _ = keep(edit heap, 256)
+  collect_times(edit heap, 2)
+  sweeps = sweep_count(heap)
+
+  // The store holds four times what ordinary memory can, and its marks add a little to that.
+  collect_times(edit heap, 100)
+  expect sweep_count(heap) - sweeps == 100 / 5
+}
+
+test "the store is swept at once if that may save an allocation, or let a busy object come back" {
+  var heap = Heap.new(Settings { ordinary_bytes: 1024, fragile_bytes: 16_384, probation: 1 })
+  roots = List.filled_by(32, _ => keep(edit heap, 512))
+  for _ in 0..2 { heap.collect_all() }
+  heap.release(roots[1])
+  page = keep(edit heap, 512)
+  collect_times(edit heap, 2)
+  expect place_of(heap, page) == :ordinary
+
+  if each(false, true) {
+    _ = keep(edit heap, 528)
+  } else {
+    scribble(edit heap, roots[0], 4)
+    heap.collect()
+    expect place_of(heap, roots[0]) == :ordinary
+  }
+
+  expect place_of(heap, page) == :fragile
+}
+
+// Pages come and go, and may be more than the store has room for.
+test "the store is marked no faster than collections go through ordinary memory" (seed: u32) {
+  var rng = random.new(seed), pages = List<Root>(), marked = 0
+  var (heap, _) = heap_with_random_gaps(edit rng)
+  (rounds, arrivals, departures) = (200, rng.below(100), rng.below(100))
+  for _ in 0..rounds {
+    size = 128 + 16 * rng.below(40)
+    if rng.below(100) < arrivals and heap.report().ordinary_bytes_used + size <= 1024 {
+      pages.push(keep(edit heap, size))
+    }
+
+    if rng.below(100) < departures and not pages.is_empty() { heap.release(pages.remove(0)) }
+    before = heap.report()
+    heap.collect()
+    after = heap.report()
+
+    // A sweep that ends a shortage of ordinary memory was worth whatever it cost.
+    was_needed = before.ordinary_bytes_used > 768 and after.ordinary_bytes_used <= 768
+    if after.activity.full_collections > before.activity.full_collections and not was_needed {
+      marked += after.fragile_bytes_used
     }
   }
 
-  heap.report().activity.moved_out.bytes - before
+  expect marked <= 2 * (rounds * 1024 + heap.settings.fragile_bytes)
 }
 
-test "a queue's dead nodes cost little, and no more beside large pages than small" (seed: u32) {
-  var rng = random.new(seed)
-  settings = Settings {
-    ordinary_bytes: 1024 + 16 * rng.below(100),
-    fragile_bytes: 100_000 + rng.below(200_000),
-    probation: 1 + rng.below(4),
-    policy: if rng.below(2) == 0 { :by_age } else { :by_writes },
+// ---- A worn-out store
+
+// The store's 4,096 bytes are nearly all in use, and it's worn out.
+fn worn_out_archive(ordinary_bytes: Size) -> (Heap, Root) {
+  var heap = Heap.new(Settings { ..small, ordinary_bytes, endurance: 2 })
+  archive = heap.hold(heap.allocate(links: 1, bytes: 4000))
+  page = if ordinary_bytes > 0 { some(heap.allocate(bytes: 900)) } else { none }
+  heap.set_link(heap.get(archive), 0, page)
+  expect heap.write(heap.get(archive), 0, "x") fails :worn_out
+  heap.collect_all()
+  (heap, archive)
+}
+
+test "a worn-out store is swept as often as one with no gaps, or at once to save an allocation" {
+  var (heap, archive) = worn_out_archive(1024)
+  collect_times(edit heap, 100)
+  expect sweep_count(heap) == 1 + 100 / 4
+
+  heap.release(archive)
+  heap.collect()
+  expect heap.report().fragile_bytes_used == 4016
+  match each(0, 1, 2) {
+    0 => collect_times(edit heap, 3)
+    1 => heap.collect_all()
+    else => _ = heap.allocate(bytes: 900)
   }
 
-  (pages, length, pauses) = (rng.below(30), 1 + rng.below(4), 1 + rng.below(3))
-  cost = queue_cost(settings, pages, rng.below(2000), length, pauses)
-  expect cost == queue_cost(settings, pages, 0, length, pauses)
+  expect heap.report().fragile_bytes_used == 0
+}
 
-  // This is README.md's limit. The pages and the queue are all that a sweep can find alive.
-  allowance = 8 * pages + 12 * length + max(settings.ordinary_bytes, settings.fragile_bytes / 128)
-  expect 0 < cost <= pauses * (allowance + settings.ordinary_bytes)
+test "a worn-out heap with no ordinary memory refuses every object, and still frees its garbage" {
+  var (heap, archive) = worn_out_archive(0)
+  expect heap.allocate() fails :worn_out
+  heap.release(archive)
+  collect_times(edit heap, 300)
+  expect heap.report().fragile_bytes_used == 0
 }
