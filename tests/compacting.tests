@@ -1,6 +1,8 @@
 // When the store is compacted for an allocation, what that keeps, and what it costs.
 import fragile { Heap, Place, Positive, Root, Settings, Tally }
-import ./helpers { collect_times, keep, place_of, places, sweep_count }
+import ./helpers {
+  collect_times, keep, line_writes, new_board, place_of, places, small, sweep_count,
+}
 
 // The store has eight lines, and an object of over 192 bytes has to start there.
 fn new_heap(busy_writes: Positive) -> Heap {
@@ -123,12 +125,33 @@ test "an object is refused, and nothing lost, if a quieter one takes the gap tha
 
 test "a survivor that fits no gap in the store still makes way for a new object" {
   var heap = Heap.new(Settings { ordinary_bytes: 48, fragile_bytes: 96, nursery_percent: 100 })
-  small = List.filled_by(6, _ => keep(edit heap, 16))
+  scraps = List.filled_by(6, _ => keep(edit heap, 16))
   heap.collect()
-  for index in [0, 2, 4, 5] { heap.release(small[index]) }
+  for index in [0, 2, 4, 5] { heap.release(scraps[index]) }
   roots = [heap.hold(heap.allocate(bytes: 24)), heap.hold(heap.allocate(bytes: 24))]
   expect heap.report().activity.compactions == 0
 
   expect heap.allocate(bytes: 24) succeeds
   expect heap.report().activity.compactions == 1 and places(heap, roots) == [:fragile, :fragile]
+}
+
+// A video is too large for ordinary memory.
+fn hold_video(edit heap: Heap) -> Root {
+  video = heap.allocate(bytes: 2000)
+  heap.write(video, 0, [1; 2000])
+  heap.hold(video)
+}
+
+test "one small object that moves into a video's gap gets the store compacted for the next" {
+  (has_board, compactions, writes) = each((true, 1, 231), (false, 0, 197))
+  var heap = Heap.new(Settings { ..small, fragile_bytes: 7000 })
+  videos = List.filled_by(3, _ => hold_video(edit heap))
+  heap.release(videos[0])
+  _ = hold_video(edit heap)
+  if has_board { _ = heap.hold(new_board(edit heap)) }
+  collect_times(edit heap, 4)
+
+  heap.release(videos[1])
+  expect heap.allocate(bytes: 2000) succeeds
+  expect heap.report().activity.compactions == compactions and line_writes(heap) == writes
 }

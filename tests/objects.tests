@@ -1,5 +1,5 @@
 // Objects, links and roots, as a user of the package sees them.
-import fragile { Heap, Settings }
+import fragile { Heap, Refusal, Settings }
 import sim
 import tasks
 
@@ -34,6 +34,14 @@ test "an object that no memory could hold is refused" {
   var heap = small_heap()
   expect heap.allocate(bytes: each(5000, 1 << 32, 1 << 56)) fails :too_large
   expect heap.allocate(links: each(5000, (1 << 32) - 1, 1 << 56)) fails :too_large
+}
+
+test "each refusal says what went wrong" {
+  expect "{Refusal.full}" == "the heap is full: release a root, or raise fragile_bytes"
+  expect "{Refusal.too_large}"
+    == "the object is larger than both memories, or than a header can describe"
+  expect "{Refusal.worn_out}"
+    == "the fragile store is worn out: only ordinary memory can be written"
 }
 
 test "a memory's size is rounded down to 16 bytes" {

@@ -1,7 +1,8 @@
 // Objects that are held ready, against counts that were worked out by hand.
-import fragile { Heap, Place, Policy, Ref, Root, Settings }
+import fragile { Comparison, Heap, Place, Policy, Ref, Root, Settings }
 import ./helpers {
-  collect_times, large, line_writes, new_board, place_of, places, score, small, write_scores,
+  collect_times, large, line_writes, new_board, place_of, places, score, small, sweep_count,
+  write_scores,
 }
 
 fn Heap.hold_boards(edit self, count: Size) -> List<Root> {
@@ -81,6 +82,21 @@ test "placement by age ignores readiness" {
 
   expect comparison.by_writes.wear.total().line_writes == 0
   expect comparison.by_age.wear.total().line_writes == 1002
+}
+
+fn compare_a_burst(scores: Size) -> Comparison {
+  fragile.compare(Settings { ..small, endurance: 10 }, (edit heap) => {
+    board = heap.hold_ready(new_board(edit heap))
+    collect_times(edit heap, 5)
+    write_scores(edit heap, board, scores)
+  })
+}
+
+test "a comparison fails if its work wears the store out, even if only by age" {
+  comparison = compare_a_burst(scores: 9)
+  expect comparison.by_writes.wear.total().line_writes == 0
+  expect comparison.by_age.wear.total().line_writes == 11
+  expect compare_a_burst(scores: 10) fails :worn_out
 }
 
 // The board has one score, and is held in the usual way.
@@ -239,6 +255,41 @@ test "a ready object that's larger than the survivors' share stays out, and push
   collect_times(edit heap, 10)
   expect place_of(heap, board) == :ordinary and place_of(heap, video) == :fragile
   expect heap.report().activity.brought_back.objects == 0
+}
+
+// Ten times over, takes nearly all of ordinary memory and then a little.
+fn allocate_large_and_small(edit heap: Heap) {
+  for _ in 0..10 {
+    for bytes in [1008, 100] { _ = heap.allocate(bytes: bytes) }
+  }
+}
+
+test "each allocation of nearly all of ordinary memory sends a ready board out and back" {
+  var heap = Heap.new(small)
+  board = heap.hold_ready(new_board(edit heap))
+  allocate_large_and_small(edit heap)
+  report = heap.report()
+  expect place_of(heap, board) == :ordinary and report.activity.brought_back.objects == 10
+  expect sweep_count(heap) == 10 and line_writes(heap) == 21 and report.worst_line == 20
+}
+
+test "those allocations send a board that isn't ready out just once" {
+  var heap = Heap.new(small)
+  board = heap.hold(new_board(edit heap))
+  allocate_large_and_small(edit heap)
+  expect place_of(heap, board) == :fragile and line_writes(heap) == 2 and sweep_count(heap) == 0
+}
+
+test "in a nearly full store, a ready object gets allocations refused that its leaving would allow" {
+  (is_ready, refusals, writes) = each((true, 10, 1), (false, 4, 6))
+  var heap = Heap.new(small)
+  for bytes in [3700, 600] { _ = heap.hold(heap.allocate(bytes: bytes)) }
+  third = heap.allocate(bytes: 300)
+  _ = if is_ready { heap.hold_ready(third) } else { heap.hold(third) }
+
+  for _ in 0..refusals { expect heap.allocate(bytes: 200) fails :full }
+  for _ in refusals..10 { expect heap.allocate(bytes: 200) succeeds }
+  expect line_writes(heap) == writes
 }
 
 test "a worn-out store keeps its ready board" {

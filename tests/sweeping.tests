@@ -1,9 +1,9 @@
 // When a collection sweeps the store, reason by reason.
-import fragile { Heap, Root, Settings }
+import fragile { Heap, Place, Root, Settings }
 import random
 import ./helpers {
-  collect_times, heap_with_random_gaps, heap_with_small_gaps, keep, place_of, scribble, small,
-  sweep_count,
+  collect_times, heap_with_random_gaps, heap_with_small_gaps, keep, line_writes, new_board,
+  place_of, scribble, small, sweep_count, write_scores,
 }
 import ./twin { Twin }
 
@@ -210,6 +210,19 @@ test "pages that link into ordinary memory are swept on time, dropped or not, an
   }
 }
 
+test "300 links into ordinary memory are followed for sixty collections, and swept at the next" {
+  var heap = Heap.new(Settings { ..small, policy: :by_age, probation: 1000 })
+  index = heap.hold(heap.allocate(links: 300))
+  heap.collect_all()
+  counter = heap.hold(heap.allocate(bytes: 8))
+  for link in 0..300 { heap.set_link(heap.get(index), link, heap.get(counter)) }
+
+  collect_times(edit heap, 60)
+  expect sweep_count(heap) == 1
+  heap.collect()
+  expect sweep_count(heap) == 2 and line_writes(heap) == 301
+}
+
 // ---- A ready object at stake
 
 test "a ready object that's kept out costs one sweep, and none if it comes back or never could" {
@@ -224,6 +237,48 @@ test "a ready object that's kept out costs one sweep, and none if it comes back 
   }
 
   expect sweep_count(heap) == sweeps
+}
+
+test "a ready page is swept for if it just fits the survivors' share, and not if it's larger" {
+  (bytes, place, writes, sweeps) = each((496, Place.ordinary, 16, 1), (497, Place.fragile, 15, 0))
+  var heap = Heap.new(small)
+  page = heap.hold(heap.allocate(bytes: bytes))
+  collect_times(edit heap, 5)
+  board = heap.hold(new_board(edit heap))
+  collect_times(edit heap, 5)
+
+  // The board comes back for being busy, and is then garbage in the page's way.
+  write_scores(edit heap, board, 4)
+  heap.collect()
+  write_scores(edit heap, board, 4)
+  heap.release(board)
+
+  _ = heap.hold_ready(heap.get(page))
+  heap.collect()
+  expect place_of(heap, page) == place
+  expect line_writes(heap) == writes and sweep_count(heap) == sweeps
+}
+
+test "a ready board that was kept out is only swept for again when it's held ready again" {
+  var heap = Heap.new(small)
+  board = heap.hold(new_board(edit heap))
+  collect_times(edit heap, 5)
+  page = heap.hold(heap.allocate(bytes: 400))
+  collect_times(edit heap, 5)
+  write_scores(edit heap, page, 4)
+  heap.collect()
+
+  _ = heap.hold_ready(heap.get(board))
+  heap.collect()
+  expect place_of(heap, board) == :fragile and sweep_count(heap) == 1
+
+  heap.release(page)
+  heap.collect()
+  expect place_of(heap, board) == :fragile and sweep_count(heap) == 1
+
+  _ = heap.hold_ready(heap.get(board))
+  heap.collect()
+  expect place_of(heap, board) == :ordinary and sweep_count(heap) == 2 and line_writes(heap) == 16
 }
 
 // ---- No gap for an object
