@@ -5,18 +5,18 @@ part of fragile
 
 // This has to follow a full collection, so that every object in both memories is alive.
 fn Heap.compact_store(edit self) {
-  spec is_ready = (old self).is_sound()
-  claim if is_ready { @is_sound() and @keeps_all_of(old self) }
+  spec premise = (old self).is_sound()
+  claim if premise { @is_sound() and @keeps_all_of(old self) }
 
   // Each object's recent writes go with it.
-  claim if is_ready { @has_packed_counts(old self) }
+  claim if premise { @has_packed_counts(old self) }
 
   move: ProofOnly<Move> = proof_only(Move { before: @model, after: @packed_model() })
   used = @space.pack()
   ranks = Ranks.new(used)
   @pack_store(ranks, proof_only(old self))
   @model = proof_only(move.after)
-  proof if is_ready { packing_keeps_objects_apart(old self, self) }
+  proof if premise { packing_keeps_objects_apart(old self, self) }
 
   @pack_ordinary_links(ranks, move)
   @roots.replace_each(held => Held { ..held, link: packed(held.link, ranks) })
@@ -25,7 +25,7 @@ fn Heap.compact_store(edit self) {
   @fragile_writes = packed_counts(@fragile_writes, ranks)
   @activity.compactions += 1
   @wear_after_compaction = @wear_toward_compacting()
-  proof if is_ready {
+  proof if premise {
     packed_homes_match(old self, self)
     roots_follow_their_objects(old self, self)
   }
@@ -33,17 +33,17 @@ fn Heap.compact_store(edit self) {
 
 // `start` is the heap as it was before its cells were gathered.
 fn Heap.pack_store(edit self, ranks: Ranks, start: ProofOnly<Heap>) {
-  spec is_ready = start.is_sound()
+  spec premise = start.is_sound()
     and identical(ranks.bitmap, start.space.used)
     and identical(old self, Heap { ..start, space: old @space })
   claim identical(self, Heap { ..old self, store: @store })
-  claim if is_ready { start.is_packed_below(@store.bytes, ranks.bitmap.size) }
+  claim if premise { start.is_packed_below(@store.bytes, ranks.bitmap.size) }
 
   used = ranks.bitmap
   var at = used.next_set(0, used.size)
-  proof if is_ready { finds_the_next_home(start, 0, at) }
+  proof if premise { finds_the_next_home(start, 0, at) }
   while at < used.size {
-    invariant if is_ready {
+    invariant if premise {
       start.is_packed_below(@store.bytes, at) and start.starts_a_home(at)
     }
 
@@ -51,7 +51,7 @@ fn Heap.pack_store(edit self, ranks: Ranks, start: ProofOnly<Heap>) {
     spec home = at
     end = at + @pack_object(at, ranks)
     at = used.next_set(end, used.size)
-    proof if is_ready {
+    proof if premise {
       packing_an_object(start, before, @store.bytes, home, end, at)
       finds_the_next_home(start, end, at)
     }
@@ -59,16 +59,16 @@ fn Heap.pack_store(edit self, ranks: Ranks, start: ProofOnly<Heap>) {
 }
 
 fn Heap.pack_ordinary_links(edit self, used: Ranks, move: ProofOnly<Move>) {
-  spec is_ready = (old self).is_relinked_below(0, move)
+  spec premise = (old self).is_relinked_below(0, move)
     and (old self).has_no_stray_ordinary_cells()
     and is_packing(used.bitmap, move)
   claim identical(self, Heap { ..old self, ordinary: @ordinary })
-  claim if is_ready { @is_laid_out() and @ordinary_side_matches(move.after) }
+  claim if premise { @is_laid_out() and @ordinary_side_matches(move.after) }
 
   var at = 0
   while at < @top {
     invariant identical(self, Heap { ..old self, ordinary: @ordinary })
-    invariant if is_ready {
+    invariant if premise {
       @is_relinked_below(at, move) and (at >= @top or @model.occupant(at) != -1)
     }
 
@@ -76,24 +76,24 @@ fn Heap.pack_ordinary_links(edit self, used: Ranks, move: ProofOnly<Move>) {
     spec object = @model.object(@model.occupant(at))
     body = ordinary_body(at)
     shape = @ordinary_shape(at)
-    prove if is_ready {
+    prove if premise {
       has_body(@ordinary, body, object, move.before) and is_shape_of(shape, object)
     }
 
     for index in 0..shape.links {
       invariant identical(self, Heap { ..old self, ordinary: @ordinary })
       invariant differs_only_in(@ordinary, before.ordinary, body + 8, body + 8 + 4 * index)
-      invariant if is_ready { has_links_below(@ordinary, body, object, index, move.after) }
+      invariant if premise { has_links_below(@ordinary, body, object, index, move.after) }
 
       slot = link_slot(body, index)
-      prove if is_ready {
+      prove if premise {
         link_at(@ordinary, body, index) == move.before.link(object.links[index])
       }
 
       @ordinary.store_le32(slot, packed(@ordinary.load_le32(slot), used))
     }
 
-    proof if is_ready {
+    proof if premise {
       relinking_an_object(before, self, move, at, at + shape.ordinary_cells())
       another_object_follows(self, at)
     }

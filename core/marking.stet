@@ -126,30 +126,30 @@ fn Heap.mark(self, scope: Scope) -> (Marks, Int) {
 type Remainder { spot: Spot = Spot { place: :fragile, body: 0 }, start: Size = 0, end: Size = 0 }
 
 fn Heap.reach_more(self, edit marker: Marker, edit rest: Remainder) {
-  spec is_ready = @is_intact() and @is_being_marked(old marker, old rest)
+  spec premise = @is_intact() and @is_being_marked(old marker, old rest)
   claim marker.extends(old marker) and @scanned_by(marker) == @scanned_by(old marker)
-  claim if is_ready { @is_being_marked(marker, rest) }
+  claim if premise { @is_being_marked(marker, rest) }
 
   stop = min(rest.start + max(marker.pending.limit, 1), rest.end)
   while rest.start < stop {
-    invariant if is_ready { @is_being_marked(marker, rest) }
+    invariant if premise { @is_being_marked(marker, rest) }
 
     spec before = marker
     spec earlier = rest
     @reach(edit marker, @target(rest.spot, rest.start))
     rest.start += 1
-    proof if is_ready { following_a_link(self, before, marker, earlier, rest) }
+    proof if premise { following_a_link(self, before, marker, earlier, rest) }
   }
 }
 
 // Reaches what the roots hold, and in a partial collection what any fragile object links to.
 fn Heap.reach_from_outside(self, edit marker: Marker) {
-  spec is_ready = @is_intact() and @is_marker(old marker)
+  spec premise = @is_intact() and @is_marker(old marker)
   claim marker.extends(old marker)
-  claim if is_ready { @is_marker(marker) and @has_marked_entrances(marker.marks) }
+  claim if premise { @is_marker(marker) and @has_marked_entrances(marker.marks) }
 
   for turn, number in @roots.numbers {
-    invariant if is_ready { @is_marker(marker) and @has_marked_roots(marker.marks, turn) }
+    invariant if premise { @is_marker(marker) and @has_marked_roots(marker.marks, turn) }
 
     @reach(edit marker, Link.unpack(@roots.at(number).link))
   }
@@ -160,16 +160,16 @@ fn Heap.reach_from_outside(self, edit marker: Marker) {
   spec after_roots = marker
   for turn, bridge in @bridges.entries {
     invariant marker.extends(after_roots)
-    invariant if is_ready {
+    invariant if premise {
       @is_marker(marker) and @has_marked_bridges(marker.marks, turn)
     }
 
-    proof if is_ready { a_bridge_leads_somewhere(self, @bridges.numbers[turn]) }
+    proof if premise { a_bridge_leads_somewhere(self, @bridges.numbers[turn]) }
     @reach(edit marker, Link.unpack(bridge.target))
   }
 
   for turn, number in @guests.numbers {
-    invariant if is_ready {
+    invariant if premise {
       @is_marker(marker) and @has_scanned_guests(marker.marks, turn)
     }
 
@@ -177,15 +177,15 @@ fn Heap.reach_from_outside(self, edit marker: Marker) {
     _ = @scan(edit marker, Spot { place: :ordinary, body: ordinary_body(guest.at) })
   }
 
-  proof if is_ready { no_other_way_leads_in(self, marker.marks) }
+  proof if premise { no_other_way_leads_in(self, marker.marks) }
 }
 
 // Reaches all that an object links to, and returns its shape.
 inline fn Heap.scan(self, edit marker: Marker, spot: Spot) -> Shape {
-  spec is_ready = @is_intact() and @is_marker(old marker)
+  spec premise = @is_intact() and @is_marker(old marker)
   claim marker.extends(old marker)
   claim every id in 0..@model.sites.size {
-    if is_ready and is_spot_of(spot, @model.site(id)) {
+    if premise and is_spot_of(spot, @model.site(id)) {
       @is_marker(marker)
         and @has_marked_links(marker.marks, id, result.links)
         and is_shape_of(result, @model.object(id))
@@ -195,7 +195,7 @@ inline fn Heap.scan(self, edit marker: Marker, spot: Spot) -> Shape {
   shape = @shape(spot)
   for index in 0..shape.links {
     invariant every id in 0..@model.sites.size {
-      if is_ready and is_spot_of(spot, @model.site(id)) {
+      if premise and is_spot_of(spot, @model.site(id)) {
         @is_marker(marker) and @has_marked_links(marker.marks, id, index)
       }
     }

@@ -3,20 +3,20 @@
 part of fragile
 
 fn Heap.carry_out(edit self, plan: Plan) {
-  spec is_ready = (old self).is_intact() and (old self).can_carry_out(plan)
-  claim if is_ready { @is_sound() and @keeps_all_of(old self) }
-  claim if is_ready and (old self).bridges_lead_in() and plan.moves_nothing() {
+  spec premise = (old self).is_intact() and (old self).can_carry_out(plan)
+  claim if premise { @is_sound() and @keeps_all_of(old self) }
+  claim if premise and (old self).bridges_lead_in() and plan.moves_nothing() {
     identical(@store, old @store) and @model.has_stayed_put(old @model)
   }
 
   ranks = Ranks.new(plan.staying)
   @relocate(plan, ranks)
-  proof if is_ready { the_returning_are_still_away(old self, self, plan.returning) }
+  proof if premise { the_returning_are_still_away(old self, self, plan.returning) }
 
   // Those that come back go on top, so they start a new probation. They go before the repairs,
   // since their own links then need none.
   for turn, object in plan.returning {
-    invariant if is_ready {
+    invariant if premise {
       @is_intact()
         and @has_no_stray_cells()
         and @keeps_all_of(old self)
@@ -25,7 +25,7 @@ fn Heap.carry_out(edit self, plan: Plan) {
 
     spec before = self
     @bring_back(object)
-    proof if is_ready {
+    proof if premise {
       the_returning_are_still_away(before, self, plan.returning[turn + 1..])
     }
   }
@@ -38,26 +38,26 @@ fn Heap.carry_out(edit self, plan: Plan) {
 // Moves the departures out, and slides the rest together. Every link is brought up to date before
 // anything slides, since sliding overwrites the prefixes that say where the departures go.
 fn Heap.relocate(edit self, plan: Plan, ranks: Ranks) {
-  spec is_ready = (old self).is_intact()
+  spec premise = (old self).is_intact()
     and (old self).can_move(plan.staying, plan.departures)
     and identical(ranks.bitmap, plan.staying)
-  claim if is_ready {
+  claim if premise {
     @is_intact() and @has_no_stray_cells() and @keeps_all_of(old self)
   }
 
-  claim if is_ready { @model == (old self).model_after(plan) }
-  claim if is_ready and (old self).bridges_lead_in() and plan.departures.is_empty() {
+  claim if premise { @model == (old self).model_after(plan) }
+  claim if premise and (old self).bridges_lead_in() and plan.departures.is_empty() {
     identical(@store, old @store) and @bridges_lead_in() and @model.has_stayed_put(old @model)
   }
 
   move: ProofOnly<Move> = proof_only(Move { before: @model, after: @model_after(plan) })
   @note_destinations(plan.departures)
   spec noted = self
-  proof if is_ready { destinations_forward_links(self, plan, move) }
+  proof if premise { destinations_forward_links(self, plan, move) }
   @roots.replace_each(held => Held { ..held, link: moved(held.link, @ordinary, ranks) })
   @bridges.replace_each(each => Bridge { ..each, target: moved(each.target, @ordinary, ranks) })
-  proof if is_ready { starting_to_move(noted, self, plan.staying, move) }
-  prove if is_ready and (old self).bridges_lead_in() and plan.departures.is_empty() {
+  proof if premise { starting_to_move(noted, self, plan.staying, move) }
+  prove if premise and (old self).bridges_lead_in() and plan.departures.is_empty() {
     every number: Int {
       if @bridges.entry(number) is some(bridge) { bridge.target % 4 == 1 }
     }
@@ -66,14 +66,14 @@ fn Heap.relocate(edit self, plan: Plan, ranks: Ranks) {
   }
 
   for turn, departure in plan.departures {
-    invariant if is_ready {
+    invariant if premise {
       @is_moving(plan.staying, move)
         and @is_headed_for(move.after, plan.staying, plan.departures[turn..])
     }
 
     spec before = self
     @move_out(departure, ranks, move)
-    proof if is_ready {
+    proof if premise {
       one_fewer_departure(before, self, move.after, plan.staying, plan.departures[turn..])
     }
   }
@@ -83,7 +83,7 @@ fn Heap.relocate(edit self, plan: Plan, ranks: Ranks) {
   @slide(plan.staying)
   @guests.replace_each(guest => Guest { ..guest, at: u32(ranks.below(guest.at)) })
   @model = proof_only(move.after)
-  proof if is_ready {
+  proof if premise {
     arriving(relinked, self, plan.staying)
     roots_follow_their_objects(old self, self)
   }
@@ -91,16 +91,16 @@ fn Heap.relocate(edit self, plan: Plan, ranks: Ranks) {
 
 // Puts each departure's new home in its prefix. The plan has its write counts.
 fn Heap.note_destinations(edit self, departures: [Departure]) {
-  spec is_ready = (old self).is_intact() and (old self).can_all_depart(departures)
+  spec premise = (old self).is_intact() and (old self).can_all_depart(departures)
   claim identical(self, Heap { ..old self, ordinary: @ordinary })
-  claim if is_ready { @is_intact() and @has_noted(departures) }
+  claim if premise { @is_intact() and @has_noted(departures) }
 
   for turn, departure in departures {
-    invariant if is_ready { @is_intact() and @has_noted(departures[..turn]) }
+    invariant if premise { @is_intact() and @has_noted(departures[..turn]) }
 
     spec before = self
     @ordinary.store_le32(departure.object.at * cell_size, departure.to)
-    proof if is_ready {
+    proof if premise {
       editing_a_prefix(before, self, @model.occupant(departure.object.at), @model)
     }
   }
@@ -147,14 +147,14 @@ fn Heap.repair_bridged_links(edit self) {
 // The links are put right in ordinary memory first, so that the copy is the only fragile write.
 fn Heap.move_out(edit self, departure: Departure, staying: Ranks, move: ProofOnly<Move>) {
   spec id = (old @model).occupant(departure.object.at)
-  spec is_ready = (old self).is_moving(staying.bitmap, move) and (old self).can_depart(departure)
-  claim if is_ready {
+  spec premise = (old self).is_moving(staying.bitmap, move) and (old self).can_depart(departure)
+  claim if premise {
     @is_moving(staying.bitmap, move) and @has_moved_out(old self, departure)
   }
 
   body = ordinary_body(departure.object.at)
   shape = Shape.load(@ordinary, body)
-  prove if is_ready {
+  prove if premise {
     has_body(@ordinary, body, @model.object(id), move.before)
       and is_shape_of(shape, @model.object(id))
   }
@@ -162,7 +162,7 @@ fn Heap.move_out(edit self, departure: Departure, staying: Ranks, move: ProofOnl
   idle = @take_idle_bridges(departure.object)
   var vacated = 0
   for index in 0..shape.links {
-    invariant if is_ready { @is_bridged_below(old self, departure, index, move.after) }
+    invariant if premise { @is_bridged_below(old self, departure, index, move.after) }
 
     // If the link still needs a bridge, the number that was vacated last is the one that it gets.
     if vacated < idle.size and idle[vacated].index == index {
@@ -172,14 +172,14 @@ fn Heap.move_out(edit self, departure: Departure, staying: Ranks, move: ProofOnl
 
     spec before = self
     slot = link_slot(body, index)
-    proof if is_ready {
+    proof if premise {
       forwarding_a_link(old self, @ordinary, staying.bitmap, move, departure.object.at, index)
     }
 
     target = Link.unpack(moved(@ordinary.load_le32(slot), @ordinary, staying))
     link = @bridge_if_needed(departure.to, index, target)
     @ordinary.store_le32(slot, link.pack())
-    proof if is_ready {
+    proof if premise {
       bridging_a_link(old self, before, self, departure, index, move.after)
     }
   }
@@ -197,7 +197,7 @@ fn Heap.move_out(edit self, departure: Departure, staying: Ranks, move: ProofOnl
   if writes.recent() > 0 { @fragile_writes[departure.to] = writes }
   @activity.moved_out.add(shape.body_size())
   @model = proof_only(@model.with_site(id, Site { home: departure.to }))
-  proof if is_ready {
+  proof if premise {
     leaving_ordinary_memory(old self, bridged, self, departure, staying.bitmap, move)
   }
 }
@@ -209,22 +209,22 @@ inline fn Heap.take_idle_bridges(edit self, object: Candidate) -> List<IdleBridg
 
 fn Heap.bring_back(edit self, object: Candidate) {
   spec id = (old self).id_for(object)
-  spec is_ready = (old self).is_intact()
+  spec premise = (old self).is_intact()
     and (old self).has_no_stray_cells()
     and (old self).describes(object)
     and object.standing is :away
-  claim if is_ready {
+  claim if premise {
     @is_intact() and @has_no_stray_cells() and @keeps_all_of(old self)
   }
 
-  claim if is_ready {
+  claim if premise {
     @model == (old @model).with_site(id, Site { at: old @top, home: object.at })
   }
 
   home = fragile_body(object.at)
   shape = Shape.load(@store.bytes, home)
   body = ordinary_body(@top)
-  prove if is_ready {
+  prove if premise {
     (old self).home_matches(id, @model) and is_shape_of(shape, @model.object(id))
   }
 
@@ -233,7 +233,7 @@ fn Heap.bring_back(edit self, object: Candidate) {
   var idle = List<IdleBridge>()
   for index in 0..shape.links {
     // A link in ordinary memory needs no bridge, and the earlier ones have given theirs up.
-    invariant if is_ready { @is_unbridged_below(old self, id, object.at, index) }
+    invariant if premise { @is_unbridged_below(old self, id, object.at, index) }
 
     spec before = self
     slot = link_slot(body, index)
@@ -242,7 +242,7 @@ fn Heap.bring_back(edit self, object: Candidate) {
       idle.push(IdleBridge { index: u32(index), number: u32(number) })
     }
 
-    proof if is_ready {
+    proof if premise {
       unbridging_a_link(old self, before, self, id, object.at, index)
     }
   }
@@ -256,23 +256,23 @@ fn Heap.bring_back(edit self, object: Candidate) {
   @model = proof_only(@model.with_site(id, Site { at: @top, home: object.at }))
   @top += object.cells
   @activity.brought_back.add(shape.body_size())
-  proof if is_ready {
+  proof if premise {
     becoming_a_guest(old self, copied, self, id, object.at, number)
   }
 }
 
 fn Heap.update_staying_links(edit self, ranks: Ranks, move: ProofOnly<Move>) {
-  spec is_ready = (old self).is_moving(ranks.bitmap, move)
+  spec premise = (old self).is_moving(ranks.bitmap, move)
     and (old self).are_whole_objects(ranks.bitmap)
     and (old self).all_stay(ranks.bitmap)
   claim identical(self, Heap { ..old self, ordinary: @ordinary })
-  claim if is_ready { @is_laid_out() and @ordinary_side_matches(move.after) }
+  claim if premise { @is_laid_out() and @ordinary_side_matches(move.after) }
 
   staying = ranks.bitmap
   var at = staying.next_set(0, staying.size)
-  proof if is_ready { finds_the_next_object(self, staying, 0, at) }
+  proof if premise { finds_the_next_object(self, staying, 0, at) }
   while at < staying.size {
-    invariant if is_ready {
+    invariant if premise {
       @is_relinked_below(at, move)
         and @is_forwarding(staying, move)
         and @starts_an_object(staying, at)
@@ -282,15 +282,15 @@ fn Heap.update_staying_links(edit self, ranks: Ranks, move: ProofOnly<Move>) {
     spec start = at
     body = ordinary_body(at)
     shape = Shape.load(@ordinary, body)
-    prove if is_ready { is_shape_of(shape, @model.object(@model.occupant(at))) }
+    prove if premise { is_shape_of(shape, @model.object(@model.occupant(at))) }
     for index in 0..shape.links {
       invariant differs_only_in(@ordinary, before.ordinary, body + 8, body + 8 + 4 * index)
-      invariant if is_ready {
+      invariant if premise {
         has_links_below(@ordinary, body, @model.object(@model.occupant(at)), index, move.after)
       }
 
       slot = link_slot(body, index)
-      proof if is_ready {
+      proof if premise {
         forwarding_a_link(before, @ordinary, staying, move, at, index)
       }
 
@@ -298,7 +298,7 @@ fn Heap.update_staying_links(edit self, ranks: Ranks, move: ProofOnly<Move>) {
     }
 
     at = staying.next_set(at + shape.ordinary_cells(), staying.size)
-    proof if is_ready {
+    proof if premise {
       relinking_an_object(before, self, move, start, at)
       editing_links_keeps_forwarding(before, @ordinary, staying, move, start)
       finds_the_next_object(self, staying, start + shape.ordinary_cells(), at)

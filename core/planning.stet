@@ -16,12 +16,12 @@ type Departure { object: Candidate, to: u32 }
 
 // Reserves the departures' places in the fragile store. An object that finds none stays.
 fn Heap.plan(edit self, take live: Bitmap, wanted: Size) -> Plan {
-  spec is_ready = (old self).is_settled()
+  spec premise = (old self).is_settled()
     and (old self).are_residents(old live)
     and (old self).has_no_stray_fragile_cells()
   claim identical(self, Heap { ..old self, space: @space })
-  claim if is_ready { @is_settled() and @can_carry_out(result) }
-  claim if is_ready { @knows_who_is_ready(result) }
+  claim if premise { @is_settled() and @can_carry_out(result) }
+  claim if premise { @knows_who_is_ready(result) }
 
   // Unless memory is short, a ready object only leaves if it's larger than the survivors' room.
   spec share = (old self).room_for_survivors(wanted)
@@ -30,14 +30,14 @@ fn Heap.plan(edit self, take live: Bitmap, wanted: Size) -> Plan {
     share,
     old @settings.busy_writes,
   ) <= share
-  claim if is_ready and has_room {
+  claim if premise and has_room {
     every departure in result.departures {
       if @counts_as_ready(@model.occupant(departure.object.at)) { departure.object.cells > share }
     }
   }
 
   // And if the store turns nothing away, each that's there and isn't that large comes back.
-  claim if is_ready and has_room and result.turned_away.is_empty() {
+  claim if premise and has_room and result.turned_away.is_empty() {
     every id in 0..@model.sites.size {
       if @counts_as_ready(id)
           and @model.site(id).at is none
@@ -66,9 +66,9 @@ fn Heap.plan(edit self, take live: Bitmap, wanted: Size) -> Plan {
   residents = choice.leaving.filter(each => each.standing is :resident)
   guests = choice.leaving.filter(each => each.standing is not :resident)
   proof placement.a_selection_is_distinct(residents, candidates)
-  prove if is_ready { @can_carry_out(plan) and @are_candidates(residents) }
+  prove if premise { @can_carry_out(plan) and @are_candidates(residents) }
   @send_out(edit plan, residents)
-  prove if is_ready {
+  prove if premise {
     @is_settled() and @can_carry_out(plan) and @are_candidates(candidates)
   }
 
@@ -87,14 +87,14 @@ fn Heap.plan(edit self, take live: Bitmap, wanted: Size) -> Plan {
 
   proof placement.a_selection_is_distinct(rest.leaving, candidates)
   prove every each in rest.leaving { each.standing is :guest(_) }
-  prove if is_ready {
+  prove if premise {
     every each in rest.leaving {
       every departure in plan.departures { departure.object.at != each.at }
     }
   }
 
   @send_out(edit plan, rest.leaving)
-  prove if is_ready {
+  prove if premise {
     @is_settled() and @can_carry_out(plan) and @are_candidates(candidates)
   }
 
@@ -132,7 +132,7 @@ spec fn Heap.room_for_survivors(self, wanted: Int) -> Int {
 
 // Adds each object to the plan's departures, or to those that are turned away.
 fn Heap.send_out(edit self, edit plan: Plan, leaving: [Candidate]) {
-  spec is_ready = (old self).is_settled()
+  spec premise = (old self).is_settled()
     and (old self).can_carry_out(old plan)
     and (old plan.returning).is_empty()
     and (old self).are_candidates(leaving)
@@ -142,7 +142,7 @@ fn Heap.send_out(edit self, edit plan: Plan, leaving: [Candidate]) {
     }
 
   claim identical(self, Heap { ..old self, space: @space }) and plan.returning == old plan.returning
-  claim if is_ready { @is_settled() and @can_carry_out(plan) }
+  claim if premise { @is_settled() and @can_carry_out(plan) }
   claim every departure in plan.departures {
     (old plan.departures).has(departure) or leaving.has(departure.object)
   }
@@ -152,11 +152,11 @@ fn Heap.send_out(edit self, edit plan: Plan, leaving: [Candidate]) {
       (old plan.departures).has(departure) or leaving[..turn].has(departure.object)
     }
 
-    invariant if is_ready { @is_settled() and @can_carry_out(plan) }
+    invariant if premise { @is_settled() and @can_carry_out(plan) }
 
     spec before = self
     spec earlier = plan
-    prove if is_ready {
+    prove if premise {
       @describes(object) and every departure in plan.departures { departure.object.at != object.at }
     }
 
@@ -167,7 +167,7 @@ fn Heap.send_out(edit self, edit plan: Plan, leaving: [Candidate]) {
 
     plan.departures.push(Departure { object, to: u32(to) })
     plan.staying.remove_range(object.at, object.at + object.cells)
-    proof if is_ready {
+    proof if premise {
       adding_a_departure(before, self, earlier, plan, Departure { object, to: u32(to) })
     }
   }
@@ -175,12 +175,12 @@ fn Heap.send_out(edit self, edit plan: Plan, leaving: [Candidate]) {
 
 // Adds the guests' cells to the residents'.
 fn Heap.with_guests(self, take residents: Bitmap) -> Bitmap {
-  spec is_ready = @is_intact() and @are_residents(old residents)
-  claim if is_ready { @are_ordinary_cells(result, @guests.size()) }
+  spec premise = @is_intact() and @are_residents(old residents)
+  claim if premise { @are_ordinary_cells(result, @guests.size()) }
 
   var cells = residents
   for turn, number in @guests.numbers {
-    invariant if is_ready { @are_ordinary_cells(cells, turn) }
+    invariant if premise { @are_ordinary_cells(cells, turn) }
 
     guest = @guests.at(number)
     cells.add_range(guest.at, guest.at + @ordinary_shape(guest.at).ordinary_cells())
@@ -208,11 +208,11 @@ fn Heap.find_home(edit self, object: Candidate) -> Address? {
 // The order settles ties of rank, by what's cheapest to be without: first those that are out
 // already, then the guests, which have little to write, and then the residents, oldest first.
 fn Heap.candidates(self, live: Bitmap) -> List<Candidate> {
-  spec is_ready = @is_intact() and @are_residents(live)
-  claim if is_ready { @are_candidates(result) }
+  spec premise = @is_intact() and @are_residents(live)
+  claim if premise { @are_candidates(result) }
 
   // Just the ready objects are listed as ready, and that covers all of them that are in the store.
-  claim if is_ready { @know_readiness(result) and @has_the_stored_ready(result) }
+  claim if premise { @know_readiness(result) and @has_the_stored_ready(result) }
 
   ready = @ready_links()
   var candidates = List<Candidate>()
@@ -221,7 +221,7 @@ fn Heap.candidates(self, live: Bitmap) -> List<Candidate> {
       each.standing is :away and not _rest.has(u32(each.at)) and not ready.has(u32(each.at * 4 + 2))
     }
 
-    invariant if is_ready { @are_candidates(candidates) and @know_readiness(candidates) }
+    invariant if premise { @are_candidates(candidates) and @know_readiness(candidates) }
 
     if writes.recent() < @settings.busy_writes or is_among(:fragile(at), ready) { continue }
     candidates.push(@stored_candidate(at, writes, is_held_ready: false))
@@ -233,9 +233,9 @@ fn Heap.candidates(self, live: Bitmap) -> List<Candidate> {
       each.standing is :away and not _rest.has(u32(each.at * 4 + 2))
     }
 
-    invariant if is_ready { @are_candidates(candidates) and @know_readiness(candidates) }
+    invariant if premise { @are_candidates(candidates) and @know_readiness(candidates) }
     invariant every id in 0..@model.sites.size {
-      if is_ready
+      if premise
           and @counts_as_ready(id)
           and @model.site(id).at is none
           and not _rest.has(u32(@model.link(id))) {
@@ -255,27 +255,27 @@ fn Heap.candidates(self, live: Bitmap) -> List<Candidate> {
         or (each.standing is :guest(earlier) and @guests.turn_of(earlier) < turn)
     }
 
-    invariant if is_ready { @are_candidates(candidates) and @know_readiness(candidates) }
-    invariant if is_ready { @has_the_stored_ready(candidates) }
+    invariant if premise { @are_candidates(candidates) and @know_readiness(candidates) }
+    invariant if premise { @has_the_stored_ready(candidates) }
 
     guest = @guests.at(number)
     candidates.push(@candidate(guest.at, :guest(number), is_among(:fragile(guest.home), ready)))
   }
 
   var at = live.next_set(0, live.size)
-  proof if is_ready { finds_the_next_object(self, live, 0, at) }
+  proof if premise { finds_the_next_object(self, live, 0, at) }
   while at < live.size {
     invariant every each in candidates { each.standing is not :resident or each.at < at }
-    invariant if is_ready { @are_candidates(candidates) and @starts_an_object(live, at) }
-    invariant if is_ready {
+    invariant if premise { @are_candidates(candidates) and @starts_an_object(live, at) }
+    invariant if premise {
       @know_readiness(candidates) and @has_the_stored_ready(candidates)
     }
 
     resident = @candidate(at, :resident, is_among(:ordinary(at), ready))
-    prove if is_ready { @describes(resident) }
+    prove if premise { @describes(resident) }
     candidates.push(resident)
     at = live.next_set(at + resident.cells, live.size)
-    proof if is_ready {
+    proof if premise {
       finds_the_next_object(self, live, resident.at + resident.cells, at)
     }
   }

@@ -1,5 +1,8 @@
 // Says when a heap really holds what its model says. The claims show that a new heap does, and that
 // every call keeps it so. None of this is built.
+//
+// A step of a collection can only keep it so if the steps before it have done their part. Each
+// names what it relies on as its `premise`, and its claims say what follows if that holds.
 
 part of fragile
 
