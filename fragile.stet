@@ -13,7 +13,9 @@ import ./core/layout {
   link_slot, load_link, max_cells, ordinary_body, prefix_size,
 }
 import ./core/model {
-  Model, Object, Site, blank, differs_only_in, has_data, link_at, reads_the_same, word_at,
+  Model, Object, Site, blank, bridge_in, bridge_link, cell_in, differs_only_in, fragile_link,
+  has_data, is_bridge_link, is_fragile_link, is_ordinary_link, link_at, ordinary_link,
+  reads_the_same, word_at,
 }
 import ./core/pending { Pending }
 import ./core/placement { Candidate, Choice }
@@ -688,7 +690,7 @@ pub fn Heap.set_link(edit self, object: Ref, index: Size, target: Ref?) fails Re
   }
 
   prove if @is_sound() and (target is none or target_id is not none) {
-    (link % 4 == 1) == @model.is_resident(target_id)
+    is_ordinary_link(link) == @model.is_resident(target_id)
   }
 
   if spot.place is :fragile and not @admit_link(spot.body, index, link) { fail :worn_out }
@@ -728,7 +730,8 @@ inline fn Heap.count_write(edit self, spot: Spot) {
 
 // A link that keeps its bridge isn't written to the store, so it needs no spare.
 inline fn Heap.admit_link(edit self, body: Size, index: Size, target: u32) -> Bool {
-  spec size = if target % 4 == 1 and link_at(old @store.bytes, body, index) % 4 == 3 {
+  spec size = if is_ordinary_link(target)
+      and is_bridge_link(link_at(old @store.bytes, body, index)) {
     0
   } else {
     4

@@ -4,6 +4,7 @@
 // store. In ordinary memory a prefix comes first, for the collector's own use.
 //
 //     | prefix: 8 | link count: 4 | byte count: 4 | links: 4 each | bytes |
+import ./model { is_null_link }
 
 // Both memories are handed out and addressed in cells.
 pub const cell_size = 16
@@ -31,7 +32,7 @@ pub inline fn Link.pack(self) -> u32 {
 }
 
 pub inline fn Link.unpack(bits: u32) -> Link {
-  claim result.pack() == if bits % 4 == 0 { 0 } else { bits }
+  claim result.pack() == if is_null_link(bits) { 0 } else { bits }
 
   at = Int(bits >> 2)
   match bits & 3 {

@@ -1,6 +1,19 @@
 // What a heap should hold, for the claims to compare it with. None of this is built. It states the
 // layout in its own numbers, so that a slip in layout.stet can't change both sides of a claim.
 
+// A link's lowest two bits give its kind. The rest are a cell of that memory, or a bridge's number.
+pub spec fn ordinary_link(at: Int) -> Int { at * 4 + 1 }
+pub spec fn fragile_link(home: Int) -> Int { home * 4 + 2 }
+pub spec fn bridge_link(number: Int) -> Int { number * 4 + 3 }
+
+pub spec fn is_null_link(link: Int) -> Bool { link % 4 == 0 }
+pub spec fn is_ordinary_link(link: Int) -> Bool { link % 4 == 1 }
+pub spec fn is_fragile_link(link: Int) -> Bool { link % 4 == 2 }
+pub spec fn is_bridge_link(link: Int) -> Bool { link % 4 == 3 }
+
+pub spec fn cell_in(link: Int) -> Int { link / 4 }
+pub spec fn bridge_in(link: Int) -> Int { link / 4 }
+
 // An object as its user has left it. A link is the id of its target.
 pub spec data Object { links: List<Int?> = [], bytes: List<u8> = [] }
 
@@ -62,8 +75,8 @@ pub spec fn Model.has_stayed_put(self, before: Model) -> Bool {
 // The bits of a link that leads to the object, or of one that leads nowhere.
 pub spec fn Model.link(self, target: Int?) -> Int {
   id = target else return 0
-  if @site(id).home is some(home) { return home * 4 + 2 }
-  if @site(id).at is some(at) { at * 4 + 1 } else { 0 }
+  if @site(id).home is some(home) { return fragile_link(home) }
+  if @site(id).at is some(at) { ordinary_link(at) } else { 0 }
 }
 
 // The object that a link leads to.

@@ -59,7 +59,7 @@ fn Heap.relocate(edit self, plan: Plan, ranks: Ranks) {
   proof if premise { starting_to_move(noted, self, plan.staying, move) }
   prove if premise and (old self).bridges_lead_in() and plan.departures.is_empty() {
     every number: Int {
-      if @bridges.entry(number) is some(bridge) { bridge.target % 4 == 1 }
+      if @bridges.entry(number) is some(bridge) { is_ordinary_link(bridge.target) }
     }
   } by {
     no_target_departs(old self, plan.staying)
@@ -126,7 +126,7 @@ fn Heap.repair_bridged_links(edit self) {
 
   var turn = 0
   while turn < @bridges.size() {
-    invariant every done in 0..turn { @bridges.entries[done].target % 4 == 1 }
+    invariant every done in 0..turn { is_ordinary_link(@bridges.entries[done].target) }
     invariant if (old self).is_intact() { @is_intact() }
 
     spec before = self

@@ -3,6 +3,7 @@
 // the list is long, each of those takes just a bit.
 import ./bitmap { Bitmap }
 import ./layout { Address, Link }
+import ./model { cell_in, is_fragile_link }
 
 // A longer list takes more memory. With a shorter one, more time can go on searching the bits.
 const cells_per_listed_link = 1024
@@ -20,7 +21,7 @@ pub type Pending {
 }
   // However they're linked, the list never has more of the store's objects than its limit.
   claim every turn, link in @listed {
-    if link % 4 == 2 { turn < @limit }
+    if is_fragile_link(link) { turn < @limit }
   }
 
   claim every pub method { @limit == old @limit }
@@ -34,14 +35,16 @@ spec fn is_spilled(regions: [Bitmap], cell: Int) -> Bool {
 }
 
 pub spec fn Pending.has(self, link: Int) -> Bool {
-  (any listed in @listed { listed == link }) or (link % 4 == 2 and is_spilled(@spilled, link / 4))
+  (any listed in @listed { listed == link })
+    or (is_fragile_link(link) and is_spilled(@spilled, cell_in(link)))
 }
 
 // No object of the store is here twice.
 pub spec fn Pending.has_no_repeats(self) -> Bool {
   every later, link in @listed {
-    if link % 4 == 2 {
-      not is_spilled(@spilled, link / 4) and every earlier in 0..later { @listed[earlier] != link }
+    if is_fragile_link(link) {
+      not is_spilled(@spilled, cell_in(link))
+        and every earlier in 0..later { @listed[earlier] != link }
     }
   }
 }
@@ -55,7 +58,7 @@ pub fn Pending.new(store_cells: Size) -> Pending {
 
 pub inline fn Pending.push(edit self, link: u32) {
   claim every other: Int { @has(other) == (other == link or (old self).has(other)) }
-  claim if (old self).has_no_repeats() and (link % 4 != 2 or not (old self).has(link)) {
+  claim if (old self).has_no_repeats() and (not is_fragile_link(link) or not (old self).has(link)) {
     @has_no_repeats()
   }
 
@@ -121,5 +124,7 @@ fn Pending.unspill(edit self) -> Address? {
 pub spec fn Pending.has_given_up(self, before: Pending, link: Int) -> Bool {
   before.has(link)
     and (every other: Int { other == link or @has(other) == before.has(other) })
-    and if before.has_no_repeats() { @has_no_repeats() and (link % 4 != 2 or not @has(link)) }
+    and if before.has_no_repeats() {
+      @has_no_repeats() and (not is_fragile_link(link) or not @has(link))
+    }
 }

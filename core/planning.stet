@@ -218,7 +218,9 @@ fn Heap.candidates(self, live: Bitmap) -> List<Candidate> {
   var candidates = List<Candidate>()
   for at, writes in @fragile_writes {
     invariant every each in candidates {
-      each.standing is :away and not _rest.has(u32(each.at)) and not ready.has(u32(each.at * 4 + 2))
+      each.standing is :away
+        and not _rest.has(u32(each.at))
+        and not ready.has(u32(fragile_link(each.at)))
     }
 
     invariant if premise { @are_candidates(candidates) and @know_readiness(candidates) }
@@ -230,7 +232,7 @@ fn Heap.candidates(self, live: Bitmap) -> List<Candidate> {
   // A link to a guest leads to its home too, but the guests are listed next.
   for link in ready {
     invariant every each in candidates {
-      each.standing is :away and not _rest.has(u32(each.at * 4 + 2))
+      each.standing is :away and not _rest.has(u32(fragile_link(each.at)))
     }
 
     invariant if premise { @are_candidates(candidates) and @know_readiness(candidates) }

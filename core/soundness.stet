@@ -86,8 +86,8 @@ spec fn Heap.home_matches(self, id: Int, targets: Model) -> Bool {
 
 // Whether what's stored as one of a fragile object's links stands for the target.
 spec fn leads_to(bridges: Pool<Bridge>, stored: Int, owner: Int, index: Int, target: Int) -> Bool {
-  if stored % 4 != 3 { return stored == target and stored % 4 != 1 }
-  bridges.entry(stored / 4) is some(bridge)
+  if not is_bridge_link(stored) { return stored == target and not is_ordinary_link(stored) }
+  bridges.entry(bridge_in(stored)) is some(bridge)
     and bridge.owner == owner
     and bridge.index == index
     and bridge.target == target
@@ -96,7 +96,7 @@ spec fn leads_to(bridges: Pool<Bridge>, stored: Int, owner: Int, index: Int, tar
 spec fn Heap.bridges_have_owners(self) -> Bool {
   every number: Int {
     if @bridges.entry(number) is some(bridge) {
-      link_at(@store.bytes, bridge.owner * 16, bridge.index) == number * 4 + 3
+      link_at(@store.bytes, bridge.owner * 16, bridge.index) == bridge_link(number)
         and any id in 0..@model.sites.size {
           @model.site(id) == Site { home: bridge.owner }
             and bridge.index < @model.object(id).links.size
@@ -143,7 +143,7 @@ spec fn Heap.has_no_stray_fragile_cells(self) -> Bool {
 
 spec fn Heap.bridges_lead_in(self) -> Bool {
   every number: Int {
-    if @bridges.entry(number) is some(bridge) { bridge.target % 4 == 1 }
+    if @bridges.entry(number) is some(bridge) { is_ordinary_link(bridge.target) }
   }
 }
 

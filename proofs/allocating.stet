@@ -82,7 +82,7 @@ proof fn making_an_ordinary_object(before: Heap, after: Heap, shape: Shape) {
   require differs_only_in(after.ordinary, before.ordinary, body, body + 8),
     is_blank(after.ordinary, body, shape)
 
-  claim after.is_sound() and after.model.find(before.top * 4 + 1) == before.model.sites.size
+  claim after.is_sound() and after.model.find(ordinary_link(before.top)) == before.model.sites.size
   claim every root: Root { after.id_held_by(root) == before.id_held_by(root) }
 
   adding_an_object(before, after, object, Site { at: before.top })
@@ -116,7 +116,7 @@ proof fn making_a_fragile_object(before: Heap, after: Heap, shape: Shape, home: 
   require differs_only_in(after.store.bytes, before.store.bytes, body, body + object.size()),
     is_blank(after.store.bytes, body, shape)
 
-  claim after.is_sound() and after.model.find(home * 4 + 2) == before.model.sites.size
+  claim after.is_sound() and after.model.find(fragile_link(home)) == before.model.sites.size
   claim every root: Root { after.id_held_by(root) == before.id_held_by(root) }
 
   prove every id in 0..before.model.sites.size {

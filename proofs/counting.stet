@@ -3,13 +3,13 @@
 part of fragile
 
 spec fn Marker.has_scanned(self, home: Int) -> Bool {
-  @marks.fragile.is_set(home) and not @has_queued(home * 4 + 2)
+  @marks.fragile.is_set(home) and not @has_queued(fragile_link(home))
 }
 
 // Each queued object of the store is marked, so it can't be queued again.
 spec fn Marker.has_no_repeats(self) -> Bool {
   @pending.has_no_repeats() and every link: Int {
-    if link % 4 == 2 and @has_queued(link) { @marks.fragile.is_set(link / 4) }
+    if is_fragile_link(link) and @has_queued(link) { @marks.fragile.is_set(cell_in(link)) }
   }
 }
 

@@ -70,14 +70,14 @@ spec fn Marker.extends(self, before: Marker) -> Bool {
       if before.marks.ordinary.is_set(cell) {
         @marks.ordinary.is_set(cell)
       } else {
-        not @marks.ordinary.is_set(cell) or @has_queued(cell * 4 + 1)
+        not @marks.ordinary.is_set(cell) or @has_queued(ordinary_link(cell))
       }
     })
     and every cell in 0..@marks.fragile.size {
       if before.marks.fragile.is_set(cell) {
         @marks.fragile.is_set(cell)
       } else {
-        not @marks.fragile.is_set(cell) or @has_queued(cell * 4 + 2)
+        not @marks.fragile.is_set(cell) or @has_queued(fragile_link(cell))
       }
     }
 }

@@ -3,7 +3,7 @@
 part of fragile
 
 spec fn packed_link(link: Int, used: Bitmap) -> Int {
-  if link % 4 == 2 { used.rank(link / 4) * 4 + 2 } else { link }
+  if is_fragile_link(link) { fragile_link(used.rank(cell_in(link))) } else { link }
 }
 
 // Whether the first `size` bytes of a body have been copied, with their links packed, and no other
@@ -102,7 +102,7 @@ spec fn Heap.is_packed_below(self, bytes: [u8], end: Int) -> Bool {
 }
 
 spec fn Heap.starts_a_home(self, at: Int) -> Bool {
-  at >= @space.used.size or @model.find(at * 4 + 2) is not none
+  at >= @space.used.size or @model.find(fragile_link(at)) is not none
 }
 
 proof fn finds_the_next_home(heap: Heap, from: Int, next: Int) {
@@ -132,7 +132,7 @@ proof fn a_home_stays_whole(heap: Heap, id: Int, home: Int) {
 
 proof fn packing_an_object(start: Heap, before: Heap, bytes: [u8], home: Int, end: Int, next: Int) {
   spec used = start.space.used
-  spec id = start.model.find(home * 4 + 2) else -1
+  spec id = start.model.find(fragile_link(home)) else -1
   spec object = start.model.object(id)
   spec stored = stored_part(before.store.bytes, home * 16)
   spec to = used.rank(home) * 16

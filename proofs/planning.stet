@@ -4,7 +4,7 @@ part of fragile
 
 spec fn Heap.id_for(self, candidate: Candidate) -> Int {
   if candidate.standing is :away {
-    @model.find(candidate.at * 4 + 2) else -1
+    @model.find(fragile_link(candidate.at)) else -1
   } else {
     @model.occupant(candidate.at)
   }

@@ -40,7 +40,7 @@ proof fn unbridging_a_link(start: Heap, before: Heap, after: Heap, id: Int, home
   require identical(after, Heap { ..before, ordinary: after.ordinary, bridges: after.bridges })
   require differs_only_in(after.ordinary, before.ordinary, slot, slot + 4)
   require word_at(after.ordinary, slot)
-    == if stored % 4 == 3 and before.bridges.entry(stored / 4) is some(bridge) {
+    == if is_bridge_link(stored) and before.bridges.entry(bridge_in(stored)) is some(bridge) {
       Int(bridge.target)
     } else {
       stored
@@ -48,7 +48,7 @@ proof fn unbridging_a_link(start: Heap, before: Heap, after: Heap, id: Int, home
 
   require every number: Int {
     after.bridges.entry(number)
-      == if stored == number * 4 + 3 { none } else { before.bridges.entry(number) }
+      == if stored == bridge_link(number) { none } else { before.bridges.entry(number) }
   }
 
   claim after.is_unbridged_below(start, id, home, index + 1)
@@ -138,7 +138,7 @@ proof fn repairing_a_link(before: Heap, after: Heap, number: Int) {
   require before.is_intact(),
     identical(after, Heap { ..before, store: after.store, bridges: after.bridges })
   require before.bridges.entry(number) is some(bridge)
-    and bridge.target % 4 != 1
+    and not is_ordinary_link(bridge.target)
     and link_at(after.store.bytes, bridge.owner * 16, bridge.index) == bridge.target
     and differs_only_in(
       after.store.bytes,

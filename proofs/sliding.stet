@@ -21,11 +21,11 @@ spec fn destination(site: Site, plan: Plan) -> Site {
 
 // What a link has to become. An object that leaves has its new home in its prefix.
 spec fn forwarded(link: Int, ordinary: [u8], staying: Bitmap) -> Int {
-  if link % 4 != 1 { return link }
-  if staying.is_set(link / 4) {
-    staying.rank(link / 4) * 4 + 1
+  if not is_ordinary_link(link) { return link }
+  if staying.is_set(cell_in(link)) {
+    ordinary_link(staying.rank(cell_in(link)))
   } else {
-    word_at(ordinary, link / 4 * 16) * 4 + 2
+    fragile_link(word_at(ordinary, cell_in(link) * 16))
   }
 }
 
@@ -293,6 +293,6 @@ proof fn arriving(before: Heap, after: Heap, staying: Bitmap) {
 proof fn no_target_departs(heap: Heap, staying: Bitmap) {
   require heap.is_settled(), heap.all_stay(staying)
   claim every number: Int {
-    if heap.bridges.entry(number) is some(bridge) { staying.is_set(bridge.target / 4) }
+    if heap.bridges.entry(number) is some(bridge) { staying.is_set(cell_in(bridge.target)) }
   }
 }

@@ -72,7 +72,7 @@ spec fn Heap.has_relinked(self, before: Heap, owner: Int, index: Int, target: In
       })
         and if @bridges.entry(number) is some(bridge) {
           if bridge.owner == owner and bridge.index == index {
-            word_at(@store.bytes, slot) == number * 4 + 3
+            word_at(@store.bytes, slot) == bridge_link(number)
           } else {
             before.bridges.entry(number) == bridge
           }
@@ -137,6 +137,6 @@ proof fn setting_a_link_is_sound(before: Heap, after: Heap, id: Int, index: Int,
 proof fn a_bridge_is_for_a_resident(heap: Heap, id: Int, home: Int, index: Int) {
   require heap.is_sound(), heap.model.site(id) == Site { home }
   require 0 <= index < heap.model.object(id).links.size
-  claim (link_at(heap.store.bytes, home * 16, index) % 4 == 3)
+  claim is_bridge_link(link_at(heap.store.bytes, home * 16, index))
     == heap.model.is_resident(heap.model.object(id).target(index))
 }
