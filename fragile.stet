@@ -3,7 +3,8 @@
 
 pub module
 
-part core/marking, core/planning, core/moving, core/compacting, core/worn_out, core/soundness
+part core/sweeping, core/marking, core/planning, core/moving, core/compacting, core/worn_out
+part core/soundness
 part proofs/allocating, proofs/writing, proofs/marking, proofs/counting, proofs/planning
 part proofs/leaving, proofs/sliding, proofs/returning, proofs/packing
 
@@ -143,11 +144,7 @@ pub type Heap {
 
   store: Store,
   space: Space,
-  cells_after_sweep: Size = 0,
-  scanned_at_sweep: Int = 0,  // The bytes of header and links in those cells' objects
-  last_sweep: Int = 0,        // The collection that it was part of
-  bridges_crossed: Int = 0,   // By the collections since then
-  was_crowded_after_sweep: Bool = false,
+  last_sweep: LastSweep = LastSweep {},
   wear_after_compaction: Int = 0,  // In line writes, apart from replacing
   bridges: Pool<Bridge> = Pool.new(),
   guests: Pool<Guest> = Pool.new(),
@@ -173,9 +170,9 @@ pub type Heap {
   // Only a sweep starts the count toward the next one again.
   claim every pub method {
     @activity.full_collections > old @activity.full_collections
-      or (@cells_after_sweep == old @cells_after_sweep
-        and @scanned_at_sweep == old @scanned_at_sweep
-        and @bridges_crossed >= old @bridges_crossed)
+      or (@last_sweep.cells_kept == old @last_sweep.cells_kept
+        and @last_sweep.scanned_bytes == old @last_sweep.scanned_bytes
+        and @last_sweep.crossings_since >= old @last_sweep.crossings_since)
   }
 
   // A worn-out store is never written again, and stays worn out. Since an overrun wears it out,
@@ -262,12 +259,12 @@ fn Heap.make_room(edit self, cells: Size) fails Refusal {
   claim if succeeds { @top + cells <= @ordinary.size / 16 }
   claim if (old self).is_sound() { @is_sound() and @keeps_all_of(old self) }
 
-  turned_away = @collect_for(cells, @scope_due())
+  turned_away = @collect_for(cells)
   if cells <= @free_cells() { return }
   if cells > @free_cells() + @gain_from_compacting(turned_away) { fail :full }
 
   @compact_store()
-  @collect_for(cells, @scope_due())
+  @collect_for(cells)
   if cells > @free_cells() { fail :full }
 }
 
@@ -305,7 +302,7 @@ fn Heap.reserve_in_store(edit self, cells: Size) -> Address? {
   claim if (old self).is_sound() { @keeps_all_of(old self) and @is_sound_but_for(result, cells) }
 
   if @reserve(cells) is some(at) { return at }
-  @collect_for(0, :full)
+  @collect_for(0, must_sweep: true)
   if @reserve(cells) is some(at) { return at }
   if cells > @space.free_cells() { return none }
   @compact_store()
@@ -320,13 +317,13 @@ fn Heap.reserve(edit self, cells: Size) -> Address? {
 }
 
 // Runs a collection, as `allocate` does when ordinary memory is full. It frees ordinary garbage and
-// moves objects to where they belong, but seldom looks for garbage in the fragile store. Every Ref
-// goes out of date.
+// moves objects to where they belong. It only sweeps the fragile store if it has a reason, though a
+// ready object that has to make way gives it one every time. Every Ref goes out of date.
 pub fn Heap.collect(edit self) {
   claim @era > old @era
   claim if (old self).is_sound() { @is_sound() and @keeps_all_of(old self) }
 
-  @collect_within(@scope_due())
+  @collect_when_asked(must_sweep: false)
 }
 
 // Like `collect`, but frees everything that can't be reached from a root, in both memories.
@@ -334,85 +331,16 @@ pub fn Heap.collect_all(edit self) {
   claim @era > old @era
   claim if (old self).is_sound() { @is_sound() and @keeps_all_of(old self) }
 
-  @collect_within(:full)
+  @collect_when_asked(must_sweep: true)
 }
 
-inline fn Heap.collect_within(edit self, scope: Scope) {
-  if @store.is_worn_out { @collect_in_place(0, scope) } else { @collect_for(0, scope) }
-}
-
-// A partial collection takes every fragile object to be alive, and so needn't look at any.
-type Scope = partial | full
-
-// How many bridges collections may cross between sweeps, for each byte of the allowance. With this
-// many, the sweeps add a few percent to their time if the bridges' owners are alive after all.
-const crossings_per_byte = 8
-
-// A full collection goes through the live objects' headers and links, ordinary memory, and marks
-// that are 1/128 the size of the store. Waiting for that much growth keeps its cost in proportion
-// to the work done. Waiting longer would add wear, since garbage gets what it links to copied.
-// Garbage's bridges cost every partial collection time, even while nothing is added, so crossing
-// them is work that pays for a sweep too.
-fn Heap.scope_due(self) -> Scope {
-  claim (result is :full) == @is_due_a_sweep()
-
-  added = (@space.used_cells - @cells_after_sweep) * cell_size
-  allowance = @scanned_at_sweep + max(@ordinary.size, @store.bytes.size / 128)
-  if added > allowance or @bridges_crossed > crossings_per_byte * allowance {
-    :full
-  } else {
-    :partial
-  }
-}
-
-// Whether the plan moves a ready object out, or leaves one in the store that has been held ready
-// since the last collection and could fit. Garbage may be the cause, and only a sweep can tell.
-// One that has been left there before isn't asked about again, or every collection would sweep.
-fn Heap.fails_a_ready_object(self, plan: Plan, wanted: Size) -> Bool {
-  claim if @is_intact() and @knows_who_is_ready(plan) {
-    result or @is_fair_to_the_ready(plan, wanted)
-  }
-
-  if not @has_ready_objects() { return false }
-  if plan.departures.any(departure => departure.object.is_held_ready) { return true }
-
-  returning = Set.of(plan.returning.map(object => Link.fragile(object.at).pack()))
-  @ready_roots.any(root => {
-    if root.serial <= @roots_before_collection { return false }
-    object = @get(root)
-    spot = @locate(object)
-    spot.place is :fragile
-      and @shape(spot).ordinary_cells() <= @survivor_cells(wanted)
-      and not returning.has(object.link)
-  })
-}
-
-fn Heap.has_ready_objects(self) -> Bool {
-  @settings.policy is :by_writes and not @ready_roots.is_empty()
-}
-
-// Whether to look for garbage in the store, on behalf of the objects that it turned away. They may
-// be turned away for good, so unless it's urgent, that has to wait.
-fn Heap.is_worth_sweeping(self, plan: Plan, wanted: Size) -> Bool {
-  if plan.turned_away.is_empty() { return false }
-
-  is_urgent = plan.staying.count() + wanted > @ordinary_cells()
-    or (plan.is_crowded and not @was_crowded_after_sweep)
-    or @is_worth_compacting(plan)
-  is_urgent or @has_waited_to_sweep()
-}
-
-// Whether the collections since the last sweep have gone through as much memory as it left in use,
-// and its marks. In a heap with no ordinary memory, each counts as one cell.
-fn Heap.has_waited_to_sweep(self) -> Bool {
-  wait = (@cells_after_sweep + @space.used.size / 128).ceil_div(max(@ordinary_cells(), 1))
-  @activity.collections - @last_sweep >= wait
+inline fn Heap.collect_when_asked(edit self, must_sweep: Bool) {
+  if @store.is_worn_out { @collect_in_place(0, must_sweep) } else { @collect_for(0, must_sweep) }
 }
 
 // Collects, and tries to leave at least this many ordinary cells free. Returns the objects that the
 // fragile store had no gap for. If too few cells are free, it has been swept for them.
-fn Heap.collect_for(edit self, wanted: Size, scope: Scope) -> ignorable List<Shape> {
-  proved require scope is :full or not @is_due_a_sweep()
+fn Heap.collect_for(edit self, wanted: Size, must_sweep: Bool = false) -> ignorable List<Shape> {
   claim @era > old @era
   claim if (old self).is_sound() { @is_sound() and @keeps_all_of(old self) }
 
@@ -421,7 +349,7 @@ fn Heap.collect_for(edit self, wanted: Size, scope: Scope) -> ignorable List<Sha
 
   @era += 1
   @activity.collections += 1
-  plan = @mark_and_plan(wanted, scope)
+  plan = @mark_and_plan(wanted, must_sweep)
   should_compact = @is_worth_compacting(plan)
   @carry_out(plan)
   @roots_before_collection = @roots_made
@@ -429,36 +357,6 @@ fn Heap.collect_for(edit self, wanted: Size, scope: Scope) -> ignorable List<Sha
   // The next collection makes use of the gap. If room is short now, `make_room` decides.
   if should_compact and wanted <= @free_cells() { @compact_store() }
   plan.turned_away
-}
-
-fn Heap.mark_and_plan(edit self, wanted: Size, scope: Scope) -> Plan {
-  claim @era == old @era
-  claim if (old self).is_sound() {
-    @is_intact() and @keeps_all_of(old self) and @can_carry_out(result)
-  }
-
-  // A ready object is only let down once the garbage has been freed.
-  claim if (old self).is_sound() and @activity.full_collections == old @activity.full_collections {
-    @is_fair_to_the_ready(result, wanted)
-  }
-
-  if scope is :partial {
-    cursor = @space.cursor
-    plan = @plan(@find_live(:partial), wanted)
-    if not @fails_a_ready_object(plan, wanted) and not @is_worth_sweeping(plan, wanted) {
-      return plan
-    }
-
-    // Who finds a gap depends on where the search starts. A ready object mustn't fare worse for a
-    // plan that had garbage in it.
-    if @has_ready_objects() { @space.search_from(cursor) }
-  }
-
-  // Sweeping also drops the places that the first plan reserved.
-  plan = @plan(@find_live(:full), wanted)
-  @last_sweep = @activity.collections
-  @was_crowded_after_sweep = plan.is_crowded
-  plan
 }
 
 pub fn Heap.report(self) -> Report {

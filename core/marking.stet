@@ -1,6 +1,10 @@
-// Finds the objects that are alive, and forgets the rest.
+// Finds the objects that are alive.
 
 part of fragile
+
+// A partial collection takes every fragile object to be alive, and so needn't look at any. One
+// that's sweeping marks the store too, and frees its garbage.
+type Scope = partial | sweeping
 
 // Returns the cells of ordinary memory that hold live residents.
 fn Heap.find_live(edit self, scope: Scope) -> Bitmap {
@@ -11,24 +15,32 @@ fn Heap.find_live(edit self, scope: Scope) -> Bitmap {
     @is_settled() and @keeps_all_of(old self) and @are_residents(result)
   }
 
-  claim if (old self).is_settled() and (scope is :full or (old self).has_no_stray_fragile_cells()) {
+  claim if (old self).is_settled()
+      and (scope is :sweeping or (old self).has_no_stray_fragile_cells()) {
     @has_no_stray_fragile_cells()
   }
 
   // A sweep starts the count toward the next one from just the objects that it keeps.
-  claim if (old self).is_settled() and scope is :full {
-    @cells_after_sweep == @space.used_cells and @scanned_at_sweep == @model.allowance_for_objects()
+  claim if (old self).is_settled() and scope is :sweeping {
+    @last_sweep.cells_kept == @space.used_cells
+      and @last_sweep.scanned_bytes == @model.allowance_for_objects()
   }
 
-  claim @bridges_crossed == if scope is :full { 0 } else { old @bridges_crossed + @bridges.size() }
+  claim @last_sweep.crossings_since
+    == if scope is :sweeping { 0 } else { old @last_sweep.crossings_since + @bridges.size() }
 
   (marks, scanned_bytes) = @mark(scope)
   spec found = marks
   @model = proof_only(Model { ..@model, sites: (old self).marked_sites(marks) })
   Marks { ordinary, fragile, .. } = take marks
-  if scope is :full { @sweep(fragile, scanned_bytes) } else { @bridges_crossed += @bridges.size() }
+  if scope is :sweeping {
+    @sweep(fragile, scanned_bytes)
+  } else {
+    @last_sweep.crossings_since += @bridges.size()
+  }
+
   proof if (old self).is_settled() { freeing_the_unmarked(old self, self, found) }
-  proof if (old self).is_settled() and scope is :full {
+  proof if (old self).is_settled() and scope is :sweeping {
     counting_the_marked(old self, found, @model)
   }
 
@@ -45,7 +57,7 @@ fn Heap.mark(self, scope: Scope) -> (Marks, Int) {
   claim if @is_intact() { @is_fully_marked(result.0) }
   claim if @is_intact() { result.1 == @allowance_for_marked(result.0) }
 
-  store_cells = if scope is :full { @space.used.size } else { 0 }
+  store_cells = if scope is :sweeping { @space.used.size } else { 0 }
   var marker = Marker {
     marks: Marks { scope, ordinary: Bitmap.new(@top), fragile: Bitmap.new(store_cells) },
     pending: Pending.new(store_cells),
@@ -154,7 +166,7 @@ fn Heap.reach_from_outside(self, edit marker: Marker) {
     @reach(edit marker, Link.unpack(@roots.at(number).link))
   }
 
-  if marker.marks.scope is :full { return }
+  if marker.marks.scope is :sweeping { return }
 
   // These are all the ways from the fragile objects into ordinary memory.
   spec after_roots = marker
@@ -224,27 +236,11 @@ inline fn Heap.reach(self, edit marker: Marker, link: Link) {
   edit marks = marker.marks
   match link {
     :ordinary(at) if not marks.ordinary.has(at) => marks.ordinary.add(at)
-    :fragile(at) if marks.scope is :full and not marks.fragile.has(at) => marks.fragile.add(at)
+    :fragile(at) if marks.scope is :sweeping and not marks.fragile.has(at) => marks.fragile.add(at)
     else => return
   }
 
   marker.pending.push(link.pack())
-}
-
-// Frees the fragile objects that weren't marked, along with what's kept on their behalf.
-fn Heap.sweep(edit self, take live: Bitmap, scanned_bytes: Int) {
-  claim @has_swept(old self, old live)
-  claim @cells_after_sweep == @space.used_cells and @scanned_at_sweep == scanned_bytes
-
-  @bridges.retain(bridge => live.has(bridge.owner))
-  @guests.retain(guest => live.has(guest.home))
-  @vacate_orphaned_bridges()
-  @fragile_writes.retain((at, _) => live.has(at))
-  @space.keep_only(live)
-  @cells_after_sweep = @space.used_cells
-  @scanned_at_sweep = scanned_bytes
-  @bridges_crossed = 0
-  @activity.full_collections += 1
 }
 
 // Gives up the numbers that were set aside for guests that have since been freed.

@@ -249,11 +249,12 @@ spec fn Heap.are_residents(self, cells: Bitmap) -> Bool {
 
 spec fn Heap.is_due_a_sweep(self) -> Bool {
   @is_past_allowance()
-    or @bridges_crossed > 8 * (@scanned_at_sweep + max(@ordinary.size, @store.bytes.size / 128))
+    or @last_sweep.crossings_since
+      > 8 * (@last_sweep.scanned_bytes + max(@ordinary.size, @store.bytes.size / 128))
 }
 
 // Whether more than the allowance has been added to the store since its last sweep.
 spec fn Heap.is_past_allowance(self) -> Bool {
-  beyond_scanned = 16 * (@space.used_cells - @cells_after_sweep) - @scanned_at_sweep
+  beyond_scanned = 16 * (@space.used_cells - @last_sweep.cells_kept) - @last_sweep.scanned_bytes
   beyond_scanned > @ordinary.size and 128 * beyond_scanned > @store.bytes.size
 }

@@ -9,8 +9,8 @@ pub type Space {
   pub readonly used: Bitmap,
   pub readonly used_cells: Size = 0,
 
-  // Each search starts where the last one ended, even if cells before that have been freed. That
-  // spreads the wear over the whole store.
+  // Where the next search starts. It moves on past each reservation, even if cells before that have
+  // been freed, which spreads the wear over the whole store. `search_from` and `pack` also move it.
   pub readonly cursor: Size = 0,
 
   // No gap is larger than this. It saves searching a full store again for each object.
@@ -80,6 +80,7 @@ pub fn Space.reserve(edit self, cells: Size) -> Address? {
   at
 }
 
+// Puts the cursor back, for a caller whose reservations since then are about to be dropped.
 pub fn Space.search_from(edit self, cursor: Size) { @cursor = cursor }
 
 fn Space.find_gap(edit self, start: Size, cells: Size) -> Size? {

@@ -119,7 +119,7 @@ proof fn counting_is_over(heap: Heap, marker: Marker) {
 }
 
 proof fn counting_the_marked(heap: Heap, marks: Marks, kept: Model) {
-  require marks.scope is :full, kept == Model { ..heap.model, sites: heap.marked_sites(marks) }
+  require marks.scope is :sweeping, kept == Model { ..heap.model, sites: heap.marked_sites(marks) }
   claim heap.allowance_for_marked(marks) == kept.allowance_for_objects()
 
   sum_same(

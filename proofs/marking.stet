@@ -12,7 +12,7 @@ spec fn Heap.is_marked(self, marks: Marks, id: Int) -> Bool {
 }
 
 spec fn Heap.is_traced(self, marks: Marks, id: Int) -> Bool {
-  @is_marked(marks, id) and (marks.scope is :full or @model.site(id).home is none)
+  @is_marked(marks, id) and (marks.scope is :sweeping or @model.site(id).home is none)
 }
 
 spec fn Heap.marked_sites(self, marks: Marks) -> List<Site> {
@@ -28,7 +28,7 @@ spec fn Heap.marked_sites(self, marks: Marks) -> List<Site> {
 // Only the cells of marked objects are marked.
 spec fn Heap.are_marks(self, marks: Marks) -> Bool {
   marks.ordinary.size == @top
-    and marks.fragile.size == (if marks.scope is :full { @space.used.size } else { 0 })
+    and marks.fragile.size == (if marks.scope is :sweeping { @space.used.size } else { 0 })
     and (every cell in 0..marks.ordinary.size {
       if marks.ordinary.is_set(cell) {
         any id in 0..@model.sites.size {
@@ -311,7 +311,7 @@ proof fn following_a_link(
 proof fn freeing_the_unmarked(before: Heap, after: Heap, marks: Marks) {
   require before.is_settled(), before.is_fully_marked(marks)
   require after.model == Model { ..before.model, sites: before.marked_sites(marks) }
-  require if marks.scope is :full {
+  require if marks.scope is :sweeping {
     after.has_swept(before, marks.fragile) and identical(after, Heap {
       ..before,
       model: after.model,
@@ -320,17 +320,15 @@ proof fn freeing_the_unmarked(before: Heap, after: Heap, marks: Marks) {
       guests: after.guests,
       idle_bridges: after.idle_bridges,
       fragile_writes: after.fragile_writes,
-      cells_after_sweep: after.cells_after_sweep,
-      scanned_at_sweep: after.scanned_at_sweep,
-      bridges_crossed: after.bridges_crossed,
+      last_sweep: after.last_sweep,
       activity: after.activity,
     })
   } else {
-    identical(after, Heap { ..before, model: after.model, bridges_crossed: after.bridges_crossed })
+    identical(after, Heap { ..before, model: after.model, last_sweep: after.last_sweep })
   }
 
   claim after.is_settled() and after.keeps_all_of(before) and after.are_residents(marks.ordinary)
-  claim if marks.scope is :full or before.has_no_stray_fragile_cells() {
+  claim if marks.scope is :sweeping or before.has_no_stray_fragile_cells() {
     after.has_no_stray_fragile_cells()
   }
 
