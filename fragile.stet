@@ -4,7 +4,7 @@
 pub module
 
 part core/sweeping, core/marking, core/planning, core/moving, core/compacting, core/worn_out
-part core/soundness
+part core/bridges, core/soundness
 part proofs/allocating, proofs/writing, proofs/marking, proofs/counting, proofs/planning
 part proofs/leaving, proofs/sliding, proofs/returning, proofs/packing
 
@@ -110,18 +110,10 @@ pub type Root { index: Size, serial: Int }
 // No two roots get the same serial, so one that's been released can't be taken for its successor.
 type Held { link: u32, serial: Int }
 
-// Carries a link of the fragile object `owner` to an object in ordinary memory. A collection
-// updates the bridge as the target slides, and only repairs the link once the target has moved out.
-type Bridge { owner: u32, index: u32, target: u32 }
-
 // An object that has been brought back. It keeps its home in the fragile store, and all links to it
 // still lead there, where its header names this entry. So bringing it back takes one small write
 // however many links it has, and going home again rewrites only the lines that have changed.
 type Guest { home: u32, at: u32 }
-
-// A guest needs no bridges, but its home still has their numbers. Each is set aside for its link,
-// so that a link which hasn't changed needn't be written when the guest goes home.
-type IdleBridge { index: u32, number: u32 }
 
 // The objects that first survived a collection, or came back in it. They lie together, up to `end`.
 type Generation { collection: Int, end: Size }
@@ -148,7 +140,7 @@ pub type Heap {
   wear_after_compaction: Int = 0,  // In line writes, apart from replacing
   bridges: Pool<Bridge> = Pool.new(),
   guests: Pool<Guest> = Pool.new(),
-  idle_bridges: Map<u32, List<IdleBridge>> = Map(),  // For each guest that has any, in link order
+  bridges_set_aside: Map<u32, List<SetAside>> = Map(),  // For each guest with any, in link order
 
   // The objects in the store that have recent writes. Counting in their headers would wear it.
   fragile_writes: Map<u32, Writes> = Map(),
@@ -624,59 +616,6 @@ inline fn Heap.count_write(edit self, spot: Spot) {
       writes = writes.plus_one()
     }
   }
-}
-
-// A link that keeps its bridge isn't written to the store, so it needs no spare.
-inline fn Heap.admit_link(edit self, body: Size, index: Size, target: u32) -> Bool {
-  spec size = if is_ordinary_link(target)
-      and is_bridge_link(link_at(old @store.bytes, body, index)) {
-    0
-  } else {
-    4
-  }
-
-  claim result
-    == (not old @store.is_worn_out
-      and (old @store).spares_for(body + 8 + 4 * index, size) <= old @store.spares_left)
-  claim if result { identical(self, old self) } else { @has_only_worn_out(old self) }
-
-  if @store.endurance is none { return true }
-  slot = link_slot(body, index)
-  keeps_bridge = Link.unpack(target) is :ordinary(_) and load_link(@store.bytes, slot) is :bridge(_)
-  @store.admit(slot, if keeps_bridge { 0 } else { link_size })
-}
-
-fn Heap.set_fragile_link(edit self, owner: Address, index: Size, target: Link) {
-  claim every id in 0..@model.sites.size {
-    if (old self).is_intact()
-        and @model.site(id) == Site { home: owner }
-        and index < @model.object(id).links.size
-        and target is not :bridge(_) {
-      @has_relinked(old self, owner, index, target.pack())
-    }
-  }
-
-  claim if (old self).bridges_lead_in() { @bridges_lead_in() }
-  claim identical(self, Heap { ..old self, store: @store, bridges: @bridges })
-
-  slot = link_slot(fragile_body(owner), index)
-  if load_link(@store.bytes, slot) is :bridge(number) {
-    if target is :ordinary(_) {
-      @bridges.at(number).target = target.pack()
-      return
-    }
-
-    @bridges.remove(number)
-  }
-
-  link = @bridge_if_needed(owner, index, target)
-  @store.write(slot, link.pack().le_bytes(), :program)
-}
-
-// Returns what a fragile object has to store in order to link to the target.
-inline fn Heap.bridge_if_needed(edit self, owner: Address, index: Size, target: Link) -> Link {
-  if target is not :ordinary(_) { return target }
-  :bridge(@bridges.add(Bridge { owner: u32(owner), index: u32(index), target: target.pack() }))
 }
 
 // Returns where one of an object's links leads, across its bridge if it has one.

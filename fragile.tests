@@ -24,6 +24,6 @@ test "the numbers that are set aside for a guest's bridges are used again, howev
 
     heap.release(index)
     heap.collect_all()
-    expect heap.idle_bridges.is_empty()
+    expect heap.bridges_set_aside.is_empty()
   }
 }

@@ -242,16 +242,3 @@ inline fn Heap.reach(self, edit marker: Marker, link: Link) {
 
   marker.pending.push(link.pack())
 }
-
-// Gives up the numbers that were set aside for guests that have since been freed.
-fn Heap.vacate_orphaned_bridges(edit self) {
-  claim identical(self, Heap { ..old self, bridges: @bridges, idle_bridges: @idle_bridges })
-  claim every number: Int { @bridges.entry(number) == (old @bridges).entry(number) }
-
-  for guest, idle in @idle_bridges {
-    if @guests.get(guest) is not none { continue }
-    for bridge in idle { @bridges.vacate(bridge.number) }
-  }
-
-  @idle_bridges.retain((guest, _) => @guests.get(guest) is not none)
-}

@@ -118,32 +118,6 @@ inline fn moved(link: u32, ordinary: [u8], staying: Ranks) -> u32 {
   }
 }
 
-// Replaces each bridge whose target has moved out with a direct link.
-fn Heap.repair_bridged_links(edit self) {
-  claim if (old self).is_intact() { @is_settled() }
-  claim identical(self, Heap { ..old self, store: @store, bridges: @bridges })
-  claim if (old self).bridges_lead_in() { identical(@store, old @store) }
-
-  var turn = 0
-  while turn < @bridges.size() {
-    invariant every done in 0..turn { is_ordinary_link(@bridges.entries[done].target) }
-    invariant if (old self).is_intact() { @is_intact() }
-
-    spec before = self
-    bridge = @bridges.entries[turn]
-    if Link.unpack(bridge.target) is :ordinary(_) {
-      turn += 1
-      continue
-    }
-
-    number = @bridges.numbers[turn]
-    slot = link_slot(fragile_body(bridge.owner), bridge.index)
-    @store.write(slot, bridge.target.le_bytes(), :link_repair)
-    @bridges.remove(number)  // Another bridge takes this turn.
-    proof if (old self).is_intact() { repairing_a_link(before, self, number) }
-  }
-}
-
 // The links are put right in ordinary memory first, so that the copy is the only fragile write.
 fn Heap.move_out(edit self, departure: Departure, staying: Ranks, move: ProofOnly<Move>) {
   spec id = (old @model).occupant(departure.object.at)
@@ -159,31 +133,7 @@ fn Heap.move_out(edit self, departure: Departure, staying: Ranks, move: ProofOnl
       and is_shape_of(shape, @model.object(id))
   }
 
-  idle = @take_idle_bridges(departure.object)
-  var vacated = 0
-  for index in 0..shape.links {
-    invariant if premise { @is_bridged_below(old self, departure, index, move.after) }
-
-    // If the link still needs a bridge, the number that was vacated last is the one that it gets.
-    if vacated < idle.size and idle[vacated].index == index {
-      @bridges.vacate(idle[vacated].number)
-      vacated += 1
-    }
-
-    spec before = self
-    slot = link_slot(body, index)
-    proof if premise {
-      forwarding_a_link(old self, @ordinary, staying.bitmap, move, departure.object.at, index)
-    }
-
-    target = Link.unpack(moved(@ordinary.load_le32(slot), @ordinary, staying))
-    link = @bridge_if_needed(departure.to, index, target)
-    @ordinary.store_le32(slot, link.pack())
-    proof if premise {
-      bridging_a_link(old self, before, self, departure, index, move.after)
-    }
-  }
-
+  @bridge_departing_links(departure, shape, staying, move)
   spec bridged = self
   contents = @ordinary[body..body + shape.body_size()]
   if departure.object.standing is :guest(number) {
@@ -200,11 +150,6 @@ fn Heap.move_out(edit self, departure: Departure, staying: Ranks, move: ProofOnl
   proof if premise {
     leaving_ordinary_memory(old self, bridged, self, departure, staying.bitmap, move)
   }
-}
-
-inline fn Heap.take_idle_bridges(edit self, object: Candidate) -> List<IdleBridge> {
-  :guest(number) = object.standing else return []
-  @idle_bridges.swap_remove(number) else []
 }
 
 fn Heap.bring_back(edit self, object: Candidate) {
@@ -229,29 +174,12 @@ fn Heap.bring_back(edit self, object: Candidate) {
   }
 
   @ordinary[body..body + shape.body_size()].copy_from(@store.bytes[home..home + shape.body_size()])
-
-  var idle = List<IdleBridge>()
-  for index in 0..shape.links {
-    // A link in ordinary memory needs no bridge, and the earlier ones have given theirs up.
-    invariant if premise { @is_unbridged_below(old self, id, object.at, index) }
-
-    spec before = self
-    slot = link_slot(body, index)
-    if load_link(@ordinary, slot) is :bridge(number) {
-      @ordinary.store_le32(slot, @bridges.set_aside(number).target)
-      idle.push(IdleBridge { index: u32(index), number: u32(number) })
-    }
-
-    proof if premise {
-      unbridging_a_link(old self, before, self, id, object.at, index)
-    }
-  }
+  number = @guests.add(Guest { home: u32(object.at), at: u32(@top) })
+  @set_bridges_aside(number, body, shape, proof_only(old self))
 
   spec copied = self
   object.writes.store(edit @ordinary, body - prefix_size)
   @fragile_writes.swap_remove(u32(object.at))
-  number = @guests.add(Guest { home: u32(object.at), at: u32(@top) })
-  if not idle.is_empty() { @idle_bridges[u32(number)] = idle }
   @store.write(home, guest_header(number).le_bytes(), :link_repair)
   @model = proof_only(@model.with_site(id, Site { at: @top, home: object.at }))
   @top += object.cells

@@ -39,7 +39,6 @@ pub fn Pool.new() -> Pool<T> {
 // How many entries there are, which is what it costs to go through them.
 pub fn Pool.size(self) -> Size { @numbers.size }
 
-// Gives it the number that was vacated last, if any is vacant.
 pub fn Pool.add(edit self, take entry: T) -> Size {
   claim (old self).entry(result) is none and identical(@entry(result), some(old entry))
   claim every other: Int {
@@ -82,7 +81,7 @@ pub fn Pool.remove(edit self, number: Size) -> ignorable T {
   entry
 }
 
-// Removes an entry, but gives its number to no other until it has been vacated.
+// Removes an entry, but keeps its number from `add` until it has been taken up or vacated.
 pub fn Pool.set_aside(edit self, number: Size) -> T {
   claim identical((old self).entry(number), some(result)) and @entry(number) is none
   claim every other: Int {
@@ -102,6 +101,22 @@ pub fn Pool.set_aside(edit self, number: Size) -> T {
   @entries.swap_remove(turn)
 }
 
+// Adds an entry under a number that was set aside.
+pub fn Pool.take_up(edit self, number: Size, take entry: T) {
+  claim (old self).entry(number) is none and identical(@entry(number), some(old entry))
+  claim every other: Int {
+    other == number or identical(@entry(other), (old self).entry(other))
+  }
+
+  claim @size() == old @size() + 1
+
+  if @slots[number] is not :set_aside { panic("the number wasn't set aside") }
+  @slots[number] = :used(u32(@entries.size))
+  @numbers.push(u32(number))
+  @entries.push(entry)
+}
+
+// Lets `add` use a number that was set aside.
 pub fn Pool.vacate(edit self, number: Size) {
   claim identical(@entries, old @entries) and @numbers == old @numbers
   claim every other: Int { @turn_of(other) == (old self).turn_of(other) }

@@ -143,9 +143,8 @@ fn Heap.sweep(edit self, take live: Bitmap, scanned_bytes: Int) {
   claim @has_swept(old self, old live)
   claim @last_sweep.cells_kept == @space.used_cells and @last_sweep.scanned_bytes == scanned_bytes
 
-  @bridges.retain(bridge => live.has(bridge.owner))
   @guests.retain(guest => live.has(guest.home))
-  @vacate_orphaned_bridges()
+  @give_up_dead_bridges(live)
   @fragile_writes.retain((at, _) => live.has(at))
   @space.keep_only(live)
   @last_sweep = LastSweep {

@@ -172,14 +172,7 @@ spec fn Heap.is_fully_marked(self, marks: Marks) -> Bool {
 
 spec fn Heap.has_swept(self, before: Heap, live: Bitmap) -> Bool {
   identical(@space.used, live)
-    and (every number: Int {
-      if before.bridges.entry(number) is some(bridge) {
-        bridge.owner >= live.size
-          or @bridges.entry(number) == if live.is_set(bridge.owner) { some(bridge) } else { none }
-      } else {
-        @bridges.entry(number) is none
-      }
-    })
+    and @has_swept_bridges(before, live)
     and (every number: Int {
       if before.guests.entry(number) is some(guest) {
         guest.home >= live.size
@@ -189,6 +182,17 @@ spec fn Heap.has_swept(self, before: Heap, live: Bitmap) -> Bool {
       }
     })
     and every home, _ in @fragile_writes { before.fragile_writes.has(home) and live.is_set(home) }
+}
+
+spec fn Heap.has_swept_bridges(self, before: Heap, live: Bitmap) -> Bool {
+  every number: Int {
+    if before.bridges.entry(number) is some(bridge) {
+      bridge.owner >= live.size
+        or @bridges.entry(number) == if live.is_set(bridge.owner) { some(bridge) } else { none }
+    } else {
+      @bridges.entry(number) is none
+    }
+  }
 }
 
 proof fn a_bridge_leads_somewhere(heap: Heap, number: Int) {
@@ -318,7 +322,7 @@ proof fn freeing_the_unmarked(before: Heap, after: Heap, marks: Marks) {
       space: after.space,
       bridges: after.bridges,
       guests: after.guests,
-      idle_bridges: after.idle_bridges,
+      bridges_set_aside: after.bridges_set_aside,
       fragile_writes: after.fragile_writes,
       last_sweep: after.last_sweep,
       activity: after.activity,

@@ -6,8 +6,7 @@ part of fragile
 spec fn Heap.is_unbridged_below(self, start: Heap, id: Int, home: Int, count: Int) -> Bool {
   object = start.model.object(id)
   body = start.top * 16 + 8
-  identical(self, Heap { ..start, ordinary: @ordinary, bridges: @bridges })
-    and differs_only_in(@ordinary, start.ordinary, body, body + object.size())
+  differs_only_in(@ordinary, start.ordinary, body, body + object.size())
     and has_data(@ordinary, body, object)
     and (every index, target in object.links {
       link_at(@ordinary, body, index)
