@@ -7,9 +7,7 @@ type Plan {
   departures: List<Departure> = [],
   returning: List<Candidate> = [],
   turned_away: List<Shape> = [],  // Those that were to leave, but found no gap in the store
-
-  // Whether those take room that an object was to come back to, or over half of the nursery
-  is_crowded: Bool = false,
+  is_crowded: Bool = false,       // By those, as `Heap.is_crowded` judges it
 }
 
 type Departure { object: Candidate, to: u32 }
@@ -64,7 +62,6 @@ fn Heap.plan(edit self, take live: Bitmap, wanted: Size) -> Plan {
   // The residents go first, since they may find no gap.
   var plan = Plan { staying: @with_guests(live) }
   residents = choice.leaving.filter(each => each.standing is :resident)
-  guests = choice.leaving.filter(each => each.standing is not :resident)
   proof placement.a_selection_is_distinct(residents, candidates)
   prove if premise { @can_carry_out(plan) and @are_candidates(residents) }
   @send_out(edit plan, residents)
@@ -72,46 +69,100 @@ fn Heap.plan(edit self, take live: Bitmap, wanted: Size) -> Plan {
     @is_settled() and @can_carry_out(plan) and @are_candidates(candidates)
   }
 
-  staying = plan.staying.count() - guests.sum(each => Int(each.cells))
-  free = max(room - staying, 0)
-  plan.is_crowded = staying > room + @nursery_cells() / 2
-    or choice.keeping.sum(each => if each.standing is :away { Int(each.cells) } else { 0 }) > free
-
-  rest = if plan.turned_away.is_empty() {
+  // The others have homes in the store, so they can make up for any that were turned away.
+  guests = choice.leaving.filter(each => each.standing is not :resident)
+  taken_cells = plan.staying.count() - guests.sum(each => Int(each.cells))
+  plan.is_crowded = @is_crowded(choice.keeping, taken_cells, room)
+  others = if plan.turned_away.is_empty() {
     Choice { keeping: choice.keeping, leaving: guests }
   } else {
-    waiting = candidates.filter(each => each.standing is :away) + guests
-    sent = plan.departures.map(departure => departure.object)
-    placement.choose_again(waiting, sent, free, room, @settings.busy_writes)
+    @choose_again(candidates, guests, plan, taken_cells, room)
   }
 
-  proof placement.a_selection_is_distinct(rest.leaving, candidates)
-  prove every each in rest.leaving { each.standing is :guest(_) }
+  prove if has_room {
+    every each in others.leaving { not each.is_held_ready or each.cells > share }
+  }
+
+  prove every each in others.leaving { each.standing is :guest(_) }
+  prove every departure in plan.departures { departure.object.standing is :resident }
+  prove every each: Candidate {
+    others.keeping.count_of(each) + others.leaving.count_of(each) <= candidates.count_of(each)
+  }
+
+  @plan_returns(edit plan, others, proof_only(candidates))
+  prove every departure in plan.departures { candidates.has(departure.object) }
+  plan
+}
+
+// Whether the cells that are taken already keep out an object that was chosen to come back, or
+// leave less than half of the nursery free.
+fn Heap.is_crowded(self, keeping: [Candidate], taken_cells: Int, room: Size) -> Bool {
+  returning_cells = keeping.sum(each => if each.standing is :away { Int(each.cells) } else { 0 })
+  taken_cells > room + @nursery_cells() / 2 or returning_cells > max(room - taken_cells, 0)
+}
+
+// Shares out what's left of the room among the objects in the store and the guests that were to go.
+fn Heap.choose_again(
+  self,
+  candidates: [Candidate],
+  guests: [Candidate],
+  plan: Plan,
+  taken_cells: Int,
+  room: Size,
+) -> Choice {
+  waiting = candidates.filter(each => each.standing is :away) + guests
+  sent = plan.departures.map(departure => departure.object)
+  placement.choose_again(waiting, sent, max(room - taken_cells, 0), room, @settings.busy_writes)
+}
+
+// Finishes a plan whose departures are all residents so far. The guests that aren't kept go home,
+// and the stored objects that are kept come back.
+fn Heap.plan_returns(
+  edit self,
+  edit plan: Plan,
+  choice: Choice,
+  candidates: ProofOnly<List<Candidate>>,
+) {
+  spec premise = (old self).is_settled()
+    and (old self).can_carry_out(old plan)
+    and (old plan.returning).is_empty()
+    and (old self).are_candidates(candidates)
+    and (every departure in old plan.departures { departure.object.standing is :resident })
+    and (every each in choice.leaving { each.standing is :guest(_) })
+    and every each: Candidate {
+      choice.keeping.count_of(each) + choice.leaving.count_of(each) <= candidates.count_of(each)
+    }
+
+  claim identical(self, Heap { ..old self, space: @space })
+  claim if premise { @is_settled() and @can_carry_out(plan) }
+  claim plan.turned_away.size >= (old plan.turned_away).size
+  claim every each in choice.keeping {
+    if each.standing is :away { plan.returning.has(each) }
+  }
+
+  claim every departure in plan.departures {
+    (old plan.departures).has(departure) or choice.leaving.has(departure.object)
+  }
+
+  proof if premise {
+    placement.a_selection_is_distinct(choice.leaving, candidates)
+  }
+
   prove if premise {
-    every each in rest.leaving {
+    every each in choice.leaving {
       every departure in plan.departures { departure.object.at != each.at }
     }
   }
 
-  @send_out(edit plan, rest.leaving)
+  @send_out(edit plan, choice.leaving)
   prove if premise {
     @is_settled() and @can_carry_out(plan) and @are_candidates(candidates)
   }
 
-  prove every departure in plan.departures { candidates.has(departure.object) }
-  prove if has_room {
-    every each in rest.leaving { not each.is_held_ready or each.cells > share }
+  plan.returning = choice.keeping.filter(each => each.standing is :away)
+  proof if premise {
+    placement.a_selection_is_distinct(plan.returning, candidates)
   }
-
-  prove if has_room {
-    every departure in plan.departures {
-      not departure.object.is_held_ready or departure.object.cells > share
-    }
-  }
-
-  plan.returning = rest.keeping.filter(each => each.standing is :away)
-  proof placement.a_selection_is_distinct(plan.returning, candidates)
-  plan
 }
 
 fn Heap.nursery_cells(self) -> Size {
