@@ -66,7 +66,9 @@ fn Heap.mark(self, scope: Scope) -> (Marks, Int) {
   spec unmarked = marker
   @reach_from_outside(edit marker)
   proof starting_to_count(self, unmarked, marker)
-  var scanned_bytes = 0, rest = Remainder {}
+
+  // What each part of a large index leads to is marked before the next part is queued.
+  var scanned_bytes = 0, rest: Remainder? = none
   loop {
     invariant if @is_intact() { @is_being_marked(marker, rest) }
 
@@ -75,56 +77,58 @@ fn Heap.mark(self, scope: Scope) -> (Marks, Int) {
       marker.has_no_repeats() and scanned_bytes == @scanned_by(marker)
     }
 
+    scanned_bytes += @mark_queued(edit marker, edit rest)
+    remainder = rest else break
+    rest = @reach_next_part(edit marker, remainder)
+  }
+
+  proof if @is_intact() { counting_is_over(self, marker) }
+  (marker.marks, scanned_bytes)
+}
+
+// Marks and scans objects until none is queued, though it may leave a large one's links in `rest`.
+// Returns the bytes of header and links in those that have homes in the store.
+inline fn Heap.mark_queued(self, edit marker: Marker, edit rest: Remainder?) -> Int {
+  spec premise =
+    @is_intact() and @is_being_marked(old marker, old rest) and (old marker).has_no_repeats()
+  claim marker.marks.scope == old marker.marks.scope
+  claim every link: Int { not marker.has_queued(link) }
+  claim if premise { @is_being_marked(marker, rest) and marker.has_no_repeats() }
+  claim if premise { @scanned_by(marker) == @scanned_by(old marker) + result }
+
+  var scanned_bytes = 0
+  loop {
+    invariant if premise { @is_being_marked(marker, rest) and marker.has_no_repeats() }
+    invariant if premise {
+      @scanned_by(marker) == @scanned_by(old marker) + scanned_bytes
+    }
+
     spec before = marker
     spec earlier = rest
     next = marker.pending.pop() else {
-      if rest.start < rest.end {
-        proof queuing_counts_nothing(self, before, marker)
-        @reach_more(edit marker, edit rest)
-        continue
-      }
-
-      proof if @is_intact() { counting_is_over(self, before) }
-      return (marker.marks, scanned_bytes)
+      proof queuing_counts_nothing(self, before, marker)
+      return scanned_bytes
     }
 
     spec popped = marker
-    prove if @is_intact() { @is_marker(popped) }
+    prove if premise { @is_marker(popped) }
     match Link.unpack(next) {
       :ordinary(at) => {
         shape = @scan(edit marker, Spot { place: :ordinary, body: ordinary_body(at) })
         spec scanned = marker
         marker.marks.ordinary.add_range(at, at + shape.ordinary_cells())
-        proof if @is_intact() {
+        proof if premise {
           finishing_an_object(self, before, next, popped, scanned, marker, earlier, rest)
-        }
-
-        proof if @is_intact() {
           counting_an_object(self, before, next, popped, scanned, marker)
         }
       }
       :fragile(at) => {
-        spot = @locate_from_home(at)
-        shape = @shape(spot)
-        if shape.links > marker.pending.limit and rest.start >= rest.end {
-          rest = Remainder { spot, end: shape.links }
-        } else {
-          _ = @scan(edit marker, spot)
-        }
-
-        spec id = @model.find(next) else -1
-        prove if @is_intact() {
-          is_spot_of(spot, @model.site(id)) and is_shape_of(shape, @model.object(id))
-        }
-
+        shape = @scan_or_put_off(edit marker, edit rest, @locate_from_home(at))
         spec scanned = marker
         marker.marks.fragile.add_range(at, at + shape.fragile_cells())
         scanned_bytes += shape.data_offset()
-        proof if @is_intact() {
+        proof if premise {
           finishing_an_object(self, before, next, popped, scanned, marker, earlier, rest)
-        }
-
-        proof if @is_intact() {
           counting_an_object(self, before, next, popped, scanned, marker)
         }
       }
@@ -133,25 +137,59 @@ fn Heap.mark(self, scope: Scope) -> (Marks, Int) {
   }
 }
 
-// The links of an object that are yet to be followed. One with more than the list can take has them
-// followed a listful at a time, which is quicker than spilling them.
-type Remainder { spot: Spot = Spot { place: :fragile, body: 0 }, start: Size = 0, end: Size = 0 }
+// The links of a large index that are yet to be followed. There's at least one.
+type Remainder { spot: Spot, start: Size, end: Size }
 
-fn Heap.reach_more(self, edit marker: Marker, edit rest: Remainder) {
-  spec premise = @is_intact() and @is_being_marked(old marker, old rest)
+fn Remainder.from(self, start: Size) -> Remainder? {
+  if start < @end { Remainder { ..self, start } } else { none }
+}
+
+// A part is as many links as the queue can list, since listing them is quicker than spilling them.
+fn Marker.links_per_part(self) -> Size { max(@pending.limit, 1) }
+
+// Like `scan`, but an object with more links than one part has them all left in `rest`. Only one is
+// put off at a time, so a large index that's found meanwhile is scanned whole.
+inline fn Heap.scan_or_put_off(
+  self,
+  edit marker: Marker,
+  edit rest: Remainder?,
+  spot: Spot,
+) -> Shape {
+  spec premise = @is_intact() and @is_marker(old marker)
+  claim marker.extends(old marker)
+  claim every id in 0..@model.sites.size {
+    if premise and is_spot_of(spot, @model.site(id)) {
+      @is_marker(marker)
+        and @has_marked_links(marker.marks, id, @links_followed(id, rest))
+        and is_shape_of(result, @model.object(id))
+        and (rest == old rest or (old rest is none and @is_remainder_of(rest, id)))
+    }
+  }
+
+  shape = @shape(spot)
+  if shape.links <= marker.links_per_part() or rest is not none { return @scan(edit marker, spot) }
+  rest = Remainder { spot, start: 0, end: shape.links }
+  shape
+}
+
+// Returns what's left after that part, if anything.
+fn Heap.reach_next_part(self, edit marker: Marker, rest: Remainder) -> Remainder? {
+  spec premise = @is_intact() and @is_being_marked(old marker, rest)
   claim marker.extends(old marker) and @scanned_by(marker) == @scanned_by(old marker)
-  claim if premise { @is_being_marked(marker, rest) }
+  claim if premise { @is_being_marked(marker, result) }
 
-  stop = min(rest.start + max(marker.pending.limit, 1), rest.end)
-  while rest.start < stop {
-    invariant if premise { @is_being_marked(marker, rest) }
+  stop = min(rest.start + marker.links_per_part(), rest.end)
+  for index in rest.start..stop {
+    invariant if premise { @is_being_marked(marker, rest.from(index)) }
 
     spec before = marker
-    spec earlier = rest
-    @reach(edit marker, @target(rest.spot, rest.start))
-    rest.start += 1
-    proof if premise { following_a_link(self, before, marker, earlier, rest) }
+    @reach(edit marker, @target(rest.spot, index))
+    proof if premise {
+      following_a_link(self, before, marker, Remainder { ..rest, start: index })
+    }
   }
+
+  rest.from(stop)
 }
 
 // Reaches what the roots hold, and in a partial collection what any fragile object links to.

@@ -11,7 +11,7 @@ const cells_per_listed_link = 1024
 const region_cells = 1 << 16
 
 pub type Pending {
-  pub readonly limit: Size,
+  pub readonly limit: Size,  // An object of the store is only listed while the list is shorter.
   listed: List<u32> = [],
 
   // The first cells of the store's objects that the list had no room for, none of which is below

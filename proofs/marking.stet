@@ -132,7 +132,7 @@ spec fn Heap.has_marked_entrances(self, marks: Marks) -> Bool {
 }
 
 // Whether all of an object's cells are marked, and all that it links to but for the remainder.
-spec fn Heap.is_finished(self, marks: Marks, id: Int, rest: Remainder) -> Bool {
+spec fn Heap.is_finished(self, marks: Marks, id: Int, rest: Remainder?) -> Bool {
   @has_marked_links(marks, id, @links_followed(id, rest))
     and if @model.site(id).home is some(home) {
       every cell in home..home + @model.object(id).fragile_cells() { marks.fragile.is_set(cell) }
@@ -143,20 +143,25 @@ spec fn Heap.is_finished(self, marks: Marks, id: Int, rest: Remainder) -> Bool {
     }
 }
 
-spec fn Heap.links_followed(self, id: Int, rest: Remainder) -> Int {
-  if @is_remainder_of(rest, id) { rest.start } else { @model.object(id).links.size }
+spec fn Heap.links_followed(self, id: Int, rest: Remainder?) -> Int {
+  if rest is some(links) and @is_remainder_of(rest, id) {
+    links.start
+  } else {
+    @model.object(id).links.size
+  }
 }
 
-spec fn Heap.is_remainder_of(self, rest: Remainder, id: Int) -> Bool {
-  rest.start < rest.end
-    and is_spot_of(rest.spot, @model.site(id))
-    and rest.end == @model.object(id).links.size
+spec fn Heap.is_remainder_of(self, rest: Remainder?, id: Int) -> Bool {
+  rest is some(links)
+    and links.start < links.end
+    and is_spot_of(links.spot, @model.site(id))
+    and links.end == @model.object(id).links.size
 }
 
-spec fn Heap.is_being_marked(self, marker: Marker, rest: Remainder) -> Bool {
+spec fn Heap.is_being_marked(self, marker: Marker, rest: Remainder?) -> Bool {
   @is_marker(marker)
     and @has_marked_entrances(marker.marks)
-    and (rest.start >= rest.end or any id in 0..@model.sites.size { @is_remainder_of(rest, id) })
+    and (rest is none or any id in 0..@model.sites.size { @is_remainder_of(rest, id) })
     and every id in 0..@model.sites.size {
       if @is_traced(marker.marks, id) {
         marker.has_queued(@model.link(id)) or @is_finished(marker.marks, id, rest)
@@ -166,7 +171,7 @@ spec fn Heap.is_being_marked(self, marker: Marker, rest: Remainder) -> Bool {
 
 spec fn Heap.is_fully_marked(self, marks: Marks) -> Bool {
   @are_marks(marks) and @has_marked_entrances(marks) and every id in 0..@model.sites.size {
-    if @is_traced(marks, id) { @is_finished(marks, id, Remainder {}) }
+    if @is_traced(marks, id) { @is_finished(marks, id, none) }
   }
 }
 
@@ -221,8 +226,8 @@ proof fn finishing_an_object(
   popped: Marker,
   scanned: Marker,
   after: Marker,
-  earlier: Remainder,
-  rest: Remainder,
+  earlier: Remainder?,
+  rest: Remainder?,
 ) {
   require heap.is_intact(), heap.is_being_marked(before, earlier)
   require popped.pending.has_given_up(before.pending, next), identical(popped.marks, before.marks)
@@ -232,7 +237,7 @@ proof fn finishing_an_object(
   require scanned.extends(popped),
     heap.is_marker(scanned),
     heap.has_marked_links(scanned.marks, id, heap.links_followed(id, rest))
-  require rest == earlier or (earlier.start >= earlier.end and heap.is_remainder_of(rest, id))
+  require rest == earlier or (earlier is none and heap.is_remainder_of(rest, id))
   require identical(after.pending, scanned.pending), after.marks.scope == scanned.marks.scope
   require after.marks.ordinary.size == scanned.marks.ordinary.size,
     after.marks.fragile.size == scanned.marks.fragile.size
@@ -275,18 +280,13 @@ proof fn finishing_an_object(
   prove heap.is_marker(after)
 }
 
-proof fn following_a_link(
-  heap: Heap,
-  before: Marker,
-  after: Marker,
-  earlier: Remainder,
-  rest: Remainder,
-) {
+proof fn following_a_link(heap: Heap, before: Marker, after: Marker, earlier: Remainder) {
+  spec rest = earlier.from(earlier.start + 1)
+
   require heap.is_intact(),
     heap.is_being_marked(before, earlier),
     after.extends(before),
     heap.is_marker(after)
-  require rest.spot == earlier.spot, rest.end == earlier.end, rest.start == earlier.start + 1
   require every id in 0..heap.model.sites.size {
     if heap.is_remainder_of(earlier, id)
         and heap.model.object(id).target(earlier.start) is some(target) {
@@ -295,6 +295,7 @@ proof fn following_a_link(
   }
 
   require earlier.start < earlier.end
+
   claim heap.is_being_marked(after, rest)
 
   prove every id in 0..heap.model.sites.size {
