@@ -1,10 +1,11 @@
 // A garbage-collected heap over a little ordinary memory and a great deal of fragile memory, which
-// wears out with writing. README.md shows how to use it.
+// wears out with writing. This file is the package's interface, and README.md shows how to use it.
+// The collector is in core/, where collecting.stet is the place to start.
 
 pub module
 
-part core/sweeping, core/marking, core/planning, core/moving, core/compacting, core/worn_out
-part core/bridges, core/soundness
+part core/access, core/allocating, core/collecting, core/sweeping, core/marking, core/planning
+part core/moving, core/bridges, core/compacting, core/worn_out, core/soundness
 part proofs/allocating, proofs/writing, proofs/marking, proofs/counting, proofs/planning
 part proofs/leaving, proofs/sliding, proofs/returning, proofs/packing
 
@@ -106,17 +107,6 @@ Ref is Equal
 
 // Keeps an object alive, with all that it links to, and finds it wherever it has moved.
 pub type Root { index: Size, serial: Int }
-
-// No two roots get the same serial, so one that's been released can't be taken for its successor.
-type Held { link: u32, serial: Int }
-
-// An object that has been brought back. It keeps its home in the fragile store, and all links to it
-// still lead there, where its header names this entry. So bringing it back takes one small write
-// however many links it has, and going home again rewrites only the lines that have changed.
-type Guest { home: u32, at: u32 }
-
-// The objects that first survived a collection, or came back in it. They lie together, up to `end`.
-type Generation { collection: Int, end: Size }
 
 // Use a Ref or a Root only with the heap that it came from.
 pub type Heap {
@@ -246,153 +236,7 @@ pub fn Heap.allocate(edit self, links: Size = 0, bytes: Size = 0) -> Ref fails R
   @ref_to(:ordinary(at))
 }
 
-fn Heap.make_room(edit self, cells: Size) fails Refusal {
-  claim @era > old @era
-  claim if succeeds { @top + cells <= @ordinary.size / 16 }
-  claim if (old self).is_sound() { @is_sound() and @keeps_all_of(old self) }
-
-  turned_away = @collect_for(cells)
-  if cells <= @free_cells() { return }
-  if cells > @free_cells() + @gain_from_compacting(turned_away) { fail :full }
-
-  @compact_store()
-  @collect_for(cells)
-  if cells > @free_cells() { fail :full }
-}
-
-// An object that's larger than all of ordinary memory has to start in the fragile store.
-fn Heap.allocate_in_store(edit self, shape: Shape) -> Ref fails Refusal {
-  claim @era >= old @era
-  claim if succeeds { @is_current(result) }
-  claim if (old self).is_sound() and old @model.sites.size < old @era {
-    @is_sound()
-      and if succeeds {
-        @has_added(old self, result, blank(shape.links, shape.bytes))
-      } else {
-        @keeps_all_of(old self)
-      }
-  }
-
-  cells = shape.fragile_cells()
-  if cells > @space.used.size { fail :too_large }
-  if @store.is_worn_out { fail :worn_out }
-  at = @reserve_in_store(cells) else fail :full
-  spec before = self
-  body = fragile_body(at)
-  @store.write(body, shape.header().le_bytes(), :allocation)
-  @store.clear(body + header_size, shape.body_size() - header_size, :allocation)
-  @model = proof_only(@model.with_new(blank(shape.links, shape.bytes), Site { home: at }))
-  proof if (old self).is_sound() and old @model.sites.size < old @era {
-    making_a_fragile_object(before, self, shape, at)
-  }
-
-  @ref_to(:fragile(at))
-}
-
-fn Heap.reserve_in_store(edit self, cells: Size) -> Address? {
-  claim @era >= old @era
-  claim if (old self).is_sound() { @keeps_all_of(old self) and @is_sound_but_for(result, cells) }
-
-  if @reserve(cells) is some(at) { return at }
-  @collect_for(0, must_sweep: true)
-  if @reserve(cells) is some(at) { return at }
-  if cells > @space.free_cells() { return none }
-  @compact_store()
-  @reserve(cells)
-}
-
-fn Heap.reserve(edit self, cells: Size) -> Address? {
-  claim identical(self, Heap { ..old self, space: @space })
-  claim if (old self).is_sound() { @is_sound_but_for(result, cells) }
-
-  @space.reserve(cells)
-}
-
-// Runs a collection, as `allocate` does when ordinary memory is full. It frees ordinary garbage and
-// moves objects to where they belong. It only sweeps the fragile store if it has a reason, though a
-// ready object that has to make way gives it one every time. Every Ref goes out of date.
-pub fn Heap.collect(edit self) {
-  claim @era > old @era
-  claim if (old self).is_sound() { @is_sound() and @keeps_all_of(old self) }
-
-  @collect_when_asked(must_sweep: false)
-}
-
-// Like `collect`, but frees everything that can't be reached from a root, in both memories.
-pub fn Heap.collect_all(edit self) {
-  claim @era > old @era
-  claim if (old self).is_sound() { @is_sound() and @keeps_all_of(old self) }
-
-  @collect_when_asked(must_sweep: true)
-}
-
-inline fn Heap.collect_when_asked(edit self, must_sweep: Bool) {
-  if @store.is_worn_out { @collect_in_place(0, must_sweep) } else { @collect_for(0, must_sweep) }
-}
-
-// Collects, and tries to leave at least this many ordinary cells free. Returns the objects that the
-// fragile store had no gap for. If too few cells are free, it has been swept for them.
-fn Heap.collect_for(edit self, wanted: Size, must_sweep: Bool = false) -> ignorable List<Shape> {
-  claim @era > old @era
-  claim if (old self).is_sound() { @is_sound() and @keeps_all_of(old self) }
-
-  // Once a sweep is due, nothing is written to the store until it has been swept.
-  claim before Store.write { not (old self).is_due_a_sweep() or Heap.sweep returned _ }
-
-  @era += 1
-  @activity.collections += 1
-  plan = @mark_and_plan(wanted, must_sweep)
-  should_compact = @is_worth_compacting(plan)
-  @carry_out(plan)
-  @roots_before_collection = @roots_made
-
-  // The next collection makes use of the gap. If room is short now, `make_room` decides.
-  if should_compact and wanted <= @free_cells() { @compact_store() }
-  plan.turned_away
-}
-
-pub fn Heap.report(self) -> Report {
-  claim result.wear == @store.wear
-
-  // The report agrees with what each line has really taken.
-  claim result.wear.total().line_writes == @line_wear().sum()
-  claim every count in @line_wear() { count <= result.worst_line }
-  claim result.worst_line == 0 or @line_wear().has(result.worst_line)
-  claim result.endurance == @store.endurance and result.is_worn_out == @store.is_worn_out
-  claim result.lines_retired == @store.lines_retired and result.spares_left == @store.spares_left
-
-  // No line takes more than its endurance, except by reported overruns that wore the store out.
-  claim if result.endurance is some(limit) {
-    result.overruns == @line_wear().sum(count => max(count - limit, 0))
-      and every count in @line_wear() {
-        count <= limit or (result.is_worn_out and result.spares_left == 0)
-      }
-  }
-
-  claim if result.endurance is some(limit) {
-    result.nearly_worn_lines + result.lines_retired
-      == @line_wear().count(count => 10 * count >= 9 * limit)
-  }
-
-  Report {
-    wear: @store.wear,
-    worst_line: @store.worst_line,
-    activity: @activity,
-    ordinary_bytes_used: @top * cell_size,
-    fragile_bytes_used: @space.used_cells * cell_size,
-    endurance: @store.endurance,
-    lines_retired: @store.lines_retired,
-    spares_left: @store.spares_left,
-    nearly_worn_lines: @store.nearly_worn_lines,
-    overruns: @store.overruns,
-    is_worn_out: @store.is_worn_out,
-  }
-}
-
-// Returns how many writes each 64-byte line of the fragile store has taken. With an endurance,
-// every spare follows, in order of use.
-pub fn Heap.line_wear(self) -> [Int] { @store.line_wear }
-
+// Keeps the object alive, with all that it links to, until the Root is released.
 pub fn Heap.hold(edit self, object: Ref) -> Root {
   require @is_current(object)
   claim if (old self).id_of(object) is some(id) { @is_sound() and @id_held_by(result) == id }
@@ -431,6 +275,7 @@ pub fn Heap.hold_ready(edit self, object: Ref) -> Root {
   root
 }
 
+// Returns a current Ref to the object that the Root holds.
 pub fn Heap.get(self, root: Root) -> Ref {
   require @is_held(root)
   claim @is_current(result)
@@ -439,6 +284,7 @@ pub fn Heap.get(self, root: Root) -> Ref {
   Ref { link: @roots.at(root.index).link, era: @era }
 }
 
+// Lets the object go, unless something else keeps it alive. Using the Root after this panics.
 pub fn Heap.release(edit self, root: Root) {
   require @is_held(root)
   claim if (old self).is_sound() { @is_sound() }
@@ -464,6 +310,7 @@ pub fn Heap.is_held(self, root: Root) -> Bool {
 
 pub fn Heap.is_current(self, object: Ref) -> Bool { object.era == @era }
 
+// Returns which memory the object is in now.
 pub fn Heap.place(self, object: Ref) -> Place {
   claim if @id_of(object) is some(id) { (result is :fragile) == (@model.site(id).at is none) }
 
@@ -598,77 +445,63 @@ pub fn Heap.set_link(edit self, object: Ref, index: Size, target: Ref?) fails Re
   }
 }
 
-inline fn Heap.count_write(edit self, spot: Spot) {
-  claim identical(self, Heap { ..old self, ordinary: @ordinary, fragile_writes: @fragile_writes })
-  claim every id in 0..@model.sites.size {
-    if (old self).is_sound() and is_spot_of(spot, @model.site(id)) { @is_sound() }
+// Runs a collection, as `allocate` does when ordinary memory is full. It frees ordinary garbage and
+// moves objects to where they belong. It only sweeps the fragile store if it has a reason, though a
+// ready object that has to make way gives it one every time. Every Ref goes out of date.
+pub fn Heap.collect(edit self) {
+  claim @era > old @era
+  claim if (old self).is_sound() { @is_sound() and @keeps_all_of(old self) }
+
+  @collect_when_asked(must_sweep: false)
+}
+
+// Like `collect`, but frees everything that can't be reached from a root, in both memories.
+pub fn Heap.collect_all(edit self) {
+  claim @era > old @era
+  claim if (old self).is_sound() { @is_sound() and @keeps_all_of(old self) }
+
+  @collect_when_asked(must_sweep: true)
+}
+
+// Returns the store's wear, and what the collector has done since the heap was made.
+pub fn Heap.report(self) -> Report {
+  claim result.wear == @store.wear
+
+  // The report agrees with what each line has really taken.
+  claim result.wear.total().line_writes == @line_wear().sum()
+  claim every count in @line_wear() { count <= result.worst_line }
+  claim result.worst_line == 0 or @line_wear().has(result.worst_line)
+  claim result.endurance == @store.endurance and result.is_worn_out == @store.is_worn_out
+  claim result.lines_retired == @store.lines_retired and result.spares_left == @store.spares_left
+
+  // No line takes more than its endurance, except by reported overruns that wore the store out.
+  claim if result.endurance is some(limit) {
+    result.overruns == @line_wear().sum(count => max(count - limit, 0))
+      and every count in @line_wear() {
+        count <= limit or (result.is_worn_out and result.spares_left == 0)
+      }
   }
 
-  if @settings.policy is :by_age { return }
+  claim if result.endurance is some(limit) {
+    result.nearly_worn_lines + result.lines_retired
+      == @line_wear().count(count => 10 * count >= 9 * limit)
+  }
 
-  match spot.place {
-    :ordinary => if spot.body < @survivors_end * cell_size {
-      prefix = spot.body - prefix_size
-      Writes.load(@ordinary, prefix).plus_one().store(edit @ordinary, prefix)
-    }
-    :fragile => {
-      edit writes = @fragile_writes.get_or_insert(u32(spot.body / cell_size), Writes {})
-      writes = writes.plus_one()
-    }
+  Report {
+    wear: @store.wear,
+    worst_line: @store.worst_line,
+    activity: @activity,
+    ordinary_bytes_used: @top * cell_size,
+    fragile_bytes_used: @space.used_cells * cell_size,
+    endurance: @store.endurance,
+    lines_retired: @store.lines_retired,
+    spares_left: @store.spares_left,
+    nearly_worn_lines: @store.nearly_worn_lines,
+    overruns: @store.overruns,
+    is_worn_out: @store.is_worn_out,
   }
 }
 
-// Returns where one of an object's links leads, across its bridge if it has one.
-inline fn Heap.target(self, spot: Spot, index: Size) -> Link {
-  claim every id in 0..@model.sites.size {
-    if @is_intact() and is_spot_of(spot, @model.site(id)) and index < @model.object(id).links.size {
-      result.pack() == @model.link(@model.object(id).links[index])
-    }
-  }
-
-  link = load_link(@memory(spot), link_slot(spot.body, index))
-  if link is :bridge(number) { Link.unpack(@bridges.at(number).target) } else { link }
-}
-
-fn Heap.ordinary_cells(self) -> Size { @ordinary.size / cell_size }
-
-fn Heap.free_cells(self) -> Size { @ordinary_cells() - @top }
-
-inline fn Heap.ref_to(self, link: Link) -> Ref { Ref { link: link.pack(), era: @era } }
-
-// Where an object's body is now.
-type Spot { place: Place, body: Size }
-
-inline fn Heap.locate(self, object: Ref) -> Spot {
-  claim @is_current(object)
-  claim if @id_of(object) is some(id) { is_spot_of(result, @model.site(id)) }
-
-  if not @is_current(object) {
-    panic("the Ref is from before an allocation or a collection")
-  }
-
-  match Link.unpack(object.link) {
-    :ordinary(at) => Spot { place: :ordinary, body: ordinary_body(at) }
-    :fragile(at) => @locate_from_home(at)
-    :null | :bridge(_) => panic("a Ref leads straight to an object")
-  }
-}
-
-inline fn Heap.locate_from_home(self, home: Address) -> Spot {
-  claim every id in 0..@model.sites.size {
-    if @is_intact() and @model.site(id).home == home { is_spot_of(result, @model.site(id)) }
-  }
-
-  body = fragile_body(home)
-  number = guest_number(@store.bytes, body) else return Spot { place: :fragile, body }
-  Spot { place: :ordinary, body: ordinary_body(@guests.at(number).at) }
-}
-
-inline fn Heap.memory(self, spot: Spot) -> [u8] {
-  match spot.place {
-    :ordinary => @ordinary
-    :fragile => @store.bytes
-  }
-}
-
-inline fn Heap.shape(self, spot: Spot) -> Shape { Shape.load(@memory(spot), spot.body) }
+// Returns how many writes each 64-byte line of the fragile store has taken. With an endurance,
+// every spare follows, in order of use.
+pub fn Heap.line_wear(self) -> [Int] { @store.line_wear }

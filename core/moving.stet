@@ -2,6 +2,14 @@
 
 part of fragile
 
+// An object that has been brought back. It keeps its home in the fragile store, and all links to it
+// still lead there, where its header names this entry. So bringing it back takes one small write
+// however many links it has, and going home again rewrites only the lines that have changed.
+type Guest { home: u32, at: u32 }
+
+// The objects that first survived a collection, or came back in it. They lie together, up to `end`.
+type Generation { collection: Int, end: Size }
+
 fn Heap.carry_out(edit self, plan: Plan) {
   spec premise = (old self).is_intact() and (old self).can_carry_out(plan)
   claim if premise { @is_sound() and @keeps_all_of(old self) }
