@@ -27,7 +27,15 @@ fn Heap.collect_in_place(edit self, wanted: Size, must_sweep: Bool = false) {
   @era += 1
   @activity.collections += 1
   plan = @mark_and_keep(wanted, must_sweep)
+  spec marked = @model
   @carry_out(plan)
+
+  // Nothing comes to life, so what stayed put through both steps has stayed put in all.
+  prove if (old self).is_sound() {
+    every id in 0..@model.sites.size {
+      if @model.is_live(id) { marked.is_live(id) }
+    }
+  }
 }
 
 spec fn Plan.moves_nothing(self) -> Bool { @departures.is_empty() and @returning.is_empty() }
