@@ -123,7 +123,7 @@ test "a queue's dead nodes cost little, and no more beside large pages than smal
   cost = queue_cost(settings, pages, rng.below(2000), length, pauses)
   expect cost == queue_cost(settings, pages, 0, length, pauses)
 
-  // This is README.md's limit. The pages and the queue are all that a sweep can find alive.
+  // This is the limit in NOTES.md. The pages and the queue are all that a sweep can find alive.
   allowance = 8 * pages + 12 * length + max(settings.ordinary_bytes, settings.fragile_bytes / 128)
   expect 0 < cost <= pauses * (allowance + settings.ordinary_bytes)
 }

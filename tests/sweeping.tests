@@ -177,7 +177,7 @@ test "a collection sweeps once the allowance is exceeded, and needs another reas
 // ---- Links into ordinary memory
 
 // A plain model of how long the store's links into ordinary memory may be followed without a sweep,
-// written from README.md. Each page is a whole number of cells, and its links lead to ready boards.
+// written from NOTES.md. Each page is a whole number of cells, and its links lead to ready boards.
 test "pages that link into ordinary memory are swept on time, dropped or not, and no sooner" (
   seed: u32,
 ) {
