@@ -151,7 +151,6 @@ inline fn Heap.bridge_departing_links(
   }
 
   body = ordinary_body(departure.object.at)
-  prove if premise { has_body(@ordinary, body, object, move.before) }
   set_aside = @remove_set_aside(departure.object)
   var next = 0
   for index in 0..shape.links {
@@ -192,6 +191,8 @@ fn Heap.repair_bridged_links(edit self) {
   var turn = 0
   while turn < @bridges.size() {
     invariant every done in 0..turn { is_ordinary_link(@bridges.entries[done].target) }
+
+    // No repair changes where a link leads.
     invariant if (old self).is_intact() { @is_intact() }
 
     spec before = self
@@ -221,16 +222,9 @@ fn Heap.give_up_dead_bridges(edit self, live: Bitmap) {
   claim @has_swept_bridges(old self, live)
 
   @bridges.retain(bridge => live.has(bridge.owner))
-  spec swept = @bridges
   for guest, set_aside in @bridges_set_aside {
-    invariant every number: Int { @bridges.entry(number) == swept.entry(number) }
-
     if @guests.get(guest) is not none { continue }
-    for bridge in set_aside {
-      invariant every number: Int { @bridges.entry(number) == swept.entry(number) }
-
-      @bridges.vacate(bridge.number)
-    }
+    for bridge in set_aside { @bridges.vacate(bridge.number) }
   }
 
   @bridges_set_aside.retain((guest, _) => @guests.get(guest) is not none)

@@ -67,7 +67,6 @@ fn Heap.pack_ordinary_links(edit self, used: Ranks, move: ProofOnly<Move>) {
 
   var at = 0
   while at < @top {
-    invariant identical(self, Heap { ..old self, ordinary: @ordinary })
     invariant if premise {
       @is_relinked_below(at, move) and (at >= @top or @model.occupant(at) != -1)
     }
@@ -81,7 +80,6 @@ fn Heap.pack_ordinary_links(edit self, used: Ranks, move: ProofOnly<Move>) {
     }
 
     for index in 0..shape.links {
-      invariant identical(self, Heap { ..old self, ordinary: @ordinary })
       invariant differs_only_in(@ordinary, before.ordinary, body + 8, body + 8 + 4 * index)
       invariant if premise { has_links_below(@ordinary, body, object, index, move.after) }
 
@@ -95,6 +93,8 @@ fn Heap.pack_ordinary_links(edit self, used: Ranks, move: ProofOnly<Move>) {
 
     proof if premise {
       relinking_an_object(before, self, move, at, at + shape.ordinary_cells())
+
+      // Ordinary memory has no gaps, so the walk lands on the next object.
       another_object_follows(self, at)
     }
 

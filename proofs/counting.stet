@@ -41,12 +41,6 @@ proof fn starting_to_count(heap: Heap, unmarked: Marker, marker: Marker) {
 proof fn queuing_counts_nothing(heap: Heap, before: Marker, after: Marker) {
   require after.extends(before)
   claim heap.scanned_by(after) == heap.scanned_by(before)
-
-  sum_same(
-    range_list(0, heap.model.sites.size),
-    id => heap.scanned_of(before, id),
-    id => heap.scanned_of(after, id),
-  )
 }
 
 // The steps are those of `finishing_an_object`.
