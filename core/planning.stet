@@ -28,21 +28,11 @@ fn Heap.plan(edit self, take live: Bitmap, wanted: Size) -> Plan {
     share,
     old @settings.busy_writes,
   ) <= share
-  claim if premise and has_room {
-    every departure in result.departures {
-      if @counts_as_ready(@model.occupant(departure.object.at)) { departure.object.cells > share }
-    }
-  }
+  claim if premise and has_room { @keeps_the_ready(result, share) }
 
   // And if the store turns nothing away, each that's there and isn't that large comes back.
   claim if premise and has_room and result.turned_away.is_empty() {
-    every id in 0..@model.sites.size {
-      if @counts_as_ready(id)
-          and @model.site(id).at is none
-          and @model.object(id).ordinary_cells() <= share {
-        any object in result.returning { @model.site(id).home == object.at }
-      }
-    }
+    @brings_back_the_ready(result, share)
   }
 
   room = @survivor_cells(wanted)
@@ -60,14 +50,7 @@ fn Heap.plan(edit self, take live: Bitmap, wanted: Size) -> Plan {
   }
 
   // The residents go first, since they may find no gap.
-  var plan = Plan { staying: @with_guests(live) }
-  residents = choice.leaving.filter(each => each.standing is :resident)
-  proof placement.a_selection_is_distinct(residents, candidates)
-  prove if premise { @can_carry_out(plan) and @are_candidates(residents) }
-  @send_out(edit plan, residents)
-  prove if premise {
-    @is_settled() and @can_carry_out(plan) and @are_candidates(candidates)
-  }
+  var plan = @plan_first_departures(live, choice, proof_only(candidates))
 
   // The others have homes in the store, so they can make up for any that were turned away.
   guests = choice.leaving.filter(each => each.standing is not :resident)
@@ -84,13 +67,55 @@ fn Heap.plan(edit self, take live: Bitmap, wanted: Size) -> Plan {
   }
 
   prove every each in others.leaving { each.standing is :guest(_) }
-  prove every departure in plan.departures { departure.object.standing is :resident }
   prove every each: Candidate {
     others.keeping.count_of(each) + others.leaving.count_of(each) <= candidates.count_of(each)
   }
 
   @plan_returns(edit plan, others, proof_only(candidates))
   prove every departure in plan.departures { candidates.has(departure.object) }
+
+  // The candidates still say who's ready, and the ready ones among them are in the plan.
+  prove if premise {
+    @know_readiness(candidates) and @has_the_stored_ready(candidates)
+  }
+
+  prove if has_room and plan.turned_away.is_empty() {
+    every each in candidates {
+      if each.standing is :away and each.is_held_ready and each.cells <= share {
+        plan.returning.has(each)
+      }
+    }
+  }
+
+  plan
+}
+
+// Starts a plan, in which the residents that were chosen to leave do so if they find a gap.
+fn Heap.plan_first_departures(
+  edit self,
+  take live: Bitmap,
+  choice: Choice,
+  candidates: ProofOnly<List<Candidate>>,
+) -> Plan {
+  spec premise = (old self).is_settled()
+    and (old self).are_residents(old live)
+    and (old self).has_no_stray_fragile_cells()
+    and (old self).are_candidates(candidates)
+    and every each: Candidate { choice.leaving.count_of(each) <= candidates.count_of(each) }
+  claim identical(self, Heap { ..old self, space: @space }) and result.returning.is_empty()
+  claim if premise {
+    @is_settled() and @can_carry_out(result) and @are_candidates(candidates)
+  }
+
+  claim every departure in result.departures {
+    departure.object.standing is :resident and choice.leaving.has(departure.object)
+  }
+
+  var plan = Plan { staying: @with_guests(live) }
+  residents = choice.leaving.filter(each => each.standing is :resident)
+  proof if premise { placement.a_selection_is_distinct(residents, candidates) }
+  prove if premise { @can_carry_out(plan) and @are_candidates(residents) }
+  @send_out(edit plan, residents)
   plan
 }
 

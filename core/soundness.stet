@@ -182,6 +182,24 @@ spec fn Heap.is_fair_to_the_ready(self, plan: Plan, wanted: Int) -> Bool {
     }
 }
 
+// No ready object is to move out, unless it's larger than the share.
+spec fn Heap.keeps_the_ready(self, plan: Plan, share: Int) -> Bool {
+  every departure in plan.departures {
+    if @counts_as_ready(@model.occupant(departure.object.at)) { departure.object.cells > share }
+  }
+}
+
+// Each ready object in the store is to come back, unless it's larger than the share.
+spec fn Heap.brings_back_the_ready(self, plan: Plan, share: Int) -> Bool {
+  every id in 0..@model.sites.size {
+    if @counts_as_ready(id)
+        and @model.site(id).at is none
+        and @model.object(id).ordinary_cells() <= share {
+      any object in plan.returning { @model.site(id).home == object.at }
+    }
+  }
+}
+
 // So a new Root isn't ready by accident.
 spec fn Heap.has_made_its_ready_roots(self) -> Bool {
   every root in @ready_roots { root.serial <= @roots_made }
