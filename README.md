@@ -264,9 +264,8 @@ For placement by writes, the proofs cover what a collection decides from the cou
 recorded. An object *wants room* if it's busy, ready or on probation, and is no larger than the
 survivors' share. Until a sweep, garbage can want room too.
 
-- If all that want room fit, they're all chosen for ordinary memory. **Otherwise, none of them is pushed
-  out while one is chosen that has fewer writes per byte,** or that ties with it and isn't ready when it
-  is.
+- The step that chooses picks all that want room, if they fit. **Otherwise it pushes out none of them
+  while it picks one with fewer writes per byte,** and a ready object wins a tie.
 - If all that want room fit, each ready one among them is planned to stay. One in the store is to come
   back, unless the store is worn out or has no gap for some other object.
 - Only a collection that has swept plans to move a ready object out.
@@ -280,7 +279,8 @@ at full size.
 
 - No call panics when it's used properly.
 - **Each collection puts each object where the rules say.** That takes counting its writes, timing its
-  probation, working out the room, settling other ties and carrying out the decision.
+  probation, giving the step that chooses the right room, settling other ties and carrying out the
+  decision.
 - **Garbage is freed, and an allocation is only refused if the store couldn't hold it along with all
   that you can reach.** Garbage doesn't push a ready object out, and the store isn't swept or compacted
   without a reason.
